@@ -1,0 +1,24 @@
+// What sites, phones and numbers are called.
+
+pub const max_digits = 16
+pub const max_name_size = 32
+
+pub type Digits = Text where 1 <= it.size <= max_digits and it.bytes.all(key => key.is_digit())
+
+pub type SiteName = Text
+  where 1 <= it.size <= max_name_size and it.bytes.all(byte => byte is 'a'..='z' | '0'..='9' | '-')
+
+// Extensions clash between sites, so it takes both fields to tell which phone is meant.
+pub data Phone { site: SiteName, extension: Digits }
+
+pub Phone is Shown {
+  fn text(self) -> Text { "{@site}/{@extension}" }
+}
+
+pub fn parse_phone(site: Str, extension: Str) -> Phone? {
+  Phone { site: try SiteName.of(site), extension: try Digits.of(extension) }
+}
+
+expect parse_phone("north-2", "007") == Phone { site: "north-2", extension: "007" }
+expect parse_phone(each("", "North", "a/b", "n".repeat(33)), "201") is none
+expect parse_phone("north", each("", "2X", "+1", "1".repeat(17))) is none
