@@ -1,0 +1,79 @@
+// A set of numbers, and what it means to have dialed some of their keys.
+import ./names { Phone }
+
+// The keys of a number, or of the part that has been dialed so far.
+pub type Keys = List<u8>
+
+pub type Verdict =
+  | unknown            // No number begins with these keys.
+  | incomplete         // They aren't a number, but they begin one.
+  | extendable(Phone)  // They're a number, and they also begin a longer one.
+  | complete(Phone)    // They're a number that no further key could change.
+
+// Whether `longer` is `start` followed by at least one more key.
+pub spec fn continues(longer: [u8], start: [u8]) -> Bool {
+  start.size < longer.size and longer[..start.size] == start
+}
+
+pub type Directory {
+  pub readonly numbers: Map<Keys, Phone> = Map(),
+  // For each run of keys that some number continues, one such number.
+  pub readonly continuations: Map<Keys, Keys> = Map(),
+}
+  claim every number, _ in @numbers {
+    every size in 0..number.size { @continuations.has(number[..size]) }
+  }
+  claim every start, longer in @continuations { @numbers.has(longer) and continues(longer, start) }
+
+pub fn Directory.new(take numbers: Map<Keys, Phone>) -> Directory {
+  claim identical(result.numbers, old numbers)
+
+  var continuations = Map<Keys, Keys>()
+  for number, _ in numbers { add_starts(edit continuations, number) }
+  Directory { numbers, continuations }
+}
+
+fn add_starts(edit continuations: Map<Keys, Keys>, number: [u8]) {
+  for size in 0..number.size {
+    if not continuations.has(number[..size]) { continuations[copy number[..size]] = copy number }
+  }
+}
+
+pub fn Directory.look_up(self, dialed: [u8]) -> Verdict {
+  spec can_change = any number, _ in @numbers { continues(number, dialed) }
+
+  // **At once.** A number is complete exactly when no further key could change it.
+  claim match result {
+    :unknown => not @numbers.has(dialed) and not can_change
+    :incomplete => not @numbers.has(dialed) and can_change
+    :extendable(phone) => @numbers.get(dialed) == phone and can_change
+    :complete(phone) => @numbers.get(dialed) == phone and not can_change
+  }
+
+  can_continue = @continuations.has(dialed)
+  match @numbers.get(dialed) {
+    some(phone) => if can_continue { :extendable(phone) } else { :complete(phone) }
+    none => if can_continue { :incomplete } else { :unknown }
+  }
+}
+
+// Returns the shortest number that `number` continues. A caller who pauses there gets that one.
+pub fn Directory.hider_of(self, number: [u8]) -> Keys? {
+  claim (result is none) == every size in 0..number.size { not @numbers.has(number[..size]) }
+  claim if result is some(shorter) { @numbers.has(shorter) and continues(number, shorter) }
+
+  for size in 0..number.size {
+    if @numbers.has(number[..size]) { return copy number[..size] }
+  }
+
+  none
+}
+
+// Whether `number` leads to `phone` however slowly it's dialed.
+pub fn Directory.reaches(self, number: [u8], phone: Phone) -> Bool {
+  claim result
+    == (@numbers.get(number) == phone
+      and every size in 0..number.size { @look_up(number[..size]) is :incomplete })
+
+  @numbers.get(number) == phone and @hider_of(number) is none
+}
