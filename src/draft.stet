@@ -1,0 +1,161 @@
+// Reads the text of a plan. A Draft is what the administrator wrote, before its rules are applied.
+import ./names { Digits, Phone, SiteName }
+
+pub const max_sites = 500
+pub const max_phones = 20_000
+pub const max_rules = 10_000
+
+// Digits, and then an X for each digit that may be anything, as in 81XXX.
+pub data Pattern { digits: Text, wildcards: Size }
+
+pub Pattern is Shown {
+  fn text(self) -> Text { @digits + "X".repeat(@wildcards) }
+}
+
+// Dialing `dialed` rings the extension `target` at `site`. The digits under the Xs carry over.
+pub data Rule { line: Int, dialed: Pattern, site: SiteName, target: Pattern }
+
+pub data Emergency { line: Int, number: Digits, phone: Phone }
+
+pub data Site {
+  code: Digits,
+  extensions: Set<Digits> = Set(),
+  rules: List<Rule> = [],
+  emergencies: List<Emergency> = [],
+}
+
+pub data Draft {
+  emergencies: List<Emergency> = [],  // These apply at every site.
+  sites: Map<SiteName, Site> = Map(),
+}
+
+// Why a plan is refused.
+pub data InvalidPlan { line: Int, problem: Text }
+
+pub InvalidPlan is Shown {
+  fn text(self) -> Text { "line {@line}: {@problem}" }
+}
+
+type Parser {
+  draft: Draft = Draft {},
+  line: Int = 0,
+  current_site: SiteName? = none,
+  phone_count: Size = 0,
+  rule_count: Size = 0,
+}
+
+pub fn parse(source: Str) -> Draft {
+  var parser = Parser {}
+  for index, line in source.lines() {
+    parser.line = index + 1
+    (statement, _comment) = line.cut('#')
+    parser.read_statement(statement.words().list())
+  }
+
+  check_references(parser.draft)
+  take parser.draft
+}
+
+fn Parser.invalid(self, problem: Str) -> InvalidPlan { InvalidPlan { line: @line, problem } }
+
+fn Parser.read_statement(edit self, words: [Str]) {
+  match words {
+    [] => {}
+    ["site", name, code] => @begin_site(name, code)
+    ["extensions", _, ..] => for word in words[1..] { @add_extension(word) }
+    ["rule", dialed, site, target] => @add_rule(dialed, site, target)
+    ["emergency", number, site, extension] => @add_emergency(number, site, extension)
+    else => fail @invalid("this isn't a site, extensions, rule or emergency line")
+  }
+}
+
+fn Parser.site_name(self, word: Str) -> SiteName {
+  SiteName.of(word)
+    else fail @invalid("a site's name is 1 to {names.max_name_size} of a-z, 0-9 and -")
+}
+
+fn Parser.digits(self, word: Str) -> Digits {
+  Digits.of(word) else fail @invalid("a number is 1 to {names.max_digits} digits")
+}
+
+fn Parser.pattern(self, word: Str) -> Pattern {
+  _ = @digits(word.replace("X", "0"))
+  digits = word[..word.bytes.find_or_end('X')]
+  wildcards = word.count("X")
+  if digits.size + wildcards != word.size { fail @invalid("a pattern's Xs come after its digits") }
+  Pattern { digits, wildcards }
+}
+
+fn Parser.site_to_edit(edit self) -> edit Site fails InvalidPlan {
+  name = @current_site else fail @invalid("this has to come after a site line")
+  edit site = @draft.sites.get(name) else panic("the current site has been added")
+  site
+}
+
+fn Parser.begin_site(edit self, name_word: Str, code_word: Str) {
+  name = @site_name(name_word)
+  code = @digits(code_word)
+  if @draft.sites.has(name) { fail @invalid("there's already a site called {name}") }
+  if @draft.sites.any((_, site) => site.code == code) {
+    fail @invalid("another site has the code {code}")
+  }
+
+  if @draft.sites.size == max_sites { fail @invalid("a plan has at most {max_sites} sites") }
+  @draft.sites[name] = Site { code }
+  @current_site = name
+}
+
+fn Parser.add_extension(edit self, word: Str) {
+  extension = @digits(word)
+  if @phone_count == max_phones { fail @invalid("a plan has at most {max_phones} extensions") }
+  is_new = @site_to_edit().extensions.add(extension)
+  if not is_new { fail @invalid("this site already has extension {extension}") }
+  @phone_count += 1
+}
+
+fn Parser.add_rule(edit self, dialed: Str, site: Str, target: Str) {
+  rule = Rule {
+    line: @line,
+    dialed: @pattern(dialed),
+    site: @site_name(site),
+    target: @pattern(target),
+  }
+
+  if rule.dialed.wildcards != rule.target.wildcards {
+    fail @invalid("both sides of a rule need the same number of Xs")
+  }
+
+  if @rule_count == max_rules { fail @invalid("a plan has at most {max_rules} rules") }
+  @site_to_edit().rules.push(rule)
+  @rule_count += 1
+}
+
+fn Parser.add_emergency(edit self, number: Str, site: Str, extension: Str) {
+  phone = Phone { site: @site_name(site), extension: @digits(extension) }
+  emergency = Emergency { line: @line, number: @digits(number), phone }
+  if @current_site is none {
+    @draft.emergencies.push(emergency)
+  } else {
+    @site_to_edit().emergencies.push(emergency)
+  }
+}
+
+// A line may name a site that comes later, so this waits until all of them have been read.
+fn check_references(draft: Draft) {
+  for emergency in draft.emergencies { check_emergency_phone(draft, emergency) }
+  for _, site in draft.sites {
+    for emergency in site.emergencies { check_emergency_phone(draft, emergency) }
+    for rule in site.rules {
+      if not draft.sites.has(rule.site) {
+        fail InvalidPlan { line: rule.line, problem: "there's no site called {rule.site}" }
+      }
+    }
+  }
+}
+
+fn check_emergency_phone(draft: Draft, emergency: Emergency) {
+  phone = emergency.phone
+  if not (draft.sites.get(phone.site) is some(site) and site.extensions.has(phone.extension)) {
+    fail InvalidPlan { line: emergency.line, problem: "there's no phone {phone}" }
+  }
+}
