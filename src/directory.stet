@@ -77,3 +77,10 @@ pub fn Directory.reaches(self, number: [u8], phone: Phone) -> Bool {
 
   @numbers.get(number) == phone and @hider_of(number) is none
 }
+
+// Whether `number` also connects on its last key, with no wait.
+pub fn Directory.rings_at_once(self, number: [u8], phone: Phone) -> Bool {
+  claim result == (@reaches(number, phone) and @look_up(number) == :complete(phone))
+
+  @reaches(number, phone) and not @continuations.has(number)
+}

@@ -18,6 +18,7 @@ pub data Rule { line: Int, dialed: Pattern, site: SiteName, target: Pattern }
 pub data Emergency { line: Int, number: Digits, phone: Phone }
 
 pub data Site {
+  line: Int,
   code: Digits,
   extensions: Set<Digits> = Set(),
   rules: List<Rule> = [],
@@ -101,7 +102,7 @@ fn Parser.begin_site(edit self, name_word: Str, code_word: Str) {
   }
 
   if @draft.sites.size == max_sites { fail @invalid("a plan has at most {max_sites} sites") }
-  @draft.sites[name] = Site { code }
+  @draft.sites[name] = Site { line: @line, code }
   @current_site = name
 }
 

@@ -1,0 +1,75 @@
+// A plan that has been accepted, with every site's numbers worked out.
+import ./directory { Verdict }
+import ./draft { Draft, Emergency, InvalidPlan }
+import ./names { Phone, SiteName }
+import ./numbering { Meaning, Numbering }
+
+// The most numbers that a plan's sites may have together, once their rules are applied.
+pub const max_numbers = 1_000_000
+
+pub type Plan { pub readonly draft: Draft, pub readonly sites: Map<SiteName, Numbering> }
+
+pub fn parse(source: Str) -> Plan { Plan(draft.parse(source)) }
+
+pub fn Plan.new(written: Draft, number_limit: Size = max_numbers) -> Plan {
+  // **Emergencies.** A plan is accepted only if each of its emergency numbers works at every site
+  // that it's declared for.
+  claim if succeeds {
+    every name, site in written.sites {
+      every emergency in written.emergencies + site.emergencies {
+        result.reaches(name, emergency.number, emergency.phone)
+          and result.look_up(name, emergency.number) == :complete(emergency.phone)
+      }
+    }
+  }
+
+  var sites = Map<SiteName, Numbering>(), room = Room { left: number_limit }
+  for name, site in written.sites {
+    emergencies = (copy written.emergencies) + site.emergencies
+    room.spend(emergencies.size, site.line)
+    sites[name] = Numbering(meanings_at(written, name, edit room), emergencies) catch invalid {
+      fail InvalidPlan { ..invalid, problem: "at {name}, {invalid.problem}" }
+    }
+  }
+
+  Plan { draft: written, sites }
+}
+
+// How many more numbers the plan may have.
+type Room { left: Size }
+
+fn Room.spend(edit self, count: Size, line: Int) {
+  @left = Size.of(@left - count) else fail InvalidPlan {
+    line,
+    problem: "a plan has at most {max_numbers} numbers, once its rules are applied",
+  }
+}
+
+// A site's own extensions come first, and then its rules in the order that they're written.
+fn meanings_at(written: Draft, name: SiteName, edit room: Room) -> List<Meaning> {
+  site = written.sites[name]
+  room.spend(site.extensions.size, site.line)
+  var meanings = site.extensions.keys().map(extension => {
+    Meaning { number: extension, phone: Phone { site: name, extension } }
+  })
+
+  for rule in site.rules {
+    added = numbering.meanings_of_rule(written, rule)
+    room.spend(added.size, rule.line)
+    meanings.append(added)
+  }
+
+  meanings
+}
+
+// What the keys that have been dialed so far mean at a site.
+pub fn Plan.look_up(self, site: SiteName, dialed: [u8]) -> Verdict {
+  local = @sites.get(site) else return :unknown
+  local.directory.look_up(dialed)
+}
+
+// Dialing `number` at `site` leads to `phone`, and no key or pause on the way ends the dialing.
+pub spec fn Plan.reaches(self, site: SiteName, number: [u8], phone: Phone) -> Bool {
+  (@look_up(site, number) is :complete(found) | :extendable(found) and found == phone)
+    and every size in 1..number.size { @look_up(site, number[..size]) is :incomplete }
+}

@@ -1,0 +1,89 @@
+const clinics = """
+  emergency 999 south 100
+  site north 1
+    extensions 20 201 9991
+    rule 8XXX south XXX
+    rule 4XX south 2XX
+    rule 0 north 201
+    rule 2XX south 2XX
+    emergency 77 north 20
+  site south 2
+    extensions 100 201 202 2020
+  """
+
+fn phone(site: Str, extension: Str) -> Phone { Phone { site, extension } }
+
+fn problem_with(source: Str) -> Text {
+  _ = parse(source) catch invalid { return "{invalid}" }
+  "none"
+}
+
+// ## Rules
+
+test "each site has its own extensions, prefixes and short codes" {
+  plan = parse(clinics)
+  expect plan.look_up("south", "201") == :complete(phone("south", "201"))
+  expect plan.look_up("north", "8201") == :complete(phone("south", "201"))
+  expect plan.look_up("north", "402") == :complete(phone("south", "202"))
+  expect plan.look_up("north", "0") == :complete(phone("north", "201"))
+  expect plan.look_up("south", each("0", "8")) == :unknown
+  expect plan.look_up("west", "2") == :unknown
+}
+
+test "a rule gives numbers only to phones that exist, and whose extensions have its length" {
+  plan = parse(clinics)
+  expect plan.look_up("north", each("83", "82020")) == :unknown
+  expect plan.look_up("north", "8202") == :complete(phone("south", "202"))
+}
+
+test "an extension wins over a rule, and an earlier rule over a later one" {
+  plan = parse(clinics)
+  expect plan.look_up("north", "201") == :complete(phone("north", "201"))
+  expect plan.look_up("north", "202") == :complete(phone("south", "202"))
+
+  twice = parse("site a 1\nextensions 1 2\nrule 0 a 2\nrule 0 a 1")
+  expect twice.look_up("a", "0") == :complete(phone("a", "2"))
+}
+
+test "a plan is accepted up to its limit of numbers" {
+  written = draft.parse("emergency 9 a 1\nsite a 1\nextensions 1 2\nrule 8X a X")
+  _ = Plan(written, number_limit: 5)
+  expect Plan(written, number_limit: 4) fails InvalidPlan { line: 4, .. }
+}
+
+// ## Emergency numbers
+
+test "an emergency number is complete even if an extension continues it" {
+  plan = parse(clinics)
+  expect plan.look_up(each("north", "south"), "999") == :complete(phone("south", "100"))
+  expect plan.look_up("north", "9991") == :unknown
+}
+
+test "a site's own emergency number works only there" {
+  plan = parse(clinics)
+  expect plan.look_up("north", "77") == :complete(phone("north", "20"))
+  expect plan.look_up("south", "77") == :unknown
+}
+
+test "a plan that hides an emergency number is refused" {
+  (line, hider) = each([
+    ("extensions 99", "99, which rings south/99"),
+    ("extensions 999", "999, which rings south/999"),
+    ("rule 9 north 20", "9, which rings north/20"),
+    ("rule 9XX south 2XX\nextensions 299", "999, which rings south/299"),
+    ("emergency 99 south 100", "99, which rings south/100"),
+  ])
+  expect problem_with("{clinics}\n{line}")
+    == "line 1: at south, emergency number 999 is hidden by {hider}"
+}
+
+expect problem_with("{clinics}\nemergency 9990 south 100")
+  == "line 1: at south, emergency number 9990 is hidden by 999, which rings south/100"
+
+expect problem_with("{clinics}\nemergency 999 north 20")
+  == "line 11: at south, emergency number 999 is hidden by 999, which rings south/100"
+
+test "a number that leaves the emergency number alone is accepted" {
+  line = each("extensions 998", "rule 999 south 100", "emergency 999 south 100")
+  expect problem_with("{clinics}\n{line}") == "none"
+}
