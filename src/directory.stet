@@ -19,18 +19,46 @@ pub type Directory {
   pub readonly numbers: Map<Keys, Phone> = Map(),
   // For each run of keys that some number continues, one such number.
   pub readonly continuations: Map<Keys, Keys> = Map(),
+  // For each phone, its shortest number that isn't hidden, if it has one.
+  pub readonly callbacks: Map<Phone, Keys> = Map(),
 }
   claim every number, _ in @numbers {
     every size in 0..number.size { @continuations.has(number[..size]) }
   }
   claim every start, longer in @continuations { @numbers.has(longer) and continues(longer, start) }
+  claim every phone, number in @callbacks {
+    @numbers.get(number) == phone
+      and every size in 0..number.size { not @numbers.has(number[..size]) }
+  }
 
 pub fn Directory.new(take numbers: Map<Keys, Phone>) -> Directory {
   claim identical(result.numbers, old numbers)
 
   var continuations = Map<Keys, Keys>()
   for number, _ in numbers { add_starts(edit continuations, number) }
-  Directory { numbers, continuations }
+  callbacks = find_callbacks(numbers)
+  Directory { numbers, continuations, callbacks }
+}
+
+fn find_callbacks(numbers: Map<Keys, Phone>) -> Map<Phone, Keys> {
+  var callbacks = Map<Phone, Keys>()
+  for number, phone in numbers {
+    is_shortest = callbacks.get(phone) is not some(best) or number.size < best.size
+    if is_shortest and find_hider(numbers, number) is none { callbacks[phone] = copy number }
+  }
+
+  callbacks
+}
+
+fn find_hider(numbers: Map<Keys, Phone>, number: [u8]) -> Keys? {
+  claim (result is none) == every size in 0..number.size { not numbers.has(number[..size]) }
+  claim if result is some(shorter) { numbers.has(shorter) and continues(number, shorter) }
+
+  for size in 0..number.size {
+    if numbers.has(number[..size]) { return copy number[..size] }
+  }
+
+  none
 }
 
 fn add_starts(edit continuations: Map<Keys, Keys>, number: [u8]) {
@@ -58,16 +86,7 @@ pub fn Directory.look_up(self, dialed: [u8]) -> Verdict {
 }
 
 // Returns the shortest number that `number` continues. A caller who pauses there gets that one.
-pub fn Directory.hider_of(self, number: [u8]) -> Keys? {
-  claim (result is none) == every size in 0..number.size { not @numbers.has(number[..size]) }
-  claim if result is some(shorter) { @numbers.has(shorter) and continues(number, shorter) }
-
-  for size in 0..number.size {
-    if @numbers.has(number[..size]) { return copy number[..size] }
-  }
-
-  none
-}
+pub fn Directory.hider_of(self, number: [u8]) -> Keys? { find_hider(@numbers, number) }
 
 // Whether `number` leads to `phone` however slowly it's dialed.
 pub fn Directory.reaches(self, number: [u8], phone: Phone) -> Bool {

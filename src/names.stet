@@ -22,3 +22,13 @@ pub fn parse_phone(site: Str, extension: Str) -> Phone? {
 expect parse_phone("north-2", "007") == Phone { site: "north-2", extension: "007" }
 expect parse_phone(each("", "North", "a/b", "n".repeat(33)), "201") is none
 expect parse_phone("north", each("", "2X", "+1", "1".repeat(17))) is none
+
+// A phone's full number, such as *11*201*, works at every site. A plan's own numbers are all
+// digits, so none of them can hide it, and the last star keeps one full number from hiding another.
+pub fn full_number(site_code: Digits, extension: Digits) -> List<u8> {
+  claim is_full_number(result)
+
+  concat(["*", site_code, "*", extension, "*"])
+}
+
+pub fn is_full_number(keys: [u8]) -> Bool { keys.first() == '*' }

@@ -1,5 +1,5 @@
 // A plan that has been accepted, with every site's numbers worked out.
-import ./directory { Verdict }
+import ./directory { Directory, Keys, Verdict }
 import ./draft { Draft, Emergency, InvalidPlan }
 import ./names { Phone, SiteName }
 import ./numbering { Meaning, Numbering }
@@ -7,7 +7,12 @@ import ./numbering { Meaning, Numbering }
 // The most numbers that a plan's sites may have together, once their rules are applied.
 pub const max_numbers = 1_000_000
 
-pub type Plan { pub readonly draft: Draft, pub readonly sites: Map<SiteName, Numbering> }
+pub type Plan {
+  pub readonly draft: Draft,
+  pub readonly sites: Map<SiteName, Numbering>,
+  pub readonly full_numbers: Directory,
+}
+  claim every number, _ in @full_numbers.numbers { names.is_full_number(number) }
 
 pub fn parse(source: Str) -> Plan { Plan(draft.parse(source)) }
 
@@ -17,8 +22,7 @@ pub fn Plan.new(written: Draft, number_limit: Size = max_numbers) -> Plan {
   claim if succeeds {
     every name, site in written.sites {
       every emergency in written.emergencies + site.emergencies {
-        result.reaches(name, emergency.number, emergency.phone)
-          and result.look_up(name, emergency.number) == :complete(emergency.phone)
+        result.rings_at_once(name, emergency.number, emergency.phone)
       }
     }
   }
@@ -32,7 +36,20 @@ pub fn Plan.new(written: Draft, number_limit: Size = max_numbers) -> Plan {
     }
   }
 
-  Plan { draft: written, sites }
+  Plan { draft: written, sites, full_numbers: full_numbers_of(written) }
+}
+
+fn full_numbers_of(written: Draft) -> Directory {
+  claim every number, _ in result.numbers { names.is_full_number(number) }
+
+  var numbers = Map<Keys, Phone>()
+  for name, site in written.sites {
+    for extension in site.extensions {
+      numbers[names.full_number(site.code, extension)] = Phone { site: name, extension }
+    }
+  }
+
+  Directory(numbers)
 }
 
 // How many more numbers the plan may have.
@@ -65,6 +82,7 @@ fn meanings_at(written: Draft, name: SiteName, edit room: Room) -> List<Meaning>
 // What the keys that have been dialed so far mean at a site.
 pub fn Plan.look_up(self, site: SiteName, dialed: [u8]) -> Verdict {
   local = @sites.get(site) else return :unknown
+  if names.is_full_number(dialed) { return @full_numbers.look_up(dialed) }
   local.directory.look_up(dialed)
 }
 
@@ -72,4 +90,26 @@ pub fn Plan.look_up(self, site: SiteName, dialed: [u8]) -> Verdict {
 pub spec fn Plan.reaches(self, site: SiteName, number: [u8], phone: Phone) -> Bool {
   (@look_up(site, number) is :complete(found) | :extendable(found) and found == phone)
     and every size in 1..number.size { @look_up(site, number[..size]) is :incomplete }
+}
+
+// The same, and the last key connects the call with no wait.
+pub fn Plan.rings_at_once(self, site: SiteName, number: [u8], phone: Phone) -> Bool {
+  claim if result {
+    @reaches(site, number, phone) and @look_up(site, number) == :complete(phone)
+  }
+
+  @sites.get(site) is some(local) and local.directory.rings_at_once(number, phone)
+}
+
+pub fn Plan.has_phone(self, phone: Phone) -> Bool { @full_numbers.callbacks.has(phone) }
+
+// The number that a phone at `site` shows for a call from `caller`. It's the site's shortest number
+// for the caller that isn't hidden, or else the caller's full number.
+pub fn Plan.caller_number(self, site: SiteName, caller: Phone) -> Keys? {
+  // **Calling back.** The number that's shown reaches the caller, and there's always one to show.
+  claim if result is some(number) { @reaches(site, number, caller) }
+  claim if @sites.has(site) and @has_phone(caller) { result is not none }
+
+  local = try @sites.get(site)
+  local.directory.callbacks.get(caller) else @full_numbers.callbacks.get(caller)
 }

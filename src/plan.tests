@@ -87,3 +87,31 @@ test "a number that leaves the emergency number alone is accepted" {
   line = each("extensions 998", "rule 999 south 100", "emergency 999 south 100")
   expect problem_with("{clinics}\n{line}") == "none"
 }
+
+// ## The caller's number
+
+fn shown(plan: Plan, site: Str, caller: Phone) -> Text {
+  plan.caller_number(site, caller)?.utf8_lossy() else "nothing"
+}
+
+test "a caller is shown by the shortest number that the receiving site has for them" {
+  plan = parse(clinics)
+  expect shown(plan, "south", phone("south", "201")) == "201"
+  expect shown(plan, "north", phone("north", "201")) == "0"
+  expect shown(plan, "north", phone("south", "202")) == "402"
+}
+
+test "a number that's hidden, or that rings someone else, is never shown" {
+  plan = parse(clinics)
+  expect shown(plan, "north", phone("south", "201")) == "401"
+  expect shown(plan, "south", phone("south", "2020")) == "*2*2020*"
+  expect shown(plan, "north", phone("north", "9991")) == "*1*9991*"
+}
+
+test "a caller whom the site has no number for is shown by their full number" {
+  plan = parse(clinics)
+  expect shown(plan, "south", phone("north", "20")) == "*1*20*"
+  expect plan.look_up("south", "*1*20") == :incomplete
+  expect plan.look_up("south", "*1*20*") == :complete(phone("north", "20"))
+  expect shown(plan, "south", phone("north", "21")) == "nothing"
+}
