@@ -1,15 +1,23 @@
-// switch --listen HOST:PORT
+// ADMIN_TOKENS=name:token switch --listen HOST:PORT --admin HOST:PORT [--data DIR]
 //
 // A call switch for sites whose extensions clash. README.md describes its protocol.
 import cli
 import net
+import system
 import tasks
+import server/config
 import server/listener
+import server/saved_state
+import ./admin_session
+import ./loading
 import ./phone_session
+import ./saved { database }
 import ./switchboard { Board }
 
 data Options is cli.Cli {
   listen: net.Address,  // where phones connect
+  admin: net.Address,   // where administrators connect
+  data: cli.File?,      // the folder that holds the plan (data by default)
 }
 
 fn serve_phones(address: net.Address) {
@@ -19,12 +27,40 @@ fn serve_phones(address: net.Address) {
     phone_session.options,
     port => Console.line("phones on {address.line_with_port(port)}"),
     connection => phone_session.handle_connection(edit connection),
-    phone_session.send_goodbye,
+    send_goodbye,
   )
   if not has_listened { tasks.quit(1) }
 }
 
+fn serve_admins(address: net.Address, tokens: config.Tokens) {
+  has_listened = listener.serve(
+    address.host,
+    address.port,
+    admin_session.options,
+    port => Console.line("administrators on {address.line_with_port(port)}"),
+    connection => admin_session.handle_connection(edit connection, tokens),
+    send_goodbye,
+  )
+  if not has_listened { tasks.quit(1) }
+}
+
+fn send_goodbye(socket: net.Conn, reason: listener.EndReason) {
+  match reason {
+    :full => _ = Net.write(socket, "ERR full\n")
+    :too_long => _ = Net.write(socket, "ERR too_long\n")
+    :draining | :idle | :stopped(_) | :closed | :aborted => {}
+  }
+}
+
 fn main() {
+  system.private_file_modes()
   options = cli.read<Options>("switch")
-  with Board = switchboard.new() { serve_phones(options.listen) }
+  tokens = config.tokens_from_env("ADMIN_TOKENS")
+  data: Path = options.data?.path() else "data"
+  with saved_state.Store = database.open_in(data), Board = switchboard.new() {
+    loading.restore()
+    database.upkeep().run(() => {
+      _ = tasks.all(() => serve_phones(options.listen), () => serve_admins(options.admin, tokens))
+    })
+  }
 }

@@ -1,5 +1,4 @@
 // Handles one phone's connection.
-import net
 import shared_state
 import tasks
 import server/listener
@@ -39,12 +38,4 @@ pub fn handle_connection(edit connection: listener.Connection) {
 fn parse_register(line: [u8]) -> Phone? {
   ["REGISTER", site, extension] = (try line.utf8()).words().list() else return none
   names.parse_phone(site, extension)
-}
-
-pub fn send_goodbye(socket: net.Conn, reason: listener.EndReason) {
-  match reason {
-    :full => _ = Net.write(socket, "ERR full\n")
-    :too_long => _ = Net.write(socket, "ERR too_long\n")
-    :draining | :idle | :stopped(_) | :closed | :aborted => {}
-  }
 }

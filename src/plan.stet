@@ -14,6 +14,10 @@ pub type Plan {
 }
   claim every number, _ in @full_numbers.numbers { names.is_full_number(number) }
 
+pub fn Plan.empty() -> Plan {
+  Plan { draft: Draft {}, sites: Map(), full_numbers: Directory(Map()) }
+}
+
 pub fn parse(source: Str) -> Plan { Plan(draft.parse(source)) }
 
 pub fn Plan.new(written: Draft, number_limit: Size = max_numbers) -> Plan {

@@ -1,0 +1,81 @@
+// Handles one administrator's connection.
+import error
+import tasks
+import server/auth_throttle
+import server/config
+import server/listener
+import ./draft { InvalidPlan }
+import ./loading { LoadError }
+import ./saved { database }
+
+const max_line_size = 4_096
+const max_plan_size = 1 << 20
+
+pub const options: listener.Options = listener.Options {
+  shutdown_timeout: 4s,
+  idle_timeout: 10m,
+  request_read_timeout: 1m,
+  max_connections: 64,
+  limits: tasks.Limits { cpu: :per_slice(60s) },
+}
+
+pub fn handle_connection(edit connection: listener.Connection, tokens: config.Tokens) {
+  admin = sign_in(edit connection, tokens) else return
+  loop {
+    connection.mark_idle()
+    reply = match connection.read_line(max_line_size).utf8_lossy().words().list() {
+      ["LOAD"] => load(read_plan(edit connection), admin)
+      ["SHOW"] => listing(database.state().source.lines().map(line => Text(line)))
+      else => return connection.send("ERR bad_command\n")
+    }
+
+    connection.send(reply)
+  }
+}
+
+// Returns the administrator's name, or none if the connection should be closed.
+fn sign_in(edit connection: listener.Connection, tokens: config.Tokens) -> Text? {
+  connection.mark_idle()
+  line = connection.read_line(max_line_size).utf8_lossy()
+  if line.strip_prefix("ADMIN ") is some(token)
+      and auth_throttle.verify_token_text(connection.socket, token, tokens) is :valid(name) {
+    connection.send("OK\n")
+    return name
+  }
+
+  connection.send("ERR denied\n")
+  none
+}
+
+// Nothing happens to a plan until its END has arrived, so a dropped connection can't load half.
+fn read_plan(edit connection: listener.Connection) -> Text {
+  var source = ""
+  loop {
+    line = connection.read_line(max_line_size).utf8_lossy()
+    if line.trim() == "END" { return source }
+    source.add("{line}\n")
+    if source.size > max_plan_size { fail listener.EndReason.too_long }
+  }
+}
+
+fn load(source: Str, admin: Str) -> Text {
+  revision = loading.load(source) catch e {
+    return match e {
+      InvalidPlan(invalid) => "REFUSED {invalid}\n"
+      LoadError(reason) => "ERR {reason.name}\n"
+      error.Error(failure) => {
+        Log.line("can't save a plan: {failure}")
+        if failure.had_no_effect() { "ERR not_saved\n" } else { "ERR maybe_saved\n" }
+      }
+    }
+  }
+
+  Log.line("{admin} loaded plan {revision}")
+  "LOADED {revision}\n"
+}
+
+fn listing(lines: [Text]) -> Text {
+  var reply = "OK {lines.size}\n"
+  for line in lines { reply.add("{line}\n") }
+  reply
+}
