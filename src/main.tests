@@ -93,6 +93,141 @@ test "only a phone in the plan can register" {
   })
 }
 
+// ## Dialing
+
+// Registers each phone, such as "north/201", on a connection with that name.
+fn register(phones: [Str]) {
+  for phone in phones {
+    expect send(phone, "REGISTER {phone.replace("/", " ")}") == "REGISTERED {phone}"
+  }
+}
+
+fn receive(connection: Str) -> Text {
+  write_bytes(connection, "", 100ms).bytes().utf8_lossy().trim_end()
+}
+
+// Dials the keys one at a time, and returns the reply to the last.
+fn dial(phone: Str, keys: Str) -> Text {
+  expect send(phone, "DIAL") == "DIALTONE"
+  var reply = ""
+  for key in keys.chars { reply = send(phone, "KEY {key}") }
+  reply
+}
+
+test "a complete number rings at once, and the number that's shown calls back" {
+  with_server(() => {
+    register(["north/201", "south/201"])
+    expect dial("north/201", "820") == "MORE"
+    expect send("north/201", "KEY 1") == "RINGING south/201"
+    expect receive("south/201") == "INCOMING 7201"
+
+    expect send("north/201", "HANGUP") == "OK"
+    expect receive("south/201") == "ENDED"
+    expect dial("south/201", "7201") == "RINGING north/201"
+    expect receive("north/201") == "INCOMING 8201"
+  })
+}
+
+// At north, 201 is hidden behind 20.
+test "a caller whose own number is hidden is called back on their full number" {
+  with_server(() => {
+    register(["north/201", "north/305"])
+    expect dial("north/201", "0") == "RINGING north/305"
+    expect receive("north/305") == "INCOMING *1*201*"
+    expect send("north/305", "HANGUP") == "OK"
+    expect receive("north/201") == "ENDED"
+    expect dial("north/305", "*1*201*") == "RINGING north/201"
+  })
+}
+
+test "a number that a digit could change is called after four seconds, or at #" {
+  with_server(() => {
+    register(["north/305", "north/20", "north/201"])
+    expect dial("north/305", "20") == "WAITING"
+    wait(3500ms)
+    expect receive("north/305") == ""
+    match each("pause", "#", "digit") {
+      "pause" => {
+        wait(500ms)
+        expect receive("north/305") == "RINGING north/20"
+      }
+      "#" => expect send("north/305", "KEY #") == "RINGING north/20"
+      else => expect send("north/305", "KEY 1") == "RINGING north/201"
+    }
+  })
+}
+
+test "half a line doesn't hold up the wait for a digit" {
+  with_server(() => {
+    register(["north/305", "north/20"])
+    expect dial("north/305", "20") == "WAITING"
+    expect write_bytes("north/305", "HANG", 5s).bytes() == "RINGING north/20\n"
+    expect send("north/305", "UP") == "OK"
+  })
+}
+
+test "an emergency number rings on its last digit, even after long pauses" {
+  with_server(() => {
+    register(["north/201", "south/100"])
+    expect dial("north/201", "9") == "MORE"
+    wait(29s)
+    expect send("north/201", "KEY 9") == "MORE"
+    wait(29s)
+    expect send("north/201", "KEY 9") == "RINGING south/100"
+    expect receive("south/100") == "INCOMING 7201"
+  })
+}
+
+test "a call that fails says why, and the keys after it start nothing" {
+  with_server(() => {
+    register(["north/305"])
+    (keys, reason) = each([
+      ("5", "unknown"),
+      ("82#", "incomplete"),
+      ("#", "incomplete"),
+      ("8201", "offline"),
+      ("305", "busy"),
+    ])
+    expect dial("north/305", keys) == "FAILED {reason}"
+    expect send("north/305", "KEY 9") == "ERR not_dialing"
+  })
+}
+
+test "dialing that's abandoned ends after thirty seconds, and until then the phone is busy" {
+  with_server(() => {
+    register(["north/305", "north/20"])
+    expect dial("north/305", "8") == "MORE"
+    expect send("north/305", "DIAL") == "ERR not_idle"
+    expect dial("north/20", "305") == "FAILED busy"
+    wait(30s)
+    expect receive("north/305") == "FAILED incomplete"
+    expect dial("north/20", "305") == "RINGING north/305"
+  })
+}
+
+test "when several phones call one at once, only one rings it" {
+  with_server(() => {
+    callers = ["north/20", "north/201", "south/201"]
+    register(["south/100", "north/20", "north/201", "south/201"])
+    replies = simulate(only: [], () => tasks.map_index(3, i => dial(callers[i], "999")))
+    expect replies.sorted() == ["FAILED busy", "FAILED busy", "RINGING south/100"]
+    expect receive("south/100").lines().size == 1
+  })
+}
+
+test "a call outlasts a bad line, and ends when its phone disconnects" {
+  with_server(() => {
+    register(["north/305", "south/100"])
+    expect send("north/305", "DIAL\r\nKEY 9\nKEY 9\nKEY 12\nKEY 9")
+      == "DIALTONE\nMORE\nMORE\nERR bad_command\nRINGING south/100"
+    expect send("north/305", "K".repeat(each(1_025, 100_000))) == "ERR too_long"
+    expect receive("south/100") == "INCOMING 7305"
+
+    close("north/305")
+    expect receive("south/100") == "ENDED"
+  })
+}
+
 // ## Loading a plan
 
 const larger = clinics + "\n  extensions 444"
