@@ -228,6 +228,63 @@ test "a call outlasts a bad line, and ends when its phone disconnects" {
   })
 }
 
+// ## Talking
+
+fn connect_call(caller: Str, number: Str, callee: Str) {
+  expect dial(caller, number) == "RINGING {callee}"
+  expect receive(callee).starts_with("INCOMING ")
+  expect send(callee, "ANSWER") == "CONNECTED"
+  expect receive(caller) == "CONNECTED"
+}
+
+test "phones that talk at once each hear only their own call, in order" {
+  with_server(() => {
+    phones = ["north/201", "south/201", "north/305", "south/100"]
+    register(phones)
+    connect_call("north/201", "8201", "south/201")
+    connect_call("north/305", "999", "south/100")
+
+    replies = simulate(only: [], () => {
+      tasks.map_index(4, i => send(phones[i], "SAY one from {i}\nSAY two from {i}"))
+    })
+
+    for i, other in [1, 0, 3, 2] {
+      lines = replies[i].lines()
+      expect lines.count(line => line == "OK") == 2
+      expect lines.filter(line => line != "OK").join(",")
+        == "HEARD one from {other},HEARD two from {other}"
+    }
+  })
+}
+
+test "a message for a call that has ended doesn't go to the next caller" {
+  with_server(() => {
+    register(["north/201", "north/305", "south/100"])
+    connect_call("north/201", "999", "south/100")
+    expect send("north/201", "HANGUP") == "OK"
+    expect dial("north/305", "999") == "RINGING south/100"
+
+    expect send("south/100", "SAY private") == "ENDED\nINCOMING 7305\nERR not_connected"
+    expect send("north/305", "ANSWER") == "ERR not_ringing"
+  })
+}
+
+test "a phone that stops reading is neither flooded nor disconnected" {
+  with_server(() => {
+    register(["north/201", "south/100"])
+    connect_call("north/201", "999", "south/100")
+    message = "x".repeat(1_000)
+    replies = send("north/201", "SAY {message}\n".repeat(200).trim_end())
+    accepted = replies.lines().count(line => line == "OK")
+    expect accepted < 200 and replies.count("ERR backed_up") == 200 - accepted
+
+    expect send("north/201", "HANGUP") == "OK"
+    expect dial("north/201", "999") == "FAILED busy"
+    expect receive("south/100") == "HEARD {message}\n".repeat(accepted) + "ENDED"
+    expect dial("north/201", "999") == "RINGING south/100"
+  })
+}
+
 // ## Loading a plan
 
 const larger = clinics + "\n  extensions 444"

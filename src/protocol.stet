@@ -6,10 +6,21 @@ pub type Command =
   | dial
   | key(u8)
   | finish  // The # key, which says that the number has no more digits.
+  | answer
+  | say(Text)
   | hang_up
 
 // Why a command was refused. A refused command changes nothing.
-pub type Refusal = no_such_phone | taken | bad_command | too_long | not_idle | not_dialing
+pub type Refusal =
+  | no_such_phone
+  | taken
+  | bad_command
+  | too_long
+  | not_idle
+  | not_dialing
+  | not_ringing
+  | not_connected
+  | backed_up
 
 // Why dialing didn't ring a phone.
 pub type Failure = unknown | incomplete | offline | busy | removed
@@ -23,6 +34,8 @@ pub type Notice =
   | failed(Failure)
   | ringing(Phone)
   | incoming(caller_number: Keys)
+  | connected
+  | heard(Text)
   | ended
 
 pub fn parse_register(line: [u8]) -> Phone? {
@@ -31,10 +44,17 @@ pub fn parse_register(line: [u8]) -> Phone? {
 }
 
 pub fn parse_command(line: [u8]) -> Command? {
-  match (try line.utf8()).words().list() {
+  text = try line.utf8()
+  if text.strip_prefix("SAY ") is some(message) {
+    // With a control character, such as CR, a message could pass for a line from the switch.
+    return if message.chars.any(char => char.is_unsafe_to_print()) { none } else { :say(message) }
+  }
+
+  match text.words().list() {
     ["DIAL"] => :dial
     ["KEY", "#"] => :finish
     ["KEY", key] if key.size == 1 and key[0] is '0'..='9' | '*' => :key(key[0])
+    ["ANSWER"] => :answer
     ["HANGUP"] => :hang_up
     else => none
   }
@@ -42,6 +62,8 @@ pub fn parse_command(line: [u8]) -> Command? {
 
 expect parse_command("KEY 7") == :key('7') and parse_command("KEY *") == :key('*')
 expect parse_command(each("", "KEY", "KEY 12", "KEY a", "DIAL 201", "dial")) is none
+expect parse_command("SAY  café #1 ") == :say(" café #1 ")
+expect parse_command(each("SAY", "SAY a\rENDED", "SAY a\u{2028}ENDED")) is none
 
 pub fn Notice.line(self) -> Text {
   match self {
@@ -53,6 +75,8 @@ pub fn Notice.line(self) -> Text {
     :failed(failure) => "FAILED {failure.name}"
     :ringing(phone) => "RINGING {phone}"
     :incoming(number) => "INCOMING {number.utf8_lossy()}"
+    :connected => "CONNECTED"
+    :heard(message) => "HEARD {message}"
     :ended => "ENDED"
   }
 }

@@ -19,12 +19,13 @@ const output_added = tasks.Notify.new()
 
 pub shared port Board = SharedState<Switchboard>
 
-// The two ends of a call always name each other, as :calling and :ringing.
+// The two ends of a call always name each other, as :calling and :ringing, or both as :talking.
 type Activity =
   | idle
   | dialing(keys: Keys, deadline: MonotonicTime)
   | calling(Phone)
   | ringing(Phone)
+  | talking(Phone)
 
 data Line { activity: Activity = :idle, outbox: Text = "" }
 
@@ -90,6 +91,8 @@ pub fn Switchboard.run(edit self, edit tx: Tx, phone: Phone, command: Command, n
     :dial => @start_dialing(edit tx, phone, now)
     :key(key) => @press(edit tx, phone, key, now)
     :finish => @finish_dialing(edit tx, phone, @dialed_by(phone))
+    :answer => @answer(edit tx, phone)
+    :say(message) => @say(edit tx, phone, message)
     :hang_up => @hang_up(edit tx, phone)
   } catch refusal {
     @tell(edit tx, phone, :refused(refusal))
@@ -155,6 +158,21 @@ fn Switchboard.ring(edit self, edit tx: Tx, caller: Phone, callee: Phone) {
   @move(edit tx, callee, :ringing(caller), :incoming(number))
 }
 
+// Text only flows after an answer, so a message that was meant for a call that has just ended can't
+// go to the next caller.
+fn Switchboard.answer(edit self, edit tx: Tx, callee: Phone) {
+  :ringing(caller) = copy @lines.at(callee).activity else fail Refusal.not_ringing
+  @move(edit tx, callee, :talking(caller), :connected)
+  @move(edit tx, caller, :talking(callee), :connected)
+}
+
+fn Switchboard.say(edit self, edit tx: Tx, speaker: Phone, message: Str) {
+  :talking(hearer) = @lines.at(speaker).activity else fail Refusal.not_connected
+  if @lines.at(hearer).is_backed_up() { fail Refusal.backed_up }
+  @tell(edit tx, hearer, :heard(message))
+  @tell(edit tx, speaker, :ok)
+}
+
 fn Switchboard.hang_up(edit self, edit tx: Tx, phone: Phone) {
   @release_other_end(edit tx, phone)
   @move(edit tx, phone, :idle, :ok)
@@ -163,6 +181,6 @@ fn Switchboard.hang_up(edit self, edit tx: Tx, phone: Phone) {
 fn Switchboard.release_other_end(edit self, edit tx: Tx, phone: Phone) {
   match @lines.at(phone).activity {
     :idle | :dialing(_, _) => {}
-    :calling(other) | :ringing(other) => @move(edit tx, other, :idle, :ended)
+    :calling(other) | :ringing(other) | :talking(other) => @move(edit tx, other, :idle, :ended)
   }
 }
