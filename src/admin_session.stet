@@ -1,12 +1,17 @@
 // Handles one administrator's connection.
+import cores
 import error
+import shared_state
 import tasks
 import server/auth_throttle
 import server/config
 import server/listener
 import ./draft { InvalidPlan }
 import ./loading { LoadError }
+import ./names { SiteName }
+import ./reports { Question }
 import ./saved { database }
+import ./switchboard { Board }
 
 const max_line_size = 4_096
 const max_plan_size = 1 << 20
@@ -26,6 +31,9 @@ pub fn handle_connection(edit connection: listener.Connection, tokens: config.To
     reply = match connection.read_line(max_line_size).utf8_lossy().words().list() {
       ["LOAD"] => load(read_plan(edit connection), admin)
       ["SHOW"] => listing(database.state().source.lines().map(line => Text(line)))
+      ["AMBIGUOUS", site] => report(site, :ambiguous)
+      ["HIDDEN", site] => report(site, :hidden)
+      ["UNREACHABLE", site] => report(site, :unreachable)
       else => return connection.send("ERR bad_command\n")
     }
 
@@ -72,6 +80,16 @@ fn load(source: Str, admin: Str) -> Text {
 
   Log.line("{admin} loaded plan {revision}")
   "LOADED {revision}\n"
+}
+
+fn report(site: Str, question: Question) -> Text {
+  name = SiteName.of(site) else return "ERR no_such_site\n"
+  current = shared_state.read(Board, board => board.plan)
+  reply = cores.compute(() => {
+    listing(reports.answer(current, name, question) else return "ERR no_such_site\n")
+  })
+
+  reply else "ERR canceled\n"
 }
 
 fn listing(lines: [Text]) -> Text {
