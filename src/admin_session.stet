@@ -7,7 +7,7 @@ import server/auth_throttle
 import server/config
 import server/listener
 import ./draft { InvalidPlan }
-import ./loading { LoadError }
+import ./loading { BreaksNumbers, LoadError }
 import ./names { SiteName }
 import ./reports { Question }
 import ./saved { database }
@@ -29,8 +29,9 @@ pub fn handle_connection(edit connection: listener.Connection, tokens: config.To
   loop {
     connection.mark_idle()
     reply = match connection.read_line(max_line_size).utf8_lossy().words().list() {
-      ["LOAD"] => load(read_plan(edit connection), admin)
-      ["SHOW"] => listing(database.state().source.lines().map(line => Text(line)))
+      ["LOAD"] => load(read_plan(edit connection), :keep_numbers, admin)
+      ["RENUMBER"] => load(read_plan(edit connection), :renumber, admin)
+      ["SHOW"] => listing("OK", database.state().source.lines().map(line => Text(line)))
       ["AMBIGUOUS", site] => report(site, :ambiguous)
       ["HIDDEN", site] => report(site, :hidden)
       ["UNREACHABLE", site] => report(site, :unreachable)
@@ -66,10 +67,11 @@ fn read_plan(edit connection: listener.Connection) -> Text {
   }
 }
 
-fn load(source: Str, admin: Str) -> Text {
-  revision = loading.load(source) catch e {
+fn load(source: Str, mode: loading.Mode, admin: Str) -> Text {
+  revision = loading.load(source, mode) catch e {
     return match e {
       InvalidPlan(invalid) => "REFUSED {invalid}\n"
+      BreaksNumbers(broken) => listing("BREAKS", broken.numbers)
       LoadError(reason) => "ERR {reason.name}\n"
       error.Error(failure) => {
         Log.line("can't save a plan: {failure}")
@@ -78,7 +80,7 @@ fn load(source: Str, admin: Str) -> Text {
     }
   }
 
-  Log.line("{admin} loaded plan {revision}")
+  Log.line("{admin} loaded plan {revision} ({mode.name})")
   "LOADED {revision}\n"
 }
 
@@ -86,14 +88,14 @@ fn report(site: Str, question: Question) -> Text {
   name = SiteName.of(site) else return "ERR no_such_site\n"
   current = shared_state.read(Board, board => board.plan)
   reply = cores.compute(() => {
-    listing(reports.answer(current, name, question) else return "ERR no_such_site\n")
+    listing("OK", reports.answer(current, name, question) else return "ERR no_such_site\n")
   })
 
   reply else "ERR canceled\n"
 }
 
-fn listing(lines: [Text]) -> Text {
-  var reply = "OK {lines.size}\n"
+fn listing(status: Str, lines: [Text]) -> Text {
+  var reply = "{status} {lines.size}\n"
   for line in lines { reply.add("{line}\n") }
   reply
 }

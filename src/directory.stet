@@ -103,3 +103,22 @@ pub fn Directory.rings_at_once(self, number: [u8], phone: Phone) -> Bool {
 
   @reaches(number, phone) and not @continuations.has(number)
 }
+
+// Each number that reaches a phone here reaches the same phone in `next`.
+pub spec fn Directory.is_kept_by(self, next: Directory) -> Bool {
+  every number, phone in @numbers {
+    if @reaches(number, phone) { next.reaches(number, phone) }
+  }
+}
+
+// Returns the numbers that reach a phone here, but wouldn't reach it in `next`.
+pub fn Directory.numbers_broken_by(self, next: Directory) -> List<Keys> {
+  claim result.is_empty() == @is_kept_by(next)
+
+  var broken = List<Keys>()
+  for number, phone in @numbers {
+    if @reaches(number, phone) and not next.reaches(number, phone) { broken.push(copy number) }
+  }
+
+  broken
+}

@@ -10,13 +10,23 @@ pub type LoadError =
   | conflict  // Another administrator's plan was accepted while this one was being checked.
   | canceled
 
+// Whether a plan may break numbers that phones could have been shown.
+pub type Mode = keep_numbers | renumber
+
+pub data BreaksNumbers { numbers: List<Text> }
+
 // Returns the plan's revision.
-pub fn load(source: Str) -> Int {
+pub fn load(source: Str, mode: Mode) -> Int {
   // A save that reported a failure may have worked, and then the switchboard is behind the disk.
   restore()
 
-  replaces = shared_state.read(Board, board => board.revision)
+  (current, replaces) = shared_state.read(Board, board => (board.plan, board.revision))
   next = compile(source)
+  if mode is :keep_numbers {
+    numbers = cores.compute(() => current.numbers_broken_by(next)) else fail LoadError.canceled
+    if not numbers.is_empty() { fail BreaksNumbers { numbers } }
+  }
+
   if not saved.save_plan(source, replaces) { fail LoadError.conflict }
   install(next, replaces + 1)
   replaces + 1
@@ -36,5 +46,5 @@ fn compile(source: Str) -> Frozen<Plan> {
 }
 
 fn install(next: Frozen<Plan>, revision: Int) {
-  shared_state.change(Board, (board, _) => board.install(next, revision))
+  shared_state.change(Board, (board, tx) => board.install(edit tx, next, revision))
 }

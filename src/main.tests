@@ -350,6 +350,66 @@ test "whatever fails, a plan that was accepted is kept, and the phones get the o
   })
 }
 
+// ## Changing the plan
+
+fn renumber(source: Str) -> Text { send("admin", "RENUMBER\n{source}\nEND") }
+
+test "a number that was shown still calls back after later plans and a restart" {
+  with_server(() => {
+    register(["north/305", "south/201"])
+    expect dial("north/305", "8201") == "RINGING south/201"
+    expect receive("south/201") == "INCOMING 7305"
+
+    // Once 6 is the number that's shown, 7305 is still protected.
+    shorter = "{clinics}\n  rule 6 north 305"
+    expect load(shorter) == "LOADED 2"
+    for phone in ["north/305", "south/201", "admin"] { close(phone) }
+    power_loss()
+    start([])
+    sign_in("admin")
+    expect load("{shorter}\n  extensions {each("7305", "73")}")
+      == "BREAKS 1\n7305 for north/305 at south"
+
+    register(["north/305", "south/201"])
+    expect dial("south/201", "7305") == "RINGING north/305"
+  })
+}
+
+test "renumbering can remove a phone, which keeps its call but can't make another" {
+  with_server(() => {
+    register(["north/305", "south/100"])
+    connect_call("north/305", "999", "south/100")
+    expect renumber(clinics.replace("201 305", "201")) == "LOADED 2"
+    expect send("north/305", "SAY help") == "REMOVED\nOK"
+    expect send("south/100", "HANGUP") == "HEARD help\nOK"
+    expect receive("north/305") == "ENDED"
+
+    expect dial("north/305", "8100") == "FAILED removed"
+    expect dial("south/100", "73") == "FAILED unknown"
+  })
+}
+
+test "renumbering can't hide an emergency number" {
+  with_server(() => {
+    expect renumber("{clinics}\n  rule 9 north 20")
+      == "REFUSED line 1: at south, emergency number 999 is hidden by 9, which rings north/20"
+  })
+}
+
+test "when two administrators give one number to different phones at once, only one does" {
+  with_server(() => {
+    plans = ["{clinics}\n  rule 6 north 20", "{clinics}\n  rule 6 north 305"]
+    for i in 0..2 { sign_in("admin{i}") }
+    replies = simulate(only: [], () => {
+      tasks.map_index(2, i => send("admin{i}", "LOAD\n{plans[i]}\nEND"))
+    })
+
+    winner = replies.find("LOADED 2") else panic("neither plan was loaded")
+    expect replies[1 - winner] == "ERR conflict" or replies[1 - winner].starts_with("BREAKS 1\n6 ")
+    expect plan_is(plans[winner])
+  })
+}
+
 // ## Questions about the plan
 
 test "an administrator can ask about each site's numbers" {

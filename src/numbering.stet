@@ -11,7 +11,9 @@ pub type Numbering {
   // The meanings that lost to an earlier one for the same number, or to a shorter emergency number.
   pub readonly overruled: List<Meaning>,
 }
-  claim every number, _ in @directory.numbers { not names.is_full_number(number) }
+  claim every number, _ in @directory.numbers {
+    number.size > 0 and not names.is_full_number(number)
+  }
 
 // Returns the numbers that a rule gives to phones that exist.
 pub fn meanings_of_rule(plan: Draft, rule: Rule) -> List<Meaning> {

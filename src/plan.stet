@@ -117,3 +117,62 @@ pub fn Plan.caller_number(self, site: SiteName, caller: Phone) -> Keys? {
   local = try @sites.get(site)
   local.directory.callbacks.get(caller) else @full_numbers.callbacks.get(caller)
 }
+
+// Describes each number that reaches a phone now, and wouldn't under `next`. It's not enough to
+// keep the numbers that this plan shows, since a phone may still have one from an earlier plan.
+pub fn Plan.numbers_broken_by(self, next: Plan) -> List<Text> {
+  // **Calling back later.** If nothing is listed, every number that worked goes on working.
+  claim if result.is_empty() {
+    every site: SiteName, number: Keys, phone: Phone {
+      if @reaches(site, number, phone) { next.reaches(site, number, phone) }
+    }
+  }
+
+  var broken = describe_broken(@full_numbers, next.full_numbers, "every site")
+  for name, local in @sites {
+    if next.sites.get(name) is some(later) {
+      broken.append(describe_broken(local.directory, later.directory, name))
+    } else {
+      broken.push("every number at {name}")
+    }
+  }
+
+  prove if broken.is_empty() { @is_kept_by(next) }
+  prove every site: SiteName, number: Keys, phone: Phone {
+    if @is_kept_by(next) and @reaches(site, number, phone) { next.reaches(site, number, phone) }
+  } by {
+    number_is_kept(self, next, site, number, phone)
+  }
+
+  broken
+}
+
+spec fn Plan.is_kept_by(self, next: Plan) -> Bool {
+  @full_numbers.is_kept_by(next.full_numbers) and every name, local in @sites {
+    next.sites.get(name) is some(later) and local.directory.is_kept_by(later.directory)
+  }
+}
+
+proof fn number_is_kept(current: Plan, next: Plan, site: SiteName, number: Keys, phone: Phone) {
+  claim if current.is_kept_by(next) and current.reaches(site, number, phone) {
+    next.reaches(site, number, phone)
+  }
+
+  if current.is_kept_by(next) and current.reaches(site, number, phone) {
+    if names.is_full_number(number) {
+      prove current.full_numbers.reaches(number, phone)
+      prove next.full_numbers.reaches(number, phone)
+    } else {
+      prove current.sites[site].directory.reaches(number, phone)
+      prove next.sites[site].directory.reaches(number, phone)
+    }
+  }
+}
+
+fn describe_broken(current: Directory, next: Directory, place: Str) -> List<Text> {
+  claim result.is_empty() == current.is_kept_by(next)
+
+  current.numbers_broken_by(next).map(number => {
+    "{number.utf8_lossy()} for {current.numbers[number]} at {place}"
+  })
+}

@@ -115,3 +115,22 @@ test "a caller whom the site has no number for is shown by their full number" {
   expect plan.look_up("south", "*1*20*") == :complete(phone("north", "20"))
   expect shown(plan, "south", phone("north", "21")) == "nothing"
 }
+
+// ## Changing the plan
+
+const two_sites = "site a 1\nextensions 10\nrule 8XX b XX\nsite b 2\nextensions 20"
+
+fn broken_by(next: Str) -> Text { parse(two_sites).numbers_broken_by(parse(next)).join("; ") }
+
+expect broken_by(two_sites + each("", "\nextensions 21 201", "\nrule 0 b 20", "\nsite c 3")) == ""
+expect broken_by("{two_sites}\nextensions 2") == "20 for b/20 at b"
+expect broken_by(two_sites.replace("10", "10 820")) == "820 for b/20 at a"
+expect broken_by(two_sites.replace("site b 2", "site b 3")) == "*2*20* for b/20 at every site"
+
+expect broken_by("site a 1\nextensions 10")
+  == "*2*20* for b/20 at every site; 820 for b/20 at a; every number at b"
+
+test "a number that's hidden was never shown, so it's free to change" {
+  before = parse("{two_sites}\nrule 201 a 10")
+  expect before.numbers_broken_by(parse(two_sites)).is_empty()
+}

@@ -37,6 +37,7 @@ pub type Notice =
   | connected
   | heard(Text)
   | ended
+  | removed  // The phone is no longer in the plan.
 
 pub fn parse_register(line: [u8]) -> Phone? {
   ["REGISTER", site, extension] = (try line.utf8()).words().list() else return none
@@ -78,5 +79,6 @@ pub fn Notice.line(self) -> Text {
     :connected => "CONNECTED"
     :heard(message) => "HEARD {message}"
     :ended => "ENDED"
+    :removed => "REMOVED"
   }
 }

@@ -43,9 +43,13 @@ pub fn new() -> SharedState<Switchboard> {
   shared_state.new(Switchboard {}, Switchboard.visit_tables)
 }
 
-// Does nothing if this revision or a later one is already in force.
-pub fn Switchboard.install(edit self, next: Frozen<Plan>, revision: Int) {
+// Does nothing if this revision or a later one is already in force. A phone that the plan drops
+// keeps its connection and its call, which may be an emergency.
+pub fn Switchboard.install(edit self, edit tx: Tx, next: Frozen<Plan>, revision: Int) {
   if revision <= @revision { return }
+  dropped = @lines.keys_where((phone, _) => @plan.has_phone(phone) and not next.has_phone(phone))
+  for phone in dropped { @tell(edit tx, phone, :removed) }
+
   @plan = next
   @revision = revision
 }
