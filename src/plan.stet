@@ -35,7 +35,8 @@ pub fn Plan.new(written: Draft, number_limit: Size = max_numbers) -> Plan {
   for name, site in written.sites {
     emergencies = (copy written.emergencies) + site.emergencies
     room.spend(emergencies.size, site.line)
-    sites[name] = Numbering(meanings_at(written, name, edit room), emergencies) catch invalid {
+    meanings = meanings_at(written, name, edit room)
+    sites[name] = Numbering(meanings, emergencies) catch invalid {
       fail InvalidPlan { ..invalid, problem: "at {name}, {invalid.problem}" }
     }
   }

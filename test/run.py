@@ -1,0 +1,137 @@
+#!/usr/bin/env python3
+"""Runs the built switch with the largest plan and hundreds of phones, and kills and restarts it."""
+import os
+import socket
+import subprocess
+import time
+
+PORT = int(os.environ["PORT"])
+TOKEN = os.urandom(16).hex()
+SITES, EXTENSIONS = 50, 400
+
+
+class Client:
+    def __init__(self, port):
+        self.socket = socket.create_connection(("127.0.0.1", port), timeout=120)
+        self.input = self.socket.makefile()
+
+    def send(self, line):
+        self.socket.sendall(f"{line}\n".encode())
+
+    def read(self):
+        return self.input.readline().rstrip("\n")
+
+    def expect(self, line):
+        got = self.read()
+        assert got == line, f"expected {line!r}, got {got!r}"
+
+    def ask(self, line, reply):
+        self.send(line)
+        self.expect(reply)
+
+    def listing(self, request, status="OK"):
+        self.send(request)
+        word, count = self.read().split()
+        assert word == status, word
+        return [self.read() for _ in range(int(count))]
+
+
+def start():
+    server = subprocess.Popen(
+        [os.environ["PROGRAM"], "--listen", f"127.0.0.1:{PORT}", "--admin", f"127.0.0.1:{PORT + 1}"],
+        env={**os.environ, "ADMIN_TOKENS": f"test:{TOKEN}"},
+        stdout=subprocess.PIPE,
+    )
+    for _ in range(2):
+        assert server.stdout.readline(), "the switch didn't start"
+    return server
+
+
+def sign_in():
+    admin = Client(PORT + 1)
+    admin.ask(f"ADMIN {TOKEN}", "OK")
+    return admin
+
+
+def register(site, extension):
+    phone = Client(PORT)
+    phone.ask(f"REGISTER s{site} {extension}", f"REGISTERED s{site}/{extension}")
+    return phone
+
+
+def dial(phone, number, callee):
+    phone.ask("DIAL", "DIALTONE")
+    for key in number[:-1]:
+        phone.ask(f"KEY {key}", "MORE")
+    phone.ask(f"KEY {number[-1]}", f"RINGING {callee}")
+
+
+def largest_plan(prefix):
+    """20,000 phones and a million numbers: every site has a prefix for every other."""
+    lines = []
+    for site in range(SITES):
+        lines.append(f"site s{site} {site}")
+        lines.append("extensions " + " ".join(str(100 + i) for i in range(EXTENSIONS)))
+        lines += [f"rule {prefix}{to:02}XXX s{to} XXX" for to in range(SITES) if to != site]
+    return "\n".join(lines)
+
+
+def check_reports(admin, plan):
+    assert admin.listing("SHOW") == plan.split("\n")
+    for question in ["AMBIGUOUS", "HIDDEN", "UNREACHABLE"]:
+        assert admin.listing(f"{question} s7") == []
+
+
+def check_calls():
+    """Two hundred calls are up at once, and each is then returned."""
+    pairs = [(n, register(0, n), register(1 + n % 49, n)) for n in range(100, 300)]
+    for n, caller, callee in pairs:
+        dial(caller, f"8{1 + n % 49:02}{n}", f"s{1 + n % 49}/{n}")
+        callee.expect(f"INCOMING 800{n}")
+        callee.ask("ANSWER", "CONNECTED")
+        caller.expect("CONNECTED")
+    for n, caller, _ in pairs:
+        caller.send(f"SAY {n:01020}\nHANGUP")
+    for n, caller, callee in pairs:
+        callee.expect(f"HEARD {n:01020}")
+        callee.expect("ENDED")
+        dial(callee, f"800{n}", f"s0/{n}")
+
+
+def check_phones_are_served_during(admin, request):
+    """Sends the request, and returns the longest that a phone waited for a reply meanwhile."""
+    phone, slowest = register(0, 499), 0
+    admin.send(request)
+    for _ in range(100):
+        began = time.monotonic()
+        phone.ask("HANGUP", "OK")
+        slowest = max(slowest, time.monotonic() - began)
+        time.sleep(0.02)
+    return slowest
+
+
+server = start()
+try:
+    plan = largest_plan(8)
+    admin = sign_in()
+    admin.ask(f"LOAD\n{plan}\nEND", "LOADED 1")
+    admin.ask(
+        f"LOAD\n{plan}\nrule 0 s0 100\nEND",
+        "REFUSED line 2551: a plan has at most 1000000 numbers, once its rules are applied",
+    )
+    assert len(admin.listing(f"LOAD\n{largest_plan(7)}\nEND", "BREAKS")) == 980_000
+
+    slowest = check_phones_are_served_during(admin, f"LOAD\n{plan}\nEND")
+    admin.expect("LOADED 2")
+    print(f"while a plan loaded, a phone waited {slowest * 1000:.0f} ms at most")
+
+    server.kill()
+    server.wait()
+    server = start()
+    check_reports(sign_in(), plan)
+    check_calls()
+
+    server.terminate()
+    assert server.wait(30) == 0
+finally:
+    server.kill()
