@@ -14,12 +14,34 @@
   with extension 99 and emergency number 999 is refused.
 
 ## Rules that must always hold
-1. When I've dialed a number that no further digit could change, it connects at once. While a
+1. When I've dialed a number that no further digit could change, it rings at once. While a
    further digit could change it, the switch gives me time to dial that digit.
 2. When I dial the number that my phone showed for a call, I reach the phone that called me, even if
-   I pause between digits.
+   I pause between digits, and even if the plan has changed, short of a `RENUMBER`.
 3. A declared emergency number rings its phone on the last digit, even if I pause between digits. A
    plan that would get in the way of that is refused.
 4. What I say goes only to the phone that I'm connected to, in order, and I'm in one call at most.
 5. Only an administrator can see or change the plan. A refused plan changes nothing, and an accepted
    one survives a crash.
+
+## Other rules
+- A new switch has an empty plan, so no phone can register until one is loaded.
+- A phone is busy while it's dialing, ringing or talking, so calling yourself gives `busy`.
+- A phone rings until one end hangs up or disconnects.
+- A rule leads straight to an extension. The other site's rules aren't applied to the result.
+- A rule only makes numbers for extensions that are declared, whether or not they're online, so an
+  unused part of its pattern hides nothing and delays nothing.
+- A site can't point an emergency number that's for every site at a phone of its own. To have a desk
+  at each site, declare the number at each.
+- Of two caller's numbers of the same length, the extension is shown, or else the earlier rule's. It
+  may be a short code or an emergency number.
+- If the plan changes while a phone is dialing, all of its keys are read by the new plan.
+- A phone that a plan drops keeps its connection and its call, but can't make or get another.
+- A message with a control character, even a tab, or a mark that changes the direction of text is
+  refused as `bad_command`.
+- Once 16 KiB is waiting to go to a phone, messages to it are refused as `backed_up` and calls find
+  it busy. It's disconnected only if it reads nothing for a minute.
+- A connection is closed if it hasn't registered in a minute, or if a line takes 30 seconds to
+  arrive. A registered phone may be silent for any time.
+- Up to 64 administrators may be connected. Each may be silent for ten minutes, and send lines of up
+  to 4,096 bytes, so a long list of extensions takes several `extensions` lines.
