@@ -178,6 +178,17 @@ test "an emergency number rings on its last digit, even after long pauses" {
   })
 }
 
+test "a phone that's been silent for an hour still rings, but one that stalls in a line is dropped" {
+  with_server(() => {
+    register(["north/201", "north/305", "south/100"])
+    expect send("south/100", "DIAL\nHANGUP") == "DIALTONE\nOK"
+    expect write_bytes("north/305", "DI", 35s).is_closed()
+    wait(1h, jumps: 10)
+    expect dial("north/201", "305") == "FAILED offline"
+    expect dial("north/201", "999") == "RINGING south/100"
+  })
+}
+
 test "a call that fails says why, and the keys after it start nothing" {
   with_server(() => {
     register(["north/305"])
