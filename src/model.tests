@@ -14,12 +14,20 @@ type Statement =
   | prefix(at: Place, Digit?, to: Place, added: Digit?, wildcards: Digit)
   | short_code(at: Place, Number, to: Place, Number)
 
-// It rings the desk, which every generated plan has. With no place, it's for both sites.
-data Emergency { at: Place?, number: Number }
+// It rings a site's desk, which is extension 0. With no place, it's for both sites.
+data Emergency { at: Place?, number: Number, desk: Place }
+type Emergencies = List<Emergency> where it.size <= 4
 
-data Sample { statements: List<Statement>, emergency: Emergency? }
+table Codes     | a: Str | b: Str {
+  a_begins_b    | "1"    | "12"
+  b_begins_a    | "11"   | "1"
+  same_as_value | "1"    | "01"
+  apart         | "0"    | "1"
+}
 
-const desk = Phone { site: "b", extension: "0" }
+data Sample { codes: Codes, statements: List<Statement>, emergencies: Emergencies }
+
+data Rule { dialed: Text, to: Place, target: Text }
 
 fn digit_text(digit: Digit?) -> Text {
   if digit is some(it) { "{it}" } else { "" }
@@ -27,8 +35,12 @@ fn digit_text(digit: Digit?) -> Text {
 
 fn Number.text(self) -> Text { "{@first}{digit_text(@second)}{digit_text(@third)}" }
 
+fn Sample.code(self, place: Place) -> Str {
+  if place is :a { @codes.a } else { @codes.b }
+}
+
 fn Sample.extensions(self, place: Place) -> List<Text> {
-  var found: List<Text> = if place is :b { ["0"] } else { [] }
+  var found: List<Text> = ["0"]
   for statement in @statements {
     if statement is :extension(at, number) and at == place { found.push_unique(number.text()) }
   }
@@ -36,57 +48,82 @@ fn Sample.extensions(self, place: Place) -> List<Text> {
   found
 }
 
-// Each rule as it's written: what's dialed, the site and the extension.
-fn Sample.rules(self, place: Place) -> List<(Text, Place, Text)> {
+fn Sample.rules(self, place: Place) -> List<Rule> {
   @statements.filter_map(statement => match statement {
     :prefix(at, digit, to, added, wildcards) if at == place => {
-      (digit_text(digit) + "X".repeat(wildcards), to, digit_text(added) + "X".repeat(wildcards))
+      xs = "X".repeat(wildcards)
+      Rule { dialed: digit_text(digit) + xs, to, target: digit_text(added) + xs }
     }
-    :short_code(at, code, to, target) if at == place => (code.text(), to, target.text())
+    :short_code(at, code, to, target) if at == place => {
+      Rule { dialed: code.text(), to, target: target.text() }
+    }
     else => none
   })
 }
 
-fn Sample.source(self) -> Text {
-  var source = ""
-  if @emergency is some(it) and it.at is none { source.add("emergency {it.number.text()} b 0\n") }
+fn Sample.emergency_lines(self, place: Place?) -> List<Text> {
+  @emergencies
+    .filter(emergency => emergency.at == place)
+    .map(emergency => "emergency {emergency.number.text()} {emergency.desk.name} 0")
+}
+
+fn Sample.site_line(self, place: Place) -> Text { "site {place.name} {@code(place)}" }
+
+fn Sample.lines(self) -> List<Text> {
+  var lines = @emergency_lines(none)
   for place in Place.all {
-    source.add("site {place.name} {Int(place)}\n")
-    for extension in @extensions(place) { source.add("extensions {extension}\n") }
-    for (dialed, to, target) in @rules(place) { source.add("rule {dialed} {to.name} {target}\n") }
-    if @emergency is some(it) and it.at == place {
-      source.add("emergency {it.number.text()} b 0\n")
+    lines.push(@site_line(place))
+    for rule in @rules(place) {
+      lines.push("rule {rule.dialed} {rule.to.name} {rule.target}")
     }
+
+    for extension in @extensions(place) { lines.push("extensions {extension}") }
+    lines.append(@emergency_lines(place))
   }
 
-  source
+  lines
 }
 
 // ## The model
 
-fn Sample.emergency_at(self, place: Place) -> Text? {
-  emergency = try @emergency
-  if (emergency.at else place) == place { emergency.number.text() } else { none }
+// Each emergency number that applies at a place, and its phone.
+fn Sample.emergencies_at(self, place: Place) -> List<(Text, Phone)> {
+  @emergencies.filter(emergency => (emergency.at else place) == place).map(emergency => {
+    (emergency.number.text(), Phone { site: emergency.desk.name, extension: "0" })
+  })
 }
 
-// Every phone that the plan gives these digits to, with the one that wins first.
-fn Sample.meanings(self, place: Place, digits: Str) -> List<Phone> {
-  var found = List<Phone>()
-  if @extensions(place).has(digits) { found.push(Phone { site: place.name, extension: digits }) }
-  for (dialed, to, target) in @rules(place) {
-    fixed = dialed.replace("X", "")
-    if dialed.size != digits.size or not digits.starts_with(fixed) { continue }
-    extension = target.replace("X", "") + digits[fixed.size..]
-    if @extensions(to).has(extension) { found.push_unique(Phone { site: to.name, extension }) }
+fn Sample.apply(self, rule: Rule, digits: Str) -> Phone? {
+  fixed = rule.dialed.replace("X", "")
+  if rule.dialed.size != digits.size or not digits.starts_with(fixed) { return none }
+  extension = rule.target.replace("X", "") + digits[fixed.size..]
+  if @extensions(rule.to).has(extension) { Phone { site: rule.to.name, extension } } else { none }
+}
+
+// For each run of digits, every phone that the plan gives it to, with the one that wins first.
+fn Sample.meanings(self, place: Place) -> Map<Text, List<Phone>> {
+  var meanings = Map<Text, List<Phone>>()
+  for extension in @extensions(place) {
+    meanings[extension] = [Phone { site: place.name, extension }]
   }
 
-  if @emergency_at(place) == digits { found.push_unique(desk) }
-  found
+  for rule in @rules(place) {
+    for digits in candidates {
+      phone = @apply(rule, digits) else continue
+      meanings.get_or_insert(digits, []).push_unique(phone)
+    }
+  }
+
+  for (number, desk) in @emergencies_at(place) {
+    meanings.get_or_insert(number, []).push_unique(desk)
+  }
+
+  meanings
 }
 
 fn is_longer(number: Str, start: Str) -> Bool { number != start and number.starts_with(start) }
 
-// Everything that could be a number in a sample.
+// Everything that could be a site's own number in a sample.
 fn all_digits() -> List<Text> {
   var all: List<Text> = ["1", "2", "3"]
   for at in 0..3 + 9 + 27 {
@@ -99,79 +136,169 @@ fn all_digits() -> List<Text> {
 const candidates = all_digits()
 
 fn Sample.hides_emergency(self, place: Place) -> Bool {
-  emergency = @emergency_at(place) else return false
-  @meanings(place, emergency).size > 1
-    or candidates.any(digits => is_longer(emergency, digits) and @meanings(place, digits).size > 0)
+  meanings = @meanings(place)
+  @emergencies_at(place).any(((emergency, _)) => {
+    meanings[emergency].size > 1 or meanings.any((number, _) => is_longer(emergency, number))
+  })
 }
 
 // The numbers that can be finished, and the phone that each one rings.
 fn Sample.numbers(self, place: Place) -> Map<Text, Phone> {
   var numbers = Map<Text, Phone>()
-  for digits in candidates {
-    is_cut_off = @emergency_at(place) is some(emergency) and is_longer(digits, emergency)
-    if not is_cut_off and @meanings(place, digits).first() is some(phone) {
-      numbers[digits] = phone
+  for digits, phones in @meanings(place) {
+    is_cut_off = @emergencies_at(place).any(((emergency, _)) => is_longer(digits, emergency))
+    if not is_cut_off { numbers[digits] = phones[0] }
+  }
+
+  numbers
+}
+
+fn Sample.full_numbers(self) -> Map<Text, Phone> {
+  var numbers = Map<Text, Phone>()
+  for place in Place.all {
+    for extension in @extensions(place) {
+      numbers["*{@code(place)}*{extension}*"] = Phone { site: place.name, extension }
     }
   }
 
   numbers
 }
 
-// ## The comparison
-
-// The first word of each line in a report, which is the number or the phone that it's about.
-fn subjects(real: Plan, place: Place, question: Question) -> Set<Text> {
-  lines = reports.answer(real, place.name, question) else panic("the site exists")
-  Set.of(lines.filter(line => not line.contains(" on line ")).map(line => Text(line.cut(' ').0)))
+fn verdict(numbers: Map<Text, Phone>, keys: Str) -> Verdict {
+  can_change = numbers.any((number, _) => is_longer(number, keys))
+  match numbers.get(keys) {
+    some(phone) => if can_change { :extendable(phone) } else { :complete(phone) }
+    none => if can_change { :incomplete } else { :unknown }
+  }
 }
 
-fn compare_site(sample: Sample, real: Plan, place: Place) {
+fn hider(numbers: Map<Text, Phone>, digits: Str) -> Text? {
+  numbers.keys().filter(number => is_longer(digits, number)).min_by(number => number.size)
+}
+
+// ## The comparison
+
+fn compare_numbers(sample: Sample, real: Plan, place: Place) {
   numbers = sample.numbers(place)
-  var ambiguous = Set<Text>(), hidden = Set<Text>(), unreachable = Set<Text>()
   for digits in candidates {
-    can_change = numbers.any((number, _) => is_longer(number, digits))
-    expected: Verdict = match numbers.get(digits) {
-      some(phone) => if can_change { :extendable(phone) } else { :complete(phone) }
-      none => if can_change { :incomplete } else { :unknown }
+    expect real.look_up(place.name, digits) == verdict(numbers, digits)
+  }
+}
+
+// Tries each site's code with every site's extensions, a key at a time and then a key too far.
+fn compare_full_numbers(sample: Sample, real: Plan, place: Place) {
+  numbers = sample.full_numbers()
+  for _, phone in numbers {
+    expect real.has_phone(phone)
+    for other in Place.all {
+      keys = "*{sample.code(other)}*{phone.extension}*1"
+      for size in 1..=keys.size {
+        expect real.look_up(place.name, keys[..size]) == verdict(numbers, keys[..size])
+      }
     }
+  }
+}
 
-    expect real.look_up(place.name, digits) == expected
+fn compare_caller_numbers(sample: Sample, real: Plan, place: Place) {
+  numbers = sample.numbers(place)
+  for full_number, phone in sample.full_numbers() {
+    shown = real.caller_number(place.name, phone) else panic("there's no number to show")
+    usable = numbers.keys().filter(it => numbers[it] == phone and hider(numbers, it) is none)
+    if usable.map(number => number.size).min() is some(shortest) {
+      expect usable.has(shown.utf8_lossy()) and shown.size == shortest
+    } else {
+      expect shown == full_number
+    }
+  }
+}
 
-    meaning_count = sample.meanings(place, digits).size
-    if numbers.has(digits) and (can_change or meaning_count > 1) { ambiguous.add(digits) }
-    if meaning_count > 0 and numbers.any((number, _) => is_longer(digits, number)) {
-      hidden.add(digits)
+fn report(real: Plan, place: Place, question: Question) -> List<Text> {
+  reports.answer(real, place.name, question) else panic("the site exists")
+}
+
+fn compare_ambiguous(sample: Sample, real: Plan, place: Place) {
+  (numbers, meanings) = (sample.numbers(place), sample.meanings(place))
+  lines = report(real, place, :ambiguous)
+  var expected = List<Text>()
+  for number, phone in numbers {
+    for loser in meanings[number][1..] { expected.push("{number} rings {phone} and not {loser}") }
+
+    // Any of the longer numbers will do as the example.
+    choices = numbers.keys()
+      .filter(longer => is_longer(longer, number))
+      .map(longer => "{number} rings {phone} after waiting for {longer}")
+    if not choices.is_empty() {
+      expected.push(choices.first_where(it => lines.has(it)) else choices[0])
     }
   }
 
-  for other in Place.all {
-    for extension in sample.extensions(other) {
-      phone = Phone { site: other.name, extension }
-      if not numbers.values().has(phone) { unreachable.add("{phone}") }
+  expect lines == expected.sorted()
+}
 
-      shown = real.caller_number(place.name, phone) else panic("there's no number to show")
-      usable = numbers.keys().filter(number => numbers[number] == phone and not hidden.has(number))
-      if usable.map(number => number.size).min() is some(shortest) {
-        expect usable.has(shown.utf8_lossy()) and shown.size == shortest
-      } else {
-        expect shown == "*{Int(other)}*{extension}*"
+fn compare_hidden(sample: Sample, real: Plan, place: Place) {
+  numbers = sample.numbers(place)
+  var expected = List<Text>()
+  for digits, phones in sample.meanings(place) {
+    shorter = hider(numbers, digits) else continue
+    if numbers.has(digits) {
+      expected.push("{digits} for {phones[0]} is behind {shorter} after a pause")
+    } else {
+      for phone in phones {
+        expected.push("{digits} for {phone} is behind {shorter} always")
       }
     }
   }
 
-  expect subjects(real, place, :ambiguous) == ambiguous
-  expect subjects(real, place, :hidden) == hidden
-  expect subjects(real, place, :unreachable) == unreachable
+  expect report(real, place, :hidden) == expected.sorted()
+}
+
+fn compare_unreachable(sample: Sample, real: Plan, place: Place) {
+  reachable = sample.numbers(place).values()
+  var expected = List<Text>()
+  for number, phone in sample.full_numbers() {
+    if not reachable.has(phone) { expected.push("{phone} has no number but {number}") }
+  }
+
+  // A site's rules come straight after its own line, and lines are counted from 1.
+  site_index = sample.lines().find(sample.site_line(place)) else panic("the site has a line")
+  for index, rule in sample.rules(place) {
+    if candidates.all(digits => sample.apply(rule, digits) is none) {
+      expected.push("{rule.dialed} on line {site_index + index + 2} leads to no phone")
+    }
+  }
+
+  expect report(real, place, :unreachable) == expected.sorted()
+}
+
+// Returns whether the plan was accepted.
+fn compare(sample: Sample) -> Bool {
+  is_harmful = Place.all.any(place => sample.hides_emergency(place))
+  real = plan.parse(sample.lines().join("\n")) catch invalid {
+    expect is_harmful and invalid.problem.contains("is hidden by")
+    return false
+  }
+
+  expect not is_harmful
+  for place in Place.all {
+    compare_numbers(sample, real, place)
+    compare_full_numbers(sample, real, place)
+    compare_caller_numbers(sample, real, place)
+    compare_ambiguous(sample, real, place)
+    compare_hidden(sample, real, place)
+    compare_unreachable(sample, real, place)
+  }
+
+  true
 }
 
 test "a plan's refusal, numbers, caller numbers and reports agree with the model" (sample: Sample) {
   set_time_limit(120s)
-  is_harmful = Place.all.any(place => sample.hides_emergency(place))
-  real = plan.parse(sample.source()) catch invalid {
-    expect is_harmful and invalid.problem.contains("is hidden by")
-    return
-  }
 
-  expect not is_harmful
-  for place in Place.all { compare_site(sample, real, place) }
+  // Most plans with several emergency numbers hide one, so add each only if the plan can take it.
+  var accepted = Sample { ..sample, emergencies: [] }
+  expect compare(accepted)
+  for emergency in sample.emergencies {
+    larger = Sample { ..accepted, emergencies: accepted.emergencies + [emergency] }
+    if compare(larger) { accepted = larger }
+  }
 }
