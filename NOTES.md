@@ -35,7 +35,9 @@
   at each site, declare the number at each.
 - Of two caller's numbers of the same length, the extension is shown, or else the earlier rule's. It
   may be a short code or an emergency number.
-- If the plan changes while a phone is dialing, all of its keys are read by the new plan.
+- If the plan changes while a phone is dialing, all of its keys are read by the new plan. If that
+  makes them complete, they ring at once. If it makes them only the start of a number, the phone gets
+  30 seconds from then for its next key. Otherwise it keeps the time that it had.
 - A phone that a plan drops keeps its connection and its call, but can't make or get another.
 - A message with a control character, even a tab, or a mark that changes the direction of text is
   refused as `bad_command`.

@@ -46,5 +46,8 @@ fn compile(source: Str) -> Frozen<Plan> {
 }
 
 fn install(next: Frozen<Plan>, revision: Int) {
-  shared_state.change(Board, (board, tx) => board.install(edit tx, next, revision))
+  shared_state.change(
+    Board,
+    (board, tx) => board.install(edit tx, next, revision, Clock.monotonic()),
+  )
 }

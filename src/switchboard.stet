@@ -45,13 +45,41 @@ pub fn new() -> SharedState<Switchboard> {
 
 // Does nothing if this revision or a later one is already in force. A phone that the plan drops
 // keeps its connection and its call, which may be an emergency.
-pub fn Switchboard.install(edit self, edit tx: Tx, next: Frozen<Plan>, revision: Int) {
+pub fn Switchboard.install(
+  edit self,
+  edit tx: Tx,
+  next: Frozen<Plan>,
+  revision: Int,
+  now: MonotonicTime,
+) {
   if revision <= @revision { return }
   dropped = @lines.keys_where((phone, _) => @plan.has_phone(phone) and not next.has_phone(phone))
   for phone in dropped { @tell(edit tx, phone, :removed) }
 
-  @plan = next
+  previous = replace(edit @plan, next)
   @revision = revision
+  for phone in @lines.keys_where((_, line) => line.activity is :dialing(_, _)) {
+    @reread_keys(edit tx, phone, previous, now)
+  }
+}
+
+// A new plan may change what a phone's keys mean. They ring at once if they're now complete, and
+// otherwise the phone never has less time for its next key than it was given.
+fn Switchboard.reread_keys(
+  edit self,
+  edit tx: Tx,
+  phone: Phone,
+  previous: Plan,
+  now: MonotonicTime,
+) {
+  :dialing(keys, _) = copy @lines.at(phone).activity else return
+  match @plan.look_up(phone.site, keys) {
+    :complete(callee) => @ring(edit tx, phone, callee)
+    :incomplete if previous.look_up(phone.site, keys) is not :incomplete => {
+      @lines.at_to_edit(phone).activity = :dialing(keys, now + incomplete_timeout)
+    }
+    :unknown | :incomplete | :extendable(_) => {}
+  }
 }
 
 // ## Lines

@@ -130,7 +130,7 @@ test "a phone is in one call at most, hears only that call, and can call back" (
   steps: List<(Who, Action)>,
 ) {
   var bench = Bench {}
-  bench.board.install(edit bench.tx, Frozen.of(plan.parse(clinics)), 1)
+  bench.board.install(edit bench.tx, Frozen.of(plan.parse(clinics)), 1, Clock.monotonic())
   for phone in phones { bench.board.register(phone) }
 
   // Begin in a conversation, which random steps are slow to reach.
@@ -143,7 +143,7 @@ test "a phone is in one call at most, hears only that call, and can call back" (
 
 test "a plan that was accepted earlier doesn't replace a later one" {
   var board = Switchboard {}, tx = Tx.for_test()
-  board.install(edit tx, Frozen.of(plan.parse(clinics)), 2)
-  board.install(edit tx, Frozen.of(Plan.empty()), 1)
+  board.install(edit tx, Frozen.of(plan.parse(clinics)), 2, Clock.monotonic())
+  board.install(edit tx, Frozen.of(Plan.empty()), 1, Clock.monotonic())
   expect board.revision == 2 and board.plan.has_phone(phones[0])
 }
