@@ -1,5 +1,5 @@
-// Several phones act in a random order. What they expect comes only from the lines that they've
-// been sent, as it would for a real phone.
+// Several phones act in a random order while the plan changes, and every line that they're sent is
+// compared with a model, which keeps a plain list of calls.
 const clinics = """
   emergency 99 b 2
   site a 1
@@ -8,6 +8,19 @@ const clinics = """
   site b 2
     extensions 1 2
   """
+
+type Edition = first | more_rules | without_long | without_short | shorter_numbers | one_site
+
+fn Edition.source(self) -> Text {
+  match self {
+    :first => clinics
+    :more_rules => clinics.replace("rule", "rule 2 b 1\nrule") + "\nrule 8X a X"
+    :without_long => clinics.replace("1 12", "1")
+    :without_short => clinics.replace("1 12", "12")
+    :shorter_numbers => clinics.replace("99", "9").replace("rule", "rule 8 a 12\nrule")
+    :one_site => "site b 2\nextensions 1 2"
+  }
+}
 
 const phones: List<Phone> = [
   Phone { site: "a", extension: "1" },
@@ -18,126 +31,331 @@ const phones: List<Phone> = [
 
 type Who = Int where 0 <= it < 4
 
-table Number | keys: Str {
-  short      | "1"
-  long       | "12"
-  other_site | "81"
-  unfinished | "8"
-  emergency  | "99"
+table Number      | keys: Str {
+  short           | "1"
+  long            | "12"
+  other_site      | "81"
+  unfinished      | "8"
+  emergency       | "99"
+  emergency_start | "9"
+  full            | "*1*12*"
 }
 
-type Action = dial(Number) | call_back | answer | say | hang_up | reconnect | pause
-
-// What one phone knows.
-data Handset {
-  other_end: Who? = none,
-  is_connected: Bool = false,
-  last_call: (Text, Who)? = none,  // The number that was shown, and who had called.
+table Button | key: u8 {
+  one        | '1'
+  two        | '2'
+  nine       | '9'
+  star       | '*'
 }
+
+table Pause | time: Duration {
+  brief     | 3s
+  short     | 4s
+  slow      | 29s
+  long      | 30s
+}
+
+type Action =
+  | dial(Number)
+  | press(Button)
+  | finish
+  | call_back
+  | answer
+  | say
+  | hang_up
+  | disconnect
+  | reconnect
+  | pause(Pause)
+  | load(Edition)
+
+// ## The model
+
+data Call { caller: Who, callee: Who, is_answered: Bool = false }
+data Dialing { keys: Text, time_left: Duration }
+
+type Model {
+  plan: Frozen<Plan> = Frozen.of(Plan.empty()),
+  online: Set<Who> = Set(),
+  dialing: Map<Who, Dialing> = Map(),
+  calls: List<Call> = [],
+  // The number that each phone showed last, and who had called.
+  last_calls: Map<Who, (Text, Who)> = Map(),
+  // What each phone should be sent next.
+  outputs: List<Text> = ["", "", "", ""],
+}
+
+fn Model.send(edit self, who: Who, line: Str) { @outputs[who].add("{line}\n") }
+
+fn Model.find_call(self, who: Who) -> Size? {
+  @calls.find_where(call => call.caller == who or call.callee == who)
+}
+
+fn Call.other_end(self, who: Who) -> Who {
+  if @caller == who { @callee } else { @caller }
+}
+
+fn Model.is_busy(self, who: Who) -> Bool { @dialing.has(who) or @find_call(who) is not none }
+
+fn Model.run(edit self, who: Who, command: Command) {
+  match command {
+    :dial if @is_busy(who) => @send(who, "ERR not_idle")
+    :dial => @wait_for_key(who, "", 30s, "DIALTONE")
+    :key(_) | :finish if not @dialing.has(who) => @send(who, "ERR not_dialing")
+    :key(key) => @press(who, "{@dialing[who].keys}{Char(key)}")
+    :finish => @finish(who)
+    :answer => @answer(who)
+    :say(message) => @say(who, message)
+    :hang_up => {
+      @stop(who)
+      @send(who, "OK")
+    }
+  }
+}
+
+fn Model.wait_for_key(edit self, who: Who, keys: Str, time_left: Duration, reply: Str) {
+  @dialing[who] = Dialing { keys, time_left }
+  @send(who, reply)
+}
+
+fn Model.press(edit self, who: Who, keys: Str) {
+  match @plan.look_up(phones[who].site, keys) {
+    :incomplete => @wait_for_key(who, keys, 30s, "MORE")
+    :extendable(_) => @wait_for_key(who, keys, 4s, "WAITING")
+    :unknown | :complete(_) => {
+      @dialing[who].keys = keys
+      @finish(who)
+    }
+  }
+}
+
+fn Model.finish(edit self, who: Who) {
+  match @plan.look_up(phones[who].site, @dialing[who].keys) {
+    :unknown => @send(who, "FAILED unknown")
+    :incomplete => @send(who, "FAILED incomplete")
+    :extendable(phone) | :complete(phone) => {
+      @ring(who, phones.find(phone) else panic("no such phone"))
+    }
+  }
+
+  @dialing.swap_remove(who)
+}
+
+fn Model.ring(edit self, caller: Who, callee: Who) {
+  if not @plan.has_phone(phones[caller]) { return @send(caller, "FAILED removed") }
+  if not @online.has(callee) { return @send(caller, "FAILED offline") }
+  if @is_busy(callee) { return @send(caller, "FAILED busy") }
+
+  keys = @plan.caller_number(phones[callee].site, phones[caller]) else panic("nothing to show")
+  number = keys.utf8_lossy()
+  @calls.push(Call { caller, callee })
+  @last_calls[callee] = (number, caller)
+  @send(caller, "RINGING {phones[callee]}")
+  @send(callee, "INCOMING {number}")
+}
+
+fn Model.answer(edit self, who: Who) {
+  at = @calls.find_where(call => call.callee == who and not call.is_answered)
+    else return @send(who, "ERR not_ringing")
+  @calls[at].is_answered = true
+  @send(who, "CONNECTED")
+  @send(@calls[at].caller, "CONNECTED")
+}
+
+fn Model.say(edit self, who: Who, message: Str) {
+  if @find_call(who) is some(at) and @calls[at].is_answered {
+    @send(@calls[at].other_end(who), "HEARD {message}")
+    @send(who, "OK")
+  } else {
+    @send(who, "ERR not_connected")
+  }
+}
+
+fn Model.stop(edit self, who: Who) {
+  @dialing.swap_remove(who)
+  at = @find_call(who) else return
+  call = @calls.remove(at)
+  @send(call.other_end(who), "ENDED")
+}
+
+fn Model.pause(edit self, time: Duration) {
+  for who in 0..4 {
+    edit dialing = @dialing.get(who) else continue
+    dialing.time_left -= time
+    if dialing.time_left <= 0s { @finish(who) }
+  }
+}
+
+// The phones that are dialing have their keys read again, in the given order.
+fn Model.load(edit self, next: Frozen<Plan>, order: [Who]) {
+  previous = replace(edit @plan, next)
+  is_renumbering = not previous.numbers_broken_by(next).is_empty()
+  if is_renumbering { @last_calls.clear() }
+  for who in @online.keys() {
+    if previous.has_phone(phones[who]) and not next.has_phone(phones[who]) { @send(who, "REMOVED") }
+  }
+
+  for who in order {
+    keys = copy (@dialing.get(who) else continue).keys
+    verdict = next.look_up(phones[who].site, keys)
+    if verdict is :complete(_) {
+      @finish(who)
+    } else if verdict is :incomplete and previous.look_up(phones[who].site, keys) != verdict {
+      @dialing[who].time_left = 30s
+    }
+  }
+}
+
+fn orders_of(items: [Who]) -> List<List<Who>> {
+  if items.is_empty() { return [[]] }
+  items.flat_map(last => orders_of(items.filter(it => it != last)).map(order => order + [last]))
+}
+
+// ## The comparison
 
 type Bench {
   board: Switchboard = Switchboard {},
   tx: Tx = Tx.for_test(),
-  handsets: List<Handset> = List.filled(4, Handset {}),
+  now: MonotonicTime,
+  model: Model = Model {},
 }
 
-fn Bench.output(edit self, who: Who) -> Text { @board.take_output(phones[who]).trim_end() }
+fn Bench.take_outputs(edit self) -> List<Text> {
+  var outputs: List<Text> = ["", "", "", ""]
+  for who in @model.online {
+    has_output = @board.has_output(phones[who])
+    outputs[who] = @board.take_output(phones[who])
+    expect has_output == not outputs[who].is_empty()
+  }
+
+  outputs
+}
+
+// Returns what each phone was sent.
+fn Bench.compare(edit self) -> List<Text> {
+  outputs = @take_outputs()
+  expect outputs == replace(edit @model.outputs, ["", "", "", ""])
+  for who in @model.online {
+    expect @board.deadline(phones[who]) == @model.dialing.get(who).map(it => @now + it.time_left)
+  }
+
+  outputs
+}
 
 fn Bench.run(edit self, who: Who, command: Command) -> Text {
-  @board.run(edit @tx, phones[who], command, Clock.monotonic())
-  reply = @output(who)
-  if reply.starts_with("RINGING") { @expect_ring(who, reply) }
-  reply
+  if not @model.online.has(who) { return "" }
+  @board.run(edit @tx, phones[who], command, @now)
+  @model.run(who, command)
+  @compare()[who]
 }
 
-fn Bench.expect_ring(edit self, caller: Who, reply: Str) {
-  callee = phones.find_where(phone => reply == "RINGING {phone}") else panic("no such phone")
-  expect callee != caller
-  expect @handsets[caller].other_end is none and @handsets[callee].other_end is none
-
-  notice = @output(callee)
-  number = notice.strip_prefix("INCOMING ") else panic("the phone didn't ring")
-  @handsets[caller].other_end = callee
-  @handsets[callee] = Handset { other_end: caller, last_call: (number, caller) }
+fn Bench.pause(edit self, time: Duration) -> List<Text> {
+  @now += time
+  for who in @model.online.keys().sorted() { @board.check_deadline(edit @tx, phones[who], @now) }
+  @model.pause(time)
+  @compare()
 }
 
-fn Bench.expect_end(edit self, who: Who) {
-  other = @handsets[who].other_end else return
-  expect @output(other) == "ENDED"
-  for end in [who, other] {
-    @handsets[end] = Handset { last_call: @handsets[end].last_call }
+fn Bench.disconnect(edit self, who: Who) {
+  if not @model.online.swap_remove(who) { return }
+  @board.leave(edit @tx, phones[who])
+  @model.stop(who)
+  _ = @compare()
+}
+
+fn Bench.reconnect(edit self, who: Who) {
+  @disconnect(who)
+  if @model.plan.has_phone(phones[who]) {
+    @board.register(phones[who])
+    @model.online.add(who)
+  } else {
+    expect @board.register(phones[who]) fails :no_such_phone
   }
 }
 
-fn Bench.hang_up(edit self, who: Who) {
-  expect @run(who, :hang_up) == "OK"
-  @expect_end(who)
+// If a plan completes several phones' numbers at once, they may be put through in any order.
+fn Bench.load(edit self, edition: Edition) {
+  next = Frozen.of(plan.parse(edition.source()))
+  @board.install(edit @tx, next, @board.revision + 1, @now)
+  outputs = @take_outputs()
+  outcomes = orders_of(@model.dialing.keys()).map(order => {
+    var model = copy @model
+    model.load(next, order)
+    model
+  })
+
+  @model = outcomes.first_where(model => model.outputs == outputs) else outcomes[0]
+  expect outputs == replace(edit @model.outputs, ["", "", "", ""])
 }
 
-fn Bench.pause(edit self, who: Who, time: Duration) -> Text {
-  @board.check_deadline(edit @tx, phones[who], Clock.monotonic() + time)
-  reply = @output(who)
-  if reply.starts_with("RINGING") { @expect_ring(who, reply) }
-  reply
-}
-
-// Dials the number that was last shown, as slowly as is allowed.
+// Dials the number that was last shown, as slowly as is allowed, whatever the plan says of it.
 fn Bench.call_back(edit self, who: Who) {
-  (number, caller) = copy @handsets[who].last_call else return
-  @hang_up(who)
-  @hang_up(caller)
+  (number, caller) = copy @model.last_calls.get(who) else return
+  for end in [who, caller] {
+    if not @model.online.has(end) { @reconnect(end) }
+    _ = @run(end, :hang_up)
+  }
+
+  // A phone that's still dialing could take either end meanwhile.
+  for other in @model.dialing.keys() { _ = @run(other, :hang_up) }
+
   var reply = @run(who, :dial)
   for key in number.bytes {
-    expect @pause(who, 29s) == ""
+    expect @pause(29s)[who] == ""
     reply = @run(who, :key(key))
   }
 
-  if reply == "WAITING" { reply = @pause(who, 4s) }
-  expect reply == "RINGING {phones[caller]}"
+  if reply == "WAITING\n" { reply = @pause(4s)[who] }
+  expect reply == "RINGING {phones[caller]}\n"
 }
 
 fn Bench.act(edit self, who: Who, action: Action) {
-  handset = copy @handsets[who]
   match action {
     :dial(number) => {
       _ = @run(who, :dial)
       for key in number.keys.bytes { _ = @run(who, :key(key)) }
     }
+    :press(button) => _ = @run(who, :key(button.key))
+    :finish => _ = @run(who, :finish)
     :call_back => @call_back(who)
-    :answer => if @run(who, :answer) == "CONNECTED" {
-      other = handset.other_end else panic("it wasn't in a call")
-      expect @output(other) == "CONNECTED"
-      for end in [who, other] { @handsets[end].is_connected = true }
-    }
-    :say => {
-      reply = @run(who, :say("from {who}"))
-      expect reply == if handset.is_connected { "OK" } else { "ERR not_connected" }
-      if handset.is_connected and handset.other_end is some(other) {
-        expect @output(other) == "HEARD from {who}"
-      }
-    }
-    :hang_up => @hang_up(who)
-    :reconnect => {
-      @board.leave(edit @tx, phones[who])
-      @expect_end(who)
-      @board.register(phones[who])
-    }
-    :pause => _ = @pause(who, 30s)
+    :answer => _ = @run(who, :answer)
+    :say => _ = @run(who, :say("from {who}"))
+    :hang_up => _ = @run(who, :hang_up)
+    :disconnect => @disconnect(who)
+    :reconnect => @reconnect(who)
+    :pause(pause) => _ = @pause(pause.time)
+    :load(edition) => @load(edition)
   }
+}
+
+fn play(steps: [(Who, Action)]) {
+  var bench = Bench { now: Clock.monotonic() }
+  bench.load(:first)
+  for who in 0..4 { bench.reconnect(who) }
+  for (who, action) in steps { bench.act(who, action) }
 }
 
 test "a phone is in one call at most, hears only that call, and can call back" (
   steps: List<(Who, Action)>,
 ) {
-  var bench = Bench {}
-  bench.board.install(edit bench.tx, Frozen.of(plan.parse(clinics)), 1, Clock.monotonic())
-  for phone in phones { bench.board.register(phone) }
+  // Also begin in the states that random steps are slow to reach.
+  openings: List<List<(Who, Action)>> = [
+    [],
+    [(1, :dial(:emergency)), (3, :answer)],
+    [(2, :dial(:full)), (0, :dial(:short))],
+    [(0, :dial(:emergency_start)), (1, :dial(:short)), (2, :dial(:emergency_start))],
+  ]
+  for opening in openings { play(opening + steps) }
+}
 
-  // Begin in a conversation, which random steps are slow to reach.
-  opening: List<(Who, Action)> = [(1, :dial(:emergency)), (3, :answer)]
-  for (who, action) in opening + steps {
-    bench.act(who, action)
-    expect not phones.any(phone => bench.board.has_output(phone))
+test "each change of plan is followed by each way to go on dialing" {
+  set_time_limit(120s)
+  endings: List<Action> = [:finish, :press(:two), :press(:nine), :pause(:short), :pause(:slow)]
+  for number in Number.all {
+    for edition in Edition.all {
+      for ending in endings {
+        play([(0, :dial(number)), (0, :pause(:brief)), (0, :load(edition)), (0, ending)])
+      }
+    }
   }
 }
 
