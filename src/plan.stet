@@ -84,8 +84,44 @@ fn meanings_at(written: Draft, name: SiteName, edit room: Room) -> List<Meaning>
   meanings
 }
 
+// Whether `number` is one of a site's own numbers or a full number, and belongs to `phone`.
+pub spec fn Plan.gives(self, site: SiteName, number: [u8], phone: Phone) -> Bool {
+  @sites.get(site) is some(local)
+    and (local.directory.numbers.get(number) == phone or @full_numbers.numbers.get(number) == phone)
+}
+
+pub spec fn Plan.is_number(self, site: SiteName, keys: [u8]) -> Bool {
+  @sites.get(site) is some(local)
+    and (local.directory.numbers.has(keys) or @full_numbers.numbers.has(keys))
+}
+
+// Whether further keys could turn `dialed` into a number at this site.
+pub spec fn Plan.can_continue(self, site: SiteName, dialed: [u8]) -> Bool {
+  any number: Keys {
+    @is_number(site, number) and directory.continues(number, dialed)
+  }
+}
+
 // What the keys that have been dialed so far mean at a site.
 pub fn Plan.look_up(self, site: SiteName, dialed: [u8]) -> Verdict {
+  // **At once.** Among all the numbers that can be dialed at a site, one is complete exactly when
+  // no further key could change it.
+  claim if dialed.size > 0 {
+    match result {
+      :unknown => not @is_number(site, dialed) and not @can_continue(site, dialed)
+      :incomplete => not @is_number(site, dialed) and @can_continue(site, dialed)
+      :extendable(phone) => @gives(site, dialed, phone) and @can_continue(site, dialed)
+      :complete(phone) => @gives(site, dialed, phone) and not @can_continue(site, dialed)
+    }
+  }
+
+  // No number has two phones, and no call is made before a key is pressed.
+  claim every phone: Phone {
+    if @gives(site, dialed, phone) { result == :complete(phone) or result == :extendable(phone) }
+  }
+
+  claim if dialed.size == 0 { result is :unknown | :incomplete }
+
   local = @sites.get(site) else return :unknown
   if names.is_full_number(dialed) { return @full_numbers.look_up(dialed) }
   local.directory.look_up(dialed)
