@@ -27,9 +27,22 @@ pub type Directory {
   }
   claim every start, longer in @continuations { @numbers.has(longer) and continues(longer, start) }
   claim every phone, number in @callbacks {
-    @numbers.get(number) == phone
-      and every size in 0..number.size { not @numbers.has(number[..size]) }
+    @numbers.get(number) == phone and is_unhidden(@numbers, number)
   }
+  claim has_shortest(@callbacks, @numbers)
+
+pub spec fn is_unhidden(numbers: Map<Keys, Phone>, number: [u8]) -> Bool {
+  every size in 0..number.size { not numbers.has(number[..size]) }
+}
+
+// No phone with a number that isn't hidden is left out, or given a longer one.
+pub spec fn has_shortest(callbacks: Map<Phone, Keys>, numbers: Map<Keys, Phone>) -> Bool {
+  every number, phone in numbers {
+    if is_unhidden(numbers, number) {
+      callbacks.get(phone) is some(shortest) and shortest.size <= number.size
+    }
+  }
+}
 
 pub fn Directory.new(take numbers: Map<Keys, Phone>) -> Directory {
   claim identical(result.numbers, old numbers)
@@ -41,8 +54,20 @@ pub fn Directory.new(take numbers: Map<Keys, Phone>) -> Directory {
 }
 
 fn find_callbacks(numbers: Map<Keys, Phone>) -> Map<Phone, Keys> {
+  claim every phone, number in result {
+    numbers.get(number) == phone and is_unhidden(numbers, number)
+  }
+
+  claim has_shortest(result, numbers)
+
   var callbacks = Map<Phone, Keys>()
   for number, phone in numbers {
+    invariant every done, owner in numbers {
+      if not _rest.has(done) and is_unhidden(numbers, done) {
+        callbacks.get(owner) is some(shortest) and shortest.size <= done.size
+      }
+    }
+
     is_shortest = callbacks.get(phone) is not some(best) or number.size < best.size
     if is_shortest and find_hider(numbers, number) is none { callbacks[phone] = copy number }
   }
@@ -51,7 +76,7 @@ fn find_callbacks(numbers: Map<Keys, Phone>) -> Map<Phone, Keys> {
 }
 
 fn find_hider(numbers: Map<Keys, Phone>, number: [u8]) -> Keys? {
-  claim (result is none) == every size in 0..number.size { not numbers.has(number[..size]) }
+  claim (result is none) == is_unhidden(numbers, number)
   claim if result is some(shorter) { numbers.has(shorter) and continues(number, shorter) }
 
   for size in 0..number.size {
@@ -62,6 +87,12 @@ fn find_hider(numbers: Map<Keys, Phone>, number: [u8]) -> Keys? {
 }
 
 fn add_starts(edit continuations: Map<Keys, Keys>, number: [u8]) {
+  claim every size in 0..number.size { continuations.has(number[..size]) }
+  claim every start, _ in old continuations { continuations.has(start) }
+  claim every start, longer in continuations {
+    (old continuations).get(start) == longer or (longer == number and continues(number, start))
+  }
+
   for size in 0..number.size {
     if not continuations.has(number[..size]) { continuations[copy number[..size]] = copy number }
   }

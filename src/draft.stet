@@ -30,6 +30,22 @@ pub data Draft {
   sites: Map<SiteName, Site> = Map(),
 }
 
+pub spec fn Draft.declares(self, phone: Phone) -> Bool {
+  @sites.get(phone.site) is some(site) and site.extensions.has(phone.extension)
+}
+
+pub spec fn Draft.full_number_of(self, phone: Phone) -> [u8] {
+  if @sites.get(phone.site) is some(site) { names.starred(site.code, phone.extension) } else { [] }
+}
+
+pub spec fn Draft.has_distinct_codes(self) -> Bool {
+  every name, site in @sites {
+    every other_name, other in @sites {
+      if site.code == other.code { name == other_name }
+    }
+  }
+}
+
 // Why a plan is refused.
 pub data InvalidPlan { line: Int, problem: Text }
 
@@ -46,8 +62,12 @@ type Parser {
 }
 
 pub fn parse(source: Str) -> Draft {
+  claim if succeeds { result.has_distinct_codes() }
+
   var parser = Parser {}
   for index, line in source.lines() {
+    invariant parser.draft.has_distinct_codes()
+
     parser.line = index + 1
     (statement, _comment) = line.cut('#')
     parser.read_statement(statement.words().list())
@@ -60,6 +80,8 @@ pub fn parse(source: Str) -> Draft {
 fn Parser.invalid(self, problem: Str) -> InvalidPlan { InvalidPlan { line: @line, problem } }
 
 fn Parser.read_statement(edit self, words: [Str]) {
+  claim if (old @draft).has_distinct_codes() { @draft.has_distinct_codes() }
+
   match words {
     [] => {}
     ["site", name, code] => @begin_site(name, code)

@@ -26,9 +26,39 @@ expect parse_phone("north", each("", "2X", "+1", "1".repeat(17))) is none
 // A phone's full number, such as *11*201*, works at every site. A plan's own numbers are all
 // digits, so none of them can hide it, and the last star keeps one full number from hiding another.
 pub fn full_number(site_code: Digits, extension: Digits) -> List<u8> {
-  claim is_full_number(result)
+  claim result == starred(site_code, extension) and is_full_number(result)
 
   concat(["*", site_code, "*", extension, "*"])
+}
+
+pub spec fn starred(site_code: [u8], extension: [u8]) -> [u8] {
+  ['*'] + site_code + ['*'] + extension + ['*']
+}
+
+// No full number begins another or equals it, even if one site's code begins another's.
+pub proof fn full_numbers_differ(
+  code: Digits,
+  extension: Digits,
+  other_code: Digits,
+  other_extension: Digits,
+) {
+  claim if starred(code, extension).is_prefix_of(starred(other_code, other_extension)) {
+    code == other_code and extension == other_extension
+  }
+
+  short = starred(code, extension)
+  long = starred(other_code, other_extension)
+  if short.is_prefix_of(long) {
+    prove short[1 + code.size] == '*' and long[1 + other_code.size] == '*'
+    prove short[1 + code.size] == long[1 + code.size]
+    prove code.size == other_code.size
+    prove short[2 + code.size + extension.size] == '*'
+    prove long[2 + code.size + other_extension.size] == '*'
+    prove extension.size == other_extension.size
+    prove short == long
+    prove code == short[1..1 + code.size]
+    prove extension == short[2 + code.size..short.size - 1]
+  }
 }
 
 pub fn is_full_number(keys: [u8]) -> Bool { keys.first() == '*' }

@@ -1,6 +1,7 @@
 // A plan that has been accepted, with every site's numbers worked out.
 import ./directory { Directory, Keys, Verdict }
 import ./draft { Draft, Emergency, InvalidPlan }
+import ./full_numbers
 import ./names { Phone, SiteName }
 import ./numbering { Meaning, Numbering }
 
@@ -13,14 +14,23 @@ pub type Plan {
   pub readonly full_numbers: Directory,
 }
   claim every number, _ in @full_numbers.numbers { names.is_full_number(number) }
+  claim every name: SiteName { @sites.has(name) == @draft.sites.has(name) }
+  claim full_numbers.are_those_of(@full_numbers, @draft)
 
 pub fn Plan.empty() -> Plan {
   Plan { draft: Draft {}, sites: Map(), full_numbers: Directory(Map()) }
 }
 
-pub fn parse(source: Str) -> Plan { Plan(draft.parse(source)) }
+pub fn parse(source: Str) -> Plan {
+  claim if succeeds and draft.parse(source) returns written { identical(result.draft, written) }
+
+  Plan(draft.parse(source))
+}
 
 pub fn Plan.new(written: Draft, number_limit: Size = max_numbers) -> Plan {
+  proved require written.has_distinct_codes()
+  claim if succeeds { identical(result.draft, written) }
+
   // **Emergencies.** A plan is accepted only if each of its emergency numbers works at every site
   // that it's declared for.
   claim if succeeds {
@@ -41,20 +51,7 @@ pub fn Plan.new(written: Draft, number_limit: Size = max_numbers) -> Plan {
     }
   }
 
-  Plan { draft: written, sites, full_numbers: full_numbers_of(written) }
-}
-
-fn full_numbers_of(written: Draft) -> Directory {
-  claim every number, _ in result.numbers { names.is_full_number(number) }
-
-  var numbers = Map<Keys, Phone>()
-  for name, site in written.sites {
-    for extension in site.extensions {
-      numbers[names.full_number(site.code, extension)] = Phone { site: name, extension }
-    }
-  }
-
-  Directory(numbers)
+  Plan { draft: written, sites, full_numbers: full_numbers.of(written) }
 }
 
 // How many more numbers the plan may have.
@@ -142,7 +139,22 @@ pub fn Plan.rings_at_once(self, site: SiteName, number: [u8], phone: Phone) -> B
   @sites.get(site) is some(local) and local.directory.rings_at_once(number, phone)
 }
 
-pub fn Plan.has_phone(self, phone: Phone) -> Bool { @full_numbers.callbacks.has(phone) }
+pub fn Plan.has_phone(self, phone: Phone) -> Bool {
+  claim result == @draft.declares(phone)
+
+  @full_numbers.callbacks.has(phone)
+}
+
+// **Full numbers.** Every declared extension has a full number, which rings it at once from any
+// site.
+pub proof fn full_number_works(plan: Plan, site: SiteName, phone: Phone, number: Keys) {
+  require plan.draft.sites.has(site), plan.draft.declares(phone)
+  require number == plan.draft.full_number_of(phone)
+
+  claim plan.reaches(site, number, phone) and plan.look_up(site, number) == :complete(phone)
+
+  prove plan.full_numbers.rings_at_once(number, phone)
+}
 
 // The number that a phone at `site` shows for a call from `caller`. It's the site's shortest number
 // for the caller that isn't hidden, or else the caller's full number.
@@ -150,6 +162,13 @@ pub fn Plan.caller_number(self, site: SiteName, caller: Phone) -> Keys? {
   // **Calling back.** The number that's shown reaches the caller, and there's always one to show.
   claim if result is some(number) { @reaches(site, number, caller) }
   claim if @sites.has(site) and @has_phone(caller) { result is not none }
+
+  // It's no longer than any of the site's own numbers that would have done.
+  claim every number: Keys {
+    if @sites.get(site) is some(local) and local.directory.reaches(number, caller) {
+      result is some(shown) and shown.size <= number.size
+    }
+  }
 
   local = try @sites.get(site)
   local.directory.callbacks.get(caller) else @full_numbers.callbacks.get(caller)
