@@ -14,6 +14,7 @@ pub Pattern is Shown {
 
 // Dialing `dialed` rings the extension `target` at `site`. The digits under the Xs carry over.
 pub data Rule { line: Int, dialed: Pattern, site: SiteName, target: Pattern }
+  where dialed.wildcards == target.wildcards
 
 pub data Emergency { line: Int, number: Digits, phone: Phone }
 
@@ -32,6 +33,10 @@ pub data Draft {
 
 pub spec fn Draft.declares(self, phone: Phone) -> Bool {
   @sites.get(phone.site) is some(site) and site.extensions.has(phone.extension)
+}
+
+pub spec fn Draft.declares_emergency(self, name: SiteName, emergency: Emergency) -> Bool {
+  @sites.get(name) is some(site) and (@emergencies + site.emergencies).has(emergency)
 }
 
 pub spec fn Draft.full_number_of(self, phone: Phone) -> [u8] {
@@ -136,19 +141,16 @@ fn Parser.add_extension(edit self, word: Str) {
   @phone_count += 1
 }
 
-fn Parser.add_rule(edit self, dialed: Str, site: Str, target: Str) {
-  rule = Rule {
-    line: @line,
-    dialed: @pattern(dialed),
-    site: @site_name(site),
-    target: @pattern(target),
-  }
-
-  if rule.dialed.wildcards != rule.target.wildcards {
+fn Parser.add_rule(edit self, dialed_word: Str, site_word: Str, target_word: Str) {
+  dialed = @pattern(dialed_word)
+  site = @site_name(site_word)
+  target = @pattern(target_word)
+  if dialed.wildcards != target.wildcards {
     fail @invalid("both sides of a rule need the same number of Xs")
   }
 
   if @rule_count == max_rules { fail @invalid("a plan has at most {max_rules} rules") }
+  rule = Rule { line: @line, dialed, site, target }
   @site_to_edit().rules.push(rule)
   @rule_count += 1
 }

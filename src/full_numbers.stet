@@ -25,7 +25,10 @@ spec fn lists_only_declared(numbers: Map<Keys, Phone>, written: Draft) -> Bool {
 
 pub fn of(written: Draft) -> Directory {
   proved require written.has_distinct_codes()
-  claim every number, _ in result.numbers { names.is_full_number(number) }
+  claim every number, _ in result.numbers {
+    names.is_full_number(number) and names.can_be_dialed(number)
+  }
+
   claim are_those_of(result, written)
 
   full = Directory(list_numbers(written))
@@ -40,7 +43,7 @@ pub fn of(written: Draft) -> Directory {
 
 fn list_numbers(written: Draft) -> Map<Keys, Phone> {
   claim lists_only_declared(result, written)
-  claim every number, _ in result { names.is_full_number(number) }
+  claim every number, _ in result { names.is_full_number(number) and names.can_be_dialed(number) }
   claim every _, site in written.sites {
     every extension in site.extensions { result.has(names.starred(site.code, extension)) }
   }

@@ -26,7 +26,7 @@ expect parse_phone("north", each("", "2X", "+1", "1".repeat(17))) is none
 // A phone's full number, such as *11*201*, works at every site. A plan's own numbers are all
 // digits, so none of them can hide it, and the last star keeps one full number from hiding another.
 pub fn full_number(site_code: Digits, extension: Digits) -> List<u8> {
-  claim result == starred(site_code, extension) and is_full_number(result)
+  claim result == starred(site_code, extension) and is_full_number(result) and can_be_dialed(result)
 
   concat(["*", site_code, "*", extension, "*"])
 }
@@ -62,3 +62,8 @@ pub proof fn full_numbers_differ(
 }
 
 pub fn is_full_number(keys: [u8]) -> Bool { keys.first() == '*' }
+
+// A phone's keypad has the digits and the star.
+pub spec fn can_be_dialed(number: [u8]) -> Bool {
+  number.size > 0 and every key in number { key.is_digit() or key == '*' }
+}

@@ -2,9 +2,15 @@
 import ./directory { Directory, Keys }
 import ./draft { Draft, Emergency, InvalidPlan, Rule }
 import ./names { Digits, Phone, SiteName }
+import ./plan_spec
 
 // One meaning that the plan gives a number.
 pub data Meaning { number: Digits, phone: Phone }
+
+// The phone of the first meaning that `number` has.
+pub spec fn winner(meanings: [Meaning], number: [u8]) -> Phone? {
+  meanings.first_where(meaning => meaning.number == number)?.phone
+}
 
 pub type Numbering {
   pub readonly directory: Directory,
@@ -12,11 +18,15 @@ pub type Numbering {
   pub readonly overruled: List<Meaning>,
 }
   claim every number, _ in @directory.numbers {
-    number.size > 0 and not names.is_full_number(number)
+    number.size > 0 and every key in number { key.is_digit() }
   }
 
 // Returns the numbers that a rule gives to phones that exist.
 pub fn meanings_of_rule(plan: Draft, rule: Rule) -> List<Meaning> {
+  claim every number: Keys {
+    winner(result, number) == plan_spec.by_rule(plan, rule, number)
+  }
+
   var meanings = List<Meaning>()
   for extension in plan.sites[rule.site].extensions {
     if extension.size != rule.target.digits.size + rule.target.wildcards { continue }
@@ -36,16 +46,36 @@ pub fn Numbering.new(meanings: [Meaning], emergencies: [Emergency]) -> Numbering
     }
   }
 
+  claim if succeeds {
+    every number: Keys {
+      result.directory.numbers.get(number)
+        == if plan_spec.is_cut_off(emergencies, number) {
+          none
+        } else {
+          winner(meanings, number) else plan_spec.emergency_phone(emergencies, number)
+        }
+    }
+  }
+
   emergency_numbers = Set.of(emergencies.map(emergency => emergency.number))
   var numbers = Map<Keys, Phone>(), overruled = List<Meaning>()
-  for meaning in meanings {
+  for at, meaning in meanings {
+    invariant every number: Keys {
+      numbers.get(number)
+        == if plan_spec.is_cut_off(emergencies, number) {
+          none
+        } else {
+          winner(meanings[..at], number)
+        }
+    }
+
     // An emergency call doesn't wait for more digits, so a longer number can never be finished.
     is_used = not continues_any(meaning.number, emergency_numbers)
       and numbers.get_or_insert(meaning.number, meaning.phone) == meaning.phone
     if not is_used { overruled.push(meaning) }
   }
 
-  for emergency in emergencies { _ = numbers.get_or_insert(emergency.number, emergency.phone) }
+  add_emergencies(edit numbers, emergencies)
 
   directory = Directory(numbers)
   for emergency in emergencies {
@@ -57,7 +87,25 @@ pub fn Numbering.new(meanings: [Meaning], emergencies: [Emergency]) -> Numbering
   Numbering { directory, overruled }
 }
 
+fn add_emergencies(edit numbers: Map<Keys, Phone>, emergencies: [Emergency]) {
+  claim every number: Keys {
+    numbers.get(number)
+      == ((old numbers).get(number) else plan_spec.emergency_phone(emergencies, number))
+  }
+
+  for at, emergency in emergencies {
+    invariant every number: Keys {
+      numbers.get(number)
+        == ((old numbers).get(number) else plan_spec.emergency_phone(emergencies[..at], number))
+    }
+
+    _ = numbers.get_or_insert(emergency.number, emergency.phone)
+  }
+}
+
 fn continues_any(number: Digits, starts: Set<Digits>) -> Bool {
+  claim result == any start in starts { directory.continues(number, start) }
+
   for size in 1..number.size {
     if starts.has(number[..size]) { return true }
   }

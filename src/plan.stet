@@ -4,6 +4,7 @@ import ./draft { Draft, Emergency, InvalidPlan }
 import ./full_numbers
 import ./names { Phone, SiteName }
 import ./numbering { Meaning, Numbering }
+import ./plan_spec
 
 // The most numbers that a plan's sites may have together, once their rules are applied.
 pub const max_numbers = 1_000_000
@@ -13,9 +14,26 @@ pub type Plan {
   pub readonly sites: Map<SiteName, Numbering>,
   pub readonly full_numbers: Directory,
 }
-  claim every number, _ in @full_numbers.numbers { names.is_full_number(number) }
+  claim every number, _ in @full_numbers.numbers {
+    names.is_full_number(number) and names.can_be_dialed(number)
+  }
   claim every name: SiteName { @sites.has(name) == @draft.sites.has(name) }
   claim full_numbers.are_those_of(@full_numbers, @draft)
+  claim every name, local in @sites { is_as_written(local, @draft, name) }
+
+// A site has just the numbers that the draft gives it, and nothing is in an emergency number's way.
+spec fn is_as_written(local: Numbering, written: Draft, name: SiteName) -> Bool {
+  opaque
+
+  (every number: Keys {
+    local.directory.numbers.get(number) == plan_spec.phone_for(written, name, number)
+  })
+    and every emergency: Emergency {
+      if written.declares_emergency(name, emergency) {
+        local.directory.rings_at_once(emergency.number, emergency.phone)
+      }
+    }
+}
 
 pub fn Plan.empty() -> Plan {
   Plan { draft: Draft {}, sites: Map(), full_numbers: Directory(Map()) }
@@ -31,27 +49,21 @@ pub fn Plan.new(written: Draft, number_limit: Size = max_numbers) -> Plan {
   proved require written.has_distinct_codes()
   claim if succeeds { identical(result.draft, written) }
 
-  // **Emergencies.** A plan is accepted only if each of its emergency numbers works at every site
-  // that it's declared for.
-  claim if succeeds {
-    every name, site in written.sites {
-      every emergency in written.emergencies + site.emergencies {
-        result.rings_at_once(name, emergency.number, emergency.phone)
-      }
-    }
-  }
-
   var sites = Map<SiteName, Numbering>(), room = Room { left: number_limit }
-  for name, site in written.sites {
-    emergencies = (copy written.emergencies) + site.emergencies
-    room.spend(emergencies.size, site.line)
-    meanings = meanings_at(written, name, edit room)
-    sites[name] = Numbering(meanings, emergencies) catch invalid {
-      fail InvalidPlan { ..invalid, problem: "at {name}, {invalid.problem}" }
-    }
-  }
-
+  for name, _ in written.sites { sites[name] = numbering_at(written, name, edit room) }
   Plan { draft: written, sites, full_numbers: full_numbers.of(written) }
+}
+
+fn numbering_at(written: Draft, name: SiteName, edit room: Room) -> Numbering {
+  claim if succeeds { is_as_written(result, written, name) }
+
+  site = written.sites[name]
+  emergencies = (copy written.emergencies) + site.emergencies
+  room.spend(emergencies.size, site.line)
+  meanings = meanings_at(written, name, edit room)
+  Numbering(meanings, emergencies) catch invalid {
+    fail InvalidPlan { ..invalid, problem: "at {name}, {invalid.problem}" }
+  }
 }
 
 // How many more numbers the plan may have.
@@ -66,13 +78,27 @@ fn Room.spend(edit self, count: Size, line: Int) {
 
 // A site's own extensions come first, and then its rules in the order that they're written.
 fn meanings_at(written: Draft, name: SiteName, edit room: Room) -> List<Meaning> {
+  claim if succeeds {
+    every number: Keys {
+      numbering.winner(result, number)
+        == (plan_spec.extension_at(written, name, number)
+          else plan_spec.by_earliest_rule(written, written.sites[name].rules, number))
+    }
+  }
+
   site = written.sites[name]
   room.spend(site.extensions.size, site.line)
   var meanings = site.extensions.keys().map(extension => {
     Meaning { number: extension, phone: Phone { site: name, extension } }
   })
 
-  for rule in site.rules {
+  for at, rule in site.rules {
+    invariant every number: Keys {
+      numbering.winner(meanings, number)
+        == (plan_spec.extension_at(written, name, number)
+          else plan_spec.by_earliest_rule(written, site.rules[..at], number))
+    }
+
     added = numbering.meanings_of_rule(written, rule)
     room.spend(added.size, rule.line)
     meanings.append(added)
@@ -131,12 +157,24 @@ pub spec fn Plan.reaches(self, site: SiteName, number: [u8], phone: Phone) -> Bo
 }
 
 // The same, and the last key connects the call with no wait.
-pub fn Plan.rings_at_once(self, site: SiteName, number: [u8], phone: Phone) -> Bool {
-  claim if result {
-    @reaches(site, number, phone) and @look_up(site, number) == :complete(phone)
-  }
+pub spec fn Plan.rings_at_once(self, site: SiteName, number: [u8], phone: Phone) -> Bool {
+  @reaches(site, number, phone) and @look_up(site, number) == :complete(phone)
+}
 
-  @sites.get(site) is some(local) and local.directory.rings_at_once(number, phone)
+// **Emergencies.** In every plan, each emergency number works at every site that it's declared for.
+pub proof fn emergency_number_works(plan: Plan, site: SiteName, emergency: Emergency) {
+  require plan.draft.declares_emergency(site, emergency)
+
+  claim plan.rings_at_once(site, emergency.number, emergency.phone)
+
+  prove plan.sites[site].directory.rings_at_once(emergency.number, emergency.phone)
+}
+
+// **Rules.** A site's numbers are the ones that its extensions, rules and emergency lines give it.
+pub proof fn numbers_are_as_written(plan: Plan, site: SiteName, number: Keys, phone: Phone) {
+  require not names.is_full_number(number)
+
+  claim plan.gives(site, number, phone) == (plan_spec.phone_for(plan.draft, site, number) == phone)
 }
 
 pub fn Plan.has_phone(self, phone: Phone) -> Bool {
@@ -151,7 +189,7 @@ pub proof fn full_number_works(plan: Plan, site: SiteName, phone: Phone, number:
   require plan.draft.sites.has(site), plan.draft.declares(phone)
   require number == plan.draft.full_number_of(phone)
 
-  claim plan.reaches(site, number, phone) and plan.look_up(site, number) == :complete(phone)
+  claim plan.rings_at_once(site, number, phone)
 
   prove plan.full_numbers.rings_at_once(number, phone)
 }
@@ -162,6 +200,7 @@ pub fn Plan.caller_number(self, site: SiteName, caller: Phone) -> Keys? {
   // **Calling back.** The number that's shown reaches the caller, and there's always one to show.
   claim if result is some(number) { @reaches(site, number, caller) }
   claim if @sites.has(site) and @has_phone(caller) { result is not none }
+  claim if result is some(number) { names.can_be_dialed(number) }
 
   // It's no longer than any of the site's own numbers that would have done.
   claim every number: Keys {

@@ -1,0 +1,44 @@
+// What a plan's lines mean, stated a number at a time. Only claims use this.
+import ./directory
+import ./draft { Draft, Emergency, Rule }
+import ./names { Phone, SiteName }
+
+// The phone that `number` rings at a site. An emergency number cuts off every longer one. After
+// that, the site's own extension wins, and then the earliest rule.
+pub spec fn phone_for(written: Draft, name: SiteName, number: [u8]) -> Phone? {
+  site = try written.sites.get(name)
+  emergencies = written.emergencies + site.emergencies
+  if is_cut_off(emergencies, number) { return none }
+  extension_at(written, name, number)
+    else by_earliest_rule(written, site.rules, number)
+    else emergency_phone(emergencies, number)
+}
+
+pub spec fn is_cut_off(emergencies: [Emergency], number: [u8]) -> Bool {
+  any emergency in emergencies { directory.continues(number, emergency.number) }
+}
+
+pub spec fn emergency_phone(emergencies: [Emergency], number: [u8]) -> Phone? {
+  emergencies.first_where(emergency => emergency.number == number)?.phone
+}
+
+pub spec fn extension_at(written: Draft, name: SiteName, digits: [u8]) -> Phone? {
+  site = try written.sites.get(name)
+  extension = try site.extensions.keys().first_where(extension => extension == digits)
+  Phone { site: name, extension }
+}
+
+pub spec fn by_earliest_rule(written: Draft, rules: [Rule], number: [u8]) -> Phone? {
+  last = try rules.last()
+  by_earliest_rule(written, rules[..rules.size - 1], number) else by_rule(written, last, number)
+}
+
+// The number has to match the pattern, and the digits under its Xs carry over.
+pub spec fn by_rule(written: Draft, rule: Rule, number: [u8]) -> Phone? {
+  fixed = rule.dialed.digits
+  if number.size != fixed.size + rule.dialed.wildcards or number[..fixed.size] != fixed {
+    return none
+  }
+
+  extension_at(written, rule.site, rule.target.digits + number[fixed.size..])
+}
