@@ -51,6 +51,12 @@ pub spec fn Draft.has_distinct_codes(self) -> Bool {
   }
 }
 
+pub spec fn Draft.has_emergency_phones(self) -> Bool {
+  (every emergency in @emergencies { @declares(emergency.phone) }) and every _, site in @sites {
+    every emergency in site.emergencies { @declares(emergency.phone) }
+  }
+}
+
 // Why a plan is refused.
 pub data InvalidPlan { line: Int, problem: Text }
 
@@ -67,7 +73,9 @@ type Parser {
 }
 
 pub fn parse(source: Str) -> Draft {
-  claim if succeeds { result.has_distinct_codes() }
+  claim if succeeds {
+    result.has_distinct_codes() and result.has_emergency_phones()
+  }
 
   var parser = Parser {}
   for index, line in source.lines() {
@@ -167,6 +175,8 @@ fn Parser.add_emergency(edit self, number: Str, site: Str, extension: Str) {
 
 // A line may name a site that comes later, so this waits until all of them have been read.
 fn check_references(draft: Draft) {
+  claim if succeeds { draft.has_emergency_phones() }
+
   for emergency in draft.emergencies { check_emergency_phone(draft, emergency) }
   for _, site in draft.sites {
     for emergency in site.emergencies { check_emergency_phone(draft, emergency) }

@@ -20,6 +20,7 @@ pub type Plan {
   claim every name: SiteName { @sites.has(name) == @draft.sites.has(name) }
   claim full_numbers.are_those_of(@full_numbers, @draft)
   claim every name, local in @sites { is_as_written(local, @draft, name) }
+  claim @draft.has_emergency_phones()
 
 // A site has just the numbers that the draft gives it, and nothing is in an emergency number's way.
 spec fn is_as_written(local: Numbering, written: Draft, name: SiteName) -> Bool {
@@ -46,7 +47,7 @@ pub fn parse(source: Str) -> Plan {
 }
 
 pub fn Plan.new(written: Draft, number_limit: Size = max_numbers) -> Plan {
-  proved require written.has_distinct_codes()
+  proved require written.has_distinct_codes(), written.has_emergency_phones()
   claim if succeeds { identical(result.draft, written) }
 
   var sites = Map<SiteName, Numbering>(), room = Room { left: number_limit }
@@ -145,9 +146,21 @@ pub fn Plan.look_up(self, site: SiteName, dialed: [u8]) -> Verdict {
 
   claim if dialed.size == 0 { result is :unknown | :incomplete }
 
+  // No number leads to a phone that isn't in the plan.
+  claim if result is :complete(phone) | :extendable(phone) { @draft.declares(phone) } by {
+    leads_to_declared(self, site, dialed)
+  }
+
   local = @sites.get(site) else return :unknown
   if names.is_full_number(dialed) { return @full_numbers.look_up(dialed) }
   local.directory.look_up(dialed)
+}
+
+proof fn leads_to_declared(plan: Plan, site: SiteName, dialed: [u8]) {
+  claim if plan.sites.get(site) is some(local)
+      and local.directory.numbers.get(dialed) is some(phone) {
+    plan.draft.declares(phone)
+  }
 }
 
 // Dialing `number` at `site` leads to `phone`, and no key or pause on the way ends the dialing.

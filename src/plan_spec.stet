@@ -6,6 +6,8 @@ import ./names { Phone, SiteName }
 // The phone that `number` rings at a site. An emergency number cuts off every longer one. After
 // that, the site's own extension wins, and then the earliest rule.
 pub spec fn phone_for(written: Draft, name: SiteName, number: [u8]) -> Phone? {
+  claim if result is some(phone) and written.has_emergency_phones() { written.declares(phone) }
+
   site = try written.sites.get(name)
   emergencies = written.emergencies + site.emergencies
   if is_cut_off(emergencies, number) { return none }
@@ -29,6 +31,8 @@ pub spec fn extension_at(written: Draft, name: SiteName, digits: [u8]) -> Phone?
 }
 
 pub spec fn by_earliest_rule(written: Draft, rules: [Rule], number: [u8]) -> Phone? {
+  claim if result is some(phone) { written.declares(phone) }
+
   last = try rules.last()
   by_earliest_rule(written, rules[..rules.size - 1], number) else by_rule(written, last, number)
 }
