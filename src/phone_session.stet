@@ -2,6 +2,7 @@
 import shared_state
 import tasks
 import server/listener
+import ./calls
 import ./names { Phone }
 import ./protocol
 import ./switchboard { Board }
@@ -61,9 +62,9 @@ fn has_line(connection: listener.Connection) -> Bool {
 // Waits for more input, for output to send, or for the deadline.
 fn wait_for_news(edit connection: listener.Connection, phone: Phone, deadline: MonotonicTime?) {
   _ = connection.wait_for_more_input_or(
-    switchboard.output_key(phone),
+    calls.output_key(phone),
     if deadline is some(time) { time - Clock.monotonic() } else { forever },
-    () => shared_state.read(Board, board => board.has_output(phone)),
+    () => shared_state.read(Board, board => board.calls.has_output(phone)),
   )
 }
 
@@ -79,5 +80,5 @@ fn run_next_line(edit connection: listener.Connection, phone: Phone) {
 }
 
 fn refuse(phone: Phone, refusal: protocol.Refusal) {
-  shared_state.change(Board, (board, tx) => board.tell(edit tx, phone, :refused(refusal)))
+  shared_state.change(Board, (board, tx) => board.refuse(edit tx, phone, refusal))
 }

@@ -1,47 +1,31 @@
-// The plan that's in force, the phones that are online, and their calls. Nothing here waits.
-import shared_state { SharedState, Table, Tx, Visitor }
-import tasks
+// The plan that's in force, and what it makes of each phone's commands. Nothing here waits.
+import shared_state { SharedState, Tx, Visitor }
+import ./calls { Calls }
 import ./directory { Keys }
 import ./names { Phone }
 import ./plan { Plan }
-import ./protocol { Command, Failure, Notice, Refusal }
+import ./protocol { Command, Refusal }
 
 // How long the switch waits for another key, after keys that are a number and after keys that
 // aren't one yet.
 const extendable_timeout = 4s
 const incomplete_timeout = 30s
 
-// A phone with this much still to be sent isn't given more. It's never disconnected for that, or a
-// caller could knock an emergency desk off the switch by flooding it.
-const max_outbox_size = 16 << 10
-
-const output_added = tasks.Notify.new()
-
 pub shared port Board = SharedState<Switchboard>
-
-// The two ends of a call always name each other, as :calling and :ringing, or both as :talking.
-type Activity =
-  | idle
-  | dialing(keys: Keys, deadline: MonotonicTime)
-  | calling(Phone)
-  | ringing(Phone)
-  | talking(Phone)
-
-data Line { activity: Activity = :idle, outbox: Text = "" }
-
-fn Line.is_backed_up(self) -> Bool { @outbox.size >= max_outbox_size }
 
 pub type Switchboard {
   pub readonly plan: Frozen<Plan> = Frozen.of(Plan.empty()),
   pub readonly revision: Int = 0,
-  lines: Table<Phone, Line> = Table(),
+  pub readonly calls: Calls = Calls.empty(),
 }
 
-fn Switchboard.visit_tables(edit self, edit visitor: Visitor) { @lines.visit(edit visitor) }
+fn Switchboard.visit_tables(edit self, edit visitor: Visitor) { @calls.visit_tables(edit visitor) }
 
 pub fn new() -> SharedState<Switchboard> {
   shared_state.new(Switchboard {}, Switchboard.visit_tables)
 }
+
+// ## Changing the plan
 
 // Does nothing if this revision or a later one is already in force. A phone that the plan drops
 // keeps its connection and its call, which may be an emergency.
@@ -53,30 +37,33 @@ pub fn Switchboard.install(
   now: MonotonicTime,
 ) {
   if revision <= @revision { return }
-  dropped = @lines.keys_where((phone, _) => @plan.has_phone(phone) and not next.has_phone(phone))
-  for phone in dropped { @tell(edit tx, phone, :removed) }
+  dropped =
+    @calls.lines.keys_where((phone, _) => @plan.has_phone(phone) and not next.has_phone(phone))
+  for phone in dropped { @calls.announce_removal(edit tx, phone) }
 
-  previous = replace(edit @plan, next)
-  @revision = revision
-  for phone in @lines.keys_where((_, line) => line.activity is :dialing(_, _)) {
-    @reread_keys(edit tx, phone, previous, now)
+  for phone in @calls.lines.keys_where((_, line) => line.activity is :dialing(_, _)) {
+    reread_keys(edit @calls, edit tx, phone, @plan, next, now)
   }
+
+  @plan = next
+  @revision = revision
 }
 
 // A new plan may change what a phone's keys mean. They ring at once if they're now complete, and
 // otherwise the phone never has less time for its next key than it was given.
-fn Switchboard.reread_keys(
-  edit self,
+fn reread_keys(
+  edit calls: Calls,
   edit tx: Tx,
   phone: Phone,
   previous: Plan,
+  next: Plan,
   now: MonotonicTime,
 ) {
-  :dialing(keys, _) = copy @lines.at(phone).activity else return
-  match @plan.look_up(phone.site, keys) {
-    :complete(callee) => @ring(edit tx, phone, callee)
+  :dialing(keys, _) = copy calls.lines.at(phone).activity else return
+  match next.look_up(phone.site, keys) {
+    :complete(callee) => put_through(edit calls, edit tx, next, phone, callee)
     :incomplete if previous.look_up(phone.site, keys) is not :incomplete => {
-      @lines.at_to_edit(phone).activity = :dialing(keys, now + incomplete_timeout)
+      calls.postpone(phone, now + incomplete_timeout)
     }
     :unknown | :incomplete | :extendable(_) => {}
   }
@@ -86,33 +73,15 @@ fn Switchboard.reread_keys(
 
 pub fn Switchboard.register(edit self, phone: Phone) {
   if not @plan.has_phone(phone) { fail Refusal.no_such_phone }
-  if @lines.has(phone) { fail Refusal.taken }
-  @lines.put(phone, Line {})
+  @calls.register(phone)
 }
 
-pub fn Switchboard.leave(edit self, edit tx: Tx, phone: Phone) {
-  @release_other_end(edit tx, phone)
-  @lines.remove(phone)
-}
+pub fn Switchboard.leave(edit self, edit tx: Tx, phone: Phone) { @calls.leave(edit tx, phone) }
 
-// This is woken whenever the phone's outbox grows.
-pub fn output_key(phone: Phone) -> tasks.Notify { output_added.derive_from_text("{phone}") }
+pub fn Switchboard.take_output(edit self, phone: Phone) -> Text { @calls.take_output(phone) }
 
-pub fn Switchboard.has_output(self, phone: Phone) -> Bool { not @lines.at(phone).outbox.is_empty() }
-
-pub fn Switchboard.take_output(edit self, phone: Phone) -> Text {
-  replace(edit @lines.at_to_edit(phone).outbox, "")
-}
-
-pub fn Switchboard.tell(edit self, edit tx: Tx, phone: Phone, notice: Notice) {
-  @lines.at_to_edit(phone).outbox.add("{notice.line()}\n")
-  tx.wake_all(output_key(phone))
-}
-
-// Gives a phone a new activity, and tells it so.
-fn Switchboard.move(edit self, edit tx: Tx, phone: Phone, take activity: Activity, notice: Notice) {
-  @lines.at_to_edit(phone).activity = activity
-  @tell(edit tx, phone, notice)
+pub fn Switchboard.refuse(edit self, edit tx: Tx, phone: Phone, refusal: Refusal) {
+  @calls.refuse(edit tx, phone, refusal)
 }
 
 // ## Commands
@@ -123,11 +92,11 @@ pub fn Switchboard.run(edit self, edit tx: Tx, phone: Phone, command: Command, n
     :dial => @start_dialing(edit tx, phone, now)
     :key(key) => @press(edit tx, phone, key, now)
     :finish => @finish_dialing(edit tx, phone, @dialed_by(phone))
-    :answer => @answer(edit tx, phone)
-    :say(message) => @say(edit tx, phone, message)
-    :hang_up => @hang_up(edit tx, phone)
+    :answer => @calls.answer(edit tx, phone)
+    :say(message) => @calls.say(edit tx, phone, message)
+    :hang_up => @calls.hang_up(edit tx, phone)
   } catch refusal {
-    @tell(edit tx, phone, :refused(refusal))
+    @refuse(edit tx, phone, refusal)
   }
 }
 
@@ -135,84 +104,52 @@ pub fn Switchboard.run(edit self, edit tx: Tx, phone: Phone, command: Command, n
 
 // A key only counts after DIAL. Otherwise the rest of a wrong number would start a new call.
 fn Switchboard.start_dialing(edit self, edit tx: Tx, phone: Phone, now: MonotonicTime) {
-  if @lines.at(phone).activity is not :idle { fail Refusal.not_idle }
-  @move(edit tx, phone, :dialing([], now + incomplete_timeout), :dial_tone)
+  if @calls.lines.at(phone).activity is not :idle { fail Refusal.not_idle }
+  @calls.wait_for_key(edit tx, phone, [], now + incomplete_timeout, :dial_tone)
 }
 
 fn Switchboard.dialed_by(self, phone: Phone) -> Keys {
-  :dialing(keys, _) = @lines.at(phone).activity else fail Refusal.not_dialing
+  :dialing(keys, _) = @calls.lines.at(phone).activity else fail Refusal.not_dialing
   keys
 }
 
 fn Switchboard.press(edit self, edit tx: Tx, phone: Phone, key: u8, now: MonotonicTime) {
   keys = @dialed_by(phone) + [key]
   match @plan.look_up(phone.site, keys) {
-    :unknown => @fail_call(edit tx, phone, :unknown)
-    :incomplete => @move(edit tx, phone, :dialing(keys, now + incomplete_timeout), :more)
-    :extendable(_) => @move(edit tx, phone, :dialing(keys, now + extendable_timeout), :waiting)
-    :complete(callee) => @ring(edit tx, phone, callee)
+    :unknown => @calls.fail_call(edit tx, phone, :unknown)
+    :incomplete => @calls.wait_for_key(edit tx, phone, keys, now + incomplete_timeout, :more)
+    :extendable(_) => @calls.wait_for_key(edit tx, phone, keys, now + extendable_timeout, :waiting)
+    :complete(callee) => put_through(edit @calls, edit tx, @plan, phone, callee)
   }
 }
 
 // When the switch stops waiting for this phone's next key, if it's dialing.
 pub fn Switchboard.deadline(self, phone: Phone) -> MonotonicTime? {
-  if @lines.at(phone).activity is :dialing(_, deadline) { deadline } else { none }
+  if @calls.lines.at(phone).activity is :dialing(_, deadline) { deadline } else { none }
 }
 
 pub fn Switchboard.check_deadline(edit self, edit tx: Tx, phone: Phone, now: MonotonicTime) {
-  if @lines.at(phone).activity is :dialing(keys, deadline) and now >= deadline {
+  if @calls.lines.at(phone).activity is :dialing(keys, deadline) and now >= deadline {
     @finish_dialing(edit tx, phone, keys)
   }
 }
 
 fn Switchboard.finish_dialing(edit self, edit tx: Tx, phone: Phone, keys: [u8]) {
+  proved require @calls.is_dialing(phone)
+
   match @plan.look_up(phone.site, keys) {
-    :unknown => @fail_call(edit tx, phone, :unknown)
-    :incomplete => @fail_call(edit tx, phone, :incomplete)
-    :extendable(callee) | :complete(callee) => @ring(edit tx, phone, callee)
+    :unknown => @calls.fail_call(edit tx, phone, :unknown)
+    :incomplete => @calls.fail_call(edit tx, phone, :incomplete)
+    :extendable(callee) | :complete(callee) =>
+      put_through(edit @calls, edit tx, @plan, phone, callee)
   }
 }
 
-fn Switchboard.fail_call(edit self, edit tx: Tx, caller: Phone, failure: Failure) {
-  @move(edit tx, caller, :idle, :failed(failure))
-}
+fn put_through(edit calls: Calls, edit tx: Tx, current: Plan, caller: Phone, callee: Phone) {
+  proved require calls.is_dialing(caller)
 
-// ## Calls
-
-fn Switchboard.ring(edit self, edit tx: Tx, caller: Phone, callee: Phone) {
   // A phone that has left the plan since it registered has no number to be called back on.
-  number =
-    @plan.caller_number(callee.site, caller) else return @fail_call(edit tx, caller, :removed)
-  line = @lines.get(callee) else return @fail_call(edit tx, caller, :offline)
-  if line.activity is not :idle or line.is_backed_up() { return @fail_call(edit tx, caller, :busy) }
-
-  @move(edit tx, caller, :calling(callee), :ringing(callee))
-  @move(edit tx, callee, :ringing(caller), :incoming(number))
-}
-
-// Text only flows after an answer, so a message that was meant for a call that has just ended can't
-// go to the next caller.
-fn Switchboard.answer(edit self, edit tx: Tx, callee: Phone) {
-  :ringing(caller) = copy @lines.at(callee).activity else fail Refusal.not_ringing
-  @move(edit tx, callee, :talking(caller), :connected)
-  @move(edit tx, caller, :talking(callee), :connected)
-}
-
-fn Switchboard.say(edit self, edit tx: Tx, speaker: Phone, message: Str) {
-  :talking(hearer) = @lines.at(speaker).activity else fail Refusal.not_connected
-  if @lines.at(hearer).is_backed_up() { fail Refusal.backed_up }
-  @tell(edit tx, hearer, :heard(message))
-  @tell(edit tx, speaker, :ok)
-}
-
-fn Switchboard.hang_up(edit self, edit tx: Tx, phone: Phone) {
-  @release_other_end(edit tx, phone)
-  @move(edit tx, phone, :idle, :ok)
-}
-
-fn Switchboard.release_other_end(edit self, edit tx: Tx, phone: Phone) {
-  match @lines.at(phone).activity {
-    :idle | :dialing(_, _) => {}
-    :calling(other) | :ringing(other) | :talking(other) => @move(edit tx, other, :idle, :ended)
-  }
+  number = current.caller_number(callee.site, caller)
+    else return calls.fail_call(edit tx, caller, :removed)
+  calls.ring(edit tx, caller, callee, number)
 }

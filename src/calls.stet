@@ -1,0 +1,166 @@
+// The phones that are online, what each is doing, and what's waiting to be sent to it. This module
+// knows nothing of the plan, and is the only one that can put a phone in a call or send it a line.
+import shared_state { Table, Tx, Visitor }
+import tasks
+import ./directory { Keys }
+import ./names { Phone }
+import ./protocol { Failure, Notice, Refusal }
+
+// A phone with this much still to be sent isn't given more. It's never disconnected for that, or a
+// caller could knock an emergency desk off the switch by flooding it.
+const max_outbox_size = 16 << 10
+
+const output_added = tasks.Notify.new()
+
+pub type Activity =
+  | idle
+  | dialing(keys: Keys, deadline: MonotonicTime)
+  | calling(Phone)
+  | ringing(Phone)
+  | talking(Phone)
+
+pub data Line { activity: Activity = :idle, outbox: Text = "" }
+
+fn Line.is_backed_up(self) -> Bool { @outbox.size >= max_outbox_size }
+
+pub type Lines = Table<Phone, Line>
+
+pub type Calls { pub readonly lines: Lines = Table() }
+  // **One call.** The two ends of a call are different phones, which are online and name each
+  // other.
+  claim every phone: Phone {
+    match @activity(phone) {
+      some(:calling(other)) => @activity(other) == :ringing(phone)
+      some(:ringing(other)) => @activity(other) == :calling(phone)
+      some(:talking(other)) => @activity(other) == :talking(phone) and other != phone
+      some(:idle | :dialing(_, _)) | none => true
+    }
+  }
+
+// It's none if the phone is offline.
+pub spec fn Calls.activity(self, phone: Phone) -> Activity? { @lines.get(phone)?.activity }
+
+pub spec fn Calls.is_dialing(self, phone: Phone) -> Bool {
+  @activity(phone) is some(:dialing(_, _))
+}
+
+pub fn Calls.empty() -> Calls { Calls {} }
+
+pub fn Calls.visit_tables(edit self, edit visitor: Visitor) { @lines.visit(edit visitor) }
+
+// ## Lines
+
+pub fn Calls.register(edit self, phone: Phone) {
+  if @lines.has(phone) { fail Refusal.taken }
+  @lines.put(phone, Line {})
+}
+
+pub fn Calls.leave(edit self, edit tx: Tx, phone: Phone) {
+  release_other_end(edit @lines, edit tx, phone)
+  @lines.remove(phone)
+}
+
+// This is woken whenever the phone's outbox grows.
+pub fn output_key(phone: Phone) -> tasks.Notify { output_added.derive_from_text("{phone}") }
+
+pub fn Calls.has_output(self, phone: Phone) -> Bool { not @lines.at(phone).outbox.is_empty() }
+
+pub fn Calls.take_output(edit self, phone: Phone) -> Text {
+  replace(edit @lines.at_to_edit(phone).outbox, "")
+}
+
+pub fn Calls.refuse(edit self, edit tx: Tx, phone: Phone, refusal: Refusal) {
+  tell(edit @lines, edit tx, phone, :refused(refusal))
+}
+
+pub fn Calls.announce_removal(edit self, edit tx: Tx, phone: Phone) {
+  tell(edit @lines, edit tx, phone, :removed)
+}
+
+fn tell(edit lines: Lines, edit tx: Tx, phone: Phone, notice: Notice) {
+  claim lines.get(phone) is some(line) and (old lines).get(phone)?.activity == line.activity
+  claim every other: Phone {
+    other == phone or identical(lines.get(other), (old lines).get(other))
+  }
+
+  lines.at_to_edit(phone).outbox.add("{notice.line()}\n")
+  tx.wake_all(output_key(phone))
+}
+
+// Gives a phone a new activity, and tells it so.
+fn move(edit lines: Lines, edit tx: Tx, phone: Phone, take activity: Activity, notice: Notice) {
+  claim (old lines).has(phone) and lines.get(phone)?.activity == old activity
+  claim every other: Phone {
+    other == phone or identical(lines.get(other), (old lines).get(other))
+  }
+
+  lines.at_to_edit(phone).activity = activity
+  tell(edit lines, edit tx, phone, notice)
+}
+
+// ## Dialing
+
+pub fn Calls.wait_for_key(
+  edit self,
+  edit tx: Tx,
+  phone: Phone,
+  take keys: Keys,
+  deadline: MonotonicTime,
+  prompt: Notice,
+) {
+  proved require @activity(phone) == :idle or @is_dialing(phone)
+  proved require prompt is :dial_tone | :more | :waiting
+
+  move(edit @lines, edit tx, phone, :dialing(keys, deadline), prompt)
+}
+
+pub fn Calls.postpone(edit self, phone: Phone, deadline: MonotonicTime) {
+  edit activity = @lines.at_to_edit(phone).activity
+  if activity is :dialing(keys, _) { activity = :dialing(keys, deadline) }
+}
+
+pub fn Calls.fail_call(edit self, edit tx: Tx, caller: Phone, failure: Failure) {
+  proved require @is_dialing(caller)
+
+  move(edit @lines, edit tx, caller, :idle, :failed(failure))
+}
+
+// ## Calls
+
+pub fn Calls.ring(edit self, edit tx: Tx, caller: Phone, callee: Phone, caller_number: Keys) {
+  proved require @is_dialing(caller)
+
+  line = @lines.get(callee) else return @fail_call(edit tx, caller, :offline)
+  if line.activity is not :idle or line.is_backed_up() { return @fail_call(edit tx, caller, :busy) }
+
+  move(edit @lines, edit tx, caller, :calling(callee), :ringing(callee))
+  move(edit @lines, edit tx, callee, :ringing(caller), :incoming(caller_number))
+}
+
+// Text only flows after an answer, so a message that was meant for a call that has just ended can't
+// go to the next caller.
+pub fn Calls.answer(edit self, edit tx: Tx, callee: Phone) {
+  :ringing(caller) = copy @lines.at(callee).activity else fail Refusal.not_ringing
+  move(edit @lines, edit tx, callee, :talking(caller), :connected)
+  move(edit @lines, edit tx, caller, :talking(callee), :connected)
+}
+
+pub fn Calls.say(edit self, edit tx: Tx, speaker: Phone, message: Str) {
+  :talking(hearer) = @lines.at(speaker).activity else fail Refusal.not_connected
+  if @lines.at(hearer).is_backed_up() { fail Refusal.backed_up }
+  tell(edit @lines, edit tx, hearer, :heard(message))
+  tell(edit @lines, edit tx, speaker, :ok)
+}
+
+pub fn Calls.hang_up(edit self, edit tx: Tx, phone: Phone) {
+  release_other_end(edit @lines, edit tx, phone)
+  move(edit @lines, edit tx, phone, :idle, :ok)
+}
+
+fn release_other_end(edit lines: Lines, edit tx: Tx, phone: Phone) {
+  match lines.at(phone).activity {
+    :idle | :dialing(_, _) => {}
+    :calling(other) | :ringing(other) | :talking(other) =>
+      move(edit lines, edit tx, other, :idle, :ended)
+  }
+}
