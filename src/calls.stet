@@ -2,6 +2,7 @@
 // knows nothing of the plan, and is the only one that can put a phone in a call or send it a line.
 import shared_state { Table, Tx, Visitor }
 import tasks
+import ./call_spec
 import ./directory { Keys }
 import ./names { Phone }
 import ./protocol { Failure, Notice, Refusal }
@@ -37,8 +38,7 @@ pub type Calls { pub readonly lines: Lines = Table() }
     }
   }
 
-// It's none if the phone is offline.
-pub spec fn Calls.activity(self, phone: Phone) -> Activity? { @lines.get(phone)?.activity }
+pub spec fn Calls.activity(self, phone: Phone) -> Activity? { call_spec.activity(@lines, phone) }
 
 pub spec fn Calls.is_dialing(self, phone: Phone) -> Bool {
   @activity(phone) is some(:dialing(_, _))
@@ -78,10 +78,7 @@ pub fn Calls.announce_removal(edit self, edit tx: Tx, phone: Phone) {
 }
 
 fn tell(edit lines: Lines, edit tx: Tx, phone: Phone, notice: Notice) {
-  claim lines.get(phone) is some(line) and (old lines).get(phone)?.activity == line.activity
-  claim every other: Phone {
-    other == phone or identical(lines.get(other), (old lines).get(other))
-  }
+  claim call_spec.replies(old lines, lines, phone, notice, call_spec.activity(old lines, phone))
 
   lines.at_to_edit(phone).outbox.add("{notice.line()}\n")
   tx.wake_all(output_key(phone))
@@ -89,10 +86,7 @@ fn tell(edit lines: Lines, edit tx: Tx, phone: Phone, notice: Notice) {
 
 // Gives a phone a new activity, and tells it so.
 fn move(edit lines: Lines, edit tx: Tx, phone: Phone, take activity: Activity, notice: Notice) {
-  claim (old lines).has(phone) and lines.get(phone)?.activity == old activity
-  claim every other: Phone {
-    other == phone or identical(lines.get(other), (old lines).get(other))
-  }
+  claim call_spec.replies(old lines, lines, phone, notice, old activity)
 
   lines.at_to_edit(phone).activity = activity
   tell(edit lines, edit tx, phone, notice)

@@ -45,6 +45,11 @@ pub fn parse_register(line: [u8]) -> Phone? {
 }
 
 pub fn parse_command(line: [u8]) -> Command? {
+  // A message is passed on as it was sent, and can't end the line that carries it.
+  claim if result is some(:say(message)) {
+    line == "SAY " + message and every char in message.chars { char is not '\n' | '\r' }
+  }
+
   text = try line.utf8()
   if text.strip_prefix("SAY ") is some(message) {
     // With a control character, such as CR, a message could pass for a line from the switch.
@@ -62,11 +67,17 @@ pub fn parse_command(line: [u8]) -> Command? {
 }
 
 expect parse_command("KEY 7") == :key('7') and parse_command("KEY *") == :key('*')
+expect "0123456789*".bytes.all(key => parse_command("KEY {Char(key)}") == :key(key))
 expect parse_command(each("", "KEY", "KEY 12", "KEY a", "DIAL 201", "dial")) is none
 expect parse_command("SAY  café #1 ") == :say(" café #1 ")
 expect parse_command(each("SAY", "SAY a\rENDED", "SAY a\u{2028}ENDED")) is none
 
 pub fn Notice.line(self) -> Text {
+  claim if self is :heard(message) { result == "HEARD " + message }
+  claim if self is :incoming(number) and names.can_be_dialed(number) {
+    result == "INCOMING ".bytes + number
+  }
+
   match self {
     :ok => "OK"
     :refused(refusal) => "ERR {refusal.name}"

@@ -1,5 +1,6 @@
 // The plan that's in force, and what it makes of each phone's commands. Nothing here waits.
 import shared_state { SharedState, Tx, Visitor }
+import ./call_spec
 import ./calls { Calls }
 import ./directory { Keys }
 import ./names { Phone }
@@ -72,15 +73,40 @@ fn reread_keys(
 // ## Lines
 
 pub fn Switchboard.register(edit self, phone: Phone) {
+  // **Registering.** Every declared extension can register while it's free, and no other can.
+  claim succeeds == (@plan.draft.declares(phone) and not (old @calls.lines).has(phone))
+  claim if fails { identical(self, old self) }
+
+  // It inherits no call and no message from the phone that had the extension before.
+  claim if succeeds {
+    @calls.lines.get(phone) == calls.Line { activity: :idle, outbox: "" }
+  }
+
+  claim call_spec.touches_only(old @calls.lines, @calls.lines, phone, none)
+
   if not @plan.has_phone(phone) { fail Refusal.no_such_phone }
   @calls.register(phone)
 }
 
-pub fn Switchboard.leave(edit self, edit tx: Tx, phone: Phone) { @calls.leave(edit tx, phone) }
+pub fn Switchboard.leave(edit self, edit tx: Tx, phone: Phone) {
+  claim call_spec.releases(old @calls.lines, @calls.lines, phone) and not @calls.lines.has(phone)
 
-pub fn Switchboard.take_output(edit self, phone: Phone) -> Text { @calls.take_output(phone) }
+  @calls.leave(edit tx, phone)
+}
+
+pub fn Switchboard.take_output(edit self, phone: Phone) -> Text {
+  // A phone gets its own lines, in order and once.
+  claim (old @calls.lines).get(phone) is some(was)
+    and result == was.outbox
+    and @calls.lines.get(phone) == calls.Line { activity: was.activity, outbox: "" }
+  claim call_spec.touches_only(old @calls.lines, @calls.lines, phone, none)
+
+  @calls.take_output(phone)
+}
 
 pub fn Switchboard.refuse(edit self, edit tx: Tx, phone: Phone, refusal: Refusal) {
+  claim call_spec.refuses(old @calls.lines, @calls.lines, phone, refusal)
+
   @calls.refuse(edit tx, phone, refusal)
 }
 
@@ -88,6 +114,14 @@ pub fn Switchboard.refuse(edit self, edit tx: Tx, phone: Phone, refusal: Refusal
 
 // Adds exactly one reply to the phone's outbox.
 pub fn Switchboard.run(edit self, edit tx: Tx, phone: Phone, command: Command, now: MonotonicTime) {
+  spec before = old @calls.lines
+  claim match command {
+    :dial | :key(_) | :finish => true
+    :answer => call_spec.answers(before, @calls.lines, phone)
+    :say(message) => call_spec.says(before, @calls.lines, phone, message)
+    :hang_up => call_spec.hangs_up(before, @calls.lines, phone)
+  }
+
   match command {
     :dial => @start_dialing(edit tx, phone, now)
     :key(key) => @press(edit tx, phone, key, now)

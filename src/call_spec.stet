@@ -1,0 +1,81 @@
+// What each event does to the phones, down to the lines that they're sent. Only claims use this.
+// Each function compares the lines before the event with those after it.
+import ./calls { Activity, Lines }
+import ./names { Phone }
+import ./protocol { Notice, Refusal }
+
+// It's none if the phone is offline.
+pub spec fn activity(lines: Lines, phone: Phone) -> Activity? { lines.get(phone)?.activity }
+
+// The phone is sent this one line, after all that was waiting for it, and is then doing `next`.
+pub spec fn tells(
+  before: Lines,
+  after: Lines,
+  phone: Phone,
+  notice: Notice,
+  next: Activity?,
+) -> Bool {
+  before.get(phone) is some(was)
+    and after.get(phone) is some(line)
+    and line.activity == next
+    and notice.line() returns _
+    and line.outbox == was.outbox + notice.line() + "\n"
+}
+
+// No other phone is sent anything, or has its activity changed.
+pub spec fn touches_only(before: Lines, after: Lines, phone: Phone, second: Phone?) -> Bool {
+  every other: Phone {
+    other == phone or other == second or identical(after.get(other), before.get(other))
+  }
+}
+
+pub spec fn replies(
+  before: Lines,
+  after: Lines,
+  phone: Phone,
+  notice: Notice,
+  next: Activity?,
+) -> Bool {
+  tells(before, after, phone, notice, next) and touches_only(before, after, phone, none)
+}
+
+pub spec fn refuses(before: Lines, after: Lines, phone: Phone, refusal: Refusal) -> Bool {
+  replies(before, after, phone, :refused(refusal), activity(before, phone))
+}
+
+pub spec fn is_backed_up(lines: Lines, phone: Phone) -> Bool {
+  lines.get(phone) is some(line) and line.outbox.size >= 16 << 10
+}
+
+// ## Calls
+
+pub spec fn answers(before: Lines, after: Lines, callee: Phone) -> Bool {
+  some(:ringing(caller)) =
+    activity(before, callee) else return refuses(before, after, callee, :not_ringing)
+  tells(before, after, callee, :connected, :talking(caller))
+    and tells(before, after, caller, :connected, :talking(callee))
+    and touches_only(before, after, callee, caller)
+}
+
+// **Privacy.** A message goes to the other end of an answered call, and into nothing else.
+pub spec fn says(before: Lines, after: Lines, speaker: Phone, message: Text) -> Bool {
+  some(:talking(hearer)) =
+    activity(before, speaker) else return refuses(before, after, speaker, :not_connected)
+  if is_backed_up(before, hearer) { return refuses(before, after, speaker, :backed_up) }
+  tells(before, after, hearer, :heard(message), :talking(speaker))
+    and tells(before, after, speaker, :ok, :talking(hearer))
+    and touches_only(before, after, speaker, hearer)
+}
+
+// The phone's call ends, if it has one.
+pub spec fn releases(before: Lines, after: Lines, phone: Phone) -> Bool {
+  if activity(before, phone) is some(:calling(other) | :ringing(other) | :talking(other)) {
+    tells(before, after, other, :ended, :idle) and touches_only(before, after, phone, other)
+  } else {
+    touches_only(before, after, phone, none)
+  }
+}
+
+pub spec fn hangs_up(before: Lines, after: Lines, phone: Phone) -> Bool {
+  releases(before, after, phone) and tells(before, after, phone, :ok, :idle)
+}
