@@ -2,6 +2,7 @@
 import shared_state { SharedState, Tx, Visitor }
 import ./call_spec
 import ./calls { Calls }
+import ./dial_spec
 import ./directory { Keys }
 import ./names { Phone }
 import ./plan { Plan }
@@ -19,6 +20,8 @@ pub type Switchboard {
   pub readonly revision: Int = 0,
   pub readonly calls: Calls = Calls.empty(),
 }
+  // Only a new plan changes the plan.
+  claim every method except [install] { identical(@plan, old @plan) and @revision == old @revision }
 
 fn Switchboard.visit_tables(edit self, edit visitor: Visitor) { @calls.visit_tables(edit visitor) }
 
@@ -116,7 +119,9 @@ pub fn Switchboard.refuse(edit self, edit tx: Tx, phone: Phone, refusal: Refusal
 pub fn Switchboard.run(edit self, edit tx: Tx, phone: Phone, command: Command, now: MonotonicTime) {
   spec before = old @calls.lines
   claim match command {
-    :dial | :key(_) | :finish => true
+    :dial => dial_spec.starts(before, @calls.lines, phone, now)
+    :key(key) => dial_spec.presses(before, @calls.lines, @plan, phone, key, now)
+    :finish => dial_spec.finishes(before, @calls.lines, @plan, phone)
     :answer => call_spec.answers(before, @calls.lines, phone)
     :say(message) => call_spec.says(before, @calls.lines, phone, message)
     :hang_up => call_spec.hangs_up(before, @calls.lines, phone)
@@ -163,6 +168,13 @@ pub fn Switchboard.deadline(self, phone: Phone) -> MonotonicTime? {
 }
 
 pub fn Switchboard.check_deadline(edit self, edit tx: Tx, phone: Phone, now: MonotonicTime) {
+  // Dialing ends when its time is up, and no sooner.
+  claim if (old @calls).activity(phone) is some(:dialing(_, deadline)) and now >= deadline {
+    dial_spec.finishes(old @calls.lines, @calls.lines, @plan, phone)
+  } else {
+    identical(self, old self)
+  }
+
   if @calls.lines.at(phone).activity is :dialing(keys, deadline) and now >= deadline {
     @finish_dialing(edit tx, phone, keys)
   }
@@ -180,7 +192,8 @@ fn Switchboard.finish_dialing(edit self, edit tx: Tx, phone: Phone, keys: [u8]) 
 }
 
 fn put_through(edit calls: Calls, edit tx: Tx, current: Plan, caller: Phone, callee: Phone) {
-  proved require calls.is_dialing(caller)
+  proved require calls.is_dialing(caller), current.draft.declares(callee)
+  claim dial_spec.puts_through(old calls.lines, calls.lines, current, caller, callee)
 
   // A phone that has left the plan since it registered has no number to be called back on.
   number = current.caller_number(callee.site, caller)

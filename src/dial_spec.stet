@@ -1,0 +1,84 @@
+// What dialing does to the phones, down to the lines that they're sent. Only claims use this.
+import ./call_spec { activity, refuses, replies, tells, touches_only }
+import ./calls { Lines }
+import ./directory { Keys }
+import ./names { Phone }
+import ./plan { Plan }
+import ./protocol { Failure }
+
+pub spec fn starts(before: Lines, after: Lines, phone: Phone, now: MonotonicTime) -> Bool {
+  if activity(before, phone) != :idle { return refuses(before, after, phone, :not_idle) }
+  replies(before, after, phone, :dial_tone, :dialing([], now + 30s))
+}
+
+// **At once.** The key that completes a number puts the call through. Until then, the phone gets
+// time for another key.
+pub spec fn presses(
+  before: Lines,
+  after: Lines,
+  current: Plan,
+  phone: Phone,
+  key: u8,
+  now: MonotonicTime,
+) -> Bool {
+  some(:dialing(earlier, _)) =
+    activity(before, phone) else return refuses(before, after, phone, :not_dialing)
+  any keys: Keys {
+    keys == earlier + [key] and match current.look_up(phone.site, keys) {
+      :unknown => gives_up(before, after, phone, :unknown)
+      :incomplete => replies(before, after, phone, :more, :dialing(keys, now + 30s))
+      :extendable(_) => replies(before, after, phone, :waiting, :dialing(keys, now + 4s))
+      :complete(callee) => puts_through(before, after, current, phone, callee)
+    }
+  }
+}
+
+// The phone has pressed #, or its time has run out.
+pub spec fn finishes(before: Lines, after: Lines, current: Plan, phone: Phone) -> Bool {
+  some(:dialing(keys, _)) =
+    activity(before, phone) else return refuses(before, after, phone, :not_dialing)
+  match current.look_up(phone.site, keys) {
+    :unknown => gives_up(before, after, phone, :unknown)
+    :incomplete => gives_up(before, after, phone, :incomplete)
+    :extendable(callee) | :complete(callee) => puts_through(before, after, current, phone, callee)
+  }
+}
+
+// The callee rings, unless one of three reasons applies, and then the caller is told which.
+pub spec fn puts_through(
+  before: Lines,
+  after: Lines,
+  current: Plan,
+  caller: Phone,
+  callee: Phone,
+) -> Bool {
+  if not current.draft.declares(caller) { return gives_up(before, after, caller, :removed) }
+  if not before.has(callee) { return gives_up(before, after, caller, :offline) }
+  if not is_free(before, callee) { return gives_up(before, after, caller, :busy) }
+  tells(before, after, caller, :ringing(callee), :calling(callee))
+    and shows_caller(before, after, current, caller, callee)
+    and touches_only(before, after, caller, callee)
+}
+
+// **Calling back.** The number that the callee is sent can be dialed there, and reaches the caller.
+pub spec fn shows_caller(
+  before: Lines,
+  after: Lines,
+  current: Plan,
+  caller: Phone,
+  callee: Phone,
+) -> Bool {
+  any number: Keys {
+    tells(before, after, callee, :incoming(number), :ringing(caller))
+      and names.can_be_dialed(number)
+      and current.reaches(callee.site, number, caller)
+  }
+}
+
+pub spec fn is_free(lines: Lines, phone: Phone) -> Bool {
+  activity(lines, phone) == :idle and not call_spec.is_backed_up(lines, phone)
+}
+
+pub spec fn gives_up(before: Lines, after: Lines, caller: Phone, failure: Failure) -> Bool {
+  replies(before, after, caller, :failed(failure), :idle)
+}
