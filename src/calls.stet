@@ -94,6 +94,14 @@ fn move(edit lines: Lines, edit tx: Tx, phone: Phone, take activity: Activity, n
 
 // ## Dialing
 
+pub fn Calls.dialing_phones(self) -> List<Phone> {
+  claim every phone: Phone {
+    if @is_dialing(phone) { result.has(phone) }
+  }
+
+  @lines.keys_where((_, line) => line.activity is :dialing(_, _))
+}
+
 pub fn Calls.wait_for_key(
   edit self,
   edit tx: Tx,

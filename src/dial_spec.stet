@@ -1,6 +1,6 @@
 // What dialing does to the phones, down to the lines that they're sent. Only claims use this.
 import ./call_spec { activity, refuses, replies, tells, touches_only }
-import ./calls { Lines }
+import ./calls { Activity, Lines }
 import ./directory { Keys }
 import ./names { Phone }
 import ./plan { Plan }
@@ -81,4 +81,26 @@ pub spec fn is_free(lines: Lines, phone: Phone) -> Bool {
 
 pub spec fn gives_up(before: Lines, after: Lines, caller: Phone, failure: Failure) -> Bool {
   replies(before, after, caller, :failed(failure), :idle)
+}
+
+// What a new plan may do to one phone. It ends no call and disconnects nobody, and a phone goes on
+// dialing unless its keys are now complete. A phone that's idle may be rung by one of those.
+pub spec fn carries_over(
+  before: Activity?,
+  after: Activity?,
+  previous: Plan,
+  next: Plan,
+  phone: Phone,
+  now: MonotonicTime,
+) -> Bool {
+  match before {
+    some(:dialing(keys, _)) => match next.look_up(phone.site, keys) {
+      :complete(callee) => after == :calling(callee) or after is some(:idle | :ringing(_))
+      :incomplete if previous.look_up(phone.site, keys) is not :incomplete =>
+        after == :dialing(keys, now + 30s)
+      :unknown | :incomplete | :extendable(_) => after == before
+    }
+    some(:idle) => after is some(:idle | :ringing(_))
+    some(:calling(_) | :ringing(_) | :talking(_)) | none => after == before
+  }
 }

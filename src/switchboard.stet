@@ -20,6 +20,13 @@ pub type Switchboard {
   pub readonly revision: Int = 0,
   pub readonly calls: Calls = Calls.empty(),
 }
+  // **At once.** No phone is ever left waiting with a complete number, even after a new plan.
+  claim every phone: Phone {
+    if @calls.activity(phone) is some(:dialing(keys, _)) {
+      @plan.look_up(phone.site, keys) is not :complete(_)
+    }
+  }
+
   // Only a new plan changes the plan.
   claim every method except [install] { identical(@plan, old @plan) and @revision == old @revision }
 
@@ -40,17 +47,63 @@ pub fn Switchboard.install(
   revision: Int,
   now: MonotonicTime,
 ) {
-  if revision <= @revision { return }
-  dropped =
-    @calls.lines.keys_where((phone, _) => @plan.has_phone(phone) and not next.has_phone(phone))
-  for phone in dropped { @calls.announce_removal(edit tx, phone) }
-
-  for phone in @calls.lines.keys_where((_, line) => line.activity is :dialing(_, _)) {
-    reread_keys(edit @calls, edit tx, phone, @plan, next, now)
+  claim if revision <= old @revision {
+    identical(self, old self)
+  } else {
+    identical(@plan, next) and @revision == revision and every phone: Phone {
+      dial_spec.carries_over(
+        (old @calls).activity(phone),
+        @calls.activity(phone),
+        old @plan,
+        next,
+        phone,
+        now,
+      )
+    }
   }
 
+  if revision <= @revision { return }
+  announce_removals(edit @calls, edit tx, @plan, next)
+  reread_all_keys(edit @calls, edit tx, @plan, next, now)
   @plan = next
   @revision = revision
+}
+
+fn announce_removals(edit calls: Calls, edit tx: Tx, previous: Plan, next: Plan) {
+  claim every phone: Phone { calls.activity(phone) == (old calls).activity(phone) }
+
+  dropped =
+    calls.lines.keys_where((phone, _) => previous.has_phone(phone) and not next.has_phone(phone))
+  for phone in dropped { calls.announce_removal(edit tx, phone) }
+}
+
+fn reread_all_keys(edit calls: Calls, edit tx: Tx, previous: Plan, next: Plan, now: MonotonicTime) {
+  claim every phone: Phone {
+    dial_spec.carries_over(
+      (old calls).activity(phone),
+      calls.activity(phone),
+      previous,
+      next,
+      phone,
+      now,
+    )
+  }
+
+  dialing = calls.dialing_phones()
+  for at, phone in dialing {
+    invariant every other: Phone {
+      dial_spec.carries_over(
+        (old calls).activity(other),
+        calls.activity(other),
+        previous,
+        next,
+        other,
+        now,
+      ) or (calls.activity(other) == (old calls).activity(other) and dialing[at..].has(other))
+    }
+
+    reread_keys(edit calls, edit tx, phone, previous, next, now)
+  }
 }
 
 // A new plan may change what a phone's keys mean. They ring at once if they're now complete, and
@@ -63,6 +116,25 @@ fn reread_keys(
   next: Plan,
   now: MonotonicTime,
 ) {
+  claim if (old calls).activity(phone) is some(:dialing(keys, _))
+      and next.look_up(phone.site, keys) is :complete(callee) {
+    dial_spec.puts_through(old calls.lines, calls.lines, next, phone, callee)
+  }
+
+  claim dial_spec.carries_over(
+    (old calls).activity(phone),
+    calls.activity(phone),
+    previous,
+    next,
+    phone,
+    now,
+  )
+  claim every other: Phone {
+    other == phone
+      or calls.activity(other) == (old calls).activity(other)
+      or ((old calls).activity(other) == :idle and calls.activity(other) == :ringing(phone))
+  }
+
   :dialing(keys, _) = copy calls.lines.at(phone).activity else return
   match next.look_up(phone.site, keys) {
     :complete(callee) => put_through(edit calls, edit tx, next, phone, callee)
@@ -164,6 +236,12 @@ fn Switchboard.press(edit self, edit tx: Tx, phone: Phone, key: u8, now: Monoton
 
 // When the switch stops waiting for this phone's next key, if it's dialing.
 pub fn Switchboard.deadline(self, phone: Phone) -> MonotonicTime? {
+  claim if @calls.activity(phone) is some(:dialing(_, deadline)) {
+    result == deadline
+  } else {
+    result is none
+  }
+
   if @calls.lines.at(phone).activity is :dialing(_, deadline) { deadline } else { none }
 }
 
