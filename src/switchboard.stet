@@ -1,9 +1,12 @@
 // The plan that's in force, and what it makes of each phone's commands. Nothing here waits.
+part whole_calls
+
 import shared_state { SharedState, Tx, Visitor }
 import ./call_spec
 import ./calls { Calls }
 import ./dial_spec
 import ./directory { Keys }
+import ./draft
 import ./names { Phone }
 import ./plan { Plan }
 import ./protocol { Command, Refusal }

@@ -359,6 +359,36 @@ test "each change of plan is followed by each way to go on dialing" {
   }
 }
 
+test "what the proofs about whole calls suppose can happen" {
+  var bench = Bench { now: Clock.monotonic() }
+  bench.load(:first)
+  for who in 0..4 { bench.reconnect(who) }
+  pauses =
+    [29s, 58s].map(time => Interval { end: bench.now + time, commands: [(phones[2], :dial)] })
+  emergency = copy bench.board.plan.draft.emergencies[0]
+  _ = emergency_is_put_through(
+    edit bench.board,
+    edit bench.tx,
+    phones[1],
+    emergency,
+    pauses,
+    bench.now,
+  )
+  expect bench.board.take_output(phones[1]) == "DIALTONE\nMORE\nRINGING b/2\n"
+
+  bench.board.run(edit bench.tx, phones[1], :hang_up, bench.now)
+  _ = number_is_put_through(
+    edit bench.board,
+    edit bench.tx,
+    phones[1],
+    phones[0],
+    ['1'],
+    pauses[..1],
+    bench.now,
+  )
+  expect bench.board.take_output(phones[1]) == "OK\nDIALTONE\nWAITING\nRINGING a/1\n"
+}
+
 test "a plan that was accepted earlier doesn't replace a later one" {
   var board = Switchboard {}, tx = Tx.for_test()
   board.install(edit tx, Frozen.of(plan.parse(clinics)), 2, Clock.monotonic())

@@ -1,0 +1,136 @@
+part of switchboard
+
+// Proofs about a whole number, dialed a key at a time. The program doesn't call these functions.
+// Each drives the switchboard as a phone's connection does, and returns whether its rule held.
+
+// The pause before a key, and what other phones do in it.
+pub data Interval { end: MonotonicTime, commands: List<(Phone, Command)> }
+
+// There's a pause before each key, and none is as long as 30 seconds.
+spec fn are_allowed(pauses: [Interval], number: [u8], start: MonotonicTime) -> Bool {
+  pauses.size == number.size and every at, pause in pauses {
+    pause.end < (if at == 0 { start } else { pauses[at - 1].end }) + 30s
+  }
+}
+
+// **Calling back.** A number that reaches a phone, as every number that's shown does, is put
+// through to that phone. That happens on its last key, or else four seconds later.
+pub fn number_is_put_through(
+  edit board: Switchboard,
+  edit tx: Tx,
+  caller: Phone,
+  callee: Phone,
+  number: Keys,
+  pauses: [Interval],
+  start: MonotonicTime,
+) -> ProofOnly<Bool> {
+  proved require board.calls.activity(caller) == :idle, are_allowed(pauses, number, start)
+  proved require board.plan.reaches(caller.site, number, callee)
+  claim result
+
+  now = dial_up_to_last_key(edit board, edit tx, caller, callee, number, pauses, start)
+  var before = copy board.calls.lines
+  press_last_key(edit board, edit tx, caller, number, now)
+  if board.plan.look_up(caller.site, number) is :extendable(_) {
+    before = copy board.calls.lines
+    board.check_deadline(edit tx, caller, now + 4s)
+  }
+
+  proof_only(dial_spec.puts_through(before, board.calls.lines, board.plan, caller, callee))
+}
+
+// **Emergencies.** A declared emergency number is put through to its phone on its last digit.
+pub fn emergency_is_put_through(
+  edit board: Switchboard,
+  edit tx: Tx,
+  caller: Phone,
+  emergency: draft.Emergency,
+  pauses: [Interval],
+  start: MonotonicTime,
+) -> ProofOnly<Bool> {
+  proved require board.calls.activity(caller) == :idle, are_allowed(pauses, emergency.number, start)
+  proved require board.plan.draft.declares_emergency(caller.site, emergency)
+  claim result
+
+  proof plan.emergency_number_works(board.plan, caller.site, emergency)
+  (number, desk) = (copy emergency.number.bytes, emergency.phone)
+  now = dial_up_to_last_key(edit board, edit tx, caller, desk, number, pauses, start)
+  before = copy board.calls.lines
+  press_last_key(edit board, edit tx, caller, number, now)
+  proof_only(dial_spec.puts_through(before, board.calls.lines, board.plan, caller, desk))
+}
+
+// Returns the time at which the pause before the last key ends.
+fn dial_up_to_last_key(
+  edit board: Switchboard,
+  edit tx: Tx,
+  caller: Phone,
+  _callee: Phone,
+  number: Keys,
+  pauses: [Interval],
+  start: MonotonicTime,
+) -> MonotonicTime {
+  proved require board.calls.activity(caller) == :idle, are_allowed(pauses, number, start)
+  proved require board.plan.reaches(caller.site, number, _callee)
+  claim identical(board.plan, old board.plan) and number.size > 0
+  claim board.calls.activity(caller) is some(:dialing(keys, _))
+    and keys == number[..number.size - 1]
+
+  board.run(edit tx, caller, :dial, start)
+  var now = start
+  for at in 0..number.size - 1 {
+    invariant identical(board.plan, old board.plan)
+    invariant now == if at == 0 { start } else { pauses[at - 1].end }
+    invariant board.calls.activity(caller) is some(:dialing(keys, deadline))
+      and keys == number[..at]
+      and deadline == now + 30s
+
+    wait(edit board, edit tx, caller, pauses[at])
+    now = pauses[at].end
+    prove number[..at] + [number[at]] == number[..at + 1]
+    prove board.plan.look_up(caller.site, number[..at + 1]) is :incomplete
+    board.run(edit tx, caller, :key(number[at]), now)
+  }
+
+  wait(edit board, edit tx, caller, pauses[number.size - 1])
+  pauses[number.size - 1].end
+}
+
+fn press_last_key(
+  edit board: Switchboard,
+  edit tx: Tx,
+  caller: Phone,
+  number: Keys,
+  now: MonotonicTime,
+) {
+  proved require number.size > 0
+  proved require board.calls.activity(caller) is some(:dialing(keys, _))
+    and keys == number[..number.size - 1]
+  claim identical(board.plan, old board.plan)
+  claim match board.plan.look_up(caller.site, number) {
+    :complete(callee) =>
+      dial_spec.puts_through(old board.calls.lines, board.calls.lines, board.plan, caller, callee)
+    :extendable(_) => board.calls.activity(caller) == :dialing(number, now + 4s)
+    :unknown | :incomplete => true
+  }
+
+  prove number[..number.size - 1] + [number[number.size - 1]] == number
+  board.run(edit tx, caller, :key(number[number.size - 1]), now)
+}
+
+// Nothing that other phones do disturbs a phone that's dialing.
+fn wait(edit board: Switchboard, edit tx: Tx, caller: Phone, pause: Interval) {
+  proved require board.calls.activity(caller) is some(:dialing(_, deadline))
+    and pause.end < deadline
+  claim identical(board.plan, old board.plan)
+  claim board.calls.activity(caller) == (old board.calls).activity(caller)
+
+  for (other, command) in pause.commands {
+    invariant identical(board.plan, old board.plan)
+    invariant board.calls.activity(caller) == (old board.calls).activity(caller)
+
+    if other != caller { board.run(edit tx, other, command, pause.end) }
+  }
+
+  board.check_deadline(edit tx, caller, pause.end)
+}
