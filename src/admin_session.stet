@@ -25,6 +25,12 @@ pub const options: listener.Options = listener.Options {
 }
 
 pub fn handle_connection(edit connection: listener.Connection, tokens: config.Tokens) {
+  // Without a valid token, a connection changes nothing and is told nothing.
+  claim before loading.load(_, _) { auth_throttle.verify_token_text returned :valid(_) }
+  claim before listener.Connection.send(_, reply) {
+    reply == "ERR denied\n" or auth_throttle.verify_token_text returned :valid(_)
+  }
+
   admin = sign_in(edit connection, tokens) else return
   loop {
     connection.mark_idle()

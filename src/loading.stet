@@ -20,16 +20,41 @@ pub fn load(source: Str, mode: Mode) -> Int {
   // A save that reported a failure may have worked, and then the switchboard is behind the disk.
   restore()
 
-  (current, replaces) = shared_state.read(Board, board => (board.plan, board.revision))
-  next = compile(source)
-  if mode is :keep_numbers {
-    numbers = cores.compute(() => current.numbers_broken_by(next)) else fail LoadError.canceled
-    if not numbers.is_empty() { fail BreaksNumbers { numbers } }
+  (current, revision) = shared_state.read(Board, board => (board.plan, board.revision))
+  replace_plan(current, revision, source, mode)
+  revision + 1
+}
+
+fn replace_plan(current: Frozen<Plan>, revision: Int, source: Str, mode: Mode) {
+  // A plan is saved only once it has been accepted, and found to break no number unless it may.
+  claim before saved.save_plan(text, replaces) {
+    text == source and replaces == revision and any compile(compiled) returned next {
+      compiled == text and (mode is :renumber or check_numbers(current, next) returned _)
+    }
   }
 
-  if not saved.save_plan(source, replaces) { fail LoadError.conflict }
-  install(next, replaces + 1)
-  replaces + 1
+  // It's put in force, and reported as loaded, only once it has been saved.
+  claim before install(installed, _) {
+    saved.save_plan returned true
+      and any compile(text) returned next { text == source and identical(next, installed) }
+  }
+
+  claim if succeeds { install called }
+
+  next = compile(source)
+  if mode is :keep_numbers and cores.compute(() => check_numbers(current, next)) is none {
+    fail LoadError.canceled
+  }
+
+  if not saved.save_plan(source, revision) { fail LoadError.conflict }
+  install(next, revision + 1)
+}
+
+fn check_numbers(current: Plan, next: Plan) {
+  claim if succeeds { next.keeps_numbers_of(current) }
+
+  numbers = current.numbers_broken_by(next)
+  if not numbers.is_empty() { fail BreaksNumbers { numbers } }
 }
 
 // Puts the saved plan in force, unless it already is.

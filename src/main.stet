@@ -14,6 +14,11 @@ import ./phone_session
 import ./saved { database }
 import ./switchboard { Board }
 
+// There's one way to change the plan, and it begins at an administrator's connection.
+claim never uses loading.load except [admin_session.handle_connection]
+claim never uses saved.save_plan except [loading.load]
+claim never uses switchboard.Switchboard.install except [loading.load, loading.restore]
+
 data Options is cli.Cli {
   listen: net.Address,  // where phones connect
   admin: net.Address,   // where administrators connect

@@ -5,7 +5,7 @@ import server/listener
 import ./calls
 import ./names { Phone }
 import ./protocol
-import ./switchboard { Board }
+import ./switchboard { Board, Switchboard }
 
 const max_line_size = 1_024
 
@@ -40,6 +40,10 @@ pub fn handle_connection(edit connection: listener.Connection) {
 
 // Replies go through the outbox too, so the phone gets everything in the order that it happened.
 fn serve(edit connection: listener.Connection, phone: Phone) {
+  // A connection speaks only for its own phone, and is sent only that phone's lines.
+  claim before Switchboard.run(_, _, speaker, _, _) { speaker == phone }
+  claim before Switchboard.take_output(_, hearer) { hearer == phone }
+
   loop {
     (output, deadline) = shared_state.change(Board, (board, tx) => {
       board.check_deadline(edit tx, phone, Clock.monotonic())

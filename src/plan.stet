@@ -226,15 +226,17 @@ pub fn Plan.caller_number(self, site: SiteName, caller: Phone) -> Keys? {
   local.directory.callbacks.get(caller) else @full_numbers.callbacks.get(caller)
 }
 
+pub spec fn Plan.keeps_numbers_of(self, earlier: Plan) -> Bool {
+  every site: SiteName, number: Keys, phone: Phone {
+    if earlier.reaches(site, number, phone) { @reaches(site, number, phone) }
+  }
+}
+
 // Describes each number that reaches a phone now, and wouldn't under `next`. It's not enough to
 // keep the numbers that this plan shows, since a phone may still have one from an earlier plan.
 pub fn Plan.numbers_broken_by(self, next: Plan) -> List<Text> {
   // **Calling back later.** If nothing is listed, every number that worked goes on working.
-  claim if result.is_empty() {
-    every site: SiteName, number: Keys, phone: Phone {
-      if @reaches(site, number, phone) { next.reaches(site, number, phone) }
-    }
-  }
+  claim if result.is_empty() { next.keeps_numbers_of(self) }
 
   var broken = describe_broken(@full_numbers, next.full_numbers, "every site")
   for name, local in @sites {
