@@ -280,6 +280,20 @@ test "a message for a call that has ended doesn't go to the next caller" {
   })
 }
 
+test "a phone that takes over an extension gets nothing that was meant for the last one" {
+  with_server(() => {
+    register(["north/201", "south/100"])
+    connect_call("north/201", "999", "south/100")
+    _ = send("north/201", "SAY {"x".repeat(1_000)}\n".repeat(200).trim_end())
+    close("south/100")
+    expect receive("north/201") == "ENDED"
+
+    expect send("next", "REGISTER south 100") == "REGISTERED south/100"
+    expect send("north/201", "SAY private") == "ERR not_connected"
+    expect receive("next") == ""
+  })
+}
+
 test "a phone that stops reading is neither flooded nor disconnected" {
   with_server(() => {
     register(["north/201", "south/100"])
@@ -345,6 +359,25 @@ test "a plan that can't be saved isn't put in force" {
     set_disk_fault(:ok)
     expect load(larger) == "LOADED 2"
     expect send("b", "REGISTER south 444") == "REGISTERED south/444"
+  })
+}
+
+test "after a save that may have worked, loading the plan again puts it in force" {
+  with_server(() => {
+    set_disk_fault(:error)
+    expect load(larger) == "ERR maybe_saved"
+    expect send("a", "REGISTER south 444") == "ERR no_such_phone"
+    set_disk_fault(:ok)
+    expect load(larger) == "LOADED 2"
+    expect send("b", "REGISTER south 444") == "REGISTERED south/444"
+  })
+}
+
+test "after a line that isn't a command, an administrator's plan isn't loaded" {
+  with_server(() => {
+    reply = write_bytes("admin", "LOAD NOW\nLOAD\n{larger}\nEND\n", 1s)
+    expect reply.bytes() == "ERR bad_command\n"
+    expect reply.is_closed() and plan_is(clinics)
   })
 }
 

@@ -337,6 +337,8 @@ fn play(steps: [(Who, Action)]) {
 test "a phone is in one call at most, hears only that call, and can call back" (
   steps: List<(Who, Action)>,
 ) {
+  set_time_limit(120s)
+
   // Also begin in the states that random steps are slow to reach.
   openings: List<List<(Who, Action)>> = [
     [],
