@@ -18,6 +18,8 @@ pub data BreaksNumbers { numbers: List<Text> }
 // Returns the plan's revision.
 pub fn load(source: Str, mode: Mode) -> Int {
   // A save that reported a failure may have worked, and then the switchboard is behind the disk.
+  claim before replace_plan(_, _, _, _) { restore returned _ }
+
   restore()
 
   (current, revision) = shared_state.read(Board, board => (board.plan, board.revision))
