@@ -79,8 +79,6 @@ pub fn parse(source: Str) -> Draft {
 
   var parser = Parser {}
   for index, line in source.lines() {
-    invariant parser.draft.has_distinct_codes()
-
     parser.line = index + 1
     (statement, _comment) = line.cut('#')
     parser.read_statement(statement.words().list())

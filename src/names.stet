@@ -45,20 +45,6 @@ pub proof fn full_numbers_differ(
   claim if starred(code, extension).is_prefix_of(starred(other_code, other_extension)) {
     code == other_code and extension == other_extension
   }
-
-  short = starred(code, extension)
-  long = starred(other_code, other_extension)
-  if short.is_prefix_of(long) {
-    prove short[1 + code.size] == '*' and long[1 + other_code.size] == '*'
-    prove short[1 + code.size] == long[1 + code.size]
-    prove code.size == other_code.size
-    prove short[2 + code.size + extension.size] == '*'
-    prove long[2 + code.size + other_extension.size] == '*'
-    prove extension.size == other_extension.size
-    prove short == long
-    prove code == short[1..1 + code.size]
-    prove extension == short[2 + code.size..short.size - 1]
-  }
 }
 
 pub fn is_full_number(keys: [u8]) -> Bool { keys.first() == '*' }

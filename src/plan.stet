@@ -203,8 +203,6 @@ pub proof fn full_number_works(plan: Plan, site: SiteName, phone: Phone, number:
   require number == plan.draft.full_number_of(phone)
 
   claim plan.rings_at_once(site, number, phone)
-
-  prove plan.full_numbers.rings_at_once(number, phone)
 }
 
 // The number that a phone at `site` shows for a call from `caller`. It's the site's shortest number

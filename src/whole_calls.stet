@@ -79,7 +79,6 @@ fn dial_up_to_last_key(
   board.run(edit tx, caller, :dial, start)
   var now = start
   for at in 0..number.size - 1 {
-    invariant identical(board.plan, old board.plan)
     invariant now == if at == 0 { start } else { pauses[at - 1].end }
     invariant board.calls.activity(caller) is some(:dialing(keys, deadline))
       and keys == number[..at]
@@ -114,7 +113,6 @@ fn press_last_key(
     :unknown | :incomplete => true
   }
 
-  prove number[..number.size - 1] + [number[number.size - 1]] == number
   board.run(edit tx, caller, :key(number[number.size - 1]), now)
 }
 
