@@ -40,7 +40,7 @@ pub fn handle_connection(edit connection: listener.Connection) {
 
 // Replies go through the outbox too, so the phone gets everything in the order that it happened.
 fn serve(edit connection: listener.Connection, phone: Phone) {
-  // A connection speaks only for its own phone, and is sent only that phone's lines.
+  // A connection speaks only for its own phone, and takes only that phone's lines.
   claim before Switchboard.run(_, _, speaker, _, _) { speaker == phone }
   claim before Switchboard.take_output(_, hearer) { hearer == phone }
 
@@ -68,7 +68,7 @@ fn wait_for_news(edit connection: listener.Connection, phone: Phone, deadline: M
   _ = connection.wait_for_more_input_or(
     calls.output_key(phone),
     if deadline is some(time) { time - Clock.monotonic() } else { forever },
-    () => shared_state.read(Board, board => board.calls.has_output(phone)),
+    () => shared_state.read(Board, board => board.has_output(phone)),
   )
 }
 

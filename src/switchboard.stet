@@ -21,7 +21,7 @@ pub shared port Board = SharedState<Switchboard>
 pub type Switchboard {
   pub readonly plan: Frozen<Plan> = Frozen.of(Plan.empty()),
   pub readonly revision: Int = 0,
-  pub readonly calls: Calls = Calls.empty(),
+  calls: Calls = Calls.empty(),  // This is private, since it holds what phones have said.
 }
   // **At once.** No phone is ever left waiting with a complete number, even after a new plan.
   claim every phone: Phone {
@@ -171,6 +171,8 @@ pub fn Switchboard.leave(edit self, edit tx: Tx, phone: Phone) {
 
   @calls.leave(edit tx, phone)
 }
+
+pub fn Switchboard.has_output(self, phone: Phone) -> Bool { @calls.has_output(phone) }
 
 pub fn Switchboard.take_output(edit self, phone: Phone) -> Text {
   // A phone gets its own lines, in order and once.

@@ -222,7 +222,7 @@ type Bench {
 fn Bench.take_outputs(edit self) -> List<Text> {
   var outputs: List<Text> = ["", "", "", ""]
   for who in @model.online {
-    has_output = @board.calls.has_output(phones[who])
+    has_output = @board.has_output(phones[who])
     outputs[who] = @board.take_output(phones[who])
     expect has_output == not outputs[who].is_empty()
   }
