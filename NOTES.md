@@ -9,6 +9,8 @@
   caller" means the extension that called.
 - **What should an emergency call do when its phone is busy or offline?** It fails at once and says
   why, like any other call. There's no queue and no second desk.
+- **May a phone that a plan has dropped still make an emergency call?** Taken as no, since the desk
+  would have no number to call it back on. It gets `FAILED removed`, which is an exception to rule 3.
 - **What does "hidden" mean when the switch can wait for more digits?** Taken broadly: a number is
   hidden if a shorter one begins it, since a caller who pauses there gets the shorter one. So a plan
   with extension 99 and emergency number 999 is refused.
@@ -27,6 +29,7 @@
 ## Other rules
 - A new switch has an empty plan, so no phone can register until one is loaded.
 - A phone is busy while it's dialing, ringing or talking, so calling yourself gives `busy`.
+- A number waits for a further digit even if every longer number leads to the same phone.
 - A phone rings until one end hangs up or disconnects.
 - A rule leads straight to an extension. The other site's rules aren't applied to the result.
 - A rule only makes numbers for extensions that are declared, whether or not they're online, so an

@@ -84,21 +84,52 @@ The first four reply with `OK n` and n lines, or `ERR no_such_site`. A load may 
 the same plan should be loaded again. `ERR denied`, `bad_command` and `too_long` close the connection.
 
 ## What's proved
-These hold for every plan, and are about the functions in src/directory.stet and src/plan.stet.
-- Among a site's numbers, dialed keys are judged complete exactly when they're a number and no
-  longer number begins with them.
-- The caller's number that's chosen for a site leads from that site to the caller, and no earlier
-  part of it is a number or a dead end. There's such a number for every phone that can register.
-- In a plan that's accepted, each declared emergency number leads to its phone from each of its
-  sites, is complete on its last digit, and has no earlier part that's a number. This is checked at
-  every load, and the proof is that no plan gets past the check.
-- If `LOAD`'s comparison finds nothing broken, every number that reached a phone without being
-  hidden still does so under the new plan.
+These hold for every plan and every state of the calls, of each step that doesn't panic. To *put a
+call through* is to ring the phone, unless it's offline or busy or the caller has left the plan, and
+then to tell the caller which. The `_spec` files in src/ state the rules in full.
+
+**The plan** (src/plan.stet). The proofs start from the lines as they were parsed.
+- A site's numbers are exactly those that its extensions, rules and emergency lines give it, in the
+  order of precedence above. Each leads to a declared phone.
+- Every declared extension has a full number, which rings it on the last key from every site.
+- Dialed keys are judged complete exactly when they're a number and no longer number begins with
+  them, counting both the site's own numbers and the full ones.
+- No plan hides a declared emergency number. That's checked at every load, and the proof is that no
+  plan gets past the check.
+
+**What a phone meets** (src/switchboard.stet). The proofs stop at the lines that are queued for it.
+- A phone can register exactly when its extension is declared and free. It starts with no call, and
+  nothing waiting for it.
+- The key that completes a number puts the call through to that number's phone. After any other
+  key, the phone gets 30 seconds, or 4 if it has dialed a number, or else is told that no number
+  begins that way. No phone is left waiting with a complete number, even by a new plan.
+- The phone that rings is shown a number that can be dialed there, and that leads to the caller.
+- Dialing such a number, with pauses of under 30 seconds, puts the call through to that phone on the
+  last key or 4 seconds later. An emergency number is put through on its last digit. Both hold
+  whatever commands other phones send meanwhile, under one plan (src/whole_calls.stet).
+- A phone is in one call at most. A message is queued unchanged for the other end of an answered
+  call, and affects nothing else that any phone is sent, except by filling that queue. It can't
+  contain a line break.
+- A new plan ends no call and disconnects no phone.
+
+**Changing the plan** (src/loading.stet, src/admin_session.stet).
+- Until a token has been accepted, a connection to the administrators' port can't load a plan, and
+  the only reply to its lines is `ERR denied`. No other code loads one, apart from restoring the
+  saved plan.
+- A load saves a plan only after it has been accepted, and puts it in force only after it's saved.
+- Unless it's a `RENUMBER`, it also has to pass a comparison with the current plan. If it does, every
+  number that reached a phone without being hidden still does so. The comparison runs at every load.
+
+The proofs assume that Stet's libraries, such as its store and its check of tokens, work as they say.
 
 ## What's only tested
-- Reading a plan, turning its rules into numbers, refusing only the plans that should be, and the
-  three reports. Generated plans are compared with a slow model, in src/model.tests.
-- That the switchboard acts on those answers: its timers, ringing, and that text goes only to the
-  other end of a call. Phones act in random orders, and at the same time.
-- Tokens, two loads at once, and that an accepted plan survives crashes and disk faults.
+- Parsing a plan and a phone's commands, refusing only the plans that should be, and the three
+  reports. Generated plans are compared with a slow model, in src/model.tests.
+- That a connection runs each command for the phone that registered, wakes when its time is up, and
+  writes out what's queued. The wording of the lines, apart from `HEARD` and `INCOMING`.
+- Which lines a new plan sends, such as `REMOVED`, and whole calls during which the plan changes.
+  Phones act in random orders against a model, in src/switchboard.tests, and at the same time.
+- That a load is compared with the plan that it really replaces, even with two loads at once, and
+  that an accepted plan survives crashes and disk faults.
+- That a wrong token is refused, and a right one accepted.
 - The largest plan and 200 calls at once, on the built program, in test/run.py.
