@@ -114,8 +114,8 @@ then to tell the caller which. The `_spec` files in src/ state the rules in full
 
 **Changing the plan** (src/loading.stet, src/admin_session.stet).
 - Until a token has been accepted, a connection to the administrators' port can't load a plan, and
-  the only reply to its lines is `ERR denied`. No other code loads one, apart from restoring the
-  saved plan.
+  its session sends only `ERR denied`. The listener's `ERR full` and `ERR too_long` are outside that
+  proof. No other code loads a plan, apart from restoring the saved one.
 - A load saves a plan only after it has been accepted, and puts it in force only after it's saved.
 - Unless it's a `RENUMBER`, it also has to pass a comparison with the current plan. If it does, every
   number that reached a phone without being hidden still does so. The comparison runs at every load.
