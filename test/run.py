@@ -98,6 +98,25 @@ def check_calls():
         dial(callee, f"800{n}", f"s0/{n}")
 
 
+def connect_call(n):
+    caller, callee = register(0, n), register(1, n)
+    dial(caller, f"801{n}", f"s1/{n}")
+    callee.expect(f"INCOMING 800{n}")
+    callee.ask("ANSWER", "CONNECTED")
+    caller.expect("CONNECTED")
+    return caller, callee
+
+
+def check_pasted_note():
+    """Lines that arrive in one go all reach a phone whose connection has room for them."""
+    caller, callee = connect_call(300)
+    note = [f"{n:080}" for n in range(300)]
+    caller.send("\n".join(f"SAY {line}" for line in note))
+    for line in note:
+        caller.expect("OK")
+        callee.expect(f"HEARD {line}")
+
+
 def check_phones_are_served_during(admin, request):
     """Sends the request, and returns the longest that a phone waited for a reply meanwhile."""
     phone, slowest = register(0, 499), 0
@@ -130,6 +149,7 @@ try:
     server = start()
     check_reports(sign_in(), plan)
     check_calls()
+    check_pasted_note()
 
     server.terminate()
     assert server.wait(30) == 0
