@@ -1,6 +1,7 @@
 #!/usr/bin/env python3
 """Runs the built switch with the largest plan and hundreds of phones, and kills and restarts it."""
 import os
+import random
 import socket
 import subprocess
 import time
@@ -117,6 +118,37 @@ def check_pasted_note():
         callee.expect(f"HEARD {line}")
 
 
+def check_bursts():
+    """Both ends of several calls send lines of any length at once, and every line is heard."""
+    draw = random.Random(1)
+    ends = [end for n in range(301, 305) for end in connect_call(n)]
+    for _ in range(25):
+        notes = [draw_note(draw) for _ in ends]
+        for end, note in zip(ends, notes):
+            end.send("\n".join(f"SAY {line}" for line in note))
+        heard = [read_replies(end, len(note)) for end, note in zip(ends, notes)]
+        for at, end in enumerate(ends):
+            expected = [f"HEARD {line}" for line in notes[at ^ 1]]
+            assert heard[at] + [end.read() for _ in expected[len(heard[at]):]] == expected
+
+
+def read_replies(phone, count):
+    """Expects that many OKs, and returns the messages that came among them."""
+    heard = []
+    for _ in range(count):
+        while (line := phone.read()).startswith("HEARD "):
+            heard.append(line)
+        assert line == "OK", line
+    return heard
+
+
+def draw_note(draw):
+    """Up to 48 KB, which is three times what the switch queues, but which any socket holds."""
+    width = draw.choice([8, 80, 300, 1020])
+    count = draw.randint(1, 48_000 // (width + 10))
+    return [str(n).ljust(draw.randint(1, width), "x") for n in range(count)]
+
+
 def check_phones_are_served_during(admin, request):
     """Sends the request, and returns the longest that a phone waited for a reply meanwhile."""
     phone, slowest = register(0, 499), 0
@@ -149,6 +181,7 @@ try:
     server = start()
     check_reports(sign_in(), plan)
     check_calls()
+    check_bursts()
     check_pasted_note()
 
     server.terminate()
