@@ -54,7 +54,11 @@ fn serve(edit connection: listener.Connection, phone: Phone) {
 
     connection.mark_idle()
     if not has_line(connection) { wait_for_news(edit connection, phone, deadline) }
-    if has_line(connection) { run_next_line(edit connection, phone) }
+    if has_line(connection) {
+      // In a burst, this lets each message go out before the next, or they'd fill the outbox.
+      _ = tasks.sleep(0s)
+      run_next_line(edit connection, phone)
+    }
   }
 }
 
