@@ -310,6 +310,26 @@ test "a phone that stops reading is neither flooded nor disconnected" {
   })
 }
 
+// Sends messages until the other end of the call has no room for more, and returns how many it got.
+fn flood(speaker: Str) -> Size {
+  replies = send(speaker, "SAY {"x".repeat(1_000)}\n".repeat(200).trim_end()).lines()
+  expect replies.last() == "ERR backed_up"
+  replies.count(reply => reply == "OK")
+}
+
+// A phone's system reports its reading in steps of up to hundreds of KB, so one that reads slowly
+// looks just like this for minutes at a time.
+test "a flood can't knock a slow phone off the switch" {
+  with_server(() => {
+    register(["north/201", "south/100"])
+    connect_call("north/201", "999", "south/100")
+    accepted = flood("north/201")
+    wait(1h, jumps: 10)
+    expect receive("north/201") == ""
+    expect receive("south/100").lines().size == accepted
+  })
+}
+
 // ## Loading a plan
 
 const larger = clinics + "\n  extensions 444"

@@ -12,8 +12,12 @@ SITES, EXTENSIONS = 50, 400
 
 
 class Client:
-    def __init__(self, port):
-        self.socket = socket.create_connection(("127.0.0.1", port), timeout=120)
+    def __init__(self, port, buffer_size=None):
+        self.socket = socket.socket()
+        if buffer_size:  # Otherwise the system may go on enlarging it.
+            self.socket.setsockopt(socket.SOL_SOCKET, socket.SO_RCVBUF, buffer_size)
+        self.socket.settimeout(120)
+        self.socket.connect(("127.0.0.1", port))
         self.input = self.socket.makefile()
 
     def send(self, line):
@@ -54,8 +58,8 @@ def sign_in():
     return admin
 
 
-def register(site, extension):
-    phone = Client(PORT)
+def register(site, extension, buffer_size=None):
+    phone = Client(PORT, buffer_size)
     phone.ask(f"REGISTER s{site} {extension}", f"REGISTERED s{site}/{extension}")
     return phone
 
@@ -99,8 +103,8 @@ def check_calls():
         dial(callee, f"800{n}", f"s0/{n}")
 
 
-def connect_call(n):
-    caller, callee = register(0, n), register(1, n)
+def connect_call(n, callee_buffer_size=None):
+    caller, callee = register(0, n), register(1, n, callee_buffer_size)
     dial(caller, f"801{n}", f"s1/{n}")
     callee.expect(f"INCOMING 800{n}")
     callee.ask("ANSWER", "CONNECTED")
@@ -149,6 +153,29 @@ def draw_note(draw):
     return [str(n).ljust(draw.randint(1, width), "x") for n in range(count)]
 
 
+def flood(speaker):
+    """Sends messages until the other end's socket and outbox are full, and stay so."""
+    refusals = 0
+    while refusals < 10:
+        speaker.send("SAY " + "x" * 1000)
+        refusals = 0 if speaker.read() == "OK" else refusals + 1
+        time.sleep(0.05 if refusals else 0)
+
+
+def check_flooded_phone_is_obeyed():
+    """A phone that's behind on its reading can still talk, hang up and make another call."""
+    caller, callee = connect_call(305, callee_buffer_size=4096)
+    other = register(1, 306)
+    caller.socket.settimeout(20)
+    for _ in range(3):  # The system may find a little more room when the phone sends something.
+        flood(caller)
+        callee.send("SAY stop")
+        caller.expect("HEARD stop")
+    callee.send("HANGUP\nDIAL\nKEY 3\nKEY 0\nKEY 6")
+    caller.expect("ENDED")
+    other.expect("INCOMING 305")
+
+
 def check_phones_are_served_during(admin, request):
     """Sends the request, and returns the longest that a phone waited for a reply meanwhile."""
     phone, slowest = register(0, 499), 0
@@ -183,6 +210,7 @@ try:
     check_calls()
     check_bursts()
     check_pasted_note()
+    check_flooded_phone_is_obeyed()
 
     server.terminate()
     assert server.wait(30) == 0
