@@ -3,6 +3,7 @@ import net
 import tasks
 import server/scenarios {
   checkpoint, close, connect_to, power_loss, send_sigterm, set_disk_fault, start, wait, write_bytes,
+  write_bytes_until,
 }
 
 with scenarios
@@ -327,6 +328,46 @@ test "a flood can't knock a slow phone off the switch" {
     wait(1h, jumps: 10)
     expect receive("north/201") == ""
     expect receive("south/100").lines().size == accepted
+  })
+}
+
+type Count = Int where 1 <= it <= 200
+type Seconds = Int where 1 <= it <= 600
+type Turn = caller_says(Count) | pause(Seconds) | desk_says | desk_reads
+type Turns = List<Turn> where it.size <= 4
+
+test "however far behind a phone is, it's heard at once, keeps its call and misses nothing" (
+  first: Turns,
+  later: Turns,
+) {
+  set_time_limit(120s)
+  turns = first + [:caller_says(200)] + later  // That's more than a connection holds.
+  with_server(() => {
+    register(["north/201", "south/100"])
+    connect_call("north/201", "999", "south/100")
+    var owed = "", got = List<u8>()
+    for at, turn in turns {
+      match turn {
+        :caller_says(count) => {
+          message = "{at}".pad_end(1_000, 'x')
+          replies = send("north/201", "SAY {message}\n".repeat(count).trim_end()).lines()
+          accepted = replies.count(reply => reply == "OK")
+          expect replies.count(reply => reply == "ERR backed_up") == count - accepted
+          owed.add("HEARD {message}\n".repeat(accepted))
+        }
+        :pause(seconds) => wait(Duration.from_seconds(seconds), jumps: 2)
+        :desk_says => {
+          got.extend(write_bytes_until("south/100", "SAY {at}\n", 0s, _ => true).bytes())
+          expect receive("north/201") == "HEARD {at}"
+          owed.add("OK\n")
+        }
+        :desk_reads => got.extend(write_bytes("south/100", "", 100ms).bytes())
+      }
+    }
+
+    expect send("north/201", "HANGUP") == "OK"
+    got.extend(write_bytes("south/100", "", 100ms).bytes())
+    expect got == "{owed}ENDED\n"
   })
 }
 
