@@ -11,6 +11,9 @@ import ./protocol { Failure, Notice, Refusal }
 // caller could knock an emergency desk off the switch by flooding it.
 const max_outbox_size = 16 << 10
 
+// What a phone that's backed up may add to that, in replies to its own commands.
+const room_for_replies = 4 << 10
+
 const output_added = tasks.Notify.new()
 
 pub type Activity =
@@ -64,6 +67,10 @@ pub fn Calls.leave(edit self, edit tx: Tx, phone: Phone) {
 pub fn output_key(phone: Phone) -> tasks.Notify { output_added.derive_from_text("{phone}") }
 
 pub fn Calls.has_output(self, phone: Phone) -> Bool { not @lines.at(phone).outbox.is_empty() }
+
+pub fn Calls.is_overfull(self, phone: Phone) -> Bool {
+  @lines.at(phone).outbox.size >= max_outbox_size + room_for_replies
+}
 
 pub fn Calls.take_output(edit self, phone: Phone) -> Text {
   replace(edit @lines.at_to_edit(phone).outbox, "")

@@ -63,6 +63,12 @@ test "an extension has one phone at a time, and each site has its own extensions
   })
 }
 
+test "commands that are sent along with the registration are answered after it" {
+  with_server(() => {
+    expect send("a", "REGISTER north 201\nDIAL\nKEY 9") == "REGISTERED north/201\nDIALTONE\nMORE"
+  })
+}
+
 test "when phones register one extension at once, one of them gets it" {
   with_server(() => {
     replies = simulate(only: [], () => tasks.map_index(3, i => send("p{i}", "REGISTER north 201")))

@@ -34,6 +34,7 @@ pub fn handle_connection(edit connection: listener.Connection) {
 
   registration = Registration { phone }
   connection.send("REGISTERED {phone}\n")
+  connection.flush()                 // Later lines go straight to the socket.
   connection.idle_timeout = forever  // A phone may only listen. TCP keepalive drops a dead one.
   serve(edit connection, registration.phone)
 }
@@ -44,21 +45,72 @@ fn serve(edit connection: listener.Connection, phone: Phone) {
   claim before Switchboard.run(_, _, speaker, _, _) { speaker == phone }
   claim before Switchboard.take_output(_, hearer) { hearer == phone }
 
+  var unsent = List<u8>()  // What has left the outbox, but didn't fit in the socket.
   loop {
-    (output, deadline) = shared_state.change(Board, (board, tx) => {
-      board.check_deadline(edit tx, phone, Clock.monotonic())
-      (board.take_output(phone), board.deadline(phone))
-    })
-
-    connection.send(output)
-
-    connection.mark_idle()
-    if not has_line(connection) { wait_for_news(edit connection, phone, deadline) }
-    if has_line(connection) {
-      // In a burst, this lets each message go out before the next, or they'd fill the outbox.
-      _ = tasks.sleep(0s)
-      run_next_line(edit connection, phone)
+    take_turn(edit connection, phone, edit unsent) catch reason {
+      connection.send(unsent + take_output(phone))  // The phone may still be reading.
+      fail reason
     }
+  }
+}
+
+// A phone is obeyed however slowly it reads, so a turn doesn't wait for its lines to be sent.
+fn take_turn(edit connection: listener.Connection, phone: Phone, edit unsent: List<u8>) {
+  time_left = check_deadline(phone)
+  send_what_fits(connection, phone, edit unsent)
+  connection.mark_idle()
+
+  // Replies can't be refused, so the only way to limit them is to stop taking commands.
+  if shared_state.read(Board, board => board.is_overfull(phone)) {
+    if Net.wait_for_any([], [connection.socket]) is not :ready(_) {
+      fail listener.EndReason.aborted
+    }
+
+    return
+  }
+
+  if not has_line(connection) {
+    if unsent.is_empty() {
+      wait_for_news(edit connection, phone, time_left)
+    } else {
+      wait_for_room_or_input(edit connection, phone, time_left)
+    }
+  }
+
+  if has_line(connection) {
+    // In a burst, this lets each message go out before the next, or they'd fill the outbox.
+    _ = tasks.sleep(0s)
+    run_next_line(edit connection, phone)
+  }
+}
+
+// Ends the phone's dialing if its time is up. Returns how long it has for its next key.
+fn check_deadline(phone: Phone) -> Duration {
+  now = Clock.monotonic()
+  deadline = shared_state.change(Board, (board, tx) => {
+    board.check_deadline(edit tx, phone, now)
+    board.deadline(phone)
+  })
+
+  if deadline is some(time) { time - now } else { forever }
+}
+
+fn take_output(phone: Phone) -> List<u8> {
+  shared_state.change(Board, (board, _) => board.take_output(phone)).into_bytes()
+}
+
+// Writes until the outbox is empty or the socket is full.
+fn send_what_fits(connection: listener.Connection, phone: Phone, edit unsent: List<u8>) {
+  loop {
+    if unsent.is_empty() {
+      unsent = take_output(phone)
+      if unsent.is_empty() { return }
+    }
+
+    // If the phone has gone, the lines that it sent first are still run, and then a read fails.
+    count = if Net.write_some(connection.socket, unsent) is :sent(n) { n } else { unsent.size }
+    unsent.remove_range(0, count)
+    if not unsent.is_empty() { return }
   }
 }
 
@@ -67,13 +119,19 @@ fn has_line(connection: listener.Connection) -> Bool {
   connection.buffered().has('\n') or connection.buffered_size() > max_line_size + 1
 }
 
-// Waits for more input, for output to send, or for the deadline.
-fn wait_for_news(edit connection: listener.Connection, phone: Phone, deadline: MonotonicTime?) {
+// Waits for more input, or for output to send.
+fn wait_for_news(edit connection: listener.Connection, phone: Phone, time_left: Duration) {
   _ = connection.wait_for_more_input_or(
     calls.output_key(phone),
-    if deadline is some(time) { time - Clock.monotonic() } else { forever },
+    time_left,
     () => shared_state.read(Board, board => board.has_output(phone)),
   )
+}
+
+fn wait_for_room_or_input(edit connection: listener.Connection, phone: Phone, time_left: Duration) {
+  socket = connection.socket
+  _ = tasks.limit_waits(time_left, () => Net.wait_for_any([socket], [socket]))
+  _ = connection.wait_for_more_input_or(calls.output_key(phone), 0s, () => false)
 }
 
 // A bad line doesn't close the connection, since that would drop the phone's call.

@@ -174,6 +174,8 @@ pub fn Switchboard.leave(edit self, edit tx: Tx, phone: Phone) {
 
 pub fn Switchboard.has_output(self, phone: Phone) -> Bool { @calls.has_output(phone) }
 
+pub fn Switchboard.is_overfull(self, phone: Phone) -> Bool { @calls.is_overfull(phone) }
+
 pub fn Switchboard.take_output(edit self, phone: Phone) -> Text {
   // A phone gets its own lines, in order and once.
   claim (old @calls.lines).get(phone) is some(was)

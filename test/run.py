@@ -2,6 +2,7 @@
 """Runs the built switch with the largest plan and hundreds of phones, and kills and restarts it."""
 import os
 import random
+import select
 import socket
 import subprocess
 import time
@@ -176,6 +177,18 @@ def check_flooded_phone_is_obeyed():
     other.expect("INCOMING 305")
 
 
+def check_unread_replies():
+    """A phone that doesn't read its replies is held up, and gets them all even once it's done."""
+    phone, sent = register(0, 307, buffer_size=4096), 0
+    phone.socket.setsockopt(socket.SOL_SOCKET, socket.SO_SNDBUF, 4096)
+    line = b"HELLO".ljust(99) + b"\n"
+    while select.select([], [phone.socket], [], 1)[1]:
+        sent += phone.socket.send(line[sent % 100:])
+        assert sent < 100_000_000, "the switch queues replies without a limit"
+    phone.socket.shutdown(socket.SHUT_WR)
+    assert phone.input.read() == "ERR bad_command\n" * (sent // 100)
+
+
 def check_phones_are_served_during(admin, request):
     """Sends the request, and returns the longest that a phone waited for a reply meanwhile."""
     phone, slowest = register(0, 499), 0
@@ -211,6 +224,7 @@ try:
     check_bursts()
     check_pasted_note()
     check_flooded_phone_is_obeyed()
+    check_unread_replies()
 
     server.terminate()
     assert server.wait(30) == 0
