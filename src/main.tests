@@ -173,6 +173,15 @@ test "half a line doesn't hold up the wait for a digit" {
   })
 }
 
+test "a phone that's partway through a line that's too long still rings" {
+  with_server(() => {
+    register(["north/305", "south/100"])
+    expect write_bytes("south/100", "x".repeat(2_000), 100ms).bytes() == ""
+    expect dial("north/305", "999") == "RINGING south/100"
+    expect receive("south/100") == "INCOMING 7305"
+  })
+}
+
 test "an emergency number rings on its last digit, even after long pauses" {
   with_server(() => {
     register(["north/201", "south/100"])
