@@ -182,6 +182,29 @@ test "a phone that's partway through a line that's too long still rings" {
   })
 }
 
+type PieceSize = Int where 1 <= it <= 3_000
+type Pieces = List<PieceSize> where 1 <= it.size <= 5
+
+test "however a line arrives, it holds nothing up, and gets one reply" (pieces: Pieces) {
+  set_time_limit(120s)
+  with_server(() => {
+    register(["north/305", "north/20"])
+    for size in pieces {
+      expect dial("north/20", "305") == "RINGING north/305"
+      expect write_bytes("north/305", "x".repeat(size), 100ms).bytes() == "INCOMING 20\n"
+      expect send("north/20", "HANGUP") == "OK" and receive("north/305") == "ENDED"
+    }
+
+    // No part of the line may be taken for a command, so this doesn't hang up.
+    refusal = if pieces.sum() + "HANGUP".size > 1_024 { "too_long" } else { "bad_command" }
+    expect send("north/305", "HANGUP") == "ERR {refusal}"
+
+    expect dial("north/305", "20") == "WAITING"
+    expect write_bytes("north/305", "x".repeat(pieces.sum()), 5s).bytes() == "RINGING north/20\n"
+    expect write_bytes("north/305", "", 35s).is_closed()
+  })
+}
+
 test "an emergency number rings on its last digit, even after long pauses" {
   with_server(() => {
     register(["north/201", "south/100"])
