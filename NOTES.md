@@ -47,7 +47,8 @@
 - Once 16 KiB is waiting to go to a phone, messages to it are refused as `backed_up` and calls find
   it busy. That's on top of what its socket holds, which may be hundreds of KB. However slowly it
   reads, it isn't disconnected, and its own commands are run until their replies add another 4 KiB.
-- A connection is closed if it hasn't registered in a minute, or if a line takes 30 seconds to
-  arrive. A registered phone may be silent for any time.
+- A phone's connection is closed if it hasn't registered in a minute, or if a line takes 30 seconds
+  to arrive. A line that's already too long is dropped as it comes, and only mustn't stall that long.
+  A registered phone may be silent for any time.
 - Up to 64 administrators may be connected. Each may be silent for ten minutes, and send lines of up
   to 4,096 bytes, so a long list of extensions takes several `extensions` lines.

@@ -70,6 +70,7 @@ fn take_turn(edit connection: listener.Connection, phone: Phone, edit unsent: Li
   }
 
   if not has_line(connection) {
+    drop_excess(edit connection)
     if unsent.is_empty() {
       wait_for_news(edit connection, phone, time_left)
     } else {
@@ -114,9 +115,13 @@ fn send_what_fits(connection: listener.Connection, phone: Phone, edit unsent: Li
   }
 }
 
-// Whether a line has arrived, or so much of one that it's too long, even allowing for a CR.
-fn has_line(connection: listener.Connection) -> Bool {
-  connection.buffered().has('\n') or connection.buffered_size() > max_line_size + 1
+// A line is only read once it's all here, so that reading it never waits.
+fn has_line(connection: listener.Connection) -> Bool { connection.buffered().has('\n') }
+
+// Keeps just enough of an unfinished line for it to be too long, even allowing for a CR.
+fn drop_excess(edit connection: listener.Connection) {
+  excess = connection.buffered_size() - (max_line_size + 2)
+  if excess > 0 { connection.skip(excess) }
 }
 
 // Waits for more input, or for output to send.
