@@ -532,6 +532,15 @@ test "renumbering can remove a phone, which keeps its call but can't make anothe
   })
 }
 
+test "a phone whose whole site has been dropped is told why its emergency call fails" {
+  with_server(() => {
+    register(["north/305"])
+    expect renumber("emergency 999 south 100\nsite south 2\nextensions 100") == "LOADED 2"
+    expect receive("north/305") == "REMOVED"
+    expect dial("north/305", "9") == "FAILED removed"
+  })
+}
+
 test "keys that were dialed before a new plan are read by it" {
   with_server(() => {
     register(["north/305", "south/201"])
