@@ -83,6 +83,14 @@ pub spec fn gives_up(before: Lines, after: Lines, caller: Phone, failure: Failur
   replies(before, after, caller, :failed(failure), :idle)
 }
 
+// A phone that has left the plan is told so when its dialing ends, whatever it dialed. Any other
+// reason would invite it to try again.
+pub spec fn owns_up_to_removal(before: Lines, after: Lines, current: Plan, phone: Phone) -> Bool {
+  has_ended = activity(before, phone) is some(:dialing(_, _))
+    and activity(after, phone) is not some(:dialing(_, _))
+  not has_ended or current.draft.declares(phone) or gives_up(before, after, phone, :removed)
+}
+
 // What a new plan may do to one phone. It ends no call and disconnects nobody, and a phone goes on
 // dialing unless its keys are now complete. A phone that's idle may be rung by one of those.
 pub spec fn carries_over(

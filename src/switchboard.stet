@@ -206,6 +206,10 @@ pub fn Switchboard.run(edit self, edit tx: Tx, phone: Phone, command: Command, n
     :hang_up => call_spec.hangs_up(before, @calls.lines, phone)
   }
 
+  claim if command is :key(_) | :finish {
+    dial_spec.owns_up_to_removal(before, @calls.lines, @plan, phone)
+  }
+
   match command {
     :dial => @start_dialing(edit tx, phone, now)
     :key(key) => @press(edit tx, phone, key, now)
@@ -259,6 +263,8 @@ pub fn Switchboard.check_deadline(edit self, edit tx: Tx, phone: Phone, now: Mon
   } else {
     identical(self, old self)
   }
+
+  claim dial_spec.owns_up_to_removal(old @calls.lines, @calls.lines, @plan, phone)
 
   if @calls.lines.at(phone).activity is :dialing(keys, deadline) and now >= deadline {
     @finish_dialing(edit tx, phone, keys)
