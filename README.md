@@ -59,7 +59,7 @@ A key is a digit, `*`, or `#` to say that the number is finished. Its reply is o
 | `MORE` | It isn't a number yet. After 30 seconds with no key, dialing fails |
 | `WAITING` | It's a number, but a further digit could change it. It's called after 4 seconds, or at `#` |
 | `RINGING site/extension` | The call has been put through |
-| `FAILED why` | `unknown`, `incomplete`, `offline`, `busy`, or `removed` if the caller has left the plan |
+| `FAILED why` | `unknown`, `incomplete`, `offline`, `busy`, or always `removed` if the caller has left the plan |
 
 `HANGUP` also stops dialing, or declines a call. A phone that a new plan drops is sent `REMOVED`.
 
@@ -103,6 +103,7 @@ then to tell the caller which. The `_spec` files in src/ state the rules in full
 - The key that completes a number puts the call through to that number's phone. After any other
   key, the phone gets 30 seconds, or 4 if it has dialed a number, or else is told that no number
   begins that way. No phone is left waiting with a complete number, even by a new plan.
+- If a phone has left the plan, the key or pause that ends its dialing gets `FAILED removed` instead.
 - The phone that rings is shown a number that can be dialed there, and that leads to the caller.
 - Dialing such a number, with pauses of under 30 seconds, puts the call through to that phone on the
   last key or 4 seconds later. An emergency number is put through on its last digit. Both hold

@@ -25,7 +25,7 @@ pub spec fn presses(
     activity(before, phone) else return refuses(before, after, phone, :not_dialing)
   any keys: Keys {
     keys == earlier + [key] and match current.look_up(phone.site, keys) {
-      :unknown => gives_up(before, after, phone, :unknown)
+      :unknown => finds_no_number(before, after, current, phone, :unknown)
       :incomplete => replies(before, after, phone, :more, :dialing(keys, now + 30s))
       :extendable(_) => replies(before, after, phone, :waiting, :dialing(keys, now + 4s))
       :complete(callee) => puts_through(before, after, current, phone, callee)
@@ -38,10 +38,20 @@ pub spec fn finishes(before: Lines, after: Lines, current: Plan, phone: Phone) -
   some(:dialing(keys, _)) =
     activity(before, phone) else return refuses(before, after, phone, :not_dialing)
   match current.look_up(phone.site, keys) {
-    :unknown => gives_up(before, after, phone, :unknown)
-    :incomplete => gives_up(before, after, phone, :incomplete)
+    :unknown => finds_no_number(before, after, current, phone, :unknown)
+    :incomplete => finds_no_number(before, after, current, phone, :incomplete)
     :extendable(callee) | :complete(callee) => puts_through(before, after, current, phone, callee)
   }
+}
+
+pub spec fn finds_no_number(
+  before: Lines,
+  after: Lines,
+  current: Plan,
+  phone: Phone,
+  failure: Failure,
+) -> Bool {
+  gives_up(before, after, phone, if current.draft.declares(phone) { failure } else { :removed })
 }
 
 // The callee rings, unless one of three reasons applies, and then the caller is told which.

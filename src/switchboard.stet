@@ -9,7 +9,7 @@ import ./directory { Keys }
 import ./draft
 import ./names { Phone }
 import ./plan { Plan }
-import ./protocol { Command, Refusal }
+import ./protocol { Command, Failure, Refusal }
 
 // How long the switch waits for another key, after keys that are a number and after keys that
 // aren't one yet.
@@ -238,7 +238,7 @@ fn Switchboard.dialed_by(self, phone: Phone) -> Keys {
 fn Switchboard.press(edit self, edit tx: Tx, phone: Phone, key: u8, now: MonotonicTime) {
   keys = @dialed_by(phone) + [key]
   match @plan.look_up(phone.site, keys) {
-    :unknown => @calls.fail_call(edit tx, phone, :unknown)
+    :unknown => @fail_dialing(edit tx, phone, :unknown)
     :incomplete => @calls.wait_for_key(edit tx, phone, keys, now + incomplete_timeout, :more)
     :extendable(_) => @calls.wait_for_key(edit tx, phone, keys, now + extendable_timeout, :waiting)
     :complete(callee) => put_through(edit @calls, edit tx, @plan, phone, callee)
@@ -275,11 +275,18 @@ fn Switchboard.finish_dialing(edit self, edit tx: Tx, phone: Phone, keys: [u8]) 
   proved require @calls.is_dialing(phone)
 
   match @plan.look_up(phone.site, keys) {
-    :unknown => @calls.fail_call(edit tx, phone, :unknown)
-    :incomplete => @calls.fail_call(edit tx, phone, :incomplete)
+    :unknown => @fail_dialing(edit tx, phone, :unknown)
+    :incomplete => @fail_dialing(edit tx, phone, :incomplete)
     :extendable(callee) | :complete(callee) =>
       put_through(edit @calls, edit tx, @plan, phone, callee)
   }
+}
+
+// A phone that has left the plan is told that instead, since no other number would work either.
+fn Switchboard.fail_dialing(edit self, edit tx: Tx, phone: Phone, failure: Failure) {
+  proved require @calls.is_dialing(phone)
+
+  @calls.fail_call(edit tx, phone, if @plan.has_phone(phone) { failure } else { :removed })
 }
 
 fn put_through(edit calls: Calls, edit tx: Tx, current: Plan, caller: Phone, callee: Phone) {

@@ -130,6 +130,7 @@ fn Model.press(edit self, who: Who, keys: Str) {
 
 fn Model.finish(edit self, who: Who) {
   match @plan.look_up(phones[who].site, @dialing[who].keys) {
+    :unknown | :incomplete if not @plan.has_phone(phones[who]) => @send(who, "FAILED removed")
     :unknown => @send(who, "FAILED unknown")
     :incomplete => @send(who, "FAILED incomplete")
     :extendable(phone) | :complete(phone) => {
