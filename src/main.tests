@@ -449,6 +449,17 @@ test "a plan that's cut off or too large isn't loaded" {
   })
 }
 
+test "an administrator may pause for up to ten minutes between any two lines of a plan" {
+  with_server(() => {
+    for line in "LOAD\n{larger}".lines() {
+      expect not write_bytes("admin", "{line}\n", 100ms).is_closed()
+      wait(9m, jumps: 2)
+    }
+
+    expect send("admin", "END") == "LOADED 2"
+  })
+}
+
 test "a plan that can't be saved isn't put in force" {
   with_server(() => {
     set_disk_fault(:full)
