@@ -66,6 +66,7 @@ fn sign_in(edit connection: listener.Connection, tokens: config.Tokens) -> Text?
 fn read_plan(edit connection: listener.Connection) -> Text {
   var source = ""
   loop {
+    connection.mark_idle()  // The time limit on a request is for each line, not the whole plan.
     line = connection.read_line(max_line_size).utf8_lossy()
     if line.trim() == "END" { return source }
     source.add("{line}\n")
