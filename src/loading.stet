@@ -20,6 +20,10 @@ pub fn load(source: Str, mode: Mode) -> Int {
   // A save that reported a failure may have worked, and then the switchboard is behind the disk.
   claim before replace_plan(_, _, _, _) { restore returned _ }
 
+  // What's proved of `replace_plan` is about the plan and the mode that were asked for.
+  claim before replace_plan(_, _, text, how) { text == source and how == mode }
+  claim if succeeds { replace_plan returned _ }
+
   restore()
 
   (current, revision) = shared_state.read(Board, board => (board.plan, board.revision))
