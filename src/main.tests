@@ -371,7 +371,7 @@ test "a flood can't knock a slow phone off the switch" {
 
 type Count = Int where 1 <= it <= 200
 type Seconds = Int where 1 <= it <= 600
-type Turn = caller_says(Count) | pause(Seconds) | desk_says | desk_reads
+type Turn = caller_says(Count) | pause(Seconds) | desk_says | desk_reads | new_plan
 type Turns = List<Turn> where it.size <= 4
 
 test "however far behind a phone is, it's heard at once, keeps its call and misses nothing" (
@@ -400,6 +400,10 @@ test "however far behind a phone is, it's heard at once, keeps its call and miss
           owed.add("OK\n")
         }
         :desk_reads => got.extend(write_bytes("south/100", "", 100ms).bytes())
+        :new_plan => {
+          sign_in("admin{at}")
+          expect send("admin{at}", "LOAD\n{clinics}\nEND").starts_with("LOADED ")
+        }
       }
     }
 
@@ -655,6 +659,19 @@ test "when two administrators give one number to different phones at once, only 
     winner = replies.find("LOADED 2") else panic("neither plan was loaded")
     expect replies[1 - winner] == "ERR conflict" or replies[1 - winner].starts_with("BREAKS 1\n6 ")
     expect plan_is(plans[winner])
+  })
+}
+
+const example_plan: Str = embed "../example.plan"
+
+test "the example plan works as README.md shows" {
+  with_server(() => {
+    expect renumber(example_plan) == "LOADED 2"
+    register(["riverside/201", "general/201"])
+    expect dial("riverside/201", "401") == "RINGING general/201"
+    expect receive("general/201") == "INCOMING 71201"
+    expect send("general/201", "HANGUP") == "OK" and receive("riverside/201") == "ENDED"
+    expect dial("general/201", "71201") == "RINGING riverside/201"
   })
 }
 
