@@ -155,12 +155,16 @@ def draw_note(draw):
 
 
 def flood(speaker):
-    """Sends messages until the other end's socket and outbox are full, and stay so."""
-    refusals = 0
+    """Sends messages until the other end stays backed up, and returns how many were accepted."""
+    accepted = refusals = 0
     while refusals < 10:
         speaker.send("SAY " + "x" * 1000)
-        refusals = 0 if speaker.read() == "OK" else refusals + 1
-        time.sleep(0.05 if refusals else 0)
+        if speaker.read() == "OK":
+            accepted, refusals = accepted + 1, 0
+        else:
+            refusals += 1
+            time.sleep(0.05)
+    return accepted
 
 
 def check_flooded_phone_is_obeyed():
@@ -187,6 +191,20 @@ def check_unread_replies():
         assert sent < 100_000_000, "the switch queues replies without a limit"
     phone.socket.shutdown(socket.SHUT_WR)
     assert phone.input.read() == "ERR bad_command\n" * (sent // 100)
+
+
+def check_clean_endings(server):
+    """A phone that stops sending gets all that was queued for it, and a shutdown resets nobody."""
+    caller, callee = connect_call(308, callee_buffer_size=4096)
+    accepted = flood(caller)
+    callee.socket.shutdown(socket.SHUT_WR)
+    time.sleep(0.3)
+    assert callee.input.read() == f"HEARD {'x' * 1000}\n" * accepted
+    caller.expect("ENDED")
+
+    server.terminate()
+    assert caller.input.read() == ""
+    assert server.wait(30) == 0
 
 
 def check_phones_are_served_during(admin, request):
@@ -225,8 +243,6 @@ try:
     check_pasted_note()
     check_flooded_phone_is_obeyed()
     check_unread_replies()
-
-    server.terminate()
-    assert server.wait(30) == 0
+    check_clean_endings(server)
 finally:
     server.kill()
