@@ -48,7 +48,10 @@ fn serve(edit connection: listener.Connection, phone: Phone) {
   var unsent = List<u8>()  // What has left the outbox, but didn't fit in the socket.
   loop {
     take_turn(edit connection, phone, edit unsent) catch reason {
-      connection.send(unsent + take_output(phone))  // The phone may still be reading.
+      // The phone may still be reading.
+      connection.send(unsent + take_output(phone))
+      connection.flush()
+      connection.mark_idle()  // Otherwise the listener resets the connection.
       fail reason
     }
   }
@@ -133,6 +136,7 @@ fn wait_for_news(edit connection: listener.Connection, phone: Phone, time_left: 
   )
 }
 
+// The listener can't wait for room, so it's only asked afterward to read whatever has come.
 fn wait_for_room_or_input(edit connection: listener.Connection, phone: Phone, time_left: Duration) {
   socket = connection.socket
   _ = tasks.limit_waits(time_left, () => Net.wait_for_any([socket], [socket]))
