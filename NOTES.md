@@ -3,14 +3,29 @@
 ## Open questions
 - **Does "always reaches the original caller" outlast a change of plan?** Taken as yes: `LOAD`
   refuses a plan that would break a number that a phone may have been shown. But then no phone could
-  ever be removed, so `RENUMBER` lets an administrator break such numbers on purpose.
+  ever be removed, so `RENUMBER` lets an administrator break such numbers on purpose. A number that
+  was shown may then ring a different phone. The alternative is to retire it for some time first.
+- **Should `LOAD` protect a hidden number too?** Taken as no, since it was never shown. But people
+  who dial it without a pause do get through, and `LOAD` can send it to another phone with no
+  warning. The alternative is to list it under `BREAKS`.
 - **Must a phone prove who it is?** The spec doesn't say, so it needn't. Whoever can reach the
   phones' port may register any extension that's free, even an emergency desk's. "The original
   caller" means the extension that called.
+- **May a new connection take an extension from an old one?** Taken as no, or anyone could throw a
+  desk off. But a phone that lost its network gets `taken` until TCP notices, which takes minutes,
+  and one that has hung keeps its extension until it disconnects.
+- **When a plan declares a dropped extension again, is it the same phone?** Taken as yes: if it's
+  still connected, it makes and gets calls again, without being told. That undoes a mistake, but if
+  the extension is now someone else's, the old phone gets their calls. The alternative is to
+  disconnect a dropped phone once its call ends.
 - **What should an emergency call do when its phone is busy or offline?** It fails at once and says
-  why, like any other call. There's no queue and no second desk.
+  why, like any other call. There's no queue and no second desk, so one caller who keeps ringing the
+  desk shuts out all the others.
 - **May a phone that a plan has dropped still make an emergency call?** Taken as no, since the desk
   would have no number to call it back on. It gets `FAILED removed`, which is an exception to rule 3.
+  The alternative is to put it through with no number shown.
+- **Does a further digit "change" a number if it leads to the same phone?** Taken as yes, so 5 waits
+  4 seconds if 55 is a number, even when both ring one phone. The alternative is to ring at once.
 - **What does "hidden" mean when the switch can wait for more digits?** Taken broadly: a number is
   hidden if a shorter one begins it, since a caller who pauses there gets the shorter one. So a plan
   with extension 99 and emergency number 999 is refused.
@@ -29,7 +44,6 @@
 ## Other rules
 - A new switch has an empty plan, so no phone can register until one is loaded.
 - A phone is busy while it's dialing, ringing or talking, so calling yourself gives `busy`.
-- A number waits for a further digit even if every longer number leads to the same phone.
 - A phone rings until one end hangs up or disconnects.
 - A rule leads straight to an extension. The other site's rules aren't applied to the result.
 - A rule only makes numbers for extensions that are declared, whether or not they're online, so an
@@ -41,7 +55,8 @@
 - If the plan changes while a phone is dialing, all of its keys are read by the new plan. If that
   makes them complete, they ring at once. If it makes them only the start of a number, the phone gets
   30 seconds from then for its next key. Otherwise it keeps the time that it had.
-- A phone that a plan drops keeps its connection and its call, but can't make or get another.
+- A phone that a plan drops keeps its connection and its call, but can't make or get another
+  unless a later plan declares it again.
 - A message with a control character, even a tab, or a mark that changes the direction of text is
   refused as `bad_command`.
 - Once 16 KiB is waiting to go to a phone, messages to it are refused as `backed_up` and calls find
@@ -50,5 +65,6 @@
 - A phone's connection is closed if it hasn't registered in a minute, or if a line takes 30 seconds
   to arrive. A line that's already too long is dropped as it comes, and only mustn't stall that long.
   A registered phone may be silent for any time.
-- Up to 64 administrators may be connected. Each may be silent for ten minutes, and send lines of up
-  to 4,096 bytes, so a long list of extensions takes several `extensions` lines.
+- Up to 64 administrators may be connected. Each may be silent for ten minutes between lines, even
+  within a plan. A line has a minute to arrive and up to 4,096 bytes, so a long list of extensions
+  takes several `extensions` lines.

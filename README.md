@@ -76,7 +76,7 @@ Begin with `ADMIN token`. ADMIN_TOKENS holds `name:token` pairs, separated by co
 | `HIDDEN site` | The numbers behind a shorter one, either `after a pause` or `always` |
 | `UNREACHABLE site` | The phones that only a full number reaches from there, and the rules that lead to no phone |
 | `SHOW` | The plan's text |
-| `LOAD`, the plan's lines, `END` | `LOADED revision`, `REFUSED line n: why`, or `BREAKS n` and a line for each number that would stop reaching its phone |
+| `LOAD`, the plan's lines, `END` | `LOADED revision`, `REFUSED line n: why`, or `BREAKS n` and a line for each number that would stop reaching its phone, unless it's already hidden |
 | `RENUMBER`, the plan's lines, `END` | The same, but it's allowed to break numbers. Try `LOAD` first, to see which |
 
 The first four reply with `OK n` and n lines, or `ERR no_such_site`. A load may also get
@@ -103,7 +103,7 @@ then to tell the caller which. The `_spec` files in src/ state the rules in full
 - The key that completes a number puts the call through to that number's phone. After any other
   key, the phone gets 30 seconds, or 4 if it has dialed a number, or else is told that no number
   begins that way. No phone is left waiting with a complete number, even by a new plan.
-- If a phone has left the plan, the key or pause that ends its dialing gets `FAILED removed` instead.
+- A key or a pause that ends the dialing of a phone that has left the plan gets `FAILED removed`.
 - The phone that rings is shown a number that can be dialed there, and that leads to the caller.
 - Dialing such a number, with pauses of under 30 seconds, puts the call through to that phone on the
   last key or 4 seconds later. An emergency number is put through on its last digit. Both hold
@@ -124,13 +124,16 @@ then to tell the caller which. The `_spec` files in src/ state the rules in full
 The proofs assume that Stet's libraries, such as its store and its check of tokens, work as they say.
 
 ## What's only tested
-- Parsing a plan and a phone's commands, refusing only the plans that should be, and the three
-  reports. Generated plans are compared with a slow model, in src/model.tests.
+- Parsing a plan and all commands, such as telling `LOAD` from `RENUMBER`. Refusing only the plans
+  that should be, and the three reports. Generated plans are compared with a slow model, in
+  src/model.tests.
 - That a connection runs each command for the phone that registered, wakes when its time is up, and
-  writes out what's queued. The wording of the lines, apart from `HEARD` and `INCOMING`.
-- Which lines a new plan sends, such as `REMOVED`, and whole calls during which the plan changes.
-  Phones act in random orders against a model, in src/switchboard.tests, and at the same time.
+  writes out what's queued, even if the phone reads slowly or is partway through a line. The wording
+  of the lines, apart from `HEARD` and `INCOMING`.
+- Which lines a new plan sends, such as `REMOVED`, and that it loses none that were queued. Whole
+  calls during which the plan changes. Phones act in random orders against a model, in
+  src/switchboard.tests, and at the same time.
 - That a load is compared with the plan that it really replaces, even with two loads at once, and
   that an accepted plan survives crashes and disk faults.
 - That a wrong token is refused, and a right one accepted.
-- The largest plan and 200 calls at once, on the built program, in test/run.py.
+- The largest plan, 200 calls at once, and bursts and floods of messages, on the built program, in test/run.py.
