@@ -21,8 +21,10 @@ const clinics = """
     rule 7XXX north XXX
   """
 
-// Runs `scenario` against a server that has accepted `clinics`, with "admin" signed in.
-fn with_server(scenario: fn()) {
+fn with_server(scenario: fn()) { with_plan(clinics, scenario) }
+
+// Runs `scenario` against a server that has accepted `source`, with "admin" signed in.
+fn with_plan(source: Str, scenario: fn()) {
   settings: [Str] = [
     "--listen",
     "127.0.0.1:8090",
@@ -32,7 +34,7 @@ fn with_server(scenario: fn()) {
   ]
   scenarios.run(main, settings: settings, () => {
     sign_in("admin")
-    expect load(clinics) == "LOADED 1"
+    expect load(source) == "LOADED 1"
     scenario()
   })
 }
@@ -672,6 +674,102 @@ test "the example plan works as README.md shows" {
     expect receive("general/201") == "INCOMING 71201"
     expect send("general/201", "HANGUP") == "OK" and receive("riverside/201") == "ENDED"
     expect dial("general/201", "71201") == "RINGING riverside/201"
+  })
+}
+
+// ## A dropped phone's emergency calls
+
+// The example plan is in force, and all of its phones are registered and idle.
+fn with_example(scenario: fn()) {
+  with_plan(example_plan, () => {
+    register(["general/100", "general/201", "general/202"])
+    register(["riverside/20", "riverside/201", "riverside/9991"])
+    scenario()
+  })
+}
+
+// Dials the keys one at a time, and returns the replies to all of them.
+fn replies_to(phone: Str, keys: Str) -> Text {
+  expect send(phone, "DIAL") == "DIALTONE"
+  keys.char_list().map(key => send(phone, "KEY {key}")).join(", ")
+}
+
+const without_phone = example_plan.replace("20 201 9991", "20 9991")
+
+const without_site =
+  Text(example_plan.cut_text("site riverside").0.replace("rule 71XXX riverside XXX", ""))
+
+// Puts a plan in force that leaves out riverside's 201.
+fn drop_by(source: Str) {
+  expect renumber(source) == "LOADED 2"
+  expect receive("riverside/201") == "REMOVED"
+}
+
+test "a dropped phone can call for help, and the desk is shown no number" {
+  with_example(() => {
+    drop_by(each(without_phone, without_site))
+    expect replies_to("riverside/201", "999") == "MORE, MORE, RINGING general/100"
+    expect receive("general/100") == "INCOMING removed riverside/201"
+    expect send("general/100", "ANSWER") == "CONNECTED"
+    expect receive("riverside/201") == "CONNECTED"
+    expect send("riverside/201", "SAY help") == "OK"
+    expect receive("general/100") == "HEARD help"
+  })
+}
+
+test "a dropped phone can dial its site's emergency number, but no other number for a desk" {
+  with_example(() => {
+    drop_by(without_phone)
+    expect replies_to("riverside/201", "2222") == "MORE, MORE, MORE, RINGING riverside/20"
+    expect receive("riverside/20") == "INCOMING removed riverside/201"
+    expect send("riverside/201", "HANGUP") == "OK"
+
+    expect replies_to("riverside/201", "8100") == "MORE, MORE, MORE, FAILED removed"
+    expect dial("riverside/201", "*10*100*") == "FAILED removed"
+    expect receive("general/100") == ""
+  })
+}
+
+test "a dropped phone is told if the desk is busy or offline" {
+  with_example(() => {
+    drop_by(each(without_phone, without_site))
+    expect dial("general/201", "100") == "RINGING general/100"
+    expect dial("riverside/201", "999") == "FAILED busy"
+    close("general/100")
+    wait(1s)
+    expect dial("riverside/201", "999") == "FAILED offline"
+  })
+}
+
+test "a phone whose site is gone is refused at the first key that leads to no emergency number" {
+  with_example(() => {
+    drop_by(without_site)
+    expect dial("riverside/201", "999") == "RINGING general/100"
+    expect send("riverside/201", "HANGUP") == "OK"
+    expect replies_to("riverside/201", each("2", "*", "#")) == "FAILED removed"
+    expect replies_to("riverside/201", each("99#", "998")) == "MORE, MORE, FAILED removed"
+  })
+}
+
+test "an emergency call goes through if the phone is dropped between its keys" {
+  with_example(() => {
+    expect replies_to("riverside/201", "99") == "MORE, MORE"
+    drop_by(each(without_phone, without_site))
+    wait(5s)
+    expect send("riverside/201", "KEY 9") == "RINGING general/100"
+    expect receive("general/100") == "INCOMING removed riverside/201"
+  })
+}
+
+test "when several dropped phones call for help at once, the desk is shown the one that rings it" {
+  with_example(() => {
+    drop_by(without_site)
+    callers = ["riverside/201", "riverside/20", "riverside/9991"]
+    for caller in callers[1..] { expect receive(caller) == "REMOVED" }
+    replies = simulate(only: [], () => tasks.map_index(3, i => dial(callers[i], "999")))
+    expect replies.sorted() == ["FAILED busy", "FAILED busy", "RINGING general/100"]
+    winner = replies.find("RINGING general/100") else panic("one of them rang")
+    expect receive("general/100") == "INCOMING removed {callers[winner]}"
   })
 }
 
