@@ -85,6 +85,16 @@ pub spec fn shows_caller(
   }
 }
 
+// **Emergencies.** Nothing about the caller keeps a free desk from ringing.
+pub spec fn gets_help(before: Lines, after: Lines, caller: Phone, desk: Phone) -> Bool {
+  if is_free(before, desk) {
+    tells(before, after, caller, :ringing(desk), :calling(desk))
+      and activity(after, desk) == :ringing(caller)
+  } else {
+    gives_up(before, after, caller, if before.has(desk) { :busy } else { :offline })
+  }
+}
+
 pub spec fn is_free(lines: Lines, phone: Phone) -> Bool {
   activity(lines, phone) == :idle and not call_spec.is_backed_up(lines, phone)
 }

@@ -35,8 +35,10 @@ pub spec fn Draft.declares(self, phone: Phone) -> Bool {
   @sites.get(phone.site) is some(site) and site.extensions.has(phone.extension)
 }
 
+// What's declared for every site also holds at one that isn't in the plan.
 pub spec fn Draft.declares_emergency(self, name: SiteName, emergency: Emergency) -> Bool {
-  @sites.get(name) is some(site) and (@emergencies + site.emergencies).has(emergency)
+  site = @sites.get(name) else return @emergencies.has(emergency)
+  (@emergencies + site.emergencies).has(emergency)
 }
 
 pub spec fn Draft.full_number_of(self, phone: Phone) -> [u8] {

@@ -9,7 +9,15 @@ const clinics = """
     extensions 1 2
   """
 
-type Edition = first | more_rules | without_long | without_short | shorter_numbers | one_site
+type Edition =
+  | first
+  | more_rules
+  | without_long
+  | without_short
+  | shorter_numbers
+  | one_site
+  | one_site_with_help
+  | local_help
 
 fn Edition.source(self) -> Text {
   match self {
@@ -19,6 +27,8 @@ fn Edition.source(self) -> Text {
     :without_short => clinics.replace("1 12", "12")
     :shorter_numbers => clinics.replace("99", "9").replace("rule", "rule 8 a 12\nrule")
     :one_site => "site b 2\nextensions 1 2"
+    :one_site_with_help => "emergency 99 b 2\nemergency 81 b 1\nsite b 2\nextensions 1 2"
+    :local_help => clinics.replace("1 12", "12\nemergency 81 b 1")
   }
 }
 
@@ -328,10 +338,15 @@ fn Bench.act(edit self, who: Who, action: Action) {
   }
 }
 
-fn play(steps: [(Who, Action)]) {
+fn Bench.start() -> Bench {
   var bench = Bench { now: Clock.monotonic() }
   bench.load(:first)
   for who in 0..4 { bench.reconnect(who) }
+  bench
+}
+
+fn play(steps: [(Who, Action)]) {
+  var bench = Bench.start()
   for (who, action) in steps { bench.act(who, action) }
 }
 
@@ -362,10 +377,54 @@ test "each change of plan is followed by each way to go on dialing" {
   }
 }
 
+// The emergency numbers that a plan's lines give a site, even one that the plan doesn't have.
+fn emergencies_at(current: Plan, site: Str) -> List<draft.Emergency> {
+  site_lines = current.draft.sites.get(site) else return current.draft.emergencies
+  (copy current.draft.emergencies) + site_lines.emergencies
+}
+
+// Dials as slowly as is allowed, with `last` loaded before the key at `change_at`. It asks neither
+// the model nor the plan what the keys mean.
+fn Bench.call_for_help(
+  edit self,
+  who: Who,
+  emergency: draft.Emergency,
+  last: Edition,
+  change_at: Int,
+) {
+  var replies = @run(who, :dial)
+  for at, key in emergency.number.bytes {
+    if at == change_at { @load(last) }
+    expect @pause(29s)[who] == ""
+    replies.add(@run(who, :key(key)))
+  }
+
+  expect replies
+    == "DIALTONE\n{"MORE\n".repeat(emergency.number.size - 1)}RINGING {emergency.phone}\n"
+}
+
+test "whatever plans have come and gone, every connected phone can dial its emergency numbers" {
+  set_time_limit(120s)
+  (earlier, last) = (each(Edition.all), each(Edition.all))
+  for who in 0..4 {
+    site = phones[who].site
+    earlier_numbers = emergencies_at(plan.parse(earlier.source()), site).map(it => it.number)
+    for emergency in emergencies_at(plan.parse(last.source()), site) {
+      if emergency.phone == phones[who] { continue }
+
+      // Keys can only come before the last plan if they led somewhere then.
+      chances = if earlier_numbers.has(emergency.number) { emergency.number.size } else { 1 }
+      for change_at in 0..chances {
+        var bench = Bench.start()
+        bench.load(earlier)
+        bench.call_for_help(who, emergency, last, change_at)
+      }
+    }
+  }
+}
+
 test "what the proofs about whole calls suppose can happen" {
-  var bench = Bench { now: Clock.monotonic() }
-  bench.load(:first)
-  for who in 0..4 { bench.reconnect(who) }
+  var bench = Bench.start()
   pauses =
     [29s, 58s].map(time => Interval { end: bench.now + time, commands: [(phones[2], :dial)] })
   emergency = copy bench.board.plan.draft.emergencies[0]

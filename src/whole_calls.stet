@@ -39,7 +39,8 @@ pub fn number_is_put_through(
   proof_only(dial_spec.puts_through(before, board.calls.lines, board.plan, caller, callee))
 }
 
-// **Emergencies.** A declared emergency number is put through to its phone on its last digit.
+// **Emergencies.** A declared emergency number is put through to its phone on its last digit, from
+// any phone that's connected, whether or not it or its site is in the plan.
 pub fn emergency_is_put_through(
   edit board: Switchboard,
   edit tx: Tx,
@@ -57,7 +58,10 @@ pub fn emergency_is_put_through(
   now = dial_up_to_last_key(edit board, edit tx, caller, desk, number, pauses, start)
   before = copy board.calls.lines
   press_last_key(edit board, edit tx, caller, number, now)
-  proof_only(dial_spec.puts_through(before, board.calls.lines, board.plan, caller, desk))
+  proof_only(
+    dial_spec.puts_through(before, board.calls.lines, board.plan, caller, desk)
+      and dial_spec.gets_help(before, board.calls.lines, caller, desk),
+  )
 }
 
 // Returns the time at which the pause before the last key ends.
