@@ -21,9 +21,6 @@
 - **What should an emergency call do when its phone is busy or offline?** It fails at once and says
   why, like any other call. There's no queue and no second desk, so one caller who keeps ringing the
   desk shuts out all the others.
-- **May a phone that a plan has dropped still make an emergency call?** Taken as no, since the desk
-  would have no number to call it back on. It gets `FAILED removed`, which is an exception to rule 3.
-  The alternative is to put it through with no number shown.
 - **Does a further digit "change" a number if it leads to the same phone?** Taken as yes, so 5 waits
   4 seconds if 55 is a number, even when both ring one phone. The alternative is to ring at once.
 - **What does "hidden" mean when the switch can wait for more digits?** Taken broadly: a number is
@@ -35,8 +32,8 @@
    further digit could change it, the switch gives me time to dial that digit.
 2. When I dial the number that my phone showed for a call, I reach the phone that called me, even if
    I pause between digits, and even if the plan has changed, short of a `RENUMBER`.
-3. A declared emergency number rings its phone on the last digit, even if I pause between digits. A
-   plan that would get in the way of that is refused.
+3. From any connected phone, even a dropped one, an emergency number is put through on its last
+   digit, even if I pause between digits. A plan that would get in the way of that is refused.
 4. What I say goes only to the phone that I'm connected to, in order, and I'm in one call at most.
 5. Only an administrator can see or change the plan. A refused plan changes nothing, and an accepted
    one survives a crash.
@@ -55,8 +52,9 @@
 - If the plan changes while a phone is dialing, all of its keys are read by the new plan. If that
   makes them complete, they ring at once. If it makes them only the start of a number, the phone gets
   30 seconds from then for its next key. Otherwise it keeps the time that it had.
-- A phone that a plan drops keeps its connection and its call, but can't make or get another
-  unless a later plan declares it again.
+- A phone that a plan drops keeps its connection and its call. While its site remains, it gets `MORE`
+  and `WAITING` as any phone there does, and `FAILED removed` only when its dialing ends. If its site
+  is gone, that comes at the first key that no emergency number goes on with.
 - A message with a control character, even a tab, or a mark that changes the direction of text is
   refused as `bad_command`.
 - Once 16 KiB is waiting to go to a phone, messages to it are refused as `backed_up` and calls find

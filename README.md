@@ -59,9 +59,14 @@ A key is a digit, `*`, or `#` to say that the number is finished. Its reply is o
 | `MORE` | It isn't a number yet. After 30 seconds with no key, dialing fails |
 | `WAITING` | It's a number, but a further digit could change it. It's called after 4 seconds, or at `#` |
 | `RINGING site/extension` | The call has been put through |
-| `FAILED why` | `unknown`, `incomplete`, `offline`, `busy`, or always `removed` if the caller has left the plan |
+| `FAILED why` | `unknown`, `incomplete`, `offline`, `busy`, or `removed` if the caller has left the plan |
 
-`HANGUP` also stops dialing, or declines a call. A phone that a new plan drops is sent `REMOVED`.
+`HANGUP` also stops dialing, or declines a call.
+
+A phone that a new plan drops is sent `REMOVED`. It gets no more calls, but can dial the emergency
+numbers that the plan in force declares for its site, or those for every site if its site is gone
+too. It has no number to show, so the desk gets `INCOMING removed site/extension`. Whatever else it
+dials ends in `FAILED removed`.
 
 A refused line gets `ERR` and a reason. `register_first`, `no_such_phone`, `taken` and `full` close
 the connection. Once a phone has registered, `bad_command`, `too_long`, `not_idle`, `not_dialing`,
@@ -85,13 +90,16 @@ the same plan should be loaded again. `ERR denied`, `bad_command` and `too_long`
 
 ## What's proved
 These hold for every plan and every state of the calls, of each step that doesn't panic. To *put a
-call through* is to ring the phone, unless it's offline or busy or the caller has left the plan, and
-then to tell the caller which. The `_spec` files in src/ state the rules in full.
+call through* is to ring the phone, unless it's offline or busy or the caller has left the plan and
+dialed no emergency number, and then to tell the caller which. The `_spec` files in src/ state the
+rules in full.
 
 **The plan** (src/plan.stet). The proofs start from the lines as they were parsed.
 - A site's numbers are exactly those that its extensions, rules and emergency lines give it, in the
-  order of precedence above. Each leads to a declared phone.
-- Every declared extension has a full number, which rings it on the last key from every site.
+  order of precedence above. Each leads to a declared phone. A site that's gone has just the
+  emergency numbers that are for every site.
+- Every declared extension has a full number, which rings it on the last key from every site in
+  the plan.
 - Dialed keys are judged complete exactly when they're a number and no longer number begins with
   them, counting both the site's own numbers and the full ones.
 - No plan hides a declared emergency number. That's checked at every load, and the proof is that no
@@ -103,11 +111,14 @@ then to tell the caller which. The `_spec` files in src/ state the rules in full
 - The key that completes a number puts the call through to that number's phone. After any other
   key, the phone gets 30 seconds, or 4 if it has dialed a number, or else is told that no number
   begins that way. No phone is left waiting with a complete number, even by a new plan.
-- A key or a pause that ends the dialing of a phone that has left the plan gets `FAILED removed`.
-- The phone that rings is shown a number that can be dialed there, and that leads to the caller.
+- A key or a pause that ends the dialing of a phone that has left the plan gets `FAILED removed`,
+  unless it's the last digit of an emergency number.
+- The phone that rings is shown a number that can be dialed there, and that leads to the caller. If
+  the caller has left the plan, it's shown `removed` and the caller's names instead.
 - Dialing such a number, with pauses of under 30 seconds, puts the call through to that phone on the
-  last key or 4 seconds later. An emergency number is put through on its last digit. Both hold
-  whatever commands other phones send meanwhile, under one plan (src/whole_calls.stet).
+  last key or 4 seconds later. An emergency number is put through on its last digit, from any
+  connected phone, even if it or its site has been dropped. Both hold whatever commands other phones
+  send meanwhile, under one plan (src/whole_calls.stet).
 - A phone is in one call at most. A message is queued unchanged for the other end of an answered
   call, and affects nothing else that any phone is sent, except by filling that queue. It can't
   contain a line break.

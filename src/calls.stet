@@ -5,7 +5,7 @@ import tasks
 import ./call_spec
 import ./directory { Keys }
 import ./names { Phone }
-import ./protocol { Failure, Notice, Refusal }
+import ./protocol { CallerId, Failure, Notice, Refusal }
 
 // A phone with this much still to be sent isn't given more. It's never disconnected for that, or a
 // caller could knock an emergency desk off the switch by flooding it.
@@ -136,14 +136,14 @@ pub fn Calls.fail_call(edit self, edit tx: Tx, caller: Phone, failure: Failure) 
 
 // ## Calls
 
-pub fn Calls.ring(edit self, edit tx: Tx, caller: Phone, callee: Phone, caller_number: Keys) {
+pub fn Calls.ring(edit self, edit tx: Tx, caller: Phone, callee: Phone, caller_id: CallerId) {
   proved require @is_dialing(caller)
 
   line = @lines.get(callee) else return @fail_call(edit tx, caller, :offline)
   if line.activity is not :idle or line.is_backed_up() { return @fail_call(edit tx, caller, :busy) }
 
   move(edit @lines, edit tx, caller, :calling(callee), :ringing(callee))
-  move(edit @lines, edit tx, callee, :ringing(caller), :incoming(caller_number))
+  move(edit @lines, edit tx, callee, :ringing(caller), :incoming(caller_id))
 }
 
 // Text only flows after an answer, so a message that was meant for a call that has just ended can't

@@ -4,6 +4,7 @@ import ./calls { Activity, Lines }
 import ./directory { Keys }
 import ./names { Phone }
 import ./plan { Plan }
+import ./plan_spec
 import ./protocol { Failure }
 
 pub spec fn starts(before: Lines, after: Lines, phone: Phone, now: MonotonicTime) -> Bool {
@@ -28,7 +29,7 @@ pub spec fn presses(
       :unknown => finds_no_number(before, after, current, phone, :unknown)
       :incomplete => replies(before, after, phone, :more, :dialing(keys, now + 30s))
       :extendable(_) => replies(before, after, phone, :waiting, :dialing(keys, now + 4s))
-      :complete(callee) => puts_through(before, after, current, phone, callee)
+      :complete(callee) => puts_through(before, after, current, phone, keys, callee)
     }
   }
 }
@@ -40,7 +41,8 @@ pub spec fn finishes(before: Lines, after: Lines, current: Plan, phone: Phone) -
   match current.look_up(phone.site, keys) {
     :unknown => finds_no_number(before, after, current, phone, :unknown)
     :incomplete => finds_no_number(before, after, current, phone, :incomplete)
-    :extendable(callee) | :complete(callee) => puts_through(before, after, current, phone, callee)
+    :extendable(callee) | :complete(callee) =>
+      puts_through(before, after, current, phone, keys, callee)
   }
 }
 
@@ -60,9 +62,12 @@ pub spec fn puts_through(
   after: Lines,
   current: Plan,
   caller: Phone,
+  dialed: [u8],
   callee: Phone,
 ) -> Bool {
-  if not current.draft.declares(caller) { return gives_up(before, after, caller, :removed) }
+  is_allowed = current.draft.declares(caller)
+    or plan_spec.is_emergency_number(current.draft, caller.site, dialed)
+  if not is_allowed { return gives_up(before, after, caller, :removed) }
   if not before.has(callee) { return gives_up(before, after, caller, :offline) }
   if not is_free(before, callee) { return gives_up(before, after, caller, :busy) }
   tells(before, after, caller, :ringing(callee), :calling(callee))
@@ -71,6 +76,7 @@ pub spec fn puts_through(
 }
 
 // **Calling back.** The number that the callee is sent can be dialed there, and reaches the caller.
+// A caller who has left the plan is shown by name, with no number.
 pub spec fn shows_caller(
   before: Lines,
   after: Lines,
@@ -78,8 +84,12 @@ pub spec fn shows_caller(
   caller: Phone,
   callee: Phone,
 ) -> Bool {
+  if not current.draft.declares(caller) {
+    return tells(before, after, callee, :incoming(:removed(caller)), :ringing(caller))
+  }
+
   any number: Keys {
-    tells(before, after, callee, :incoming(number), :ringing(caller))
+    tells(before, after, callee, :incoming(:number(number)), :ringing(caller))
       and names.can_be_dialed(number)
       and current.reaches(callee.site, number, caller)
   }
@@ -103,8 +113,13 @@ pub spec fn gives_up(before: Lines, after: Lines, caller: Phone, failure: Failur
   replies(before, after, caller, :failed(failure), :idle)
 }
 
-// A phone that has left the plan is told so when its dialing ends, whatever it dialed. Any other
-// reason would invite it to try again.
+pub spec fn ends_emergency_number(lines: Lines, current: Plan, phone: Phone, key: u8) -> Bool {
+  activity(lines, phone) is some(:dialing(earlier, _))
+    and plan_spec.is_emergency_number(current.draft, phone.site, earlier + [key])
+}
+
+// A phone that has left the plan is told so when its dialing ends, unless it called for help. Any
+// other reason would invite it to try again.
 pub spec fn owns_up_to_removal(before: Lines, after: Lines, current: Plan, phone: Phone) -> Bool {
   has_ended = activity(before, phone) is some(:dialing(_, _))
     and activity(after, phone) is not some(:dialing(_, _))

@@ -535,7 +535,7 @@ test "a number that was shown still calls back after later plans and a restart" 
   })
 }
 
-test "renumbering can remove a phone, which keeps its call but can't make another" {
+test "renumbering can remove a phone, which keeps its call but can't make an ordinary one" {
   with_server(() => {
     register(["north/305", "south/100"])
     connect_call("north/305", "999", "south/100")
@@ -549,10 +549,10 @@ test "renumbering can remove a phone, which keeps its call but can't make anothe
   })
 }
 
-test "a phone whose whole site has been dropped is told why its emergency call fails" {
+test "a phone whose whole site has been dropped is told so if no emergency number is left for it" {
   with_server(() => {
     register(["north/305"])
-    expect renumber("emergency 999 south 100\nsite south 2\nextensions 100") == "LOADED 2"
+    expect renumber("site south 2\nextensions 100\nemergency 999 south 100") == "LOADED 2"
     expect receive("north/305") == "REMOVED"
     expect dial("north/305", "9") == "FAILED removed"
   })

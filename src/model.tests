@@ -199,6 +199,18 @@ fn compare_full_numbers(sample: Sample, real: Plan, place: Place) {
   }
 }
 
+// A site that isn't in the plan has only the emergency numbers that are for every site.
+fn compare_dropped_site(sample: Sample, real: Plan) {
+  numbers = Map.of(sample.emergencies.filter(it => it.at is none), emergency => {
+    (emergency.number.text(), Phone { site: emergency.desk.name, extension: "0" })
+  })
+
+  for keys in candidates + ["*"] {
+    expect real.look_up("gone", keys) == verdict(numbers, keys)
+    expect real.is_emergency_number("gone", copy keys.bytes) == numbers.has(keys)
+  }
+}
+
 fn compare_caller_numbers(sample: Sample, real: Plan, place: Place) {
   numbers = sample.numbers(place)
   for full_number, phone in sample.full_numbers() {
@@ -279,6 +291,7 @@ fn compare(sample: Sample) -> Bool {
   }
 
   expect not is_harmful
+  compare_dropped_site(sample, real)
   for place in Place.all {
     compare_numbers(sample, real, place)
     compare_full_numbers(sample, real, place)

@@ -14,12 +14,17 @@ pub spec fn winner(meanings: [Meaning], number: [u8]) -> Phone? {
 
 pub type Numbering {
   pub readonly directory: Directory,
+  pub readonly emergency_numbers: Set<Keys>,
   // The meanings that lost to an earlier one for the same number, or to a shorter emergency number.
   pub readonly overruled: List<Meaning>,
 }
   claim every number, _ in @directory.numbers {
     number.size > 0 and every key in number { key.is_digit() }
   }
+
+pub fn Numbering.empty() -> Numbering {
+  Numbering { directory: Directory(Map()), emergency_numbers: Set(), overruled: [] }
+}
 
 // Returns the numbers that a rule gives to phones that exist.
 pub fn meanings_of_rule(plan: Draft, rule: Rule) -> List<Meaning> {
@@ -57,7 +62,14 @@ pub fn Numbering.new(meanings: [Meaning], emergencies: [Emergency]) -> Numbering
     }
   }
 
-  emergency_numbers = Set.of(emergencies.map(emergency => emergency.number))
+  claim if succeeds {
+    every number: Keys {
+      result.emergency_numbers.has(number)
+        == any emergency in emergencies { emergency.number == number }
+    }
+  }
+
+  emergency_numbers = Set.of(emergencies.map(emergency => copy emergency.number.bytes))
   var numbers = Map<Keys, Phone>(), overruled = List<Meaning>()
   for at, meaning in meanings {
     invariant every number: Keys {
@@ -84,7 +96,7 @@ pub fn Numbering.new(meanings: [Meaning], emergencies: [Emergency]) -> Numbering
     }
   }
 
-  Numbering { directory, overruled }
+  Numbering { directory, emergency_numbers, overruled }
 }
 
 fn add_emergencies(edit numbers: Map<Keys, Phone>, emergencies: [Emergency]) {
@@ -103,10 +115,10 @@ fn add_emergencies(edit numbers: Map<Keys, Phone>, emergencies: [Emergency]) {
   }
 }
 
-fn continues_any(number: Digits, starts: Set<Digits>) -> Bool {
+fn continues_any(number: [u8], starts: Set<Keys>) -> Bool {
   claim result == any start in starts { directory.continues(number, start) }
 
-  for size in 1..number.size {
+  for size in 0..number.size {
     if starts.has(number[..size]) { return true }
   }
 

@@ -12,6 +12,8 @@ pub const max_numbers = 1_000_000
 pub type Plan {
   pub readonly draft: Draft,
   pub readonly sites: Map<SiteName, Numbering>,
+  // What's left to dial at a site that has been dropped: the emergency numbers for every site.
+  pub readonly dropped_sites: Numbering,
   pub readonly full_numbers: Directory,
 }
   claim every number, _ in @full_numbers.numbers {
@@ -20,6 +22,9 @@ pub type Plan {
   claim every name: SiteName { @sites.has(name) == @draft.sites.has(name) }
   claim full_numbers.are_those_of(@full_numbers, @draft)
   claim every name, local in @sites { is_as_written(local, @draft, name) }
+  claim every name: SiteName {
+    @sites.has(name) or is_as_written(@dropped_sites, @draft, name)
+  }
   claim @draft.has_emergency_phones()
 
 // A site has just the numbers that the draft gives it, and nothing is in an emergency number's way.
@@ -29,6 +34,9 @@ spec fn is_as_written(local: Numbering, written: Draft, name: SiteName) -> Bool 
   (every number: Keys {
     local.directory.numbers.get(number) == plan_spec.phone_for(written, name, number)
   })
+    and (every number: Keys {
+      local.emergency_numbers.has(number) == plan_spec.is_emergency_number(written, name, number)
+    })
     and every emergency: Emergency {
       if written.declares_emergency(name, emergency) {
         local.directory.rings_at_once(emergency.number, emergency.phone)
@@ -37,7 +45,12 @@ spec fn is_as_written(local: Numbering, written: Draft, name: SiteName) -> Bool 
 }
 
 pub fn Plan.empty() -> Plan {
-  Plan { draft: Draft {}, sites: Map(), full_numbers: Directory(Map()) }
+  Plan {
+    draft: Draft {},
+    sites: Map(),
+    dropped_sites: Numbering.empty(),
+    full_numbers: Directory(Map()),
+  }
 }
 
 pub fn parse(source: Str) -> Plan {
@@ -52,7 +65,8 @@ pub fn Plan.new(written: Draft, number_limit: Size = max_numbers) -> Plan {
 
   var sites = Map<SiteName, Numbering>(), room = Room { left: number_limit }
   for name, _ in written.sites { sites[name] = numbering_at(written, name, edit room) }
-  Plan { draft: written, sites, full_numbers: full_numbers.of(written) }
+  dropped_sites = Numbering([], written.emergencies)
+  Plan { draft: written, sites, dropped_sites, full_numbers: full_numbers.of(written) }
 }
 
 fn numbering_at(written: Draft, name: SiteName, edit room: Room) -> Numbering {
@@ -108,15 +122,19 @@ fn meanings_at(written: Draft, name: SiteName, edit room: Room) -> List<Meaning>
   meanings
 }
 
+fn Plan.numbering_of(self, site: SiteName) -> read Numbering {
+  @sites.get(site) else @dropped_sites
+}
+
 // Whether `number` is one of a site's own numbers or a full number, and belongs to `phone`.
 pub spec fn Plan.gives(self, site: SiteName, number: [u8], phone: Phone) -> Bool {
-  @sites.get(site) is some(local)
-    and (local.directory.numbers.get(number) == phone or @full_numbers.numbers.get(number) == phone)
+  local = @sites.get(site) else return @dropped_sites.directory.numbers.get(number) == phone
+  local.directory.numbers.get(number) == phone or @full_numbers.numbers.get(number) == phone
 }
 
 pub spec fn Plan.is_number(self, site: SiteName, keys: [u8]) -> Bool {
-  @sites.get(site) is some(local)
-    and (local.directory.numbers.has(keys) or @full_numbers.numbers.has(keys))
+  local = @sites.get(site) else return @dropped_sites.directory.numbers.has(keys)
+  local.directory.numbers.has(keys) or @full_numbers.numbers.has(keys)
 }
 
 // Whether further keys could turn `dialed` into a number at this site.
@@ -151,14 +169,13 @@ pub fn Plan.look_up(self, site: SiteName, dialed: [u8]) -> Verdict {
     leads_to_declared(self, site, dialed)
   }
 
-  local = @sites.get(site) else return :unknown
+  local = @sites.get(site) else return @dropped_sites.directory.look_up(dialed)
   if names.is_full_number(dialed) { return @full_numbers.look_up(dialed) }
   local.directory.look_up(dialed)
 }
 
 proof fn leads_to_declared(plan: Plan, site: SiteName, dialed: [u8]) {
-  claim if plan.sites.get(site) is some(local)
-      and local.directory.numbers.get(dialed) is some(phone) {
+  claim if plan.numbering_of(site).directory.numbers.get(dialed) is some(phone) {
     plan.draft.declares(phone)
   }
 }
@@ -180,7 +197,7 @@ pub proof fn emergency_number_works(plan: Plan, site: SiteName, emergency: Emerg
 
   claim plan.rings_at_once(site, emergency.number, emergency.phone)
 
-  prove plan.sites[site].directory.rings_at_once(emergency.number, emergency.phone)
+  prove plan.numbering_of(site).directory.rings_at_once(emergency.number, emergency.phone)
 }
 
 // **Rules.** A site's numbers are the ones that its extensions, rules and emergency lines give it.
@@ -188,6 +205,12 @@ pub proof fn numbers_are_as_written(plan: Plan, site: SiteName, number: Keys, ph
   require not names.is_full_number(number)
 
   claim plan.gives(site, number, phone) == (plan_spec.phone_for(plan.draft, site, number) == phone)
+}
+
+pub fn Plan.is_emergency_number(self, site: SiteName, number: Keys) -> Bool {
+  claim result == plan_spec.is_emergency_number(@draft, site, number)
+
+  @numbering_of(site).emergency_numbers.has(number)
 }
 
 pub fn Plan.has_phone(self, phone: Phone) -> Bool {
@@ -226,7 +249,9 @@ pub fn Plan.caller_number(self, site: SiteName, caller: Phone) -> Keys? {
 
 pub spec fn Plan.keeps_numbers_of(self, earlier: Plan) -> Bool {
   every site: SiteName, number: Keys, phone: Phone {
-    if earlier.reaches(site, number, phone) { @reaches(site, number, phone) }
+    if earlier.sites.has(site) and earlier.reaches(site, number, phone) {
+      @reaches(site, number, phone)
+    }
   }
 }
 
@@ -247,7 +272,9 @@ pub fn Plan.numbers_broken_by(self, next: Plan) -> List<Text> {
 
   prove if broken.is_empty() { @is_kept_by(next) }
   prove every site: SiteName, number: Keys, phone: Phone {
-    if @is_kept_by(next) and @reaches(site, number, phone) { next.reaches(site, number, phone) }
+    if @is_kept_by(next) and @sites.has(site) and @reaches(site, number, phone) {
+      next.reaches(site, number, phone)
+    }
   } by {
     number_is_kept(self, next, site, number, phone)
   }
@@ -262,11 +289,13 @@ spec fn Plan.is_kept_by(self, next: Plan) -> Bool {
 }
 
 proof fn number_is_kept(current: Plan, next: Plan, site: SiteName, number: Keys, phone: Phone) {
-  claim if current.is_kept_by(next) and current.reaches(site, number, phone) {
+  claim if current.is_kept_by(next)
+      and current.sites.has(site)
+      and current.reaches(site, number, phone) {
     next.reaches(site, number, phone)
   }
 
-  if current.is_kept_by(next) and current.reaches(site, number, phone) {
+  if current.is_kept_by(next) and current.sites.has(site) and current.reaches(site, number, phone) {
     if names.is_full_number(number) {
       prove current.full_numbers.reaches(number, phone)
       prove next.full_numbers.reaches(number, phone)

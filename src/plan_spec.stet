@@ -4,16 +4,27 @@ import ./draft { Draft, Emergency, Rule }
 import ./names { Phone, SiteName }
 
 // The phone that `number` rings at a site. An emergency number cuts off every longer one. After
-// that, the site's own extension wins, and then the earliest rule.
+// that, the site's own extension wins, and then the earliest rule. A site that isn't in the plan
+// has only the emergency numbers that are for every site.
 pub spec fn phone_for(written: Draft, name: SiteName, number: [u8]) -> Phone? {
   claim if result is some(phone) and written.has_emergency_phones() { written.declares(phone) }
 
-  site = try written.sites.get(name)
+  some(site) = written.sites.get(name) else {
+    if is_cut_off(written.emergencies, number) { return none }
+    return emergency_phone(written.emergencies, number)
+  }
+
   emergencies = written.emergencies + site.emergencies
   if is_cut_off(emergencies, number) { return none }
   extension_at(written, name, number)
     else by_earliest_rule(written, site.rules, number)
     else emergency_phone(emergencies, number)
+}
+
+pub spec fn is_emergency_number(written: Draft, name: SiteName, number: [u8]) -> Bool {
+  any emergency: Emergency {
+    written.declares_emergency(name, emergency) and emergency.number == number
+  }
 }
 
 pub spec fn is_cut_off(emergencies: [Emergency], number: [u8]) -> Bool {

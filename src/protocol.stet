@@ -25,6 +25,11 @@ pub type Refusal =
 // Why dialing didn't ring a phone.
 pub type Failure = unknown | incomplete | offline | busy | removed
 
+// How a phone that rings is told who's calling.
+pub type CallerId =
+  | number(Keys)
+  | removed(Phone)  // The caller has left the plan, so no number reaches it.
+
 pub type Notice =
   | ok
   | refused(Refusal)
@@ -33,7 +38,7 @@ pub type Notice =
   | waiting  // They're a number, which will be called unless another key comes.
   | failed(Failure)
   | ringing(Phone)
-  | incoming(caller_number: Keys)
+  | incoming(CallerId)
   | connected
   | heard(Text)
   | ended
@@ -74,8 +79,12 @@ expect parse_command(each("SAY", "SAY a\rENDED", "SAY a\u{2028}ENDED")) is none
 
 pub fn Notice.line(self) -> Text {
   claim if self is :heard(message) { result == "HEARD " + message }
-  claim if self is :incoming(number) and names.can_be_dialed(number) {
+  claim if self is :incoming(:number(number)) and names.can_be_dialed(number) {
     result == "INCOMING ".bytes + number
+  }
+
+  claim if self is :incoming(:removed(phone)) {
+    result == "INCOMING removed {phone.site}/{phone.extension}"
   }
 
   match self {
@@ -86,7 +95,8 @@ pub fn Notice.line(self) -> Text {
     :waiting => "WAITING"
     :failed(failure) => "FAILED {failure.name}"
     :ringing(phone) => "RINGING {phone}"
-    :incoming(number) => "INCOMING {number.utf8_lossy()}"
+    :incoming(:number(number)) => "INCOMING {number.utf8_lossy()}"
+    :incoming(:removed(phone)) => "INCOMING removed {phone}"
     :connected => "CONNECTED"
     :heard(message) => "HEARD {message}"
     :ended => "ENDED"

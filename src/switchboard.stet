@@ -121,7 +121,7 @@ fn reread_keys(
 ) {
   claim if (old calls).activity(phone) is some(:dialing(keys, _))
       and next.look_up(phone.site, keys) is :complete(callee) {
-    dial_spec.puts_through(old calls.lines, calls.lines, next, phone, callee)
+    dial_spec.puts_through(old calls.lines, calls.lines, next, phone, keys, callee)
   }
 
   claim dial_spec.carries_over(
@@ -140,7 +140,7 @@ fn reread_keys(
 
   :dialing(keys, _) = copy calls.lines.at(phone).activity else return
   match next.look_up(phone.site, keys) {
-    :complete(callee) => put_through(edit calls, edit tx, next, phone, callee)
+    :complete(callee) => put_through(edit calls, edit tx, next, phone, keys, callee)
     :incomplete if previous.look_up(phone.site, keys) is not :incomplete => {
       calls.postpone(phone, now + incomplete_timeout)
     }
@@ -206,7 +206,8 @@ pub fn Switchboard.run(edit self, edit tx: Tx, phone: Phone, command: Command, n
     :hang_up => call_spec.hangs_up(before, @calls.lines, phone)
   }
 
-  claim if command is :key(_) | :finish {
+  claim if command is :finish
+      or (command is :key(key) and not dial_spec.ends_emergency_number(before, @plan, phone, key)) {
     dial_spec.owns_up_to_removal(before, @calls.lines, @plan, phone)
   }
 
@@ -241,7 +242,7 @@ fn Switchboard.press(edit self, edit tx: Tx, phone: Phone, key: u8, now: Monoton
     :unknown => @fail_dialing(edit tx, phone, :unknown)
     :incomplete => @calls.wait_for_key(edit tx, phone, keys, now + incomplete_timeout, :more)
     :extendable(_) => @calls.wait_for_key(edit tx, phone, keys, now + extendable_timeout, :waiting)
-    :complete(callee) => put_through(edit @calls, edit tx, @plan, phone, callee)
+    :complete(callee) => put_through(edit @calls, edit tx, @plan, phone, keys, callee)
   }
 }
 
@@ -271,30 +272,41 @@ pub fn Switchboard.check_deadline(edit self, edit tx: Tx, phone: Phone, now: Mon
   }
 }
 
-fn Switchboard.finish_dialing(edit self, edit tx: Tx, phone: Phone, keys: [u8]) {
+fn Switchboard.finish_dialing(edit self, edit tx: Tx, phone: Phone, keys: Keys) {
   proved require @calls.is_dialing(phone)
 
   match @plan.look_up(phone.site, keys) {
     :unknown => @fail_dialing(edit tx, phone, :unknown)
     :incomplete => @fail_dialing(edit tx, phone, :incomplete)
     :extendable(callee) | :complete(callee) =>
-      put_through(edit @calls, edit tx, @plan, phone, callee)
+      put_through(edit @calls, edit tx, @plan, phone, keys, callee)
   }
 }
 
-// A phone that has left the plan is told that instead, since no other number would work either.
+// A phone that has left the plan is told that instead, since it hasn't simply misdialed.
 fn Switchboard.fail_dialing(edit self, edit tx: Tx, phone: Phone, failure: Failure) {
   proved require @calls.is_dialing(phone)
 
   @calls.fail_call(edit tx, phone, if @plan.has_phone(phone) { failure } else { :removed })
 }
 
-fn put_through(edit calls: Calls, edit tx: Tx, current: Plan, caller: Phone, callee: Phone) {
+fn put_through(
+  edit calls: Calls,
+  edit tx: Tx,
+  current: Plan,
+  caller: Phone,
+  dialed: Keys,
+  callee: Phone,
+) {
   proved require calls.is_dialing(caller), current.draft.declares(callee)
-  claim dial_spec.puts_through(old calls.lines, calls.lines, current, caller, callee)
+  claim dial_spec.puts_through(old calls.lines, calls.lines, current, caller, dialed, callee)
 
-  // A phone that has left the plan since it registered has no number to be called back on.
-  number = current.caller_number(callee.site, caller)
-    else return calls.fail_call(edit tx, caller, :removed)
-  calls.ring(edit tx, caller, callee, number)
+  // A phone that has left the plan has no number to be called back on, and may only call for help.
+  if current.caller_number(callee.site, caller) is some(number) {
+    calls.ring(edit tx, caller, callee, :number(number))
+  } else if current.is_emergency_number(caller.site, dialed) {
+    calls.ring(edit tx, caller, callee, :removed(caller))
+  } else {
+    calls.fail_call(edit tx, caller, :removed)
+  }
 }

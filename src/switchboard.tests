@@ -144,23 +144,33 @@ fn Model.finish(edit self, who: Who) {
     :unknown => @send(who, "FAILED unknown")
     :incomplete => @send(who, "FAILED incomplete")
     :extendable(phone) | :complete(phone) => {
-      @ring(who, phones.find(phone) else panic("no such phone"))
+      @ring(who, @dialing[who].keys, phones.find(phone) else panic("no such phone"))
     }
   }
 
   @dialing.swap_remove(who)
 }
 
-fn Model.ring(edit self, caller: Who, callee: Who) {
-  if not @plan.has_phone(phones[caller]) { return @send(caller, "FAILED removed") }
+// The emergency numbers that a plan's lines give a site, even one that the plan doesn't have.
+fn emergencies_at(current: Plan, site: Str) -> List<draft.Emergency> {
+  site_lines = current.draft.sites.get(site) else return current.draft.emergencies
+  (copy current.draft.emergencies) + site_lines.emergencies
+}
+
+fn Model.ring(edit self, caller: Who, dialed: Str, callee: Who) {
+  is_dropped = not @plan.has_phone(phones[caller])
+  is_emergency = emergencies_at(@plan, phones[caller].site).any(it => it.number == dialed)
+  if is_dropped and not is_emergency { return @send(caller, "FAILED removed") }
   if not @online.has(callee) { return @send(caller, "FAILED offline") }
   if @is_busy(callee) { return @send(caller, "FAILED busy") }
 
+  @calls.push(Call { caller, callee })
+  @send(caller, "RINGING {phones[callee]}")
+  if is_dropped { return @send(callee, "INCOMING removed {phones[caller]}") }
+
   keys = @plan.caller_number(phones[callee].site, phones[caller]) else panic("nothing to show")
   number = keys.utf8_lossy()
-  @calls.push(Call { caller, callee })
   @last_calls[callee] = (number, caller)
-  @send(caller, "RINGING {phones[callee]}")
   @send(callee, "INCOMING {number}")
 }
 
@@ -361,6 +371,7 @@ test "a phone is in one call at most, hears only that call, and can call back" (
     [(1, :dial(:emergency)), (3, :answer)],
     [(2, :dial(:full)), (0, :dial(:short))],
     [(0, :dial(:emergency_start)), (1, :dial(:short)), (2, :dial(:emergency_start))],
+    [(0, :load(:one_site_with_help)), (0, :dial(:emergency)), (1, :dial(:unfinished))],
   ]
   for opening in openings { play(opening + steps) }
 }
@@ -375,12 +386,6 @@ test "each change of plan is followed by each way to go on dialing" {
       }
     }
   }
-}
-
-// The emergency numbers that a plan's lines give a site, even one that the plan doesn't have.
-fn emergencies_at(current: Plan, site: Str) -> List<draft.Emergency> {
-  site_lines = current.draft.sites.get(site) else return current.draft.emergencies
-  (copy current.draft.emergencies) + site_lines.emergencies
 }
 
 // Dials as slowly as is allowed, with `last` loaded before the key at `change_at`. It asks neither

@@ -36,7 +36,7 @@ pub fn number_is_put_through(
     board.check_deadline(edit tx, caller, now + 4s)
   }
 
-  proof_only(dial_spec.puts_through(before, board.calls.lines, board.plan, caller, callee))
+  proof_only(dial_spec.puts_through(before, board.calls.lines, board.plan, caller, number, callee))
 }
 
 // **Emergencies.** A declared emergency number is put through to its phone on its last digit, from
@@ -59,7 +59,7 @@ pub fn emergency_is_put_through(
   before = copy board.calls.lines
   press_last_key(edit board, edit tx, caller, number, now)
   proof_only(
-    dial_spec.puts_through(before, board.calls.lines, board.plan, caller, desk)
+    dial_spec.puts_through(before, board.calls.lines, board.plan, caller, number, desk)
       and dial_spec.gets_help(before, board.calls.lines, caller, desk),
   )
 }
@@ -111,8 +111,14 @@ fn press_last_key(
     and keys == number[..number.size - 1]
   claim identical(board.plan, old board.plan)
   claim match board.plan.look_up(caller.site, number) {
-    :complete(callee) =>
-      dial_spec.puts_through(old board.calls.lines, board.calls.lines, board.plan, caller, callee)
+    :complete(callee) => dial_spec.puts_through(
+      old board.calls.lines,
+      board.calls.lines,
+      board.plan,
+      caller,
+      number,
+      callee,
+    )
     :extendable(_) => board.calls.activity(caller) == :dialing(number, now + 4s)
     :unknown | :incomplete => true
   }
