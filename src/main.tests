@@ -773,6 +773,35 @@ test "when several dropped phones call for help at once, the desk is shown the o
   })
 }
 
+// ## Hidden numbers
+
+// At riverside, 202 is hidden behind 20 after a pause.
+fn with_202_for(extension: Str) -> Text { "{example_plan}rule 202 general {extension}" }
+
+test "a number that's hidden after a pause can't be moved by LOAD" {
+  with_example(() => {
+    expect load(with_202_for("202")) == "LOADED 2"
+    expect load(with_202_for("100")) == "BREAKS 1\n202 for general/202 at riverside"
+    expect replies_to("riverside/201", "202") == "MORE, WAITING, RINGING general/202"
+  })
+}
+
+test "a number that's hidden after a pause can't be removed by LOAD, but RENUMBER can move it" {
+  with_example(() => {
+    expect load(with_202_for("202")) == "LOADED 2"
+    expect load(example_plan) == "BREAKS 1\n202 for general/202 at riverside"
+    expect renumber(with_202_for("100")) == "LOADED 3"
+    expect dial("riverside/201", "202") == "RINGING general/100"
+  })
+}
+
+test "a number that's always hidden isn't protected" {
+  with_example(() => {
+    expect load("{example_plan}rule 9992 general 202") == "LOADED 2"
+    expect load(example_plan) == "LOADED 3"
+  })
+}
+
 // ## Questions about the plan
 
 test "an administrator can ask about each site's numbers" {

@@ -130,7 +130,24 @@ expect broken_by(two_sites.replace("site b 2", "site b 3")) == "*2*20* for b/20 
 expect broken_by("site a 1\nextensions 10")
   == "*2*20* for b/20 at every site; 820 for b/20 at a; every number at b"
 
-test "a number that's hidden was never shown, so it's free to change" {
-  before = parse("{two_sites}\nrule 201 a 10")
-  expect before.numbers_broken_by(parse(two_sites)).is_empty()
+test "a hidden number is listed once, unless it still rings its phone when dialed without a pause" {
+  before = parse("{two_sites}\nrule 201 a 10\nrule 201 a 10")
+  (next, expected) = each([
+    ("{two_sites}\nrule 201 a 10", ""),
+    ("{two_sites}\nrule 201 a 10\nrule 2011 b 20", ""),
+    (two_sites, "201 for a/10 at b"),
+    ("{two_sites}\nrule 201 b 20", "201 for a/10 at b"),
+    ("{two_sites}\nrule 201 a 10\nemergency 20 b 20", "201 for a/10 at b"),
+  ])
+  expect before.numbers_broken_by(parse(next)).join("; ") == expected
+}
+
+test "a number isn't listed for ceasing to be hidden" {
+  before = parse("{two_sites}\nrule 3 b 20\nrule 31 a 10")
+  expect before.numbers_broken_by(parse("{two_sites}\nrule 31 a 10")) == ["3 for b/20 at b"]
+}
+
+test "a hidden number is listed even if its first digits would ring the same phone at once" {
+  before = parse("{two_sites}\nrule 201 b 20")
+  expect before.numbers_broken_by(parse(two_sites)) == ["201 for b/20 at b"]
 }
