@@ -315,3 +315,59 @@ test "a plan's refusal, numbers, caller numbers and reports agree with the model
     if compare(larger) { accepted = larger }
   }
 }
+
+// ## Changing the plan
+
+// The phone that rings when `number` is dialed a key at a time, with or without long pauses.
+fn rung_by(numbers: Map<Text, Phone>, number: Str, has_pauses: Bool) -> Phone? {
+  for size in 1..number.size {
+    match verdict(numbers, number[..size]) {
+      :incomplete => {}
+      :extendable(_) if not has_pauses => {}
+      :extendable(_) | :complete(_) | :unknown => return none
+    }
+  }
+
+  numbers.get(number)
+}
+
+fn broken_numbers(before: Map<Text, Phone>, after: Map<Text, Phone>, place: Str) -> List<Text> {
+  before.filter_map((number, phone) => {
+    is_broken = [false, true].any(has_pauses => {
+      rung_by(before, number, has_pauses) == phone and rung_by(after, number, has_pauses) != phone
+    })
+
+    if is_broken { "{number} for {phone} at {place}" } else { none }
+  })
+}
+
+fn compare_change(before: Sample, after: Sample) {
+  if Place.all.any(place => before.hides_emergency(place) or after.hides_emergency(place)) {
+    return
+  }
+
+  var expected = broken_numbers(before.full_numbers(), after.full_numbers(), "every site")
+  for place in Place.all {
+    expected.append(broken_numbers(before.numbers(place), after.numbers(place), place.name))
+  }
+
+  (current, next) = (plan.parse(before.lines().join("\n")), plan.parse(after.lines().join("\n")))
+  expect current.numbers_broken_by(next).sorted() == expected.sorted()
+}
+
+test "a change of plan lists just the numbers that would stop ringing their phones" (
+  sample: Sample,
+  added: Statement,
+) {
+  set_time_limit(120s)
+  plain = Sample { ..sample, emergencies: [] }
+  for other in [
+    Sample { ..plain, statements: [added] + sample.statements },
+    Sample { ..plain, statements: sample.statements.reversed() },
+    Sample { ..plain, statements: copy sample.statements[..sample.statements.size / 2] },
+    Sample { ..plain, emergencies: copy sample.emergencies.first_items(1) },
+  ] {
+    compare_change(plain, other)
+    compare_change(other, plain)
+  }
+}

@@ -247,12 +247,25 @@ pub fn Plan.caller_number(self, site: SiteName, caller: Phone) -> Keys? {
   local.directory.callbacks.get(caller) else @full_numbers.callbacks.get(caller)
 }
 
+// Dialing `number` at `site` leads to `phone`, for a caller who doesn't pause on the way.
+spec fn Plan.reaches_without_pause(self, site: SiteName, number: [u8], phone: Phone) -> Bool {
+  (@look_up(site, number) is :complete(found) | :extendable(found) and found == phone)
+    and every size in 1..number.size {
+      @look_up(site, number[..size]) is :incomplete | :extendable(_)
+    }
+}
+
+// Whoever got through to a phone before, dialing slowly or without a pause, still does.
 pub spec fn Plan.keeps_numbers_of(self, earlier: Plan) -> Bool {
   every site: SiteName, number: Keys, phone: Phone {
-    if earlier.sites.has(site) and earlier.reaches(site, number, phone) {
-      @reaches(site, number, phone)
-    }
+    if earlier.sites.has(site) { @keeps_number(earlier, site, number, phone) }
   }
+}
+
+spec fn Plan.keeps_number(self, earlier: Plan, site: SiteName, number: [u8], phone: Phone) -> Bool {
+  (not earlier.reaches(site, number, phone) or @reaches(site, number, phone))
+    and (not earlier.reaches_without_pause(site, number, phone)
+      or @reaches_without_pause(site, number, phone))
 }
 
 // Describes each number that reaches a phone now, and wouldn't under `next`. It's not enough to
