@@ -5,9 +5,6 @@
   refuses a plan that would break a number that a phone may have been shown. But then no phone could
   ever be removed, so `RENUMBER` lets an administrator break such numbers on purpose. A number that
   was shown may then ring a different phone. The alternative is to retire it for some time first.
-- **Should `LOAD` protect a hidden number too?** Taken as no, since it was never shown. But people
-  who dial it without a pause do get through, and `LOAD` can send it to another phone with no
-  warning. The alternative is to list it under `BREAKS`.
 - **Must a phone prove who it is?** The spec doesn't say, so it needn't. Whoever can reach the
   phones' port may register any extension that's free, even an emergency desk's. "The original
   caller" means the extension that called.
@@ -37,6 +34,7 @@
 4. What I say goes only to the phone that I'm connected to, in order, and I'm in one call at most.
 5. Only an administrator can see or change the plan. A refused plan changes nothing, and an accepted
    one survives a crash.
+6. After a `LOAD`, every number that rang a phone when dialed without a pause still rings that phone.
 
 ## Other rules
 - A new switch has an empty plan, so no phone can register until one is loaded.
@@ -49,6 +47,8 @@
   at each site, declare the number at each.
 - Of two caller's numbers of the same length, the extension is shown, or else the earlier rule's. It
   may be a short code or an emergency number.
+- A hidden number that would cease to be a number, or become hidden `always`, is listed under `BREAKS`
+  even if its first digits would ring the same phone. Its last key would be refused.
 - If the plan changes while a phone is dialing, all of its keys are read by the new plan. If that
   makes them complete, they ring at once. If it makes them only the start of a number, the phone gets
   30 seconds from then for its next key. Otherwise it keeps the time that it had.

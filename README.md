@@ -81,7 +81,7 @@ Begin with `ADMIN token`. ADMIN_TOKENS holds `name:token` pairs, separated by co
 | `HIDDEN site` | The numbers behind a shorter one, either `after a pause` or `always` |
 | `UNREACHABLE site` | The phones that only a full number reaches from there, and the rules that lead to no phone |
 | `SHOW` | The plan's text |
-| `LOAD`, the plan's lines, `END` | `LOADED revision`, `REFUSED line n: why`, or `BREAKS n` and a line for each number that would stop reaching its phone, unless it's already hidden |
+| `LOAD`, the plan's lines, `END` | `LOADED revision`, `REFUSED line n: why`, or `BREAKS n` and a line for each number that would stop ringing its phone, or become hidden. One that's hidden `after a pause` counts as ringing its phone, and one that's hidden `always` doesn't |
 | `RENUMBER`, the plan's lines, `END` | The same, but it's allowed to break numbers. Try `LOAD` first, to see which |
 
 The first four reply with `OK n` and n lines, or `ERR no_such_site`. A load may also get
@@ -129,15 +129,16 @@ rules in full.
   its session sends only `ERR denied`. The listener's `ERR full` and `ERR too_long` are outside that
   proof. No other code loads a plan, apart from restoring the saved one.
 - A load saves a plan only after it has been accepted, and puts it in force only after it's saved.
-- Unless it's a `RENUMBER`, it also has to pass a comparison with the current plan. If it does, every
-  number that reached a phone without being hidden still does so. The comparison runs at every load.
+- Unless it's a `RENUMBER`, it also has to pass a comparison with the current plan. If it does, then
+  at each site in the plan, every number that led to a phone when dialed without a pause still does,
+  and none becomes hidden. The comparison runs at every load.
 
 The proofs assume that Stet's libraries, such as its store and its check of tokens, work as they say.
 
 ## What's only tested
 - Parsing a plan and all commands, such as telling `LOAD` from `RENUMBER`. Refusing only the plans
-  that should be, and the three reports. Generated plans are compared with a slow model, in
-  src/model.tests.
+  that should be, which numbers `BREAKS` lists, and the three reports. Generated plans are compared
+  with a slow model, in src/model.tests.
 - That a connection runs each command for the phone that registered, wakes when its time is up, and
   writes out what's queued, even if the phone reads slowly or is partway through a line. The wording
   of the lines, apart from `HEARD` and `INCOMING`.

@@ -135,20 +135,28 @@ pub fn Directory.rings_at_once(self, number: [u8], phone: Phone) -> Bool {
   @reaches(number, phone) and not @continuations.has(number)
 }
 
-// Each number that reaches a phone here reaches the same phone in `next`.
+// Each number here has the same phone in `next`, and is only hidden there if it's hidden here.
 pub spec fn Directory.is_kept_by(self, next: Directory) -> Bool {
   every number, phone in @numbers {
-    if @reaches(number, phone) { next.reaches(number, phone) }
+    next.numbers.get(number) == phone
+      and (not @reaches(number, phone) or next.reaches(number, phone))
   }
 }
 
-// Returns the numbers that reach a phone here, but wouldn't reach it in `next`.
+// Returns the numbers that would lose their phones in `next`, or become hidden. One that's already
+// hidden counts too, since it works for a caller who doesn't pause.
 pub fn Directory.numbers_broken_by(self, next: Directory) -> List<Keys> {
   claim result.is_empty() == @is_kept_by(next)
 
   var broken = List<Keys>()
   for number, phone in @numbers {
-    if @reaches(number, phone) and not next.reaches(number, phone) { broken.push(copy number) }
+    is_kept = if @reaches(number, phone) {
+      next.reaches(number, phone)
+    } else {
+      next.numbers.get(number) == phone
+    }
+
+    if not is_kept { broken.push(copy number) }
   }
 
   broken

@@ -10,7 +10,7 @@ pub type LoadError =
   | conflict  // Another administrator's plan was accepted while this one was being checked.
   | canceled
 
-// Whether a plan may break numbers that phones could have been shown.
+// Whether a plan may break numbers that people may be using.
 pub type Mode = keep_numbers | renumber
 
 pub data BreaksNumbers { numbers: List<Text> }

@@ -285,9 +285,7 @@ pub fn Plan.numbers_broken_by(self, next: Plan) -> List<Text> {
 
   prove if broken.is_empty() { @is_kept_by(next) }
   prove every site: SiteName, number: Keys, phone: Phone {
-    if @is_kept_by(next) and @sites.has(site) and @reaches(site, number, phone) {
-      next.reaches(site, number, phone)
-    }
+    if @is_kept_by(next) and @sites.has(site) { next.keeps_number(self, site, number, phone) }
   } by {
     number_is_kept(self, next, site, number, phone)
   }
@@ -302,10 +300,8 @@ spec fn Plan.is_kept_by(self, next: Plan) -> Bool {
 }
 
 proof fn number_is_kept(current: Plan, next: Plan, site: SiteName, number: Keys, phone: Phone) {
-  claim if current.is_kept_by(next)
-      and current.sites.has(site)
-      and current.reaches(site, number, phone) {
-    next.reaches(site, number, phone)
+  claim if current.is_kept_by(next) and current.sites.has(site) {
+    next.keeps_number(current, site, number, phone)
   }
 
   if current.is_kept_by(next) and current.sites.has(site) and current.reaches(site, number, phone) {
