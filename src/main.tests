@@ -773,6 +773,27 @@ test "when several dropped phones call for help at once, the desk is shown the o
   })
 }
 
+test "LOAD can't take an emergency number from a dropped phone while it's connected" {
+  with_example(() => {
+    (current, declared, instead, broken) = each([
+      (without_phone, "emergency 2222", "rule 2222", "2222 for riverside/20 at riverside"),
+      (without_site, "emergency 999 general 100", "", "999 for general/100 at riverside"),
+    ])
+    drop_by(current)
+
+    // Every phone in the plan would still have the number.
+    next = "{current.replace(declared, instead)}\nemergency 999 general 100"
+    expect load(next) == "BREAKS 1\n{broken}"
+    if each(true, false) {
+      expect renumber(next) == "LOADED 3"
+    } else {
+      for phone in ["riverside/20", "riverside/201", "riverside/9991"] { close(phone) }
+      wait(1s)
+      expect load(next) == "LOADED 3"
+    }
+  })
+}
+
 // ## Hidden numbers
 
 // At riverside, 202 is hidden behind 20 after a pause.
