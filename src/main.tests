@@ -794,6 +794,42 @@ test "LOAD can't take an emergency number from a dropped phone while it's connec
   })
 }
 
+// Plans that have dropped b/1. They give 999 to a/1, in every way that a plan can.
+const plans_with_999: List<Text> = [
+  "emergency 999 a 1\nsite a 1\nextensions 1",
+  "site a 1\nextensions 1\nemergency 999 a 1",
+  "emergency 999 a 1\nsite a 1\nextensions 1\nsite b 2",
+  "site a 1\nextensions 1\nemergency 999 a 1\nsite b 2\nemergency 999 a 1",
+  "site a 1\nextensions 1\nrule 999 a 1\nsite b 2\nemergency 999 a 1",
+  "site a 1\nextensions 1\nemergency 999 a 1\nsite b 2\nrule 999 a 1",
+]
+
+fn can_call_for_help() -> Bool {
+  reply = dial("b/1", "999")
+  expect send("b/1", "HANGUP") == "OK"
+  reply == "RINGING a/1"
+}
+
+test "a LOAD is refused for a dropped phone's sake just when that phone would lose its help" {
+  set_time_limit(120s)
+  (current, next) = (each(plans_with_999), each(plans_with_999))
+  with_plan("site a 1\nextensions 1\nsite b 2\nextensions 1", () => {
+    register(["a/1", "b/1"])
+    expect renumber(current) == "LOADED 2" and receive("b/1") == "REMOVED"
+    had_help = can_call_for_help()
+    reply = load(next)
+    expect renumber(next).starts_with("LOADED ")
+    expect reply
+      == if current.contains("site b") and not next.contains("site b") {
+        "BREAKS 1\nevery number at b"
+      } else if had_help and not can_call_for_help() {
+        "BREAKS 1\n999 for a/1 at b"
+      } else {
+        "LOADED 3"
+      }
+  })
+}
+
 // ## Hidden numbers
 
 // At riverside, 202 is hidden behind 20 after a pause.
