@@ -1,6 +1,12 @@
 # Notes
 
 ## Open questions
+- **May `LOAD` take an emergency number from a dropped phone?** It would by turning the number into
+  a rule, or by declaring it at each site in place of for all, though every phone in the plan keeps
+  it. Taken as no, by rule 6: while such a phone is connected, each emergency number of its site has
+  to stay one, for the same desk. If nothing else breaks, `BREAKS` lists those that wouldn't, as in
+  `999 for general/100 at riverside`. So the reply can depend on who's connected. The alternative is
+  to compare only the plans, and let the dropped phone lose the number with no warning.
 - **Does "always reaches the original caller" outlast a change of plan?** Taken as yes: `LOAD`
   refuses a plan that would break a number that a phone may have been shown. But then no phone could
   ever be removed, so `RENUMBER` lets an administrator break such numbers on purpose. A number that

@@ -66,7 +66,8 @@ A key is a digit, `*`, or `#` to say that the number is finished. Its reply is o
 A phone that a new plan drops is sent `REMOVED`. It gets no more calls, but can dial the emergency
 numbers that the plan in force declares for its site, or those for every site if its site is gone
 too. It has no number to show, so the desk gets `INCOMING removed site/extension`. Whatever else it
-dials ends in `FAILED removed`.
+dials ends in `FAILED removed`. While it's connected, a `LOAD` that would take one of those numbers
+from it gets `BREAKS`.
 
 A refused line gets `ERR` and a reason. `register_first`, `no_such_phone`, `taken` and `full` close
 the connection. Once a phone has registered, `bad_command`, `too_long`, `not_idle`, `not_dialing`,
@@ -131,7 +132,8 @@ rules in full.
 - A load saves a plan only after it has been accepted, and puts it in force only after it's saved.
 - Unless it's a `RENUMBER`, it also has to pass a comparison with the current plan. If it does, then
   at each site in the plan, every number that led to a phone when dialed without a pause still does,
-  and none becomes hidden. The comparison runs at every load.
+  and none becomes hidden. At each site that has a dropped phone, every emergency number also stays
+  one, for the same desk. The comparison runs at every load.
 
 The proofs assume that Stet's libraries, such as its store and its check of tokens, work as they say.
 
@@ -146,6 +148,6 @@ The proofs assume that Stet's libraries, such as its store and its check of toke
   calls during which the plan changes. Phones act in random orders against a model, in
   src/switchboard.tests, and at the same time.
 - That a load is compared with the plan that it really replaces, even with two loads at once, and
-  that an accepted plan survives crashes and disk faults.
+  with the phones that really are dropped. That an accepted plan survives crashes and disk faults.
 - That a wrong token is refused, and a right one accepted.
 - The largest plan, 200 calls at once, and bursts and floods of messages, on the built program, in test/run.py.

@@ -2,6 +2,7 @@
 // undo.
 import cores
 import shared_state
+import ./names { SiteName }
 import ./plan { Plan }
 import ./saved { database }
 import ./switchboard { Board }
@@ -18,24 +19,35 @@ pub data BreaksNumbers { numbers: List<Text> }
 // Returns the plan's revision.
 pub fn load(source: Str, mode: Mode) -> Int {
   // A save that reported a failure may have worked, and then the switchboard is behind the disk.
-  claim before replace_plan(_, _, _, _) { restore returned _ }
+  claim before replace_plan(_, _, _, _, _) { restore returned _ }
 
   // What's proved of `replace_plan` is about the plan and the mode that were asked for.
-  claim before replace_plan(_, _, text, how) { text == source and how == mode }
+  claim before replace_plan(_, _, _, text, how) { text == source and how == mode }
   claim if succeeds { replace_plan returned _ }
 
   restore()
 
-  (current, revision) = shared_state.read(Board, board => (board.plan, board.revision))
-  replace_plan(current, revision, source, mode)
+  // Only another plan could drop a further phone, and then this one's save is refused.
+  (current, revision, dropped_from) = shared_state.read(Board, board => {
+    (board.plan, board.revision, board.sites_with_dropped_phones())
+  })
+
+  replace_plan(current, revision, dropped_from, source, mode)
   revision + 1
 }
 
-fn replace_plan(current: Frozen<Plan>, revision: Int, source: Str, mode: Mode) {
+fn replace_plan(
+  current: Frozen<Plan>,
+  revision: Int,
+  dropped_from: Set<SiteName>,
+  source: Str,
+  mode: Mode,
+) {
   // A plan is saved only once it has been accepted, and found to break no number unless it may.
   claim before saved.save_plan(text, replaces) {
     text == source and replaces == revision and any compile(compiled) returned next {
-      compiled == text and (mode is :renumber or check_numbers(current, next) returned _)
+      compiled == text
+        and (mode is :renumber or check_numbers(current, next, dropped_from) returned _)
     }
   }
 
@@ -48,7 +60,8 @@ fn replace_plan(current: Frozen<Plan>, revision: Int, source: Str, mode: Mode) {
   claim if succeeds { install called }
 
   next = compile(source)
-  if mode is :keep_numbers and cores.compute(() => check_numbers(current, next)) is none {
+  if mode is :keep_numbers
+      and cores.compute(() => check_numbers(current, next, dropped_from)) is none {
     fail LoadError.canceled
   }
 
@@ -56,11 +69,22 @@ fn replace_plan(current: Frozen<Plan>, revision: Int, source: Str, mode: Mode) {
   install(next, revision + 1)
 }
 
-fn check_numbers(current: Plan, next: Plan) {
+fn check_numbers(current: Plan, next: Plan, dropped_from: Set<SiteName>) {
   claim if succeeds { next.keeps_numbers_of(current) }
+  claim if succeeds {
+    every site in dropped_from { next.keeps_emergencies_of(current, site) }
+  }
 
   numbers = current.numbers_broken_by(next)
   if not numbers.is_empty() { fail BreaksNumbers { numbers } }
+
+  // These come second, so that a number that everyone would lose isn't listed twice.
+  var emergencies = List<Text>()
+  for site in dropped_from {
+    emergencies.append(current.emergencies_broken_by(next, site))
+  }
+
+  if not emergencies.is_empty() { fail BreaksNumbers { numbers: emergencies } }
 }
 
 // Puts the saved plan in force, unless it already is.

@@ -318,7 +318,46 @@ proof fn number_is_kept(current: Plan, next: Plan, site: SiteName, number: Keys,
 fn describe_broken(current: Directory, next: Directory, place: Str) -> List<Text> {
   claim result.is_empty() == current.is_kept_by(next)
 
-  current.numbers_broken_by(next).map(number => {
-    "{number.utf8_lossy()} for {current.numbers[number]} at {place}"
-  })
+  current.numbers_broken_by(next).map(number => describe(number, current.numbers[number], place))
+}
+
+fn describe(number: [u8], phone: Phone, place: Str) -> Text {
+  "{number.utf8_lossy()} for {phone} at {place}"
+}
+
+// Each of the site's emergency numbers is still one, and rings the same desk.
+pub spec fn Plan.keeps_emergencies_of(self, earlier: Plan, site: SiteName) -> Bool {
+  every number: Keys, desk: Phone {
+    if plan_spec.is_emergency_number(earlier.draft, site, number)
+        and plan_spec.phone_for(earlier.draft, site, number) == desk {
+      plan_spec.is_emergency_number(@draft, site, number)
+        and plan_spec.phone_for(@draft, site, number) == desk
+    }
+  }
+}
+
+// Describes each emergency number that a phone dropped from `site` would lose under `next`. That
+// can happen while every phone in the plan keeps the number, as when it becomes a short code.
+pub fn Plan.emergencies_broken_by(self, next: Plan, site: SiteName) -> List<Text> {
+  claim if result.is_empty() { next.keeps_emergencies_of(self, site) }
+
+  local = @numbering_of(site)
+  later = next.numbering_of(site)
+  prove is_as_written(local, @draft, site) and is_as_written(later, next.draft, site)
+  var broken = List<Text>()
+  for number in local.emergency_numbers {
+    invariant every done in local.emergency_numbers {
+      if broken.is_empty() and not _rest.has(done) {
+        later.emergency_numbers.has(done)
+          and later.directory.numbers.get(done) == local.directory.numbers.get(done)
+      }
+    }
+
+    desk = local.directory.numbers[number]
+    if not later.emergency_numbers.has(number) or later.directory.numbers.get(number) != desk {
+      broken.push(describe(number, desk, site))
+    }
+  }
+
+  broken
 }

@@ -7,7 +7,7 @@ import ./calls { Calls }
 import ./dial_spec
 import ./directory { Keys }
 import ./draft
-import ./names { Phone }
+import ./names { Phone, SiteName }
 import ./plan { Plan }
 import ./protocol { Command, Failure, Refusal }
 
@@ -146,6 +146,20 @@ fn reread_keys(
     }
     :unknown | :incomplete | :extendable(_) => {}
   }
+}
+
+// The sites of the phones that are still connected, but have left the plan.
+pub fn Switchboard.sites_with_dropped_phones(self) -> Set<SiteName> {
+  claim every phone: Phone {
+    if @calls.lines.has(phone) and not @plan.draft.declares(phone) { result.has(phone.site) }
+  }
+
+  dropped = @calls.lines.keys_where((phone, _) => not @plan.has_phone(phone))
+  prove every phone: Phone {
+    if @calls.lines.has(phone) and not @plan.draft.declares(phone) { dropped.has(phone) }
+  }
+
+  Set.of(dropped.map(phone => phone.site))
 }
 
 // ## Lines
