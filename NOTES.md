@@ -7,34 +7,13 @@
   to stay one, for the same desk. If nothing else breaks, `BREAKS` lists those that wouldn't, as in
   `999 for general/100 at riverside`. So the reply can depend on who's connected. The alternative is
   to compare only the plans, and let the dropped phone lose the number with no warning.
-- **Does "always reaches the original caller" outlast a change of plan?** Taken as yes: `LOAD`
-  refuses a plan that would break a number that a phone may have been shown. But then no phone could
-  ever be removed, so `RENUMBER` lets an administrator break such numbers on purpose. A number that
-  was shown may then ring a different phone. The alternative is to retire it for some time first.
-- **Must a phone prove who it is?** The spec doesn't say, so it needn't. Whoever can reach the
-  phones' port may register any extension that's free, even an emergency desk's. "The original
-  caller" means the extension that called.
-- **May a new connection take an extension from an old one?** Taken as no, or anyone could throw a
-  desk off. But a phone that lost its network gets `taken` until TCP notices, which takes minutes,
-  and one that has hung keeps its extension until it disconnects.
-- **When a plan declares a dropped extension again, is it the same phone?** Taken as yes: if it's
-  still connected, it makes and gets calls again, without being told. That undoes a mistake, but if
-  the extension is now someone else's, the old phone gets their calls. The alternative is to
-  disconnect a dropped phone once its call ends.
-- **What should an emergency call do when its phone is busy or offline?** It fails at once and says
-  why, like any other call. There's no queue and no second desk, so one caller who keeps ringing the
-  desk shuts out all the others.
-- **Does a further digit "change" a number if it leads to the same phone?** Taken as yes, so 5 waits
-  4 seconds if 55 is a number, even when both ring one phone. The alternative is to ring at once.
-- **What does "hidden" mean when the switch can wait for more digits?** Taken broadly: a number is
-  hidden if a shorter one begins it, since a caller who pauses there gets the shorter one. So a plan
-  with extension 99 and emergency number 999 is refused.
 
 ## Rules that must always hold
 1. When I've dialed a number that no further digit could change, it rings at once. While a
    further digit could change it, the switch gives me time to dial that digit.
-2. When I dial the number that my phone showed for a call, I reach the phone that called me, even if
-   I pause between digits, and even if the plan has changed, short of a `RENUMBER`.
+2. Any number that my phone shows for a call reaches that caller, even if I pause between digits,
+   and even after a `LOAD`. `RENUMBER` is the deliberate exception, and may give the number to
+   another phone.
 3. From any connected phone, even a dropped one, an emergency number is put through on its last
    digit, even if I pause between digits. A plan that would get in the way of that is refused.
 4. What I say goes only to the phone that I'm connected to, in order, and I'm in one call at most.
@@ -44,6 +23,17 @@
 
 ## Other rules
 - A new switch has an empty plan, so no phone can register until one is loaded.
+- Phones have no passwords, so whoever can reach their port may register any extension that's free,
+  even an emergency desk's. "The original caller" means the extension that called.
+- A new connection never takes an extension from an old one. So a phone that lost its network gets
+  `taken` until TCP notices, which takes minutes.
+- A dropped extension that's declared again is the same phone. If it's still connected, it makes and
+  gets calls again, without being told.
+- A number waits for a longer one even when both ring one phone, as 5 does for 55.
+- A number is hidden whenever a shorter one begins it. So a plan with extension 99 and emergency
+  number 999 is refused.
+- For now, an emergency call to a busy or offline desk fails at once and says why. There's no queue
+  and no second desk.
 - A phone is busy while it's dialing, ringing or talking, so calling yourself gives `busy`.
 - A phone rings until one end hangs up or disconnects.
 - A rule leads straight to an extension. The other site's rules aren't applied to the result.

@@ -85,6 +85,9 @@ Begin with `ADMIN token`. ADMIN_TOKENS holds `name:token` pairs, separated by co
 | `LOAD`, the plan's lines, `END` | `LOADED revision`, `REFUSED line n: why`, or `BREAKS n` and a line for each number that would stop ringing its phone, or become hidden. One that's hidden `after a pause` counts as ringing its phone, and one that's hidden `always` doesn't |
 | `RENUMBER`, the plan's lines, `END` | The same, but it's allowed to break numbers. Try `LOAD` first, to see which |
 
+**`RENUMBER` can give a number to another phone.** Someone who then calls back a number that they
+were shown earlier may reach the wrong person, and isn't warned. Calling back outlasts any `LOAD`.
+
 The first four reply with `OK n` and n lines, or `ERR no_such_site`. A load may also get
 `ERR conflict` if another was accepted meanwhile, `ERR not_saved`, or `ERR maybe_saved`, after which
 the same plan should be loaded again. `ERR denied`, `bad_command` and `too_long` close the connection.
