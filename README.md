@@ -153,4 +153,5 @@ The proofs assume that Stet's libraries, such as its store and its check of toke
 - That a load is compared with the plan that it really replaces, even with two loads at once, and
   with the phones that really are dropped. That an accepted plan survives crashes and disk faults.
 - That a wrong token is refused, and a right one accepted.
-- The largest plan, 200 calls at once, and bursts and floods of messages, on the built program, in test/run.py.
+- The largest plans, 200 calls at once, and bursts and floods of messages, on the built program, in
+  test/run.py.

@@ -82,6 +82,30 @@ def largest_plan(prefix):
     return "\n".join(lines)
 
 
+def hidden_plan(shift):
+    """Nearly a million numbers behind the short code 8, with each prefix `shift` sites along."""
+    lines = ["emergency 999 s0 100"]
+    for site in range(SITES):
+        lines.append(f"site s{site} {site}")
+        lines.append("extensions " + " ".join(str(100 + i) for i in range(EXTENSIONS)))
+        lines.append("rule 8 s0 101")
+        lines += [f"rule 8{to:02}XXX s{(to + shift) % SITES} XXX" for to in range(48)]
+    return "\n".join(lines)
+
+
+def check_hidden_numbers_and_dropped_phone(admin):
+    admin.ask(f"RENUMBER\n{hidden_plan(0)}\nEND", "LOADED 3")
+    broken = admin.listing(f"LOAD\n{hidden_plan(1)}\nEND", "BREAKS")
+    assert len(broken) == len(set(broken)) == SITES * 48 * EXTENSIONS
+
+    desk, caller = register(0, 100), register(49, 498)
+    without_site = hidden_plan(0).split("\nsite s49 ")[0]
+    admin.ask(f"RENUMBER\n{without_site}\nEND", "LOADED 4")
+    caller.expect("REMOVED")
+    dial(caller, "999", "s0/100")
+    desk.expect("INCOMING removed s49/498")
+
+
 def check_reports(admin, plan):
     assert admin.listing("SHOW") == plan.split("\n")
     for question in ["AMBIGUOUS", "HIDDEN", "UNREACHABLE"]:
@@ -244,5 +268,8 @@ try:
     check_flooded_phone_is_obeyed()
     check_unread_replies()
     check_clean_endings(server)
+
+    server = start()
+    check_hidden_numbers_and_dropped_phone(sign_in())
 finally:
     server.kill()
