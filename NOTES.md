@@ -1,25 +1,25 @@
 # Notes
 
 ## Open questions
-- **May `LOAD` take an emergency number from a dropped phone?** It would by turning the number into
-  a rule, or by declaring it at each site in place of for all, though every phone in the plan keeps
-  it. Taken as no, by rule 6: while such a phone is connected, each emergency number of its site has
-  to stay one, for the same desk. If nothing else breaks, `BREAKS` lists those that wouldn't, as in
-  `999 for general/100 at riverside`. So the reply can depend on who's connected. The alternative is
-  to compare only the plans, and let the dropped phone lose the number with no warning.
+None.
 
 ## Rules that must always hold
 1. When I've dialed a number that no further digit could change, it rings at once. While a
    further digit could change it, the switch gives me time to dial that digit.
-2. Any number that my phone shows for a call reaches that caller, even if I pause between digits,
-   and even after a `LOAD`. `RENUMBER` is the deliberate exception, and may give the number to
-   another phone.
+2. Any number that my phone shows for a call, also in `MISSED`, reaches that caller, even if I pause
+   between digits, and even after a `LOAD`. `RENUMBER` is the deliberate exception, and may give the
+   number to another phone.
 3. From any connected phone, even a dropped one, an emergency number is put through on its last
    digit, even if I pause between digits. A plan that would get in the way of that is refused.
 4. What I say goes only to the phone that I'm connected to, in order, and I'm in one call at most.
 5. Only an administrator can see or change the plan. A refused plan changes nothing, and an accepted
    one survives a crash.
 6. After a `LOAD`, every number that rang a phone when dialed without a pause still rings that phone.
+   For an emergency number, that's its first desk.
+7. My emergency call is never lost in silence. Until it's answered or I hang up, it's ringing a desk
+   or queued, or I've been told that it failed.
+8. No desk is free while a call waits for it, and no later call, emergency or ordinary, gets that
+   desk first.
 
 ## Other rules
 - A new switch has an empty plan, so no phone can register until one is loaded.
@@ -32,22 +32,35 @@
 - A number waits for a longer one even when both ring one phone, as 5 does for 55.
 - A number is hidden whenever a shorter one begins it. So a plan with extension 99 and emergency
   number 999 is refused.
-- For now, an emergency call to a busy or offline desk fails at once and says why. There's no queue
-  and no second desk.
-- A phone is busy while it's dialing, ringing or talking, so calling yourself gives `busy`.
-- A phone rings until one end hangs up or disconnects.
+- An emergency number has up to eight desks, and rings the first that's free. A call waits while
+  it's queued, or once it has rung one desk for 15 seconds. The earliest dialed takes the next free
+  desk. It fails only when it isn't ringing and no desk but the caller is connected.
+- An emergency call's place in the queue comes from its last digit. It keeps that place when a desk
+  declines it or lets it ring.
+- A desk that's backed up isn't free. It's rung as soon as it has caught up.
+- `HOLDING` is sent each time that a call starts to wait and gets no desk. It comes after the lines
+  of any other call that the same event gives to that desk. A desk that connects later, or that a
+  new plan adds, isn't told of the calls that are holding.
+- A phone is busy while it's dialing, queued, ringing or talking, so calling your own extension
+  gives `busy`.
+- An ordinary call rings until one end hangs up or disconnects.
 - A rule leads straight to an extension. The other site's rules aren't applied to the result.
 - A rule only makes numbers for extensions that are declared, whether or not they're online, so an
   unused part of its pattern hides nothing and delays nothing.
 - A site can't point an emergency number that's for every site at a phone of its own. To have a desk
   at each site, declare the number at each.
 - Of two caller's numbers of the same length, the extension is shown, or else the earlier rule's. It
-  may be a short code or an emergency number.
+  may be a short code, but never an emergency number.
+- `LOAD` may not turn a number from ordinary to emergency, or back.
+- While a dropped phone is connected, each emergency number of its site has to stay one, with the
+  same first desk. If nothing else breaks, `BREAKS` lists those that wouldn't, as in
+  `999 for general/100 at riverside`. So the reply to a `LOAD` can depend on who's connected.
 - A hidden number that would cease to be a number, or become hidden `always`, is listed under `BREAKS`
   even if its first digits would ring the same phone. Its last key would be refused.
 - If the plan changes while a phone is dialing, all of its keys are read by the new plan. If that
   makes them complete, they ring at once. If it makes them only the start of a number, the phone gets
-  30 seconds from then for its next key. Otherwise it keeps the time that it had.
+  30 seconds from then for its next key. Otherwise it keeps the time that it had. Emergency calls
+  that were already waiting get their desks first.
 - A phone that a plan drops keeps its connection and its call. While its site remains, it gets `MORE`
   and `WAITING` as any phone there does, and `FAILED removed` only when its dialing ends. If its site
   is gone, that comes at the first key that no emergency number goes on with.
