@@ -4,6 +4,7 @@ import ./names { Digits, Phone, SiteName }
 pub const max_sites = 500
 pub const max_phones = 20_000
 pub const max_rules = 10_000
+pub const max_desks = 8
 
 // Digits, and then an X for each digit that may be anything, as in 81XXX.
 pub data Pattern { digits: Text, wildcards: Size }
@@ -16,7 +17,13 @@ pub Pattern is Shown {
 pub data Rule { line: Int, dialed: Pattern, site: SiteName, target: Pattern }
   where dialed.wildcards == target.wildcards
 
-pub data Emergency { line: Int, number: Digits, phone: Phone }
+// The phones that take an emergency number's calls, in order. Its sites and calls share one list.
+pub type Desks = Frozen<List<Phone>>
+
+pub data Emergency { line: Int, number: Digits, desks: Desks } where desks.size > 0
+
+// For precedence, reports and comparing plans, the number belongs to its first desk.
+pub fn Emergency.phone(self) -> read Phone { @desks[0] }
 
 pub data Site {
   line: Int,
@@ -54,9 +61,13 @@ pub spec fn Draft.has_distinct_codes(self) -> Bool {
 }
 
 pub spec fn Draft.has_emergency_phones(self) -> Bool {
-  (every emergency in @emergencies { @declares(emergency.phone) }) and every _, site in @sites {
-    every emergency in site.emergencies { @declares(emergency.phone) }
+  (every emergency in @emergencies { @declares_all(emergency.desks) }) and every _, site in @sites {
+    every emergency in site.emergencies { @declares_all(emergency.desks) }
   }
+}
+
+pub spec fn Draft.declares_all(self, desks: [Phone]) -> Bool {
+  every desk in desks { @declares(desk) }
 }
 
 // Why a plan is refused.
@@ -100,7 +111,7 @@ fn Parser.read_statement(edit self, words: [Str]) {
     ["site", name, code] => @begin_site(name, code)
     ["extensions", _, ..] => for word in words[1..] { @add_extension(word) }
     ["rule", dialed, site, target] => @add_rule(dialed, site, target)
-    ["emergency", number, site, extension] => @add_emergency(number, site, extension)
+    ["emergency", number, _, _, ..] => @add_emergency(number, words[2..])
     else => fail @invalid("this isn't a site, extensions, rule or emergency line")
   }
 }
@@ -163,9 +174,22 @@ fn Parser.add_rule(edit self, dialed_word: Str, site_word: Str, target_word: Str
   @rule_count += 1
 }
 
-fn Parser.add_emergency(edit self, number: Str, site: Str, extension: Str) {
-  phone = Phone { site: @site_name(site), extension: @digits(extension) }
-  emergency = Emergency { line: @line, number: @digits(number), phone }
+fn Parser.desks(self, words: [Str]) -> Desks {
+  var desks = List<Phone>()
+  for pair in words.chunks(2) {
+    [site, extension] = pair else fail @invalid("each desk needs a site and an extension")
+    desk = Phone { site: @site_name(site), extension: @digits(extension) }
+    if desks.has(desk) { fail @invalid("{desk} is listed twice") }
+    if desks.size == max_desks { fail @invalid("a number has at most {max_desks} desks") }
+    desks.push(desk)
+  }
+
+  Frozen.of(desks)
+}
+
+fn Parser.add_emergency(edit self, number: Str, desk_words: [Str]) {
+  desks = @desks(desk_words)
+  emergency = Emergency { line: @line, number: @digits(number), desks }
   if @current_site is none {
     @draft.emergencies.push(emergency)
   } else {
@@ -177,9 +201,9 @@ fn Parser.add_emergency(edit self, number: Str, site: Str, extension: Str) {
 fn check_references(draft: Draft) {
   claim if succeeds { draft.has_emergency_phones() }
 
-  for emergency in draft.emergencies { check_emergency_phone(draft, emergency) }
+  for emergency in draft.emergencies { check_desks(draft, emergency) }
   for _, site in draft.sites {
-    for emergency in site.emergencies { check_emergency_phone(draft, emergency) }
+    for emergency in site.emergencies { check_desks(draft, emergency) }
     for rule in site.rules {
       if not draft.sites.has(rule.site) {
         fail InvalidPlan { line: rule.line, problem: "there's no site called {rule.site}" }
@@ -188,9 +212,10 @@ fn check_references(draft: Draft) {
   }
 }
 
-fn check_emergency_phone(draft: Draft, emergency: Emergency) {
-  phone = emergency.phone
-  if not (draft.sites.get(phone.site) is some(site) and site.extensions.has(phone.extension)) {
-    fail InvalidPlan { line: emergency.line, problem: "there's no phone {phone}" }
+fn check_desks(draft: Draft, emergency: Emergency) {
+  for desk in emergency.desks {
+    if not (draft.sites.get(desk.site) is some(site) and site.extensions.has(desk.extension)) {
+      fail InvalidPlan { line: emergency.line, problem: "there's no phone {desk}" }
+    }
   }
 }

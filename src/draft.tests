@@ -5,7 +5,7 @@ fn problem_with(source: Str) -> Text {
 
 test "a plan is read with its comments and forward references" {
   draft = parse("""
-    emergency 999 south 100  # everywhere
+    emergency 999 south 100 north 201  # everywhere
 
     site north 1
       extensions 201 202
@@ -14,13 +14,14 @@ test "a plan is read with its comments and forward references" {
     site south 2
       extensions 100
     """)
-  expect draft.emergencies.map(it => "{it.number} {it.phone}") == ["999 south/100"]
+  expect draft.emergencies.map(it => "{it.number} {it.desks.value}")
+    == ["999 [south/100, north/201]"]
   expect draft.sites.keys() == ["north", "south"]
 
   north = draft.sites["north"]
   expect north.code == "1" and north.extensions.keys() == ["201", "202"]
   expect north.rules.map(it => "{it.line} {it.dialed} {it.site} {it.target}") == ["5 8XX south 1XX"]
-  expect north.emergencies.map(it => "{it.number} {it.phone}") == ["2222 north/202"]
+  expect north.emergencies.map(it => "{it.number} {it.phone()}") == ["2222 north/202"]
 }
 
 test "a mistake is reported with its line" {
@@ -38,6 +39,10 @@ test "a mistake is reported with its line" {
     ("rule 8XX a X", "both sides of a rule need the same number of Xs"),
     ("rule 8X b X", "there's no site called b"),
     ("emergency 999 a 5", "there's no phone a/5"),
+    ("emergency 999 a 1 a 5\nextensions 1", "there's no phone a/5"),
+    ("emergency 999 a 1 a 2 a 1", "a/1 is listed twice"),
+    ("emergency 999 a 1 a", "each desk needs a site and an extension"),
+    ("emergency 999", "this isn't a site, extensions, rule or emergency line"),
   ])
   expect problem_with("site a 1\n{line}") == "line 2: {problem}"
 }
@@ -64,6 +69,12 @@ test "sites, extensions and rules are accepted up to their limits" {
 
   rules = "site a 1\n" + numbered_lines(10_001, i => "rule {i} a 1")
   expect problem_with(rules) == "line 10002: a plan has at most 10000 rules"
+}
+
+test "an emergency number has up to eight desks" {
+  eight = "site a 1\nextensions 1 2 3 4 5 6 7 8 9\nemergency 0 a 1 a 2 a 3 a 4 a 5 a 6 a 7 a 8"
+  expect problem_with(eight) == "none"
+  expect problem_with("{eight} a 9") == "line 3: a number has at most 8 desks"
 }
 
 test "any line is read or refused without a panic" (words: List<Text>) {

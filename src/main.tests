@@ -679,11 +679,14 @@ test "the example plan works as README.md shows" {
 
 // ## A dropped phone's emergency calls
 
+const example_phones: [Str] = [
+  "general/100", "general/201", "general/202", "riverside/20", "riverside/201", "riverside/9991",
+]
+
 // The example plan is in force, and all of its phones are registered and idle.
 fn with_example(scenario: fn()) {
   with_plan(example_plan, () => {
-    register(["general/100", "general/201", "general/202"])
-    register(["riverside/20", "riverside/201", "riverside/9991"])
+    register(example_phones)
     scenario()
   })
 }
@@ -856,6 +859,42 @@ test "a number that's always hidden isn't protected" {
   with_example(() => {
     expect load("{example_plan}rule 9992 general 202") == "LOADED 2"
     expect load(example_plan) == "LOADED 3"
+  })
+}
+
+// ## Several desks
+
+fn with_desks(desks: Str) -> Text {
+  example_plan.replace("emergency 999 general 100", "emergency 999 {desks}")
+}
+
+const two_desks = with_desks("general 100 riverside 20")
+
+// The example plan is in force with two desks for 999, and all six phones are registered and idle.
+fn with_two_desks(scenario: fn()) {
+  with_plan(two_desks, () => {
+    register(example_phones)
+    scenario()
+  })
+}
+
+test "each desk has to be declared and listed once, and a number has one list at a site" {
+  with_two_desks(() => {
+    for second in ["general 100", "general 555", "riverside"] {
+      expect load(with_desks("general 100 {second}")).starts_with("REFUSED line 1: ")
+    }
+
+    expect load("{two_desks}emergency 999 general 100")
+      == "REFUSED line 13: at riverside, emergency number 999 already has a different list of desks"
+    expect load("{two_desks}emergency 999 general 100 riverside 20") == "LOADED 2"
+  })
+}
+
+test "LOAD protects an emergency number's first desk, and may change the others" {
+  with_two_desks(() => {
+    expect load(with_desks("riverside 20 general 100"))
+      == "BREAKS 2\n999 for general/100 at general\n999 for general/100 at riverside"
+    expect load(with_desks("general 100")) == "LOADED 2"
   })
 }
 

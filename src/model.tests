@@ -14,8 +14,9 @@ type Statement =
   | prefix(at: Place, Digit?, to: Place, added: Digit?, wildcards: Digit)
   | short_code(at: Place, Number, to: Place, Number)
 
-// It rings a site's desk, which is extension 0. With no place, it's for both sites.
-data Emergency { at: Place?, number: Number, desk: Place }
+// It rings a site's desk, which is extension 0, and perhaps the other site's too. With no place,
+// it's for both sites.
+data Emergency { at: Place?, number: Number, desk: Place, has_second_desk: Bool }
 type Emergencies = List<Emergency> where it.size <= 4
 
 table Codes     | a: Str | b: Str {
@@ -34,6 +35,15 @@ fn digit_text(digit: Digit?) -> Text {
 }
 
 fn Number.text(self) -> Text { "{@first}{digit_text(@second)}{digit_text(@third)}" }
+
+fn Emergency.desks(self) -> List<Phone> {
+  others = Place.all.filter(place => @has_second_desk and place != @desk)
+  ([@desk] + others).map(place => Phone { site: place.name, extension: "0" })
+}
+
+fn Emergency.line(self) -> Text {
+  "emergency {@number.text()} {@desks().map(desk => "{desk.site} {desk.extension}").join(" ")}"
+}
 
 fn Sample.code(self, place: Place) -> Str {
   if place is :a { @codes.a } else { @codes.b }
@@ -62,9 +72,7 @@ fn Sample.rules(self, place: Place) -> List<Rule> {
 }
 
 fn Sample.emergency_lines(self, place: Place?) -> List<Text> {
-  @emergencies
-    .filter(emergency => emergency.at == place)
-    .map(emergency => "emergency {emergency.number.text()} {emergency.desk.name} 0")
+  @emergencies.filter(emergency => emergency.at == place).map(emergency => emergency.line())
 }
 
 fn Sample.site_line(self, place: Place) -> Text { "site {place.name} {@code(place)}" }
@@ -142,6 +150,22 @@ fn Sample.hides_emergency(self, place: Place) -> Bool {
   })
 }
 
+// The lists of desks that a place's lines give to `digits`.
+fn Sample.desk_lists(self, place: Place, digits: Str) -> List<List<Phone>> {
+  var lists = List<List<Phone>>()
+  for emergency in @emergencies {
+    if (emergency.at else place) == place and emergency.number.text() == digits {
+      lists.push_unique(emergency.desks())
+    }
+  }
+
+  lists
+}
+
+fn Sample.has_rival_lists(self, place: Place) -> Bool {
+  @emergencies_at(place).any(((number, _)) => @desk_lists(place, number).size > 1)
+}
+
 // The numbers that can be finished, and the phone that each one rings.
 fn Sample.numbers(self, place: Place) -> Map<Text, Phone> {
   var numbers = Map<Text, Phone>()
@@ -182,6 +206,8 @@ fn compare_numbers(sample: Sample, real: Plan, place: Place) {
   numbers = sample.numbers(place)
   for digits in candidates {
     expect real.look_up(place.name, digits) == verdict(numbers, digits)
+    desks = sample.desk_lists(place, digits).first() else []
+    expect real.desks(place.name, copy digits.bytes).value == desks
   }
 }
 
@@ -285,12 +311,14 @@ fn compare_unreachable(sample: Sample, real: Plan, place: Place) {
 // Returns whether the plan was accepted.
 fn compare(sample: Sample) -> Bool {
   is_harmful = Place.all.any(place => sample.hides_emergency(place))
+  has_rival_lists = Place.all.any(place => sample.has_rival_lists(place))
   real = plan.parse(sample.lines().join("\n")) catch invalid {
-    expect is_harmful and invalid.problem.contains("is hidden by")
+    expect (is_harmful and invalid.problem.contains("is hidden by"))
+      or (has_rival_lists and invalid.problem.contains("different list of desks"))
     return false
   }
 
-  expect not is_harmful
+  expect not is_harmful and not has_rival_lists
   compare_dropped_site(sample, real)
   for place in Place.all {
     compare_numbers(sample, real, place)

@@ -1,6 +1,6 @@
 // Applies one site's rules, to work out every number that can be dialed there.
 import ./directory { Directory, Keys }
-import ./draft { Draft, Emergency, InvalidPlan, Rule }
+import ./draft { Desks, Draft, Emergency, InvalidPlan, Rule }
 import ./names { Digits, Phone, SiteName }
 import ./plan_spec
 
@@ -14,7 +14,7 @@ pub spec fn winner(meanings: [Meaning], number: [u8]) -> Phone? {
 
 pub type Numbering {
   pub readonly directory: Directory,
-  pub readonly emergency_numbers: Set<Keys>,
+  pub readonly emergency_numbers: Map<Keys, Desks>,
   // The meanings that lost to an earlier one for the same number, or to a shorter emergency number.
   pub readonly overruled: List<Meaning>,
 }
@@ -23,7 +23,7 @@ pub type Numbering {
   }
 
 pub fn Numbering.empty() -> Numbering {
-  Numbering { directory: Directory(Map()), emergency_numbers: Set(), overruled: [] }
+  Numbering { directory: Directory(Map()), emergency_numbers: Map(), overruled: [] }
 }
 
 // Returns the numbers that a rule gives to phones that exist.
@@ -47,7 +47,7 @@ pub fn meanings_of_rule(plan: Draft, rule: Rule) -> List<Meaning> {
 pub fn Numbering.new(meanings: [Meaning], emergencies: [Emergency]) -> Numbering {
   claim if succeeds {
     every emergency in emergencies {
-      result.directory.rings_at_once(emergency.number, emergency.phone)
+      result.directory.rings_at_once(emergency.number, emergency.phone())
     }
   }
 
@@ -69,7 +69,7 @@ pub fn Numbering.new(meanings: [Meaning], emergencies: [Emergency]) -> Numbering
     }
   }
 
-  emergency_numbers = Set.of(emergencies.map(emergency => copy emergency.number.bytes))
+  emergency_numbers = list_desks(emergencies)
   var numbers = Map<Keys, Phone>(), overruled = List<Meaning>()
   for at, meaning in meanings {
     invariant every number: Keys {
@@ -91,12 +91,24 @@ pub fn Numbering.new(meanings: [Meaning], emergencies: [Emergency]) -> Numbering
 
   directory = Directory(numbers)
   for emergency in emergencies {
-    if not directory.rings_at_once(emergency.number, emergency.phone) {
+    if not directory.rings_at_once(emergency.number, emergency.phone()) {
       fail hidden_emergency(directory, emergency)
+    }
+
+    if emergency_numbers[emergency.number] != emergency.desks {
+      problem = "emergency number {emergency.number} already has a different list of desks"
+      fail InvalidPlan { line: emergency.line, problem }
     }
   }
 
   Numbering { directory, emergency_numbers, overruled }
+}
+
+// Gives each number the desks of its first line.
+fn list_desks(emergencies: [Emergency]) -> Map<Keys, Desks> {
+  var desks = Map<Keys, Desks>()
+  for emergency in emergencies { _ = desks.get_or_insert(emergency.number, emergency.desks) }
+  desks
 }
 
 fn add_emergencies(edit numbers: Map<Keys, Phone>, emergencies: [Emergency]) {
@@ -111,12 +123,12 @@ fn add_emergencies(edit numbers: Map<Keys, Phone>, emergencies: [Emergency]) {
         == ((old numbers).get(number) else plan_spec.emergency_phone(emergencies[..at], number))
     }
 
-    _ = numbers.get_or_insert(emergency.number, emergency.phone)
+    _ = numbers.get_or_insert(emergency.number, emergency.phone())
   }
 }
 
-fn continues_any(number: [u8], starts: Set<Keys>) -> Bool {
-  claim result == any start in starts { directory.continues(number, start) }
+fn continues_any(number: [u8], starts: Map<Keys, Desks>) -> Bool {
+  claim result == any start, _ in starts { directory.continues(number, start) }
 
   for size in 0..number.size {
     if starts.has(number[..size]) { return true }

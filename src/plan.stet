@@ -1,6 +1,6 @@
 // A plan that has been accepted, with every site's numbers worked out.
 import ./directory { Directory, Keys, Verdict }
-import ./draft { Draft, Emergency, InvalidPlan }
+import ./draft { Desks, Draft, Emergency, InvalidPlan }
 import ./full_numbers
 import ./names { Phone, SiteName }
 import ./numbering { Meaning, Numbering }
@@ -39,7 +39,7 @@ spec fn is_as_written(local: Numbering, written: Draft, name: SiteName) -> Bool 
     })
     and every emergency: Emergency {
       if written.declares_emergency(name, emergency) {
-        local.directory.rings_at_once(emergency.number, emergency.phone)
+        local.directory.rings_at_once(emergency.number, emergency.phone())
       }
     }
 }
@@ -195,9 +195,9 @@ pub spec fn Plan.rings_at_once(self, site: SiteName, number: [u8], phone: Phone)
 pub proof fn emergency_number_works(plan: Plan, site: SiteName, emergency: Emergency) {
   require plan.draft.declares_emergency(site, emergency)
 
-  claim plan.rings_at_once(site, emergency.number, emergency.phone)
+  claim plan.rings_at_once(site, emergency.number, emergency.phone())
 
-  prove plan.numbering_of(site).directory.rings_at_once(emergency.number, emergency.phone)
+  prove plan.numbering_of(site).directory.rings_at_once(emergency.number, emergency.phone())
 }
 
 // **Rules.** A site's numbers are the ones that its extensions, rules and emergency lines give it.
@@ -211,6 +211,11 @@ pub fn Plan.is_emergency_number(self, site: SiteName, number: Keys) -> Bool {
   claim result == plan_spec.is_emergency_number(@draft, site, number)
 
   @numbering_of(site).emergency_numbers.has(number)
+}
+
+// There are none unless `number` is an emergency number at the site.
+pub fn Plan.desks(self, site: SiteName, number: Keys) -> Desks {
+  @numbering_of(site).emergency_numbers.get(number) else Frozen.of([])
 }
 
 pub fn Plan.has_phone(self, phone: Phone) -> Bool {
@@ -345,8 +350,8 @@ pub fn Plan.emergencies_broken_by(self, next: Plan, site: SiteName) -> List<Text
   later = next.numbering_of(site)
   prove is_as_written(local, @draft, site) and is_as_written(later, next.draft, site)
   var broken = List<Text>()
-  for number in local.emergency_numbers {
-    invariant every done in local.emergency_numbers {
+  for number, _ in local.emergency_numbers {
+    invariant every done, _ in local.emergency_numbers {
       if broken.is_empty() and not _rest.has(done) {
         later.emergency_numbers.has(done)
           and later.directory.numbers.get(done) == local.directory.numbers.get(done)

@@ -88,6 +88,14 @@ test "a number that leaves the emergency number alone is accepted" {
   expect problem_with("{clinics}\n{line}") == "none"
 }
 
+test "two lines that give a site one emergency number need the same desks, in the same order" {
+  three = clinics.replace("999 south 100", "999 south 100 north 20 north 201")
+  expect problem_with("{three}\nemergency 999 south 100 north 20 north 201") == "none"
+  others = each("", "north 20", "north 201 north 20", "north 20 north 201 south 201")
+  expect problem_with("{three}\nemergency 999 south 100 {others}")
+    == "line 11: at south, emergency number 999 already has a different list of desks"
+}
+
 // ## The caller's number
 
 fn shown(plan: Plan, site: Str, caller: Phone) -> Text {

@@ -32,7 +32,7 @@ pub spec fn is_cut_off(emergencies: [Emergency], number: [u8]) -> Bool {
 }
 
 pub spec fn emergency_phone(emergencies: [Emergency], number: [u8]) -> Phone? {
-  emergencies.first_where(emergency => emergency.number == number)?.phone
+  emergencies.first_where(emergency => emergency.number == number)?.phone()
 }
 
 pub spec fn extension_at(written: Draft, name: SiteName, digits: [u8]) -> Phone? {

@@ -405,7 +405,7 @@ fn Bench.call_for_help(
   }
 
   expect replies
-    == "DIALTONE\n{"MORE\n".repeat(emergency.number.size - 1)}RINGING {emergency.phone}\n"
+    == "DIALTONE\n{"MORE\n".repeat(emergency.number.size - 1)}RINGING {emergency.phone()}\n"
 }
 
 test "whatever plans have come and gone, every connected phone can dial its emergency numbers" {
@@ -415,7 +415,7 @@ test "whatever plans have come and gone, every connected phone can dial its emer
     site = phones[who].site
     earlier_numbers = emergencies_at(plan.parse(earlier.source()), site).map(it => it.number)
     for emergency in emergencies_at(plan.parse(last.source()), site) {
-      if emergency.phone == phones[who] { continue }
+      if emergency.phone() == phones[who] { continue }
 
       // Keys can only come before the last plan if they led somewhere then.
       chances = if earlier_numbers.has(emergency.number) { emergency.number.size } else { 1 }

@@ -54,7 +54,7 @@ pub fn emergency_is_put_through(
   claim result
 
   proof plan.emergency_number_works(board.plan, caller.site, emergency)
-  (number, desk) = (copy emergency.number.bytes, emergency.phone)
+  (number, desk) = (copy emergency.number.bytes, emergency.phone())
   now = dial_up_to_last_key(edit board, edit tx, caller, desk, number, pauses, start)
   before = copy board.calls.lines
   press_last_key(edit board, edit tx, caller, number, now)
