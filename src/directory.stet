@@ -1,4 +1,5 @@
 // A set of numbers, and what it means to have dialed some of their keys.
+import ./draft { Desks }
 import ./names { Phone }
 
 // The keys of a number, or of the part that has been dialed so far.
@@ -17,9 +18,11 @@ pub spec fn continues(longer: [u8], start: [u8]) -> Bool {
 
 pub type Directory {
   pub readonly numbers: Map<Keys, Phone> = Map(),
+  // Which of those are emergency numbers, and the desks of each.
+  pub readonly emergency_numbers: Map<Keys, Desks> = Map(),
   // For each run of keys that some number continues, one such number.
   pub readonly continuations: Map<Keys, Keys> = Map(),
-  // For each phone, its shortest number that isn't hidden, if it has one.
+  // For each phone, its shortest number that may be shown, if it has one.
   pub readonly callbacks: Map<Phone, Keys> = Map(),
 }
   claim every number, _ in @numbers {
@@ -27,49 +30,71 @@ pub type Directory {
   }
   claim every start, longer in @continuations { @numbers.has(longer) and continues(longer, start) }
   claim every phone, number in @callbacks {
-    @numbers.get(number) == phone and is_unhidden(@numbers, number)
+    @numbers.get(number) == phone and may_be_shown(@numbers, @emergency_numbers, number)
   }
-  claim has_shortest(@callbacks, @numbers)
+  claim has_shortest(@callbacks, @numbers, @emergency_numbers)
 
 pub spec fn is_unhidden(numbers: Map<Keys, Phone>, number: [u8]) -> Bool {
   every size in 0..number.size { not numbers.has(number[..size]) }
 }
 
-// No phone with a number that isn't hidden is left out, or given a longer one.
-pub spec fn has_shortest(callbacks: Map<Phone, Keys>, numbers: Map<Keys, Phone>) -> Bool {
+// An emergency number may reach any of its desks, so it's no use for calling one of them back.
+pub spec fn may_be_shown(
+  numbers: Map<Keys, Phone>,
+  emergency_numbers: Map<Keys, Desks>,
+  number: [u8],
+) -> Bool {
+  is_unhidden(numbers, number) and not emergency_numbers.has(number)
+}
+
+// No phone with a number that may be shown is left out, or given a longer one.
+pub spec fn has_shortest(
+  callbacks: Map<Phone, Keys>,
+  numbers: Map<Keys, Phone>,
+  emergency_numbers: Map<Keys, Desks>,
+) -> Bool {
   every number, phone in numbers {
-    if is_unhidden(numbers, number) {
+    if may_be_shown(numbers, emergency_numbers, number) {
       callbacks.get(phone) is some(shortest) and shortest.size <= number.size
     }
   }
 }
 
-pub fn Directory.new(take numbers: Map<Keys, Phone>) -> Directory {
+pub fn Directory.new(
+  take numbers: Map<Keys, Phone>,
+  take emergency_numbers: Map<Keys, Desks> = Map(),
+) -> Directory {
   claim identical(result.numbers, old numbers)
+  claim identical(result.emergency_numbers, old emergency_numbers)
 
   var continuations = Map<Keys, Keys>()
   for number, _ in numbers { add_starts(edit continuations, number) }
-  callbacks = find_callbacks(numbers)
-  Directory { numbers, continuations, callbacks }
+  callbacks = find_callbacks(numbers, emergency_numbers)
+  Directory { numbers, emergency_numbers, continuations, callbacks }
 }
 
-fn find_callbacks(numbers: Map<Keys, Phone>) -> Map<Phone, Keys> {
+fn find_callbacks(
+  numbers: Map<Keys, Phone>,
+  emergency_numbers: Map<Keys, Desks>,
+) -> Map<Phone, Keys> {
   claim every phone, number in result {
-    numbers.get(number) == phone and is_unhidden(numbers, number)
+    numbers.get(number) == phone and may_be_shown(numbers, emergency_numbers, number)
   }
 
-  claim has_shortest(result, numbers)
+  claim has_shortest(result, numbers, emergency_numbers)
 
   var callbacks = Map<Phone, Keys>()
   for number, phone in numbers {
     invariant every done, owner in numbers {
-      if not _rest.has(done) and is_unhidden(numbers, done) {
+      if not _rest.has(done) and may_be_shown(numbers, emergency_numbers, done) {
         callbacks.get(owner) is some(shortest) and shortest.size <= done.size
       }
     }
 
     is_shortest = callbacks.get(phone) is not some(best) or number.size < best.size
-    if is_shortest and find_hider(numbers, number) is none { callbacks[phone] = copy number }
+    if is_shortest and not emergency_numbers.has(number) and find_hider(numbers, number) is none {
+      callbacks[phone] = copy number
+    }
   }
 
   callbacks

@@ -890,6 +890,13 @@ test "each desk has to be declared and listed once, and a number has one list at
   })
 }
 
+test "a desk's call shows a number that reaches just that desk" {
+  with_two_desks(() => {
+    expect dial("general/100", "71201") == "RINGING riverside/201"
+    expect receive("riverside/201") == "INCOMING 8100"
+  })
+}
+
 test "LOAD protects an emergency number's first desk, and may change the others" {
   with_two_desks(() => {
     expect load(with_desks("riverside 20 general 100"))

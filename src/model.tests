@@ -101,6 +101,10 @@ fn Sample.emergencies_at(self, place: Place) -> List<(Text, Phone)> {
   })
 }
 
+fn Sample.is_emergency(self, place: Place, digits: Str) -> Bool {
+  @emergencies_at(place).any(((number, _)) => number == digits)
+}
+
 fn Sample.apply(self, rule: Rule, digits: Str) -> Phone? {
   fixed = rule.dialed.replace("X", "")
   if rule.dialed.size != digits.size or not digits.starts_with(fixed) { return none }
@@ -241,7 +245,10 @@ fn compare_caller_numbers(sample: Sample, real: Plan, place: Place) {
   numbers = sample.numbers(place)
   for full_number, phone in sample.full_numbers() {
     shown = real.caller_number(place.name, phone) else panic("there's no number to show")
-    usable = numbers.keys().filter(it => numbers[it] == phone and hider(numbers, it) is none)
+    usable = numbers.keys().filter(it => {
+      numbers[it] == phone and hider(numbers, it) is none and not sample.is_emergency(place, it)
+    })
+
     if usable.map(number => number.size).min() is some(shortest) {
       expect usable.has(shown.utf8_lossy()) and shown.size == shortest
     } else {

@@ -14,7 +14,6 @@ pub spec fn winner(meanings: [Meaning], number: [u8]) -> Phone? {
 
 pub type Numbering {
   pub readonly directory: Directory,
-  pub readonly emergency_numbers: Map<Keys, Desks>,
   // The meanings that lost to an earlier one for the same number, or to a shorter emergency number.
   pub readonly overruled: List<Meaning>,
 }
@@ -22,9 +21,7 @@ pub type Numbering {
     number.size > 0 and every key in number { key.is_digit() }
   }
 
-pub fn Numbering.empty() -> Numbering {
-  Numbering { directory: Directory(Map()), emergency_numbers: Map(), overruled: [] }
-}
+pub fn Numbering.empty() -> Numbering { Numbering { directory: Directory(Map()), overruled: [] } }
 
 // Returns the numbers that a rule gives to phones that exist.
 pub fn meanings_of_rule(plan: Draft, rule: Rule) -> List<Meaning> {
@@ -64,7 +61,7 @@ pub fn Numbering.new(meanings: [Meaning], emergencies: [Emergency]) -> Numbering
 
   claim if succeeds {
     every number: Keys {
-      result.emergency_numbers.has(number)
+      result.directory.emergency_numbers.has(number)
         == any emergency in emergencies { emergency.number == number }
     }
   }
@@ -89,19 +86,19 @@ pub fn Numbering.new(meanings: [Meaning], emergencies: [Emergency]) -> Numbering
 
   add_emergencies(edit numbers, emergencies)
 
-  directory = Directory(numbers)
+  directory = Directory(numbers, emergency_numbers)
   for emergency in emergencies {
     if not directory.rings_at_once(emergency.number, emergency.phone()) {
       fail hidden_emergency(directory, emergency)
     }
 
-    if emergency_numbers[emergency.number] != emergency.desks {
+    if directory.emergency_numbers[emergency.number] != emergency.desks {
       problem = "emergency number {emergency.number} already has a different list of desks"
       fail InvalidPlan { line: emergency.line, problem }
     }
   }
 
-  Numbering { directory, emergency_numbers, overruled }
+  Numbering { directory, overruled }
 }
 
 // Gives each number the desks of its first line.

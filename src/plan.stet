@@ -35,7 +35,8 @@ spec fn is_as_written(local: Numbering, written: Draft, name: SiteName) -> Bool 
     local.directory.numbers.get(number) == plan_spec.phone_for(written, name, number)
   })
     and (every number: Keys {
-      local.emergency_numbers.has(number) == plan_spec.is_emergency_number(written, name, number)
+      local.directory.emergency_numbers.has(number)
+        == plan_spec.is_emergency_number(written, name, number)
     })
     and every emergency: Emergency {
       if written.declares_emergency(name, emergency) {
@@ -210,12 +211,12 @@ pub proof fn numbers_are_as_written(plan: Plan, site: SiteName, number: Keys, ph
 pub fn Plan.is_emergency_number(self, site: SiteName, number: Keys) -> Bool {
   claim result == plan_spec.is_emergency_number(@draft, site, number)
 
-  @numbering_of(site).emergency_numbers.has(number)
+  @numbering_of(site).directory.emergency_numbers.has(number)
 }
 
 // There are none unless `number` is an emergency number at the site.
 pub fn Plan.desks(self, site: SiteName, number: Keys) -> Desks {
-  @numbering_of(site).emergency_numbers.get(number) else Frozen.of([])
+  @numbering_of(site).directory.emergency_numbers.get(number) else Frozen.of([])
 }
 
 pub fn Plan.has_phone(self, phone: Phone) -> Bool {
@@ -234,16 +235,20 @@ pub proof fn full_number_works(plan: Plan, site: SiteName, phone: Phone, number:
 }
 
 // The number that a phone at `site` shows for a call from `caller`. It's the site's shortest number
-// for the caller that isn't hidden, or else the caller's full number.
+// for the caller that's neither hidden nor an emergency number, or else the caller's full number.
 pub fn Plan.caller_number(self, site: SiteName, caller: Phone) -> Keys? {
   // **Calling back.** The number that's shown reaches the caller, and there's always one to show.
   claim if result is some(number) { @reaches(site, number, caller) }
   claim if @sites.has(site) and @has_phone(caller) { result is not none }
-  claim if result is some(number) { names.can_be_dialed(number) }
+  claim if result is some(number) {
+    names.can_be_dialed(number) and not plan_spec.is_emergency_number(@draft, site, number)
+  }
 
   // It's no longer than any of the site's own numbers that would have done.
   claim every number: Keys {
-    if @sites.get(site) is some(local) and local.directory.reaches(number, caller) {
+    if @sites.get(site) is some(local)
+        and local.directory.reaches(number, caller)
+        and not plan_spec.is_emergency_number(@draft, site, number) {
       result is some(shown) and shown.size <= number.size
     }
   }
@@ -350,16 +355,17 @@ pub fn Plan.emergencies_broken_by(self, next: Plan, site: SiteName) -> List<Text
   later = next.numbering_of(site)
   prove is_as_written(local, @draft, site) and is_as_written(later, next.draft, site)
   var broken = List<Text>()
-  for number, _ in local.emergency_numbers {
-    invariant every done, _ in local.emergency_numbers {
+  for number, _ in local.directory.emergency_numbers {
+    invariant every done, _ in local.directory.emergency_numbers {
       if broken.is_empty() and not _rest.has(done) {
-        later.emergency_numbers.has(done)
+        later.directory.emergency_numbers.has(done)
           and later.directory.numbers.get(done) == local.directory.numbers.get(done)
       }
     }
 
     desk = local.directory.numbers[number]
-    if not later.emergency_numbers.has(number) or later.directory.numbers.get(number) != desk {
+    if not later.directory.emergency_numbers.has(number)
+        or later.directory.numbers.get(number) != desk {
       broken.push(describe(number, desk, site))
     }
   }

@@ -116,6 +116,12 @@ test "a number that's hidden, or that rings someone else, is never shown" {
   expect shown(plan, "north", phone("north", "9991")) == "*1*9991*"
 }
 
+test "an emergency number is never shown, even if it's also the caller's extension" {
+  plan = parse("{clinics}\nemergency 100 south 100")
+  expect shown(plan, "north", phone("south", "100")) == "8100"
+  expect shown(plan, "south", phone("south", "100")) == "*2*100*"
+}
+
 test "a caller whom the site has no number for is shown by their full number" {
   plan = parse(clinics)
   expect shown(plan, "south", phone("north", "20")) == "*1*20*"
