@@ -160,16 +160,19 @@ pub fn Directory.rings_at_once(self, number: [u8], phone: Phone) -> Bool {
   @reaches(number, phone) and not @continuations.has(number)
 }
 
-// Each number here has the same phone in `next`, and is only hidden there if it's hidden here.
+// Each number here has the same phone in `next`, and is only hidden there if it's hidden here. It's
+// an emergency number in both or in neither.
 pub spec fn Directory.is_kept_by(self, next: Directory) -> Bool {
   every number, phone in @numbers {
     next.numbers.get(number) == phone
       and (not @reaches(number, phone) or next.reaches(number, phone))
+      and next.emergency_numbers.has(number) == @emergency_numbers.has(number)
   }
 }
 
-// Returns the numbers that would lose their phones in `next`, or become hidden. One that's already
-// hidden counts too, since it works for a caller who doesn't pause.
+// Returns the numbers that would lose their phones in `next`, become hidden, or change between
+// ordinary and emergency. One that's already hidden counts too, since it works for a caller who
+// doesn't pause.
 pub fn Directory.numbers_broken_by(self, next: Directory) -> List<Keys> {
   claim result.is_empty() == @is_kept_by(next)
 
@@ -181,7 +184,8 @@ pub fn Directory.numbers_broken_by(self, next: Directory) -> List<Keys> {
       next.numbers.get(number) == phone
     }
 
-    if not is_kept { broken.push(copy number) }
+    is_same_kind = next.emergency_numbers.has(number) == @emergency_numbers.has(number)
+    if not (is_kept and is_same_kind) { broken.push(copy number) }
   }
 
   broken

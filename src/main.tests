@@ -792,7 +792,9 @@ test "LOAD can't take an emergency number from a dropped phone while it's connec
     } else {
       for phone in ["riverside/20", "riverside/201", "riverside/9991"] { close(phone) }
       wait(1s)
-      expect load(next) == "LOADED 3"
+
+      // At a site that's in the plan, an emergency number can't become a rule in any case.
+      expect load(next) == if current == without_site { "LOADED 3" } else { "BREAKS 1\n{broken}" }
     }
   })
 }
@@ -806,6 +808,10 @@ const plans_with_999: List<Text> = [
   "site a 1\nextensions 1\nrule 999 a 1\nsite b 2\nemergency 999 a 1",
   "site a 1\nextensions 1\nemergency 999 a 1\nsite b 2\nrule 999 a 1",
 ]
+
+fn has_rule_at(source: Str, site: Str) -> Bool {
+  source.split_text("site ").any(lines => lines.starts_with(site) and lines.contains("rule"))
+}
 
 fn can_call_for_help() -> Bool {
   reply = dial("b/1", "999")
@@ -822,14 +828,23 @@ test "a LOAD is refused for a dropped phone's sake just when that phone would lo
     had_help = can_call_for_help()
     reply = load(next)
     expect renumber(next).starts_with("LOADED ")
-    expect reply
-      == if current.contains("site b") and not next.contains("site b") {
-        "BREAKS 1\nevery number at b"
-      } else if had_help and not can_call_for_help() {
-        "BREAKS 1\n999 for a/1 at b"
-      } else {
-        "LOADED 3"
+
+    // The dropped phone only matters if nothing breaks at the sites that are in the plan.
+    var broken = List<Text>()
+    for site in ["a", "b"].filter(it => current.contains("site {it}")) {
+      if not next.contains("site {site}") {
+        broken.push("every number at {site}")
+      } else if has_rule_at(current, site) != has_rule_at(next, site) {
+        broken.push("999 for a/1 at {site}")
       }
+    }
+
+    if broken.is_empty() and had_help and not can_call_for_help() {
+      broken.push("999 for a/1 at b")
+    }
+
+    expect reply
+      == if broken.is_empty() { "LOADED 3" } else { "BREAKS {broken.size}\n{broken.join("\n")}" }
   })
 }
 
@@ -894,6 +909,19 @@ test "a desk's call shows a number that reaches just that desk" {
   with_two_desks(() => {
     expect dial("general/100", "71201") == "RINGING riverside/201"
     expect receive("riverside/201") == "INCOMING 8100"
+  })
+}
+
+test "LOAD can't turn an ordinary number into an emergency number, or back" {
+  with_two_desks(() => {
+    expect load(two_desks.replace("site riverside", "emergency 0 general 202\nsite riverside"))
+      == "BREAKS 1\n0 for general/202 at general"
+    expect load(two_desks.replace("emergency 2222", "rule 2222"))
+      == "BREAKS 1\n2222 for riverside/20 at riverside"
+
+    // A number that also changes its phone is listed once.
+    expect load(two_desks.replace("emergency 2222 riverside 20", "rule 2222 general 100"))
+      == "BREAKS 1\n2222 for riverside/20 at riverside"
   })
 }
 

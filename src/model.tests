@@ -13,6 +13,7 @@ type Statement =
   | extension(at: Place, Number)
   | prefix(at: Place, Digit?, to: Place, added: Digit?, wildcards: Digit)
   | short_code(at: Place, Number, to: Place, Number)
+  | desk_code(at: Place, Number, to: Place)
 
 // It rings a site's desk, which is extension 0, and perhaps the other site's too. With no place,
 // it's for both sites.
@@ -67,6 +68,7 @@ fn Sample.rules(self, place: Place) -> List<Rule> {
     :short_code(at, code, to, target) if at == place => {
       Rule { dialed: code.text(), to, target: target.text() }
     }
+    :desk_code(at, code, to) if at == place => Rule { dialed: code.text(), to, target: "0" }
     else => none
   })
 }
@@ -366,9 +368,14 @@ fn rung_by(numbers: Map<Text, Phone>, number: Str, has_pauses: Bool) -> Phone? {
   numbers.get(number)
 }
 
-fn broken_numbers(before: Map<Text, Phone>, after: Map<Text, Phone>, place: Str) -> List<Text> {
+fn broken_numbers(
+  before: Map<Text, Phone>,
+  after: Map<Text, Phone>,
+  place: Str,
+  changes_kind: fn(Str) -> Bool,
+) -> List<Text> {
   before.filter_map((number, phone) => {
-    is_broken = [false, true].any(has_pauses => {
+    is_broken = changes_kind(number) or [false, true].any(has_pauses => {
       rung_by(before, number, has_pauses) == phone and rung_by(after, number, has_pauses) != phone
     })
 
@@ -381,9 +388,14 @@ fn compare_change(before: Sample, after: Sample) {
     return
   }
 
-  var expected = broken_numbers(before.full_numbers(), after.full_numbers(), "every site")
+  var expected =
+    broken_numbers(before.full_numbers(), after.full_numbers(), "every site", _ => false)
   for place in Place.all {
-    expected.append(broken_numbers(before.numbers(place), after.numbers(place), place.name))
+    expected.append(
+      broken_numbers(before.numbers(place), after.numbers(place), place.name, number => {
+        before.is_emergency(place, number) != after.is_emergency(place, number)
+      })
+    )
   }
 
   (current, next) = (plan.parse(before.lines().join("\n")), plan.parse(after.lines().join("\n")))
@@ -404,5 +416,14 @@ test "a change of plan lists just the numbers that would stop ringing their phon
   ] {
     compare_change(plain, other)
     compare_change(other, plain)
+  }
+
+  // Random lines seldom give an emergency number's digits to the same phone.
+  for emergency in sample.emergencies.first_items(1) {
+    with_help = Sample { ..plain, emergencies: [emergency] }
+    codes = Place.all.map(place => Statement.desk_code(place, emergency.number, emergency.desk))
+    with_codes = Sample { ..plain, statements: codes + sample.statements }
+    compare_change(with_help, with_codes)
+    compare_change(with_codes, with_help)
   }
 }

@@ -265,7 +265,8 @@ spec fn Plan.reaches_without_pause(self, site: SiteName, number: [u8], phone: Ph
     }
 }
 
-// Whoever got through to a phone before, dialing slowly or without a pause, still does.
+// Whoever got through to a phone before, dialing slowly or without a pause, still does, and with
+// the same kind of call.
 pub spec fn Plan.keeps_numbers_of(self, earlier: Plan) -> Bool {
   every site: SiteName, number: Keys, phone: Phone {
     if earlier.sites.has(site) { @keeps_number(earlier, site, number, phone) }
@@ -276,10 +277,14 @@ spec fn Plan.keeps_number(self, earlier: Plan, site: SiteName, number: [u8], pho
   (not earlier.reaches(site, number, phone) or @reaches(site, number, phone))
     and (not earlier.reaches_without_pause(site, number, phone)
       or @reaches_without_pause(site, number, phone))
+    and (not earlier.gives(site, number, phone)
+      or plan_spec.is_emergency_number(@draft, site, number)
+        == plan_spec.is_emergency_number(earlier.draft, site, number))
 }
 
-// Describes each number that reaches a phone now, and wouldn't under `next`. It's not enough to
-// keep the numbers that this plan shows, since a phone may still have one from an earlier plan.
+// Describes each number that reaches a phone now, and wouldn't under `next`, or not with the same
+// kind of call. It's not enough to keep the numbers that this plan shows, since a phone may still
+// have one from an earlier plan.
 pub fn Plan.numbers_broken_by(self, next: Plan) -> List<Text> {
   // **Calling back later.** If nothing is listed, every number that worked goes on working.
   claim if result.is_empty() { next.keeps_numbers_of(self) }
@@ -335,7 +340,7 @@ fn describe(number: [u8], phone: Phone, place: Str) -> Text {
   "{number.utf8_lossy()} for {phone} at {place}"
 }
 
-// Each of the site's emergency numbers is still one, and rings the same desk.
+// Each of the site's emergency numbers is still one, and has the same first desk.
 pub spec fn Plan.keeps_emergencies_of(self, earlier: Plan, site: SiteName) -> Bool {
   every number: Keys, desk: Phone {
     if plan_spec.is_emergency_number(earlier.draft, site, number)
@@ -347,7 +352,7 @@ pub spec fn Plan.keeps_emergencies_of(self, earlier: Plan, site: SiteName) -> Bo
 }
 
 // Describes each emergency number that a phone dropped from `site` would lose under `next`. That
-// can happen while every phone in the plan keeps the number, as when it becomes a short code.
+// can happen while every phone in the plan keeps the number, if that site is gone.
 pub fn Plan.emergencies_broken_by(self, next: Plan, site: SiteName) -> List<Text> {
   claim if result.is_empty() { next.keeps_emergencies_of(self, site) }
 

@@ -151,7 +151,7 @@ test "a hidden number is listed once, unless it still rings its phone when diale
     ("{two_sites}\nrule 201 a 10\nrule 2011 b 20", ""),
     (two_sites, "201 for a/10 at b"),
     ("{two_sites}\nrule 201 b 20", "201 for a/10 at b"),
-    ("{two_sites}\nrule 201 a 10\nemergency 20 b 20", "201 for a/10 at b"),
+    ("{two_sites}\nrule 201 a 10\nemergency 20 b 20", "20 for b/20 at b; 201 for a/10 at b"),
   ])
   expect before.numbers_broken_by(parse(next)).join("; ") == expected
 }
