@@ -68,6 +68,10 @@ pub fn output_key(phone: Phone) -> tasks.Notify { output_added.derive_from_text(
 
 pub fn Calls.has_output(self, phone: Phone) -> Bool { not @lines.at(phone).outbox.is_empty() }
 
+pub fn Calls.is_free(self, phone: Phone) -> Bool {
+  @lines.get(phone) is some(line) and line.activity is :idle and not line.is_backed_up()
+}
+
 pub fn Calls.is_overfull(self, phone: Phone) -> Bool {
   @lines.at(phone).outbox.size >= max_outbox_size + room_for_replies
 }
@@ -172,4 +176,19 @@ fn release_other_end(edit lines: Lines, edit tx: Tx, phone: Phone) {
     :calling(other) | :ringing(other) | :talking(other) =>
       move(edit lines, edit tx, other, :idle, :ended)
   }
+}
+
+// ## Emergency calls
+
+pub fn Calls.ring_desk(
+  edit self,
+  edit tx: Tx,
+  caller: Phone,
+  desk: Phone,
+  number: Keys,
+  caller_id: CallerId,
+) {
+  move(edit @lines, edit tx, caller, :calling(desk), :ringing(desk))
+  tell(edit @lines, edit tx, desk, :emergency(number, caller))
+  move(edit @lines, edit tx, desk, :ringing(caller), :incoming(caller_id))
 }

@@ -180,7 +180,7 @@ test "a phone that's partway through a line that's too long still rings" {
     register(["north/305", "south/100"])
     expect write_bytes("south/100", "x".repeat(2_000), 100ms).bytes() == ""
     expect dial("north/305", "999") == "RINGING south/100"
-    expect receive("south/100") == "INCOMING 7305"
+    expect receive("south/100") == "EMERGENCY 999 north/305\nINCOMING 7305"
   })
 }
 
@@ -215,7 +215,7 @@ test "an emergency number rings on its last digit, even after long pauses" {
     expect send("north/201", "KEY 9") == "MORE"
     wait(29s)
     expect send("north/201", "KEY 9") == "RINGING south/100"
-    expect receive("south/100") == "INCOMING 7201"
+    expect receive("south/100") == "EMERGENCY 999 north/201\nINCOMING 7201"
   })
 }
 
@@ -261,7 +261,7 @@ test "when several phones call one at once, only one rings it" {
   with_server(() => {
     callers = ["north/20", "north/201", "south/201"]
     register(["south/100", "north/20", "north/201", "south/201"])
-    replies = simulate(only: [], () => tasks.map_index(3, i => dial(callers[i], "999")))
+    replies = simulate(only: [], () => tasks.map_index(3, i => dial(callers[i], "*2*100*")))
     expect replies.sorted() == ["FAILED busy", "FAILED busy", "RINGING south/100"]
     expect receive("south/100").lines().size == 1
   })
@@ -273,7 +273,7 @@ test "a call outlasts a bad line, and ends when its phone disconnects" {
     expect send("north/305", "DIAL\r\nKEY 9\nKEY 9\nKEY 12\nKEY 9")
       == "DIALTONE\nMORE\nMORE\nERR bad_command\nRINGING south/100"
     expect send("north/305", "K".repeat(each(1_025, 100_000))) == "ERR too_long"
-    expect receive("south/100") == "INCOMING 7305"
+    expect receive("south/100") == "EMERGENCY 999 north/305\nINCOMING 7305"
 
     close("north/305")
     expect receive("south/100") == "ENDED"
@@ -284,7 +284,8 @@ test "a call outlasts a bad line, and ends when its phone disconnects" {
 
 fn connect_call(caller: Str, number: Str, callee: Str) {
   expect dial(caller, number) == "RINGING {callee}"
-  expect receive(callee).starts_with("INCOMING ")
+  heading = if number == "999" { "EMERGENCY 999 {caller}\n" } else { "" }
+  expect receive(callee).starts_with("{heading}INCOMING ")
   expect send(callee, "ANSWER") == "CONNECTED"
   expect receive(caller) == "CONNECTED"
 }
@@ -316,7 +317,8 @@ test "a message for a call that has ended doesn't go to the next caller" {
     expect send("north/201", "HANGUP") == "OK"
     expect dial("north/305", "999") == "RINGING south/100"
 
-    expect send("south/100", "SAY private") == "ENDED\nINCOMING 7305\nERR not_connected"
+    expect send("south/100", "SAY private")
+      == "ENDED\nEMERGENCY 999 north/305\nINCOMING 7305\nERR not_connected"
     expect send("north/305", "ANSWER") == "ERR not_ringing"
   })
 }
@@ -577,14 +579,14 @@ test "keys that were dialed before a new plan are read by it" {
 test "keys that a new plan makes complete ring at once" {
   with_server(() => {
     register(["north/305", "north/20"])
-    (keys, reply, next) = each([
-      ("20", "WAITING", clinics.replace("20 201", "20")),
-      ("9", "MORE", clinics.replace("999 south 100", "9 north 20")),
+    (keys, reply, next, heading) = each([
+      ("20", "WAITING", clinics.replace("20 201", "20"), ""),
+      ("9", "MORE", clinics.replace("999 south 100", "9 north 20"), "EMERGENCY 9 north/305\n"),
     ])
     expect dial("north/305", keys) == reply
     expect renumber(next) == "LOADED 2"
     expect receive("north/305") == "RINGING north/20"
-    expect receive("north/20") == "INCOMING 0"
+    expect receive("north/20") == "{heading}INCOMING 0"
   })
 }
 
@@ -712,7 +714,7 @@ test "a dropped phone can call for help, and the desk is shown no number" {
   with_example(() => {
     drop_by(each(without_phone, without_site))
     expect replies_to("riverside/201", "999") == "MORE, MORE, RINGING general/100"
-    expect receive("general/100") == "INCOMING removed riverside/201"
+    expect receive("general/100") == "EMERGENCY 999 riverside/201\nINCOMING removed riverside/201"
     expect send("general/100", "ANSWER") == "CONNECTED"
     expect receive("riverside/201") == "CONNECTED"
     expect send("riverside/201", "SAY help") == "OK"
@@ -724,7 +726,7 @@ test "a dropped phone can dial its site's emergency number, but no other number 
   with_example(() => {
     drop_by(without_phone)
     expect replies_to("riverside/201", "2222") == "MORE, MORE, MORE, RINGING riverside/20"
-    expect receive("riverside/20") == "INCOMING removed riverside/201"
+    expect receive("riverside/20") == "EMERGENCY 2222 riverside/201\nINCOMING removed riverside/201"
     expect send("riverside/201", "HANGUP") == "OK"
 
     expect replies_to("riverside/201", "8100") == "MORE, MORE, MORE, FAILED removed"
@@ -760,7 +762,7 @@ test "an emergency call goes through if the phone is dropped between its keys" {
     drop_by(each(without_phone, without_site))
     wait(5s)
     expect send("riverside/201", "KEY 9") == "RINGING general/100"
-    expect receive("general/100") == "INCOMING removed riverside/201"
+    expect receive("general/100") == "EMERGENCY 999 riverside/201\nINCOMING removed riverside/201"
   })
 }
 
@@ -772,7 +774,8 @@ test "when several dropped phones call for help at once, the desk is shown the o
     replies = simulate(only: [], () => tasks.map_index(3, i => dial(callers[i], "999")))
     expect replies.sorted() == ["FAILED busy", "FAILED busy", "RINGING general/100"]
     winner = replies.find("RINGING general/100") else panic("one of them rang")
-    expect receive("general/100") == "INCOMING removed {callers[winner]}"
+    expect receive("general/100")
+      == "EMERGENCY 999 {callers[winner]}\nINCOMING removed {callers[winner]}"
   })
 }
 
@@ -930,6 +933,41 @@ test "LOAD protects an emergency number's first desk, and may change the others"
     expect load(with_desks("riverside 20 general 100"))
       == "BREAKS 2\n999 for general/100 at general\n999 for general/100 at riverside"
     expect load(with_desks("general 100")) == "LOADED 2"
+  })
+}
+
+// ## Emergency calls
+
+// Expects these lines at these phones, and nothing at the example's other phones, apart from any
+// that have disconnected.
+fn expect_lines(expected: [(Str, Str)], gone: [Str] = []) {
+  for phone in example_phones {
+    if gone.has(phone) { continue }
+    lines = expected.filter(it => it.0 == phone).map(it => it.1).join("\n")
+    expect (phone, receive(phone)) == (phone, lines)
+  }
+}
+
+// riverside/201 ends up talking to general/100, and general/201 to riverside/20.
+fn occupy_both_desks() {
+  expect dial("riverside/201", "999") == "RINGING general/100"
+  expect_lines([("general/100", "EMERGENCY 999 riverside/201\nINCOMING 71201")])
+  expect send("general/100", "ANSWER") == "CONNECTED" and receive("riverside/201") == "CONNECTED"
+
+  expect dial("general/201", "999") == "RINGING riverside/20"
+  expect_lines([("riverside/20", "EMERGENCY 999 general/201\nINCOMING 401")])
+  expect send("riverside/20", "ANSWER") == "CONNECTED" and receive("general/201") == "CONNECTED"
+}
+
+test "an emergency call rings the first free desk, which is told that it's an emergency" {
+  with_two_desks(occupy_both_desks)
+}
+
+test "a desk that dials its own emergency number rings another desk, if there is one" {
+  with_two_desks(() => {
+    expect dial("riverside/20", "2222") == "FAILED offline"
+    expect dial("general/100", "999") == "RINGING riverside/20"
+    expect_lines([("riverside/20", "EMERGENCY 999 general/100\nINCOMING 8100")])
   })
 }
 

@@ -38,6 +38,7 @@ pub type Notice =
   | waiting  // They're a number, which will be called unless another key comes.
   | failed(Failure)
   | ringing(Phone)
+  | emergency(number: Keys, caller: Phone)
   | incoming(CallerId)
   | connected
   | heard(Text)
@@ -95,6 +96,7 @@ pub fn Notice.line(self) -> Text {
     :waiting => "WAITING"
     :failed(failure) => "FAILED {failure.name}"
     :ringing(phone) => "RINGING {phone}"
+    :emergency(number, caller) => "EMERGENCY {number.utf8_lossy()} {caller}"
     :incoming(:number(number)) => "INCOMING {number.utf8_lossy()}"
     :incoming(:removed(phone)) => "INCOMING removed {phone}"
     :connected => "CONNECTED"

@@ -6,6 +6,7 @@ import ./call_spec
 import ./calls { Calls }
 import ./dial_spec
 import ./directory { Keys }
+import ./dispatch
 import ./draft
 import ./names { Phone, SiteName }
 import ./plan { Plan }
@@ -316,10 +317,10 @@ fn put_through(
   claim dial_spec.puts_through(old calls.lines, calls.lines, current, caller, dialed, callee)
 
   // A phone that has left the plan has no number to be called back on, and may only call for help.
-  if current.caller_number(callee.site, caller) is some(number) {
+  if current.is_emergency_number(caller.site, dialed) {
+    dispatch.begin(edit calls, edit tx, current, caller, dialed)
+  } else if current.caller_number(callee.site, caller) is some(number) {
     calls.ring(edit tx, caller, callee, :number(number))
-  } else if current.is_emergency_number(caller.site, dialed) {
-    calls.ring(edit tx, caller, callee, :removed(caller))
   } else {
     calls.fail_call(edit tx, caller, :removed)
   }

@@ -1,12 +1,12 @@
 // Several phones act in a random order while the plan changes, and every line that they're sent is
 // compared with a model, which keeps a plain list of calls.
 const clinics = """
-  emergency 99 b 2
+  emergency 99 b 2 b 3
   site a 1
     extensions 1 12
     rule 8X b X
   site b 2
-    extensions 1 2
+    extensions 1 2 3 4
   """
 
 type Edition =
@@ -18,6 +18,8 @@ type Edition =
   | one_site
   | one_site_with_help
   | local_help
+  | three_desks
+  | shared_desks
 
 fn Edition.source(self) -> Text {
   match self {
@@ -26,9 +28,11 @@ fn Edition.source(self) -> Text {
     :without_long => clinics.replace("1 12", "1")
     :without_short => clinics.replace("1 12", "12")
     :shorter_numbers => clinics.replace("99", "9").replace("rule", "rule 8 a 12\nrule")
-    :one_site => "site b 2\nextensions 1 2"
-    :one_site_with_help => "emergency 99 b 2\nemergency 81 b 1\nsite b 2\nextensions 1 2"
+    :one_site => "site b 2\nextensions 1 2 3 4"
+    :one_site_with_help => "emergency 99 b 2\nemergency 81 b 1\nsite b 2\nextensions 1 2 3"
     :local_help => clinics.replace("1 12", "12\nemergency 81 b 1")
+    :three_desks => clinics.replace("b 3", "b 4 b 3")
+    :shared_desks => "emergency 81 b 1 b 3 a 12\n{clinics}"
   }
 }
 
@@ -37,9 +41,15 @@ const phones: List<Phone> = [
   Phone { site: "a", extension: "12" },
   Phone { site: "b", extension: "1" },
   Phone { site: "b", extension: "2" },
+  Phone { site: "b", extension: "3" },
+  Phone { site: "b", extension: "4" },
 ]
 
-type Who = Int where 0 <= it < 4
+type Who = Int where 0 <= it < phones.size
+
+fn who_is(phone: Phone) -> Who { phones.find(phone) else panic("no such phone") }
+
+const no_outputs: List<Text> = phones.map(_ => "")
 
 table Number      | keys: Str {
   short           | "1"
@@ -91,7 +101,7 @@ type Model {
   // The number that each phone showed last, and who had called.
   last_calls: Map<Who, (Text, Who)> = Map(),
   // What each phone should be sent next.
-  outputs: List<Text> = ["", "", "", ""],
+  outputs: List<Text> = no_outputs,
 }
 
 fn Model.send(edit self, who: Who, line: Str) { @outputs[who].add("{line}\n") }
@@ -143,9 +153,7 @@ fn Model.finish(edit self, who: Who) {
     :unknown | :incomplete if not @plan.has_phone(phones[who]) => @send(who, "FAILED removed")
     :unknown => @send(who, "FAILED unknown")
     :incomplete => @send(who, "FAILED incomplete")
-    :extendable(phone) | :complete(phone) => {
-      @ring(who, @dialing[who].keys, phones.find(phone) else panic("no such phone"))
-    }
+    :extendable(phone) | :complete(phone) => { @ring(who, @dialing[who].keys, who_is(phone)) }
   }
 
   @dialing.swap_remove(who)
@@ -157,16 +165,39 @@ fn emergencies_at(current: Plan, site: Str) -> List<draft.Emergency> {
   (copy current.draft.emergencies) + site_lines.emergencies
 }
 
+// There are none unless the number is an emergency number for the caller.
+fn Model.desks(self, caller: Who, number: Str) -> List<Who> {
+  line =
+    emergencies_at(@plan, phones[caller].site).first_where(it => it.number == number) else return []
+  line.desks.map(desk => who_is(desk))
+}
+
+fn Model.is_free(self, who: Who) -> Bool { @online.has(who) and not @is_busy(who) }
+
 fn Model.ring(edit self, caller: Who, dialed: Str, callee: Who) {
-  is_dropped = not @plan.has_phone(phones[caller])
-  is_emergency = emergencies_at(@plan, phones[caller].site).any(it => it.number == dialed)
-  if is_dropped and not is_emergency { return @send(caller, "FAILED removed") }
+  if not @desks(caller, dialed).is_empty() { return @call_for_help(caller, dialed) }
+  if not @plan.has_phone(phones[caller]) { return @send(caller, "FAILED removed") }
   if not @online.has(callee) { return @send(caller, "FAILED offline") }
-  if @is_busy(callee) { return @send(caller, "FAILED busy") }
+  if not @is_free(callee) { return @send(caller, "FAILED busy") }
 
   @calls.push(Call { caller, callee })
+  @show_call(caller, callee)
+}
+
+fn Model.call_for_help(edit self, caller: Who, number: Str) {
+  desks = @desks(caller, number).filter(desk => desk != caller and @online.has(desk))
+  if desks.is_empty() { return @send(caller, "FAILED offline") }
+  desk = desks.first_where(it => @is_free(it)) else return @send(caller, "FAILED busy")
+  @calls.push(Call { caller, callee: desk })
+  @send(desk, "EMERGENCY {number} {phones[caller]}")
+  @show_call(caller, desk)
+}
+
+fn Model.show_call(edit self, caller: Who, callee: Who) {
   @send(caller, "RINGING {phones[callee]}")
-  if is_dropped { return @send(callee, "INCOMING removed {phones[caller]}") }
+  if not @plan.has_phone(phones[caller]) {
+    return @send(callee, "INCOMING removed {phones[caller]}")
+  }
 
   keys = @plan.caller_number(phones[callee].site, phones[caller]) else panic("nothing to show")
   number = keys.utf8_lossy()
@@ -199,7 +230,7 @@ fn Model.stop(edit self, who: Who) {
 }
 
 fn Model.pause(edit self, time: Duration) {
-  for who in 0..4 {
+  for who in 0..phones.size {
     edit dialing = @dialing.get(who) else continue
     dialing.time_left -= time
     if dialing.time_left <= 0s { @finish(who) }
@@ -241,7 +272,7 @@ type Bench {
 }
 
 fn Bench.take_outputs(edit self) -> List<Text> {
-  var outputs: List<Text> = ["", "", "", ""]
+  var outputs: List<Text> = no_outputs
   for who in @model.online {
     has_output = @board.has_output(phones[who])
     outputs[who] = @board.take_output(phones[who])
@@ -254,7 +285,7 @@ fn Bench.take_outputs(edit self) -> List<Text> {
 // Returns what each phone was sent.
 fn Bench.compare(edit self) -> List<Text> {
   outputs = @take_outputs()
-  expect outputs == replace(edit @model.outputs, ["", "", "", ""])
+  expect outputs == replace(edit @model.outputs, no_outputs)
   for who in @model.online {
     expect @board.deadline(phones[who]) == @model.dialing.get(who).map(it => @now + it.time_left)
   }
@@ -305,7 +336,7 @@ fn Bench.load(edit self, edition: Edition) {
   })
 
   @model = outcomes.first_where(model => model.outputs == outputs) else outcomes[0]
-  expect outputs == replace(edit @model.outputs, ["", "", "", ""])
+  expect outputs == replace(edit @model.outputs, no_outputs)
 }
 
 // Dials the number that was last shown, as slowly as is allowed, whatever the plan says of it.
@@ -351,7 +382,7 @@ fn Bench.act(edit self, who: Who, action: Action) {
 fn Bench.start() -> Bench {
   var bench = Bench { now: Clock.monotonic() }
   bench.load(:first)
-  for who in 0..4 { bench.reconnect(who) }
+  for who in 0..phones.size { bench.reconnect(who) }
   bench
 }
 
@@ -393,36 +424,36 @@ test "each change of plan is followed by each way to go on dialing" {
 fn Bench.call_for_help(
   edit self,
   who: Who,
-  emergency: draft.Emergency,
+  number: Str,
+  desk: Phone,
   last: Edition,
   change_at: Int,
 ) {
   var replies = @run(who, :dial)
-  for at, key in emergency.number.bytes {
+  for at, key in number.bytes {
     if at == change_at { @load(last) }
     expect @pause(29s)[who] == ""
     replies.add(@run(who, :key(key)))
   }
 
-  expect replies
-    == "DIALTONE\n{"MORE\n".repeat(emergency.number.size - 1)}RINGING {emergency.phone()}\n"
+  expect replies == "DIALTONE\n{"MORE\n".repeat(number.size - 1)}RINGING {desk}\n"
 }
 
 test "whatever plans have come and gone, every connected phone can dial its emergency numbers" {
   set_time_limit(120s)
   (earlier, last) = (each(Edition.all), each(Edition.all))
-  for who in 0..4 {
+  for who in 0..phones.size {
     site = phones[who].site
     earlier_numbers = emergencies_at(plan.parse(earlier.source()), site).map(it => it.number)
     for emergency in emergencies_at(plan.parse(last.source()), site) {
-      if emergency.phone() == phones[who] { continue }
+      desk = emergency.desks.first_where(it => it != phones[who]) else continue
 
       // Keys can only come before the last plan if they led somewhere then.
       chances = if earlier_numbers.has(emergency.number) { emergency.number.size } else { 1 }
       for change_at in 0..chances {
         var bench = Bench.start()
         bench.load(earlier)
-        bench.call_for_help(who, emergency, last, change_at)
+        bench.call_for_help(who, emergency.number, desk, last, change_at)
       }
     }
   }

@@ -103,6 +103,7 @@ def check_hidden_numbers_and_dropped_phone(admin):
     admin.ask(f"RENUMBER\n{without_site}\nEND", "LOADED 4")
     caller.expect("REMOVED")
     dial(caller, "999", "s0/100")
+    desk.expect("EMERGENCY 999 s49/498")
     desk.expect("INCOMING removed s49/498")
 
 
