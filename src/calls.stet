@@ -4,6 +4,7 @@ import shared_state { Table, Tx, Visitor }
 import tasks
 import ./call_spec
 import ./directory { Keys }
+import ./draft { Desks }
 import ./names { Phone }
 import ./protocol { CallerId, Failure, Notice, Refusal }
 
@@ -19,6 +20,7 @@ const output_added = tasks.Notify.new()
 pub type Activity =
   | idle
   | dialing(keys: Keys, deadline: MonotonicTime)
+  | queued  // It has an emergency call that's ringing no desk.
   | calling(Phone)
   | ringing(Phone)
   | talking(Phone)
@@ -29,7 +31,19 @@ fn Line.is_backed_up(self) -> Bool { @outbox.size >= max_outbox_size }
 
 pub type Lines = Table<Phone, Line>
 
-pub type Calls { pub readonly lines: Lines = Table() }
+// An emergency call that hasn't been answered.
+pub data EmergencyCall {
+  number: Keys,
+  desks: Desks,
+  turn: Int,  // A call that was dialed earlier has a lower one.
+  is_waiting: Bool = true,
+}
+
+pub type Calls {
+  pub readonly lines: Lines = Table(),
+  pub readonly emergencies: Table<Phone, EmergencyCall> = Table(),  // Each is under its caller.
+  pub readonly next_turn: Int = 0,
+}
   // **One call.** The two ends of a call are different phones, which are online and name each
   // other.
   claim every phone: Phone {
@@ -37,7 +51,7 @@ pub type Calls { pub readonly lines: Lines = Table() }
       some(:calling(other)) => @activity(other) == :ringing(phone)
       some(:ringing(other)) => @activity(other) == :calling(phone)
       some(:talking(other)) => @activity(other) == :talking(phone) and other != phone
-      some(:idle | :dialing(_, _)) | none => true
+      some(:idle | :dialing(_, _) | :queued) | none => true
     }
   }
 
@@ -49,7 +63,10 @@ pub spec fn Calls.is_dialing(self, phone: Phone) -> Bool {
 
 pub fn Calls.empty() -> Calls { Calls {} }
 
-pub fn Calls.visit_tables(edit self, edit visitor: Visitor) { @lines.visit(edit visitor) }
+pub fn Calls.visit_tables(edit self, edit visitor: Visitor) {
+  @lines.visit(edit visitor)
+  @emergencies.visit(edit visitor)
+}
 
 // ## Lines
 
@@ -59,6 +76,7 @@ pub fn Calls.register(edit self, phone: Phone) {
 }
 
 pub fn Calls.leave(edit self, edit tx: Tx, phone: Phone) {
+  for end in @ends_of_call(phone) { @emergencies.remove(end) }
   release_other_end(edit @lines, edit tx, phone)
   @lines.remove(phone)
 }
@@ -67,6 +85,11 @@ pub fn Calls.leave(edit self, edit tx: Tx, phone: Phone) {
 pub fn output_key(phone: Phone) -> tasks.Notify { output_added.derive_from_text("{phone}") }
 
 pub fn Calls.has_output(self, phone: Phone) -> Bool { not @lines.at(phone).outbox.is_empty() }
+
+// Whether the phone is connected, and isn't backed up.
+pub fn Calls.has_room(self, phone: Phone) -> Bool {
+  @lines.get(phone) is some(line) and not line.is_backed_up()
+}
 
 pub fn Calls.is_free(self, phone: Phone) -> Bool {
   @lines.get(phone) is some(line) and line.activity is :idle and not line.is_backed_up()
@@ -84,8 +107,11 @@ pub fn Calls.refuse(edit self, edit tx: Tx, phone: Phone, refusal: Refusal) {
   tell(edit @lines, edit tx, phone, :refused(refusal))
 }
 
-pub fn Calls.announce_removal(edit self, edit tx: Tx, phone: Phone) {
-  tell(edit @lines, edit tx, phone, :removed)
+// Sends a line that changes no call.
+pub fn Calls.announce(edit self, edit tx: Tx, phone: Phone, notice: Notice) {
+  proved require notice is :removed | :queued | :holding(_, _)
+
+  tell(edit @lines, edit tx, phone, notice)
 }
 
 fn tell(edit lines: Lines, edit tx: Tx, phone: Phone, notice: Notice) {
@@ -133,9 +159,10 @@ pub fn Calls.postpone(edit self, phone: Phone, deadline: MonotonicTime) {
 }
 
 pub fn Calls.fail_call(edit self, edit tx: Tx, caller: Phone, failure: Failure) {
-  proved require @is_dialing(caller)
+  proved require @is_dialing(caller) or @activity(caller) == :queued
 
   move(edit @lines, edit tx, caller, :idle, :failed(failure))
+  @emergencies.remove(caller)
 }
 
 // ## Calls
@@ -156,6 +183,7 @@ pub fn Calls.answer(edit self, edit tx: Tx, callee: Phone) {
   :ringing(caller) = copy @lines.at(callee).activity else fail Refusal.not_ringing
   move(edit @lines, edit tx, callee, :talking(caller), :connected)
   move(edit @lines, edit tx, caller, :talking(callee), :connected)
+  @emergencies.remove(caller)
 }
 
 pub fn Calls.say(edit self, edit tx: Tx, speaker: Phone, message: Str) {
@@ -166,13 +194,22 @@ pub fn Calls.say(edit self, edit tx: Tx, speaker: Phone, message: Str) {
 }
 
 pub fn Calls.hang_up(edit self, edit tx: Tx, phone: Phone) {
+  for end in @ends_of_call(phone) { @emergencies.remove(end) }
   release_other_end(edit @lines, edit tx, phone)
   move(edit @lines, edit tx, phone, :idle, :ok)
 }
 
+// The phone, and the other end of its call if it has one.
+pub fn Calls.ends_of_call(self, phone: Phone) -> List<Phone> {
+  match @lines.at(phone).activity {
+    :idle | :dialing(_, _) | :queued => [phone]
+    :calling(other) | :ringing(other) | :talking(other) => [phone, other]
+  }
+}
+
 fn release_other_end(edit lines: Lines, edit tx: Tx, phone: Phone) {
   match lines.at(phone).activity {
-    :idle | :dialing(_, _) => {}
+    :idle | :dialing(_, _) | :queued => {}
     :calling(other) | :ringing(other) | :talking(other) =>
       move(edit lines, edit tx, other, :idle, :ended)
   }
@@ -180,15 +217,25 @@ fn release_other_end(edit lines: Lines, edit tx: Tx, phone: Phone) {
 
 // ## Emergency calls
 
-pub fn Calls.ring_desk(
-  edit self,
-  edit tx: Tx,
-  caller: Phone,
-  desk: Phone,
-  number: Keys,
-  caller_id: CallerId,
-) {
+pub fn Calls.is_queued(self, phone: Phone) -> Bool { @lines.get(phone)?.activity is some(:queued) }
+
+// Puts a call at the back of the queue. The caller has yet to be told what becomes of it.
+pub fn Calls.queue(edit self, caller: Phone, number: Keys, desks: Desks) {
+  proved require @is_dialing(caller)
+
+  @lines.at_to_edit(caller).activity = :queued
+  @emergencies.put(caller, EmergencyCall { number, desks, turn: @next_turn })
+  @next_turn += 1
+}
+
+pub fn Calls.set_desks(edit self, caller: Phone, desks: Desks) {
+  @emergencies.at_to_edit(caller).desks = desks
+}
+
+pub fn Calls.ring_desk(edit self, edit tx: Tx, caller: Phone, desk: Phone, caller_id: CallerId) {
+  edit call = @emergencies.at_to_edit(caller)
+  call.is_waiting = false
   move(edit @lines, edit tx, caller, :calling(desk), :ringing(desk))
-  tell(edit @lines, edit tx, desk, :emergency(number, caller))
+  tell(edit @lines, edit tx, desk, :emergency(call.number, caller))
   move(edit @lines, edit tx, desk, :ringing(caller), :incoming(caller_id))
 }

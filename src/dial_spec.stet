@@ -144,6 +144,6 @@ pub spec fn carries_over(
       :unknown | :incomplete | :extendable(_) => after == before
     }
     some(:idle) => after is some(:idle | :ringing(_))
-    some(:calling(_) | :ringing(_) | :talking(_)) | none => after == before
+    some(:queued | :calling(_) | :ringing(_) | :talking(_)) | none => after == before
   }
 }

@@ -347,9 +347,13 @@ test "a phone that stops reading is neither flooded nor disconnected" {
     expect accepted < 200 and replies.count("ERR backed_up") == 200 - accepted
 
     expect send("north/201", "HANGUP") == "OK"
-    expect dial("north/201", "999") == "FAILED busy"
-    expect receive("south/100") == "HEARD {message}\n".repeat(accepted) + "ENDED"
-    expect dial("north/201", "999") == "RINGING south/100"
+    expect dial("north/201", "8100") == "FAILED busy"
+
+    // It isn't told that an emergency call is holding, and is rung once it has caught up.
+    expect dial("north/201", "999") == "QUEUED"
+    expect receive("south/100")
+      == "HEARD {message}\n".repeat(accepted) + "ENDED\nEMERGENCY 999 north/201\nINCOMING 7201"
+    expect receive("north/201") == "RINGING south/100"
   })
 }
 
@@ -739,9 +743,10 @@ test "a dropped phone is told if the desk is busy or offline" {
   with_example(() => {
     drop_by(each(without_phone, without_site))
     expect dial("general/201", "100") == "RINGING general/100"
-    expect dial("riverside/201", "999") == "FAILED busy"
+    expect dial("riverside/201", "999") == "QUEUED"
     close("general/100")
     wait(1s)
+    expect receive("riverside/201") == "FAILED offline"
     expect dial("riverside/201", "999") == "FAILED offline"
   })
 }
@@ -772,10 +777,17 @@ test "when several dropped phones call for help at once, the desk is shown the o
     callers = ["riverside/201", "riverside/20", "riverside/9991"]
     for caller in callers[1..] { expect receive(caller) == "REMOVED" }
     replies = simulate(only: [], () => tasks.map_index(3, i => dial(callers[i], "999")))
-    expect replies.sorted() == ["FAILED busy", "FAILED busy", "RINGING general/100"]
+    expect replies.sorted() == ["QUEUED", "QUEUED", "RINGING general/100"]
     winner = replies.find("RINGING general/100") else panic("one of them rang")
-    expect receive("general/100")
+    lines = receive("general/100").lines()
+    expect lines[..2].join("\n")
       == "EMERGENCY 999 {callers[winner]}\nINCOMING removed {callers[winner]}"
+    expect lines[2..].sorted().join("\n")
+      == callers
+        .filter(it => it != callers[winner])
+        .map(it => "HOLDING 999 {it}")
+        .sorted()
+        .join("\n")
   })
 }
 
@@ -959,8 +971,103 @@ fn occupy_both_desks() {
   expect send("riverside/20", "ANSWER") == "CONNECTED" and receive("general/201") == "CONNECTED"
 }
 
-test "an emergency call rings the first free desk, which is told that it's an emergency" {
-  with_two_desks(occupy_both_desks)
+// riverside/9991 ends up ringing riverside/20, with general/202 queued behind it.
+fn queue_two_calls_and_free_a_desk() {
+  occupy_both_desks()
+  for caller in ["riverside/9991", "general/202"] {
+    expect dial(caller, "999") == "QUEUED"
+    expect_lines([
+      ("general/100", "HOLDING 999 {caller}"),
+      ("riverside/20", "HOLDING 999 {caller}"),
+    ])
+  }
+
+  expect send("riverside/20", "HANGUP") == "OK\nEMERGENCY 999 riverside/9991\nINCOMING *11*9991*"
+  expect_lines([("general/201", "ENDED"), ("riverside/9991", "RINGING riverside/20")])
+}
+
+test "emergency calls ring the first free desk, and then queue for the next that comes free" {
+  with_two_desks(queue_two_calls_and_free_a_desk)
+}
+
+test "a queued caller is busy, and can't talk" {
+  with_two_desks(() => {
+    queue_two_calls_and_free_a_desk()
+    expect send("general/202", "SAY help") == "ERR not_connected"
+    expect send("general/202", "DIAL\nKEY 9\nANSWER")
+      == "ERR not_idle\nERR not_dialing\nERR not_ringing"
+    expect dial("general/201", "0") == "FAILED busy"
+    expect send("general/202", "HANGUP") == "OK"
+  })
+}
+
+test "a desk whose own dialing ends is rung for the call that's waiting" {
+  with_two_desks(() => {
+    expect dial("riverside/20", "222") == "MORE"
+    expect dial("riverside/201", "2222") == "QUEUED"
+    expect receive("riverside/20") == "HOLDING 2222 riverside/201"
+    (command, reply) = each([
+      ("KEY 2\n", "FAILED offline"),
+      ("KEY 5\n", "FAILED unknown"),
+      ("KEY #\n", "FAILED incomplete"),
+      ("HANGUP\n", "OK"),
+      ("", "FAILED incomplete"),
+    ])
+    expect write_bytes("riverside/20", command, 30s).bytes()
+      == "{reply}\nEMERGENCY 2222 riverside/201\nINCOMING *11*201*\n"
+    expect_lines([("riverside/201", "RINGING riverside/20")])
+  })
+}
+
+test "a desk that connects is rung for the call that's waiting" {
+  with_two_desks(() => {
+    close("riverside/20")
+    expect send("general/100", "DIAL") == "DIALTONE"
+    expect dial("general/201", "999") == "QUEUED"
+    expect send("riverside/20", "REGISTER riverside 20")
+      == "REGISTERED riverside/20\nEMERGENCY 999 general/201\nINCOMING 401"
+    expect receive("general/201") == "RINGING riverside/20"
+  })
+}
+
+test "a queued call follows the plan in force, even from a dropped phone" {
+  with_two_desks(() => {
+    close("riverside/20")
+    expect dial("general/201", "100") == "RINGING general/100"
+    expect receive("general/100") == "INCOMING 201"
+    dropped = two_desks.replace("20 201 9991", "20 9991")
+    drop_by(dropped)
+    expect dial("riverside/201", "999") == "QUEUED"
+    expect_lines([("general/100", "HOLDING 999 riverside/201")], gone: ["riverside/20"])
+
+    if each(true, false) {
+      expect load(dropped.replace("100 riverside 20", "100 riverside 20 general 202")) == "LOADED 3"
+      expect_lines(
+        [
+          ("general/202", "EMERGENCY 999 riverside/201\nINCOMING removed riverside/201"),
+          ("riverside/201", "RINGING general/202"),
+        ],
+        gone: ["riverside/20"],
+      )
+    } else {
+      expect renumber(dropped.replace("emergency 999", "emergency 112")) == "LOADED 3"
+      expect_lines([("riverside/201", "FAILED offline")], gone: ["riverside/20"])
+    }
+  })
+}
+
+test "a call that's waiting gets a new desk before one that the same plan completes" {
+  with_two_desks(() => {
+    expect send("riverside/20", "DIAL") == "DIALTONE"
+    expect dial("riverside/201", "2222") == "QUEUED"
+    expect dial("general/201", "7") == "MORE"
+    next = two_desks
+      .replace("71XXX riverside XXX", "7 general 202")
+      .replace("2222 riverside 20", "2222 riverside 20 general 202")
+    expect renumber(next) == "LOADED 2"
+    expect receive("riverside/201") == "RINGING general/202"
+    expect receive("general/201") == "FAILED busy"
+  })
 }
 
 test "a desk that dials its own emergency number rings another desk, if there is one" {

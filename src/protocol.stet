@@ -37,9 +37,11 @@ pub type Notice =
   | more     // The keys so far aren't a number yet.
   | waiting  // They're a number, which will be called unless another key comes.
   | failed(Failure)
+  | queued
   | ringing(Phone)
   | emergency(number: Keys, caller: Phone)
   | incoming(CallerId)
+  | holding(number: Keys, caller: Phone)
   | connected
   | heard(Text)
   | ended
@@ -95,10 +97,12 @@ pub fn Notice.line(self) -> Text {
     :more => "MORE"
     :waiting => "WAITING"
     :failed(failure) => "FAILED {failure.name}"
+    :queued => "QUEUED"
     :ringing(phone) => "RINGING {phone}"
     :emergency(number, caller) => "EMERGENCY {number.utf8_lossy()} {caller}"
     :incoming(:number(number)) => "INCOMING {number.utf8_lossy()}"
     :incoming(:removed(phone)) => "INCOMING removed {phone}"
+    :holding(number, caller) => "HOLDING {number.utf8_lossy()} {caller}"
     :connected => "CONNECTED"
     :heard(message) => "HEARD {message}"
     :ended => "ENDED"

@@ -68,6 +68,7 @@ pub fn Switchboard.install(
 
   if revision <= @revision { return }
   announce_removals(edit @calls, edit tx, @plan, next)
+  dispatch.follow_plan(edit @calls, edit tx, next)
   reread_all_keys(edit @calls, edit tx, @plan, next, now)
   @plan = next
   @revision = revision
@@ -78,7 +79,7 @@ fn announce_removals(edit calls: Calls, edit tx: Tx, previous: Plan, next: Plan)
 
   dropped =
     calls.lines.keys_where((phone, _) => previous.has_phone(phone) and not next.has_phone(phone))
-  for phone in dropped { calls.announce_removal(edit tx, phone) }
+  for phone in dropped { calls.announce(edit tx, phone, :removed) }
 }
 
 fn reread_all_keys(edit calls: Calls, edit tx: Tx, previous: Plan, next: Plan, now: MonotonicTime) {
@@ -107,6 +108,7 @@ fn reread_all_keys(edit calls: Calls, edit tx: Tx, previous: Plan, next: Plan, n
     }
 
     reread_keys(edit calls, edit tx, phone, previous, next, now)
+    dispatch.offer(edit calls, edit tx, next, [phone])
   }
 }
 
@@ -165,7 +167,7 @@ pub fn Switchboard.sites_with_dropped_phones(self) -> Set<SiteName> {
 
 // ## Lines
 
-pub fn Switchboard.register(edit self, phone: Phone) {
+pub fn Switchboard.register(edit self, edit tx: Tx, phone: Phone) {
   // **Registering.** Every declared extension can register while it's free, and no other can.
   claim succeeds == (@plan.draft.declares(phone) and not (old @calls.lines).has(phone))
   claim if fails { identical(self, old self) }
@@ -179,26 +181,30 @@ pub fn Switchboard.register(edit self, phone: Phone) {
 
   if not @plan.has_phone(phone) { fail Refusal.no_such_phone }
   @calls.register(phone)
+  dispatch.offer(edit @calls, edit tx, @plan, [phone])
 }
 
 pub fn Switchboard.leave(edit self, edit tx: Tx, phone: Phone) {
   claim call_spec.releases(old @calls.lines, @calls.lines, phone) and not @calls.lines.has(phone)
 
-  @calls.leave(edit tx, phone)
+  dispatch.leave(edit @calls, edit tx, @plan, phone)
 }
 
 pub fn Switchboard.has_output(self, phone: Phone) -> Bool { @calls.has_output(phone) }
 
 pub fn Switchboard.is_overfull(self, phone: Phone) -> Bool { @calls.is_overfull(phone) }
 
-pub fn Switchboard.take_output(edit self, phone: Phone) -> Text {
+pub fn Switchboard.take_output(edit self, edit tx: Tx, phone: Phone) -> Text {
   // A phone gets its own lines, in order and once.
   claim (old @calls.lines).get(phone) is some(was)
     and result == was.outbox
     and @calls.lines.get(phone) == calls.Line { activity: was.activity, outbox: "" }
   claim call_spec.touches_only(old @calls.lines, @calls.lines, phone, none)
 
-  @calls.take_output(phone)
+  was_backed_up = not @calls.has_room(phone)
+  output = @calls.take_output(phone)
+  if was_backed_up { dispatch.offer(edit @calls, edit tx, @plan, [phone]) }
+  output
 }
 
 pub fn Switchboard.refuse(edit self, edit tx: Tx, phone: Phone, refusal: Refusal) {
@@ -232,7 +238,7 @@ pub fn Switchboard.run(edit self, edit tx: Tx, phone: Phone, command: Command, n
     :finish => @finish_dialing(edit tx, phone, @dialed_by(phone))
     :answer => @calls.answer(edit tx, phone)
     :say(message) => @calls.say(edit tx, phone, message)
-    :hang_up => @calls.hang_up(edit tx, phone)
+    :hang_up => dispatch.hang_up(edit @calls, edit tx, @plan, phone)
   } catch refusal {
     @refuse(edit tx, phone, refusal)
   }
@@ -259,6 +265,8 @@ fn Switchboard.press(edit self, edit tx: Tx, phone: Phone, key: u8, now: Monoton
     :extendable(_) => @calls.wait_for_key(edit tx, phone, keys, now + extendable_timeout, :waiting)
     :complete(callee) => put_through(edit @calls, edit tx, @plan, phone, keys, callee)
   }
+
+  dispatch.offer(edit @calls, edit tx, @plan, [phone])
 }
 
 // When the switch stops waiting for this phone's next key, if it's dialing.
@@ -296,6 +304,8 @@ fn Switchboard.finish_dialing(edit self, edit tx: Tx, phone: Phone, keys: Keys) 
     :extendable(callee) | :complete(callee) =>
       put_through(edit @calls, edit tx, @plan, phone, keys, callee)
   }
+
+  dispatch.offer(edit @calls, edit tx, @plan, [phone])
 }
 
 // A phone that has left the plan is told that instead, since it hasn't simply misdialed.

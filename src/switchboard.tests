@@ -85,19 +85,30 @@ type Action =
   | hang_up
   | disconnect
   | reconnect
+  | back_up
+  | catch_up
   | pause(Pause)
   | load(Edition)
 
 // ## The model
 
-data Call { caller: Who, callee: Who, is_answered: Bool = false }
+data Call {
+  caller: Who,
+  callee: Who?,
+  is_answered: Bool = false,
+  emergency_number: Text? = none,  // It's none once the call has been answered.
+  owes_reply: Bool = false,
+  has_been_held: Bool = false,
+}
+
 data Dialing { keys: Text, time_left: Duration }
 
 type Model {
   plan: Frozen<Plan> = Frozen.of(Plan.empty()),
   online: Set<Who> = Set(),
   dialing: Map<Who, Dialing> = Map(),
-  calls: List<Call> = [],
+  calls: List<Call> = [],  // These are in the order that they were dialed.
+  backed_up: Set<Who> = Set(),
   // The number that each phone showed last, and who had called.
   last_calls: Map<Who, (Text, Who)> = Map(),
   // What each phone should be sent next.
@@ -106,11 +117,25 @@ type Model {
 
 fn Model.send(edit self, who: Who, line: Str) { @outputs[who].add("{line}\n") }
 
+// A phone that's backed up gets its lines once it has caught up.
+fn Model.deliverable(self) -> List<Text> {
+  List.filled_by(phones.size, who => if @backed_up.has(who) { "" } else { @outputs[who] })
+}
+
+fn Model.take_outputs(edit self) -> List<Text> {
+  outputs = @deliverable()
+  for who in 0..phones.size {
+    if not @backed_up.has(who) { @outputs[who] = "" }
+  }
+
+  outputs
+}
+
 fn Model.find_call(self, who: Who) -> Size? {
   @calls.find_where(call => call.caller == who or call.callee == who)
 }
 
-fn Call.other_end(self, who: Who) -> Who {
+fn Call.other_end(self, who: Who) -> Who? {
   if @caller == who { @callee } else { @caller }
 }
 
@@ -130,6 +155,8 @@ fn Model.run(edit self, who: Who, command: Command) {
       @send(who, "OK")
     }
   }
+
+  @settle()
 }
 
 fn Model.wait_for_key(edit self, who: Who, keys: Str, time_left: Duration, reply: Str) {
@@ -157,6 +184,7 @@ fn Model.finish(edit self, who: Who) {
   }
 
   @dialing.swap_remove(who)
+  @settle()
 }
 
 // The emergency numbers that a plan's lines give a site, even one that the plan doesn't have.
@@ -172,25 +200,21 @@ fn Model.desks(self, caller: Who, number: Str) -> List<Who> {
   line.desks.map(desk => who_is(desk))
 }
 
-fn Model.is_free(self, who: Who) -> Bool { @online.has(who) and not @is_busy(who) }
+fn Model.is_free(self, who: Who) -> Bool {
+  @online.has(who) and not @is_busy(who) and not @backed_up.has(who)
+}
 
 fn Model.ring(edit self, caller: Who, dialed: Str, callee: Who) {
-  if not @desks(caller, dialed).is_empty() { return @call_for_help(caller, dialed) }
+  if not @desks(caller, dialed).is_empty() {
+    return @calls.push(Call { caller, callee: none, emergency_number: dialed, owes_reply: true })
+  }
+
   if not @plan.has_phone(phones[caller]) { return @send(caller, "FAILED removed") }
   if not @online.has(callee) { return @send(caller, "FAILED offline") }
   if not @is_free(callee) { return @send(caller, "FAILED busy") }
 
   @calls.push(Call { caller, callee })
   @show_call(caller, callee)
-}
-
-fn Model.call_for_help(edit self, caller: Who, number: Str) {
-  desks = @desks(caller, number).filter(desk => desk != caller and @online.has(desk))
-  if desks.is_empty() { return @send(caller, "FAILED offline") }
-  desk = desks.first_where(it => @is_free(it)) else return @send(caller, "FAILED busy")
-  @calls.push(Call { caller, callee: desk })
-  @send(desk, "EMERGENCY {number} {phones[caller]}")
-  @show_call(caller, desk)
 }
 
 fn Model.show_call(edit self, caller: Who, callee: Who) {
@@ -209,13 +233,17 @@ fn Model.answer(edit self, who: Who) {
   at = @calls.find_where(call => call.callee == who and not call.is_answered)
     else return @send(who, "ERR not_ringing")
   @calls[at].is_answered = true
+  @calls[at].emergency_number = none
   @send(who, "CONNECTED")
   @send(@calls[at].caller, "CONNECTED")
 }
 
 fn Model.say(edit self, who: Who, message: Str) {
-  if @find_call(who) is some(at) and @calls[at].is_answered {
-    @send(@calls[at].other_end(who), "HEARD {message}")
+  if @find_call(who) is some(at)
+      and @calls[at].is_answered
+      and @calls[at].other_end(who) is some(hearer) {
+    if @backed_up.has(hearer) { return @send(who, "ERR backed_up") }
+    @send(hearer, "HEARD {message}")
     @send(who, "OK")
   } else {
     @send(who, "ERR not_connected")
@@ -226,7 +254,7 @@ fn Model.stop(edit self, who: Who) {
   @dialing.swap_remove(who)
   at = @find_call(who) else return
   call = @calls.remove(at)
-  @send(call.other_end(who), "ENDED")
+  if call.other_end(who) is some(other) { @send(other, "ENDED") }
 }
 
 fn Model.pause(edit self, time: Duration) {
@@ -246,6 +274,7 @@ fn Model.load(edit self, next: Frozen<Plan>, order: [Who]) {
     if previous.has_phone(phones[who]) and not next.has_phone(phones[who]) { @send(who, "REMOVED") }
   }
 
+  @settle()
   for who in order {
     keys = copy (@dialing.get(who) else continue).keys
     verdict = next.look_up(phones[who].site, keys)
@@ -262,6 +291,51 @@ fn orders_of(items: [Who]) -> List<List<Who>> {
   items.flat_map(last => orders_of(items.filter(it => it != last)).map(order => order + [last]))
 }
 
+// ## The model's queue
+
+fn Call.is_waiting(self) -> Bool { @emergency_number is not none and @callee is none }
+
+// A call's connected desks, apart from its caller.
+fn Model.desks_for(self, call: Call) -> List<Who> {
+  number = call.emergency_number else return []
+  @desks(call.caller, number).filter(desk => desk != call.caller and @online.has(desk))
+}
+
+fn Model.free_desk_for(self, call: Call) -> Who? {
+  @desks_for(call).first_where(desk => @is_free(desk))
+}
+
+fn Call.description(self) -> Text {
+  "{@emergency_number else panic("it's an emergency call")} {phones[@caller]}"
+}
+
+// Looks at every call after every event, where the switch only looks at what has changed.
+fn Model.settle(edit self) {
+  while @calls.find_where(call => call.callee is none and @desks_for(call).is_empty()) is some(at) {
+    @send(@calls.remove(at).caller, "FAILED offline")
+  }
+
+  while @calls.find_where(call => call.is_waiting() and @free_desk_for(call) is not none)
+      is some(at) {
+    call = copy @calls[at]
+    desk = @free_desk_for(call) else panic("it has one")
+    @calls[at] = Call { caller: call.caller, callee: desk, emergency_number: call.emergency_number }
+    @send(desk, "EMERGENCY {call.description()}")
+    @show_call(call.caller, desk)
+  }
+
+  for at, call in copy @calls {
+    if call.owes_reply { @send(call.caller, "QUEUED") }
+    if call.is_waiting() and not call.has_been_held {
+      for desk in @desks_for(call) {
+        if not @backed_up.has(desk) { @send(desk, "HOLDING {call.description()}") }
+      }
+    }
+
+    @calls[at] = Call { ..call, owes_reply: false, has_been_held: call.is_waiting() }
+  }
+}
+
 // ## The comparison
 
 type Bench {
@@ -274,8 +348,9 @@ type Bench {
 fn Bench.take_outputs(edit self) -> List<Text> {
   var outputs: List<Text> = no_outputs
   for who in @model.online {
+    if @model.backed_up.has(who) { continue }
     has_output = @board.has_output(phones[who])
-    outputs[who] = @board.take_output(phones[who])
+    outputs[who] = @board.take_output(edit @tx, phones[who])
     expect has_output == not outputs[who].is_empty()
   }
 
@@ -285,7 +360,7 @@ fn Bench.take_outputs(edit self) -> List<Text> {
 // Returns what each phone was sent.
 fn Bench.compare(edit self) -> List<Text> {
   outputs = @take_outputs()
-  expect outputs == replace(edit @model.outputs, no_outputs)
+  expect outputs == @model.take_outputs()
   for who in @model.online {
     expect @board.deadline(phones[who]) == @model.dialing.get(who).map(it => @now + it.time_left)
   }
@@ -311,16 +386,35 @@ fn Bench.disconnect(edit self, who: Who) {
   if not @model.online.swap_remove(who) { return }
   @board.leave(edit @tx, phones[who])
   @model.stop(who)
+  @model.backed_up.swap_remove(who)
+  @model.outputs[who] = ""
+  @model.settle()
+  _ = @compare()
+}
+
+// The phone stops reading, and gets 16 KiB of refusals.
+fn Bench.back_up(edit self, who: Who) {
+  if not @model.online.has(who) or not @model.backed_up.add(who) { return }
+  for _ in 0..1_024 { @board.refuse(edit @tx, phones[who], :bad_command) }
+  @model.outputs[who] = "ERR bad_command\n".repeat(1_024)
+}
+
+fn Bench.catch_up(edit self, who: Who) {
+  if not @model.backed_up.swap_remove(who) { return }
+  expect @board.take_output(edit @tx, phones[who]) == replace(edit @model.outputs[who], "")
+  @model.settle()
   _ = @compare()
 }
 
 fn Bench.reconnect(edit self, who: Who) {
   @disconnect(who)
   if @model.plan.has_phone(phones[who]) {
-    @board.register(phones[who])
+    @board.register(edit @tx, phones[who])
     @model.online.add(who)
+    @model.settle()
+    _ = @compare()
   } else {
-    expect @board.register(phones[who]) fails :no_such_phone
+    expect @board.register(edit @tx, phones[who]) fails :no_such_phone
   }
 }
 
@@ -335,15 +429,22 @@ fn Bench.load(edit self, edition: Edition) {
     model
   })
 
-  @model = outcomes.first_where(model => model.outputs == outputs) else outcomes[0]
-  expect outputs == replace(edit @model.outputs, no_outputs)
+  @model = outcomes.first_where(model => model.deliverable() == outputs) else outcomes[0]
+  expect outputs == @model.take_outputs()
 }
 
 // Dials the number that was last shown, as slowly as is allowed, whatever the plan says of it.
 fn Bench.call_back(edit self, who: Who) {
   (number, caller) = copy @model.last_calls.get(who) else return
+
+  // A call that's waiting for either end would get it first.
+  for call in copy @model.calls {
+    if call.emergency_number is not none { _ = @run(call.caller, :hang_up) }
+  }
+
   for end in [who, caller] {
     if not @model.online.has(end) { @reconnect(end) }
+    @catch_up(end)
     _ = @run(end, :hang_up)
   }
 
@@ -374,6 +475,8 @@ fn Bench.act(edit self, who: Who, action: Action) {
     :hang_up => _ = @run(who, :hang_up)
     :disconnect => @disconnect(who)
     :reconnect => @reconnect(who)
+    :back_up => @back_up(who)
+    :catch_up => @catch_up(who)
     :pause(pause) => _ = @pause(pause.time)
     :load(edition) => @load(edition)
   }
@@ -405,6 +508,39 @@ test "a phone is in one call at most, hears only that call, and can call back" (
     [(0, :load(:one_site_with_help)), (0, :dial(:emergency)), (1, :dial(:unfinished))],
   ]
   for opening in openings { play(opening + steps) }
+}
+
+// Most of these steps start, end or move an emergency call.
+const emergency_actions: List<Action> = [
+  :dial(:emergency),
+  :dial(:emergency),
+  :dial(:other_site),
+  :dial(:unfinished),
+  :finish,
+  :answer,
+  :hang_up,
+  :hang_up,
+  :hang_up,
+  :disconnect,
+  :reconnect,
+  :back_up,
+  :catch_up,
+]
+
+type EmergencyStep = Int where 0 <= it <= emergency_actions.size
+
+test "desks go to the emergency calls that wait for them, in order" (
+  steps: List<(Who, EmergencyStep, Edition)>,
+) {
+  set_time_limit(120s)
+  for first in [Edition.first, :three_desks, :shared_desks] {
+    var bench = Bench.start()
+    bench.load(first)
+    for who in 0..3 { bench.act(who, :dial(:emergency)) }
+    for (who, step, edition) in steps {
+      bench.act(who, emergency_actions.get(step) else :load(edition))
+    }
+  }
 }
 
 test "each change of plan is followed by each way to go on dialing" {
@@ -472,7 +608,7 @@ test "what the proofs about whole calls suppose can happen" {
     pauses,
     bench.now,
   )
-  expect bench.board.take_output(phones[1]) == "DIALTONE\nMORE\nRINGING b/2\n"
+  expect bench.board.take_output(edit bench.tx, phones[1]) == "DIALTONE\nMORE\nRINGING b/2\n"
 
   bench.board.run(edit bench.tx, phones[1], :hang_up, bench.now)
   _ = number_is_put_through(
@@ -484,7 +620,7 @@ test "what the proofs about whole calls suppose can happen" {
     pauses[..1],
     bench.now,
   )
-  expect bench.board.take_output(phones[1]) == "OK\nDIALTONE\nWAITING\nRINGING a/1\n"
+  expect bench.board.take_output(edit bench.tx, phones[1]) == "OK\nDIALTONE\nWAITING\nRINGING a/1\n"
 }
 
 test "a plan that was accepted earlier doesn't replace a later one" {
