@@ -36,12 +36,19 @@ pub data EmergencyCall {
   number: Keys,
   desks: Desks,
   turn: Int,  // A call that was dialed earlier has a lower one.
+  last_desk: Phone? = none,
   is_waiting: Bool = true,
+  // Whether QUEUED and HOLDING have been sent since a desk was last rung.
+  has_told_caller: Bool = false,
+  has_told_desks: Bool = false,
 }
+
+// Each is listed under its caller.
+pub type Emergencies = Table<Phone, EmergencyCall>
 
 pub type Calls {
   pub readonly lines: Lines = Table(),
-  pub readonly emergencies: Table<Phone, EmergencyCall> = Table(),  // Each is under its caller.
+  pub readonly emergencies: Emergencies = Table(),
   pub readonly next_turn: Int = 0,
 }
   // **One call.** The two ends of a call are different phones, which are online and name each
@@ -76,8 +83,8 @@ pub fn Calls.register(edit self, phone: Phone) {
 }
 
 pub fn Calls.leave(edit self, edit tx: Tx, phone: Phone) {
-  for end in @ends_of_call(phone) { @emergencies.remove(end) }
-  release_other_end(edit @lines, edit tx, phone)
+  release_other_end(edit @lines, edit @emergencies, edit tx, phone)
+  @emergencies.remove(phone)
   @lines.remove(phone)
 }
 
@@ -107,11 +114,8 @@ pub fn Calls.refuse(edit self, edit tx: Tx, phone: Phone, refusal: Refusal) {
   tell(edit @lines, edit tx, phone, :refused(refusal))
 }
 
-// Sends a line that changes no call.
-pub fn Calls.announce(edit self, edit tx: Tx, phone: Phone, notice: Notice) {
-  proved require notice is :removed | :queued | :holding(_, _)
-
-  tell(edit @lines, edit tx, phone, notice)
+pub fn Calls.announce_removal(edit self, edit tx: Tx, phone: Phone) {
+  tell(edit @lines, edit tx, phone, :removed)
 }
 
 fn tell(edit lines: Lines, edit tx: Tx, phone: Phone, notice: Notice) {
@@ -194,8 +198,8 @@ pub fn Calls.say(edit self, edit tx: Tx, speaker: Phone, message: Str) {
 }
 
 pub fn Calls.hang_up(edit self, edit tx: Tx, phone: Phone) {
-  for end in @ends_of_call(phone) { @emergencies.remove(end) }
-  release_other_end(edit @lines, edit tx, phone)
+  release_other_end(edit @lines, edit @emergencies, edit tx, phone)
+  @emergencies.remove(phone)
   move(edit @lines, edit tx, phone, :idle, :ok)
 }
 
@@ -207,9 +211,14 @@ pub fn Calls.ends_of_call(self, phone: Phone) -> List<Phone> {
   }
 }
 
-fn release_other_end(edit lines: Lines, edit tx: Tx, phone: Phone) {
+// A desk can't end an emergency call that it hasn't answered, so that goes back in the queue.
+fn release_other_end(edit lines: Lines, edit emergencies: Emergencies, edit tx: Tx, phone: Phone) {
   match lines.at(phone).activity {
     :idle | :dialing(_, _) | :queued => {}
+    :ringing(caller) if emergencies.has(caller) => {
+      emergencies.at_to_edit(caller).is_waiting = true
+      lines.at_to_edit(caller).activity = :queued
+    }
     :calling(other) | :ringing(other) | :talking(other) =>
       move(edit lines, edit tx, other, :idle, :ended)
   }
@@ -234,8 +243,33 @@ pub fn Calls.set_desks(edit self, caller: Phone, desks: Desks) {
 
 pub fn Calls.ring_desk(edit self, edit tx: Tx, caller: Phone, desk: Phone, caller_id: CallerId) {
   edit call = @emergencies.at_to_edit(caller)
-  call.is_waiting = false
+  call = EmergencyCall {
+    ..call,
+    last_desk: desk,
+    is_waiting: false,
+    has_told_caller: false,
+    has_told_desks: false,
+  }
+
   move(edit @lines, edit tx, caller, :calling(desk), :ringing(desk))
   tell(edit @lines, edit tx, desk, :emergency(call.number, caller))
   move(edit @lines, edit tx, desk, :ringing(caller), :incoming(caller_id))
+}
+
+// Tells a queued caller, and a waiting call's desks, whatever they haven't been told.
+pub fn Calls.announce_wait(edit self, edit tx: Tx, caller: Phone) {
+  call = copy @emergencies.get(caller) else return
+  if @is_queued(caller) and not call.has_told_caller {
+    tell(edit @lines, edit tx, caller, :queued)
+    @emergencies.at_to_edit(caller).has_told_caller = true
+  }
+
+  if call.is_waiting and not call.has_told_desks {
+    notice = Notice.holding(call.number, caller)
+    for desk in call.desks {
+      if desk != caller and @has_room(desk) { tell(edit @lines, edit tx, desk, notice) }
+    }
+
+    @emergencies.at_to_edit(caller).has_told_desks = true
+  }
 }

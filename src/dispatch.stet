@@ -1,38 +1,33 @@
 // Decides which desk each emergency call rings, and which calls wait.
 import shared_state { Tx }
-import ./calls { Calls, EmergencyCall }
+import ./calls { Calls }
 import ./directory { Keys }
 import ./names { Phone }
 import ./plan { Plan }
-import ./protocol { CallerId, Notice }
+import ./protocol { CallerId }
 
 // ## Events
 
-// The caller has dialed the last digit of an emergency number.
+// The caller has dialed the last digit of an emergency number. If that rings no desk, it's left for
+// `settle`.
 pub fn begin(edit calls: Calls, edit tx: Tx, current: Plan, caller: Phone, number: Keys) {
   calls.queue(caller, number, current.desks(caller.site, number))
   if next_free_desk(calls, caller) is some(desk) {
     calls.ring_desk(edit tx, caller, desk, caller_id(current, desk, caller))
-  } else if is_stranded(calls, caller) {
-    calls.fail_call(edit tx, caller, :offline)
-  } else {
-    calls.announce(edit tx, caller, :queued)
-    announce_holding(edit calls, edit tx, caller)
   }
 }
 
 pub fn hang_up(edit calls: Calls, edit tx: Tx, current: Plan, phone: Phone) {
   ends = calls.ends_of_call(phone)
   calls.hang_up(edit tx, phone)
-  offer(edit calls, edit tx, current, ends)
+  settle(edit calls, edit tx, current, ends)
 }
 
 pub fn leave(edit calls: Calls, edit tx: Tx, current: Plan, phone: Phone) {
   ends = calls.ends_of_call(phone)
   calls.leave(edit tx, phone)
   callers = calls.emergencies.keys_where((_, call) => call.desks.has(phone))
-  fail_stranded(edit calls, edit tx, callers)
-  offer(edit calls, edit tx, current, ends + callers)
+  settle(edit calls, edit tx, current, ends + callers)
 }
 
 // Gives each unanswered call the desks that a new plan has for its number.
@@ -42,16 +37,46 @@ pub fn follow_plan(edit calls: Calls, edit tx: Tx, next: Plan) {
     calls.set_desks(caller, next.desks(caller.site, calls.emergencies.at(caller).number))
   }
 
-  fail_stranded(edit calls, edit tx, callers)
-  offer(edit calls, edit tx, next, calls.lines.keys())
+  settle(edit calls, edit tx, next, callers)
 }
 
 // ## Handing out desks
 
-// Rings those of `phones` that are free desks, for the calls that wait for them. Whatever may free
-// a phone has to be followed by this, in the same change.
-pub fn offer(edit calls: Calls, edit tx: Tx, current: Plan, phones: [Phone]) {
-  var free = Set.of(phones.filter(phone => calls.is_free(phone)))
+// This has to follow, in the same change, whatever may have freed one of `phones` or changed what
+// its emergency call waits for.
+pub fn settle(edit calls: Calls, edit tx: Tx, current: Plan, phones: [Phone]) {
+  if calls.emergencies.is_empty() { return }
+
+  // This comes first, since a caller whose call fails may be a desk that another is waiting for.
+  for phone in phones {
+    if is_stranded(calls, phone) { calls.fail_call(edit tx, phone, :offline) }
+  }
+
+  hand_out(edit calls, edit tx, current, free_among(calls, phones))
+  for phone in phones { calls.announce_wait(edit tx, phone) }
+}
+
+// Whether the call is queued, and no desk but the caller is connected.
+fn is_stranded(calls: Calls, caller: Phone) -> Bool {
+  calls.is_queued(caller)
+    and not calls.emergencies.at(caller).desks.any(desk => desk != caller and calls.lines.has(desk))
+}
+
+// Those of the phones that are free, and the free desks of their emergency calls.
+fn free_among(calls: Calls, phones: [Phone]) -> Set<Phone> {
+  var free = Set<Phone>()
+  for phone in phones {
+    if calls.is_free(phone) { free.add(phone) }
+    call = calls.emergencies.get(phone) else continue
+    for desk in call.desks {
+      if call.is_waiting and calls.is_free(desk) { free.add(desk) }
+    }
+  }
+
+  free
+}
+
+fn hand_out(edit calls: Calls, edit tx: Tx, current: Plan, take free: Set<Phone>) {
   while not free.is_empty() {
     caller = first_in_line(calls, free) else return
     desk = next_free_desk(calls, caller) else panic("one of its desks is free")
@@ -69,8 +94,12 @@ fn first_in_line(calls: Calls, desks: Set<Phone>) -> Phone? {
   waiting.min_by(caller => calls.emergencies.at(caller).turn)
 }
 
+// The first free desk after the one that the call last rang, or else the first free one.
 fn next_free_desk(calls: Calls, caller: Phone) -> Phone? {
-  calls.emergencies.at(caller).desks.first_where(desk => calls.is_free(desk))
+  call = calls.emergencies.at(caller)
+  start = if call.desks.find_where(desk => desk == call.last_desk) is some(at) { at + 1 } else { 0 }
+  call.desks[start..].first_where(desk => calls.is_free(desk))
+    else call.desks.first_where(desk => calls.is_free(desk))
 }
 
 // A phone that has left the plan has no number to be called back on.
@@ -79,27 +108,5 @@ fn caller_id(current: Plan, desk: Phone, caller: Phone) -> CallerId {
     :number(number)
   } else {
     :removed(caller)
-  }
-}
-
-// ## Calls that get no desk
-
-// Whether the call is queued, and no desk but the caller is connected.
-fn is_stranded(calls: Calls, caller: Phone) -> Bool {
-  calls.is_queued(caller)
-    and not calls.emergencies.at(caller).desks.any(desk => desk != caller and calls.lines.has(desk))
-}
-
-fn fail_stranded(edit calls: Calls, edit tx: Tx, callers: [Phone]) {
-  for caller in callers {
-    if is_stranded(calls, caller) { calls.fail_call(edit tx, caller, :offline) }
-  }
-}
-
-fn announce_holding(edit calls: Calls, edit tx: Tx, caller: Phone) {
-  call = copy calls.emergencies.at(caller)
-  notice = Notice.holding(call.number, caller)
-  for desk in call.desks {
-    if desk != caller and calls.has_room(desk) { calls.announce(edit tx, desk, notice) }
   }
 }

@@ -1001,6 +1001,45 @@ test "a queued caller is busy, and can't talk" {
   })
 }
 
+test "a call that's declined goes round its desks, and fails once they've all disconnected" {
+  with_two_desks(() => {
+    expect dial("general/201", "999") == "RINGING general/100"
+    expect send("general/100", "HANGUP") == "EMERGENCY 999 general/201\nINCOMING 201\nOK"
+    expect send("riverside/20", "HANGUP") == "EMERGENCY 999 general/201\nINCOMING 401\nOK"
+    expect_lines([
+      ("general/100", "EMERGENCY 999 general/201\nINCOMING 201"),
+      ("general/201", "RINGING riverside/20\nRINGING general/100"),
+    ])
+
+    close("general/100")
+    expect receive("general/201") == "RINGING riverside/20"
+    close("riverside/20")
+    expect receive("general/201") == "FAILED offline"
+  })
+}
+
+test "a call whose desk disconnects keeps its place in the queue" {
+  with_two_desks(() => {
+    expect send("riverside/20", "DIAL") == "DIALTONE"
+    expect dial("general/201", "999") == "RINGING general/100"
+    expect dial("general/202", "999") == "QUEUED"
+    close("general/100")
+    expect receive("general/201") == "QUEUED"
+    expect send("riverside/20", "HANGUP")
+      == "HOLDING 999 general/202\nHOLDING 999 general/201\nOK\nEMERGENCY 999 general/201\nINCOMING 401"
+  })
+}
+
+test "a lone desk that declines rings again" {
+  with_two_desks(() => {
+    ring = "EMERGENCY 2222 riverside/201\nINCOMING *11*201*"
+    expect dial("riverside/201", "2222") == "RINGING riverside/20"
+    expect_lines([("riverside/20", ring)])
+    expect send("riverside/20", "HANGUP") == "OK\n{ring}"
+    expect_lines([("riverside/201", "RINGING riverside/20")])
+  })
+}
+
 test "a desk whose own dialing ends is rung for the call that's waiting" {
   with_two_desks(() => {
     expect dial("riverside/20", "222") == "MORE"

@@ -79,7 +79,7 @@ fn announce_removals(edit calls: Calls, edit tx: Tx, previous: Plan, next: Plan)
 
   dropped =
     calls.lines.keys_where((phone, _) => previous.has_phone(phone) and not next.has_phone(phone))
-  for phone in dropped { calls.announce(edit tx, phone, :removed) }
+  for phone in dropped { calls.announce_removal(edit tx, phone) }
 }
 
 fn reread_all_keys(edit calls: Calls, edit tx: Tx, previous: Plan, next: Plan, now: MonotonicTime) {
@@ -108,7 +108,7 @@ fn reread_all_keys(edit calls: Calls, edit tx: Tx, previous: Plan, next: Plan, n
     }
 
     reread_keys(edit calls, edit tx, phone, previous, next, now)
-    dispatch.offer(edit calls, edit tx, next, [phone])
+    dispatch.settle(edit calls, edit tx, next, [phone])
   }
 }
 
@@ -181,7 +181,7 @@ pub fn Switchboard.register(edit self, edit tx: Tx, phone: Phone) {
 
   if not @plan.has_phone(phone) { fail Refusal.no_such_phone }
   @calls.register(phone)
-  dispatch.offer(edit @calls, edit tx, @plan, [phone])
+  dispatch.settle(edit @calls, edit tx, @plan, [phone])
 }
 
 pub fn Switchboard.leave(edit self, edit tx: Tx, phone: Phone) {
@@ -203,7 +203,7 @@ pub fn Switchboard.take_output(edit self, edit tx: Tx, phone: Phone) -> Text {
 
   was_backed_up = not @calls.has_room(phone)
   output = @calls.take_output(phone)
-  if was_backed_up { dispatch.offer(edit @calls, edit tx, @plan, [phone]) }
+  if was_backed_up { dispatch.settle(edit @calls, edit tx, @plan, [phone]) }
   output
 }
 
@@ -266,7 +266,7 @@ fn Switchboard.press(edit self, edit tx: Tx, phone: Phone, key: u8, now: Monoton
     :complete(callee) => put_through(edit @calls, edit tx, @plan, phone, keys, callee)
   }
 
-  dispatch.offer(edit @calls, edit tx, @plan, [phone])
+  dispatch.settle(edit @calls, edit tx, @plan, [phone])
 }
 
 // When the switch stops waiting for this phone's next key, if it's dialing.
@@ -305,7 +305,7 @@ fn Switchboard.finish_dialing(edit self, edit tx: Tx, phone: Phone, keys: Keys) 
       put_through(edit @calls, edit tx, @plan, phone, keys, callee)
   }
 
-  dispatch.offer(edit @calls, edit tx, @plan, [phone])
+  dispatch.settle(edit @calls, edit tx, @plan, [phone])
 }
 
 // A phone that has left the plan is told that instead, since it hasn't simply misdialed.

@@ -97,6 +97,7 @@ data Call {
   callee: Who?,
   is_answered: Bool = false,
   emergency_number: Text? = none,  // It's none once the call has been answered.
+  last_desk: Who? = none,
   owes_reply: Bool = false,
   has_been_held: Bool = false,
 }
@@ -253,6 +254,12 @@ fn Model.say(edit self, who: Who, message: Str) {
 fn Model.stop(edit self, who: Who) {
   @dialing.swap_remove(who)
   at = @find_call(who) else return
+  if @calls[at].emergency_number is not none and @calls[at].caller != who {
+    @calls[at].callee = none
+    @calls[at].owes_reply = true
+    return
+  }
+
   call = @calls.remove(at)
   if call.other_end(who) is some(other) { @send(other, "ENDED") }
 }
@@ -302,7 +309,12 @@ fn Model.desks_for(self, call: Call) -> List<Who> {
 }
 
 fn Model.free_desk_for(self, call: Call) -> Who? {
-  @desks_for(call).first_where(desk => @is_free(desk))
+  var desks = @desks(call.caller, try call.emergency_number)
+  if call.last_desk is some(last) and desks.has(last) {
+    while desks.last() != last { desks.push(desks.remove(0)) }
+  }
+
+  desks.first_where(desk => @is_free(desk))
 }
 
 fn Call.description(self) -> Text {
@@ -319,7 +331,13 @@ fn Model.settle(edit self) {
       is some(at) {
     call = copy @calls[at]
     desk = @free_desk_for(call) else panic("it has one")
-    @calls[at] = Call { caller: call.caller, callee: desk, emergency_number: call.emergency_number }
+    @calls[at] = Call {
+      caller: call.caller,
+      callee: desk,
+      emergency_number: call.emergency_number,
+      last_desk: desk,
+    }
+
     @send(desk, "EMERGENCY {call.description()}")
     @show_call(call.caller, desk)
   }
