@@ -273,3 +273,16 @@ pub fn Calls.announce_wait(edit self, edit tx: Tx, caller: Phone) {
     @emergencies.at_to_edit(caller).has_told_desks = true
   }
 }
+
+pub fn Calls.announce_missed(
+  edit self,
+  edit tx: Tx,
+  desk: Phone,
+  number: Keys,
+  caller: Phone,
+  callback: CallerId,
+) {
+  if desk != caller and @has_room(desk) {
+    tell(edit @lines, edit tx, desk, :missed(number, caller, callback))
+  }
+}

@@ -1,6 +1,6 @@
 // Decides which desk each emergency call rings, and which calls wait.
 import shared_state { Tx }
-import ./calls { Calls }
+import ./calls { Calls, EmergencyCall }
 import ./directory { Keys }
 import ./names { Phone }
 import ./plan { Plan }
@@ -19,15 +19,31 @@ pub fn begin(edit calls: Calls, edit tx: Tx, current: Plan, caller: Phone, numbe
 
 pub fn hang_up(edit calls: Calls, edit tx: Tx, current: Plan, phone: Phone) {
   ends = calls.ends_of_call(phone)
+  abandoned = copy calls.emergencies.get(phone)
   calls.hang_up(edit tx, phone)
+  if abandoned is some(call) { report_missed(edit calls, edit tx, current, phone, call) }
   settle(edit calls, edit tx, current, ends)
 }
 
 pub fn leave(edit calls: Calls, edit tx: Tx, current: Plan, phone: Phone) {
   ends = calls.ends_of_call(phone)
+  abandoned = copy calls.emergencies.get(phone)
   calls.leave(edit tx, phone)
+  if abandoned is some(call) { report_missed(edit calls, edit tx, current, phone, call) }
   callers = calls.emergencies.keys_where((_, call) => call.desks.has(phone))
   settle(edit calls, edit tx, current, ends + callers)
+}
+
+fn report_missed(
+  edit calls: Calls,
+  edit tx: Tx,
+  current: Plan,
+  caller: Phone,
+  call: EmergencyCall,
+) {
+  for desk in call.desks {
+    calls.announce_missed(edit tx, desk, call.number, caller, caller_id(current, desk, caller))
+  }
 }
 
 // Gives each unanswered call the desks that a new plan has for its number.

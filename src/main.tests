@@ -276,7 +276,7 @@ test "a call outlasts a bad line, and ends when its phone disconnects" {
     expect receive("south/100") == "EMERGENCY 999 north/305\nINCOMING 7305"
 
     close("north/305")
-    expect receive("south/100") == "ENDED"
+    expect receive("south/100") == "ENDED\nMISSED 999 north/305 7305"
   })
 }
 
@@ -736,6 +736,7 @@ test "a dropped phone can dial its site's emergency number, but no other number 
     expect replies_to("riverside/201", "8100") == "MORE, MORE, MORE, FAILED removed"
     expect dial("riverside/201", "*10*100*") == "FAILED removed"
     expect receive("general/100") == ""
+    expect receive("riverside/20") == "ENDED\nMISSED 2222 riverside/201 removed"
   })
 }
 
@@ -990,7 +991,7 @@ test "emergency calls ring the first free desk, and then queue for the next that
   with_two_desks(queue_two_calls_and_free_a_desk)
 }
 
-test "a queued caller is busy, and can't talk" {
+test "a queued caller is busy and can't talk, and if it gives up, each desk can call it back" {
   with_two_desks(() => {
     queue_two_calls_and_free_a_desk()
     expect send("general/202", "SAY help") == "ERR not_connected"
@@ -998,6 +999,13 @@ test "a queued caller is busy, and can't talk" {
       == "ERR not_idle\nERR not_dialing\nERR not_ringing"
     expect dial("general/201", "0") == "FAILED busy"
     expect send("general/202", "HANGUP") == "OK"
+    expect_lines([
+      ("general/100", "MISSED 999 general/202 0"),
+      ("riverside/20", "MISSED 999 general/202 402"),
+    ])
+
+    expect send("general/100", "HANGUP") == "OK"
+    expect dial("general/100", "0") == "RINGING general/202"
   })
 }
 
@@ -1030,13 +1038,33 @@ test "a call whose desk disconnects keeps its place in the queue" {
   })
 }
 
-test "a lone desk that declines rings again" {
+test "a lone desk that declines rings again, until the caller gives up" {
   with_two_desks(() => {
     ring = "EMERGENCY 2222 riverside/201\nINCOMING *11*201*"
     expect dial("riverside/201", "2222") == "RINGING riverside/20"
     expect_lines([("riverside/20", ring)])
     expect send("riverside/20", "HANGUP") == "OK\n{ring}"
     expect_lines([("riverside/201", "RINGING riverside/20")])
+
+    expect send("riverside/201", "HANGUP") == "OK"
+    expect_lines([("riverside/20", "ENDED\nMISSED 2222 riverside/201 *11*201*")])
+    expect dial("riverside/20", "2222") == "FAILED offline"
+  })
+}
+
+test "a desk is told of a missed call before it's rung for the next" {
+  with_two_desks(() => {
+    queue_two_calls_and_free_a_desk()
+    close("riverside/9991")
+    expect_lines(
+      [
+        ("general/100", "MISSED 999 riverside/9991 *11*9991*"),
+        ("riverside/20", "ENDED\nMISSED 999 riverside/9991 *11*9991*"),
+        ("riverside/20", "EMERGENCY 999 general/202\nINCOMING 402"),
+        ("general/202", "RINGING riverside/20"),
+      ],
+      gone: ["riverside/9991"],
+    )
   })
 }
 

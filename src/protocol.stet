@@ -42,6 +42,7 @@ pub type Notice =
   | emergency(number: Keys, caller: Phone)
   | incoming(CallerId)
   | holding(number: Keys, caller: Phone)
+  | missed(number: Keys, caller: Phone, callback: CallerId)
   | connected
   | heard(Text)
   | ended
@@ -103,6 +104,9 @@ pub fn Notice.line(self) -> Text {
     :incoming(:number(number)) => "INCOMING {number.utf8_lossy()}"
     :incoming(:removed(phone)) => "INCOMING removed {phone}"
     :holding(number, caller) => "HOLDING {number.utf8_lossy()} {caller}"
+    :missed(number, caller, :number(callback)) =>
+      "MISSED {number.utf8_lossy()} {caller} {callback.utf8_lossy()}"
+    :missed(number, caller, :removed(_)) => "MISSED {number.utf8_lossy()} {caller} removed"
     :connected => "CONNECTED"
     :heard(message) => "HEARD {message}"
     :ended => "ENDED"

@@ -220,14 +220,17 @@ fn Model.ring(edit self, caller: Who, dialed: Str, callee: Who) {
 
 fn Model.show_call(edit self, caller: Who, callee: Who) {
   @send(caller, "RINGING {phones[callee]}")
-  if not @plan.has_phone(phones[caller]) {
-    return @send(callee, "INCOMING removed {phones[caller]}")
-  }
+  shown = @show_number(caller, callee) else "removed {phones[caller]}"
+  @send(callee, "INCOMING {shown}")
+}
 
+// It's none if the caller has left the plan.
+fn Model.show_number(edit self, caller: Who, callee: Who) -> Text? {
+  if not @plan.has_phone(phones[caller]) { return none }
   keys = @plan.caller_number(phones[callee].site, phones[caller]) else panic("nothing to show")
   number = keys.utf8_lossy()
   @last_calls[callee] = (number, caller)
-  @send(callee, "INCOMING {number}")
+  number
 }
 
 fn Model.answer(edit self, who: Who) {
@@ -262,6 +265,11 @@ fn Model.stop(edit self, who: Who) {
 
   call = @calls.remove(at)
   if call.other_end(who) is some(other) { @send(other, "ENDED") }
+  for desk in @desks_for(call) {
+    if @backed_up.has(desk) { continue }
+    callback = @show_number(who, desk) else "removed"
+    @send(desk, "MISSED {call.description()} {callback}")
+  }
 }
 
 fn Model.pause(edit self, time: Duration) {
