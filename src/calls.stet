@@ -37,11 +37,14 @@ pub data EmergencyCall {
   desks: Desks,
   turn: Int,  // A call that was dialed earlier has a lower one.
   last_desk: Phone? = none,
-  is_waiting: Bool = true,
+  deadline: MonotonicTime? = none,  // When it will start to wait, if it isn't waiting yet.
   // Whether QUEUED and HOLDING have been sent since a desk was last rung.
   has_told_caller: Bool = false,
   has_told_desks: Bool = false,
 }
+
+// A call waits while it's queued, and once it has rung one desk for too long.
+pub fn EmergencyCall.is_waiting(self) -> Bool { @deadline is none }
 
 // Each is listed under its caller.
 pub type Emergencies = Table<Phone, EmergencyCall>
@@ -216,7 +219,7 @@ fn release_other_end(edit lines: Lines, edit emergencies: Emergencies, edit tx: 
   match lines.at(phone).activity {
     :idle | :dialing(_, _) | :queued => {}
     :ringing(caller) if emergencies.has(caller) => {
-      emergencies.at_to_edit(caller).is_waiting = true
+      emergencies.at_to_edit(caller).deadline = none
       lines.at_to_edit(caller).activity = :queued
     }
     :calling(other) | :ringing(other) | :talking(other) =>
@@ -227,6 +230,10 @@ fn release_other_end(edit lines: Lines, edit emergencies: Emergencies, edit tx: 
 // ## Emergency calls
 
 pub fn Calls.is_queued(self, phone: Phone) -> Bool { @lines.get(phone)?.activity is some(:queued) }
+
+pub fn Calls.phone_rung_by(self, caller: Phone) -> Phone? {
+  if @lines.at(caller).activity is :calling(callee) { callee } else { none }
+}
 
 // Puts a call at the back of the queue. The caller has yet to be told what becomes of it.
 pub fn Calls.queue(edit self, caller: Phone, number: Keys, desks: Desks) {
@@ -241,12 +248,25 @@ pub fn Calls.set_desks(edit self, caller: Phone, desks: Desks) {
   @emergencies.at_to_edit(caller).desks = desks
 }
 
-pub fn Calls.ring_desk(edit self, edit tx: Tx, caller: Phone, desk: Phone, caller_id: CallerId) {
+pub fn Calls.start_waiting(edit self, caller: Phone) {
+  @emergencies.at_to_edit(caller).deadline = none
+}
+
+// Any desk that was still ringing for the call stops.
+pub fn Calls.ring_desk(
+  edit self,
+  edit tx: Tx,
+  caller: Phone,
+  desk: Phone,
+  caller_id: CallerId,
+  deadline: MonotonicTime,
+) {
+  release_other_end(edit @lines, edit @emergencies, edit tx, caller)
   edit call = @emergencies.at_to_edit(caller)
   call = EmergencyCall {
     ..call,
     last_desk: desk,
-    is_waiting: false,
+    deadline,
     has_told_caller: false,
     has_told_desks: false,
   }
@@ -264,10 +284,13 @@ pub fn Calls.announce_wait(edit self, edit tx: Tx, caller: Phone) {
     @emergencies.at_to_edit(caller).has_told_caller = true
   }
 
-  if call.is_waiting and not call.has_told_desks {
+  if call.is_waiting() and not call.has_told_desks {
     notice = Notice.holding(call.number, caller)
+    ringing = @phone_rung_by(caller)
     for desk in call.desks {
-      if desk != caller and @has_room(desk) { tell(edit @lines, edit tx, desk, notice) }
+      if desk != caller and desk != ringing and @has_room(desk) {
+        tell(edit @lines, edit tx, desk, notice)
+      }
     }
 
     @emergencies.at_to_edit(caller).has_told_desks = true

@@ -6,32 +6,42 @@ import ./names { Phone }
 import ./plan { Plan }
 import ./protocol { CallerId }
 
+// How long a call rings one desk before it waits for another.
+const ring_timeout = 15s
+
 // ## Events
 
 // The caller has dialed the last digit of an emergency number. If that rings no desk, it's left for
 // `settle`.
-pub fn begin(edit calls: Calls, edit tx: Tx, current: Plan, caller: Phone, number: Keys) {
+pub fn begin(
+  edit calls: Calls,
+  edit tx: Tx,
+  current: Plan,
+  caller: Phone,
+  number: Keys,
+  now: MonotonicTime,
+) {
   calls.queue(caller, number, current.desks(caller.site, number))
   if next_free_desk(calls, caller) is some(desk) {
-    calls.ring_desk(edit tx, caller, desk, caller_id(current, desk, caller))
+    calls.ring_desk(edit tx, caller, desk, caller_id(current, desk, caller), now + ring_timeout)
   }
 }
 
-pub fn hang_up(edit calls: Calls, edit tx: Tx, current: Plan, phone: Phone) {
+pub fn hang_up(edit calls: Calls, edit tx: Tx, current: Plan, phone: Phone, now: MonotonicTime) {
   ends = calls.ends_of_call(phone)
   abandoned = copy calls.emergencies.get(phone)
   calls.hang_up(edit tx, phone)
   if abandoned is some(call) { report_missed(edit calls, edit tx, current, phone, call) }
-  settle(edit calls, edit tx, current, ends)
+  settle(edit calls, edit tx, current, ends, now)
 }
 
-pub fn leave(edit calls: Calls, edit tx: Tx, current: Plan, phone: Phone) {
+pub fn leave(edit calls: Calls, edit tx: Tx, current: Plan, phone: Phone, now: MonotonicTime) {
   ends = calls.ends_of_call(phone)
   abandoned = copy calls.emergencies.get(phone)
   calls.leave(edit tx, phone)
   if abandoned is some(call) { report_missed(edit calls, edit tx, current, phone, call) }
   callers = calls.emergencies.keys_where((_, call) => call.desks.has(phone))
-  settle(edit calls, edit tx, current, ends + callers)
+  settle(edit calls, edit tx, current, ends + callers, now)
 }
 
 fn report_missed(
@@ -47,20 +57,39 @@ fn report_missed(
 }
 
 // Gives each unanswered call the desks that a new plan has for its number.
-pub fn follow_plan(edit calls: Calls, edit tx: Tx, next: Plan) {
+pub fn follow_plan(edit calls: Calls, edit tx: Tx, next: Plan, now: MonotonicTime) {
   callers = calls.emergencies.keys()
   for caller in callers {
     calls.set_desks(caller, next.desks(caller.site, calls.emergencies.at(caller).number))
   }
 
-  settle(edit calls, edit tx, next, callers)
+  settle(edit calls, edit tx, next, callers, now)
+}
+
+// No call will have rung a desk for too long before this time, even one that has yet to be dialed.
+pub fn next_check(calls: Calls, now: MonotonicTime) -> MonotonicTime {
+  var earliest = now + ring_timeout
+  calls.emergencies.each((_, call) => {
+    if call.deadline is some(deadline) { earliest = min(earliest, deadline) }
+  })
+
+  earliest
+}
+
+// The calls that have rung one desk for too long start to wait.
+pub fn check_desks(edit calls: Calls, edit tx: Tx, current: Plan, now: MonotonicTime) {
+  overdue = calls.emergencies
+    .keys_where((_, call) => call.deadline is some(deadline) and now >= deadline)
+    .sorted_by(caller => calls.emergencies.at(caller).turn)
+  for caller in overdue { calls.start_waiting(caller) }
+  settle(edit calls, edit tx, current, overdue, now)
 }
 
 // ## Handing out desks
 
 // This has to follow, in the same change, whatever may have freed one of `phones` or changed what
 // its emergency call waits for.
-pub fn settle(edit calls: Calls, edit tx: Tx, current: Plan, phones: [Phone]) {
+pub fn settle(edit calls: Calls, edit tx: Tx, current: Plan, phones: [Phone], now: MonotonicTime) {
   if calls.emergencies.is_empty() { return }
 
   // This comes first, since a caller whose call fails may be a desk that another is waiting for.
@@ -68,7 +97,7 @@ pub fn settle(edit calls: Calls, edit tx: Tx, current: Plan, phones: [Phone]) {
     if is_stranded(calls, phone) { calls.fail_call(edit tx, phone, :offline) }
   }
 
-  hand_out(edit calls, edit tx, current, free_among(calls, phones))
+  hand_out(edit calls, edit tx, current, free_among(calls, phones), now)
   for phone in phones { calls.announce_wait(edit tx, phone) }
 }
 
@@ -85,26 +114,34 @@ fn free_among(calls: Calls, phones: [Phone]) -> Set<Phone> {
     if calls.is_free(phone) { free.add(phone) }
     call = calls.emergencies.get(phone) else continue
     for desk in call.desks {
-      if call.is_waiting and calls.is_free(desk) { free.add(desk) }
+      if call.is_waiting() and calls.is_free(desk) { free.add(desk) }
     }
   }
 
   free
 }
 
-fn hand_out(edit calls: Calls, edit tx: Tx, current: Plan, take free: Set<Phone>) {
+fn hand_out(
+  edit calls: Calls,
+  edit tx: Tx,
+  current: Plan,
+  take free: Set<Phone>,
+  now: MonotonicTime,
+) {
   while not free.is_empty() {
     caller = first_in_line(calls, free) else return
     desk = next_free_desk(calls, caller) else panic("one of its desks is free")
-    calls.ring_desk(edit tx, caller, desk, caller_id(current, desk, caller))
+    relieved = calls.phone_rung_by(caller)
+    calls.ring_desk(edit tx, caller, desk, caller_id(current, desk, caller), now + ring_timeout)
     free.swap_remove(desk)
+    if relieved is some(phone) and calls.is_free(phone) { free.add(phone) }
   }
 }
 
 // The earliest dialed of the calls that wait for any of these desks.
 fn first_in_line(calls: Calls, desks: Set<Phone>) -> Phone? {
   waiting = calls.emergencies.keys_where((_, call) => {
-    call.is_waiting and call.desks.any(desk => desks.has(desk))
+    call.is_waiting() and call.desks.any(desk => desks.has(desk))
   })
 
   waiting.min_by(caller => calls.emergencies.at(caller).turn)

@@ -9,6 +9,7 @@ import server/config
 import server/listener
 import server/saved_state
 import ./admin_session
+import ./desk_timer
 import ./loading
 import ./phone_session
 import ./saved { database }
@@ -33,6 +34,7 @@ fn serve_phones(address: net.Address) {
     port => Console.line("phones on {address.line_with_port(port)}"),
     connection => phone_session.handle_connection(edit connection),
     send_goodbye,
+    background: desk_timer.run,
   )
   if not has_listened { tasks.quit(1) }
 }

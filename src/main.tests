@@ -1068,6 +1068,94 @@ test "a desk is told of a missed call before it's rung for the next" {
   })
 }
 
+test "after fifteen seconds, a call moves to the next free desk" {
+  with_two_desks(() => {
+    wait(each(0s, 7s))
+    expect dial("general/201", "999") == "RINGING general/100"
+    wait(14s)
+    expect_lines([("general/100", "EMERGENCY 999 general/201\nINCOMING 201")])
+    wait(500ms)
+    expect_lines([
+      ("general/100", "ENDED"),
+      ("riverside/20", "EMERGENCY 999 general/201\nINCOMING 401"),
+      ("general/201", "RINGING riverside/20"),
+    ])
+
+    expect send("riverside/20", "HANGUP") == "OK"
+    expect_lines([
+      ("general/100", "EMERGENCY 999 general/201\nINCOMING 201"),
+      ("general/201", "RINGING general/100"),
+    ])
+  })
+}
+
+// general/201 ends up waiting while it rings general/100, and riverside/20 talks to general/202.
+fn ring_for_too_long() {
+  connect_call("general/202", "*11*20*", "riverside/20")
+  expect dial("general/201", "999") == "RINGING general/100"
+  expect_lines([("general/100", "EMERGENCY 999 general/201\nINCOMING 201")])
+  wait(15s)
+  expect_lines([("riverside/20", "HOLDING 999 general/201")])
+}
+
+test "a call that has rung for too long is held once, and fails when its last desk disconnects" {
+  with_two_desks(() => {
+    ring_for_too_long()
+    close("general/100")
+    expect_lines([("general/201", "QUEUED")], gone: ["general/100"])
+    close("riverside/20")
+    expect receive("general/201") == "FAILED offline"
+  })
+}
+
+test "a desk that has rung for too long may still answer, and then keeps the call" {
+  with_two_desks(() => {
+    ring_for_too_long()
+    expect send("general/100", "ANSWER") == "CONNECTED"
+    expect send("riverside/20", "HANGUP") == "OK"
+    expect send("general/201", "HANGUP") == "CONNECTED\nOK"
+    expect_lines([("general/100", "ENDED"), ("general/202", "ENDED")])
+  })
+}
+
+test "a desk that a call moves on from goes to the next call that's waiting" {
+  with_two_desks(() => {
+    ring_for_too_long()
+    expect dial("riverside/201", "999") == "QUEUED"
+    expect_lines([
+      ("general/100", "HOLDING 999 riverside/201"),
+      ("riverside/20", "HOLDING 999 riverside/201"),
+    ])
+    expect send("general/202", "HANGUP") == "OK"
+    expect_lines([
+      ("riverside/20", "ENDED\nEMERGENCY 999 general/201\nINCOMING 401"),
+      ("general/201", "RINGING riverside/20"),
+      ("general/100", "ENDED\nEMERGENCY 999 riverside/201\nINCOMING 71201"),
+      ("riverside/201", "RINGING general/100"),
+    ])
+  })
+}
+
+test "a call moves on after fifteen seconds even if its caller has stopped reading" {
+  with_two_desks(() => {
+    request = "DIAL\nKEY 9\nKEY 9\nKEY 9\n" + "?\n".repeat(8_000)
+    _ = write_bytes_until("general/201", request, 0s, _ => true)
+    wait(16s)
+    expect receive("riverside/20") == "EMERGENCY 999 general/201\nINCOMING 401"
+  })
+}
+
+test "a new plan stops no ringing, even if it takes the call's desks away" {
+  with_two_desks(() => {
+    ring_for_too_long()
+    expect renumber(two_desks.replace("emergency 999", "emergency 112")) == "LOADED 2"
+    expect send("general/202", "HANGUP") == "OK"
+    expect_lines([("riverside/20", "ENDED")])
+    expect send("general/100", "HANGUP") == "OK"
+    expect_lines([("general/201", "FAILED offline")])
+  })
+}
+
 test "a desk whose own dialing ends is rung for the call that's waiting" {
   with_two_desks(() => {
     expect dial("riverside/20", "222") == "MORE"

@@ -21,14 +21,17 @@ pub const options: listener.Options = listener.Options {
 unique type Registration { phone: Phone } cleanup leave(phone)
 
 fn leave(phone: Phone) {
-  shared_state.change(Board, (board, tx) => board.leave(edit tx, phone))
+  shared_state.change(Board, (board, tx) => board.leave(edit tx, phone, Clock.monotonic()))
 }
 
 pub fn handle_connection(edit connection: listener.Connection) {
   connection.mark_idle()
   phone = protocol.parse_register(connection.read_line(max_line_size))
     else return connection.send("ERR register_first\n")
-  shared_state.change(Board, (board, tx) => board.register(edit tx, phone)) catch refusal {
+  shared_state.change(
+    Board,
+    (board, tx) => board.register(edit tx, phone, Clock.monotonic()),
+  ) catch refusal {
     return connection.send("ERR {refusal.name}\n")
   }
 
@@ -43,7 +46,7 @@ pub fn handle_connection(edit connection: listener.Connection) {
 fn serve(edit connection: listener.Connection, phone: Phone) {
   // A connection speaks only for its own phone, and takes only that phone's lines.
   claim before Switchboard.run(_, _, speaker, _, _) { speaker == phone }
-  claim before Switchboard.take_output(_, _, hearer) { hearer == phone }
+  claim before Switchboard.take_output(_, _, hearer, _) { hearer == phone }
 
   var unsent = List<u8>()  // What has left the outbox, but didn't fit in the socket.
   loop {
@@ -100,7 +103,9 @@ fn check_deadline(phone: Phone) -> Duration {
 }
 
 fn take_output(phone: Phone) -> List<u8> {
-  shared_state.change(Board, (board, tx) => board.take_output(edit tx, phone)).into_bytes()
+  shared_state
+    .change(Board, (board, tx) => board.take_output(edit tx, phone, Clock.monotonic()))
+    .into_bytes()
 }
 
 // Writes until the outbox is empty or the socket is full.

@@ -68,7 +68,7 @@ pub fn Switchboard.install(
 
   if revision <= @revision { return }
   announce_removals(edit @calls, edit tx, @plan, next)
-  dispatch.follow_plan(edit @calls, edit tx, next)
+  dispatch.follow_plan(edit @calls, edit tx, next, now)
   reread_all_keys(edit @calls, edit tx, @plan, next, now)
   @plan = next
   @revision = revision
@@ -108,7 +108,7 @@ fn reread_all_keys(edit calls: Calls, edit tx: Tx, previous: Plan, next: Plan, n
     }
 
     reread_keys(edit calls, edit tx, phone, previous, next, now)
-    dispatch.settle(edit calls, edit tx, next, [phone])
+    dispatch.settle(edit calls, edit tx, next, [phone], now)
   }
 }
 
@@ -143,7 +143,7 @@ fn reread_keys(
 
   :dialing(keys, _) = copy calls.lines.at(phone).activity else return
   match next.look_up(phone.site, keys) {
-    :complete(callee) => put_through(edit calls, edit tx, next, phone, keys, callee)
+    :complete(callee) => put_through(edit calls, edit tx, next, phone, keys, callee, now)
     :incomplete if previous.look_up(phone.site, keys) is not :incomplete => {
       calls.postpone(phone, now + incomplete_timeout)
     }
@@ -167,7 +167,7 @@ pub fn Switchboard.sites_with_dropped_phones(self) -> Set<SiteName> {
 
 // ## Lines
 
-pub fn Switchboard.register(edit self, edit tx: Tx, phone: Phone) {
+pub fn Switchboard.register(edit self, edit tx: Tx, phone: Phone, now: MonotonicTime) {
   // **Registering.** Every declared extension can register while it's free, and no other can.
   claim succeeds == (@plan.draft.declares(phone) and not (old @calls.lines).has(phone))
   claim if fails { identical(self, old self) }
@@ -181,20 +181,20 @@ pub fn Switchboard.register(edit self, edit tx: Tx, phone: Phone) {
 
   if not @plan.has_phone(phone) { fail Refusal.no_such_phone }
   @calls.register(phone)
-  dispatch.settle(edit @calls, edit tx, @plan, [phone])
+  dispatch.settle(edit @calls, edit tx, @plan, [phone], now)
 }
 
-pub fn Switchboard.leave(edit self, edit tx: Tx, phone: Phone) {
+pub fn Switchboard.leave(edit self, edit tx: Tx, phone: Phone, now: MonotonicTime) {
   claim call_spec.releases(old @calls.lines, @calls.lines, phone) and not @calls.lines.has(phone)
 
-  dispatch.leave(edit @calls, edit tx, @plan, phone)
+  dispatch.leave(edit @calls, edit tx, @plan, phone, now)
 }
 
 pub fn Switchboard.has_output(self, phone: Phone) -> Bool { @calls.has_output(phone) }
 
 pub fn Switchboard.is_overfull(self, phone: Phone) -> Bool { @calls.is_overfull(phone) }
 
-pub fn Switchboard.take_output(edit self, edit tx: Tx, phone: Phone) -> Text {
+pub fn Switchboard.take_output(edit self, edit tx: Tx, phone: Phone, now: MonotonicTime) -> Text {
   // A phone gets its own lines, in order and once.
   claim (old @calls.lines).get(phone) is some(was)
     and result == was.outbox
@@ -203,7 +203,7 @@ pub fn Switchboard.take_output(edit self, edit tx: Tx, phone: Phone) -> Text {
 
   was_backed_up = not @calls.has_room(phone)
   output = @calls.take_output(phone)
-  if was_backed_up { dispatch.settle(edit @calls, edit tx, @plan, [phone]) }
+  if was_backed_up { dispatch.settle(edit @calls, edit tx, @plan, [phone], now) }
   output
 }
 
@@ -235,10 +235,10 @@ pub fn Switchboard.run(edit self, edit tx: Tx, phone: Phone, command: Command, n
   match command {
     :dial => @start_dialing(edit tx, phone, now)
     :key(key) => @press(edit tx, phone, key, now)
-    :finish => @finish_dialing(edit tx, phone, @dialed_by(phone))
+    :finish => @finish_dialing(edit tx, phone, @dialed_by(phone), now)
     :answer => @calls.answer(edit tx, phone)
     :say(message) => @calls.say(edit tx, phone, message)
-    :hang_up => dispatch.hang_up(edit @calls, edit tx, @plan, phone)
+    :hang_up => dispatch.hang_up(edit @calls, edit tx, @plan, phone, now)
   } catch refusal {
     @refuse(edit tx, phone, refusal)
   }
@@ -263,10 +263,10 @@ fn Switchboard.press(edit self, edit tx: Tx, phone: Phone, key: u8, now: Monoton
     :unknown => @fail_dialing(edit tx, phone, :unknown)
     :incomplete => @calls.wait_for_key(edit tx, phone, keys, now + incomplete_timeout, :more)
     :extendable(_) => @calls.wait_for_key(edit tx, phone, keys, now + extendable_timeout, :waiting)
-    :complete(callee) => put_through(edit @calls, edit tx, @plan, phone, keys, callee)
+    :complete(callee) => put_through(edit @calls, edit tx, @plan, phone, keys, callee, now)
   }
 
-  dispatch.settle(edit @calls, edit tx, @plan, [phone])
+  dispatch.settle(edit @calls, edit tx, @plan, [phone], now)
 }
 
 // When the switch stops waiting for this phone's next key, if it's dialing.
@@ -291,21 +291,27 @@ pub fn Switchboard.check_deadline(edit self, edit tx: Tx, phone: Phone, now: Mon
   claim dial_spec.owns_up_to_removal(old @calls.lines, @calls.lines, @plan, phone)
 
   if @calls.lines.at(phone).activity is :dialing(keys, deadline) and now >= deadline {
-    @finish_dialing(edit tx, phone, keys)
+    @finish_dialing(edit tx, phone, keys, now)
   }
 }
 
-fn Switchboard.finish_dialing(edit self, edit tx: Tx, phone: Phone, keys: Keys) {
+fn Switchboard.finish_dialing(
+  edit self,
+  edit tx: Tx,
+  phone: Phone,
+  keys: Keys,
+  now: MonotonicTime,
+) {
   proved require @calls.is_dialing(phone)
 
   match @plan.look_up(phone.site, keys) {
     :unknown => @fail_dialing(edit tx, phone, :unknown)
     :incomplete => @fail_dialing(edit tx, phone, :incomplete)
     :extendable(callee) | :complete(callee) =>
-      put_through(edit @calls, edit tx, @plan, phone, keys, callee)
+      put_through(edit @calls, edit tx, @plan, phone, keys, callee, now)
   }
 
-  dispatch.settle(edit @calls, edit tx, @plan, [phone])
+  dispatch.settle(edit @calls, edit tx, @plan, [phone], now)
 }
 
 // A phone that has left the plan is told that instead, since it hasn't simply misdialed.
@@ -322,16 +328,28 @@ fn put_through(
   caller: Phone,
   dialed: Keys,
   callee: Phone,
+  now: MonotonicTime,
 ) {
   proved require calls.is_dialing(caller), current.draft.declares(callee)
   claim dial_spec.puts_through(old calls.lines, calls.lines, current, caller, dialed, callee)
 
   // A phone that has left the plan has no number to be called back on, and may only call for help.
   if current.is_emergency_number(caller.site, dialed) {
-    dispatch.begin(edit calls, edit tx, current, caller, dialed)
+    dispatch.begin(edit calls, edit tx, current, caller, dialed, now)
   } else if current.caller_number(callee.site, caller) is some(number) {
     calls.ring(edit tx, caller, callee, :number(number))
   } else {
     calls.fail_call(edit tx, caller, :removed)
   }
+}
+
+// ## Desks that don't answer
+
+// When `check_desks` next has to be called.
+pub fn Switchboard.next_desk_check(self, now: MonotonicTime) -> MonotonicTime {
+  dispatch.next_check(@calls, now)
+}
+
+pub fn Switchboard.check_desks(edit self, edit tx: Tx, now: MonotonicTime) {
+  dispatch.check_desks(edit @calls, edit tx, @plan, now)
 }

@@ -71,6 +71,8 @@ table Button | key: u8 {
 table Pause | time: Duration {
   brief     | 3s
   short     | 4s
+  middling  | 11s
+  ring      | 15s
   slow      | 29s
   long      | 30s
 }
@@ -98,6 +100,7 @@ data Call {
   is_answered: Bool = false,
   emergency_number: Text? = none,  // It's none once the call has been answered.
   last_desk: Who? = none,
+  time_ringing: Duration = 0s,
   owes_reply: Bool = false,
   has_been_held: Bool = false,
 }
@@ -273,6 +276,8 @@ fn Model.stop(edit self, who: Who) {
 }
 
 fn Model.pause(edit self, time: Duration) {
+  for edit call in @calls { call.time_ringing += time }
+  @settle()
   for who in 0..phones.size {
     edit dialing = @dialing.get(who) else continue
     dialing.time_left -= time
@@ -308,7 +313,9 @@ fn orders_of(items: [Who]) -> List<List<Who>> {
 
 // ## The model's queue
 
-fn Call.is_waiting(self) -> Bool { @emergency_number is not none and @callee is none }
+fn Call.is_waiting(self) -> Bool {
+  @emergency_number is not none and (@callee is none or @time_ringing >= 15s)
+}
 
 // A call's connected desks, apart from its caller.
 fn Model.desks_for(self, call: Call) -> List<Who> {
@@ -339,6 +346,7 @@ fn Model.settle(edit self) {
       is some(at) {
     call = copy @calls[at]
     desk = @free_desk_for(call) else panic("it has one")
+    if call.callee is some(ringing) { @send(ringing, "ENDED") }
     @calls[at] = Call {
       caller: call.caller,
       callee: desk,
@@ -354,7 +362,9 @@ fn Model.settle(edit self) {
     if call.owes_reply { @send(call.caller, "QUEUED") }
     if call.is_waiting() and not call.has_been_held {
       for desk in @desks_for(call) {
-        if not @backed_up.has(desk) { @send(desk, "HOLDING {call.description()}") }
+        if desk != call.callee and not @backed_up.has(desk) {
+          @send(desk, "HOLDING {call.description()}")
+        }
       }
     }
 
@@ -376,7 +386,7 @@ fn Bench.take_outputs(edit self) -> List<Text> {
   for who in @model.online {
     if @model.backed_up.has(who) { continue }
     has_output = @board.has_output(phones[who])
-    outputs[who] = @board.take_output(edit @tx, phones[who])
+    outputs[who] = @board.take_output(edit @tx, phones[who], @now)
     expect has_output == not outputs[who].is_empty()
   }
 
@@ -402,7 +412,9 @@ fn Bench.run(edit self, who: Who, command: Command) -> Text {
 }
 
 fn Bench.pause(edit self, time: Duration) -> List<Text> {
+  is_due = @board.next_desk_check(@now) <= @now + time
   @now += time
+  if is_due { @board.check_desks(edit @tx, @now) }
   for who in @model.online.keys().sorted() { @board.check_deadline(edit @tx, phones[who], @now) }
   @model.pause(time)
   @compare()
@@ -410,7 +422,7 @@ fn Bench.pause(edit self, time: Duration) -> List<Text> {
 
 fn Bench.disconnect(edit self, who: Who) {
   if not @model.online.swap_remove(who) { return }
-  @board.leave(edit @tx, phones[who])
+  @board.leave(edit @tx, phones[who], @now)
   @model.stop(who)
   @model.backed_up.swap_remove(who)
   @model.outputs[who] = ""
@@ -427,7 +439,7 @@ fn Bench.back_up(edit self, who: Who) {
 
 fn Bench.catch_up(edit self, who: Who) {
   if not @model.backed_up.swap_remove(who) { return }
-  expect @board.take_output(edit @tx, phones[who]) == replace(edit @model.outputs[who], "")
+  expect @board.take_output(edit @tx, phones[who], @now) == replace(edit @model.outputs[who], "")
   @model.settle()
   _ = @compare()
 }
@@ -435,12 +447,12 @@ fn Bench.catch_up(edit self, who: Who) {
 fn Bench.reconnect(edit self, who: Who) {
   @disconnect(who)
   if @model.plan.has_phone(phones[who]) {
-    @board.register(edit @tx, phones[who])
+    @board.register(edit @tx, phones[who], @now)
     @model.online.add(who)
     @model.settle()
     _ = @compare()
   } else {
-    expect @board.register(edit @tx, phones[who]) fails :no_such_phone
+    expect @board.register(edit @tx, phones[who], @now) fails :no_such_phone
   }
 }
 
@@ -551,6 +563,9 @@ const emergency_actions: List<Action> = [
   :reconnect,
   :back_up,
   :catch_up,
+  :pause(:short),
+  :pause(:middling),
+  :pause(:ring),
 ]
 
 type EmergencyStep = Int where 0 <= it <= emergency_actions.size
@@ -567,6 +582,18 @@ test "desks go to the emergency calls that wait for them, in order" (
       bench.act(who, emergency_actions.get(step) else :load(edition))
     }
   }
+}
+
+test "a desk that a call moves on from isn't free if it's backed up" {
+  play([
+    (4, :dial(:unfinished)),
+    (0, :dial(:emergency)),
+    (1, :dial(:emergency)),
+    (3, :back_up),
+    (0, :pause(:ring)),
+    (4, :hang_up),
+    (3, :catch_up),
+  ])
 }
 
 test "each change of plan is followed by each way to go on dialing" {
@@ -634,7 +661,8 @@ test "what the proofs about whole calls suppose can happen" {
     pauses,
     bench.now,
   )
-  expect bench.board.take_output(edit bench.tx, phones[1]) == "DIALTONE\nMORE\nRINGING b/2\n"
+  expect bench.board.take_output(edit bench.tx, phones[1], bench.now)
+    == "DIALTONE\nMORE\nRINGING b/2\n"
 
   bench.board.run(edit bench.tx, phones[1], :hang_up, bench.now)
   _ = number_is_put_through(
@@ -646,7 +674,8 @@ test "what the proofs about whole calls suppose can happen" {
     pauses[..1],
     bench.now,
   )
-  expect bench.board.take_output(edit bench.tx, phones[1]) == "OK\nDIALTONE\nWAITING\nRINGING a/1\n"
+  expect bench.board.take_output(edit bench.tx, phones[1], bench.now)
+    == "OK\nDIALTONE\nWAITING\nRINGING a/1\n"
 }
 
 test "a plan that was accepted earlier doesn't replace a later one" {
