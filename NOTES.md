@@ -37,7 +37,8 @@ None.
   desk. It fails only when it isn't ringing and no desk but the caller is connected.
 - An emergency call's place in the queue comes from its last digit. It keeps that place when a desk
   declines it or lets it ring.
-- A desk that's backed up isn't free. It's rung as soon as it has caught up.
+- A desk that's backed up isn't free. It's rung as soon as it has caught up. Nor is a phone free
+  while it's being sent its last lines, as its connection ends.
 - `HOLDING` is sent each time that a call starts to wait and gets no desk. It comes after the lines
   of any other call that the same event gives to that desk. A desk that connects later, or that a
   new plan adds, isn't told of the calls that are holding.

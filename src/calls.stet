@@ -25,7 +25,12 @@ pub type Activity =
   | ringing(Phone)
   | talking(Phone)
 
-pub data Line { activity: Activity = :idle, outbox: Text = "" }
+pub data Line {
+  activity: Activity = :idle,
+  outbox: Text = "",
+  // Its connection is ending. That empties its outbox, but mustn't make it free.
+  is_closing: Bool = false,
+}
 
 fn Line.is_backed_up(self) -> Bool { @outbox.size >= max_outbox_size }
 
@@ -85,6 +90,8 @@ pub fn Calls.register(edit self, phone: Phone) {
   @lines.put(phone, Line {})
 }
 
+pub fn Calls.start_closing(edit self, phone: Phone) { @lines.at_to_edit(phone).is_closing = true }
+
 pub fn Calls.leave(edit self, edit tx: Tx, phone: Phone) {
   release_other_end(edit @lines, edit @emergencies, edit tx, phone)
   @emergencies.remove(phone)
@@ -102,7 +109,10 @@ pub fn Calls.has_room(self, phone: Phone) -> Bool {
 }
 
 pub fn Calls.is_free(self, phone: Phone) -> Bool {
-  @lines.get(phone) is some(line) and line.activity is :idle and not line.is_backed_up()
+  @lines.get(phone) is some(line)
+    and line.activity is :idle
+    and not line.is_backed_up()
+    and not line.is_closing
 }
 
 pub fn Calls.is_overfull(self, phone: Phone) -> Bool {
@@ -177,8 +187,8 @@ pub fn Calls.fail_call(edit self, edit tx: Tx, caller: Phone, failure: Failure) 
 pub fn Calls.ring(edit self, edit tx: Tx, caller: Phone, callee: Phone, caller_id: CallerId) {
   proved require @is_dialing(caller)
 
-  line = @lines.get(callee) else return @fail_call(edit tx, caller, :offline)
-  if line.activity is not :idle or line.is_backed_up() { return @fail_call(edit tx, caller, :busy) }
+  if not @lines.has(callee) { return @fail_call(edit tx, caller, :offline) }
+  if not @is_free(callee) { return @fail_call(edit tx, caller, :busy) }
 
   move(edit @lines, edit tx, caller, :calling(callee), :ringing(callee))
   move(edit @lines, edit tx, callee, :ringing(caller), :incoming(caller_id))

@@ -1174,6 +1174,18 @@ test "a desk whose own dialing ends is rung for the call that's waiting" {
   })
 }
 
+test "a desk that's backed up isn't rung as it disconnects" {
+  with_server(() => {
+    register(["north/201", "south/100"])
+    connect_call("north/201", "999", "south/100")
+    _ = flood("north/201")
+    expect send("north/201", "HANGUP") == "OK"
+    expect dial("north/201", "999") == "QUEUED"
+    close("south/100")
+    expect receive("north/201") == "FAILED offline"
+  })
+}
+
 test "a desk that connects is rung for the call that's waiting" {
   with_two_desks(() => {
     close("riverside/20")

@@ -51,6 +51,8 @@ fn serve(edit connection: listener.Connection, phone: Phone) {
   var unsent = List<u8>()  // What has left the outbox, but didn't fit in the socket.
   loop {
     take_turn(edit connection, phone, edit unsent) catch reason {
+      start_closing(phone)
+
       // The phone may still be reading.
       connection.send(unsent + take_output(phone))
       connection.flush()
@@ -102,6 +104,10 @@ fn check_deadline(phone: Phone) -> Duration {
   if deadline is some(time) { time - now } else { forever }
 }
 
+fn start_closing(phone: Phone) {
+  shared_state.change(Board, (board, _) => board.start_closing(phone))
+}
+
 fn take_output(phone: Phone) -> List<u8> {
   shared_state
     .change(Board, (board, tx) => board.take_output(edit tx, phone, Clock.monotonic()))
@@ -117,8 +123,13 @@ fn send_what_fits(connection: listener.Connection, phone: Phone, edit unsent: Li
     }
 
     // If the phone has gone, the lines that it sent first are still run, and then a read fails.
-    count = if Net.write_some(connection.socket, unsent) is :sent(n) { n } else { unsent.size }
-    unsent.remove_range(0, count)
+    if Net.write_some(connection.socket, unsent) is :sent(count) {
+      unsent.remove_range(0, count)
+    } else {
+      start_closing(phone)
+      unsent.clear()
+    }
+
     if not unsent.is_empty() { return }
   }
 }

@@ -184,6 +184,9 @@ pub fn Switchboard.register(edit self, edit tx: Tx, phone: Phone, now: Monotonic
   dispatch.settle(edit @calls, edit tx, @plan, [phone], now)
 }
 
+// The phone gets no more calls, though it may still be sent its last lines.
+pub fn Switchboard.start_closing(edit self, phone: Phone) { @calls.start_closing(phone) }
+
 pub fn Switchboard.leave(edit self, edit tx: Tx, phone: Phone, now: MonotonicTime) {
   claim call_spec.releases(old @calls.lines, @calls.lines, phone) and not @calls.lines.has(phone)
 
