@@ -14,7 +14,8 @@ pub const options: listener.Options = listener.Options {
   request_read_timeout: 30s,
   files_per_connection: 0,
   memory_per_connection: 48 << 10,
-  limits: tasks.Limits { cpu: :per_slice(10s), memory: 2 << 20 },
+  // There's no memory limit, since one desk's command or disconnection may touch every queued call.
+  limits: tasks.Limits { cpu: :per_slice(10s) },
 }
 
 // However the connection ends, its Registration is dropped, which frees the extension.

@@ -1,7 +1,8 @@
 #!/usr/bin/env python3
-"""Runs the built switch with the largest plan and hundreds of phones, and kills and restarts it."""
+"""Runs the built switch with the largest plan and thousands of phones, and kills and restarts it."""
 import os
 import random
+import resource
 import select
 import socket
 import subprocess
@@ -10,6 +11,7 @@ import time
 PORT = int(os.environ["PORT"])
 TOKEN = os.urandom(16).hex()
 SITES, EXTENSIONS = 50, 400
+MAX_FILES = resource.getrlimit(resource.RLIMIT_NOFILE)[1]
 
 
 class Client:
@@ -23,6 +25,10 @@ class Client:
 
     def send(self, line):
         self.socket.sendall(f"{line}\n".encode())
+
+    def close(self):
+        self.input.close()
+        self.socket.close()
 
     def read(self):
         return self.input.readline().rstrip("\n")
@@ -105,6 +111,34 @@ def check_hidden_numbers_and_dropped_phone(admin):
     dial(caller, "999", "s0/100")
     desk.expect("EMERGENCY 999 s49/498")
     desk.expect("INCOMING removed s49/498")
+
+
+def check_long_queue():
+    """Thousands of emergency calls wait for eight desks. Each is served in turn, or told why not."""
+    plan = "emergency 999" + "".join(f" s0 {n}" for n in range(100, 108))
+    plan += "".join(f"\n{line}" for line in largest_plan(8).split("\n") if "rule" not in line)
+    sign_in().ask(f"RENUMBER\n{plan}\nEND", "LOADED 5")
+    names = [(site, 100 + i) for site in range(1, SITES) for i in range(EXTENSIONS)]
+    desks = [register(0, n) for n in range(100, 108)]
+    callers = [register(*name) for name in names[:min(10_000, MAX_FILES // 2)]]
+
+    for at, desk in enumerate(desks):
+        dial(callers[at], "999", f"s0/{100 + at}")
+        desk.send("ANSWER")
+        callers[at].expect("CONNECTED")
+    queue = callers[len(desks):]
+    for caller in queue:
+        caller.send("DIAL\nKEY 9\nKEY 9\nKEY 9")
+        assert [caller.read() for _ in range(4)] == ["DIALTONE", "MORE", "MORE", "QUEUED"]
+
+    for caller in queue[:100]:
+        desks[0].send("HANGUP\nANSWER")
+        caller.expect("RINGING s0/100")
+        caller.expect("CONNECTED")
+    for desk in desks:
+        desk.close()
+    for caller in queue[100:]:
+        caller.expect("FAILED offline")
 
 
 def check_reports(admin, plan):
@@ -244,6 +278,7 @@ def check_phones_are_served_during(admin, request):
     return slowest
 
 
+resource.setrlimit(resource.RLIMIT_NOFILE, (MAX_FILES, MAX_FILES))
 server = start()
 try:
     plan = largest_plan(8)
@@ -272,5 +307,10 @@ try:
 
     server = start()
     check_hidden_numbers_and_dropped_phone(sign_in())
+
+    server.kill()
+    server.wait()
+    server = start()
+    check_long_queue()
 finally:
     server.kill()
