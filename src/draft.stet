@@ -213,6 +213,8 @@ fn check_references(draft: Draft) {
 }
 
 fn check_desks(draft: Draft, emergency: Emergency) {
+  claim if succeeds { draft.declares_all(emergency.desks) }
+
   for desk in emergency.desks {
     if not (draft.sites.get(desk.site) is some(site) and site.extensions.has(desk.extension)) {
       fail InvalidPlan { line: emergency.line, problem: "there's no phone {desk}" }

@@ -5,9 +5,11 @@ import ./names { Phone }
 
 // The directory has the full number of each declared phone, and nothing else.
 pub spec fn are_those_of(full: Directory, written: Draft) -> Bool {
-  lists_only_declared(full.numbers, written) and every phone: Phone {
-    if written.declares(phone) { stands_alone(full, written.full_number_of(phone), phone) }
-  }
+  full.emergency_numbers.is_empty()
+    and lists_only_declared(full.numbers, written)
+    and every phone: Phone {
+      if written.declares(phone) { stands_alone(full, written.full_number_of(phone), phone) }
+    }
 }
 
 // The number leads to the phone, and neither continues another nor is continued by one.

@@ -45,6 +45,7 @@ pub fn Numbering.new(meanings: [Meaning], emergencies: [Emergency]) -> Numbering
   claim if succeeds {
     every emergency in emergencies {
       result.directory.rings_at_once(emergency.number, emergency.phone())
+        and result.directory.emergency_numbers.get(emergency.number) == emergency.desks
     }
   }
 
@@ -103,6 +104,10 @@ pub fn Numbering.new(meanings: [Meaning], emergencies: [Emergency]) -> Numbering
 
 // Gives each number the desks of its first line.
 fn list_desks(emergencies: [Emergency]) -> Map<Keys, Desks> {
+  claim every number: Keys {
+    result.has(number) == any emergency in emergencies { emergency.number == number }
+  }
+
   var desks = Map<Keys, Desks>()
   for emergency in emergencies { _ = desks.get_or_insert(emergency.number, emergency.desks) }
   desks

@@ -41,6 +41,7 @@ spec fn is_as_written(local: Numbering, written: Draft, name: SiteName) -> Bool 
     and every emergency: Emergency {
       if written.declares_emergency(name, emergency) {
         local.directory.rings_at_once(emergency.number, emergency.phone())
+          and local.directory.emergency_numbers.get(emergency.number) == emergency.desks
       }
     }
 }
@@ -211,11 +212,15 @@ pub proof fn numbers_are_as_written(plan: Plan, site: SiteName, number: Keys, ph
 pub fn Plan.is_emergency_number(self, site: SiteName, number: Keys) -> Bool {
   claim result == plan_spec.is_emergency_number(@draft, site, number)
 
+  prove is_as_written(@numbering_of(site), @draft, site)
   @numbering_of(site).directory.emergency_numbers.has(number)
 }
 
 // There are none unless `number` is an emergency number at the site.
 pub fn Plan.desks(self, site: SiteName, number: Keys) -> Desks {
+  claim plan_spec.are_desks_for(@draft, site, number, result)
+
+  prove is_as_written(@numbering_of(site), @draft, site)
   @numbering_of(site).directory.emergency_numbers.get(number) else Frozen.of([])
 }
 

@@ -27,6 +27,19 @@ pub spec fn is_emergency_number(written: Draft, name: SiteName, number: [u8]) ->
   }
 }
 
+// The desks are those that each line for this number lists, and there are none if it has no line.
+pub spec fn are_desks_for(written: Draft, name: SiteName, number: [u8], desks: [Phone]) -> Bool {
+  opaque
+
+  written.declares_all(desks)
+    and (is_emergency_number(written, name, number) or desks.size == 0)
+    and every emergency: Emergency {
+      if written.declares_emergency(name, emergency) and emergency.number == number {
+        emergency.desks.value == desks
+      }
+    }
+}
+
 pub spec fn is_cut_off(emergencies: [Emergency], number: [u8]) -> Bool {
   any emergency in emergencies { directory.continues(number, emergency.number) }
 }
