@@ -1,6 +1,6 @@
 // What each event does to the phones, down to the lines that they're sent. Only claims use this.
 // Each function compares the lines before the event with those after it.
-import ./calls { Activity, Lines }
+import ./calls { Activity, Calls, Lines }
 import ./names { Phone }
 import ./protocol { Notice, Refusal }
 
@@ -18,8 +18,41 @@ pub spec fn tells(
   before.get(phone) is some(was)
     and after.get(phone) is some(line)
     and line.activity == next
+    and line.is_closing == was.is_closing
     and notice.line() returns _
     and line.outbox == was.outbox + notice.line() + "\n"
+}
+
+pub spec fn tells_two(
+  before: Lines,
+  after: Lines,
+  phone: Phone,
+  first: Notice,
+  second: Notice,
+  next: Activity,
+) -> Bool {
+  before.get(phone) is some(was)
+    and after.get(phone) is some(line)
+    and line.activity == next
+    and line.is_closing == was.is_closing
+    and first.line() returns _
+    and second.line() returns _
+    and line.outbox == was.outbox + first.line() + "\n" + second.line() + "\n"
+}
+
+// Whatever was waiting for the phone still is, ahead of anything new.
+pub spec fn keeps_lines(before: Lines, after: Lines, phone: Phone) -> Bool {
+  was = before.get(phone) else return not after.has(phone)
+  after.get(phone) is some(line)
+    and was.outbox.bytes.is_prefix_of(line.outbox.bytes)
+    and line.is_closing == was.is_closing
+}
+
+// Phones may be sent lines, and nothing else about them changes.
+pub spec fn only_tells(before: Lines, after: Lines) -> Bool {
+  every phone: Phone {
+    keeps_lines(before, after, phone) and activity(after, phone) == activity(before, phone)
+  }
 }
 
 // No other phone is sent anything, or has its activity changed.
@@ -47,6 +80,13 @@ pub spec fn is_backed_up(lines: Lines, phone: Phone) -> Bool {
   lines.get(phone) is some(line) and line.outbox.size >= 16 << 10
 }
 
+pub spec fn is_free(lines: Lines, phone: Phone) -> Bool {
+  lines.get(phone) is some(line)
+    and line.activity == :idle
+    and not is_backed_up(lines, phone)
+    and not line.is_closing
+}
+
 // ## Calls
 
 pub spec fn answers(before: Lines, after: Lines, callee: Phone) -> Bool {
@@ -67,15 +107,19 @@ pub spec fn says(before: Lines, after: Lines, speaker: Phone, message: Text) -> 
     and touches_only(before, after, speaker, hearer)
 }
 
-// The phone's call ends, if it has one.
-pub spec fn releases(before: Lines, after: Lines, phone: Phone) -> Bool {
-  if activity(before, phone) is some(:calling(other) | :ringing(other) | :talking(other)) {
-    tells(before, after, other, :ended, :idle) and touches_only(before, after, phone, other)
-  } else {
-    touches_only(before, after, phone, none)
+// The phone's call ends, if it has one. But an emergency call that's ringing it is queued again.
+pub spec fn releases(before: Calls, after: Lines, phone: Phone) -> Bool {
+  match activity(before.lines, phone) {
+    some(:ringing(caller)) if before.emergencies.has(caller) => activity(after, caller) == :queued
+      and after.at(caller).outbox == before.lines.at(caller).outbox
+      and touches_only(before.lines, after, phone, caller)
+    some(:calling(other) | :ringing(other) | :talking(other)) => tells(
+      before.lines, after, other, :ended, :idle,
+    ) and touches_only(before.lines, after, phone, other)
+    some(:idle | :dialing(_, _) | :queued) | none => touches_only(before.lines, after, phone, none)
   }
 }
 
-pub spec fn hangs_up(before: Lines, after: Lines, phone: Phone) -> Bool {
-  releases(before, after, phone) and tells(before, after, phone, :ok, :idle)
+pub spec fn hangs_up(before: Calls, after: Lines, phone: Phone) -> Bool {
+  releases(before, after, phone) and tells(before.lines, after, phone, :ok, :idle)
 }

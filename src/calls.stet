@@ -7,6 +7,7 @@ import ./directory { Keys }
 import ./draft { Desks }
 import ./names { Phone }
 import ./protocol { CallerId, Failure, Notice, Refusal }
+import ./queue_spec
 
 // A phone with this much still to be sent isn't given more. It's never disconnected for that, or a
 // caller could knock an emergency desk off the switch by flooding it.
@@ -70,6 +71,31 @@ pub type Calls {
     }
   }
 
+  // **Never lost.** An emergency call that hasn't been answered is queued or ringing a desk.
+  claim every caller: Phone {
+    if @emergencies.get(caller) is some(call) {
+      call.turn < @next_turn and match @activity(caller) {
+        some(:queued) => call.deadline is none
+        some(:calling(_)) =>
+          not call.has_told_caller and (call.deadline is none or not call.has_told_desks)
+        else => false
+      }
+    } else {
+      @activity(caller) != :queued
+    }
+  }
+
+  // Unless its own caller gives up, it only stops being one if that caller is told why.
+  claim every method except [hang_up, leave] {
+    every caller: Phone {
+      if (old @emergencies).has(caller) and not @emergencies.has(caller) {
+        (@activity(caller) is some(:talking(desk))
+            and call_spec.tells(old @lines, @lines, caller, :connected, :talking(desk)))
+          or call_spec.tells(old @lines, @lines, caller, :failed(:offline), :idle)
+      }
+    }
+  }
+
 pub spec fn Calls.activity(self, phone: Phone) -> Activity? { call_spec.activity(@lines, phone) }
 
 pub spec fn Calls.is_dialing(self, phone: Phone) -> Bool {
@@ -93,6 +119,9 @@ pub fn Calls.register(edit self, phone: Phone) {
 pub fn Calls.start_closing(edit self, phone: Phone) { @lines.at_to_edit(phone).is_closing = true }
 
 pub fn Calls.leave(edit self, edit tx: Tx, phone: Phone) {
+  claim call_spec.releases(old self, @lines, phone) and not @lines.has(phone)
+  claim queue_spec.withdraws(old self, self, phone)
+
   release_other_end(edit @lines, edit @emergencies, edit tx, phone)
   @emergencies.remove(phone)
   @lines.remove(phone)
@@ -109,6 +138,8 @@ pub fn Calls.has_room(self, phone: Phone) -> Bool {
 }
 
 pub fn Calls.is_free(self, phone: Phone) -> Bool {
+  claim result == call_spec.is_free(@lines, phone)
+
   @lines.get(phone) is some(line)
     and line.activity is :idle
     and not line.is_backed_up()
@@ -171,12 +202,20 @@ pub fn Calls.wait_for_key(
 }
 
 pub fn Calls.postpone(edit self, phone: Phone, deadline: MonotonicTime) {
+  claim if (old @lines).get(phone) is some(was) and was.activity is :dialing(keys, _) {
+    identical(@lines.get(phone), Line { ..was, activity: :dialing(keys, deadline) })
+  }
+
+  claim call_spec.touches_only(old @lines, @lines, phone, none)
+    and identical(@emergencies, old @emergencies)
+
   edit activity = @lines.at_to_edit(phone).activity
   if activity is :dialing(keys, _) { activity = :dialing(keys, deadline) }
 }
 
 pub fn Calls.fail_call(edit self, edit tx: Tx, caller: Phone, failure: Failure) {
-  proved require @is_dialing(caller) or @activity(caller) == :queued
+  proved require @is_dialing(caller)
+    or (queue_spec.is_stranded(self, caller) and failure is :offline)
 
   move(edit @lines, edit tx, caller, :idle, :failed(failure))
   @emergencies.remove(caller)
@@ -186,6 +225,11 @@ pub fn Calls.fail_call(edit self, edit tx: Tx, caller: Phone, failure: Failure) 
 
 pub fn Calls.ring(edit self, edit tx: Tx, caller: Phone, callee: Phone, caller_id: CallerId) {
   proved require @is_dialing(caller)
+
+  // **In turn.** An ordinary call never gets a desk that an emergency call waits for.
+  proved require every other: Phone {
+    not (queue_spec.waits_for(self, other, callee) and call_spec.is_free(@lines, callee))
+  }
 
   if not @lines.has(callee) { return @fail_call(edit tx, caller, :offline) }
   if not @is_free(callee) { return @fail_call(edit tx, caller, :busy) }
@@ -211,6 +255,9 @@ pub fn Calls.say(edit self, edit tx: Tx, speaker: Phone, message: Str) {
 }
 
 pub fn Calls.hang_up(edit self, edit tx: Tx, phone: Phone) {
+  claim call_spec.hangs_up(old self, @lines, phone)
+  claim queue_spec.withdraws(old self, self, phone)
+
   release_other_end(edit @lines, edit @emergencies, edit tx, phone)
   @emergencies.remove(phone)
   move(edit @lines, edit tx, phone, :idle, :ok)
@@ -241,6 +288,12 @@ fn release_other_end(edit lines: Lines, edit emergencies: Emergencies, edit tx: 
 
 pub fn Calls.is_queued(self, phone: Phone) -> Bool { @lines.get(phone)?.activity is some(:queued) }
 
+pub fn Calls.emergency_callers(self) -> List<Phone> {
+  claim every phone: Phone { result.has(phone) == @emergencies.has(phone) }
+
+  @emergencies.keys()
+}
+
 pub fn Calls.phone_rung_by(self, caller: Phone) -> Phone? {
   if @lines.at(caller).activity is :calling(callee) { callee } else { none }
 }
@@ -248,6 +301,18 @@ pub fn Calls.phone_rung_by(self, caller: Phone) -> Phone? {
 // Puts a call at the back of the queue. The caller has yet to be told what becomes of it.
 pub fn Calls.queue(edit self, caller: Phone, number: Keys, desks: Desks) {
   proved require @is_dialing(caller)
+  claim every other: Phone {
+    if (old @emergencies).get(other) is some(earlier) {
+      earlier.turn < @emergencies.at(caller).turn
+    }
+  }
+
+  claim @emergencies.get(caller) is some(call)
+    and identical(call, EmergencyCall { number, desks, turn: old @next_turn })
+  claim (old @lines).get(caller) is some(was)
+    and identical(@lines.get(caller), Line { ..was, activity: :queued })
+  claim call_spec.touches_only(old @lines, @lines, caller, none)
+  claim queue_spec.changes_only(old self, self, caller)
 
   @lines.at_to_edit(caller).activity = :queued
   @emergencies.put(caller, EmergencyCall { number, desks, turn: @next_turn })
@@ -255,10 +320,18 @@ pub fn Calls.queue(edit self, caller: Phone, number: Keys, desks: Desks) {
 }
 
 pub fn Calls.set_desks(edit self, caller: Phone, desks: Desks) {
+  claim (old @emergencies).get(caller) is some(was)
+    and identical(@emergencies.get(caller), EmergencyCall { ..was, desks })
+  claim identical(@lines, old @lines) and queue_spec.changes_only(old self, self, caller)
+
   @emergencies.at_to_edit(caller).desks = desks
 }
 
 pub fn Calls.start_waiting(edit self, caller: Phone) {
+  claim (old @emergencies).get(caller) is some(was)
+    and identical(@emergencies.get(caller), EmergencyCall { ..was, deadline: none })
+  claim identical(@lines, old @lines) and queue_spec.changes_only(old self, self, caller)
+
   @emergencies.at_to_edit(caller).deadline = none
 }
 
@@ -271,6 +344,16 @@ pub fn Calls.ring_desk(
   caller_id: CallerId,
   deadline: MonotonicTime,
 ) {
+  proved require queue_spec.may_ring(self, caller, desk)
+  claim queue_spec.rings_desk(
+    old @lines,
+    @lines,
+    caller,
+    (old @emergencies).at(caller).number,
+    desk,
+    caller_id,
+  )
+
   release_other_end(edit @lines, edit @emergencies, edit tx, caller)
   edit call = @emergencies.at_to_edit(caller)
   call = EmergencyCall {
@@ -288,6 +371,14 @@ pub fn Calls.ring_desk(
 
 // Tells a queued caller, and a waiting call's desks, whatever they haven't been told.
 pub fn Calls.announce_wait(edit self, edit tx: Tx, caller: Phone) {
+  claim not queue_spec.is_unannounced(self, caller)
+  claim if not queue_spec.is_unannounced(old self, caller) { identical(self, old self) }
+  claim if old @activity(caller) == :queued and not (old @emergencies).at(caller).has_told_caller {
+    call_spec.tells(old @lines, @lines, caller, :queued, :queued)
+  }
+
+  claim queue_spec.only_announces(old self, self)
+
   call = copy @emergencies.get(caller) else return
   if @is_queued(caller) and not call.has_told_caller {
     tell(edit @lines, edit tx, caller, :queued)
@@ -297,7 +388,11 @@ pub fn Calls.announce_wait(edit self, edit tx: Tx, caller: Phone) {
   if call.is_waiting() and not call.has_told_desks {
     notice = Notice.holding(call.number, caller)
     ringing = @phone_rung_by(caller)
+    spec told = @lines
     for desk in call.desks {
+      invariant call_spec.only_tells(told, @lines)
+        and identical(@lines.get(caller), told.get(caller))
+
       if desk != caller and desk != ringing and @has_room(desk) {
         tell(edit @lines, edit tx, desk, notice)
       }

@@ -1,11 +1,13 @@
 // What dialing does to the phones, down to the lines that they're sent. Only claims use this.
-import ./call_spec { activity, refuses, replies, tells, touches_only }
-import ./calls { Activity, Lines }
+import ./call_spec { activity, is_free, refuses, replies, tells, touches_only }
+import ./calls { Calls, Lines }
 import ./directory { Keys }
+import ./draft { Emergency }
 import ./names { Phone }
 import ./plan { Plan }
 import ./plan_spec
-import ./protocol { Failure }
+import ./protocol { CallerId, Failure }
+import ./queue_spec
 
 pub spec fn starts(before: Lines, after: Lines, phone: Phone, now: MonotonicTime) -> Bool {
   if activity(before, phone) != :idle { return refuses(before, after, phone, :not_idle) }
@@ -56,57 +58,54 @@ pub spec fn finds_no_number(
   gives_up(before, after, phone, if current.draft.declares(phone) { failure } else { :removed })
 }
 
-// The callee rings, unless one of three reasons applies, and then the caller is told which.
+// In an ordinary call, the callee rings unless one of three reasons applies, and then the caller is
+// told which.
 pub spec fn puts_through(
   before: Lines,
   after: Lines,
   current: Plan,
   caller: Phone,
-  dialed: [u8],
+  dialed: Keys,
   callee: Phone,
 ) -> Bool {
-  is_allowed = current.draft.declares(caller)
-    or plan_spec.is_emergency_number(current.draft, caller.site, dialed)
-  if not is_allowed { return gives_up(before, after, caller, :removed) }
+  if plan_spec.is_emergency_number(current.draft, caller.site, dialed) {
+    return gets_help(before, after, current, caller, dialed)
+  }
+
+  if not current.draft.declares(caller) { return gives_up(before, after, caller, :removed) }
   if not before.has(callee) { return gives_up(before, after, caller, :offline) }
   if not is_free(before, callee) { return gives_up(before, after, caller, :busy) }
   tells(before, after, caller, :ringing(callee), :calling(callee))
-    and shows_caller(before, after, current, caller, callee)
+    and (any shown: CallerId {
+      tells(before, after, callee, :incoming(shown), :ringing(caller))
+        and queue_spec.identifies(current, shown, caller, callee)
+    })
     and touches_only(before, after, caller, callee)
 }
 
-// **Calling back.** The number that the callee is sent can be dialed there, and reaches the caller.
-// A caller who has left the plan is shown by name, with no number.
-pub spec fn shows_caller(
+// **Emergencies.** Nothing about the caller keeps the first free desk from ringing. If there's
+// none, the call is queued, and settling it tells the caller whether it can stay there.
+pub spec fn gets_help(
   before: Lines,
   after: Lines,
   current: Plan,
   caller: Phone,
-  callee: Phone,
+  dialed: Keys,
 ) -> Bool {
-  if not current.draft.declares(caller) {
-    return tells(before, after, callee, :incoming(:removed(caller)), :ringing(caller))
+  every emergency: Emergency {
+    if current.draft.declares_emergency(caller.site, emergency) and emergency.number == dialed {
+      if emergency.desks.first_where(desk => is_free(before, desk)) is some(desk) {
+        any shown: CallerId {
+          queue_spec.rings_desk(before, after, caller, dialed, desk, shown)
+            and queue_spec.identifies(current, shown, caller, desk)
+        }
+      } else {
+        activity(after, caller) == :queued
+          and after.at(caller).outbox == before.at(caller).outbox
+          and touches_only(before, after, caller, none)
+      }
+    }
   }
-
-  any number: Keys {
-    tells(before, after, callee, :incoming(:number(number)), :ringing(caller))
-      and names.can_be_dialed(number)
-      and current.reaches(callee.site, number, caller)
-  }
-}
-
-// **Emergencies.** Nothing about the caller keeps a free desk from ringing.
-pub spec fn gets_help(before: Lines, after: Lines, caller: Phone, desk: Phone) -> Bool {
-  if is_free(before, desk) {
-    tells(before, after, caller, :ringing(desk), :calling(desk))
-      and activity(after, desk) == :ringing(caller)
-  } else {
-    gives_up(before, after, caller, if before.has(desk) { :busy } else { :offline })
-  }
-}
-
-pub spec fn is_free(lines: Lines, phone: Phone) -> Bool {
-  activity(lines, phone) == :idle and not call_spec.is_backed_up(lines, phone)
 }
 
 pub spec fn gives_up(before: Lines, after: Lines, caller: Phone, failure: Failure) -> Bool {
@@ -126,24 +125,29 @@ pub spec fn owns_up_to_removal(before: Lines, after: Lines, current: Plan, phone
   not has_ended or current.draft.declares(phone) or gives_up(before, after, phone, :removed)
 }
 
-// What a new plan may do to one phone. It ends no call and disconnects nobody, and a phone goes on
-// dialing unless its keys are now complete. A phone that's idle may be rung by one of those.
+// What a new plan may do to one phone. It disconnects nobody, and a phone goes on dialing unless
+// its keys are now complete. A phone that's idle may be rung by one of those, and calls that wait
+// may get desks or be left with none. Every other call stays as it is.
 pub spec fn carries_over(
-  before: Activity?,
-  after: Activity?,
+  before: Calls,
+  after: Calls,
   previous: Plan,
   next: Plan,
   phone: Phone,
   now: MonotonicTime,
 ) -> Bool {
-  match before {
-    some(:dialing(keys, _)) => match next.look_up(phone.site, keys) {
-      :complete(callee) => after == :calling(callee) or after is some(:idle | :ringing(_))
-      :incomplete if previous.look_up(phone.site, keys) is not :incomplete =>
-        after == :dialing(keys, now + 30s)
-      :unknown | :incomplete | :extendable(_) => after == before
-    }
-    some(:idle) => after is some(:idle | :ringing(_))
-    some(:queued | :calling(_) | :ringing(_) | :talking(_)) | none => after == before
+  some(:dialing(keys, _)) =
+    before.activity(phone) else return queue_spec.carries_on(before, after, phone)
+  doing = after.activity(phone)
+  match next.look_up(phone.site, keys) {
+    :complete(callee) => doing is some(:idle | :ringing(_))
+      or if plan_spec.is_emergency_number(next.draft, phone.site, keys) {
+        doing is some(:queued | :calling(_))
+      } else {
+        doing == :calling(callee) and not queue_spec.waits(after, phone)
+      }
+    :incomplete if previous.look_up(phone.site, keys) is not :incomplete =>
+      doing == :dialing(keys, now + 30s)
+    :unknown | :incomplete | :extendable(_) => doing == before.activity(phone)
   }
 }

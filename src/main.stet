@@ -9,7 +9,9 @@ import server/config
 import server/listener
 import server/saved_state
 import ./admin_session
+import ./calls
 import ./desk_timer
+import ./dispatch
 import ./loading
 import ./phone_session
 import ./saved { database }
@@ -19,6 +21,10 @@ import ./switchboard { Board }
 claim never uses loading.load except [admin_session.handle_connection]
 claim never uses saved.save_plan except [loading.load]
 claim never uses switchboard.Switchboard.install except [loading.load, loading.restore]
+
+// A desk is only rung, or told of a missed call, by the functions that claim what it's shown.
+claim never uses calls.Calls.ring_desk except [dispatch.ring]
+claim never uses calls.Calls.announce_missed except [dispatch.report_missed]
 
 data Options is cli.Cli {
   listen: net.Address,  // where phones connect

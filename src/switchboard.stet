@@ -10,7 +10,9 @@ import ./dispatch
 import ./draft
 import ./names { Phone, SiteName }
 import ./plan { Plan }
+import ./plan_spec
 import ./protocol { Command, Failure, Refusal }
+import ./queue_spec { follows, is_settled, is_settled_apart_from, settles, settles_after }
 
 // How long the switch waits for another key, after keys that are a number and after keys that
 // aren't one yet.
@@ -30,6 +32,10 @@ pub type Switchboard {
       @plan.look_up(phone.site, keys) is not :complete(_)
     }
   }
+
+  // **In turn, and never in silence.** No desk is free while a call waits for it. A queued caller
+  // has been told so, and has a desk that's connected. The desks are those of the plan in force.
+  claim is_settled(@calls) and follows(@calls, @plan)
 
   // Only a new plan changes the plan.
   claim every method except [install] { identical(@plan, old @plan) and @revision == old @revision }
@@ -55,14 +61,7 @@ pub fn Switchboard.install(
     identical(self, old self)
   } else {
     identical(@plan, next) and @revision == revision and every phone: Phone {
-      dial_spec.carries_over(
-        (old @calls).activity(phone),
-        @calls.activity(phone),
-        old @plan,
-        next,
-        phone,
-        now,
-      )
+      dial_spec.carries_over(old @calls, @calls, old @plan, next, phone, now)
     }
   }
 
@@ -76,6 +75,7 @@ pub fn Switchboard.install(
 
 fn announce_removals(edit calls: Calls, edit tx: Tx, previous: Plan, next: Plan) {
   claim every phone: Phone { calls.activity(phone) == (old calls).activity(phone) }
+  claim identical(calls.emergencies, old calls.emergencies)
 
   dropped =
     calls.lines.keys_where((phone, _) => previous.has_phone(phone) and not next.has_phone(phone))
@@ -83,28 +83,20 @@ fn announce_removals(edit calls: Calls, edit tx: Tx, previous: Plan, next: Plan)
 }
 
 fn reread_all_keys(edit calls: Calls, edit tx: Tx, previous: Plan, next: Plan, now: MonotonicTime) {
+  proved require is_settled(calls), follows(calls, next)
+  claim is_settled(calls) and follows(calls, next)
   claim every phone: Phone {
-    dial_spec.carries_over(
-      (old calls).activity(phone),
-      calls.activity(phone),
-      previous,
-      next,
-      phone,
-      now,
-    )
+    dial_spec.carries_over(old calls, calls, previous, next, phone, now)
   }
 
   dialing = calls.dialing_phones()
   for at, phone in dialing {
+    invariant is_settled(calls) and follows(calls, next)
     invariant every other: Phone {
-      dial_spec.carries_over(
-        (old calls).activity(other),
-        calls.activity(other),
-        previous,
-        next,
-        other,
-        now,
-      ) or (calls.activity(other) == (old calls).activity(other) and dialing[at..].has(other))
+      dial_spec.carries_over(old calls, calls, previous, next, other, now)
+        or (calls.is_dialing(other)
+          and calls.activity(other) == (old calls).activity(other)
+          and dialing[at..].has(other))
     }
 
     reread_keys(edit calls, edit tx, phone, previous, next, now)
@@ -122,23 +114,16 @@ fn reread_keys(
   next: Plan,
   now: MonotonicTime,
 ) {
+  proved require is_settled(calls), follows(calls, next)
+  claim is_settled_apart_from(calls, [phone]) and follows(calls, next)
   claim if (old calls).activity(phone) is some(:dialing(keys, _))
       and next.look_up(phone.site, keys) is :complete(callee) {
     dial_spec.puts_through(old calls.lines, calls.lines, next, phone, keys, callee)
   }
 
-  claim dial_spec.carries_over(
-    (old calls).activity(phone),
-    calls.activity(phone),
-    previous,
-    next,
-    phone,
-    now,
-  )
+  claim dial_spec.carries_over(old calls, calls, previous, next, phone, now)
   claim every other: Phone {
-    other == phone
-      or calls.activity(other) == (old calls).activity(other)
-      or ((old calls).activity(other) == :idle and calls.activity(other) == :ringing(phone))
+    other == phone or queue_spec.carries_on(old calls, calls, other)
   }
 
   :dialing(keys, _) = copy calls.lines.at(phone).activity else return
@@ -174,10 +159,12 @@ pub fn Switchboard.register(edit self, edit tx: Tx, phone: Phone, now: Monotonic
 
   // It inherits no call and no message from the phone that had the extension before.
   claim if succeeds {
-    @calls.lines.get(phone) == calls.Line { activity: :idle, outbox: "" }
+    any joined: Calls {
+      joined.lines.get(phone) == calls.Line { activity: :idle, outbox: "" }
+        and call_spec.touches_only(old @calls.lines, joined.lines, phone, none)
+        and settles_after(old @calls, joined, @calls, phone)
+    }
   }
-
-  claim call_spec.touches_only(old @calls.lines, @calls.lines, phone, none)
 
   if not @plan.has_phone(phone) { fail Refusal.no_such_phone }
   @calls.register(phone)
@@ -188,7 +175,10 @@ pub fn Switchboard.register(edit self, edit tx: Tx, phone: Phone, now: Monotonic
 pub fn Switchboard.start_closing(edit self, phone: Phone) { @calls.start_closing(phone) }
 
 pub fn Switchboard.leave(edit self, edit tx: Tx, phone: Phone, now: MonotonicTime) {
-  claim call_spec.releases(old @calls.lines, @calls.lines, phone) and not @calls.lines.has(phone)
+  claim not @calls.lines.has(phone) and any released: Calls {
+    call_spec.releases(old @calls, released.lines, phone)
+      and queue_spec.follows_parting(old @calls, released, @calls, phone)
+  }
 
   dispatch.leave(edit @calls, edit tx, @plan, phone, now)
 }
@@ -199,10 +189,11 @@ pub fn Switchboard.is_overfull(self, phone: Phone) -> Bool { @calls.is_overfull(
 
 pub fn Switchboard.take_output(edit self, edit tx: Tx, phone: Phone, now: MonotonicTime) -> Text {
   // A phone gets its own lines, in order and once.
-  claim (old @calls.lines).get(phone) is some(was)
-    and result == was.outbox
-    and @calls.lines.get(phone) == calls.Line { activity: was.activity, outbox: "" }
-  claim call_spec.touches_only(old @calls.lines, @calls.lines, phone, none)
+  claim (old @calls.lines).get(phone) is some(was) and result == was.outbox and any emptied: Calls {
+    emptied.lines.get(phone) == calls.Line { ..was, outbox: "" }
+      and call_spec.touches_only(old @calls.lines, emptied.lines, phone, none)
+      and settles_after(old @calls, emptied, @calls, phone)
+  }
 
   was_backed_up = not @calls.has_room(phone)
   output = @calls.take_output(phone)
@@ -218,21 +209,37 @@ pub fn Switchboard.refuse(edit self, edit tx: Tx, phone: Phone, refusal: Refusal
 
 // ## Commands
 
-// Adds exactly one reply to the phone's outbox.
+// Adds one reply to the phone's outbox, ahead of any call that the command frees it for.
 pub fn Switchboard.run(edit self, edit tx: Tx, phone: Phone, command: Command, now: MonotonicTime) {
   spec before = old @calls.lines
   claim match command {
     :dial => dial_spec.starts(before, @calls.lines, phone, now)
-    :key(key) => dial_spec.presses(before, @calls.lines, @plan, phone, key, now)
-    :finish => dial_spec.finishes(before, @calls.lines, @plan, phone)
+    :key(key) => any pressed: Calls {
+      dial_spec.presses(before, pressed.lines, @plan, phone, key, now)
+        and settles_after(old @calls, pressed, @calls, phone)
+    }
+    :finish => any finished: Calls {
+      dial_spec.finishes(before, finished.lines, @plan, phone)
+        and settles_after(old @calls, finished, @calls, phone)
+    }
     :answer => call_spec.answers(before, @calls.lines, phone)
     :say(message) => call_spec.says(before, @calls.lines, phone, message)
-    :hang_up => call_spec.hangs_up(before, @calls.lines, phone)
+    :hang_up => any released: Calls {
+      call_spec.hangs_up(old @calls, released.lines, phone)
+        and queue_spec.follows_parting(old @calls, released, @calls, phone)
+    }
   }
 
   claim if command is :finish
       or (command is :key(key) and not dial_spec.ends_emergency_number(before, @plan, phone, key)) {
     dial_spec.owns_up_to_removal(before, @calls.lines, @plan, phone)
+  }
+
+  // Nothing that one phone does disturbs another that's dialing.
+  claim every other: Phone {
+    if other != phone and (old @calls).is_dialing(other) {
+      @calls.activity(other) == (old @calls).activity(other)
+    }
   }
 
   match command {
@@ -261,12 +268,30 @@ fn Switchboard.dialed_by(self, phone: Phone) -> Keys {
 }
 
 fn Switchboard.press(edit self, edit tx: Tx, phone: Phone, key: u8, now: MonotonicTime) {
+  claim if (old @calls).is_dialing(phone) {
+    succeeds and any pressed: Calls {
+      dial_spec.presses(old @calls.lines, pressed.lines, @plan, phone, key, now)
+        and settles_after(old @calls, pressed, @calls, phone)
+    }
+  } else {
+    fails Refusal.not_dialing and identical(self, old self)
+  }
+
+  claim if not dial_spec.ends_emergency_number(old @calls.lines, @plan, phone, key) {
+    dial_spec.owns_up_to_removal(old @calls.lines, @calls.lines, @plan, phone)
+  }
+
   keys = @dialed_by(phone) + [key]
   match @plan.look_up(phone.site, keys) {
-    :unknown => @fail_dialing(edit tx, phone, :unknown)
+    :unknown => fail_dialing(edit @calls, edit tx, @plan, phone, :unknown)
     :incomplete => @calls.wait_for_key(edit tx, phone, keys, now + incomplete_timeout, :more)
     :extendable(_) => @calls.wait_for_key(edit tx, phone, keys, now + extendable_timeout, :waiting)
     :complete(callee) => put_through(edit @calls, edit tx, @plan, phone, keys, callee, now)
+  }
+
+  prove dial_spec.presses(old @calls.lines, @calls.lines, @plan, phone, key, now)
+  prove if not @plan.draft.declares(phone) and @calls.activity(phone) == :idle {
+    is_settled(@calls)
   }
 
   dispatch.settle(edit @calls, edit tx, @plan, [phone], now)
@@ -286,7 +311,10 @@ pub fn Switchboard.deadline(self, phone: Phone) -> MonotonicTime? {
 pub fn Switchboard.check_deadline(edit self, edit tx: Tx, phone: Phone, now: MonotonicTime) {
   // Dialing ends when its time is up, and no sooner.
   claim if (old @calls).activity(phone) is some(:dialing(_, deadline)) and now >= deadline {
-    dial_spec.finishes(old @calls.lines, @calls.lines, @plan, phone)
+    any finished: Calls {
+      dial_spec.finishes(old @calls.lines, finished.lines, @plan, phone)
+        and settles_after(old @calls, finished, @calls, phone)
+    }
   } else {
     identical(self, old self)
   }
@@ -305,23 +333,36 @@ fn Switchboard.finish_dialing(
   keys: Keys,
   now: MonotonicTime,
 ) {
-  proved require @calls.is_dialing(phone)
+  proved require @calls.activity(phone) is some(:dialing(dialed, _)) and dialed == keys
+  claim any finished: Calls {
+    dial_spec.finishes(old @calls.lines, finished.lines, @plan, phone)
+      and settles_after(old @calls, finished, @calls, phone)
+  }
+
+  claim dial_spec.owns_up_to_removal(old @calls.lines, @calls.lines, @plan, phone)
 
   match @plan.look_up(phone.site, keys) {
-    :unknown => @fail_dialing(edit tx, phone, :unknown)
-    :incomplete => @fail_dialing(edit tx, phone, :incomplete)
+    :unknown => fail_dialing(edit @calls, edit tx, @plan, phone, :unknown)
+    :incomplete => fail_dialing(edit @calls, edit tx, @plan, phone, :incomplete)
     :extendable(callee) | :complete(callee) =>
       put_through(edit @calls, edit tx, @plan, phone, keys, callee, now)
+  }
+
+  prove dial_spec.finishes(old @calls.lines, @calls.lines, @plan, phone)
+  prove if not @plan.draft.declares(phone) and @calls.activity(phone) == :idle {
+    is_settled(@calls)
   }
 
   dispatch.settle(edit @calls, edit tx, @plan, [phone], now)
 }
 
 // A phone that has left the plan is told that instead, since it hasn't simply misdialed.
-fn Switchboard.fail_dialing(edit self, edit tx: Tx, phone: Phone, failure: Failure) {
-  proved require @calls.is_dialing(phone)
+fn fail_dialing(edit calls: Calls, edit tx: Tx, current: Plan, phone: Phone, failure: Failure) {
+  proved require calls.is_dialing(phone), is_settled(calls), follows(calls, current)
+  claim dial_spec.finds_no_number(old calls.lines, calls.lines, current, phone, failure)
+  claim is_settled_apart_from(calls, [phone]) and follows(calls, current)
 
-  @calls.fail_call(edit tx, phone, if @plan.has_phone(phone) { failure } else { :removed })
+  calls.fail_call(edit tx, phone, if current.has_phone(phone) { failure } else { :removed })
 }
 
 fn put_through(
@@ -334,7 +375,15 @@ fn put_through(
   now: MonotonicTime,
 ) {
   proved require calls.is_dialing(caller), current.draft.declares(callee)
+  proved require is_settled(calls), follows(calls, current)
   claim dial_spec.puts_through(old calls.lines, calls.lines, current, caller, dialed, callee)
+  claim calls.emergencies.has(caller)
+    == plan_spec.is_emergency_number(current.draft, caller.site, dialed)
+  claim queue_spec.changes_only(old calls, calls, caller)
+  claim is_settled_apart_from(calls, [caller]) and follows(calls, current)
+  claim every other: Phone {
+    other == caller or queue_spec.carries_on(old calls, calls, other)
+  }
 
   // A phone that has left the plan has no number to be called back on, and may only call for help.
   if current.is_emergency_number(caller.site, dialed) {
@@ -354,5 +403,9 @@ pub fn Switchboard.next_desk_check(self, now: MonotonicTime) -> MonotonicTime {
 }
 
 pub fn Switchboard.check_desks(edit self, edit tx: Tx, now: MonotonicTime) {
+  claim any marked: Calls {
+    queue_spec.marks_overdue(old @calls, marked, now) and settles(marked, @calls)
+  }
+
   dispatch.check_desks(edit @calls, edit tx, @plan, now)
 }

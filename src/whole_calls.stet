@@ -13,6 +13,20 @@ spec fn are_allowed(pauses: [Interval], number: [u8], start: MonotonicTime) -> B
   }
 }
 
+spec fn is_put_through(
+  before: Calls,
+  after: Calls,
+  current: Plan,
+  caller: Phone,
+  number: Keys,
+  callee: Phone,
+) -> Bool {
+  any dialed: Calls {
+    dial_spec.puts_through(before.lines, dialed.lines, current, caller, number, callee)
+      and settles_after(before, dialed, after, caller)
+  }
+}
+
 // **Calling back.** A number that reaches a phone, as every number that's shown does, is put
 // through to that phone. That happens on its last key, or else four seconds later.
 pub fn number_is_put_through(
@@ -29,17 +43,17 @@ pub fn number_is_put_through(
   claim result
 
   now = dial_up_to_last_key(edit board, edit tx, caller, callee, number, pauses, start)
-  var before = copy board.calls.lines
+  var before = copy board.calls
   press_last_key(edit board, edit tx, caller, number, now)
   if board.plan.look_up(caller.site, number) is :extendable(_) {
-    before = copy board.calls.lines
+    before = copy board.calls
     board.check_deadline(edit tx, caller, now + 4s)
   }
 
-  proof_only(dial_spec.puts_through(before, board.calls.lines, board.plan, caller, number, callee))
+  proof_only(is_put_through(before, board.calls, board.plan, caller, number, callee))
 }
 
-// **Emergencies.** A declared emergency number is put through to its phone on its last digit, from
+// **Emergencies.** A declared emergency number is put through to its desks on its last digit, from
 // any phone that's connected, whether or not it or its site is in the plan.
 pub fn emergency_is_put_through(
   edit board: Switchboard,
@@ -56,11 +70,13 @@ pub fn emergency_is_put_through(
   proof plan.emergency_number_works(board.plan, caller.site, emergency)
   (number, desk) = (copy emergency.number.bytes, emergency.phone())
   now = dial_up_to_last_key(edit board, edit tx, caller, desk, number, pauses, start)
-  before = copy board.calls.lines
+  before = copy board.calls
   press_last_key(edit board, edit tx, caller, number, now)
   proof_only(
-    dial_spec.puts_through(before, board.calls.lines, board.plan, caller, number, desk)
-      and dial_spec.gets_help(before, board.calls.lines, caller, desk),
+    any dialed: Calls {
+      dial_spec.gets_help(before.lines, dialed.lines, board.plan, caller, number)
+        and settles_after(before, dialed, board.calls, caller)
+    }
   )
 }
 
@@ -111,14 +127,8 @@ fn press_last_key(
     and keys == number[..number.size - 1]
   claim identical(board.plan, old board.plan)
   claim match board.plan.look_up(caller.site, number) {
-    :complete(callee) => dial_spec.puts_through(
-      old board.calls.lines,
-      board.calls.lines,
-      board.plan,
-      caller,
-      number,
-      callee,
-    )
+    :complete(callee) =>
+      is_put_through(old board.calls, board.calls, board.plan, caller, number, callee)
     :extendable(_) => board.calls.activity(caller) == :dialing(number, now + 4s)
     :unknown | :incomplete => true
   }
