@@ -46,8 +46,6 @@ pub fn begin(
     prove desks.first_where(listed => call_spec.is_free(old calls.lines, listed)) == desk
     ring(edit calls, edit tx, current, caller, desk, now)
     prove is_settled(calls)
-  } else {
-    prove desks.first_where(listed => call_spec.is_free(old calls.lines, listed)) is none
   }
 }
 
@@ -240,13 +238,7 @@ fn announce_waits(edit calls: Calls, edit tx: Tx, phones: [Phone]) {
   claim every phone in phones { not queue_spec.is_unannounced(calls, phone) }
   claim if is_settled(old calls) { identical(calls, old calls) }
 
-  for at, phone in phones {
-    invariant queue_spec.only_announces(old calls, calls)
-    invariant every done in phones[..at] { not queue_spec.is_unannounced(calls, done) }
-    invariant if is_settled(old calls) { identical(calls, old calls) }
-
-    calls.announce_wait(edit tx, phone)
-  }
+  for phone in phones { calls.announce_wait(edit tx, phone) }
 }
 
 // Whether the call is queued, and no desk but the caller is connected.

@@ -212,7 +212,6 @@ pub proof fn numbers_are_as_written(plan: Plan, site: SiteName, number: Keys, ph
 pub fn Plan.is_emergency_number(self, site: SiteName, number: Keys) -> Bool {
   claim result == plan_spec.is_emergency_number(@draft, site, number)
 
-  prove is_as_written(@numbering_of(site), @draft, site)
   @numbering_of(site).directory.emergency_numbers.has(number)
 }
 

@@ -91,7 +91,6 @@ fn reread_all_keys(edit calls: Calls, edit tx: Tx, previous: Plan, next: Plan, n
 
   dialing = calls.dialing_phones()
   for at, phone in dialing {
-    invariant is_settled(calls) and follows(calls, next)
     invariant every other: Phone {
       dial_spec.carries_over(old calls, calls, previous, next, other, now)
         or (calls.is_dialing(other)

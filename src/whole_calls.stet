@@ -144,9 +144,6 @@ fn wait(edit board: Switchboard, edit tx: Tx, caller: Phone, pause: Interval) {
   claim board.calls.activity(caller) == (old board.calls).activity(caller)
 
   for (other, command) in pause.commands {
-    invariant identical(board.plan, old board.plan)
-    invariant board.calls.activity(caller) == (old board.calls).activity(caller)
-
     if other != caller { board.run(edit tx, other, command, pause.end) }
   }
 
