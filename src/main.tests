@@ -1186,6 +1186,22 @@ test "a desk that's backed up isn't rung as it disconnects" {
   })
 }
 
+test "as a desk hangs up, calls that are dialed at that moment don't get it before one that waits" {
+  with_two_desks(() => {
+    connect_call("general/201", "*11*20*", "riverside/20")
+    expect dial("riverside/201", "2222") == "QUEUED"
+    expect dial("riverside/9991", "222") == "MORE" and dial("general/202", "*11*20") == "MORE"
+    expect receive("riverside/20") == "HOLDING 2222 riverside/201"
+    requests = [("riverside/20", "HANGUP"), ("riverside/9991", "KEY 2"), ("general/202", "KEY *")]
+    replies = simulate(only: [], () => tasks.map(requests, ((phone, line)) => send(phone, line)))
+
+    expect replies[1..] == ["QUEUED", "FAILED busy"]
+    expect replies[0].contains("OK\nEMERGENCY 2222 riverside/201\nINCOMING *11*201*")
+    expect replies[0].count("HOLDING 2222 riverside/9991") == 1
+    expect receive("riverside/201") == "RINGING riverside/20"
+  })
+}
+
 test "a desk that connects is rung for the call that's waiting" {
   with_two_desks(() => {
     close("riverside/20")
