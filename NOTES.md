@@ -42,6 +42,7 @@ None.
 - `HOLDING` is sent each time that a call starts to wait and gets no desk. It comes after the lines
   of any other call that the same event gives to that desk. A desk that connects later, or that a
   new plan adds, isn't told of the calls that are holding.
+- An emergency caller gets `RINGING` and `QUEUED` even if it's backed up.
 - A phone is busy while it's dialing, queued, ringing or talking, so calling your own extension
   gives `busy`.
 - An ordinary call rings until one end hangs up or disconnects.

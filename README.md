@@ -25,15 +25,18 @@ encrypted and phones have no passwords, so keep both ports on a network that you
 | `site NAME CODE` | Begins a site. Its code is digits that no other site has |
 | `extensions 201 202 …` | Declares the site's phones |
 | `rule 4XX SITE 2XX` | Dialing 4 and two digits here rings 2 and those digits at SITE. With no Xs, it's a short code |
-| `emergency 999 SITE EXTENSION` | Declares an emergency number for this site, or for all if it comes before the first |
+| `emergency 999 SITE EXTENSION …` | Declares an emergency number and up to eight desks, for this site, or for all if it comes before the first |
 
 - If a number has several meanings, the site's own extension wins, and then the earliest rule.
 - An emergency number rings on its last digit, so a longer number that begins with it can't be
   dialed. A plan is refused if a shorter number begins an emergency number, or if the same digits
   lead to another phone.
+- Each desk has to be declared, and listed once. Two lines that give a site the same emergency
+  number need the same list. For precedence, reports and `BREAKS`, the number's phone is its first
+  desk.
 - Every phone also has a *full number*, `*CODE*EXTENSION*`, which works at every site.
-- A caller is shown by the receiving site's shortest number for them that isn't hidden behind a
-  shorter one. If there's none, they're shown by their full number.
+- A caller is shown by the receiving site's shortest number for them that's neither hidden behind a
+  shorter one nor an emergency number. If there's none, they're shown by their full number.
 
 A plan may have 1 MiB of text, 500 sites, 20,000 extensions, 10,000 rules, and a million numbers
 once its rules are applied. A number has up to 16 digits. A million six-digit numbers load in about
@@ -59,6 +62,7 @@ A key is a digit, `*`, or `#` to say that the number is finished. Its reply is o
 | `MORE` | It isn't a number yet. After 30 seconds with no key, dialing fails |
 | `WAITING` | It's a number, but a further digit could change it. It's called after 4 seconds, or at `#` |
 | `RINGING site/extension` | The call has been put through |
+| `QUEUED` | It's an emergency call, and no desk is free yet |
 | `FAILED why` | `unknown`, `incomplete`, `offline`, `busy`, or `removed` if the caller has left the plan |
 
 `HANGUP` also stops dialing, or declines a call.
@@ -73,6 +77,31 @@ A refused line gets `ERR` and a reason. `register_first`, `no_such_phone`, `take
 the connection. Once a phone has registered, `bad_command`, `too_long`, `not_idle`, `not_dialing`,
 `not_ringing`, `not_connected` and `backed_up` leave it and its call as they were.
 
+## Emergency calls
+A call that's dialed by an emergency number rings that number's first free desk. A desk's other
+numbers make ordinary calls. Once an emergency call is answered, it's like any other.
+
+A call *waits* while it's queued. It also waits once it has rung one desk for 15 seconds, though
+that desk goes on ringing and may answer. If its desk declines or disconnects, it waits again. As
+soon as calls that wait have a free desk, the earliest dialed rings the next free one after the one
+that it last rang, going round the list. A desk that was still ringing for it gets `ENDED`.
+
+| Line | Who gets it, and when |
+|-|-|
+| `RINGING site/extension` | The caller, each time that a desk is rung |
+| `QUEUED` | The caller, when it's left ringing no desk. It counts as busy |
+| `FAILED offline` | The caller, when it's ringing no desk and none but itself is connected |
+| `EMERGENCY number site/extension` | A desk that's rung, just before `INCOMING`. It names the caller |
+| `HOLDING number site/extension` | The call's desks, when it starts to wait and gets none, apart from one that it's ringing |
+| `MISSED number site/extension callback` | The call's desks, if the caller hangs up or disconnects before an answer. The callback is the number that this desk would be shown, or `removed` |
+
+`HOLDING` and `MISSED` go neither to the caller nor to a desk that's backed up.
+
+An unanswered call has the desks that the plan in force gives its number, or none if that's no
+longer an emergency number for the caller. A new plan stops no ringing, unless it gives a waiting
+call a free desk. The queue isn't saved, so a restart ends its calls along with the phones'
+connections.
+
 ## Administrators
 Begin with `ADMIN token`. ADMIN_TOKENS holds `name:token` pairs, separated by commas.
 
@@ -82,7 +111,7 @@ Begin with `ADMIN token`. ADMIN_TOKENS holds `name:token` pairs, separated by co
 | `HIDDEN site` | The numbers behind a shorter one, either `after a pause` or `always` |
 | `UNREACHABLE site` | The phones that only a full number reaches from there, and the rules that lead to no phone |
 | `SHOW` | The plan's text |
-| `LOAD`, the plan's lines, `END` | `LOADED revision`, `REFUSED line n: why`, or `BREAKS n` and a line for each number that would stop ringing its phone, or become hidden. One that's hidden `after a pause` counts as ringing its phone, and one that's hidden `always` doesn't |
+| `LOAD`, the plan's lines, `END` | `LOADED revision`, `REFUSED line n: why`, or `BREAKS n` and a line for each number that would stop ringing its phone, become hidden, or change between ordinary and emergency. One that's hidden `after a pause` counts as ringing its phone, and one that's hidden `always` doesn't |
 | `RENUMBER`, the plan's lines, `END` | The same, but it's allowed to break numbers. Try `LOAD` first, to see which |
 
 **`RENUMBER` can give a number to another phone.** Someone who then calls back a number that they
@@ -94,9 +123,9 @@ the same plan should be loaded again. `ERR denied`, `bad_command` and `too_long`
 
 ## What's proved
 These hold for every plan and every state of the calls, of each step that doesn't panic. To *put a
-call through* is to ring the phone, unless it's offline or busy or the caller has left the plan and
-dialed no emergency number, and then to tell the caller which. The `_spec` files in src/ state the
-rules in full.
+call through* is to ring the phone, unless it's offline or busy or the caller has left the plan, and
+then to tell the caller which. For an emergency number, it's to ring the first free desk, or else to
+queue the call. The `_spec` files in src/ state the rules in full.
 
 **The plan** (src/plan.stet). The proofs start from the lines as they were parsed.
 - A site's numbers are exactly those that its extensions, rules and emergency lines give it, in the
@@ -106,19 +135,21 @@ rules in full.
   the plan.
 - Dialed keys are judged complete exactly when they're a number and no longer number begins with
   them, counting both the site's own numbers and the full ones.
-- No plan hides a declared emergency number. That's checked at every load, and the proof is that no
-  plan gets past the check.
+- No plan hides a declared emergency number, lists a desk that isn't declared, or gives a site two
+  lists for one number. That's checked at every load, and the proof is that no plan gets past the
+  check.
 
 **What a phone meets** (src/switchboard.stet). The proofs stop at the lines that are queued for it.
-- A phone can register exactly when its extension is declared and free. It starts with no call, and
-  nothing waiting for it.
+- A phone can register exactly when its extension is declared and free. It starts with no call and
+  nothing waiting for it, though as a desk it may be rung at once.
 - The key that completes a number puts the call through to that number's phone. After any other
   key, the phone gets 30 seconds, or 4 if it has dialed a number, or else is told that no number
   begins that way. No phone is left waiting with a complete number, even by a new plan.
 - A key or a pause that ends the dialing of a phone that has left the plan gets `FAILED removed`,
   unless it's the last digit of an emergency number.
-- The phone that rings is shown a number that can be dialed there, and that leads to the caller. If
-  the caller has left the plan, it's shown `removed` and the caller's names instead.
+- The phone that rings is shown a number that can be dialed there, that leads to the caller, and
+  that's no emergency number. So is a desk that gets `MISSED`. If the caller has left the plan, it's
+  shown as `removed` instead.
 - Dialing such a number, with pauses of under 30 seconds, puts the call through to that phone on the
   last key or 4 seconds later. An emergency number is put through on its last digit, from any
   connected phone, even if it or its site has been dropped. Both hold whatever commands other phones
@@ -126,7 +157,19 @@ rules in full.
 - A phone is in one call at most. A message is queued unchanged for the other end of an answered
   call, and affects nothing else that any phone is sent, except by filling that queue. It can't
   contain a line break.
-- A new plan ends no call and disconnects no phone.
+- A new plan disconnects no phone, and changes no call that's under way unless it's waiting for a
+  desk. One that's ringing a desk goes on ringing one.
+
+**Emergency calls** (src/dispatch.stet, src/calls.stet).
+- Until it's answered or its caller hangs up or disconnects, a call is ringing a desk or queued, or
+  its caller has been sent `FAILED offline`. That happens just when it's queued and no desk but the
+  caller is connected. A caller who's left queued has been sent `QUEUED`.
+- No desk is free while a call waits for it. A call only rings a desk that no earlier call waits
+  for, and an ordinary call only one that no call waits for. It's the call's next free desk, round
+  the list.
+- A call's desks are those that the plan in force lists for its number.
+- A call is given 15 seconds whenever it rings a desk. When the desks are checked, just the calls
+  whose time is up start to wait. That they're checked on time is only tested.
 
 **Changing the plan** (src/loading.stet, src/admin_session.stet).
 - Until a token has been accepted, a connection to the administrators' port can't load a plan, and
@@ -135,8 +178,9 @@ rules in full.
 - A load saves a plan only after it has been accepted, and puts it in force only after it's saved.
 - Unless it's a `RENUMBER`, it also has to pass a comparison with the current plan. If it does, then
   at each site in the plan, every number that led to a phone when dialed without a pause still does,
-  and none becomes hidden. At each site that has a dropped phone, every emergency number also stays
-  one, for the same desk. The comparison runs at every load.
+  and none becomes hidden or changes between ordinary and emergency. An emergency number counts as
+  leading to its first desk. At each site that has a dropped phone, every emergency number also
+  stays one, with the same first desk. The comparison runs at every load.
 
 The proofs assume that Stet's libraries, such as its store and its check of tokens, work as they say.
 
@@ -147,11 +191,13 @@ The proofs assume that Stet's libraries, such as its store and its check of toke
 - That a connection runs each command for the phone that registered, wakes when its time is up, and
   writes out what's queued, even if the phone reads slowly or is partway through a line. The wording
   of the lines, apart from `HEARD` and `INCOMING`.
+- Who gets `HOLDING` and `MISSED`, and when. That a call moves on when its 15 seconds are up, even
+  if its caller isn't reading, and that a desk isn't rung as its connection ends.
 - Which lines a new plan sends, such as `REMOVED`, and that it loses none that were queued. Whole
   calls during which the plan changes. Phones act in random orders against a model, in
   src/switchboard.tests, and at the same time.
 - That a load is compared with the plan that it really replaces, even with two loads at once, and
   with the phones that really are dropped. That an accepted plan survives crashes and disk faults.
 - That a wrong token is refused, and a right one accepted.
-- The largest plans, 200 calls at once, and bursts and floods of messages, on the built program, in
-  test/run.py.
+- The largest plans, 200 calls at once, a queue of thousands, and bursts and floods of messages, on
+  the built program, in test/run.py.
