@@ -151,8 +151,8 @@ const candidates = all_digits()
 
 fn Sample.hides_emergency(self, place: Place) -> Bool {
   meanings = @meanings(place)
-  @emergencies_at(place).any(((emergency, _)) => {
-    meanings[emergency].size > 1 or meanings.any((number, _) => is_longer(emergency, number))
+  @emergencies_at(place).any(((emergency, desk)) => {
+    meanings[emergency][0] != desk or meanings.any((number, _) => is_longer(emergency, number))
   })
 }
 
@@ -351,6 +351,15 @@ test "a plan's refusal, numbers, caller numbers and reports agree with the model
     larger = Sample { ..accepted, emergencies: accepted.emergencies + [emergency] }
     if compare(larger) { accepted = larger }
   }
+}
+
+test "a rule that loses to one for the desk doesn't hide an emergency number" {
+  number = Number { first: 1, second: none, third: none }
+  expect compare(Sample {
+    codes: :apart,
+    statements: [:desk_code(:b, number, :b), :desk_code(:b, number, :a)],
+    emergencies: [Emergency { at: none, number, desk: :b, has_second_desk: false }],
+  })
 }
 
 // ## Changing the plan
