@@ -288,6 +288,12 @@ fn release_other_end(edit lines: Lines, edit emergencies: Emergencies, edit tx: 
 
 pub fn Calls.is_queued(self, phone: Phone) -> Bool { @lines.get(phone)?.activity is some(:queued) }
 
+pub fn Calls.has_emergencies(self) -> Bool {
+  claim result == any caller: Phone { @emergencies.has(caller) }
+
+  @emergencies.any((_, _) => true)
+}
+
 pub fn Calls.emergency_callers(self) -> List<Phone> {
   claim every phone: Phone { result.has(phone) == @emergencies.has(phone) }
 

@@ -195,6 +195,8 @@ pub fn settle(edit calls: Calls, edit tx: Tx, current: Plan, phones: [Phone], no
   claim is_settled(calls) and follows(calls, current)
   claim queue_spec.settles(old calls, calls)
 
+  if not calls.has_emergencies() { return }
+
   // This comes first, since a caller whose call fails may be a desk that another is waiting for.
   fail_stranded(edit calls, edit tx, phones)
   prove is_settled_apart_from(calls, phones) and follows(calls, current)
