@@ -293,7 +293,11 @@ fn Switchboard.press(edit self, edit tx: Tx, phone: Phone, key: u8, now: Monoton
     is_settled(@calls)
   }
 
+  // This names the state that the first claim says exists, which keeps its proof quick.
+  spec between = @calls
+  prove queue_spec.changes_only(old @calls, between, phone)
   dispatch.settle(edit @calls, edit tx, @plan, [phone], now)
+  prove settles_after(old @calls, between, @calls, phone)
 }
 
 // When the switch stops waiting for this phone's next key, if it's dialing.
