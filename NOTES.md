@@ -1,7 +1,9 @@
 # Notes
 
 ## Open questions
-None.
+- A phone is sent `REMOVED` each time that a plan drops it, even if it's backed up. So an
+  administrator who keeps declaring and dropping a phone that isn't reading adds 8 bytes a time to
+  what's waiting for it, without a limit. Should a phone that's backed up get just one?
 
 ## Rules that must always hold
 1. When I've dialed a number that no further digit could change, it rings at once. While a
@@ -20,6 +22,10 @@ None.
    or queued, or I've been told that it failed.
 8. No desk is free while a call waits for it, and no later call, emergency or ordinary, gets that
    desk first.
+9. Marking a rule `shown` never changes which phone a number rings, or when.
+10. A site with no marked rule shows every caller by its shortest number for them that's neither
+    hidden nor an emergency number, or else by their full number.
+11. However often desks decline, what's waiting to go to my phone stays bounded.
 
 ## Other rules
 - A new switch has an empty plan, so no phone can register until one is loaded.
@@ -42,7 +48,12 @@ None.
 - `HOLDING` is sent each time that a call starts to wait and gets no desk. It comes after the lines
   of any other call that the same event gives to that desk. A desk that connects later, or that a
   new plan adds, isn't told of the calls that are holding.
-- An emergency caller gets `RINGING` and `QUEUED` even if it's backed up.
+- While an emergency caller is backed up, it isn't sent `RINGING` or `QUEUED` as its call moves, and
+  those lines aren't made up later. It still gets `CONNECTED`, `FAILED offline` and the line that
+  ends its dialing, even if it's a new plan that ends it. So the last `RINGING` that it got may not
+  name the desk that answers.
+- Two desks that dial their own emergency number at once both stay queued. Each gets `HOLDING`, and
+  can hang up to answer the other.
 - A phone is busy while it's dialing, queued, ringing or talking, so calling your own extension
   gives `busy`.
 - An ordinary call rings until one end hangs up or disconnects.
@@ -51,8 +62,14 @@ None.
   unused part of its pattern hides nothing and delays nothing.
 - A site can't point an emergency number that's for every site at a phone of its own. To have a desk
   at each site, declare the number at each.
-- Of two caller's numbers of the same length, the extension is shown, or else the earlier rule's. It
-  may be a short code, but never an emergency number.
+- A caller is shown by the earliest rule at the receiving site that's marked `shown` and leads to
+  them. Rule 2 outranks the mark, so a rule is passed over for a caller if its number for them is
+  hidden, rings another phone or is an emergency number. The next marked rule is then tried, and
+  after the last they're shown as if none were marked. Such a plan isn't refused.
+- A marked rule that loses its number to an extension or an earlier rule is still used if the winner
+  rings the same phone.
+- Marks aside, of two caller's numbers of the same length, the extension is shown, or else the
+  earlier rule's. It may be a short code, but never an emergency number.
 - `LOAD` may not turn a number from ordinary to emergency, or back.
 - While a dropped phone is connected, each emergency number of its site has to stay one, with the
   same first desk. If nothing else breaks, `BREAKS` lists those that wouldn't, as in
