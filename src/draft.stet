@@ -14,7 +14,8 @@ pub Pattern is Shown {
 }
 
 // Dialing `dialed` rings the extension `target` at `site`. The digits under the Xs carry over.
-pub data Rule { line: Int, dialed: Pattern, site: SiteName, target: Pattern }
+// A rule is marked if its line ends with `shown`.
+pub data Rule { line: Int, dialed: Pattern, site: SiteName, target: Pattern, is_marked: Bool }
   where dialed.wildcards == target.wildcards
 
 // The phones that take an emergency number's calls, in order. Its sites and calls share one list.
@@ -110,7 +111,8 @@ fn Parser.read_statement(edit self, words: [Str]) {
     [] => {}
     ["site", name, code] => @begin_site(name, code)
     ["extensions", _, ..] => for word in words[1..] { @add_extension(word) }
-    ["rule", dialed, site, target] => @add_rule(dialed, site, target)
+    ["rule", dialed, site, target] => @add_rule(dialed, site, target, is_marked: false)
+    ["rule", dialed, site, target, "shown"] => @add_rule(dialed, site, target, is_marked: true)
     ["emergency", number, _, _, ..] => @add_emergency(number, words[2..])
     else => fail @invalid("this isn't a site, extensions, rule or emergency line")
   }
@@ -160,7 +162,7 @@ fn Parser.add_extension(edit self, word: Str) {
   @phone_count += 1
 }
 
-fn Parser.add_rule(edit self, dialed_word: Str, site_word: Str, target_word: Str) {
+fn Parser.add_rule(edit self, dialed_word: Str, site_word: Str, target_word: Str, is_marked: Bool) {
   dialed = @pattern(dialed_word)
   site = @site_name(site_word)
   target = @pattern(target_word)
@@ -169,7 +171,7 @@ fn Parser.add_rule(edit self, dialed_word: Str, site_word: Str, target_word: Str
   }
 
   if @rule_count == max_rules { fail @invalid("a plan has at most {max_rules} rules") }
-  rule = Rule { line: @line, dialed, site, target }
+  rule = Rule { line: @line, dialed, site, target, is_marked }
   @site_to_edit().rules.push(rule)
   @rule_count += 1
 }

@@ -24,6 +24,17 @@ test "a plan is read with its comments and forward references" {
   expect north.emergencies.map(it => "{it.number} {it.phone()}") == ["2222 north/202"]
 }
 
+test "a rule is marked just when it ends with the word shown" {
+  draft = parse("""
+    site shown 1
+      rule 1X shown X shown
+      rule 2X shown X
+      rule 3X shown X # shown
+      rule 4 shown 1 shown# a short code
+    """)
+  expect draft.sites["shown"].rules.map(rule => rule.is_marked) == [true, false, false, true]
+}
+
 test "a mistake is reported with its line" {
   (line, problem) = each([
     ("phone 2", "this isn't a site, extensions, rule or emergency line"),
@@ -38,6 +49,9 @@ test "a mistake is reported with its line" {
     ("rule X1 a X1", "a pattern's Xs come after its digits"),
     ("rule 8XX a X", "both sides of a rule need the same number of Xs"),
     ("rule 8X b X", "there's no site called b"),
+    ("rule 8X b X shown", "there's no site called b"),
+    ("rule 8X a X SHOWN", "this isn't a site, extensions, rule or emergency line"),
+    ("rule 8X a shown", "a number is 1 to 16 digits"),
     ("emergency 999 a 5", "there's no phone a/5"),
     ("emergency 999 a 1 a 5\nextensions 1", "there's no phone a/5"),
     ("emergency 999 a 1 a 2 a 1", "a/1 is listed twice"),

@@ -1261,6 +1261,24 @@ test "a desk that dials its own emergency number rings another desk, if there is
   })
 }
 
+// ## Marked rules
+
+const prefix_rule = "rule 8XXX general XXX"
+const marked_prefix = example_plan.replace(prefix_rule, "{prefix_rule} shown")
+
+test "only a rule can be marked, and only by the one word" {
+  with_example(() => {
+    for extra in ["show", "shown shown"] {
+      expect load(example_plan.replace(prefix_rule, "{prefix_rule} {extra}"))
+        == "REFUSED line 10: this isn't a site, extensions, rule or emergency line"
+    }
+
+    expect load(example_plan.replace("2222 riverside 20", "2222 riverside 20 shown"))
+      == "REFUSED line 12: each desk needs a site and an extension"
+    expect load(marked_prefix) == "LOADED 2"
+  })
+}
+
 // ## Questions about the plan
 
 test "an administrator can ask about each site's numbers" {
