@@ -1266,6 +1266,100 @@ test "a desk that dials its own emergency number rings another desk, if there is
 const prefix_rule = "rule 8XXX general XXX"
 const marked_prefix = example_plan.replace(prefix_rule, "{prefix_rule} shown")
 
+// Makes a call and hangs it up, and returns the number that was shown.
+fn shown_for(caller: Str, number: Str, callee: Str) -> Text {
+  expect dial(caller, number) == "RINGING {callee}"
+  shown = Text(receive(callee).strip_prefix("INCOMING ") else panic("it didn't ring"))
+  expect send(caller, "HANGUP") == "OK" and receive(callee) == "ENDED"
+  shown
+}
+
+test "a caller is shown by a marked rule though there's a shorter number, and both call back" {
+  with_example(() => {
+    expect shown_for("general/201", "71201", "riverside/201") == "401"
+    expect load(marked_prefix) == "LOADED 2"
+    expect shown_for("general/201", "71201", "riverside/201") == "8201"
+    for number in ["8201", "401"] {
+      expect shown_for("riverside/201", number, "general/201") == "71201"
+    }
+  })
+}
+
+test "of two marked rules, the earlier is shown" {
+  with_example(() => {
+    lines = marked_prefix.replace("general 2XX", "general 2XX shown").lines().map(it => Text(it))
+    expect load(lines.join("\n")) == "LOADED 2"
+    expect shown_for("general/202", "71201", "riverside/201") == "8202"
+
+    swapped = lines[..9] + [lines[10], lines[9]] + lines[11..]
+    expect load(swapped.join("\n")) == "LOADED 3"
+    expect shown_for("general/202", "71201", "riverside/201") == "402"
+    expect shown_for("general/100", "71201", "riverside/201") == "8100"
+  })
+}
+
+test "a marked rule may lead to its own site, and changes nothing for other callers or sites" {
+  with_example(() => {
+    expect load(example_plan.replace("# a prefix", "\nrule 5XXX general XXX shown")) == "LOADED 2"
+    expect shown_for("general/202", "100", "general/100") == "5202"
+    expect shown_for("general/201", "100", "general/100") == "5201"
+    expect shown_for("riverside/201", "8100", "general/100") == "71201"
+    expect shown_for("riverside/20", "8100", "general/100") == "*11*20*"
+    expect shown_for("general/201", "71201", "riverside/201") == "401"
+  })
+}
+
+test "each desk is shown an emergency caller, and a missed call, by its own site's marks" {
+  with_example(() => {
+    expect load(marked_prefix.replace("999 general 100", "999 general 100 riverside 20"))
+      == "LOADED 2"
+    expect dial("general/201", "999") == "RINGING general/100"
+    expect send("general/100", "HANGUP") == "EMERGENCY 999 general/201\nINCOMING 201\nOK"
+    expect receive("riverside/20") == "EMERGENCY 999 general/201\nINCOMING 8201"
+    expect send("general/201", "HANGUP") == "RINGING riverside/20\nOK"
+    expect_lines([
+      ("riverside/20", "ENDED\nMISSED 999 general/201 8201"),
+      ("general/100", "MISSED 999 general/201 201"),
+    ])
+  })
+}
+
+fn all_reports() -> List<Text> {
+  ["AMBIGUOUS", "HIDDEN", "UNREACHABLE"].flat_map(question => {
+    ["general", "riverside"].map(site => send("admin", "{question} {site}"))
+  })
+}
+
+test "a mark changes no report, outlasts a restart, and can be removed by LOAD" {
+  with_example(() => {
+    reports = all_reports()
+    expect load(marked_prefix.trim_end()) == "LOADED 2"
+    expect all_reports() == reports
+
+    for phone in example_phones { close(phone) }
+    close("admin")
+    power_loss()
+    start([])
+    sign_in("admin")
+    register(example_phones)
+    expect plan_is(marked_prefix.trim_end())
+    expect shown_for("general/201", "71201", "riverside/201") == "8201"
+
+    expect load(example_plan) == "LOADED 3"
+    expect shown_for("general/201", "71201", "riverside/201") == "401"
+  })
+}
+
+test "a number that a mark showed can't be hidden by LOAD, even once the mark is gone" {
+  with_example(() => {
+    expect load(marked_prefix) == "LOADED 2"
+    expect shown_for("general/201", "71201", "riverside/201") == "8201"
+    expect load(example_plan) == "LOADED 3"
+    expect load("{example_plan}extensions 820")
+      == "BREAKS 2\n8201 for general/201 at riverside\n8202 for general/202 at riverside"
+  })
+}
+
 test "only a rule can be marked, and only by the one word" {
   with_example(() => {
     for extra in ["show", "shown shown"] {

@@ -2,6 +2,7 @@
 import ./directory { Directory, Keys, Verdict }
 import ./draft { Desks, Draft, Emergency, InvalidPlan }
 import ./full_numbers
+import ./marked_numbers { MarkedNumbers }
 import ./names { Phone, SiteName }
 import ./numbering { Meaning, Numbering }
 import ./plan_spec
@@ -15,6 +16,7 @@ pub type Plan {
   // What's left to dial at a site that has been dropped: the emergency numbers for every site.
   pub readonly dropped_sites: Numbering,
   pub readonly full_numbers: Directory,
+  pub readonly marked_numbers: Map<SiteName, MarkedNumbers>,
 }
   claim every number, _ in @full_numbers.numbers {
     names.is_full_number(number) and names.can_be_dialed(number)
@@ -52,6 +54,7 @@ pub fn Plan.empty() -> Plan {
     sites: Map(),
     dropped_sites: Numbering.empty(),
     full_numbers: Directory(Map()),
+    marked_numbers: Map(),
   }
 }
 
@@ -68,7 +71,26 @@ pub fn Plan.new(written: Draft, number_limit: Size = max_numbers) -> Plan {
   var sites = Map<SiteName, Numbering>(), room = Room { left: number_limit }
   for name, _ in written.sites { sites[name] = numbering_at(written, name, edit room) }
   dropped_sites = Numbering([], written.emergencies)
-  Plan { draft: written, sites, dropped_sites, full_numbers: full_numbers.of(written) }
+  marked = marked_numbers_at(written, sites)
+  Plan {
+    draft: written,
+    sites,
+    dropped_sites,
+    full_numbers: full_numbers.of(written),
+    marked_numbers: marked,
+  }
+}
+
+fn marked_numbers_at(
+  written: Draft,
+  sites: Map<SiteName, Numbering>,
+) -> Map<SiteName, MarkedNumbers> {
+  var marked = Map<SiteName, MarkedNumbers>()
+  for name, local in sites {
+    marked[name] = marked_numbers.of(written, written.sites[name].rules, local.directory)
+  }
+
+  marked
 }
 
 fn numbering_at(written: Draft, name: SiteName, edit room: Room) -> Numbering {
@@ -238,8 +260,9 @@ pub proof fn full_number_works(plan: Plan, site: SiteName, phone: Phone, number:
   claim plan.rings_at_once(site, number, phone)
 }
 
-// The number that a phone at `site` shows for a call from `caller`. It's the site's shortest number
-// for the caller that's neither hidden nor an emergency number, or else the caller's full number.
+// The number that a phone at `site` shows for a call from `caller`. Of the site's numbers for the
+// caller that are neither hidden nor emergency numbers, it's the earliest marked rule's, or else
+// the shortest. If there are none, it's the caller's full number.
 pub fn Plan.caller_number(self, site: SiteName, caller: Phone) -> Keys? {
   // **Calling back.** The number that's shown reaches the caller, and there's always one to show.
   claim if result is some(number) { @reaches(site, number, caller) }
@@ -258,7 +281,9 @@ pub fn Plan.caller_number(self, site: SiteName, caller: Phone) -> Keys? {
   }
 
   local = try @sites.get(site)
-  local.directory.callbacks.get(caller) else @full_numbers.callbacks.get(caller)
+  @marked_numbers[site].get(caller)
+    else local.directory.callbacks.get(caller)
+    else @full_numbers.callbacks.get(caller)
 }
 
 // Dialing `number` at `site` leads to `phone`, for a caller who doesn't pause on the way.

@@ -130,6 +130,37 @@ test "a caller whom the site has no number for is shown by their full number" {
   expect shown(plan, "south", phone("north", "21")) == "nothing"
 }
 
+// How site a shows b/20, if these lines follow a's shortest number for it.
+fn shown_after(lines: Str) -> Text {
+  plan = parse("site b 2\nextensions 20 21\nsite a 1\nrule 0 b 20\n{lines}")
+  shown(plan, "a", phone("b", "20"))
+}
+
+test "a caller is shown by the earliest marked rule that leads to them, however long it is" {
+  expect shown_after("rule 8XX b XX") == "0"
+  expect shown_after("rule 8XX b XX shown") == "820"
+  expect shown_after("rule 777 b 20 shown\nrule 6X b 2X shown") == "777"
+  expect shown_after("rule 7 b 21 shown\nrule 6X b 2X shown") == "60"
+  expect shown_after("rule 7 b 21 shown") == "0"
+}
+
+test "a marked rule is passed over if its number wouldn't call back" {
+  obstacle = each(
+    "extensions 820",
+    "rule 820 b 21",
+    "rule 82 b 21",
+    "rule 82 b 20",
+    "emergency 8 b 20",
+    "emergency 820 b 20",
+  )
+  expect shown_after("{obstacle}\nrule 8XX b XX shown") == "0"
+  expect shown_after("{obstacle}\nrule 8XX b XX shown\nrule 7XX b XX shown") == "720"
+}
+
+test "a marked rule is used if its number has to wait, or loses to one for the same phone" {
+  expect shown_after("{each("extensions 8201", "rule 820 b 20")}\nrule 8XX b XX shown") == "820"
+}
+
 // ## Changing the plan
 
 const two_sites = "site a 1\nextensions 10\nrule 8XX b XX\nsite b 2\nextensions 20"
