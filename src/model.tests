@@ -11,9 +11,9 @@ data Number { first: Digit, second: Digit?, third: Digit? }
 
 type Statement =
   | extension(at: Place, Number)
-  | prefix(at: Place, Digit?, to: Place, added: Digit?, wildcards: Digit)
-  | short_code(at: Place, Number, to: Place, Number)
-  | desk_code(at: Place, Number, to: Place)
+  | prefix(at: Place, Digit?, to: Place, added: Digit?, wildcards: Digit, is_marked: Bool)
+  | short_code(at: Place, Number, to: Place, Number, is_marked: Bool)
+  | desk_code(at: Place, Number, to: Place, is_marked: Bool)
 
 // It rings a site's desk, which is extension 0, and perhaps the other site's too. With no place,
 // it's for both sites.
@@ -29,7 +29,7 @@ table Codes     | a: Str | b: Str {
 
 data Sample { codes: Codes, statements: List<Statement>, emergencies: Emergencies }
 
-data Rule { dialed: Text, to: Place, target: Text }
+data Rule { dialed: Text, to: Place, target: Text, is_marked: Bool }
 
 fn digit_text(digit: Digit?) -> Text {
   if digit is some(it) { "{it}" } else { "" }
@@ -61,14 +61,16 @@ fn Sample.extensions(self, place: Place) -> List<Text> {
 
 fn Sample.rules(self, place: Place) -> List<Rule> {
   @statements.filter_map(statement => match statement {
-    :prefix(at, digit, to, added, wildcards) if at == place => {
+    :prefix(at, digit, to, added, wildcards, is_marked) if at == place => {
       xs = "X".repeat(wildcards)
-      Rule { dialed: digit_text(digit) + xs, to, target: digit_text(added) + xs }
+      Rule { dialed: digit_text(digit) + xs, to, target: digit_text(added) + xs, is_marked }
     }
-    :short_code(at, code, to, target) if at == place => {
-      Rule { dialed: code.text(), to, target: target.text() }
+    :short_code(at, code, to, target, is_marked) if at == place => {
+      Rule { dialed: code.text(), to, target: target.text(), is_marked }
     }
-    :desk_code(at, code, to) if at == place => Rule { dialed: code.text(), to, target: "0" }
+    :desk_code(at, code, to, is_marked) if at == place => {
+      Rule { dialed: code.text(), to, target: "0", is_marked }
+    }
     else => none
   })
 }
@@ -84,7 +86,8 @@ fn Sample.lines(self) -> List<Text> {
   for place in Place.all {
     lines.push(@site_line(place))
     for rule in @rules(place) {
-      lines.push("rule {rule.dialed} {rule.to.name} {rule.target}")
+      mark = if rule.is_marked { " shown" } else { "" }
+      lines.push("rule {rule.dialed} {rule.to.name} {rule.target}{mark}")
     }
 
     for extension in @extensions(place) { lines.push("extensions {extension}") }
@@ -243,7 +246,7 @@ fn compare_dropped_site(sample: Sample, real: Plan) {
   }
 }
 
-fn compare_caller_numbers(sample: Sample, real: Plan, place: Place) {
+fn compare_caller_numbers(sample: Sample, real: Plan, unmarked: Plan, place: Place) {
   numbers = sample.numbers(place)
   for full_number, phone in sample.full_numbers() {
     shown = real.caller_number(place.name, phone) else panic("there's no number to show")
@@ -251,10 +254,26 @@ fn compare_caller_numbers(sample: Sample, real: Plan, place: Place) {
       numbers[it] == phone and hider(numbers, it) is none and not sample.is_emergency(place, it)
     })
 
+    usual = unmarked.caller_number(place.name, phone) else panic("there's no number to show")
     if usable.map(number => number.size).min() is some(shortest) {
-      expect usable.has(shown.utf8_lossy()) and shown.size == shortest
+      expect usable.has(usual.utf8_lossy()) and usual.size == shortest
     } else {
-      expect shown == full_number
+      expect usual == full_number
+    }
+
+    marked = sample.rules(place)
+      .filter(rule => rule.is_marked)
+      .flat_map(rule => usable.filter(number => sample.apply(rule, number) == phone))
+    expect shown.utf8_lossy() == (marked.first() else usual.utf8_lossy())
+  }
+}
+
+// LOAD may add or remove the marks, and they change no report.
+fn compare_with_unmarked(real: Plan, unmarked: Plan) {
+  expect real.numbers_broken_by(unmarked) == [] and unmarked.numbers_broken_by(real) == []
+  for place in Place.all {
+    for question in Question.all {
+      expect report(real, place, question) == report(unmarked, place, question)
     }
   }
 }
@@ -328,11 +347,13 @@ fn compare(sample: Sample) -> Bool {
   }
 
   expect not is_harmful and not has_rival_lists
+  unmarked = plan.parse(sample.lines().join("\n").replace(" shown", ""))
+  compare_with_unmarked(real, unmarked)
   compare_dropped_site(sample, real)
   for place in Place.all {
     compare_numbers(sample, real, place)
     compare_full_numbers(sample, real, place)
-    compare_caller_numbers(sample, real, place)
+    compare_caller_numbers(sample, real, unmarked, place)
     compare_ambiguous(sample, real, place)
     compare_hidden(sample, real, place)
     compare_unreachable(sample, real, place)
@@ -357,7 +378,7 @@ test "a rule that loses to one for the desk doesn't hide an emergency number" {
   number = Number { first: 1, second: none, third: none }
   expect compare(Sample {
     codes: :apart,
-    statements: [:desk_code(:b, number, :b), :desk_code(:b, number, :a)],
+    statements: [:desk_code(:b, number, :b, false), :desk_code(:b, number, :a, false)],
     emergencies: [Emergency { at: none, number, desk: :b, has_second_desk: false }],
   })
 }
@@ -430,7 +451,8 @@ test "a change of plan lists just the numbers that would stop ringing their phon
   // Random lines seldom give an emergency number's digits to the same phone.
   for emergency in sample.emergencies.first_items(1) {
     with_help = Sample { ..plain, emergencies: [emergency] }
-    codes = Place.all.map(place => Statement.desk_code(place, emergency.number, emergency.desk))
+    codes =
+      Place.all.map(place => Statement.desk_code(place, emergency.number, emergency.desk, false))
     with_codes = Sample { ..plain, statements: codes + sample.statements }
     compare_change(with_help, with_codes)
     compare_change(with_codes, with_help)
