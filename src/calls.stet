@@ -44,13 +44,17 @@ pub data EmergencyCall {
   turn: Int,  // A call that was dialed earlier has a lower one.
   last_desk: Phone? = none,
   deadline: MonotonicTime? = none,  // When it will start to wait, if it isn't waiting yet.
-  // Whether QUEUED and HOLDING have been sent since a desk was last rung.
+  // Whether QUEUED and HOLDING have been sent since a desk was last rung. They count as sent even
+  // to a phone that was too backed up to get them, so that they aren't made up later.
   has_told_caller: Bool = false,
   has_told_desks: Bool = false,
 }
 
 // A call waits while it's queued, and once it has rung one desk for too long.
 pub fn EmergencyCall.is_waiting(self) -> Bool { @deadline is none }
+
+// Whether the caller has yet to get the line that ends its dialing.
+fn EmergencyCall.is_new(self) -> Bool { @last_desk is none and not @has_told_caller }
 
 // Each is listed under its caller.
 pub type Emergencies = Table<Phone, EmergencyCall>
@@ -341,6 +345,19 @@ pub fn Calls.start_waiting(edit self, caller: Phone) {
   @emergencies.at_to_edit(caller).deadline = none
 }
 
+// Desks can move a call without end, so a caller that's backed up is only told how it began.
+fn tell_progress(
+  edit lines: Lines,
+  edit tx: Tx,
+  caller: Phone,
+  call: EmergencyCall,
+  notice: Notice,
+) {
+  if call.is_new() or not lines.at(caller).is_backed_up() {
+    tell(edit lines, edit tx, caller, notice)
+  }
+}
+
 // Any desk that was still ringing for the call stops.
 pub fn Calls.ring_desk(
   edit self,
@@ -362,6 +379,8 @@ pub fn Calls.ring_desk(
 
   release_other_end(edit @lines, edit @emergencies, edit tx, caller)
   edit call = @emergencies.at_to_edit(caller)
+  @lines.at_to_edit(caller).activity = :calling(desk)
+  tell_progress(edit @lines, edit tx, caller, call, :ringing(desk))
   call = EmergencyCall {
     ..call,
     last_desk: desk,
@@ -370,7 +389,6 @@ pub fn Calls.ring_desk(
     has_told_desks: false,
   }
 
-  move(edit @lines, edit tx, caller, :calling(desk), :ringing(desk))
   tell(edit @lines, edit tx, desk, :emergency(call.number, caller))
   move(edit @lines, edit tx, desk, :ringing(caller), :incoming(caller_id))
 }
@@ -387,7 +405,7 @@ pub fn Calls.announce_wait(edit self, edit tx: Tx, caller: Phone) {
 
   call = copy @emergencies.get(caller) else return
   if @is_queued(caller) and not call.has_told_caller {
-    tell(edit @lines, edit tx, caller, :queued)
+    tell_progress(edit @lines, edit tx, caller, call, :queued)
     @emergencies.at_to_edit(caller).has_told_caller = true
   }
 

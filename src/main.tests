@@ -1145,6 +1145,36 @@ test "a call moves on after fifteen seconds even if its caller has stopped readi
   })
 }
 
+// Has general/100 decline riverside/201's call, and checks that it's rung again each time.
+fn decline(count: Size) {
+  expected = "OK\nEMERGENCY 999 riverside/201\nINCOMING 71201\n".repeat(100)
+  for _ in 0..count / 100 {
+    expect write_bytes("general/100", "HANGUP\n".repeat(100), 100ms).bytes() == expected
+  }
+}
+
+// Returns what was waiting for a caller that read nothing while its call was declined and answered.
+fn lines_after_declines(count: Size) -> Text {
+  expect dial("riverside/201", "999") == "RINGING general/100"
+  expect receive("general/100") == "EMERGENCY 999 riverside/201\nINCOMING 71201"
+  decline(count)
+  expect send("general/100", "ANSWER") == "CONNECTED"
+  lines = receive("riverside/201")
+  expect send("riverside/201", "HANGUP") == "OK" and receive("general/100") == "ENDED"
+  lines
+}
+
+test "once a caller is backed up, declines add nothing to what's waiting for it" {
+  set_time_limit(120s)
+  with_example(() => {
+    lines = lines_after_declines(6_000)
+    kept = lines.count("RINGING")
+    expect 16 << 10 <= lines.size and kept < 6_000
+    expect lines == "RINGING general/100\n".repeat(kept) + "CONNECTED"
+    expect lines_after_declines(7_000) == lines
+  })
+}
+
 test "a new plan stops no ringing, even if it takes the call's desks away" {
   with_two_desks(() => {
     ring_for_too_long()

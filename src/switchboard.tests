@@ -101,6 +101,7 @@ data Call {
   emergency_number: Text? = none,  // It's none once the call has been answered.
   last_desk: Who? = none,
   time_ringing: Duration = 0s,
+  ends_dialing: Bool = false,  // The caller has had no line since its last key.
   owes_reply: Bool = false,
   has_been_held: Bool = false,
 }
@@ -210,7 +211,13 @@ fn Model.is_free(self, who: Who) -> Bool {
 
 fn Model.ring(edit self, caller: Who, dialed: Str, callee: Who) {
   if not @desks(caller, dialed).is_empty() {
-    return @calls.push(Call { caller, callee: none, emergency_number: dialed, owes_reply: true })
+    return @calls.push(Call {
+      caller,
+      callee: none,
+      emergency_number: dialed,
+      ends_dialing: true,
+      owes_reply: true,
+    })
   }
 
   if not @plan.has_phone(phones[caller]) { return @send(caller, "FAILED removed") }
@@ -218,11 +225,11 @@ fn Model.ring(edit self, caller: Who, dialed: Str, callee: Who) {
   if not @is_free(callee) { return @send(caller, "FAILED busy") }
 
   @calls.push(Call { caller, callee })
+  @send(caller, "RINGING {phones[callee]}")
   @show_call(caller, callee)
 }
 
 fn Model.show_call(edit self, caller: Who, callee: Who) {
-  @send(caller, "RINGING {phones[callee]}")
   shown = @show_number(caller, callee) else "removed {phones[caller]}"
   @send(callee, "INCOMING {shown}")
 }
@@ -336,6 +343,10 @@ fn Call.description(self) -> Text {
   "{@emergency_number else panic("it's an emergency call")} {phones[@caller]}"
 }
 
+fn Model.send_progress(edit self, call: Call, line: Str) {
+  if call.ends_dialing or not @backed_up.has(call.caller) { @send(call.caller, line) }
+}
+
 // Looks at every call after every event, where the switch only looks at what has changed.
 fn Model.settle(edit self) {
   while @calls.find_where(call => call.callee is none and @desks_for(call).is_empty()) is some(at) {
@@ -354,12 +365,13 @@ fn Model.settle(edit self) {
       last_desk: desk,
     }
 
+    @send_progress(call, "RINGING {phones[desk]}")
     @send(desk, "EMERGENCY {call.description()}")
     @show_call(call.caller, desk)
   }
 
   for at, call in copy @calls {
-    if call.owes_reply { @send(call.caller, "QUEUED") }
+    if call.owes_reply { @send_progress(call, "QUEUED") }
     if call.is_waiting() and not call.has_been_held {
       for desk in @desks_for(call) {
         if desk != call.callee and not @backed_up.has(desk) {
@@ -368,7 +380,12 @@ fn Model.settle(edit self) {
       }
     }
 
-    @calls[at] = Call { ..call, owes_reply: false, has_been_held: call.is_waiting() }
+    @calls[at] = Call {
+      ..call,
+      ends_dialing: false,
+      owes_reply: false,
+      has_been_held: call.is_waiting(),
+    }
   }
 }
 
@@ -594,6 +611,75 @@ test "a desk that a call moves on from isn't free if it's backed up" {
     (4, :hang_up),
     (3, :catch_up),
   ])
+}
+
+test "a caller that's backed up is told how its dialing ends and how its call does, and no more" {
+  var bench = Bench.start()
+  is_queued = each(false, true)
+  if is_queued {
+    for desk in [3, 4] { _ = bench.run(desk, :dial) }
+  }
+
+  bench.back_up(0)
+  if each(false, true) {
+    bench.act(0, :dial(:emergency))
+  } else {
+    bench.act(0, :dial(:emergency_start))
+    bench.load(:shorter_numbers)
+  }
+
+  // The call is declined, rings for too long, and is queued while its last desk is backed up.
+  for desk in [3, 4, 3] { _ = bench.run(desk, :hang_up) }
+  _ = bench.pause(15s)
+  bench.back_up(4)
+  bench.disconnect(3)
+  _ = bench.run(4, :hang_up)
+  is_answered = each(false, true)
+  if is_answered {
+    bench.reconnect(3)
+    _ = bench.run(3, :answer)
+  } else {
+    bench.disconnect(4)
+  }
+
+  first = if is_queued { "QUEUED" } else { "RINGING b/2" }
+  last = if is_answered { "CONNECTED" } else { "FAILED offline" }
+  output = bench.board.take_output(edit bench.tx, phones[0], bench.now)
+  expect output.ends_with("MORE\n{first}\n{last}\n") and not bench.board.has_output(phones[0])
+}
+
+test "a caller that catches up is told of its call's later moves, but not of those that it missed" {
+  var bench = Bench.start()
+  _ = bench.run(4, :dial)
+  bench.act(0, :dial(:emergency))
+  bench.back_up(0)
+  bench.disconnect(3)
+  bench.catch_up(0)
+  expect bench.pause(15s)[0] == ""
+
+  bench.board.run(edit bench.tx, phones[4], :hang_up, bench.now)
+  expect bench.board.take_output(edit bench.tx, phones[0], bench.now) == "RINGING b/3\n"
+}
+
+// This doesn't ask the model what a phone should get.
+test "however often desks decline, what's waiting for each phone stays bounded" {
+  var bench = Bench.start()
+  for caller in [0, 1, 2] { bench.act(caller, :dial(:emergency)) }
+
+  // Only the desks that decline go on reading, and the other desk is told of every wait.
+  readers: List<Who> = each([[3], [3, 4]])
+  for _ in 0..3_000 {
+    for desk in readers {
+      bench.board.run(edit bench.tx, phones[desk], :hang_up, bench.now)
+      expect bench.board.take_output(edit bench.tx, phones[desk], bench.now).contains("EMERGENCY")
+    }
+
+    bench.now += 15s
+    bench.board.check_desks(edit bench.tx, bench.now)
+  }
+
+  sizes = phones.map(phone => bench.board.take_output(edit bench.tx, phone, bench.now).size)
+  expect sizes[0] >= 16 << 10 and sizes.all(size => size < (16 << 10) + 50)
 }
 
 test "each change of plan is followed by each way to go on dialing" {
