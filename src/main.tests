@@ -1291,6 +1291,26 @@ test "a desk that dials its own emergency number rings another desk, if there is
   })
 }
 
+test "two desks that dial their own number at once are both queued, and either can hang up to answer" {
+  with_two_desks(() => {
+    desks = ["general/100", "riverside/20"]
+    for desk in desks { expect dial(desk, "99") == "MORE" }
+    replies = simulate(only: [], () => tasks.map(desks, desk => send(desk, "KEY 9")))
+    for at, reply in replies {
+      expect reply.lines().sorted().join(", ") == "HOLDING 999 {desks[1 - at]}, QUEUED"
+    }
+
+    wait(1m)
+    expect_lines([])
+    (desk, caller, shown, callback) = each([
+      ("general/100", "riverside/20", "*11*20*", "8100"),
+      ("riverside/20", "general/100", "8100", "*11*20*"),
+    ])
+    expect send(desk, "HANGUP\nANSWER") == "OK\nEMERGENCY 999 {caller}\nINCOMING {shown}\nCONNECTED"
+    expect_lines([(caller, "MISSED 999 {desk} {callback}\nRINGING {desk}\nCONNECTED")])
+  })
+}
+
 // ## Marked rules
 
 const prefix_rule = "rule 8XXX general XXX"
