@@ -2,6 +2,7 @@
 """Runs the built switch with the largest plan and thousands of phones, and kills and restarts it."""
 import os
 import random
+import re
 import resource
 import select
 import socket
@@ -139,6 +140,47 @@ def check_long_queue():
         desk.close()
     for caller in queue[100:]:
         caller.expect("FAILED offline")
+
+
+def check_marked_plan():
+    """Nearly a million numbers are marked, and LOAD may add or remove the marks."""
+    plan = largest_plan(8).replace("rule 800XXX s0 XXX", "rule 7XXX s0 XXX")
+    plan = plan.replace("rule 849XXX s49 XXX", "rule 800XXX s0 XXX")
+    marked = re.sub(r"(?m)^rule 8.*", r"\g<0> shown", plan)
+    admin = sign_in()
+    admin.ask(f"RENUMBER\n{plan}\nEND", "LOADED 6")
+    caller, callee = register(0, 499), register(48, 499)
+    for revision, (source, shown) in enumerate([(marked, "800499"), (plan, "7499")], start=7):
+        admin.ask(f"LOAD\n{source}\nEND", f"LOADED {revision}")
+        dial(caller, "848499", "s48/499")
+        callee.expect(f"INCOMING {shown}")
+        caller.ask("HANGUP", "OK")
+        callee.expect("ENDED")
+
+
+def check_endless_declines():
+    """Once a caller that isn't reading is backed up, declines add nothing to what it's sent."""
+    site = "0" * 31  # A long name fills the caller's socket sooner.
+    plan = f"emergency 999 s{site} 1\nsite s{site} 0\nextensions 1 2"
+    sign_in().ask(f"RENUMBER\n{plan}\nEND", "LOADED 9")
+    desk, caller = register(site, 1), register(site, 2, buffer_size=4096)
+    dial(caller, "999", f"s{site}/1")
+    ring, ringing = f"EMERGENCY 999 s{site}/2\nINCOMING 2\n", f"RINGING s{site}/1"
+    assert desk.input.read(len(ring)) == ring
+
+    # That's all that the system and the switch may hold for the caller, and it's sent twice that.
+    with open("/proc/sys/net/ipv4/tcp_wmem") as limits:
+        room = (int(limits.read().split()[2]) + (128 << 10)) // len(f"{ringing}\n")
+    replies = f"OK\n{ring}" * 100
+    for _ in range(2 * room // 100):
+        desk.send("\n".join(["HANGUP"] * 100))
+        assert desk.input.read(len(replies)) == replies
+    desk.ask("ANSWER", "CONNECTED")
+
+    kept = 0
+    while (line := caller.read()) == ringing:
+        kept += 1
+    assert line == "CONNECTED" and kept <= room, (line, kept)
 
 
 def check_reports(admin, plan):
@@ -312,5 +354,11 @@ try:
     server.wait()
     server = start()
     check_long_queue()
+
+    server.kill()
+    server.wait()
+    server = start()
+    check_marked_plan()
+    check_endless_declines()
 finally:
     server.kill()
