@@ -285,7 +285,8 @@ def check_flooded_phone_is_obeyed():
 def check_unread_replies():
     """A phone that doesn't read its replies is held up, and gets them all even once it's done."""
     phone, sent = register(0, 307, buffer_size=4096), 0
-    phone.socket.setsockopt(socket.SOL_SOCKET, socket.SO_SNDBUF, 4096)
+    # With a tiny buffer this crawls, while TCP backs off from resending to the unread end.
+    phone.socket.setsockopt(socket.SOL_SOCKET, socket.SO_SNDBUF, 256 << 10)
     line = b"HELLO".ljust(99) + b"\n"
     while select.select([], [phone.socket], [], 1)[1]:
         sent += phone.socket.send(line[sent % 100:])
