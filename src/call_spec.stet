@@ -23,6 +23,23 @@ pub spec fn tells(
     and line.outbox == was.outbox + notice.line() + "\n"
 }
 
+// The phone is doing `next` either way, and is sent nothing unless it `is_told`.
+pub spec fn tells_if(
+  is_told: Bool,
+  before: Lines,
+  after: Lines,
+  phone: Phone,
+  notice: Notice,
+  next: Activity,
+) -> Bool {
+  if is_told { return tells(before, after, phone, notice, next) }
+  before.get(phone) is some(was)
+    and after.get(phone) is some(line)
+    and line.activity == next
+    and line.is_closing == was.is_closing
+    and line.outbox == was.outbox
+}
+
 pub spec fn tells_two(
   before: Lines,
   after: Lines,

@@ -346,13 +346,19 @@ pub fn Calls.start_waiting(edit self, caller: Phone) {
 }
 
 // Desks can move a call without end, so a caller that's backed up is only told how it began.
-fn tell_progress(
+fn move_caller(
   edit lines: Lines,
   edit tx: Tx,
   caller: Phone,
   call: EmergencyCall,
+  take activity: Activity,
   notice: Notice,
 ) {
+  spec is_told = call.is_new() or not call_spec.is_backed_up(old lines, caller)
+  claim call_spec.tells_if(is_told, old lines, lines, caller, notice, old activity)
+  claim call_spec.touches_only(old lines, lines, caller, none)
+
+  lines.at_to_edit(caller).activity = activity
   if call.is_new() or not lines.at(caller).is_backed_up() {
     tell(edit lines, edit tx, caller, notice)
   }
@@ -375,12 +381,12 @@ pub fn Calls.ring_desk(
     (old @emergencies).at(caller).number,
     desk,
     caller_id,
+    queue_spec.hears_progress(old self, caller),
   )
 
   release_other_end(edit @lines, edit @emergencies, edit tx, caller)
   edit call = @emergencies.at_to_edit(caller)
-  @lines.at_to_edit(caller).activity = :calling(desk)
-  tell_progress(edit @lines, edit tx, caller, call, :ringing(desk))
+  move_caller(edit @lines, edit tx, caller, call, :calling(desk), :ringing(desk))
   call = EmergencyCall {
     ..call,
     last_desk: desk,
@@ -398,14 +404,21 @@ pub fn Calls.announce_wait(edit self, edit tx: Tx, caller: Phone) {
   claim not queue_spec.is_unannounced(self, caller)
   claim if not queue_spec.is_unannounced(old self, caller) { identical(self, old self) }
   claim if old @activity(caller) == :queued and not (old @emergencies).at(caller).has_told_caller {
-    call_spec.tells(old @lines, @lines, caller, :queued, :queued)
+    call_spec.tells_if(
+      queue_spec.hears_progress(old self, caller),
+      old @lines,
+      @lines,
+      caller,
+      :queued,
+      :queued,
+    )
   }
 
   claim queue_spec.only_announces(old self, self)
 
   call = copy @emergencies.get(caller) else return
   if @is_queued(caller) and not call.has_told_caller {
-    tell_progress(edit @lines, edit tx, caller, call, :queued)
+    move_caller(edit @lines, edit tx, caller, call, :queued, :queued)
     @emergencies.at_to_edit(caller).has_told_caller = true
   }
 

@@ -96,7 +96,7 @@ pub spec fn gets_help(
     if current.draft.declares_emergency(caller.site, emergency) and emergency.number == dialed {
       if emergency.desks.first_where(desk => is_free(before, desk)) is some(desk) {
         any shown: CallerId {
-          queue_spec.rings_desk(before, after, caller, dialed, desk, shown)
+          queue_spec.rings_desk(before, after, caller, dialed, desk, shown, tells_caller: true)
             and queue_spec.identifies(current, shown, caller, desk)
         }
       } else {

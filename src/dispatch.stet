@@ -365,6 +365,7 @@ fn ring(
         (old calls).emergencies.at(caller).number,
         desk,
         shown,
+        queue_spec.hears_progress(old calls, caller),
       )
   }
 

@@ -29,6 +29,10 @@ pub fn meanings_of_rule(plan: Draft, rule: Rule) -> List<Meaning> {
     winner(result, number) == plan_spec.by_rule(plan, rule, number)
   }
 
+  claim every meaning in result {
+    plan_spec.by_rule(plan, rule, meaning.number) == meaning.phone
+  }
+
   var meanings = List<Meaning>()
   for extension in plan.sites[rule.site].extensions {
     if extension.size != rule.target.digits.size + rule.target.wildcards { continue }

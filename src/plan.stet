@@ -28,6 +28,21 @@ pub type Plan {
     @sites.has(name) or is_as_written(@dropped_sites, @draft, name)
   }
   claim @draft.has_emergency_phones()
+  claim has_marked_numbers(@marked_numbers, @draft, @sites)
+
+spec fn has_marked_numbers(
+  marked: Map<SiteName, MarkedNumbers>,
+  written: Draft,
+  sites: Map<SiteName, Numbering>,
+) -> Bool {
+  opaque
+
+  every name, local in sites {
+    marked.get(name) is some(numbers)
+      and written.sites.get(name) is some(site)
+      and marked_numbers.are_those_of(numbers, written, site.rules, local.directory)
+  }
+}
 
 // A site has just the numbers that the draft gives it, and nothing is in an emergency number's way.
 spec fn is_as_written(local: Numbering, written: Draft, name: SiteName) -> Bool {
@@ -85,6 +100,8 @@ fn marked_numbers_at(
   written: Draft,
   sites: Map<SiteName, Numbering>,
 ) -> Map<SiteName, MarkedNumbers> {
+  claim has_marked_numbers(result, written, sites)
+
   var marked = Map<SiteName, MarkedNumbers>()
   for name, local in sites {
     marked[name] = marked_numbers.of(written, written.sites[name].rules, local.directory)
@@ -260,6 +277,12 @@ pub proof fn full_number_works(plan: Plan, site: SiteName, phone: Phone, number:
   claim plan.rings_at_once(site, number, phone)
 }
 
+pub spec fn Plan.prefers(self, site: SiteName, shown: [u8], caller: Phone) -> Bool {
+  @sites.get(site) is some(local)
+    and @draft.sites.get(site) is some(lines)
+    and plan_spec.is_preferred(@draft, local.directory, lines.rules, shown, caller)
+}
+
 // The number that a phone at `site` shows for a call from `caller`. Of the site's numbers for the
 // caller that are neither hidden nor emergency numbers, it's the earliest marked rule's, or else
 // the shortest. If there are none, it's the caller's full number.
@@ -271,12 +294,10 @@ pub fn Plan.caller_number(self, site: SiteName, caller: Phone) -> Keys? {
     names.can_be_dialed(number) and not plan_spec.is_emergency_number(@draft, site, number)
   }
 
-  // It's no longer than any of the site's own numbers that would have done.
-  claim every number: Keys {
-    if @sites.get(site) is some(local)
-        and local.directory.reaches(number, caller)
-        and not plan_spec.is_emergency_number(@draft, site, number) {
-      result is some(shown) and shown.size <= number.size
+  claim if result is some(number) { @prefers(site, number, caller) }
+  claim if @sites.get(site) is some(local) {
+    every number: Keys {
+      if plan_spec.calls_back(local.directory, number, caller) { result is not none }
     }
   }
 

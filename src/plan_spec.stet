@@ -1,5 +1,5 @@
 // What a plan's lines mean, stated a number at a time. Only claims use this.
-import ./directory
+import ./directory { Directory, Keys }
 import ./draft { Draft, Emergency, Rule }
 import ./names { Phone, SiteName }
 
@@ -69,4 +69,64 @@ pub spec fn by_rule(written: Draft, rule: Rule, number: [u8]) -> Phone? {
   }
 
   extension_at(written, rule.site, rule.target.digits + number[fixed.size..])
+}
+
+// ## The caller's number
+
+// The number rings the phone however slowly it's dialed, and is no emergency number.
+pub spec fn calls_back(local: Directory, number: [u8], phone: Phone) -> Bool {
+  local.numbers.get(number) == phone
+    and directory.may_be_shown(local.numbers, local.emergency_numbers, number)
+}
+
+// The rule is marked, and gives the phone this number, which calls back.
+pub spec fn offers(
+  written: Draft,
+  local: Directory,
+  rule: Rule,
+  number: [u8],
+  phone: Phone,
+) -> Bool {
+  rule.is_marked and by_rule(written, rule, number) == phone and calls_back(local, number, phone)
+}
+
+pub spec fn has_no_offer(written: Draft, local: Directory, rules: [Rule], phone: Phone) -> Bool {
+  every at in 0..rules.size {
+    every number: Keys { not offers(written, local, rules[at], number, phone) }
+  }
+}
+
+pub spec fn is_earliest_offer(
+  written: Draft,
+  local: Directory,
+  rules: [Rule],
+  number: [u8],
+  phone: Phone,
+) -> Bool {
+  any at in 0..rules.size {
+    offers(written, local, rules[at], number, phone)
+      and has_no_offer(written, local, rules[..at], phone)
+  }
+}
+
+// A marked rule's number comes first. With none, it's no longer than any of the site's own numbers
+// that would have done.
+pub spec fn is_preferred(
+  written: Draft,
+  local: Directory,
+  rules: [Rule],
+  shown: [u8],
+  caller: Phone,
+) -> Bool {
+  opaque
+
+  if not has_no_offer(written, local, rules, caller) {
+    return is_earliest_offer(written, local, rules, shown, caller)
+  }
+
+  every number: Keys {
+    if calls_back(local, number, caller) {
+      calls_back(local, shown, caller) and shown.size <= number.size
+    }
+  }
 }

@@ -31,6 +31,18 @@ pub spec fn is_unannounced(calls: Calls, caller: Phone) -> Bool {
       or (call.deadline is none and not call.has_told_desks))
 }
 
+// The call has just been dialed, and its caller has yet to get the line that ends its dialing.
+pub spec fn is_owed_reply(calls: Calls, caller: Phone) -> Bool {
+  calls.emergencies.get(caller) is some(call)
+    and call.last_desk is none
+    and not call.has_told_caller
+}
+
+// Whether the caller is sent RINGING and QUEUED.
+pub spec fn hears_progress(calls: Calls, caller: Phone) -> Bool {
+  is_owed_reply(calls, caller) or not call_spec.is_backed_up(calls.lines, caller)
+}
+
 // **In turn.** No desk is free while a call waits for it.
 pub spec fn has_no_idle_desk(calls: Calls) -> Bool {
   every caller: Phone, desk: Phone {
@@ -97,7 +109,8 @@ pub spec fn may_ring(calls: Calls, caller: Phone, desk: Phone) -> Bool {
 }
 
 // **Calling back.** The number can be dialed at `shown_to`, reaches the caller, and is no emergency
-// number. A caller who has left the plan is shown by name, with no number.
+// number. It's the one that the site prefers. A caller who has left the plan is shown by name, with
+// no number.
 pub spec fn identifies(current: Plan, caller_id: CallerId, caller: Phone, shown_to: Phone) -> Bool {
   opaque
 
@@ -105,13 +118,14 @@ pub spec fn identifies(current: Plan, caller_id: CallerId, caller: Phone, shown_
     :number(number) => current.draft.declares(caller)
       and names.can_be_dialed(number)
       and current.reaches(shown_to.site, number, caller)
+      and current.prefers(shown_to.site, number, caller)
       and not plan_spec.is_emergency_number(current.draft, shown_to.site, number)
     :removed(named) => named == caller and not current.draft.declares(caller)
   }
 }
 
-// The caller gets RINGING, and the desk gets EMERGENCY and INCOMING. A desk that was still ringing
-// for the call gets ENDED.
+// The desk gets EMERGENCY and INCOMING, and the caller gets RINGING or nothing. A desk that was
+// still ringing for the call gets ENDED.
 pub spec fn rings_desk(
   before: Lines,
   after: Lines,
@@ -119,8 +133,9 @@ pub spec fn rings_desk(
   number: Keys,
   desk: Phone,
   caller_id: CallerId,
+  tells_caller: Bool,
 ) -> Bool {
-  tells(before, after, caller, :ringing(desk), :calling(desk))
+  call_spec.tells_if(tells_caller, before, after, caller, :ringing(desk), :calling(desk))
     and call_spec.tells_two(
       before,
       after,
