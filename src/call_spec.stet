@@ -97,6 +97,19 @@ pub spec fn is_backed_up(lines: Lines, phone: Phone) -> Bool {
   lines.get(phone) is some(line) and line.outbox.size >= 16 << 10
 }
 
+// The bytes that are waiting for the phone. Unless it's idle, that counts the one line which may
+// end its call, and the longest of those is FAILED offline.
+pub spec fn backlog(lines: Lines, phone: Phone) -> Int {
+  line = lines.get(phone) else return 0
+  line.outbox.size + if line.activity == :idle { 0 } else { 15 }
+}
+
+// **Bounded.** A phone that's backed up stays so, and its backlog doesn't grow.
+pub spec fn adds_no_backlog(before: Lines, after: Lines, phone: Phone) -> Bool {
+  not is_backed_up(before, phone)
+    or (is_backed_up(after, phone) and backlog(after, phone) <= backlog(before, phone))
+}
+
 pub spec fn is_free(lines: Lines, phone: Phone) -> Bool {
   lines.get(phone) is some(line)
     and line.activity == :idle

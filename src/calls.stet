@@ -80,8 +80,9 @@ pub type Calls {
     if @emergencies.get(caller) is some(call) {
       call.turn < @next_turn and match @activity(caller) {
         some(:queued) => call.deadline is none
-        some(:calling(_)) =>
-          not call.has_told_caller and (call.deadline is none or not call.has_told_desks)
+        some(:calling(desk)) => call.last_desk == desk
+          and not call.has_told_caller
+          and (call.deadline is none or not call.has_told_desks)
         else => false
       }
     } else {
@@ -415,6 +416,7 @@ pub fn Calls.announce_wait(edit self, edit tx: Tx, caller: Phone) {
   }
 
   claim queue_spec.only_announces(old self, self)
+  claim queue_spec.spares_all(old self, self)
 
   call = copy @emergencies.get(caller) else return
   if @is_queued(caller) and not call.has_told_caller {
@@ -429,6 +431,7 @@ pub fn Calls.announce_wait(edit self, edit tx: Tx, caller: Phone) {
     for desk in call.desks {
       invariant call_spec.only_tells(told, @lines)
         and identical(@lines.get(caller), told.get(caller))
+      invariant every phone: Phone { call_spec.adds_no_backlog(told, @lines, phone) }
 
       if desk != caller and desk != ringing and @has_room(desk) {
         tell(edit @lines, edit tx, desk, notice)

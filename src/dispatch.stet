@@ -52,6 +52,7 @@ pub fn begin(
 pub fn hang_up(edit calls: Calls, edit tx: Tx, current: Plan, phone: Phone, now: MonotonicTime) {
   proved require is_settled(calls), follows(calls, current)
   claim is_settled(calls) and follows(calls, current)
+  claim queue_spec.spares_others(old calls, calls, phone)
   claim any released: Calls {
     call_spec.hangs_up(old calls, released.lines, phone)
       and queue_spec.follows_parting(old calls, released, calls, phone)
@@ -67,6 +68,7 @@ pub fn hang_up(edit calls: Calls, edit tx: Tx, current: Plan, phone: Phone, now:
 pub fn leave(edit calls: Calls, edit tx: Tx, current: Plan, phone: Phone, now: MonotonicTime) {
   proved require is_settled(calls), follows(calls, current)
   claim is_settled(calls) and follows(calls, current) and not calls.lines.has(phone)
+  claim queue_spec.spares_others(old calls, calls, phone)
   claim any released: Calls {
     call_spec.releases(old calls, released.lines, phone)
       and queue_spec.follows_parting(old calls, released, calls, phone)
@@ -98,6 +100,10 @@ fn report_missed(
   proved require current.draft.declares_all(call.desks)
   claim call_spec.only_tells(old calls.lines, calls.lines)
     and identical(calls.emergencies, old calls.emergencies)
+  claim every phone: Phone {
+    call_spec.adds_no_backlog(old calls.lines, calls.lines, phone)
+  }
+
   claim before Calls.announce_missed(_, _, desk, _, named, callback) {
     named == caller and queue_spec.identifies(current, callback, caller, desk)
   }
@@ -105,6 +111,9 @@ fn report_missed(
   for desk in call.desks {
     invariant call_spec.only_tells(old calls.lines, calls.lines)
       and identical(calls.emergencies, old calls.emergencies)
+    invariant every phone: Phone {
+      call_spec.adds_no_backlog(old calls.lines, calls.lines, phone)
+    }
 
     calls.announce_missed(edit tx, desk, call.number, caller, caller_id(current, desk, caller))
   }
@@ -149,6 +158,10 @@ pub fn next_check(calls: Calls, now: MonotonicTime) -> MonotonicTime {
 pub fn check_desks(edit calls: Calls, edit tx: Tx, current: Plan, now: MonotonicTime) {
   proved require is_settled(calls), follows(calls, current)
   claim is_settled(calls) and follows(calls, current)
+  claim every phone: Phone {
+    call_spec.adds_no_backlog(old calls.lines, calls.lines, phone)
+  }
+
   claim any marked: Calls {
     queue_spec.marks_overdue(old calls, marked, now) and queue_spec.settles(marked, calls)
   }
@@ -194,6 +207,7 @@ pub fn settle(edit calls: Calls, edit tx: Tx, current: Plan, phones: [Phone], no
   proved require is_settled_apart_from(calls, phones), follows(calls, current)
   claim is_settled(calls) and follows(calls, current)
   claim queue_spec.settles(old calls, calls)
+  claim queue_spec.spares_all(old calls, calls)
 
   if not calls.has_emergencies() { return }
 
@@ -222,6 +236,7 @@ fn fail_stranded(edit calls: Calls, edit tx: Tx, phones: [Phone]) {
     queue_spec.fails_if_stranded(old calls, calls, phone, phones)
   }
 
+  claim queue_spec.spares_all(old calls, calls)
   claim if is_settled(old calls) { identical(calls, old calls) }
 
   for at, phone in phones {
@@ -238,6 +253,7 @@ fn fail_stranded(edit calls: Calls, edit tx: Tx, phones: [Phone]) {
 fn announce_waits(edit calls: Calls, edit tx: Tx, phones: [Phone]) {
   claim queue_spec.only_announces(old calls, calls)
   claim every phone in phones { not queue_spec.is_unannounced(calls, phone) }
+  claim queue_spec.spares_all(old calls, calls)
   claim if is_settled(old calls) { identical(calls, old calls) }
 
   for phone in phones { calls.announce_wait(edit tx, phone) }
@@ -287,10 +303,12 @@ fn hand_out(
 ) {
   proved require queue_spec.has_wanted_desks(free, calls), follows(calls, current)
   claim queue_spec.has_no_idle_desk(calls) and queue_spec.only_rings(old calls, calls)
+  claim queue_spec.spares_all(old calls, calls)
   claim if queue_spec.has_no_idle_desk(old calls) { identical(calls, old calls) }
 
   while not free.is_empty() {
     invariant queue_spec.has_wanted_desks(free, calls) and queue_spec.only_rings(old calls, calls)
+    invariant queue_spec.spares_all(old calls, calls)
     invariant if queue_spec.has_no_idle_desk(old calls) { identical(calls, old calls) }
 
     caller = first_in_line(calls, free) else return
@@ -372,6 +390,7 @@ fn ring(
   claim calls.emergencies.at(caller).deadline == now + 15s
     and calls.emergencies.at(caller).last_desk == desk
   claim queue_spec.only_rings(old calls, calls)
+  claim queue_spec.spares_all(old calls, calls)
   claim queue_spec.changes_only(old calls, calls, caller)
 
   calls.ring_desk(edit tx, caller, desk, caller_id(current, desk, caller), now + ring_timeout)

@@ -91,6 +91,8 @@ pub fn Notice.line(self) -> Text {
     result == "INCOMING removed {phone.site}/{phone.extension}"
   }
 
+  claim if self is :ended | :failed(:offline) { result.size <= "FAILED offline".size }
+
   match self {
     :ok => "OK"
     :refused(refusal) => "ERR {refusal.name}"

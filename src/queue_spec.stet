@@ -240,6 +240,26 @@ pub spec fn marks_overdue(before: Calls, after: Calls, now: MonotonicTime) -> Bo
   }
 }
 
+// **Bounded.** The line that ends a caller's dialing is the only one that adds to a backlog.
+pub spec fn spares(before: Calls, after: Calls, phone: Phone) -> Bool {
+  is_owed_reply(before, phone)
+    or (not is_owed_reply(after, phone)
+      and call_spec.adds_no_backlog(before.lines, after.lines, phone))
+}
+
+pub spec fn spares_all(before: Calls, after: Calls) -> Bool {
+  every phone: Phone { spares(before, after, phone) }
+}
+
+// The same of every phone but the one that acted, when none was owed a line.
+pub spec fn spares_others(before: Calls, after: Calls, phone: Phone) -> Bool {
+  opaque
+
+  every other: Phone {
+    other == phone or call_spec.adds_no_backlog(before.lines, after.lines, other)
+  }
+}
+
 // ## The steps of settling
 
 pub spec fn fails_if_stranded(before: Calls, after: Calls, phone: Phone, among: [Phone]) -> Bool {

@@ -155,6 +155,7 @@ pub fn Switchboard.register(edit self, edit tx: Tx, phone: Phone, now: Monotonic
   // **Registering.** Every declared extension can register while it's free, and no other can.
   claim succeeds == (@plan.draft.declares(phone) and not (old @calls.lines).has(phone))
   claim if fails { identical(self, old self) }
+  claim queue_spec.spares_others(old @calls, @calls, phone)
 
   // It inherits no call and no message from the phone that had the extension before.
   claim if succeeds {
@@ -174,6 +175,7 @@ pub fn Switchboard.register(edit self, edit tx: Tx, phone: Phone, now: Monotonic
 pub fn Switchboard.start_closing(edit self, phone: Phone) { @calls.start_closing(phone) }
 
 pub fn Switchboard.leave(edit self, edit tx: Tx, phone: Phone, now: MonotonicTime) {
+  claim queue_spec.spares_others(old @calls, @calls, phone)
   claim not @calls.lines.has(phone) and any released: Calls {
     call_spec.releases(old @calls, released.lines, phone)
       and queue_spec.follows_parting(old @calls, released, @calls, phone)
@@ -187,6 +189,8 @@ pub fn Switchboard.has_output(self, phone: Phone) -> Bool { @calls.has_output(ph
 pub fn Switchboard.is_overfull(self, phone: Phone) -> Bool { @calls.is_overfull(phone) }
 
 pub fn Switchboard.take_output(edit self, edit tx: Tx, phone: Phone, now: MonotonicTime) -> Text {
+  claim queue_spec.spares_others(old @calls, @calls, phone)
+
   // A phone gets its own lines, in order and once.
   claim (old @calls.lines).get(phone) is some(was) and result == was.outbox and any emptied: Calls {
     emptied.lines.get(phone) == calls.Line { ..was, outbox: "" }
@@ -233,6 +237,9 @@ pub fn Switchboard.run(edit self, edit tx: Tx, phone: Phone, command: Command, n
       or (command is :key(key) and not dial_spec.ends_emergency_number(before, @plan, phone, key)) {
     dial_spec.owns_up_to_removal(before, @calls.lines, @plan, phone)
   }
+
+  // **Bounded.** However often a desk declines, it adds to no phone's backlog but its own.
+  claim if command is :hang_up { queue_spec.spares_others(old @calls, @calls, phone) }
 
   // Nothing that one phone does disturbs another that's dialing.
   claim every other: Phone {
@@ -406,6 +413,10 @@ pub fn Switchboard.next_desk_check(self, now: MonotonicTime) -> MonotonicTime {
 }
 
 pub fn Switchboard.check_desks(edit self, edit tx: Tx, now: MonotonicTime) {
+  claim every phone: Phone {
+    call_spec.adds_no_backlog(old @calls.lines, @calls.lines, phone)
+  }
+
   claim any marked: Calls {
     queue_spec.marks_overdue(old @calls, marked, now) and settles(marked, @calls)
   }
