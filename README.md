@@ -25,6 +25,7 @@ encrypted and phones have no passwords, so keep both ports on a network that you
 | `site NAME CODE` | Begins a site. Its code is digits that no other site has |
 | `extensions 201 202 …` | Declares the site's phones |
 | `rule 4XX SITE 2XX` | Dialing 4 and two digits here rings 2 and those digits at SITE. With no Xs, it's a short code |
+| `rule 8XXX SITE XXX shown` | The same, but *marked*: this site shows the callers that it leads to by its numbers |
 | `emergency 999 SITE EXTENSION …` | Declares an emergency number and up to eight desks, for this site, or for all if it comes before the first |
 
 - If a number has several meanings, the site's own extension wins, and then the earliest rule.
@@ -35,12 +36,15 @@ encrypted and phones have no passwords, so keep both ports on a network that you
   number need the same list. For precedence, reports and `BREAKS`, the number's phone is its first
   desk.
 - Every phone also has a *full number*, `*CODE*EXTENSION*`, which works at every site.
-- A caller is shown by the receiving site's shortest number for them that's neither hidden behind a
-  shorter one nor an emergency number. If there's none, they're shown by their full number.
+- A caller is shown by one of the receiving site's numbers that rings them, and that's neither hidden
+  behind a shorter one nor an emergency number. Of those, it's the earliest marked rule's, or else
+  the shortest. If there's none, they're shown by their full number.
+- A mark changes neither precedence nor the reports, and `LOAD` may add or remove it freely.
 
 A plan may have 1 MiB of text, 500 sites, 20,000 extensions, 10,000 rules, and a million numbers
 once its rules are applied. A number has up to 16 digits. A million six-digit numbers load in about
-a second, and need about 1 GB while one plan replaces another. With 16 digits, allow 5 GB.
+a second, and need about 1 GB while one plan replaces another. If all their rules are marked, it's
+about half as much again. With 16 digits, allow 5 GB.
 
 ## Phones
 Each message is a line of UTF-8, of up to 1,024 bytes from a phone. With the example plan:
@@ -95,7 +99,10 @@ that it last rang, going round the list. A desk that was still ringing for it ge
 | `HOLDING number site/extension` | The call's desks, when it starts to wait and gets none, apart from one that it's ringing |
 | `MISSED number site/extension callback` | The call's desks, if the caller hangs up or disconnects before an answer. The callback is the number that this desk would be shown, or `removed` |
 
-`HOLDING` and `MISSED` go neither to the caller nor to a desk that's backed up.
+`HOLDING` and `MISSED` go neither to the caller nor to a desk that's *backed up*, which means that
+16 KiB is waiting to go to it. A caller that's backed up gets `RINGING` or `QUEUED` only as the line
+that ends its dialing, and the others aren't made up later. Its call keeps its place and rings desks
+as usual, and it still gets `CONNECTED` or `FAILED offline`.
 
 An unanswered call has the desks that the plan in force gives its number, or none if that's no
 longer an emergency number for the caller. A new plan stops no ringing, unless it gives a waiting
@@ -138,6 +145,8 @@ queue the call. The `_spec` files in src/ state the rules in full.
 - No plan hides a declared emergency number, lists a desk that isn't declared, or gives a site two
   lists for one number. That's checked at every load, and the proof is that no plan gets past the
   check.
+- Under two plans that differ only in their marks, the same keys ring the same phone, after the same
+  wait, and are an emergency number in both or neither (src/marks_spec.stet).
 
 **What a phone meets** (src/switchboard.stet). The proofs stop at the lines that are queued for it.
 - A phone can register exactly when its extension is declared and free. It starts with no call and
@@ -150,6 +159,9 @@ queue the call. The `_spec` files in src/ state the rules in full.
 - The phone that rings is shown a number that can be dialed there, that leads to the caller, and
   that's no emergency number. So is a desk that gets `MISSED`. If the caller has left the plan, it's
   shown as `removed` instead.
+- Of the site's own numbers that ring the caller and are neither hidden nor emergency numbers, the
+  one that's shown is the earliest marked rule's. If no marked rule gives one, it's a shortest.
+  Which of two that are as short is only tested, and so is showing the full number if there's none.
 - Dialing such a number, with pauses of under 30 seconds, puts the call through to that phone on the
   last key or 4 seconds later. An emergency number is put through on its last digit, from any
   connected phone, even if it or its site has been dropped. Both hold whatever commands other phones
@@ -163,7 +175,12 @@ queue the call. The `_spec` files in src/ state the rules in full.
 **Emergency calls** (src/dispatch.stet, src/calls.stet).
 - Until it's answered or its caller hangs up or disconnects, a call is ringing a desk or queued, or
   its caller has been sent `FAILED offline`. That happens just when it's queued and no desk but the
-  caller is connected. A caller who's left queued has been sent `QUEUED`.
+  caller is connected. A caller is sent `RINGING` when a desk is rung, and `QUEUED` when it's left
+  queued, unless it's backed up and has had the line that ends its dialing.
+- Once a phone is backed up, no other phone adds to what's waiting for it by hanging up, declining,
+  connecting, disconnecting, catching up or letting a call ring. The one exception is a line of up
+  to 15 bytes that leaves it idle. How far the event that backs it up can take it past 16 KiB, and
+  the limit on replies to its own commands, are only tested.
 - No desk is free while a call waits for it. A call only rings a desk that no earlier call waits
   for, and an ordinary call only one that no call waits for. It's the call's next free desk, round
   the list.
@@ -187,17 +204,18 @@ The proofs assume that Stet's libraries, such as its store and its check of toke
 ## What's only tested
 - Parsing a plan and all commands, such as telling `LOAD` from `RENUMBER`. Refusing only the plans
   that should be, which numbers `BREAKS` lists, and the three reports. Generated plans are compared
-  with a slow model, in src/model.tests.
+  with a slow model, in src/model.tests, and with themselves unmarked.
 - That a connection runs each command for the phone that registered, wakes when its time is up, and
   writes out what's queued, even if the phone reads slowly or is partway through a line. The wording
   of the lines, apart from `HEARD` and `INCOMING`.
 - Who gets `HOLDING` and `MISSED`, and when. That a call moves on when its 15 seconds are up, even
-  if its caller isn't reading, and that a desk isn't rung as its connection ends.
+  if its caller isn't reading, and that a desk isn't rung as its connection ends. That a caller
+  who catches up isn't sent the lines that it missed.
 - Which lines a new plan sends, such as `REMOVED`, and that it loses none that were queued. Whole
   calls during which the plan changes. Phones act in random orders against a model, in
   src/switchboard.tests, and at the same time.
 - That a load is compared with the plan that it really replaces, even with two loads at once, and
   with the phones that really are dropped. That an accepted plan survives crashes and disk faults.
 - That a wrong token is refused, and a right one accepted.
-- The largest plans, 200 calls at once, a queue of thousands, and bursts and floods of messages, on
-  the built program, in test/run.py.
+- The largest plans, 200 calls at once, a queue of thousands, endless declines, and bursts and
+  floods of messages, on the built program, in test/run.py.
