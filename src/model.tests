@@ -255,8 +255,10 @@ fn compare_caller_numbers(sample: Sample, real: Plan, unmarked: Plan, place: Pla
     })
 
     usual = unmarked.caller_number(place.name, phone) else panic("there's no number to show")
-    if usable.map(number => number.size).min() is some(shortest) {
-      expect usable.has(usual.utf8_lossy()) and usual.size == shortest
+
+    // They're in order of precedence, so the first of the shortest wins.
+    if usable.min_by(number => number.size) is some(shortest) {
+      expect usual == shortest
     } else {
       expect usual == full_number
     }
