@@ -43,8 +43,8 @@ encrypted and phones have no passwords, so keep both ports on a network that you
 
 A plan may have 1 MiB of text, 500 sites, 20,000 extensions, 10,000 rules, and a million numbers
 once its rules are applied. A number has up to 16 digits. A million six-digit numbers load in about
-a second, and need about 1 GB while one plan replaces another. If all their rules are marked, it's
-about half as much again. With 16 digits, allow 5 GB.
+a second, and need about 1 GB while one plan replaces another. With 16 digits, allow 5 GB. Marking
+every rule adds up to a second and 0.5 GB.
 
 ## Phones
 Each message is a line of UTF-8, of up to 1,024 bytes from a phone. With the example plan:
