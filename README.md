@@ -129,10 +129,18 @@ The first four reply with `OK n` and n lines, or `ERR no_such_site`. A load may 
 the same plan should be loaded again. `ERR denied`, `bad_command` and `too_long` close the connection.
 
 ## What's proved
-These hold for every plan and every state of the calls, of each step that doesn't panic. To *put a
-call through* is to ring the phone, unless it's offline or busy or the caller has left the plan, and
-then to tell the caller which. For an emergency number, it's to ring the first free desk, or else to
-queue the call. The `_spec` files in src/ state the rules in full.
+These hold for every plan and every state of the calls, as long as the switch doesn't panic. The
+`_spec` files in src/ state the rules in full.
+
+The proofs about phones begin when the switch runs a command, and end when a line is queued for a
+phone. So a pause is the time between running two keys, and a line that's "sent" may never arrive.
+The connection in between is only tested, and [REVIEWS.md](REVIEWS.md) lists two bugs in it. A phone
+that's far behind on its reading can have its keys held up and then timed out, even for an emergency
+number. If it disconnects, it can stay in its call for a minute, and messages to it are lost.
+
+To *put a call through* is to ring the phone. If that's offline or busy, or the caller has left the
+plan, the caller is told so instead. For an emergency number, it's to ring the first free desk, or
+else to queue the call. A desk is *free* if it's idle, isn't backed up and isn't disconnecting.
 
 **The plan** (src/plan.stet). The proofs start from the lines as they were parsed.
 - A site's numbers are exactly those that its extensions, rules and emergency lines give it, in the
@@ -143,47 +151,50 @@ queue the call. The `_spec` files in src/ state the rules in full.
 - Dialed keys are judged complete exactly when they're a number and no longer number begins with
   them, counting both the site's own numbers and the full ones.
 - No plan hides a declared emergency number, lists a desk that isn't declared, or gives a site two
-  lists for one number. That's checked at every load, and the proof is that no plan gets past the
-  check.
+  lists for one number. That's checked at every load, and it's proved that no such plan gets past
+  the check.
 - Under two plans that differ only in their marks, the same keys ring the same phone, after the same
   wait, and are an emergency number in both or neither (src/marks_spec.stet).
 
-**What a phone meets** (src/switchboard.stet). The proofs stop at the lines that are queued for it.
+**What a phone meets** (src/switchboard.stet).
 - A phone can register exactly when its extension is declared and free. It starts with no call and
   nothing waiting for it, though as a desk it may be rung at once.
-- The key that completes a number puts the call through to that number's phone. After any other
-  key, the phone gets 30 seconds, or 4 if it has dialed a number, or else is told that no number
-  begins that way. No phone is left waiting with a complete number, even by a new plan.
+- The key that completes a number puts the call through to that number's phone. If no number begins
+  with the keys, the phone is told so. Otherwise it gets 30 seconds for its next key, or 4 if the
+  keys are already a number. No phone is left waiting with a complete number, even by a new plan.
 - A key or a pause that ends the dialing of a phone that has left the plan gets `FAILED removed`,
   unless it's the last digit of an emergency number.
 - The phone that rings is shown a number that can be dialed there, that leads to the caller, and
-  that's no emergency number. So is a desk that gets `MISSED`. If the caller has left the plan, it's
-  shown as `removed` instead.
+  that's no emergency number. A caller who has left the plan is shown as `removed` instead. The same
+  goes for the number that's chosen for `MISSED`, but putting it in that line is only tested.
 - Of the site's own numbers that ring the caller and are neither hidden nor emergency numbers, the
   one that's shown is the earliest marked rule's. If no marked rule gives one, it's a shortest.
   Which of two that are as short is only tested, and so is showing the full number if there's none.
-- Dialing such a number, with pauses of under 30 seconds, puts the call through to that phone on the
-  last key or 4 seconds later. An emergency number is put through on its last digit, from any
-  connected phone, even if it or its site has been dropped. Both hold whatever commands other phones
-  send meanwhile, under one plan (src/whole_calls.stet).
+- Dialing a number that was shown puts the call through to that caller, on the last key or 4 seconds
+  later. An emergency number is put through on its last digit, even if the phone or its site has
+  been dropped. Both are proved for a phone that's idle when it sends `DIAL`, with pauses of under
+  30 seconds and no change of plan. Once it has a dial tone, no other phone's command can get in its
+  way (src/whole_calls.stet).
 - A phone is in one call at most. A message is queued unchanged for the other end of an answered
-  call, and affects nothing else that any phone is sent, except by filling that queue. It can't
-  contain a line break.
-- A new plan disconnects no phone, and changes no call that's under way unless it's waiting for a
-  desk. One that's ringing a desk goes on ringing one.
+  call, or refused if that phone is backed up. It affects nothing else that any phone is sent,
+  except by filling that queue. It can't contain a line break.
+- A new plan disconnects no phone. The only calls under way that it can change are emergency calls
+  that are waiting. If one of those is ringing a desk, it goes on ringing, there or at another.
 
 **Emergency calls** (src/dispatch.stet, src/calls.stet).
 - Until it's answered or its caller hangs up or disconnects, a call is ringing a desk or queued, or
-  its caller has been sent `FAILED offline`. That happens just when it's queued and no desk but the
-  caller is connected. A caller is sent `RINGING` when a desk is rung, and `QUEUED` when it's left
-  queued, unless it's backed up and has had the line that ends its dialing.
-- Once a phone is backed up, no other phone adds to what's waiting for it by hanging up, declining,
-  connecting, disconnecting, catching up or letting a call ring. The one exception is a line of up
-  to 15 bytes that leaves it idle. How far the event that backs it up can take it past 16 KiB, and
-  the limit on replies to its own commands, are only tested.
-- No desk is free while a call waits for it. A call only rings a desk that no earlier call waits
-  for, and an ordinary call only one that no call waits for. It's the call's next free desk, round
-  the list.
+  its caller has been sent `FAILED offline`. It fails just when it's queued and no desk but the
+  caller is connected.
+- A caller is sent `RINGING` when a desk is rung, and `QUEUED` when it's left queued. One that's
+  backed up gets neither, except as the line that ends its dialing.
+- Once a phone is backed up, no other phone adds to its queue by hanging up, declining, connecting,
+  disconnecting, catching up or letting a call ring. The one exception is a line of up to 15 bytes
+  that leaves it idle. A limit on all that waits for a phone isn't proved. The proof leaves out
+  other phones' dialing and answering, new plans, the phone's own commands, the event that backs it
+  up, and the lines that its connection has taken from the queue but not yet written.
+- No desk is free while a call waits for it. An emergency call rings its next free desk, going round
+  the list, and never one that an earlier call waits for. An ordinary call never rings a desk that a
+  call waits for.
 - A call's desks are those that the plan in force lists for its number.
 - A call is given 15 seconds whenever it rings a desk. When the desks are checked, just the calls
   whose time is up start to wait. That they're checked on time is only tested.
@@ -193,21 +204,22 @@ queue the call. The `_spec` files in src/ state the rules in full.
   its session sends only `ERR denied`. The listener's `ERR full` and `ERR too_long` are outside that
   proof. No other code loads a plan, apart from restoring the saved one.
 - A load saves a plan only after it has been accepted, and puts it in force only after it's saved.
-- Unless it's a `RENUMBER`, it also has to pass a comparison with the current plan. If it does, then
-  at each site in the plan, every number that led to a phone when dialed without a pause still does,
-  and none becomes hidden or changes between ordinary and emergency. An emergency number counts as
-  leading to its first desk. At each site that has a dropped phone, every emergency number also
-  stays one, with the same first desk. The comparison runs at every load.
+- Every `LOAD` is compared with the current plan, though a `RENUMBER` isn't. If it passes, then at
+  each site in the plan, every number that led to a phone when dialed without a pause still leads to
+  that phone, and none becomes hidden or changes between ordinary and emergency. At each site that
+  has a dropped phone, every emergency number also stays one. Of an emergency number's desks, only
+  the first is protected, so a `LOAD` may remove the others.
 
-The proofs assume that Stet's libraries, such as its store and its check of tokens, work as they say.
+The proofs assume that Stet's libraries, such as its store and its check of tokens, work as they
+say.
 
 ## What's only tested
 - Parsing a plan and all commands, such as telling `LOAD` from `RENUMBER`. Refusing only the plans
   that should be, which numbers `BREAKS` lists, and the three reports. Generated plans are compared
   with a slow model, in src/model.tests, and with themselves unmarked.
 - That a connection runs each command for the phone that registered, wakes when its time is up, and
-  writes out what's queued, even if the phone reads slowly or is partway through a line. The wording
-  of the lines, apart from `HEARD` and `INCOMING`.
+  writes out what's queued, even if the phone reads slowly or is partway through a line. The two
+  bugs above are exceptions. The wording of the lines, apart from `HEARD` and `INCOMING`.
 - Who gets `HOLDING` and `MISSED`, and when. That a call moves on when its 15 seconds are up, even
   if its caller isn't reading, and that a desk isn't rung as its connection ends. That a caller
   who catches up isn't sent the lines that it missed.
