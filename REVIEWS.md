@@ -87,3 +87,68 @@ None of this showed a bug.
 - A million marked 16-digit numbers, loaded four times: about 4 seconds each, 4.7 GB, and calls held
   up for under half a second. 10,000 marked short codes for 20,000 phones loaded in under 2 seconds.
 - Closing a connection and registering again at once. That got `taken` a few times in a thousand.
+
+## 2027-01-08, at 68a303b
+I found no new bug. I looked where the review above didn't: at the queue while plans change, its
+timers, long queues, the administrators' port and a failing disk. The code hasn't changed since that
+review, so its two bugs stand. I didn't try them again.
+
+### For the owner to decide
+README.md and NOTES.md allow these, but each could hurt someone. I saw each on the built program,
+with example.plan unless it says otherwise. They're numbered on from the eight above.
+
+9. **A desk can answer one emergency caller and get another.** general/201 rang the desk, and
+   general/202 was queued. general/201 hung up 10 ms before the desk sent `ANSWER` and
+   `SAY is this 201?`, and general/202 heard that. The desk's lines did show the change of caller,
+   but `ANSWER` can't say which call it means.
+10. **A desk that has lost its network can't come back, and its calls ring the dead connection.**
+    I left the old connection open and silent, in place of cutting a network. For the minute that I
+    watched, the desk got `taken` and a 999 caller had only `RINGING general/100`. No command lets an
+    administrator free an extension.
+11. **A plain `LOAD` can leave an emergency call with nobody to call back.** With
+    `emergency 999 general 100 riverside 20` and general/100 offline, a call rang riverside/20.
+    Loading example.plan took that desk off the list, and got `LOADED`. The desk went on ringing, but
+    when the caller gave up, it got only `ENDED`, and nobody got `MISSED`. A `RENUMBER` from 999 to
+    112 did the same to a desk that was still listed.
+12. **An orderly restart may not tell the desk who was waiting.** With one call ringing and one
+    queued, SIGTERM gave the desk both `MISSED` lines in one run. In two others it got none, then or
+    after the restart, and the callers got `FAILED offline`.
+13. **A plan can leave a site with no emergency number, without a warning.** With example.plan's
+    first line moved to the end, 999 belongs to riverside alone. As a first plan, that got `LOADED`.
+    At general, the first 9 got `FAILED unknown`, and none of the three reports mentioned it.
+14. **An ordinary call that's only ringing keeps a desk from an emergency call.** A 999 call was
+    still queued behind one after 65 seconds. The desk had been sent one `HOLDING`, and its `ANSWER`
+    took the ordinary call.
+15. **If a desk's connection drops just after it answers, the emergency call is over.** With the two
+    desks of 11, the caller got `CONNECTED` and `ENDED`. The other desk was free, and was told nothing.
+16. **When thousands of queued callers give up together, other calls wait.** With extensions added
+    at riverside, a call to 2222, whose desk was free, took 0.1 s to ring after 1,000 hung up at once.
+    It took 0.8 s after 3,000, 10 s after 10,000 and 16 s after 14,000. With eight desks, 14,000 held
+    a phone up for 25 s.
+
+### What else I tried
+None of this showed a bug.
+- About 7,000 random sessions against a model written from README.md and NOTES.md, in which phones
+  dialed, answered, declined and disconnected while plans were loaded. The two agreed on every line
+  to the phones, over 107,000 rings of a desk, and on 116,000 loads, including each line of 11,000
+  `BREAKS`. The model has no timers or slow readers. It skips a plan that completes several phones'
+  keys at once, and only 20 plans completed one phone's.
+- Calls going round two desks by the real clock, each moving or holding at 15 seconds.
+- Up to 14,000 emergency calls that were dialed and then given up at once. Each desk that kept
+  reading got every `HOLDING` and `MISSED`. A key that was sent in time still counted, though the
+  switch was busy or suspended past its deadline.
+- A `LOAD` that gave 3,500 more desks to 9,500 queued calls, which held phones up for 4 seconds.
+- Dialing 999 and closing or resetting the connection at once. A registered phone always left a
+  `MISSED`. A stream whose every write ends partway through a line, and a line sent a byte at a time.
+- Strangers filling either port with silent connections, half a line or wrong tokens. Phones and
+  administrators still got in, and a desk that was connected stayed so. Empty and nearly right
+  tokens were refused.
+- An administrator that sends a plan and ends its side at once. One that stopped reading a long
+  report for 75 seconds was disconnected, which is the listener's limit.
+- Saves that fail, by a limit on the size of files. They got `ERR not_saved`, a call went on, and the
+  same plan loaded once the limit was lifted. SIGTERM during a large load, which finished and was kept.
+- Sixteen loads of a million numbers at once: one `LOADED`, fifteen `ERR conflict`, and 3.7 GB. Plans
+  with 49,000 emergency numbers or 500 sites, and a report of 980,000 lines, each in under 2 seconds.
+- 400 loads of 1 MB and 30,000 connections, with no growth in memory or in the data folder.
+- Plans with invalid UTF-8, a lone CR, other scripts' digits, `END` in a comment, or a site called
+  `shown`.
