@@ -1311,6 +1311,79 @@ test "two desks that dial their own number at once are both queued, and either c
   })
 }
 
+// ## Phones that are far behind
+
+// A connection that reads only when it's told to, which a named one can't promise.
+type SlowPhone { socket: net.Conn }
+
+fn SlowPhone.register(phone: Str) -> SlowPhone {
+  :ok(socket) = Net.connect("127.0.0.1", 8090) else panic("can't connect")
+  slow = SlowPhone { socket }
+  slow.write("REGISTER {phone.replace("/", " ")}\n")
+  expect slow.read_all() == "REGISTERED {phone}\n"
+  slow
+}
+
+fn SlowPhone.write(self, text: Str) {
+  expect Net.write(@socket, text) is :sent
+  wait(100ms)
+}
+
+// Reads until nothing has come for 100 ms.
+fn SlowPhone.read_all(self) -> Text {
+  var input = List<u8>()
+  while tasks.limit_waits(100ms, () => Net.read(@socket, edit input, 1 << 16)) is :ok(_) {}
+  input.utf8_lossy()
+}
+
+// Returns riverside/201, which is talking to general/201, and how many messages it has yet to read.
+fn back_up() -> (SlowPhone, Size) {
+  slow = SlowPhone.register("riverside/201")
+  expect dial("general/201", "71201") == "RINGING riverside/201"
+  slow.write("ANSWER\n")
+  expect slow.read_all() == "INCOMING 401\nCONNECTED\n" and receive("general/201") == "CONNECTED"
+  (slow, flood("general/201"))
+}
+
+// Has the phone send that many messages, and returns how many the switch passed on.
+fn SlowPhone.chatter(self, count: Size) -> Size {
+  @write("SAY a\n".repeat(count))
+  receive("general/201").count("HEARD a")
+}
+
+// Returns how many messages the phone from `back_up` can send before its commands are held back.
+fn find_brink() -> Size {
+  (slow, _) = back_up()
+  count = slow.chatter(2_000)
+  expect count < 2_000
+  Net.close(slow.socket)
+  wait(1s)
+  expect receive("general/201").ends_with("ENDED")
+  count
+}
+
+const with_202 = example_plan.replace("20 201 9991", "20 201 202 9991")
+
+fn key_lines(keys: Str) -> Text { keys.char_list().map(key => "KEY {key}\n").join("") }
+
+test "keys that are held back for longer than their time still ring the phone that they name" {
+  (keys, delay, replies, to_desk, to_202) = each([
+    ("999", 33s, "MORE\nRINGING general/100", "EMERGENCY 999 riverside/201\nINCOMING 71201", ""),
+    ("202", 6s, "WAITING\nRINGING riverside/202", "", "INCOMING *11*201*"),
+  ])
+  with_plan(with_202, () => {
+    register(["general/100", "general/201", "riverside/20", "riverside/202"])
+    count = find_brink() - 8
+    (slow, _) = back_up()
+    expect slow.chatter(count) == count
+    slow.write("HANGUP\nDIAL\n{key_lines(keys)}")
+    wait(delay)
+    expect slow.read_all().last_bytes(200).cut_text("DIALTONE\n").1 == "MORE\n{replies}\n"
+    expect receive("general/100") == to_desk and receive("riverside/202") == to_202
+    expect receive("riverside/20") == ""
+  })
+}
+
 // ## Marked rules
 
 const prefix_rule = "rule 8XXX general XXX"
