@@ -97,6 +97,11 @@ pub spec fn is_backed_up(lines: Lines, phone: Phone) -> Bool {
   lines.get(phone) is some(line) and line.outbox.size >= 16 << 10
 }
 
+// The phone's commands aren't taken until it has caught up.
+pub spec fn is_held_back(lines: Lines, phone: Phone) -> Bool {
+  lines.get(phone) is some(line) and line.outbox.size >= 20 << 10
+}
+
 // The bytes that are waiting for the phone. Unless it's idle, that counts the one line which may
 // end its call, and the longest of those is FAILED offline.
 pub spec fn backlog(lines: Lines, phone: Phone) -> Int {

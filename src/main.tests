@@ -1384,6 +1384,58 @@ test "keys that are held back for longer than their time still ring the phone th
   })
 }
 
+table Dialed | keys: Str {
+  emergency  | "999"
+  hidden     | "202"
+  extendable | "20"
+  finished   | "20#"
+  full       | "*10*100*"
+  abandoned  | "8"
+}
+
+// How many bad lines follow each key. With many, the later keys are still in the socket.
+table Noise | count: Size {
+  quiet     | 0
+  little    | 1
+  much      | 1_500
+}
+
+type Margin = Int where 0 <= it <= 24
+type Offset = Int where 0 <= it <= 40
+
+// Has the phone dial, and start to read after `delay`. Returns what each phone got for that.
+fn SlowPhone.outcome_of(self, lines: Str, cut: Size, delay: Duration) -> List<Text> {
+  @write("HANGUP\n{lines[..cut]}")
+  @write(lines[cut..])
+  wait(delay, jumps: 2)
+  var got = @read_all()
+  wait(31s)
+  @write("HANGUP\n")
+  got.add(@read_all())
+  replies = Text(got.cut_text("DIALTONE\n").1 else panic("it got no dial tone"))
+  [replies] + ["general/100", "riverside/20", "riverside/202"].map(phone => receive(phone))
+}
+
+test "keys that are sent without a pause do the same, however far behind their phone is" (
+  dialed: Dialed,
+  noise: Noise,
+  margin: Margin,
+  offset: Offset,
+  delay: Seconds,
+) {
+  set_time_limit(120s)
+  lines = "DIAL\n" + key_lines(dialed.keys).replace("\n", "\n" + "?\n".repeat(noise.count))
+  cut = min(offset, lines.size)
+  with_plan(with_202, () => {
+    register(["general/100", "general/201", "riverside/20", "riverside/202"])
+    count = find_brink() - margin
+    (slow, _) = back_up()
+    expect slow.chatter(count) == count
+    when_behind = slow.outcome_of(lines, cut, Duration.from_seconds(delay))
+    expect when_behind == slow.outcome_of(lines, cut, 0s)
+  })
+}
+
 // ## Marked rules
 
 const prefix_rule = "rule 8XXX general XXX"

@@ -186,7 +186,11 @@ pub fn Switchboard.leave(edit self, edit tx: Tx, phone: Phone, now: MonotonicTim
 
 pub fn Switchboard.has_output(self, phone: Phone) -> Bool { @calls.has_output(phone) }
 
-pub fn Switchboard.is_overfull(self, phone: Phone) -> Bool { @calls.is_overfull(phone) }
+pub fn Switchboard.is_overfull(self, phone: Phone) -> Bool {
+  claim result == call_spec.is_held_back(@calls.lines, phone)
+
+  @calls.is_overfull(phone)
+}
 
 pub fn Switchboard.take_output(edit self, edit tx: Tx, phone: Phone, now: MonotonicTime) -> Text {
   claim queue_spec.spares_others(old @calls, @calls, phone)
@@ -319,8 +323,11 @@ pub fn Switchboard.deadline(self, phone: Phone) -> MonotonicTime? {
 }
 
 pub fn Switchboard.check_deadline(edit self, edit tx: Tx, phone: Phone, now: MonotonicTime) {
-  // Dialing ends when its time is up, and no sooner.
-  claim if (old @calls).activity(phone) is some(:dialing(_, deadline)) and now >= deadline {
+  // Dialing ends when its time is up, and no sooner. A key may be waiting among commands that are
+  // held back, so it never ends then.
+  claim if (old @calls).activity(phone) is some(:dialing(_, deadline))
+      and now >= deadline
+      and not call_spec.is_held_back(old @calls.lines, phone) {
     any finished: Calls {
       dial_spec.finishes(old @calls.lines, finished.lines, @plan, phone)
         and settles_after(old @calls, finished, @calls, phone)
