@@ -13,6 +13,7 @@
    number to another phone.
 3. From any connected phone, even a dropped one, an emergency number is put through on its last
    digit, even if I pause between digits. A plan that would get in the way of that is refused.
+   The one limit is that while my commands are held back, even that number waits until I read.
 4. What I say goes only to the phone that I'm connected to, in order, and I'm in one call at most.
 5. Only an administrator can see or change the plan. A refused plan changes nothing, and an accepted
    one survives a crash.
@@ -26,6 +27,7 @@
 10. A site with no marked rule shows every caller by its shortest number for them that's neither
     hidden nor an emergency number, or else by their full number.
 11. However often desks decline, what's waiting to go to my phone stays bounded.
+12. Keys that I send without a pause ring the same phone, however far behind I am on my reading.
 
 ## Other rules
 - A new switch has an empty plan, so no phone can register until one is loaded.
@@ -88,6 +90,8 @@
 - Once 16 KiB is waiting to go to a phone, messages to it are refused as `backed_up` and calls find
   it busy. That's on top of what its socket holds, which may be hundreds of KB. However slowly it
   reads, it isn't disconnected, and its own commands are run until their replies add another 4 KiB.
+- When a phone's commands are taken again, its 4 or 30 seconds for a key start again, unless it has
+  longer left. So a key that was waiting is in time even if it was sent after a long pause.
 - A phone's connection is closed if it hasn't registered in a minute, or if a line takes 30 seconds
   to arrive. A line that's already too long is dropped as it comes, and only mustn't stall that long.
   A registered phone may be silent for any time.

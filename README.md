@@ -81,6 +81,10 @@ A refused line gets `ERR` and a reason. `register_first`, `no_such_phone`, `take
 the connection. Once a phone has registered, `bad_command`, `too_long`, `not_idle`, `not_dialing`,
 `not_ringing`, `not_connected` and `backed_up` leave it and its call as they were.
 
+A phone is *backed up* once 16 KiB is waiting to go to it. If its replies add another 4 KiB, its
+commands are *held back* until it reads. **Even an emergency number waits until then.** Its time for
+the next key doesn't run out meanwhile, so the keys that are waiting count as in time.
+
 ## Emergency calls
 A call that's dialed by an emergency number rings that number's first free desk. A desk's other
 numbers make ordinary calls. Once an emergency call is answered, it's like any other.
@@ -99,10 +103,10 @@ that it last rang, going round the list. A desk that was still ringing for it ge
 | `HOLDING number site/extension` | The call's desks, when it starts to wait and gets none, apart from one that it's ringing |
 | `MISSED number site/extension callback` | The call's desks, if the caller hangs up or disconnects before an answer. The callback is the number that this desk would be shown, or `removed` |
 
-`HOLDING` and `MISSED` go neither to the caller nor to a desk that's *backed up*, which means that
-16 KiB is waiting to go to it. A caller that's backed up gets `RINGING` or `QUEUED` only as the line
-that ends its dialing, and the others aren't made up later. Its call keeps its place and rings desks
-as usual, and it still gets `CONNECTED` or `FAILED offline`.
+`HOLDING` and `MISSED` go neither to the caller nor to a desk that's backed up. A caller that's
+backed up gets `RINGING` or `QUEUED` only as the line that ends its dialing, and the others aren't
+made up later. Its call keeps its place and rings desks as usual, and it still gets `CONNECTED` or
+`FAILED offline`.
 
 An unanswered call has the desks that the plan in force gives its number, or none if that's no
 longer an emergency number for the caller. A new plan stops no ringing, unless it gives a waiting
@@ -134,9 +138,9 @@ These hold for every plan and every state of the calls, as long as the switch do
 
 The proofs about phones begin when the switch runs a command, and end when a line is queued for a
 phone. So a pause is the time between running two keys, and a line that's "sent" may never arrive.
-The connection in between is only tested, and [REVIEWS.md](REVIEWS.md) lists two bugs in it. A phone
-that's far behind on its reading can have its keys held up and then timed out, even for an emergency
-number. If it disconnects, it can stay in its call for a minute, and messages to it are lost.
+The connection in between is only tested, and [REVIEWS.md](REVIEWS.md) lists a bug in it. If a phone
+that's far behind on its reading disconnects, it can stay in its call for a minute, and messages to
+it are lost.
 
 To *put a call through* is to ring the phone. If that's offline or busy, or the caller has left the
 plan, the caller is told so instead. For an emergency number, it's to ring the first free desk, or
@@ -162,6 +166,8 @@ else to queue the call. A desk is *free* if it's idle, isn't backed up and isn't
 - The key that completes a number puts the call through to that number's phone. If no number begins
   with the keys, the phone is told so. Otherwise it gets 30 seconds for its next key, or 4 if the
   keys are already a number. No phone is left waiting with a complete number, even by a new plan.
+- A phone's time for a key doesn't run out while its commands are held back, and it has the whole of
+  that time again once it has caught up. That the waiting keys are then run is only tested.
 - A key or a pause that ends the dialing of a phone that has left the plan gets `FAILED removed`,
   unless it's the last digit of an emergency number.
 - The phone that rings is shown a number that can be dialed there, that leads to the caller, and
@@ -171,10 +177,10 @@ else to queue the call. A desk is *free* if it's idle, isn't backed up and isn't
   one that's shown is the earliest marked rule's. If no marked rule gives one, it's a shortest.
   Which of two that are as short is only tested, and so is showing the full number if there's none.
 - Dialing a number that was shown puts the call through to that caller, on the last key or 4 seconds
-  later. An emergency number is put through on its last digit, even if the phone or its site has
-  been dropped. Both are proved for a phone that's idle when it sends `DIAL`, with pauses of under
-  30 seconds and no change of plan. Once it has a dial tone, no other phone's command can get in its
-  way (src/whole_calls.stet).
+  later. For a phone that's held back, those count from when it catches up. An emergency number is
+  put through on its last digit, even if the phone or its site has been dropped. Both are proved for
+  a phone that's idle when it sends `DIAL`, with pauses of under 30 seconds and no change of plan.
+  Once it has a dial tone, no other phone's command can get in its way (src/whole_calls.stet).
 - A phone is in one call at most. A message is queued unchanged for the other end of an answered
   call, or refused if that phone is backed up. It affects nothing else that any phone is sent,
   except by filling that queue. It can't contain a line break.
@@ -218,8 +224,8 @@ say.
   that should be, which numbers `BREAKS` lists, and the three reports. Generated plans are compared
   with a slow model, in src/model.tests, and with themselves unmarked.
 - That a connection runs each command for the phone that registered, wakes when its time is up, and
-  writes out what's queued, even if the phone reads slowly or is partway through a line. The two
-  bugs above are exceptions. The wording of the lines, apart from `HEARD` and `INCOMING`.
+  writes out what's queued, even if the phone reads slowly or is partway through a line. The
+  bug above is an exception. The wording of the lines, apart from `HEARD` and `INCOMING`.
 - Who gets `HOLDING` and `MISSED`, and when. That a call moves on when its 15 seconds are up, even
   if its caller isn't reading, and that a desk isn't rung as its connection ends. That a caller
   who catches up isn't sent the lines that it missed.

@@ -48,6 +48,27 @@ pub spec fn finishes(before: Lines, after: Lines, current: Plan, phone: Phone) -
   }
 }
 
+// The phone's outbox is emptied. If that lets its commands be taken again, it has at least the
+// whole of its time for the next key.
+pub spec fn catches_up(
+  before: Lines,
+  after: Lines,
+  current: Plan,
+  phone: Phone,
+  now: MonotonicTime,
+) -> Bool {
+  was = before.get(phone) else return false
+  line = after.get(phone) else return false
+  line.outbox == ""
+    and line.is_closing == was.is_closing
+    and if was.activity is :dialing(keys, deadline) and call_spec.is_held_back(before, phone) {
+      time = if current.look_up(phone.site, keys) is :extendable(_) { 4s } else { 30s }
+      line.activity == :dialing(keys, max(deadline, now + time))
+    } else {
+      line.activity == was.activity
+    }
+}
+
 pub spec fn finds_no_number(
   before: Lines,
   after: Lines,

@@ -65,8 +65,8 @@ fn serve(edit connection: listener.Connection, phone: Phone) {
 
 // A phone is obeyed however slowly it reads, so a turn doesn't wait for its lines to be sent.
 fn take_turn(edit connection: listener.Connection, phone: Phone, edit unsent: List<u8>) {
-  time_left = check_deadline(phone)
   send_what_fits(connection, phone, edit unsent)
+  time_left = check_deadline(phone)  // This comes second, since catching up moves the deadline.
   connection.mark_idle()
 
   // Replies can't be refused, so the only way to limit them is to stop taking commands.

@@ -197,11 +197,15 @@ pub fn Switchboard.take_output(edit self, edit tx: Tx, phone: Phone, now: Monoto
 
   // A phone gets its own lines, in order and once.
   claim (old @calls.lines).get(phone) is some(was) and result == was.outbox and any emptied: Calls {
-    emptied.lines.get(phone) == calls.Line { ..was, outbox: "" }
+    dial_spec.catches_up(old @calls.lines, emptied.lines, @plan, phone, now)
       and call_spec.touches_only(old @calls.lines, emptied.lines, phone, none)
       and settles_after(old @calls, emptied, @calls, phone)
   }
 
+  // One that's dialing is left with none, so its time can run out again.
+  claim if (old @calls).is_dialing(phone) { @calls.lines.at(phone).outbox == "" }
+
+  if @is_overfull(phone) { restart_key_timer(edit @calls, @plan, phone, now) }
   was_backed_up = not @calls.has_room(phone)
   output = @calls.take_output(phone)
   if was_backed_up { dispatch.settle(edit @calls, edit tx, @plan, [phone], now) }
@@ -338,9 +342,18 @@ pub fn Switchboard.check_deadline(edit self, edit tx: Tx, phone: Phone, now: Mon
 
   claim dial_spec.owns_up_to_removal(old @calls.lines, @calls.lines, @plan, phone)
 
+  if @is_overfull(phone) { return }
   if @calls.lines.at(phone).activity is :dialing(keys, deadline) and now >= deadline {
     @finish_dialing(edit tx, phone, keys, now)
   }
+}
+
+// The keys that were held back have yet to be run, so the phone's time for them starts again.
+fn restart_key_timer(edit calls: Calls, current: Plan, phone: Phone, now: MonotonicTime) {
+  :dialing(keys, deadline) = copy calls.lines.at(phone).activity else return
+  is_number = current.look_up(phone.site, keys) is :extendable(_)
+  timeout = if is_number { extendable_timeout } else { incomplete_timeout }
+  calls.postpone(phone, max(deadline, now + timeout))
 }
 
 fn Switchboard.finish_dialing(

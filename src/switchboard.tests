@@ -88,6 +88,7 @@ type Action =
   | disconnect
   | reconnect
   | back_up
+  | hold_back
   | catch_up
   | pause(Pause)
   | load(Edition)
@@ -114,6 +115,7 @@ type Model {
   dialing: Map<Who, Dialing> = Map(),
   calls: List<Call> = [],  // These are in the order that they were dialed.
   backed_up: Set<Who> = Set(),
+  held_back: Set<Who> = Set(),  // These are backed up too.
   // The number that each phone showed last, and who had called.
   last_calls: Map<Who, (Text, Who)> = Map(),
   // What each phone should be sent next.
@@ -288,8 +290,15 @@ fn Model.pause(edit self, time: Duration) {
   for who in 0..phones.size {
     edit dialing = @dialing.get(who) else continue
     dialing.time_left -= time
-    if dialing.time_left <= 0s { @finish(who) }
+    if dialing.time_left <= 0s and not @held_back.has(who) { @finish(who) }
   }
+}
+
+fn Model.take_commands_again(edit self, who: Who) {
+  if not @held_back.swap_remove(who) { return }
+  edit dialing = @dialing.get(who) else return
+  is_number = @plan.look_up(phones[who].site, dialing.keys) is :extendable(_)
+  dialing.time_left = max(dialing.time_left, if is_number { 4s } else { 30s })
 }
 
 // The phones that are dialing have their keys read again, in the given order.
@@ -442,6 +451,7 @@ fn Bench.disconnect(edit self, who: Who) {
   @board.leave(edit @tx, phones[who], @now)
   @model.stop(who)
   @model.backed_up.swap_remove(who)
+  @model.held_back.swap_remove(who)
   @model.outputs[who] = ""
   @model.settle()
   _ = @compare()
@@ -454,9 +464,18 @@ fn Bench.back_up(edit self, who: Who) {
   @model.outputs[who] = "ERR bad_command\n".repeat(1_024)
 }
 
+// It gets another 4 KiB of them.
+fn Bench.hold_back(edit self, who: Who) {
+  @back_up(who)
+  if not @model.online.has(who) or not @model.held_back.add(who) { return }
+  for _ in 0..256 { @board.refuse(edit @tx, phones[who], :bad_command) }
+  @model.outputs[who].add("ERR bad_command\n".repeat(256))
+}
+
 fn Bench.catch_up(edit self, who: Who) {
   if not @model.backed_up.swap_remove(who) { return }
   expect @board.take_output(edit @tx, phones[who], @now) == replace(edit @model.outputs[who], "")
+  @model.take_commands_again(who)
   @model.settle()
   _ = @compare()
 }
@@ -531,6 +550,7 @@ fn Bench.act(edit self, who: Who, action: Action) {
     :disconnect => @disconnect(who)
     :reconnect => @reconnect(who)
     :back_up => @back_up(who)
+    :hold_back => @hold_back(who)
     :catch_up => @catch_up(who)
     :pause(pause) => _ = @pause(pause.time)
     :load(edition) => @load(edition)
@@ -611,6 +631,18 @@ test "a desk that a call moves on from isn't free if it's backed up" {
     (4, :hang_up),
     (3, :catch_up),
   ])
+}
+
+test "a phone's time for a key starts again once it's no longer held back, and then runs out" {
+  (number, time, reply) =
+    each([(Number.short, 4s, "FAILED busy\n"), (Number.unfinished, 30s, "FAILED incomplete\n")])
+  var bench = Bench.start()
+  bench.act(0, :dial(number))
+  _ = bench.pause(3s)
+  bench.hold_back(0)
+  _ = bench.pause(each(0s, 1h))
+  bench.catch_up(0)
+  expect bench.pause(time - 1ms)[0] == "" and bench.pause(1ms)[0] == reply
 }
 
 test "a caller that's backed up is told how its dialing ends and how its call does, and no more" {
@@ -759,6 +791,7 @@ test "what the proofs about whole calls suppose can happen" {
     ['1'],
     pauses[..1],
     bench.now,
+    0s,
   )
   expect bench.board.take_output(edit bench.tx, phones[1], bench.now)
     == "OK\nDIALTONE\nWAITING\nRINGING a/1\n"

@@ -28,7 +28,8 @@ spec fn is_put_through(
 }
 
 // **Calling back.** A number that reaches a phone, as every number that's shown does, is put
-// through to that phone. That happens on its last key, or else four seconds later.
+// through to that phone. That happens on its last key, or else four seconds later. If the caller's
+// commands are being held back, those are counted from when it catches up, after any `lag`.
 pub fn number_is_put_through(
   edit board: Switchboard,
   edit tx: Tx,
@@ -37,15 +38,22 @@ pub fn number_is_put_through(
   number: Keys,
   pauses: [Interval],
   start: MonotonicTime,
+  lag: Duration,
 ) -> ProofOnly<Bool> {
   proved require board.calls.activity(caller) == :idle, are_allowed(pauses, number, start)
-  proved require board.plan.reaches(caller.site, number, callee)
+  proved require board.plan.reaches(caller.site, number, callee), lag >= 0s
   claim result
 
-  now = dial_up_to_last_key(edit board, edit tx, caller, callee, number, pauses, start)
+  var now = dial_up_to_last_key(edit board, edit tx, caller, callee, number, pauses, start)
   var before = copy board.calls
   press_last_key(edit board, edit tx, caller, number, now)
   if board.plan.look_up(caller.site, number) is :extendable(_) {
+    if board.is_overfull(caller) {
+      now += lag
+      board.check_deadline(edit tx, caller, now)
+      _ = board.take_output(edit tx, caller, now)
+    }
+
     before = copy board.calls
     board.check_deadline(edit tx, caller, now + 4s)
   }
