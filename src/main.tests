@@ -1436,6 +1436,52 @@ test "keys that are sent without a pause do the same, however far behind their p
   })
 }
 
+fn SlowPhone.stop_sending(self) { Net.shutdown(@socket) }
+
+fn SlowPhone.is_closed(self) -> Bool {
+  var input = List<u8>()
+  tasks.limit_waits(1s, () => Net.read(@socket, edit input, 1)) is :closed
+}
+
+fn heard(count: Size) -> Text { "HEARD {"x".repeat(1_000)}\n".repeat(count) }
+
+const missed_999 =
+  "EMERGENCY 999 riverside/201\nINCOMING 71201\nENDED\nMISSED 999 riverside/201 71201"
+
+test "a backed-up phone that dials 999 and stops sending is missed at once, and can be called back" {
+  with_plan(example_plan, () => {
+    register(["general/100", "general/201"])
+    (slow, unread) = back_up()
+    slow.write("HANGUP\nDIAL\n{key_lines("999")}")
+    slow.stop_sending()
+    expect receive("general/100") == missed_999
+    expect send("general/100", "ANSWER") == "ERR not_ringing"
+    register(["riverside/201"])
+
+    expect slow.read_all() == "{heard(unread)}OK\nDIALTONE\nMORE\nMORE\nRINGING general/100\n"
+    expect slow.is_closed()
+    expect dial("general/100", "71201") == "RINGING riverside/201"
+    expect receive("riverside/201") == "INCOMING 8100"
+  })
+}
+
+test "a backed-up phone that stops sending and never reads is gone at once, and for good" {
+  with_plan(example_plan, () => {
+    register(["general/201"])
+    (slow, _) = back_up()
+    slow.stop_sending()
+    expect receive("general/201") == "ENDED"
+    expect send("general/201", "SAY hello") == "ERR not_connected"
+
+    register(["riverside/201"])
+    connect_call("general/201", "71201", "riverside/201")
+    wait(70s)
+    expect send("general/201", "SAY one") == "OK"
+    expect send("riverside/201", "SAY two") == "HEARD one\nOK"
+    expect receive("general/201") == "HEARD two"
+  })
+}
+
 // ## Marked rules
 
 const prefix_rule = "rule 8XXX general XXX"
