@@ -1482,6 +1482,48 @@ test "a backed-up phone that stops sending and never reads is gone at once, and 
   })
 }
 
+type Parting = talking | dialing | calling | calling_for_help
+
+// Returns what the phone sends, what it gets for that, and what the desk has once it has left.
+fn Parting.script(self) -> (Text, Text, Text) {
+  dial = "HANGUP\nDIAL\n"
+  match self {
+    :talking => ("", "", "")
+    :dialing => (dial + key_lines("99"), "OK\nDIALTONE\nMORE\nMORE\n", "")
+    :calling => (
+      dial + key_lines("8100"),
+      "OK\nDIALTONE\nMORE\nMORE\nMORE\nRINGING general/100\n",
+      "INCOMING 71201\nENDED",
+    )
+    :calling_for_help =>
+      (dial + key_lines("999"), "OK\nDIALTONE\nMORE\nMORE\nRINGING general/100\n", missed_999)
+  }
+}
+
+// With a small margin, the last line that's run leaves the phone's commands held back.
+test "once its commands have run, a phone that stops sending is gone, however far behind it is" (
+  parting: Parting,
+  margin: Margin,
+  ends_in_a_line: Bool,
+) {
+  set_time_limit(120s)
+  (commands, replies, to_desk) = parting.script()
+  with_plan(example_plan, () => {
+    register(["general/100", "general/201"])
+    count = find_brink() - replies.size.ceil_div("OK\n".size) - 1 - margin
+    (slow, unread) = back_up()
+    expect slow.chatter(count) == count
+    slow.write("{commands}?\n{if ends_in_a_line { "ANSW" } else { "" }}")
+    slow.stop_sending()
+    expect receive("general/201") == "ENDED" and receive("general/100") == to_desk
+    register(["riverside/201"])
+
+    expect slow.read_all() == "{heard(unread)}{"OK\n".repeat(count)}{replies}ERR bad_command\n"
+    expect slow.is_closed()
+    connect_call("general/201", "71201", "riverside/201")
+  })
+}
+
 // ## Marked rules
 
 const prefix_rule = "rule 8XXX general XXX"
