@@ -46,7 +46,7 @@
 - An emergency call's place in the queue comes from its last digit. It keeps that place when a desk
   declines it or lets it ring.
 - A desk that's backed up isn't free. It's rung as soon as it has caught up. Nor is a phone free
-  while it's being sent its last lines, as its connection ends.
+  once its connection has broken, while the commands that it sent first are run.
 - `HOLDING` is sent each time that a call starts to wait and gets no desk. It comes after the lines
   of any other call that the same event gives to that desk. A desk that connects later, or that a
   new plan adds, isn't told of the calls that are holding.
@@ -92,6 +92,8 @@
   reads, it isn't disconnected, and its own commands are run until their replies add another 4 KiB.
 - When a phone's commands are taken again, its 4 or 30 seconds for a key start again, unless it has
   longer left. So a key that was waiting is in time even if it was sent after a long pause.
+- A phone that has ended its side of the connection loses its last lines if it reads none of them
+  for a minute. If some of its commands are held back, it stays in its call until it reads.
 - A phone's connection is closed if it hasn't registered in a minute, or if a line takes 30 seconds
   to arrive. A line that's already too long is dropped as it comes, and only mustn't stall that long.
   A registered phone may be silent for any time.

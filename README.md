@@ -85,6 +85,9 @@ A phone is *backed up* once 16 KiB is waiting to go to it. If its replies add an
 commands are *held back* until it reads. **Even an emergency number waits until then.** Its time for
 the next key doesn't run out meanwhile, so the keys that are waiting count as in time.
 
+A phone that ends its side of the connection leaves its call and frees its extension as soon as its
+earlier commands have run. It can still read the lines that were waiting for it.
+
 ## Emergency calls
 A call that's dialed by an emergency number rings that number's first free desk. A desk's other
 numbers make ordinary calls. Once an emergency call is answered, it's like any other.
@@ -138,9 +141,7 @@ These hold for every plan and every state of the calls, as long as the switch do
 
 The proofs about phones begin when the switch runs a command, and end when a line is queued for a
 phone. So a pause is the time between running two keys, and a line that's "sent" may never arrive.
-The connection in between is only tested, and [REVIEWS.md](REVIEWS.md) lists a bug in it. If a phone
-that's far behind on its reading disconnects, it can stay in its call for a minute, and messages to
-it are lost.
+The connection in between is only tested.
 
 To *put a call through* is to ring the phone. If that's offline or busy, or the caller has left the
 plan, the caller is told so instead. For an emergency number, it's to ring the first free desk, or
@@ -224,8 +225,9 @@ say.
   that should be, which numbers `BREAKS` lists, and the three reports. Generated plans are compared
   with a slow model, in src/model.tests, and with themselves unmarked.
 - That a connection runs each command for the phone that registered, wakes when its time is up, and
-  writes out what's queued, even if the phone reads slowly or is partway through a line. The
-  bug above is an exception. The wording of the lines, apart from `HEARD` and `INCOMING`.
+  writes out what's queued, even if the phone reads slowly or is partway through a line. That
+  keys do the same however far behind their phone is, and that a phone that stops sending leaves at
+  once. The wording of the lines, apart from `HEARD` and `INCOMING`.
 - Who gets `HOLDING` and `MISSED`, and when. That a call moves on when its 15 seconds are up, even
   if its caller isn't reading, and that a desk isn't rung as its connection ends. That a caller
   who catches up isn't sent the lines that it missed.

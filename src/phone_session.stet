@@ -40,22 +40,25 @@ pub fn handle_connection(edit connection: listener.Connection) {
   connection.send("REGISTERED {phone}\n")
   connection.flush()                 // Later lines go straight to the socket.
   connection.idle_timeout = forever  // A phone may only listen. TCP keepalive drops a dead one.
-  serve(edit connection, registration.phone)
+  serve(edit connection, registration)
 }
 
 // Replies go through the outbox too, so the phone gets everything in the order that it happened.
-fn serve(edit connection: listener.Connection, phone: Phone) {
+fn serve(edit connection: listener.Connection, take registration: Registration) {
   // A connection speaks only for its own phone, and takes only that phone's lines.
-  claim before Switchboard.run(_, _, speaker, _, _) { speaker == phone }
-  claim before Switchboard.take_output(_, _, hearer, _) { hearer == phone }
+  claim before Switchboard.run(_, _, speaker, _, _) { speaker == old registration.phone }
+  claim before Switchboard.take_output(_, _, hearer, _) { hearer == old registration.phone }
 
+  phone = copy registration.phone
   var unsent = List<u8>()  // What has left the outbox, but didn't fit in the socket.
   loop {
     take_turn(edit connection, phone, edit unsent) catch reason {
       start_closing(phone)
+      unsent.append(take_output(phone))
 
-      // The phone may still be reading.
-      connection.send(unsent + take_output(phone))
+      // The phone may still be reading, but nobody else should have to wait for that.
+      _ = take registration
+      connection.send(unsent)
       connection.flush()
       connection.mark_idle()  // Otherwise the listener resets the connection.
       fail reason
@@ -71,15 +74,10 @@ fn take_turn(edit connection: listener.Connection, phone: Phone, edit unsent: Li
 
   // Replies can't be refused, so the only way to limit them is to stop taking commands.
   if shared_state.read(Board, board => board.is_overfull(phone)) {
-    if Net.wait_for_any([], [connection.socket]) is not :ready(_) {
-      fail listener.EndReason.aborted
-    }
-
-    return
+    return hold_back(edit connection, phone)
   }
 
   if not has_line(connection) {
-    drop_excess(edit connection)
     if unsent.is_empty() {
       wait_for_news(edit connection, phone, time_left)
     } else {
@@ -92,6 +90,15 @@ fn take_turn(edit connection: listener.Connection, phone: Phone, edit unsent: Li
     _ = tasks.sleep(0s)
     run_next_line(edit connection, phone)
   }
+}
+
+// This reads as far as the next command, so that a phone with none left to run is seen to leave.
+fn hold_back(edit connection: listener.Connection, phone: Phone) {
+  if not has_line(connection) {
+    return wait_for_room_or_input(edit connection, phone, forever)
+  }
+
+  if Net.wait_for_any([], [connection.socket]) is not :ready(_) { fail listener.EndReason.aborted }
 }
 
 // Ends the phone's dialing if its time is up. Returns how long it has for its next key.
@@ -146,6 +153,7 @@ fn drop_excess(edit connection: listener.Connection) {
 
 // Waits for more input, or for output to send.
 fn wait_for_news(edit connection: listener.Connection, phone: Phone, time_left: Duration) {
+  drop_excess(edit connection)
   _ = connection.wait_for_more_input_or(
     calls.output_key(phone),
     time_left,
@@ -155,6 +163,7 @@ fn wait_for_news(edit connection: listener.Connection, phone: Phone, time_left: 
 
 // The listener can't wait for room, so it's only asked afterward to read whatever has come.
 fn wait_for_room_or_input(edit connection: listener.Connection, phone: Phone, time_left: Duration) {
+  drop_excess(edit connection)
   socket = connection.socket
   _ = tasks.limit_waits(time_left, () => Net.wait_for_any([socket], [socket]))
   _ = connection.wait_for_more_input_or(calls.output_key(phone), 0s, () => false)
