@@ -1524,6 +1524,69 @@ test "once its commands have run, a phone that stops sending is gone, however fa
   })
 }
 
+// ## Disconnecting a phone
+
+test "a desk that has lost its network can be disconnected, and come back" {
+  with_plan(two_desks, () => {
+    register(["general/201", "riverside/20"])
+    dead = SlowPhone.register("general/100")
+    expect dial("general/201", "999") == "RINGING general/100"
+    expect send("admin", "DISCONNECT general 100") == "OK"
+    expect dead.read_all() == "EMERGENCY 999 general/201\nINCOMING 201\n" and dead.is_closed()
+    expect receive("general/201") == "RINGING riverside/20"
+    expect receive("riverside/20") == "EMERGENCY 999 general/201\nINCOMING 401"
+    register(["general/100"])
+
+    expect send("admin", "DISCONNECT general 201") == "OK"
+    expect receive("riverside/20") == "ENDED\nMISSED 999 general/201 401"
+    expect receive("general/100") == "MISSED 999 general/201 201"
+  })
+}
+
+test "DISCONNECT leaves its administrator connected, unless it isn't a command" {
+  with_plan(example_plan, () => {
+    for phone in ["general 202", "nowhere 1", "General 2X"] {
+      expect send("admin", "DISCONNECT {phone}") == "ERR not_connected"
+    }
+
+    expect send("admin", "SHOW").starts_with("OK ")
+    reply = write_bytes("admin", "DISCONNECT {each("general", "general 100 now")}\n", 1s)
+    expect reply.bytes() == "ERR bad_command\n" and reply.is_closed()
+  })
+}
+
+test "only an administrator can disconnect a phone" {
+  with_example(() => {
+    connect_to("stranger", 9000)
+    expect send("stranger", "DISCONNECT general 100") == "ERR denied"
+    expect send("newcomer", "DISCONNECT general 100") == "ERR register_first"
+    expect send("general/201", "DISCONNECT general 100") == "ERR bad_command"
+    expect dial("general/201", "999") == "RINGING general/100"
+  })
+}
+
+test "a dropped phone can be disconnected" {
+  with_example(() => {
+    drop_by(each(without_phone, without_site))
+    expect dial("riverside/201", "999") == "RINGING general/100"
+    expect send("admin", "DISCONNECT riverside 201") == "OK"
+    expect receive("general/100").ends_with("ENDED\nMISSED 999 riverside/201 removed")
+    expect write_bytes("riverside/201", "", 1s).is_closed()
+    expect send("admin", "DISCONNECT riverside 201") == "ERR not_connected"
+  })
+}
+
+test "the commands that were held back when a phone was disconnected are never run" {
+  with_plan(example_plan, () => {
+    register(["general/201"])
+    (slow, _) = back_up()
+    expect slow.chatter(2_000) < 1_900
+    expect send("admin", "DISCONNECT riverside 201") == "OK"
+    _ = slow.read_all()
+    expect receive("general/201") == "ENDED"
+  })
+}
+
 // ## Marked rules
 
 const prefix_rule = "rule 8XXX general XXX"
