@@ -1587,6 +1587,94 @@ test "the commands that were held back when a phone was disconnected are never r
   })
 }
 
+type Lag = caught_up | backed_up | held_back
+type Afterward = says | hangs_up | begins_a_line | reads | stops_sending | pause(Seconds)
+type Afterwards = List<Afterward> where it.size <= 5
+
+test "once an extension is freed, its old connection can neither affect the next nor get its lines" (
+  lag: Lag,
+  leaves_by_itself: Bool,
+  steps: Afterwards,
+) {
+  set_time_limit(120s)
+  with_plan(example_plan, () => {
+    register(["general/201"])
+    (earlier, _) = back_up()
+    match lag {
+      :caught_up => _ = earlier.read_all()
+      :backed_up => {}
+      :held_back => expect earlier.chatter(2_000) < 2_000
+    }
+
+    if leaves_by_itself and lag is not :held_back {
+      earlier.stop_sending()
+    } else {
+      expect send("admin", "DISCONNECT riverside 201") == "OK"
+    }
+
+    expect receive("general/201") == "ENDED"
+    register(["riverside/201"])
+    connect_call("general/201", "71201", "riverside/201")
+    for step in steps + [:reads] {
+      expect send("general/201", "SAY private") == "OK"
+      match step {
+        :says => _ = Net.write(earlier.socket, "SAY stale\n")
+        :hangs_up => _ = Net.write(earlier.socket, "HANGUP\n")
+        :begins_a_line => _ = Net.write(earlier.socket, "HANG")
+        :reads => expect not earlier.read_all().contains("private")
+        :stops_sending => earlier.stop_sending()
+        :pause(seconds) => wait(Duration.from_seconds(seconds), jumps: 2)
+      }
+
+      expect send("riverside/201", "SAY fresh") == "HEARD private\nOK"
+      expect receive("general/201") == "HEARD fresh"
+    }
+
+    expect send("third", "REGISTER riverside 201") == "ERR taken"
+  })
+}
+
+test "when a phone dials as it's disconnected and replaced, the new connection starts clean" {
+  with_plan(example_plan, () => {
+    register(["general/100"])
+    earlier = SlowPhone.register("riverside/201")
+    earlier.write("DIAL\n{key_lines("99")}")
+    connect_to("next", 8090)
+    (_, reply, greeting) = simulate(only: [], () => {
+      tasks.all(
+        () => Net.write(earlier.socket, "KEY 9\n" + "?\n".repeat(5)),
+        () => send("admin", "DISCONNECT riverside 201"),
+        () => send("next", "REGISTER riverside 201"),
+      )
+    })
+
+    expect reply == "OK"
+    if greeting == "ERR taken" {
+      register(["riverside/201"])
+    } else {
+      expect greeting == "REGISTERED riverside/201"
+    }
+
+    // The last key was either run before the phone was disconnected, or never.
+    to_desk = receive("general/100")
+    expect to_desk == missed_999 or to_desk == ""
+    expect dial("general/100", "71201") == "RINGING riverside/201"
+  })
+}
+
+test "when two administrators disconnect a phone at once, one of them does" {
+  with_example(() => {
+    connect_call("general/201", "71201", "riverside/201")
+    for i in 0..2 { sign_in("admin{i}") }
+    replies = simulate(only: [], () => {
+      tasks.map_index(2, i => send("admin{i}", "DISCONNECT riverside 201"))
+    })
+
+    expect replies.sorted() == ["ERR not_connected", "OK"]
+    expect receive("general/201") == "ENDED"
+  })
+}
+
 // ## Marked rules
 
 const prefix_rule = "rule 8XXX general XXX"
