@@ -1,9 +1,7 @@
 # Notes
 
 ## Open questions
-- A phone is sent `REMOVED` each time that a plan drops it, even if it's backed up. So an
-  administrator who keeps declaring and dropping a phone that isn't reading adds 8 bytes a time to
-  what's waiting for it, without a limit. Should a phone that's backed up get just one?
+None.
 
 ## Rules that must always hold
 1. When I've dialed a number that no further digit could change, it rings at once. While a
@@ -28,13 +26,20 @@
     hidden nor an emergency number, or else by their full number.
 11. However often desks decline, what's waiting to go to my phone stays bounded.
 12. Keys that I send without a pause ring the same phone, however far behind I am on my reading.
+13. An extension has one connection at most. Once that's been freed, nothing that the old connection
+    does affects the next one, or gets its lines.
+14. Only an administrator can disconnect another phone.
 
 ## Other rules
 - A new switch has an empty plan, so no phone can register until one is loaded.
 - Phones have no passwords, so whoever can reach their port may register any extension that's free,
   even an emergency desk's. "The original caller" means the extension that called.
 - A new connection never takes an extension from an old one. So a phone that lost its network gets
-  `taken` until TCP notices, which takes minutes.
+  `taken` until an administrator disconnects it, or TCP notices, which takes minutes.
+- `DISCONNECT` gets `ERR not_connected` even for words that couldn't name a phone. The phone is sent
+  no reason, and nothing stops it from registering again. The log names the administrator.
+- A phone gets one `REMOVED` for each drop, even if it's backed up, since only an administrator can
+  cause that.
 - A dropped extension that's declared again is the same phone. If it's still connected, it makes and
   gets calls again, without being told.
 - A number waits for a longer one even when both ring one phone, as 5 does for 55.

@@ -127,6 +127,7 @@ Begin with `ADMIN token`. ADMIN_TOKENS holds `name:token` pairs, separated by co
 | `SHOW` | The plan's text |
 | `LOAD`, the plan's lines, `END` | `LOADED revision`, `REFUSED line n: why`, or `BREAKS n` and a line for each number that would stop ringing its phone, become hidden, or change between ordinary and emergency. One that's hidden `after a pause` counts as ringing its phone, and one that's hidden `always` doesn't |
 | `RENUMBER`, the plan's lines, `END` | The same, but it's allowed to break numbers. Try `LOAD` first, to see which |
+| `DISCONNECT site extension` | `OK`, or `ERR not_connected` if no such phone is connected |
 
 **`RENUMBER` can give a number to another phone.** Someone who then calls back a number that they
 were shown earlier may reach the wrong person, and isn't warned. Calling back outlasts any `LOAD`.
@@ -135,13 +136,17 @@ The first four reply with `OK n` and n lines, or `ERR no_such_site`. A load may 
 `ERR conflict` if another was accepted meanwhile, `ERR not_saved`, or `ERR maybe_saved`, after which
 the same plan should be loaded again. `ERR denied`, `bad_command` and `too_long` close the connection.
 
+`DISCONNECT` frees the extension of a phone that has lost its network, or of any other, even one
+that's dropped or held back. For everyone else, it's as if that phone had disconnected. Nothing more
+from its connection is run. That's closed, and may lose its unread lines.
+
 ## What's proved
 These hold for every plan and every state of the calls, as long as the switch doesn't panic. The
 `_spec` files in src/ state the rules in full.
 
 The proofs about phones begin when the switch runs a command, and end when a line is queued for a
 phone. So a pause is the time between running two keys, and a line that's "sent" may never arrive.
-The connection in between is only tested.
+The connection in between is only tested, apart from which phone it acts for.
 
 To *put a call through* is to ring the phone. If that's offline or busy, or the caller has left the
 plan, the caller is told so instead. For an emergency number, it's to ring the first free desk, or
@@ -164,6 +169,9 @@ else to queue the call. A desk is *free* if it's idle, isn't backed up and isn't
 **What a phone meets** (src/switchboard.stet).
 - A phone can register exactly when its extension is declared and free. It starts with no call and
   nothing waiting for it, though as a desk it may be rung at once.
+- An extension has one connection at most (src/sessions.stet). Once it has been freed, the old
+  connection can't run a command for it, take its lines, time out its dialing or free it again
+  (src/phone_session.stet).
 - The key that completes a number puts the call through to that number's phone. If no number begins
   with the keys, the phone is told so. Otherwise it gets 30 seconds for its next key, or 4 if the
   keys are already a number. No phone is left waiting with a complete number, even by a new plan.
@@ -206,10 +214,11 @@ else to queue the call. A desk is *free* if it's idle, isn't backed up and isn't
 - A call is given 15 seconds whenever it rings a desk. When the desks are checked, just the calls
   whose time is up start to wait. That they're checked on time is only tested.
 
-**Changing the plan** (src/loading.stet, src/admin_session.stet).
-- Until a token has been accepted, a connection to the administrators' port can't load a plan, and
-  its session sends only `ERR denied`. The listener's `ERR full` and `ERR too_long` are outside that
-  proof. No other code loads a plan, apart from restoring the saved one.
+**Administrators** (src/loading.stet, src/admin_session.stet).
+- Until a token has been accepted, a connection to the administrators' port can't load a plan or
+  disconnect a phone, and its session sends only `ERR denied`. The listener's `ERR full` and
+  `ERR too_long` are outside that proof. No other code loads a plan, apart from restoring the saved
+  one, or takes a phone off the switch, apart from that phone's own connection.
 - A load saves a plan only after it has been accepted, and puts it in force only after it's saved.
 - Every `LOAD` is compared with the current plan, though a `RENUMBER` isn't. If it passes, then at
   each site in the plan, every number that led to a phone when dialed without a pause still leads to
@@ -236,6 +245,7 @@ say.
   src/switchboard.tests, and at the same time.
 - That a load is compared with the plan that it really replaces, even with two loads at once, and
   with the phones that really are dropped. That an accepted plan survives crashes and disk faults.
+- That `DISCONNECT` frees the phone that it names, and closes that connection.
 - That a wrong token is refused, and a right one accepted.
 - The largest plans, 200 calls at once, a queue of thousands, endless declines, and bursts and
   floods of messages, on the built program, in test/run.py.

@@ -8,7 +8,7 @@ import server/config
 import server/listener
 import ./draft { InvalidPlan }
 import ./loading { BreaksNumbers, LoadError }
-import ./names { SiteName }
+import ./names { Phone, SiteName }
 import ./reports { Question }
 import ./saved { database }
 import ./switchboard { Board }
@@ -27,6 +27,7 @@ pub const options: listener.Options = listener.Options {
 pub fn handle_connection(edit connection: listener.Connection, tokens: config.Tokens) {
   // Without a valid token, a connection changes nothing and is told nothing.
   claim before loading.load(_, _) { auth_throttle.verify_token_text returned :valid(_) }
+  claim before disconnect(_, _) { auth_throttle.verify_token_text returned :valid(_) }
   claim before listener.Connection.send(_, reply) {
     reply == "ERR denied\n" or auth_throttle.verify_token_text returned :valid(_)
   }
@@ -41,6 +42,7 @@ pub fn handle_connection(edit connection: listener.Connection, tokens: config.To
       ["AMBIGUOUS", site] => report(site, :ambiguous)
       ["HIDDEN", site] => report(site, :hidden)
       ["UNREACHABLE", site] => report(site, :unreachable)
+      ["DISCONNECT", site, extension] => disconnect(names.parse_phone(site, extension), admin)
       else => return connection.send("ERR bad_command\n")
     }
 
@@ -89,6 +91,19 @@ fn load(source: Str, mode: loading.Mode, admin: Str) -> Text {
 
   Log.line("{admin} loaded plan {revision} ({mode.name})")
   "LOADED {revision}\n"
+}
+
+fn disconnect(named: Phone?, admin: Str) -> Text {
+  phone = named else return "ERR not_connected\n"
+  was_connected = shared_state.change(Board, (board, tx) => {
+    if not board.is_connected(phone) { return false }
+    board.leave(edit tx, phone, Clock.monotonic())
+    true
+  })
+
+  if not was_connected { return "ERR not_connected\n" }
+  Log.line("{admin} disconnected {phone}")
+  "OK\n"
 }
 
 fn report(site: Str, question: Question) -> Text {

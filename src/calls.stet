@@ -130,9 +130,10 @@ pub fn Calls.leave(edit self, edit tx: Tx, phone: Phone) {
   release_other_end(edit @lines, edit @emergencies, edit tx, phone)
   @emergencies.remove(phone)
   @lines.remove(phone)
+  tx.wake_all(output_key(phone))
 }
 
-// This is woken whenever the phone's outbox grows.
+// This is woken whenever the phone's outbox grows, and when it leaves.
 pub fn output_key(phone: Phone) -> tasks.Notify { output_added.derive_from_text("{phone}") }
 
 pub fn Calls.has_output(self, phone: Phone) -> Bool { not @lines.at(phone).outbox.is_empty() }

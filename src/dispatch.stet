@@ -68,6 +68,10 @@ pub fn hang_up(edit calls: Calls, edit tx: Tx, current: Plan, phone: Phone, now:
 pub fn leave(edit calls: Calls, edit tx: Tx, current: Plan, phone: Phone, now: MonotonicTime) {
   proved require is_settled(calls), follows(calls, current)
   claim is_settled(calls) and follows(calls, current) and not calls.lines.has(phone)
+  claim every other: Phone {
+    other == phone or calls.lines.has(other) == (old calls).lines.has(other)
+  }
+
   claim queue_spec.spares_others(old calls, calls, phone)
   claim any released: Calls {
     call_spec.releases(old calls, released.lines, phone)

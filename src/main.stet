@@ -22,6 +22,14 @@ claim never uses loading.load except [admin_session.handle_connection]
 claim never uses saved.save_plan except [loading.load]
 claim never uses switchboard.Switchboard.install except [loading.load, loading.restore]
 
+// A phone is only taken off the switch by its own connection, or by an administrator's.
+claim never uses switchboard.Switchboard.leave except [
+  phone_session.leave,
+  admin_session.disconnect,
+]
+
+claim never uses admin_session.disconnect except [admin_session.handle_connection]
+
 // A desk is only rung, or told of a missed call, by the functions that claim what it's shown.
 claim never uses calls.Calls.ring_desk except [dispatch.ring]
 claim never uses calls.Calls.announce_missed except [dispatch.report_missed]

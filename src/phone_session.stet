@@ -1,10 +1,12 @@
 // Handles one phone's connection.
+import net
 import shared_state
 import tasks
 import server/listener
 import ./calls
 import ./names { Phone }
 import ./protocol
+import ./sessions { Session }
 import ./switchboard { Board, Switchboard }
 
 const max_line_size = 1_024
@@ -19,24 +21,38 @@ pub const options: listener.Options = listener.Options {
 }
 
 // However the connection ends, its Registration is dropped, which frees the extension.
-unique type Registration { phone: Phone } cleanup leave(phone)
+unique type Registration { session: Session } cleanup leave(session)
 
-fn leave(phone: Phone) {
-  shared_state.change(Board, (board, tx) => board.leave(edit tx, phone, Clock.monotonic()))
+fn leave(session: Session) {
+  claim before Switchboard.leave(board, _, phone, _) { may_act_as(board, session, phone) }
+
+  shared_state.change(Board, (board, tx) => {
+    if board.sessions.is_current(session) { board.leave(edit tx, session.phone, Clock.monotonic()) }
+  })
+}
+
+spec fn may_act_as(board: Switchboard, session: Session, phone: Phone) -> Bool {
+  phone == session.phone and board.sessions.serials.get(phone) == session.serial
+}
+
+// Ends the connection if an administrator has disconnected it, which may happen at any wait.
+fn phone_of(board: Switchboard, session: Session) -> Phone {
+  if not board.sessions.is_current(session) { fail listener.EndReason.closed }
+  session.phone
 }
 
 pub fn handle_connection(edit connection: listener.Connection) {
   connection.mark_idle()
   phone = protocol.parse_register(connection.read_line(max_line_size))
     else return connection.send("ERR register_first\n")
-  shared_state.change(
+  session = shared_state.change(
     Board,
     (board, tx) => board.register(edit tx, phone, Clock.monotonic()),
   ) catch refusal {
     return connection.send("ERR {refusal.name}\n")
   }
 
-  registration = Registration { phone }
+  registration = Registration { session }
   connection.send("REGISTERED {phone}\n")
   connection.flush()                 // Later lines go straight to the socket.
   connection.idle_timeout = forever  // A phone may only listen. TCP keepalive drops a dead one.
@@ -45,16 +61,20 @@ pub fn handle_connection(edit connection: listener.Connection) {
 
 // Replies go through the outbox too, so the phone gets everything in the order that it happened.
 fn serve(edit connection: listener.Connection, take registration: Registration) {
-  // A connection speaks only for its own phone, and takes only that phone's lines.
-  claim before Switchboard.run(_, _, speaker, _, _) { speaker == old registration.phone }
-  claim before Switchboard.take_output(_, _, hearer, _) { hearer == old registration.phone }
+  // A connection acts only for its own phone, and only until its extension has been freed.
+  spec own = old registration.session
+  claim before Switchboard.run(board, _, phone, _, _) { may_act_as(board, own, phone) }
+  claim before Switchboard.refuse(board, _, phone, _) { may_act_as(board, own, phone) }
+  claim before Switchboard.check_deadline(board, _, phone, _) { may_act_as(board, own, phone) }
+  claim before Switchboard.take_output(board, _, phone, _) { may_act_as(board, own, phone) }
+  claim before Switchboard.start_closing(board, phone) { may_act_as(board, own, phone) }
 
-  phone = copy registration.phone
+  session = copy registration.session
   var unsent = List<u8>()  // What has left the outbox, but didn't fit in the socket.
   loop {
-    take_turn(edit connection, phone, edit unsent) catch reason {
-      start_closing(phone)
-      unsent.append(take_output(phone))
+    take_turn(edit connection, session, edit unsent) catch reason {
+      start_closing(session)
+      unsent.append(take_output(session))
 
       // The phone may still be reading, but nobody else should have to wait for that.
       _ = take registration
@@ -67,44 +87,46 @@ fn serve(edit connection: listener.Connection, take registration: Registration) 
 }
 
 // A phone is obeyed however slowly it reads, so a turn doesn't wait for its lines to be sent.
-fn take_turn(edit connection: listener.Connection, phone: Phone, edit unsent: List<u8>) {
-  send_what_fits(connection, phone, edit unsent)
-  time_left = check_deadline(phone)  // This comes second, since catching up moves the deadline.
+fn take_turn(edit connection: listener.Connection, session: Session, edit unsent: List<u8>) {
+  send_what_fits(connection, session, edit unsent)
+  time_left = check_deadline(session)  // This comes second, since catching up moves the deadline.
   connection.mark_idle()
 
   // Replies can't be refused, so the only way to limit them is to stop taking commands.
-  if shared_state.read(Board, board => board.is_overfull(phone)) {
-    return hold_back(edit connection, phone)
+  if shared_state.read(Board, board => board.is_overfull(phone_of(board, session))) {
+    return hold_back(edit connection, session)
   }
 
   if not has_line(connection) {
     if unsent.is_empty() {
-      wait_for_news(edit connection, phone, time_left)
+      wait_for_news(edit connection, session, time_left)
     } else {
-      wait_for_room_or_input(edit connection, phone, time_left)
+      wait_for_room_or_input(edit connection, session, time_left)
     }
   }
 
   if has_line(connection) {
     // In a burst, this lets each message go out before the next, or they'd fill the outbox.
     _ = tasks.sleep(0s)
-    run_next_line(edit connection, phone)
+    run_next_line(edit connection, session)
   }
 }
 
 // This reads as far as the next command, so that a phone with none left to run is seen to leave.
-fn hold_back(edit connection: listener.Connection, phone: Phone) {
+fn hold_back(edit connection: listener.Connection, session: Session) {
   if not has_line(connection) {
-    return wait_for_room_or_input(edit connection, phone, forever)
+    return wait_for_room_or_input(edit connection, session, forever)
   }
 
-  if Net.wait_for_any([], [connection.socket]) is not :ready(_) { fail listener.EndReason.aborted }
+  wait_for_sockets([], [connection.socket], session)
+  if tasks.is_canceled() { fail listener.EndReason.aborted }
 }
 
 // Ends the phone's dialing if its time is up. Returns how long it has for its next key.
-fn check_deadline(phone: Phone) -> Duration {
+fn check_deadline(session: Session) -> Duration {
   now = Clock.monotonic()
   deadline = shared_state.change(Board, (board, tx) => {
+    phone = phone_of(board, session)
     board.check_deadline(edit tx, phone, now)
     board.deadline(phone)
   })
@@ -112,21 +134,24 @@ fn check_deadline(phone: Phone) -> Duration {
   if deadline is some(time) { time - now } else { forever }
 }
 
-fn start_closing(phone: Phone) {
-  shared_state.change(Board, (board, _) => board.start_closing(phone))
+fn start_closing(session: Session) {
+  shared_state.change(Board, (board, _) => board.start_closing(phone_of(board, session)))
 }
 
-fn take_output(phone: Phone) -> List<u8> {
+fn take_output(session: Session) -> List<u8> {
   shared_state
-    .change(Board, (board, tx) => board.take_output(edit tx, phone, Clock.monotonic()))
+    .change(
+      Board,
+      (board, tx) => board.take_output(edit tx, phone_of(board, session), Clock.monotonic()),
+    )
     .into_bytes()
 }
 
 // Writes until the outbox is empty or the socket is full.
-fn send_what_fits(connection: listener.Connection, phone: Phone, edit unsent: List<u8>) {
+fn send_what_fits(connection: listener.Connection, session: Session, edit unsent: List<u8>) {
   loop {
     if unsent.is_empty() {
-      unsent = take_output(phone)
+      unsent = take_output(session)
       if unsent.is_empty() { return }
     }
 
@@ -134,7 +159,7 @@ fn send_what_fits(connection: listener.Connection, phone: Phone, edit unsent: Li
     if Net.write_some(connection.socket, unsent) is :sent(count) {
       unsent.remove_range(0, count)
     } else {
-      start_closing(phone)
+      start_closing(session)
       unsent.clear()
     }
 
@@ -151,35 +176,56 @@ fn drop_excess(edit connection: listener.Connection) {
   if excess > 0 { connection.skip(excess) }
 }
 
-// Waits for more input, or for output to send.
-fn wait_for_news(edit connection: listener.Connection, phone: Phone, time_left: Duration) {
+// Waits for more input, for output to send, or to be disconnected.
+fn wait_for_news(edit connection: listener.Connection, session: Session, time_left: Duration) {
   drop_excess(edit connection)
   _ = connection.wait_for_more_input_or(
-    calls.output_key(phone),
+    calls.output_key(session.phone),
     time_left,
-    () => shared_state.read(Board, board => board.has_output(phone)),
+    () => shared_state.read(
+      Board,
+      board => not board.sessions.is_current(session) or board.has_output(session.phone),
+    ),
   )
 }
 
 // The listener can't wait for room, so it's only asked afterward to read whatever has come.
-fn wait_for_room_or_input(edit connection: listener.Connection, phone: Phone, time_left: Duration) {
+fn wait_for_room_or_input(
+  edit connection: listener.Connection,
+  session: Session,
+  time_left: Duration,
+) {
   drop_excess(edit connection)
   socket = connection.socket
-  _ = tasks.limit_waits(time_left, () => Net.wait_for_any([socket], [socket]))
-  _ = connection.wait_for_more_input_or(calls.output_key(phone), 0s, () => false)
+  tasks.limit_waits(time_left, () => wait_for_sockets([socket], [socket], session))
+  _ = connection.wait_for_more_input_or(calls.output_key(session.phone), 0s, () => false)
+}
+
+// This also ends if the phone is disconnected.
+fn wait_for_sockets(to_read: [net.ConnId], to_write: [net.ConnId], session: Session) {
+  _ = tasks.cancel_on_wake(
+    calls.output_key(session.phone),
+    () => Net.wait_for_any(to_read, to_write),
+  )
 }
 
 // A bad line doesn't close the connection, since that would drop the phone's call.
-fn run_next_line(edit connection: listener.Connection, phone: Phone) {
+fn run_next_line(edit connection: listener.Connection, session: Session) {
   line = connection.read_line(max_line_size) catch :too_long {
     connection.skip_line()
-    return refuse(phone, :too_long)
+    return refuse(session, :too_long)
   }
 
-  command = protocol.parse_command(line) else return refuse(phone, :bad_command)
-  shared_state.change(Board, (board, tx) => board.run(edit tx, phone, command, Clock.monotonic()))
+  command = protocol.parse_command(line) else return refuse(session, :bad_command)
+  shared_state.change(
+    Board,
+    (board, tx) => board.run(edit tx, phone_of(board, session), command, Clock.monotonic()),
+  )
 }
 
-fn refuse(phone: Phone, refusal: protocol.Refusal) {
-  shared_state.change(Board, (board, tx) => board.refuse(edit tx, phone, refusal))
+fn refuse(session: Session, refusal: protocol.Refusal) {
+  shared_state.change(
+    Board,
+    (board, tx) => board.refuse(edit tx, phone_of(board, session), refusal),
+  )
 }

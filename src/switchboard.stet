@@ -13,6 +13,7 @@ import ./plan { Plan }
 import ./plan_spec
 import ./protocol { Command, Failure, Refusal }
 import ./queue_spec { follows, is_settled, is_settled_apart_from, settles, settles_after }
+import ./sessions { Session, Sessions }
 
 // How long the switch waits for another key, after keys that are a number and after keys that
 // aren't one yet.
@@ -24,6 +25,7 @@ pub shared port Board = SharedState<Switchboard>
 pub type Switchboard {
   pub readonly plan: Frozen<Plan> = Frozen.of(Plan.empty()),
   pub readonly revision: Int = 0,
+  pub readonly sessions: Sessions = Sessions.empty(),
   calls: Calls = Calls.empty(),  // This is private, since it holds what phones have said.
 }
   // **At once.** No phone is ever left waiting with a complete number, even after a new plan.
@@ -40,7 +42,16 @@ pub type Switchboard {
   // Only a new plan changes the plan.
   claim every method except [install] { identical(@plan, old @plan) and @revision == old @revision }
 
-fn Switchboard.visit_tables(edit self, edit visitor: Visitor) { @calls.visit_tables(edit visitor) }
+  // An extension has a session just while it's taken.
+  claim every phone: Phone { @sessions.serials.has(phone) == @calls.lines.has(phone) }
+
+  // Only registering and leaving change whose it is.
+  claim every method except [register, leave, visit_tables] { identical(@sessions, old @sessions) }
+
+fn Switchboard.visit_tables(edit self, edit visitor: Visitor) {
+  @sessions.visit_tables(edit visitor)
+  @calls.visit_tables(edit visitor)
+}
 
 pub fn new() -> SharedState<Switchboard> {
   shared_state.new(Switchboard {}, Switchboard.visit_tables)
@@ -151,10 +162,11 @@ pub fn Switchboard.sites_with_dropped_phones(self) -> Set<SiteName> {
 
 // ## Lines
 
-pub fn Switchboard.register(edit self, edit tx: Tx, phone: Phone, now: MonotonicTime) {
+pub fn Switchboard.register(edit self, edit tx: Tx, phone: Phone, now: MonotonicTime) -> Session {
   // **Registering.** Every declared extension can register while it's free, and no other can.
   claim succeeds == (@plan.draft.declares(phone) and not (old @calls.lines).has(phone))
   claim if fails { identical(self, old self) }
+  claim if succeeds { result.phone == phone and @sessions.is_current(result) }
   claim queue_spec.spares_others(old @calls, @calls, phone)
 
   // It inherits no call and no message from the phone that had the extension before.
@@ -169,6 +181,7 @@ pub fn Switchboard.register(edit self, edit tx: Tx, phone: Phone, now: Monotonic
   if not @plan.has_phone(phone) { fail Refusal.no_such_phone }
   @calls.register(phone)
   dispatch.settle(edit @calls, edit tx, @plan, [phone], now)
+  @sessions.begin(phone)
 }
 
 // The phone gets no more calls, though it may still be sent its last lines.
@@ -182,7 +195,10 @@ pub fn Switchboard.leave(edit self, edit tx: Tx, phone: Phone, now: MonotonicTim
   }
 
   dispatch.leave(edit @calls, edit tx, @plan, phone, now)
+  @sessions.end(phone)
 }
+
+pub fn Switchboard.is_connected(self, phone: Phone) -> Bool { @calls.lines.has(phone) }
 
 pub fn Switchboard.has_output(self, phone: Phone) -> Bool { @calls.has_output(phone) }
 

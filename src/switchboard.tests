@@ -483,7 +483,7 @@ fn Bench.catch_up(edit self, who: Who) {
 fn Bench.reconnect(edit self, who: Who) {
   @disconnect(who)
   if @model.plan.has_phone(phones[who]) {
-    @board.register(edit @tx, phones[who], @now)
+    _ = @board.register(edit @tx, phones[who], @now)
     @model.online.add(who)
     @model.settle()
     _ = @compare()
