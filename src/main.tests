@@ -10,6 +10,14 @@ with scenarios
 
 const token = "0123456789abcdef0123"
 
+const settings: [Str] = [
+  "--listen",
+  "127.0.0.1:8090",
+  "--admin",
+  "127.0.0.1:9000",
+  "ADMIN_TOKENS=ann:{token}",
+]
+
 const clinics = """
   emergency 999 south 100
   site north 1
@@ -25,13 +33,6 @@ fn with_server(scenario: fn()) { with_plan(clinics, scenario) }
 
 // Runs `scenario` against a server that has accepted `source`, with "admin" signed in.
 fn with_plan(source: Str, scenario: fn()) {
-  settings: [Str] = [
-    "--listen",
-    "127.0.0.1:8090",
-    "--admin",
-    "127.0.0.1:9000",
-    "ADMIN_TOKENS=ann:{token}",
-  ]
   scenarios.run(main, settings: settings, () => {
     sign_in("admin")
     expect load(source) == "LOADED 1"
@@ -427,7 +428,7 @@ const larger = clinics + "\n  extensions 444"
 
 fn plan_is(source: Str) -> Bool {
   sign_in("reader")
-  send("reader", "SHOW") == "OK {source.lines().size}\n{source}"
+  send("reader", "SHOW") == "OK {source.lines().size}\n{source}".trim_end()
 }
 
 test "nobody can see or change the plan without a token" {
@@ -1672,6 +1673,57 @@ test "when two administrators disconnect a phone at once, one of them does" {
 
     expect replies.sorted() == ["ERR not_connected", "OK"]
     expect receive("general/201") == "ENDED"
+  })
+}
+
+// ## An emergency number at every site
+
+// The first line has been moved to the end, which makes 999 riverside's alone.
+const misplaced = "{example_plan.cut('\n').1 else ""}emergency 999 general 100"
+
+test "a plan that leaves one site without an emergency number is refused" {
+  is_first = each(true, false)
+  scenarios.run(main, settings: settings, () => {
+    sign_in("admin")
+    if not is_first { expect load(example_plan) == "LOADED 1" }
+    expect send("admin", "{each("LOAD", "RENUMBER")}\n{misplaced}\nEND")
+      == "REFUSED line 2: general has no emergency number, though another site has one"
+    expect plan_is(if is_first { "" } else { example_plan.trim_end() })
+
+    mended = misplaced.replace("site riverside", "emergency 999 general 100\nsite riverside")
+    expect load(mended) == if is_first { "LOADED 1" } else { "LOADED 2" }
+  })
+}
+
+test "a plan's other mistakes are reported before a site with no emergency number" {
+  with_plan(example_plan, () => {
+    (line, refusal) = each([
+      ("rule 5 nowhere 1", "line 13: there's no site called nowhere"),
+      ("extensions 99", "line 12: at riverside, emergency number 999 is hidden by 99, which rings"),
+    ])
+    expect load("{misplaced}\n{line}").starts_with("REFUSED {refusal}")
+  })
+}
+
+test "a plan may have no emergency numbers at all" {
+  with_plan(example_plan.replace("emergency", "# emergency"), () => {})
+}
+
+fn save_then_start(source: Str) -> u8 {
+  with saved_state.Store = database.open_in("data") { _ = saved.save_plan(source, 0) }
+
+  main()
+}
+
+test "a saved plan that leaves a site without an emergency number still starts, and can be mended" {
+  scenarios.run(() => save_then_start(misplaced), settings: settings, () => {
+    register(["general/100", "general/201", "riverside/201"])
+    expect dial("riverside/201", "999") == "RINGING general/100"
+    expect dial("general/201", "9") == "FAILED unknown"
+
+    sign_in("admin")
+    expect load(misplaced).starts_with("REFUSED line 2: ")
+    expect load(example_plan) == "LOADED 2"
   })
 }
 
