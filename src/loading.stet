@@ -4,6 +4,7 @@ import cores
 import shared_state
 import ./names { SiteName }
 import ./plan { Plan }
+import ./plan_spec
 import ./saved { database }
 import ./switchboard { Board }
 
@@ -43,10 +44,12 @@ fn replace_plan(
   source: Str,
   mode: Mode,
 ) {
-  // A plan is saved only once it has been accepted, and found to break no number unless it may.
+  // A plan is saved only once it has been accepted, and found to leave no site without help and to
+  // break no number unless it may.
   claim before saved.save_plan(text, replaces) {
     text == source and replaces == revision and any compile(compiled) returned next {
       compiled == text
+        and plan_spec.leaves_no_site_without_help(next.draft)
         and (mode is :renumber or check_numbers(current, next, dropped_from) returned _)
     }
   }

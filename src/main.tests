@@ -1695,6 +1695,25 @@ test "a plan that leaves one site without an emergency number is refused" {
   })
 }
 
+test "wherever its emergency lines are, a plan is refused just if some sites have one and some don't" {
+  sites = ["west", "east", "mid"]
+  has_shared = each(false, true)
+  has_own = sites.map(_ => each(false, true))
+  var lines: List<Text> = if has_shared { ["emergency 999 west 1"] } else { [] }
+  var refusals = List<Text>()
+  for at, site in sites {
+    lines.push("site {site} {at}")
+    if not has_shared and not has_own[at] and has_own.has(true) {
+      refusals.push("REFUSED line {lines.size}: {site} has no emergency number")
+    }
+
+    if site != "mid" { lines.push("extensions 1") }
+    if has_own[at] { lines.push("emergency 7{at} west 1") }
+  }
+
+  with_server(() => expect renumber(lines.join("\n")).starts_with(refusals.first() else "LOADED 2"))
+}
+
 test "a plan's other mistakes are reported before a site with no emergency number" {
   with_plan(example_plan, () => {
     (line, refusal) = each([

@@ -27,6 +27,15 @@ pub spec fn is_emergency_number(written: Draft, name: SiteName, number: [u8]) ->
   }
 }
 
+// If help can be called from anywhere, it can be from every site in the plan.
+pub spec fn leaves_no_site_without_help(written: Draft) -> Bool {
+  every name: SiteName, other: SiteName, emergency: Emergency {
+    if written.sites.has(name) and written.declares_emergency(other, emergency) {
+      any own: Emergency { written.declares_emergency(name, own) }
+    }
+  }
+}
+
 // The desks are those that each line for this number lists, and there are none if it has no line.
 pub spec fn are_desks_for(written: Draft, name: SiteName, number: [u8], desks: [Phone]) -> Bool {
   opaque
