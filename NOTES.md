@@ -29,6 +29,7 @@ None.
 13. An extension has one connection at most. Once that's been freed, nothing that the old connection
     does affects the next one, or gets its lines.
 14. Only an administrator can disconnect another phone.
+15. A plan in which any site has an emergency number is only accepted if every site has one.
 
 ## Other rules
 - A new switch has an empty plan, so no phone can register until one is loaded.
@@ -45,6 +46,8 @@ None.
 - A number waits for a longer one even when both ring one phone, as 5 does for 55.
 - A number is hidden whenever a shorter one begins it. So a plan with extension 99 and emergency
   number 999 is refused.
+- Even a site with no extensions needs an emergency number if another has one. A saved plan that
+  lacks one starts and works as it's written, but is refused if it's loaded again.
 - An emergency number has up to eight desks, and rings the first that's free. A call waits while
   it's queued, or once it has rung one desk for 15 seconds. The earliest dialed takes the next free
   desk. It fails only when it isn't ringing and no desk but the caller is connected.

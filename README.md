@@ -32,6 +32,8 @@ encrypted and phones have no passwords, so keep both ports on a network that you
 - An emergency number rings on its last digit, so a longer number that begins with it can't be
   dialed. A plan is refused if a shorter number begins an emergency number, or if the same digits
   lead to another phone.
+- If any site has an emergency number, every site needs at least one. Otherwise the plan is refused
+  at the `site` line of the first without one, unless it has another mistake to report.
 - Each desk has to be declared, and listed once. Two lines that give a site the same emergency
   number need the same list. For precedence, reports and `BREAKS`, the number's phone is its first
   desk.
@@ -220,6 +222,8 @@ else to queue the call. A desk is *free* if it's idle, isn't backed up and isn't
   `ERR too_long` are outside that proof. No other code loads a plan, apart from restoring the saved
   one, or takes a phone off the switch, apart from that phone's own connection.
 - A load saves a plan only after it has been accepted, and puts it in force only after it's saved.
+- No load accepts a plan that gives some of its sites an emergency number and others none. A plan
+  that was already saved isn't checked for that.
 - Every `LOAD` is compared with the current plan, though a `RENUMBER` isn't. If it passes, then at
   each site in the plan, every number that led to a phone when dialed without a pause still leads to
   that phone, and none becomes hidden or changes between ordinary and emergency. At each site that

@@ -1,5 +1,6 @@
 // Reads the text of a plan. A Draft is what the administrator wrote, before its rules are applied.
 import ./names { Digits, Phone, SiteName }
+import ./plan_spec
 
 pub const max_sites = 500
 pub const max_phones = 20_000
@@ -220,6 +221,24 @@ fn check_desks(draft: Draft, emergency: Emergency) {
   for desk in emergency.desks {
     if not (draft.sites.get(desk.site) is some(site) and site.extensions.has(desk.extension)) {
       fail InvalidPlan { line: emergency.line, problem: "there's no phone {desk}" }
+    }
+  }
+}
+
+// This isn't part of `parse`, since a plan that was saved without this check still has to start.
+pub fn check_every_site_has_help(draft: Draft) {
+  claim succeeds == plan_spec.leaves_no_site_without_help(draft)
+
+  if not draft.emergencies.is_empty() { return }
+  if draft.sites.all((_, site) => site.emergencies.is_empty()) { return }
+  prove any name, site in draft.sites {
+    site.emergencies.first() is some(emergency) and draft.declares_emergency(name, emergency)
+  }
+
+  for name, site in draft.sites {
+    if site.emergencies.is_empty() {
+      problem = "{name} has no emergency number, though another site has one"
+      fail InvalidPlan { line: site.line, problem }
     }
   }
 }

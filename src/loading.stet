@@ -2,6 +2,7 @@
 // undo.
 import cores
 import shared_state
+import ./draft
 import ./names { SiteName }
 import ./plan { Plan }
 import ./plan_spec
@@ -63,6 +64,7 @@ fn replace_plan(
   claim if succeeds { install called }
 
   next = compile(source)
+  draft.check_every_site_has_help(next.draft)
   if mode is :keep_numbers
       and cores.compute(() => check_numbers(current, next, dropped_from)) is none {
     fail LoadError.canceled

@@ -838,7 +838,10 @@ fn can_call_for_help() -> Bool {
 
 test "a LOAD is refused for a dropped phone's sake just when that phone would lose its help" {
   set_time_limit(120s)
-  (current, next) = (each(plans_with_999), each(plans_with_999))
+
+  // With 55, a site whose 999 is only a rule still has an emergency number.
+  plans = plans_with_999.map(lines => "emergency 55 a 1\n{lines}")
+  (current, next) = (each(plans), each(plans))
   with_plan("site a 1\nextensions 1\nsite b 2\nextensions 1", () => {
     register(["a/1", "b/1"])
     expect renumber(current) == "LOADED 2" and receive("b/1") == "REMOVED"
@@ -1685,7 +1688,7 @@ test "a plan that leaves one site without an emergency number is refused" {
   is_first = each(true, false)
   scenarios.run(main, settings: settings, () => {
     sign_in("admin")
-    if not is_first { expect load(example_plan) == "LOADED 1" }
+    if not is_first { expect load(example_plan.trim_end()) == "LOADED 1" }
     expect send("admin", "{each("LOAD", "RENUMBER")}\n{misplaced}\nEND")
       == "REFUSED line 2: general has no emergency number, though another site has one"
     expect plan_is(if is_first { "" } else { example_plan.trim_end() })
