@@ -1749,6 +1749,57 @@ test "a saved plan that leaves a site without an emergency number still starts, 
   })
 }
 
+// ## Missed calls after a new plan
+
+// general/100 is offline, so general/201's call rings the second desk.
+fn with_second_desk_ringing(scenario: fn()) {
+  with_plan(two_desks, () => {
+    register(["general/201", "riverside/20"])
+    expect dial("general/201", "999") == "RINGING riverside/20"
+    expect receive("riverside/20") == "EMERGENCY 999 general/201\nINCOMING 401"
+    scenario()
+  })
+}
+
+test "the desk that's ringing gets one MISSED, whether or not it's still listed" {
+  with_second_desk_ringing(() => {
+    match each("no new plan", "off the list", "new number") {
+      "off the list" => expect load(example_plan) == "LOADED 2"
+      "new number" => expect renumber(two_desks.replace("999 general", "112 general")) == "LOADED 2"
+      else => {}
+    }
+
+    match each("hangs up", "closes", "is disconnected") {
+      "hangs up" => expect send("general/201", "HANGUP") == "OK"
+      "closes" => close("general/201")
+      else => expect send("admin", "DISCONNECT general 201") == "OK"
+    }
+
+    expect receive("riverside/20") == "ENDED\nMISSED 999 general/201 401"
+  })
+}
+
+test "a desk that's no longer listed is given the callback of the plan in force" {
+  with_second_desk_ringing(() => {
+    (next, callback) =
+      each([(marked_prefix, "8201"), (example_plan.replace("100 201 202", "100 202"), "removed")])
+    expect renumber(next) == "LOADED 2"
+    close("general/201")
+    expect receive("riverside/20") == "ENDED\nMISSED 999 general/201 {callback}"
+  })
+}
+
+test "a ringing desk that has left the plan gets no MISSED, and the listed desks get theirs" {
+  with_second_desk_ringing(() => {
+    next = example_plan.replace("20 201 9991", "201 9991").replace("emergency 2222", "#")
+    expect renumber(next) == "LOADED 2" and receive("riverside/20") == "REMOVED"
+    register(["general/100"])
+    expect send("general/201", "HANGUP") == "OK"
+    expect receive("riverside/20") == "ENDED"
+    expect receive("general/100") == "MISSED 999 general/201 201"
+  })
+}
+
 // ## Marked rules
 
 const prefix_rule = "rule 8XXX general XXX"
