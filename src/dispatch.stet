@@ -53,6 +53,7 @@ pub fn hang_up(edit calls: Calls, edit tx: Tx, current: Plan, phone: Phone, now:
   proved require is_settled(calls), follows(calls, current)
   claim is_settled(calls) and follows(calls, current)
   claim queue_spec.spares_others(old calls, calls, phone)
+  claim queue_spec.leaves_word(old calls, calls.lines, current, phone)
   claim any released: Calls {
     call_spec.hangs_up(old calls, released.lines, phone)
       and queue_spec.follows_parting(old calls, released, calls, phone)
@@ -73,6 +74,7 @@ pub fn leave(edit calls: Calls, edit tx: Tx, current: Plan, phone: Phone, now: M
   }
 
   claim queue_spec.spares_others(old calls, calls, phone)
+  claim queue_spec.leaves_word(old calls, calls.lines, current, phone)
   claim any released: Calls {
     call_spec.releases(old calls, released.lines, phone)
       and queue_spec.follows_parting(old calls, released, calls, phone)

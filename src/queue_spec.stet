@@ -5,7 +5,7 @@ import ./directory { Keys }
 import ./names { Phone }
 import ./plan { Plan }
 import ./plan_spec
-import ./protocol { CallerId }
+import ./protocol { CallerId, Notice }
 
 // ## Between events
 
@@ -220,6 +220,24 @@ pub spec fn follows_parting(before: Calls, released: Calls, after: Calls, phone:
       and identical(told.emergencies, released.emergencies)
       and (before.emergencies.has(phone) or identical(told, released))
       and settles(told, after)
+  }
+}
+
+// **Someone to call back.** When a caller gives up, the desk that it was ringing gets ENDED and
+// then MISSED, unless the desk is by then backed up or has left the plan.
+pub spec fn leaves_word(before: Calls, after: Lines, current: Plan, caller: Phone) -> Bool {
+  opaque
+
+  call = before.emergencies.get(caller) else return true
+  some(:calling(desk)) = activity(before.lines, caller) else return true
+  ended = before.lines.at(desk).outbox + "ENDED\n"
+  if ended.size >= 16 << 10 or not current.draft.declares(desk) { return true }
+  any callback: CallerId {
+    missed = Notice.missed(call.number, caller, callback)
+    identifies(current, callback, caller, desk)
+      and missed.line() returns _
+      and after.get(desk) is some(line)
+      and (ended + missed.line() + "\n").bytes.is_prefix_of(line.outbox.bytes)
   }
 }
 

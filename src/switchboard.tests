@@ -277,7 +277,14 @@ fn Model.stop(edit self, who: Who) {
 
   call = @calls.remove(at)
   if call.other_end(who) is some(other) { @send(other, "ENDED") }
-  for desk in @desks_for(call) {
+  var desks = @desks_for(call)
+  if call.emergency_number is not none
+      and call.callee is some(ringing)
+      and @plan.has_phone(phones[ringing]) {
+    desks.push_unique(ringing)
+  }
+
+  for desk in desks {
     if @backed_up.has(desk) { continue }
     callback = @show_number(who, desk) else "removed"
     @send(desk, "MISSED {call.description()} {callback}")
@@ -617,6 +624,25 @@ test "desks go to the emergency calls that wait for them, in order" (
     for who in 0..3 { bench.act(who, :dial(:emergency)) }
     for (who, step, edition) in steps {
       bench.act(who, emergency_actions.get(step) else :load(edition))
+    }
+  }
+}
+
+test "whatever plan comes while a desk rings, that desk is told if the caller gives up" {
+  set_time_limit(120s)
+  for edition in Edition.all {
+    for is_backed_up in [false, true] {
+      var bench = Bench.start()
+      bench.load(:three_desks)
+      bench.act(0, :dial(:emergency))
+      _ = bench.run(3, :hang_up)
+      if is_backed_up { bench.back_up(5) }
+      bench.load(edition)
+      bench.board.run(edit bench.tx, phones[0], :hang_up, bench.now)
+
+      output = bench.board.take_output(edit bench.tx, phones[5], bench.now)
+      is_told = not is_backed_up and bench.board.plan.has_phone(phones[5])
+      expect output.count("MISSED 99 a/1 ") == if is_told { 1 } else { 0 }
     }
   }
 }
