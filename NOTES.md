@@ -30,6 +30,8 @@ None.
     does affects the next one, or gets its lines.
 14. Only an administrator can disconnect another phone.
 15. A plan in which any site has an emergency number is only accepted if every site has one.
+16. If I give up while my emergency call rings a desk, that desk gets one `MISSED`, whatever plans
+    have come since, unless it's backed up or has left the plan.
 
 ## Other rules
 - A new switch has an empty plan, so no phone can register until one is loaded.

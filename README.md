@@ -106,7 +106,7 @@ that it last rang, going round the list. A desk that was still ringing for it ge
 | `FAILED offline` | The caller, when it's ringing no desk and none but itself is connected |
 | `EMERGENCY number site/extension` | A desk that's rung, just before `INCOMING`. It names the caller |
 | `HOLDING number site/extension` | The call's desks, when it starts to wait and gets none, apart from one that it's ringing |
-| `MISSED number site/extension callback` | The call's desks, if the caller hangs up or disconnects before an answer. The callback is the number that this desk would be shown, or `removed` |
+| `MISSED number site/extension callback` | The call's desks and the one that it's ringing, if the caller hangs up or disconnects before an answer. The callback is the number that this desk would be shown, or `removed` |
 
 `HOLDING` and `MISSED` go neither to the caller nor to a desk that's backed up. A caller that's
 backed up gets `RINGING` or `QUEUED` only as the line that ends its dialing, and the others aren't
@@ -115,7 +115,9 @@ made up later. Its call keeps its place and rings desks as usual, and it still g
 
 An unanswered call has the desks that the plan in force gives its number, or none if that's no
 longer an emergency number for the caller. A new plan stops no ringing, unless it gives a waiting
-call a free desk. The queue isn't saved, so a restart ends its calls along with the phones'
+call a free desk. The desk that's ringing gets one `MISSED` after its `ENDED`, listed or not, unless
+it's backed up or has left the plan. That gives the number that was dialed, and the callback by the
+plan in force. The queue isn't saved, so a restart ends its calls along with the phones'
 connections.
 
 ## Administrators
@@ -212,6 +214,9 @@ else to queue the call. A desk is *free* if it's idle, isn't backed up and isn't
 - No desk is free while a call waits for it. An emergency call rings its next free desk, going round
   the list, and never one that an earlier call waits for. An ordinary call never rings a desk that a
   call waits for.
+- If a caller hangs up or disconnects before an answer, the desk that it was ringing is sent `ENDED`
+  and then `MISSED`, unless by then it's backed up or has left the plan. That it gets no second
+  `MISSED`, and that the other desks get theirs, is only tested.
 - A call's desks are those that the plan in force lists for its number.
 - A call is given 15 seconds whenever it rings a desk. When the desks are checked, just the calls
   whose time is up start to wait. That they're checked on time is only tested.
@@ -241,9 +246,9 @@ say.
   writes out what's queued, even if the phone reads slowly or is partway through a line. That
   keys do the same however far behind their phone is, and that a phone that stops sending leaves at
   once. The wording of the lines, apart from `HEARD` and `INCOMING`.
-- Who gets `HOLDING` and `MISSED`, and when. That a call moves on when its 15 seconds are up, even
-  if its caller isn't reading, and that a desk isn't rung as its connection ends. That a caller
-  who catches up isn't sent the lines that it missed.
+- Who gets `HOLDING` and when, and who else gets `MISSED`. That a call moves on when its 15 seconds
+  are up, even if its caller isn't reading, and that a desk isn't rung as its connection ends. That
+  a caller who catches up isn't sent the lines that it missed.
 - Which lines a new plan sends, such as `REMOVED`, and that it loses none that were queued. Whole
   calls during which the plan changes. Phones act in random orders against a model, in
   src/switchboard.tests, and at the same time.

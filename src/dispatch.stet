@@ -61,8 +61,12 @@ pub fn hang_up(edit calls: Calls, edit tx: Tx, current: Plan, phone: Phone, now:
 
   ends = calls.ends_of_call(phone)
   abandoned = copy calls.emergencies.get(phone)
+  ringing = calls.phone_rung_by(phone)
   calls.hang_up(edit tx, phone)
-  if abandoned is some(call) { report_missed(edit calls, edit tx, current, phone, call) }
+  if abandoned is some(call) {
+    report_missed(edit calls, edit tx, current, phone, call, ringing)
+  }
+
   settle(edit calls, edit tx, current, ends, now)
 }
 
@@ -82,8 +86,12 @@ pub fn leave(edit calls: Calls, edit tx: Tx, current: Plan, phone: Phone, now: M
 
   ends = calls.ends_of_call(phone)
   abandoned = copy calls.emergencies.get(phone)
+  ringing = calls.phone_rung_by(phone)
   calls.leave(edit tx, phone)
-  if abandoned is some(call) { report_missed(edit calls, edit tx, current, phone, call) }
+  if abandoned is some(call) {
+    report_missed(edit calls, edit tx, current, phone, call, ringing)
+  }
+
   callers = callers_with_desk(calls, phone)
   settle(edit calls, edit tx, current, ends + callers, now)
 }
@@ -96,12 +104,14 @@ fn callers_with_desk(calls: Calls, desk: Phone) -> List<Phone> {
   calls.emergencies.keys_where((_, call) => call.desks.has(desk))
 }
 
+// A new plan may have taken the desk that was ringing off the call's list.
 fn report_missed(
   edit calls: Calls,
   edit tx: Tx,
   current: Plan,
   caller: Phone,
   call: EmergencyCall,
+  ringing: Phone?,
 ) {
   proved require current.draft.declares_all(call.desks)
   claim call_spec.only_tells(old calls.lines, calls.lines)
@@ -114,13 +124,39 @@ fn report_missed(
     named == caller and queue_spec.identifies(current, callback, caller, desk)
   }
 
+  claim if ringing is some(desk)
+      and desk != caller
+      and current.draft.declares(desk)
+      and (old calls.lines).get(desk) is some(was)
+      and not call_spec.is_backed_up(old calls.lines, desk) {
+    any callback: CallerId {
+      queue_spec.identifies(current, callback, caller, desk)
+        and call_spec.tells(
+          old calls.lines,
+          calls.lines,
+          desk,
+          :missed(call.number, caller, callback),
+          was.activity,
+        )
+    }
+  }
+
   for desk in call.desks {
+    invariant if ringing is some(rung) {
+      identical(calls.lines.get(rung), (old calls.lines).get(rung))
+    }
+
     invariant call_spec.only_tells(old calls.lines, calls.lines)
       and identical(calls.emergencies, old calls.emergencies)
     invariant every phone: Phone {
       call_spec.adds_no_backlog(old calls.lines, calls.lines, phone)
     }
 
+    if desk == ringing { continue }
+    calls.announce_missed(edit tx, desk, call.number, caller, caller_id(current, desk, caller))
+  }
+
+  if ringing is some(desk) and current.has_phone(desk) {
     calls.announce_missed(edit tx, desk, call.number, caller, caller_id(current, desk, caller))
   }
 }

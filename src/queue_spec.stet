@@ -230,7 +230,8 @@ pub spec fn leaves_word(before: Calls, after: Lines, current: Plan, caller: Phon
 
   call = before.emergencies.get(caller) else return true
   some(:calling(desk)) = activity(before.lines, caller) else return true
-  ended = before.lines.at(desk).outbox + "ENDED\n"
+  was = before.lines.get(desk) else return false
+  ended = was.outbox + "ENDED\n"
   if ended.size >= 16 << 10 or not current.draft.declares(desk) { return true }
   any callback: CallerId {
     missed = Notice.missed(call.number, caller, callback)
