@@ -256,5 +256,5 @@ say.
   with the phones that really are dropped. That an accepted plan survives crashes and disk faults.
 - That `DISCONNECT` frees the phone that it names, and closes that connection.
 - That a wrong token is refused, and a right one accepted.
-- The largest plans, 200 calls at once, a queue of thousands, endless declines, and bursts and
-  floods of messages, on the built program, in test/run.py.
+- The largest plans, 200 calls at once, a queue of thousands, endless declines, bursts and floods
+  of messages, and phones that are far behind, on the built program, in test/run.py.

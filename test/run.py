@@ -1,5 +1,6 @@
 #!/usr/bin/env python3
 """Runs the built switch with the largest plan and thousands of phones, and kills and restarts it."""
+import contextlib
 import os
 import random
 import re
@@ -136,8 +137,11 @@ def check_long_queue():
         desks[0].send("HANGUP\nANSWER")
         caller.expect("RINGING s0/100")
         caller.expect("CONNECTED")
-    for desk in desks:
+    for desk in desks[:4]:
         desk.close()
+    admin = sign_in()
+    for n in range(104, 108):
+        admin.ask(f"DISCONNECT s0 {n}", "OK")
     for caller in queue[100:]:
         caller.expect("FAILED offline")
 
@@ -295,6 +299,67 @@ def check_unread_replies():
     assert phone.input.read() == "ERR bad_command\n" * (sent // 100)
 
 
+def back_up(n):
+    """Returns both ends of a call, and how many messages the second has yet to read."""
+    caller, callee = connect_call(n, callee_buffer_size=4096)
+    unread = 0
+    for _ in range(2):  # The system may find a little more room when the phone sends something.
+        unread += flood(caller)
+        callee.send("SAY a")
+        caller.expect("HEARD a")
+    return caller, callee, unread + flood(caller)
+
+
+def check_held_back_keys(admin, desk):
+    """Keys that wait for longer than their time still count, and DISCONNECT discards them."""
+    hider, hidden = register(1, 20), register(1, 202)
+    noise = "?\n" * 50_000  # The replies are more than the phone's connection holds.
+    _, phone, _ = back_up(301)
+    phone.send(f"HANGUP\nDIAL\nKEY 2\nKEY 0\n{noise}KEY 2")
+    time.sleep(4.5)
+    while phone.read() != "WAITING":
+        pass
+    assert phone.input.read(16 * 50_000) == "ERR bad_command\n" * 50_000
+    phone.expect("RINGING s1/202")
+    hidden.expect("INCOMING 301")
+    hider.ask("HANGUP", "OK")
+
+    caller, phone, _ = back_up(302)
+    phone.send(f"{noise}HANGUP\nDIAL\nKEY 9\nKEY 9\nKEY 9")
+    time.sleep(0.3)
+    admin.ask("DISCONNECT s1 302", "OK")
+    register(1, 302).ask("HANGUP", "OK")
+    caller.expect("ENDED")
+    with contextlib.suppress(ConnectionResetError):  # A line that's partly sent forces a reset.
+        assert "DIALTONE" not in phone.input.read()
+    desk.ask("HANGUP", "OK")
+
+
+def check_backed_up_phone_leaves(desk):
+    """A phone that stops sending is missed before it reads, and can still read all its lines."""
+    _, phone, unread = back_up(303)
+    phone.send("HANGUP\nDIAL\nKEY 9\nKEY 9\nKEY 9")
+    phone.socket.shutdown(socket.SHUT_WR)
+    desk.socket.settimeout(20)
+    for line in ["EMERGENCY 999 s1/303", "INCOMING 801303", "ENDED", "MISSED 999 s1/303 801303"]:
+        desk.expect(line)
+    successor = register(1, 303)
+    lines = phone.input.read()
+    assert lines.count("HEARD") == unread and lines.endswith("MORE\nRINGING s0/100\n")
+    dial(desk, "801303", "s1/303")
+    successor.expect("INCOMING 800100")
+
+
+def check_phones_far_behind():
+    plan = "emergency 999 s0 100\nsite s0 0\nextensions 100 301 302 303\nrule 801XXX s1 XXX"
+    plan += "\nsite s1 1\nextensions 20 202 301 302 303\nrule 800XXX s0 XXX"
+    admin = sign_in()
+    admin.ask(f"RENUMBER\n{plan}\nEND", "LOADED 10")
+    desk = register(0, 100)
+    check_held_back_keys(admin, desk)
+    check_backed_up_phone_leaves(desk)
+
+
 def check_clean_endings(server):
     """A phone that stops sending gets all that was queued for it, and a shutdown resets nobody."""
     caller, callee = connect_call(308, callee_buffer_size=4096)
@@ -331,6 +396,10 @@ try:
         f"LOAD\n{plan}\nrule 0 s0 100\nEND",
         "REFUSED line 2551: a plan has at most 1000000 numbers, once its rules are applied",
     )
+    admin.ask(
+        "LOAD\n" + plan.replace("rule 848XXX s48 XXX", "", 1) + "\nemergency 999 s0 100\nEND",
+        "REFUSED line 1: s0 has no emergency number, though another site has one",
+    )
     assert len(admin.listing(f"LOAD\n{largest_plan(7)}\nEND", "BREAKS")) == 980_000
 
     slowest = check_phones_are_served_during(admin, f"LOAD\n{plan}\nEND")
@@ -361,5 +430,6 @@ try:
     server = start()
     check_marked_plan()
     check_endless_declines()
+    check_phones_far_behind()
 finally:
     server.kill()
