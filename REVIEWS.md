@@ -1,4 +1,6 @@
 # Reviews
+Bugs 1 and 2 below have been fixed, and so have gaps 10, 11 and 13. The owner has decided that the
+other gaps stay as built.
 
 ## 2027-01-08, at c41c765
 I found two bugs. Both were seen on the built program, and both need a phone that's far behind on
