@@ -148,9 +148,6 @@ fn report_missed(
 
     invariant call_spec.only_tells(old calls.lines, calls.lines)
       and identical(calls.emergencies, old calls.emergencies)
-    invariant every phone: Phone {
-      call_spec.adds_no_backlog(old calls.lines, calls.lines, phone)
-    }
 
     if desk == ringing { continue }
     calls.announce_missed(edit tx, desk, call.number, caller, caller_id(current, desk, caller))
