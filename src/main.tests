@@ -116,13 +116,16 @@ fn receive(connection: Str) -> Text {
   write_bytes(connection, "", 100ms).bytes().utf8_lossy().trim_end()
 }
 
-// Dials the keys one at a time, and returns the reply to the last.
-fn dial(phone: Str, keys: Str) -> Text {
+fn key_lines(keys: Str) -> Text { keys.char_list().map(key => "KEY {key}\n").join("") }
+
+// Dials the keys one at a time, and returns the reply to each.
+fn replies_to(phone: Str, keys: Str) -> List<Text> {
   expect send(phone, "DIAL") == "DIALTONE"
-  var reply = ""
-  for key in keys.chars { reply = send(phone, "KEY {key}") }
-  reply
+  key_lines(keys).lines().map(line => send(phone, line))
 }
+
+// The same, for a test that only needs the reply to the last key.
+fn dial(phone: Str, keys: Str) -> Text { replies_to(phone, keys)[keys.size - 1] }
 
 test "a complete number rings at once, and the number that's shown calls back" {
   with_server(() => {
@@ -283,12 +286,20 @@ test "a call outlasts a bad line, and ends when its phone disconnects" {
 
 // ## Talking
 
+fn answer(callee: Str, caller: Str) {
+  expect send(callee, "ANSWER") == "CONNECTED" and receive(caller) == "CONNECTED"
+}
+
 fn connect_call(caller: Str, number: Str, callee: Str) {
   expect dial(caller, number) == "RINGING {callee}"
-  heading = if number == "999" { "EMERGENCY 999 {caller}\n" } else { "" }
-  expect receive(callee).starts_with("{heading}INCOMING ")
-  expect send(callee, "ANSWER") == "CONNECTED"
-  expect receive(caller) == "CONNECTED"
+  expect receive(callee).starts_with("INCOMING ")
+  answer(callee, caller)
+}
+
+fn connect_emergency_call(caller: Str, number: Str, desk: Str) {
+  expect dial(caller, number) == "RINGING {desk}"
+  expect receive(desk).starts_with("EMERGENCY {number} {caller}\nINCOMING ")
+  answer(desk, caller)
 }
 
 test "phones that talk at once each hear only their own call, in order" {
@@ -296,7 +307,7 @@ test "phones that talk at once each hear only their own call, in order" {
     phones = ["north/201", "south/201", "north/305", "south/100"]
     register(phones)
     connect_call("north/201", "8201", "south/201")
-    connect_call("north/305", "999", "south/100")
+    connect_emergency_call("north/305", "999", "south/100")
 
     replies = simulate(only: [], () => {
       tasks.map_index(4, i => send(phones[i], "SAY one from {i}\nSAY two from {i}"))
@@ -314,7 +325,7 @@ test "phones that talk at once each hear only their own call, in order" {
 test "a message for a call that has ended doesn't go to the next caller" {
   with_server(() => {
     register(["north/201", "north/305", "south/100"])
-    connect_call("north/201", "999", "south/100")
+    connect_emergency_call("north/201", "999", "south/100")
     expect send("north/201", "HANGUP") == "OK"
     expect dial("north/305", "999") == "RINGING south/100"
 
@@ -327,8 +338,8 @@ test "a message for a call that has ended doesn't go to the next caller" {
 test "a phone that takes over an extension gets nothing that was meant for the last one" {
   with_server(() => {
     register(["north/201", "south/100"])
-    connect_call("north/201", "999", "south/100")
-    _ = send("north/201", "SAY {"x".repeat(1_000)}\n".repeat(200).trim_end())
+    connect_emergency_call("north/201", "999", "south/100")
+    _ = flood("north/201")
     close("south/100")
     expect receive("north/201") == "ENDED"
 
@@ -341,36 +352,45 @@ test "a phone that takes over an extension gets nothing that was meant for the l
 test "a phone that stops reading is neither flooded nor disconnected" {
   with_server(() => {
     register(["north/201", "south/100"])
-    connect_call("north/201", "999", "south/100")
-    message = "x".repeat(1_000)
-    replies = send("north/201", "SAY {message}\n".repeat(200).trim_end())
-    accepted = replies.lines().count(line => line == "OK")
-    expect accepted < 200 and replies.count("ERR backed_up") == 200 - accepted
+    connect_emergency_call("north/201", "999", "south/100")
+    accepted = flood("north/201")
 
     expect send("north/201", "HANGUP") == "OK"
     expect dial("north/201", "8100") == "FAILED busy"
 
     // It isn't told that an emergency call is holding, and is rung once it has caught up.
     expect dial("north/201", "999") == "QUEUED"
-    expect receive("south/100")
-      == "HEARD {message}\n".repeat(accepted) + "ENDED\nEMERGENCY 999 north/201\nINCOMING 7201"
+    expect receive("south/100") == "{heard(accepted)}ENDED\nEMERGENCY 999 north/201\nINCOMING 7201"
     expect receive("north/201") == "RINGING south/100"
   })
 }
 
-// Sends messages until the other end of the call has no room for more, and returns how many it got.
-fn flood(speaker: Str) -> Size {
-  replies = send(speaker, "SAY {"x".repeat(1_000)}\n".repeat(200).trim_end()).lines()
-  expect replies.last() == "ERR backed_up"
-  replies.count(reply => reply == "OK")
+// Sends a message many times to a phone that isn't reading, and returns how many were accepted.
+fn say_repeatedly(speaker: Str, message: Str, count: Size) -> Size {
+  replies = send(speaker, "SAY {message}\n".repeat(count).trim_end())
+  accepted = replies.count("OK")
+  expect "{replies}\n" == "OK\n".repeat(accepted) + "ERR backed_up\n".repeat(count - accepted)
+  accepted
 }
+
+const long_message = "x".repeat(1_000)
+
+// Sends messages until the other end of the call is backed up, and returns how many were accepted.
+fn flood(speaker: Str) -> Size {
+  accepted = say_repeatedly(speaker, long_message, 200)
+  expect accepted < 200
+  accepted
+}
+
+// The lines that a flood leaves for the other end to read.
+fn heard(count: Size) -> Text { "HEARD {long_message}\n".repeat(count) }
 
 // A phone's system reports its reading in steps of up to hundreds of KB, so one that reads slowly
 // looks just like this for minutes at a time.
 test "a flood can't knock a slow phone off the switch" {
   with_server(() => {
     register(["north/201", "south/100"])
-    connect_call("north/201", "999", "south/100")
+    connect_emergency_call("north/201", "999", "south/100")
     accepted = flood("north/201")
     wait(1h, jumps: 10)
     expect receive("north/201") == ""
@@ -391,15 +411,13 @@ test "however far behind a phone is, it's heard at once, keeps its call and miss
   turns = first + [:caller_says(200)] + later  // That's more than a connection holds.
   with_server(() => {
     register(["north/201", "south/100"])
-    connect_call("north/201", "999", "south/100")
+    connect_emergency_call("north/201", "999", "south/100")
     var owed = "", got = List<u8>()
     for at, turn in turns {
       match turn {
         :caller_says(count) => {
           message = "{at}".pad_end(1_000, 'x')
-          replies = send("north/201", "SAY {message}\n".repeat(count).trim_end()).lines()
-          accepted = replies.count(reply => reply == "OK")
-          expect replies.count(reply => reply == "ERR backed_up") == count - accepted
+          accepted = say_repeatedly("north/201", message, count)
           owed.add("HEARD {message}\n".repeat(accepted))
         }
         :pause(seconds) => wait(Duration.from_seconds(seconds), jumps: 2)
@@ -545,7 +563,7 @@ test "a number that was shown still calls back after later plans and a restart" 
 test "renumbering can remove a phone, which keeps its call but can't make an ordinary one" {
   with_server(() => {
     register(["north/305", "south/100"])
-    connect_call("north/305", "999", "south/100")
+    connect_emergency_call("north/305", "999", "south/100")
     expect renumber(clinics.replace("201 305", "201")) == "LOADED 2"
     expect send("north/305", "SAY help") == "REMOVED\nOK"
     expect send("south/100", "HANGUP") == "HEARD help\nOK"
@@ -690,18 +708,12 @@ const example_phones: [Str] = [
   "general/100", "general/201", "general/202", "riverside/20", "riverside/201", "riverside/9991",
 ]
 
-// The example plan is in force, and all of its phones are registered and idle.
-fn with_example(scenario: fn()) {
-  with_plan(example_plan, () => {
+// The example plan or a variant of it is in force, and all six phones are registered and idle.
+fn with_all_phones(source: Str, scenario: fn()) {
+  with_plan(source, () => {
     register(example_phones)
     scenario()
   })
-}
-
-// Dials the keys one at a time, and returns the replies to all of them.
-fn replies_to(phone: Str, keys: Str) -> Text {
-  expect send(phone, "DIAL") == "DIALTONE"
-  keys.char_list().map(key => send(phone, "KEY {key}")).join(", ")
 }
 
 const without_phone = example_plan.replace("20 201 9991", "20 9991")
@@ -716,9 +728,9 @@ fn drop_by(source: Str) {
 }
 
 test "a dropped phone can call for help, and the desk is shown no number" {
-  with_example(() => {
+  with_all_phones(example_plan, () => {
     drop_by(each(without_phone, without_site))
-    expect replies_to("riverside/201", "999") == "MORE, MORE, RINGING general/100"
+    expect replies_to("riverside/201", "999") == ["MORE", "MORE", "RINGING general/100"]
     expect receive("general/100") == "EMERGENCY 999 riverside/201\nINCOMING removed riverside/201"
     expect send("general/100", "ANSWER") == "CONNECTED"
     expect receive("riverside/201") == "CONNECTED"
@@ -728,21 +740,21 @@ test "a dropped phone can call for help, and the desk is shown no number" {
 }
 
 test "a dropped phone can dial its site's emergency number, but no other number for a desk" {
-  with_example(() => {
+  with_all_phones(example_plan, () => {
     drop_by(without_phone)
-    expect replies_to("riverside/201", "2222") == "MORE, MORE, MORE, RINGING riverside/20"
+    expect replies_to("riverside/201", "2222") == ["MORE", "MORE", "MORE", "RINGING riverside/20"]
     expect receive("riverside/20") == "EMERGENCY 2222 riverside/201\nINCOMING removed riverside/201"
     expect send("riverside/201", "HANGUP") == "OK"
 
-    expect replies_to("riverside/201", "8100") == "MORE, MORE, MORE, FAILED removed"
+    expect replies_to("riverside/201", "8100") == ["MORE", "MORE", "MORE", "FAILED removed"]
     expect dial("riverside/201", "*10*100*") == "FAILED removed"
     expect receive("general/100") == ""
     expect receive("riverside/20") == "ENDED\nMISSED 2222 riverside/201 removed"
   })
 }
 
-test "a dropped phone is told if the desk is busy or offline" {
-  with_example(() => {
+test "a dropped phone's call is queued while the desk is busy, and fails once it's offline" {
+  with_all_phones(example_plan, () => {
     drop_by(each(without_phone, without_site))
     expect dial("general/201", "100") == "RINGING general/100"
     expect dial("riverside/201", "999") == "QUEUED"
@@ -754,18 +766,18 @@ test "a dropped phone is told if the desk is busy or offline" {
 }
 
 test "a phone whose site is gone is refused at the first key that leads to no emergency number" {
-  with_example(() => {
+  with_all_phones(example_plan, () => {
     drop_by(without_site)
     expect dial("riverside/201", "999") == "RINGING general/100"
     expect send("riverside/201", "HANGUP") == "OK"
-    expect replies_to("riverside/201", each("2", "*", "#")) == "FAILED removed"
-    expect replies_to("riverside/201", each("99#", "998")) == "MORE, MORE, FAILED removed"
+    expect replies_to("riverside/201", each("2", "*", "#")) == ["FAILED removed"]
+    expect replies_to("riverside/201", each("99#", "998")) == ["MORE", "MORE", "FAILED removed"]
   })
 }
 
 test "an emergency call goes through if the phone is dropped between its keys" {
-  with_example(() => {
-    expect replies_to("riverside/201", "99") == "MORE, MORE"
+  with_all_phones(example_plan, () => {
+    expect replies_to("riverside/201", "99") == ["MORE", "MORE"]
     drop_by(each(without_phone, without_site))
     wait(5s)
     expect send("riverside/201", "KEY 9") == "RINGING general/100"
@@ -774,7 +786,7 @@ test "an emergency call goes through if the phone is dropped between its keys" {
 }
 
 test "when several dropped phones call for help at once, the desk is shown the one that rings it" {
-  with_example(() => {
+  with_all_phones(example_plan, () => {
     drop_by(without_site)
     callers = ["riverside/201", "riverside/20", "riverside/9991"]
     for caller in callers[1..] { expect receive(caller) == "REMOVED" }
@@ -794,7 +806,7 @@ test "when several dropped phones call for help at once, the desk is shown the o
 }
 
 test "LOAD can't take an emergency number from a dropped phone while it's connected" {
-  with_example(() => {
+  with_all_phones(example_plan, () => {
     (current, declared, instead, broken) = each([
       (without_phone, "emergency 2222", "rule 2222", "2222 for riverside/20 at riverside"),
       (without_site, "emergency 999 general 100", "", "999 for general/100 at riverside"),
@@ -870,28 +882,28 @@ test "a LOAD is refused for a dropped phone's sake just when that phone would lo
 
 // ## Hidden numbers
 
-// At riverside, 202 is hidden behind 20 after a pause.
-fn with_202_for(extension: Str) -> Text { "{example_plan}rule 202 general {extension}" }
+// At riverside, the rule for 202 is hidden behind 20 after a pause.
+fn hidden_rule_to(extension: Str) -> Text { "{example_plan}rule 202 general {extension}" }
 
 test "a number that's hidden after a pause can't be moved by LOAD" {
-  with_example(() => {
-    expect load(with_202_for("202")) == "LOADED 2"
-    expect load(with_202_for("100")) == "BREAKS 1\n202 for general/202 at riverside"
-    expect replies_to("riverside/201", "202") == "MORE, WAITING, RINGING general/202"
+  with_all_phones(example_plan, () => {
+    expect load(hidden_rule_to("202")) == "LOADED 2"
+    expect load(hidden_rule_to("100")) == "BREAKS 1\n202 for general/202 at riverside"
+    expect replies_to("riverside/201", "202") == ["MORE", "WAITING", "RINGING general/202"]
   })
 }
 
 test "a number that's hidden after a pause can't be removed by LOAD, but RENUMBER can move it" {
-  with_example(() => {
-    expect load(with_202_for("202")) == "LOADED 2"
+  with_all_phones(example_plan, () => {
+    expect load(hidden_rule_to("202")) == "LOADED 2"
     expect load(example_plan) == "BREAKS 1\n202 for general/202 at riverside"
-    expect renumber(with_202_for("100")) == "LOADED 3"
+    expect renumber(hidden_rule_to("100")) == "LOADED 3"
     expect dial("riverside/201", "202") == "RINGING general/100"
   })
 }
 
 test "a number that's always hidden isn't protected" {
-  with_example(() => {
+  with_all_phones(example_plan, () => {
     expect load("{example_plan}rule 9992 general 202") == "LOADED 2"
     expect load(example_plan) == "LOADED 3"
   })
@@ -899,24 +911,16 @@ test "a number that's always hidden isn't protected" {
 
 // ## Several desks
 
-fn with_desks(desks: Str) -> Text {
+fn desks_for_999(desks: Str) -> Text {
   example_plan.replace("emergency 999 general 100", "emergency 999 {desks}")
 }
 
-const two_desks = with_desks("general 100 riverside 20")
-
-// The example plan is in force with two desks for 999, and all six phones are registered and idle.
-fn with_two_desks(scenario: fn()) {
-  with_plan(two_desks, () => {
-    register(example_phones)
-    scenario()
-  })
-}
+const two_desks = desks_for_999("general 100 riverside 20")
 
 test "each desk has to be declared and listed once, and a number has one list at a site" {
-  with_two_desks(() => {
+  with_all_phones(two_desks, () => {
     for second in ["general 100", "general 555", "riverside"] {
-      expect load(with_desks("general 100 {second}")).starts_with("REFUSED line 1: ")
+      expect load(desks_for_999("general 100 {second}")).starts_with("REFUSED line 1: ")
     }
 
     expect load("{two_desks}emergency 999 general 100")
@@ -926,14 +930,14 @@ test "each desk has to be declared and listed once, and a number has one list at
 }
 
 test "a desk's call shows a number that reaches just that desk" {
-  with_two_desks(() => {
+  with_all_phones(two_desks, () => {
     expect dial("general/100", "71201") == "RINGING riverside/201"
     expect receive("riverside/201") == "INCOMING 8100"
   })
 }
 
 test "LOAD can't turn an ordinary number into an emergency number, or back" {
-  with_two_desks(() => {
+  with_all_phones(two_desks, () => {
     expect load(two_desks.replace("site riverside", "emergency 0 general 202\nsite riverside"))
       == "BREAKS 1\n0 for general/202 at general"
     expect load(two_desks.replace("emergency 2222", "rule 2222"))
@@ -946,10 +950,10 @@ test "LOAD can't turn an ordinary number into an emergency number, or back" {
 }
 
 test "LOAD protects an emergency number's first desk, and may change the others" {
-  with_two_desks(() => {
-    expect load(with_desks("riverside 20 general 100"))
+  with_all_phones(two_desks, () => {
+    expect load(desks_for_999("riverside 20 general 100"))
       == "BREAKS 2\n999 for general/100 at general\n999 for general/100 at riverside"
-    expect load(with_desks("general 100")) == "LOADED 2"
+    expect load(desks_for_999("general 100")) == "LOADED 2"
   })
 }
 
@@ -969,11 +973,11 @@ fn expect_lines(expected: [(Str, Str)], gone: [Str] = []) {
 fn occupy_both_desks() {
   expect dial("riverside/201", "999") == "RINGING general/100"
   expect_lines([("general/100", "EMERGENCY 999 riverside/201\nINCOMING 71201")])
-  expect send("general/100", "ANSWER") == "CONNECTED" and receive("riverside/201") == "CONNECTED"
+  answer("general/100", "riverside/201")
 
   expect dial("general/201", "999") == "RINGING riverside/20"
   expect_lines([("riverside/20", "EMERGENCY 999 general/201\nINCOMING 401")])
-  expect send("riverside/20", "ANSWER") == "CONNECTED" and receive("general/201") == "CONNECTED"
+  answer("riverside/20", "general/201")
 }
 
 // riverside/9991 ends up ringing riverside/20, with general/202 queued behind it.
@@ -992,11 +996,11 @@ fn queue_two_calls_and_free_a_desk() {
 }
 
 test "emergency calls ring the first free desk, and then queue for the next that comes free" {
-  with_two_desks(queue_two_calls_and_free_a_desk)
+  with_all_phones(two_desks, queue_two_calls_and_free_a_desk)
 }
 
 test "a queued caller is busy and can't talk, and if it gives up, each desk can call it back" {
-  with_two_desks(() => {
+  with_all_phones(two_desks, () => {
     queue_two_calls_and_free_a_desk()
     expect send("general/202", "SAY help") == "ERR not_connected"
     expect send("general/202", "DIAL\nKEY 9\nANSWER")
@@ -1014,7 +1018,7 @@ test "a queued caller is busy and can't talk, and if it gives up, each desk can 
 }
 
 test "a call that's declined goes round its desks, and fails once they've all disconnected" {
-  with_two_desks(() => {
+  with_all_phones(two_desks, () => {
     expect dial("general/201", "999") == "RINGING general/100"
     expect send("general/100", "HANGUP") == "EMERGENCY 999 general/201\nINCOMING 201\nOK"
     expect send("riverside/20", "HANGUP") == "EMERGENCY 999 general/201\nINCOMING 401\nOK"
@@ -1031,7 +1035,7 @@ test "a call that's declined goes round its desks, and fails once they've all di
 }
 
 test "a call whose desk disconnects keeps its place in the queue" {
-  with_two_desks(() => {
+  with_all_phones(two_desks, () => {
     expect send("riverside/20", "DIAL") == "DIALTONE"
     expect dial("general/201", "999") == "RINGING general/100"
     expect dial("general/202", "999") == "QUEUED"
@@ -1043,7 +1047,7 @@ test "a call whose desk disconnects keeps its place in the queue" {
 }
 
 test "a lone desk that declines rings again, until the caller gives up" {
-  with_two_desks(() => {
+  with_all_phones(two_desks, () => {
     ring = "EMERGENCY 2222 riverside/201\nINCOMING *11*201*"
     expect dial("riverside/201", "2222") == "RINGING riverside/20"
     expect_lines([("riverside/20", ring)])
@@ -1057,7 +1061,7 @@ test "a lone desk that declines rings again, until the caller gives up" {
 }
 
 test "a desk is told of a missed call before it's rung for the next" {
-  with_two_desks(() => {
+  with_all_phones(two_desks, () => {
     queue_two_calls_and_free_a_desk()
     close("riverside/9991")
     expect_lines(
@@ -1073,7 +1077,7 @@ test "a desk is told of a missed call before it's rung for the next" {
 }
 
 test "after fifteen seconds, a call moves to the next free desk" {
-  with_two_desks(() => {
+  with_all_phones(two_desks, () => {
     wait(each(0s, 7s))
     expect dial("general/201", "999") == "RINGING general/100"
     wait(14s)
@@ -1103,7 +1107,7 @@ fn ring_for_too_long() {
 }
 
 test "a call that has rung for too long is held once, and fails when its last desk disconnects" {
-  with_two_desks(() => {
+  with_all_phones(two_desks, () => {
     ring_for_too_long()
     close("general/100")
     expect_lines([("general/201", "QUEUED")], gone: ["general/100"])
@@ -1113,7 +1117,7 @@ test "a call that has rung for too long is held once, and fails when its last de
 }
 
 test "a desk that has rung for too long may still answer, and then keeps the call" {
-  with_two_desks(() => {
+  with_all_phones(two_desks, () => {
     ring_for_too_long()
     expect send("general/100", "ANSWER") == "CONNECTED"
     expect send("riverside/20", "HANGUP") == "OK"
@@ -1123,7 +1127,7 @@ test "a desk that has rung for too long may still answer, and then keeps the cal
 }
 
 test "a desk that a call moves on from goes to the next call that's waiting" {
-  with_two_desks(() => {
+  with_all_phones(two_desks, () => {
     ring_for_too_long()
     expect dial("riverside/201", "999") == "QUEUED"
     expect_lines([
@@ -1141,7 +1145,7 @@ test "a desk that a call moves on from goes to the next call that's waiting" {
 }
 
 test "a call moves on after fifteen seconds even if its caller has stopped reading" {
-  with_two_desks(() => {
+  with_all_phones(two_desks, () => {
     request = "DIAL\nKEY 9\nKEY 9\nKEY 9\n" + "?\n".repeat(8_000)
     _ = write_bytes_until("general/201", request, 0s, _ => true)
     wait(16s)
@@ -1170,7 +1174,7 @@ fn lines_after_declines(count: Size) -> Text {
 
 test "once a caller is backed up, declines add nothing to what's waiting for it" {
   set_time_limit(120s)
-  with_example(() => {
+  with_all_phones(example_plan, () => {
     lines = lines_after_declines(6_000)
     kept = lines.count("RINGING")
     expect 16 << 10 <= lines.size and kept < 6_000
@@ -1180,7 +1184,7 @@ test "once a caller is backed up, declines add nothing to what's waiting for it"
 }
 
 test "a new plan stops no ringing, even if it takes the call's desks away" {
-  with_two_desks(() => {
+  with_all_phones(two_desks, () => {
     ring_for_too_long()
     expect renumber(two_desks.replace("emergency 999", "emergency 112")) == "LOADED 2"
     expect send("general/202", "HANGUP") == "OK"
@@ -1191,7 +1195,7 @@ test "a new plan stops no ringing, even if it takes the call's desks away" {
 }
 
 test "a desk whose own dialing ends is rung for the call that's waiting" {
-  with_two_desks(() => {
+  with_all_phones(two_desks, () => {
     expect dial("riverside/20", "222") == "MORE"
     expect dial("riverside/201", "2222") == "QUEUED"
     expect receive("riverside/20") == "HOLDING 2222 riverside/201"
@@ -1211,7 +1215,7 @@ test "a desk whose own dialing ends is rung for the call that's waiting" {
 test "a desk that's backed up isn't rung as it disconnects" {
   with_server(() => {
     register(["north/201", "south/100"])
-    connect_call("north/201", "999", "south/100")
+    connect_emergency_call("north/201", "999", "south/100")
     _ = flood("north/201")
     expect send("north/201", "HANGUP") == "OK"
     expect dial("north/201", "999") == "QUEUED"
@@ -1221,7 +1225,7 @@ test "a desk that's backed up isn't rung as it disconnects" {
 }
 
 test "as a desk hangs up, calls that are dialed at that moment don't get it before one that waits" {
-  with_two_desks(() => {
+  with_all_phones(two_desks, () => {
     connect_call("general/201", "*11*20*", "riverside/20")
     expect dial("riverside/201", "2222") == "QUEUED"
     expect dial("riverside/9991", "222") == "MORE" and dial("general/202", "*11*20") == "MORE"
@@ -1237,7 +1241,7 @@ test "as a desk hangs up, calls that are dialed at that moment don't get it befo
 }
 
 test "a desk that connects is rung for the call that's waiting" {
-  with_two_desks(() => {
+  with_all_phones(two_desks, () => {
     close("riverside/20")
     expect send("general/100", "DIAL") == "DIALTONE"
     expect dial("general/201", "999") == "QUEUED"
@@ -1248,7 +1252,7 @@ test "a desk that connects is rung for the call that's waiting" {
 }
 
 test "a queued call follows the plan in force, even from a dropped phone" {
-  with_two_desks(() => {
+  with_all_phones(two_desks, () => {
     close("riverside/20")
     expect dial("general/201", "100") == "RINGING general/100"
     expect receive("general/100") == "INCOMING 201"
@@ -1274,7 +1278,7 @@ test "a queued call follows the plan in force, even from a dropped phone" {
 }
 
 test "a call that's waiting gets a new desk before one that the same plan completes" {
-  with_two_desks(() => {
+  with_all_phones(two_desks, () => {
     expect send("riverside/20", "DIAL") == "DIALTONE"
     expect dial("riverside/201", "2222") == "QUEUED"
     expect dial("general/201", "7") == "MORE"
@@ -1288,7 +1292,7 @@ test "a call that's waiting gets a new desk before one that the same plan comple
 }
 
 test "a desk that dials its own emergency number rings another desk, if there is one" {
-  with_two_desks(() => {
+  with_all_phones(two_desks, () => {
     expect dial("riverside/20", "2222") == "FAILED offline"
     expect dial("general/100", "999") == "RINGING riverside/20"
     expect_lines([("riverside/20", "EMERGENCY 999 general/100\nINCOMING 8100")])
@@ -1296,7 +1300,7 @@ test "a desk that dials its own emergency number rings another desk, if there is
 }
 
 test "two desks that dial their own number at once are both queued, and either can hang up to answer" {
-  with_two_desks(() => {
+  with_all_phones(two_desks, () => {
     desks = ["general/100", "riverside/20"]
     for desk in desks { expect dial(desk, "99") == "MORE" }
     replies = simulate(only: [], () => tasks.map(desks, desk => send(desk, "KEY 9")))
@@ -1366,16 +1370,15 @@ fn find_brink() -> Size {
   count
 }
 
-const with_202 = example_plan.replace("20 201 9991", "20 201 202 9991")
-
-fn key_lines(keys: Str) -> Text { keys.char_list().map(key => "KEY {key}\n").join("") }
+// At riverside, extension 202 is hidden behind 20 after a pause.
+const hidden_extension = example_plan.replace("20 201 9991", "20 201 202 9991")
 
 test "keys that are held back for longer than their time still ring the phone that they name" {
   (keys, delay, replies, to_desk, to_202) = each([
     ("999", 33s, "MORE\nRINGING general/100", "EMERGENCY 999 riverside/201\nINCOMING 71201", ""),
     ("202", 6s, "WAITING\nRINGING riverside/202", "", "INCOMING *11*201*"),
   ])
-  with_plan(with_202, () => {
+  with_plan(hidden_extension, () => {
     register(["general/100", "general/201", "riverside/20", "riverside/202"])
     count = find_brink() - 8
     (slow, _) = back_up()
@@ -1430,7 +1433,7 @@ test "keys that are sent without a pause do the same, however far behind their p
   set_time_limit(120s)
   lines = "DIAL\n" + key_lines(dialed.keys).replace("\n", "\n" + "?\n".repeat(noise.count))
   cut = min(offset, lines.size)
-  with_plan(with_202, () => {
+  with_plan(hidden_extension, () => {
     register(["general/100", "general/201", "riverside/20", "riverside/202"])
     count = find_brink() - margin
     (slow, _) = back_up()
@@ -1446,8 +1449,6 @@ fn SlowPhone.is_closed(self) -> Bool {
   var input = List<u8>()
   tasks.limit_waits(1s, () => Net.read(@socket, edit input, 1)) is :closed
 }
-
-fn heard(count: Size) -> Text { "HEARD {"x".repeat(1_000)}\n".repeat(count) }
 
 const missed_999 =
   "EMERGENCY 999 riverside/201\nINCOMING 71201\nENDED\nMISSED 999 riverside/201 71201"
@@ -1560,7 +1561,7 @@ test "DISCONNECT leaves its administrator connected, unless it isn't a command" 
 }
 
 test "only an administrator can disconnect a phone" {
-  with_example(() => {
+  with_all_phones(example_plan, () => {
     connect_to("stranger", 9000)
     expect send("stranger", "DISCONNECT general 100") == "ERR denied"
     expect send("newcomer", "DISCONNECT general 100") == "ERR register_first"
@@ -1570,7 +1571,7 @@ test "only an administrator can disconnect a phone" {
 }
 
 test "a dropped phone can be disconnected" {
-  with_example(() => {
+  with_all_phones(example_plan, () => {
     drop_by(each(without_phone, without_site))
     expect dial("riverside/201", "999") == "RINGING general/100"
     expect send("admin", "DISCONNECT riverside 201") == "OK"
@@ -1667,7 +1668,7 @@ test "when a phone dials as it's disconnected and replaced, the new connection s
 }
 
 test "when two administrators disconnect a phone at once, one of them does" {
-  with_example(() => {
+  with_all_phones(example_plan, () => {
     connect_call("general/201", "71201", "riverside/201")
     for i in 0..2 { sign_in("admin{i}") }
     replies = simulate(only: [], () => {
@@ -1814,7 +1815,7 @@ fn shown_for(caller: Str, number: Str, callee: Str) -> Text {
 }
 
 test "a caller is shown by a marked rule though there's a shorter number, and both call back" {
-  with_example(() => {
+  with_all_phones(example_plan, () => {
     expect shown_for("general/201", "71201", "riverside/201") == "401"
     expect load(marked_prefix) == "LOADED 2"
     expect shown_for("general/201", "71201", "riverside/201") == "8201"
@@ -1825,7 +1826,7 @@ test "a caller is shown by a marked rule though there's a shorter number, and bo
 }
 
 test "of two marked rules, the earlier is shown" {
-  with_example(() => {
+  with_all_phones(example_plan, () => {
     lines = marked_prefix.replace("general 2XX", "general 2XX shown").lines().map(it => Text(it))
     expect load(lines.join("\n")) == "LOADED 2"
     expect shown_for("general/202", "71201", "riverside/201") == "8202"
@@ -1838,7 +1839,7 @@ test "of two marked rules, the earlier is shown" {
 }
 
 test "a marked rule may lead to its own site, and changes nothing for other callers or sites" {
-  with_example(() => {
+  with_all_phones(example_plan, () => {
     expect load(example_plan.replace("# a prefix", "\nrule 5XXX general XXX shown")) == "LOADED 2"
     expect shown_for("general/202", "100", "general/100") == "5202"
     expect shown_for("general/201", "100", "general/100") == "5201"
@@ -1849,7 +1850,7 @@ test "a marked rule may lead to its own site, and changes nothing for other call
 }
 
 test "each desk is shown an emergency caller, and a missed call, by its own site's marks" {
-  with_example(() => {
+  with_all_phones(example_plan, () => {
     expect load(marked_prefix.replace("999 general 100", "999 general 100 riverside 20"))
       == "LOADED 2"
     expect dial("general/201", "999") == "RINGING general/100"
@@ -1870,7 +1871,7 @@ fn all_reports() -> List<Text> {
 }
 
 test "a mark changes no report, outlasts a restart, and can be removed by LOAD" {
-  with_example(() => {
+  with_all_phones(example_plan, () => {
     reports = all_reports()
     expect load(marked_prefix.trim_end()) == "LOADED 2"
     expect all_reports() == reports
@@ -1890,7 +1891,7 @@ test "a mark changes no report, outlasts a restart, and can be removed by LOAD" 
 }
 
 test "a number that a mark showed can't be hidden by LOAD, even once the mark is gone" {
-  with_example(() => {
+  with_all_phones(example_plan, () => {
     expect load(marked_prefix) == "LOADED 2"
     expect shown_for("general/201", "71201", "riverside/201") == "8201"
     expect load(example_plan) == "LOADED 3"
@@ -1900,7 +1901,7 @@ test "a number that a mark showed can't be hidden by LOAD, even once the mark is
 }
 
 test "only a rule can be marked, and only by the one word" {
-  with_example(() => {
+  with_all_phones(example_plan, () => {
     for extra in ["show", "shown shown"] {
       expect load(example_plan.replace(prefix_rule, "{prefix_rule} {extra}"))
         == "REFUSED line 10: this isn't a site, extensions, rule or emergency line"
