@@ -5,10 +5,18 @@ import server/scenarios {
   checkpoint, close, connect_to, power_loss, send_sigterm, set_disk_fault, start, wait, write_bytes,
   write_bytes_until,
 }
+import ./scenes/helpers/admin { drop_by, load, plan_is, renumber, sign_in, token }
+import ./scenes/helpers/phones {
+  answer, connect_call, connect_emergency_call, dial, expect_lines, flood, heard, key_lines,
+  receive, register, replies_to, say_repeatedly, send, shown_for,
+}
+import ./scenes/helpers/plans {
+  clinics, desks_for_999, example_phones, example_plan, larger, marked_prefix, prefix_rule,
+  two_desks, without_phone, without_site,
+}
+import ./scenes/helpers/slow_phone { Seconds, SlowPhone, back_up, find_brink, missed_999 }
 
 with scenarios
-
-const token = "0123456789abcdef0123"
 
 const settings: [Str] = [
   "--listen",
@@ -18,44 +26,45 @@ const settings: [Str] = [
   "ADMIN_TOKENS=ann:{token}",
 ]
 
-const clinics = """
-  emergency 999 south 100
-  site north 1
-    extensions 20 201 305 9991
-    rule 8XXX south XXX
-    rule 0 north 305
-  site south 2
-    extensions 100 201
-    rule 7XXX north XXX
-  """
-
-fn with_server(scenario: fn()) { with_plan(clinics, scenario) }
-
-// Runs `scenario` against a server that has accepted `source`, with "admin" signed in.
-fn with_plan(source: Str, scenario: fn()) {
+// The switch has no plan yet, and "admin" is signed in.
+pub fn with_new_switch(scenario: fn()) {
   scenarios.run(main, settings: settings, () => {
     sign_in("admin")
+    scenario()
+  })
+}
+
+// It has also accepted `source`.
+pub fn with_plan(source: Str, scenario: fn()) {
+  with_new_switch(() => {
     expect load(source) == "LOADED 1"
     scenario()
   })
 }
 
-fn sign_in(connection: Str) {
-  connect_to(connection, 9000)
-  expect send(connection, "ADMIN {token}") == "OK"
+// The example plan or a variant of it is in force, and all six phones are registered and idle.
+pub fn with_all_phones(source: Str, scenario: fn()) {
+  with_plan(source, () => {
+    register(example_phones)
+    scenario()
+  })
 }
 
-fn load(source: Str) -> Text { send("admin", "LOAD\n{source}\nEND") }
+// The switch starts on a data folder that holds `source`, which no load has checked.
+pub fn with_saved_plan(source: Str, scenario: fn()) {
+  scenarios.run(() => save_then_start(source), settings: settings, scenario)
+}
 
-// Sends a line on the named connection, which stays open, and returns the lines that come back.
-fn send(connection: Str, line: Str) -> Text {
-  write_bytes(connection, "{line}\n", 1s).bytes().utf8_lossy().trim_end()
+fn save_then_start(source: Str) -> u8 {
+  with saved_state.Store = database.open_in("data") { _ = saved.save_plan(source, 0) }
+
+  main()
 }
 
 // ## Registering
 
 test "an extension has one phone at a time, and each site has its own extensions" {
-  with_server(() => {
+  with_plan(clinics, () => {
     expect send("a", "REGISTER north 201") == "REGISTERED north/201"
     expect send("b", "REGISTER south 201") == "REGISTERED south/201"
     expect send("c", "REGISTER north 201") == "ERR taken"
@@ -67,20 +76,20 @@ test "an extension has one phone at a time, and each site has its own extensions
 }
 
 test "commands that are sent along with the registration are answered after it" {
-  with_server(() => {
+  with_plan(clinics, () => {
     expect send("a", "REGISTER north 201\nDIAL\nKEY 9") == "REGISTERED north/201\nDIALTONE\nMORE"
   })
 }
 
 test "when phones register one extension at once, one of them gets it" {
-  with_server(() => {
+  with_plan(clinics, () => {
     replies = simulate(only: [], () => tasks.map_index(3, i => send("p{i}", "REGISTER north 201")))
     expect replies.sorted() == ["ERR taken", "ERR taken", "REGISTERED north/201"]
   })
 }
 
 test "a connection that doesn't begin by registering is closed" {
-  with_server(() => {
+  with_plan(clinics, () => {
     reply = write_bytes("a", "HELLO\nREGISTER north 201\n", 1s)
     expect reply.bytes() == "ERR register_first\n"
     expect reply.is_closed()
@@ -88,7 +97,7 @@ test "a connection that doesn't begin by registering is closed" {
 }
 
 test "a shutdown doesn't wait for an idle phone" {
-  with_server(() => {
+  with_plan(clinics, () => {
     expect send("a", "REGISTER north 201") == "REGISTERED north/201"
     since = checkpoint()
     send_sigterm()
@@ -98,37 +107,15 @@ test "a shutdown doesn't wait for an idle phone" {
 }
 
 test "only a phone in the plan can register" {
-  with_server(() => {
+  with_plan(clinics, () => {
     expect send("a", each("REGISTER north 202", "REGISTER west 201")) == "ERR no_such_phone"
   })
 }
 
 // ## Dialing
 
-// Registers each phone, such as "north/201", on a connection with that name.
-fn register(phones: [Str]) {
-  for phone in phones {
-    expect send(phone, "REGISTER {phone.replace("/", " ")}") == "REGISTERED {phone}"
-  }
-}
-
-fn receive(connection: Str) -> Text {
-  write_bytes(connection, "", 100ms).bytes().utf8_lossy().trim_end()
-}
-
-fn key_lines(keys: Str) -> Text { keys.char_list().map(key => "KEY {key}\n").join("") }
-
-// Dials the keys one at a time, and returns the reply to each.
-fn replies_to(phone: Str, keys: Str) -> List<Text> {
-  expect send(phone, "DIAL") == "DIALTONE"
-  key_lines(keys).lines().map(line => send(phone, line))
-}
-
-// The same, for a test that only needs the reply to the last key.
-fn dial(phone: Str, keys: Str) -> Text { replies_to(phone, keys)[keys.size - 1] }
-
 test "a complete number rings at once, and the number that's shown calls back" {
-  with_server(() => {
+  with_plan(clinics, () => {
     register(["north/201", "south/201"])
     expect dial("north/201", "820") == "MORE"
     expect send("north/201", "KEY 1") == "RINGING south/201"
@@ -143,7 +130,7 @@ test "a complete number rings at once, and the number that's shown calls back" {
 
 // At north, 201 is hidden behind 20.
 test "a caller whose own number is hidden is called back on their full number" {
-  with_server(() => {
+  with_plan(clinics, () => {
     register(["north/201", "north/305"])
     expect dial("north/201", "0") == "RINGING north/305"
     expect receive("north/305") == "INCOMING *1*201*"
@@ -154,7 +141,7 @@ test "a caller whose own number is hidden is called back on their full number" {
 }
 
 test "a number that a digit could change is called after four seconds, or at #" {
-  with_server(() => {
+  with_plan(clinics, () => {
     register(["north/305", "north/20", "north/201"])
     expect dial("north/305", "20") == "WAITING"
     wait(3500ms)
@@ -171,7 +158,7 @@ test "a number that a digit could change is called after four seconds, or at #" 
 }
 
 test "half a line doesn't hold up the wait for a digit" {
-  with_server(() => {
+  with_plan(clinics, () => {
     register(["north/305", "north/20"])
     expect dial("north/305", "20") == "WAITING"
     expect write_bytes("north/305", "HANG", 5s).bytes() == "RINGING north/20\n"
@@ -180,7 +167,7 @@ test "half a line doesn't hold up the wait for a digit" {
 }
 
 test "a phone that's partway through a line that's too long still rings" {
-  with_server(() => {
+  with_plan(clinics, () => {
     register(["north/305", "south/100"])
     expect write_bytes("south/100", "x".repeat(2_000), 100ms).bytes() == ""
     expect dial("north/305", "999") == "RINGING south/100"
@@ -193,7 +180,7 @@ type Pieces = List<PieceSize> where 1 <= it.size <= 5
 
 test "however a line arrives, it holds nothing up, and gets one reply" (pieces: Pieces) {
   set_time_limit(120s)
-  with_server(() => {
+  with_plan(clinics, () => {
     register(["north/305", "north/20"])
     for size in pieces {
       expect dial("north/20", "305") == "RINGING north/305"
@@ -212,7 +199,7 @@ test "however a line arrives, it holds nothing up, and gets one reply" (pieces: 
 }
 
 test "an emergency number rings on its last digit, even after long pauses" {
-  with_server(() => {
+  with_plan(clinics, () => {
     register(["north/201", "south/100"])
     expect dial("north/201", "9") == "MORE"
     wait(29s)
@@ -224,7 +211,7 @@ test "an emergency number rings on its last digit, even after long pauses" {
 }
 
 test "a phone that's been silent for an hour still rings, but one that stalls in a line is dropped" {
-  with_server(() => {
+  with_plan(clinics, () => {
     register(["north/201", "north/305", "south/100"])
     expect send("south/100", "DIAL\nHANGUP") == "DIALTONE\nOK"
     expect write_bytes("north/305", "DI", 35s).is_closed()
@@ -235,7 +222,7 @@ test "a phone that's been silent for an hour still rings, but one that stalls in
 }
 
 test "a call that fails says why, and the keys after it start nothing" {
-  with_server(() => {
+  with_plan(clinics, () => {
     register(["north/305"])
     (keys, reason) = each([
       ("5", "unknown"),
@@ -250,7 +237,7 @@ test "a call that fails says why, and the keys after it start nothing" {
 }
 
 test "dialing that's abandoned ends after thirty seconds, and until then the phone is busy" {
-  with_server(() => {
+  with_plan(clinics, () => {
     register(["north/305", "north/20"])
     expect dial("north/305", "8") == "MORE"
     expect send("north/305", "DIAL") == "ERR not_idle"
@@ -262,7 +249,7 @@ test "dialing that's abandoned ends after thirty seconds, and until then the pho
 }
 
 test "when several phones call one at once, only one rings it" {
-  with_server(() => {
+  with_plan(clinics, () => {
     callers = ["north/20", "north/201", "south/201"]
     register(["south/100", "north/20", "north/201", "south/201"])
     replies = simulate(only: [], () => tasks.map_index(3, i => dial(callers[i], "*2*100*")))
@@ -272,7 +259,7 @@ test "when several phones call one at once, only one rings it" {
 }
 
 test "a call outlasts a bad line, and ends when its phone disconnects" {
-  with_server(() => {
+  with_plan(clinics, () => {
     register(["north/305", "south/100"])
     expect send("north/305", "DIAL\r\nKEY 9\nKEY 9\nKEY 12\nKEY 9")
       == "DIALTONE\nMORE\nMORE\nERR bad_command\nRINGING south/100"
@@ -286,24 +273,8 @@ test "a call outlasts a bad line, and ends when its phone disconnects" {
 
 // ## Talking
 
-fn answer(callee: Str, caller: Str) {
-  expect send(callee, "ANSWER") == "CONNECTED" and receive(caller) == "CONNECTED"
-}
-
-fn connect_call(caller: Str, number: Str, callee: Str) {
-  expect dial(caller, number) == "RINGING {callee}"
-  expect receive(callee).starts_with("INCOMING ")
-  answer(callee, caller)
-}
-
-fn connect_emergency_call(caller: Str, number: Str, desk: Str) {
-  expect dial(caller, number) == "RINGING {desk}"
-  expect receive(desk).starts_with("EMERGENCY {number} {caller}\nINCOMING ")
-  answer(desk, caller)
-}
-
 test "phones that talk at once each hear only their own call, in order" {
-  with_server(() => {
+  with_plan(clinics, () => {
     phones = ["north/201", "south/201", "north/305", "south/100"]
     register(phones)
     connect_call("north/201", "8201", "south/201")
@@ -323,7 +294,7 @@ test "phones that talk at once each hear only their own call, in order" {
 }
 
 test "a message for a call that has ended doesn't go to the next caller" {
-  with_server(() => {
+  with_plan(clinics, () => {
     register(["north/201", "north/305", "south/100"])
     connect_emergency_call("north/201", "999", "south/100")
     expect send("north/201", "HANGUP") == "OK"
@@ -336,7 +307,7 @@ test "a message for a call that has ended doesn't go to the next caller" {
 }
 
 test "a phone that takes over an extension gets nothing that was meant for the last one" {
-  with_server(() => {
+  with_plan(clinics, () => {
     register(["north/201", "south/100"])
     connect_emergency_call("north/201", "999", "south/100")
     _ = flood("north/201")
@@ -350,7 +321,7 @@ test "a phone that takes over an extension gets nothing that was meant for the l
 }
 
 test "a phone that stops reading is neither flooded nor disconnected" {
-  with_server(() => {
+  with_plan(clinics, () => {
     register(["north/201", "south/100"])
     connect_emergency_call("north/201", "999", "south/100")
     accepted = flood("north/201")
@@ -365,30 +336,10 @@ test "a phone that stops reading is neither flooded nor disconnected" {
   })
 }
 
-// Sends a message many times to a phone that isn't reading, and returns how many were accepted.
-fn say_repeatedly(speaker: Str, message: Str, count: Size) -> Size {
-  replies = send(speaker, "SAY {message}\n".repeat(count).trim_end())
-  accepted = replies.count("OK")
-  expect "{replies}\n" == "OK\n".repeat(accepted) + "ERR backed_up\n".repeat(count - accepted)
-  accepted
-}
-
-const long_message = "x".repeat(1_000)
-
-// Sends messages until the other end of the call is backed up, and returns how many were accepted.
-fn flood(speaker: Str) -> Size {
-  accepted = say_repeatedly(speaker, long_message, 200)
-  expect accepted < 200
-  accepted
-}
-
-// The lines that a flood leaves for the other end to read.
-fn heard(count: Size) -> Text { "HEARD {long_message}\n".repeat(count) }
-
 // A phone's system reports its reading in steps of up to hundreds of KB, so one that reads slowly
 // looks just like this for minutes at a time.
 test "a flood can't knock a slow phone off the switch" {
-  with_server(() => {
+  with_plan(clinics, () => {
     register(["north/201", "south/100"])
     connect_emergency_call("north/201", "999", "south/100")
     accepted = flood("north/201")
@@ -399,7 +350,6 @@ test "a flood can't knock a slow phone off the switch" {
 }
 
 type Count = Int where 1 <= it <= 200
-type Seconds = Int where 1 <= it <= 600
 type Turn = caller_says(Count) | pause(Seconds) | desk_says | desk_reads | new_plan
 type Turns = List<Turn> where it.size <= 4
 
@@ -409,7 +359,7 @@ test "however far behind a phone is, it's heard at once, keeps its call and miss
 ) {
   set_time_limit(120s)
   turns = first + [:caller_says(200)] + later  // That's more than a connection holds.
-  with_server(() => {
+  with_plan(clinics, () => {
     register(["north/201", "south/100"])
     connect_emergency_call("north/201", "999", "south/100")
     var owed = "", got = List<u8>()
@@ -442,15 +392,8 @@ test "however far behind a phone is, it's heard at once, keeps its call and miss
 
 // ## Loading a plan
 
-const larger = clinics + "\n  extensions 444"
-
-fn plan_is(source: Str) -> Bool {
-  sign_in("reader")
-  send("reader", "SHOW") == "OK {source.lines().size}\n{source}".trim_end()
-}
-
 test "nobody can see or change the plan without a token" {
-  with_server(() => {
+  with_plan(clinics, () => {
     (port_number, refusal) = each([(8090, "ERR register_first\n"), (9000, "ERR denied\n")])
     connect_to("stranger", net.Port(port_number))
     opening = each("", "ADMIN wrong\n", "ADMIN \n", "SHOW\n")
@@ -461,7 +404,7 @@ test "nobody can see or change the plan without a token" {
 }
 
 test "a refused plan leaves the old one in force" {
-  with_server(() => {
+  with_plan(clinics, () => {
     expect load("{larger} 99")
       == "REFUSED line 1: at south, emergency number 999 is hidden by 99, which rings south/99"
     expect plan_is(clinics)
@@ -470,7 +413,7 @@ test "a refused plan leaves the old one in force" {
 }
 
 test "a plan that's cut off or too large isn't loaded" {
-  with_server(() => {
+  with_plan(clinics, () => {
     expect send("admin", "LOAD\n{larger}") == ""
     close("admin")
 
@@ -481,7 +424,7 @@ test "a plan that's cut off or too large isn't loaded" {
 }
 
 test "an administrator may pause for up to ten minutes between any two lines of a plan" {
-  with_server(() => {
+  with_plan(clinics, () => {
     for line in "LOAD\n{larger}".lines() {
       expect not write_bytes("admin", "{line}\n", 100ms).is_closed()
       wait(9m, jumps: 2)
@@ -492,7 +435,7 @@ test "an administrator may pause for up to ten minutes between any two lines of 
 }
 
 test "a plan that can't be saved isn't put in force" {
-  with_server(() => {
+  with_plan(clinics, () => {
     set_disk_fault(:full)
     expect load(larger) == "ERR not_saved"
     expect send("a", "REGISTER south 444") == "ERR no_such_phone"
@@ -504,7 +447,7 @@ test "a plan that can't be saved isn't put in force" {
 }
 
 test "after a save that may have worked, loading the plan again puts it in force" {
-  with_server(() => {
+  with_plan(clinics, () => {
     set_disk_fault(:error)
     expect load(larger) == "ERR maybe_saved"
     expect send("a", "REGISTER south 444") == "ERR no_such_phone"
@@ -515,7 +458,7 @@ test "after a save that may have worked, loading the plan again puts it in force
 }
 
 test "after a line that isn't a command, an administrator's plan isn't loaded" {
-  with_server(() => {
+  with_plan(clinics, () => {
     reply = write_bytes("admin", "LOAD NOW\nLOAD\n{larger}\nEND\n", 1s)
     expect reply.bytes() == "ERR bad_command\n"
     expect reply.is_closed() and plan_is(clinics)
@@ -523,7 +466,7 @@ test "after a line that isn't a command, an administrator's plan isn't loaded" {
 }
 
 test "whatever fails, a plan that was accepted is kept, and the phones get the one that's shown" {
-  with_server(() => {
+  with_plan(clinics, () => {
     reply = simulate(() => load(larger))
     power_loss()
     start([])
@@ -537,10 +480,8 @@ test "whatever fails, a plan that was accepted is kept, and the phones get the o
 
 // ## Changing the plan
 
-fn renumber(source: Str) -> Text { send("admin", "RENUMBER\n{source}\nEND") }
-
 test "a number that was shown still calls back after later plans and a restart" {
-  with_server(() => {
+  with_plan(clinics, () => {
     register(["north/305", "south/201"])
     expect dial("north/305", "8201") == "RINGING south/201"
     expect receive("south/201") == "INCOMING 7305"
@@ -561,7 +502,7 @@ test "a number that was shown still calls back after later plans and a restart" 
 }
 
 test "renumbering can remove a phone, which keeps its call but can't make an ordinary one" {
-  with_server(() => {
+  with_plan(clinics, () => {
     register(["north/305", "south/100"])
     connect_emergency_call("north/305", "999", "south/100")
     expect renumber(clinics.replace("201 305", "201")) == "LOADED 2"
@@ -575,7 +516,7 @@ test "renumbering can remove a phone, which keeps its call but can't make an ord
 }
 
 test "a phone whose whole site has been dropped is told so if no emergency number is left for it" {
-  with_server(() => {
+  with_plan(clinics, () => {
     register(["north/305"])
     expect renumber("site south 2\nextensions 100\nemergency 999 south 100") == "LOADED 2"
     expect receive("north/305") == "REMOVED"
@@ -584,7 +525,7 @@ test "a phone whose whole site has been dropped is told so if no emergency numbe
 }
 
 test "keys that were dialed before a new plan are read by it" {
-  with_server(() => {
+  with_plan(clinics, () => {
     register(["north/305", "south/201"])
     expect dial("north/305", "8") == "MORE"
     expect load(larger) == "LOADED 2"
@@ -600,7 +541,7 @@ test "keys that were dialed before a new plan are read by it" {
 }
 
 test "keys that a new plan makes complete ring at once" {
-  with_server(() => {
+  with_plan(clinics, () => {
     register(["north/305", "north/20"])
     (keys, reply, next, heading) = each([
       ("20", "WAITING", clinics.replace("20 201", "20"), ""),
@@ -614,7 +555,7 @@ test "keys that a new plan makes complete ring at once" {
 }
 
 test "keys that a new plan makes the start of an emergency number get the full pause" {
-  with_server(() => {
+  with_plan(clinics, () => {
     register(["north/305", "south/100"])
     expect dial("north/305", "20") == "WAITING"
     expect renumber(clinics.replace("20 201", "").replace("999 south", "202 south")) == "LOADED 2"
@@ -624,7 +565,7 @@ test "keys that a new plan makes the start of an emergency number get the full p
 }
 
 test "keys that a new plan makes a number keep the time that they were given" {
-  with_server(() => {
+  with_plan(clinics, () => {
     register(["north/305", "north/20", "south/201"])
     expect dial("north/305", "82") == "MORE"
     expect renumber(clinics.replace("rule 0", "rule 82 north 20\nrule 0")) == "LOADED 2"
@@ -634,7 +575,7 @@ test "keys that a new plan makes a number keep the time that they were given" {
 }
 
 test "a call that's ringing outlasts a new plan, even one that drops either end" {
-  with_server(() => {
+  with_plan(clinics, () => {
     register(["north/305", "south/201"])
     expect dial("north/305", "8201") == "RINGING south/201"
     expect receive("south/201") == "INCOMING 7305"
@@ -653,7 +594,7 @@ test "a call that's ringing outlasts a new plan, even one that drops either end"
 }
 
 test "a call that's dialed while a plan loads shows a number that calls back" {
-  with_server(() => {
+  with_plan(clinics, () => {
     register(["north/305", "south/201"])
     expect dial("north/305", "820") == "MORE"
     replies = simulate(only: [], () => {
@@ -669,14 +610,14 @@ test "a call that's dialed while a plan loads shows a number that calls back" {
 }
 
 test "renumbering can't hide an emergency number" {
-  with_server(() => {
+  with_plan(clinics, () => {
     expect renumber("{clinics}\n  rule 9 north 20")
       == "REFUSED line 1: at south, emergency number 999 is hidden by 9, which rings north/20"
   })
 }
 
 test "when two administrators give one number to different phones at once, only one does" {
-  with_server(() => {
+  with_plan(clinics, () => {
     plans = ["{clinics}\n  rule 6 north 20", "{clinics}\n  rule 6 north 305"]
     for i in 0..2 { sign_in("admin{i}") }
     replies = simulate(only: [], () => {
@@ -689,10 +630,8 @@ test "when two administrators give one number to different phones at once, only 
   })
 }
 
-const example_plan: Str = embed "../example.plan"
-
 test "the example plan works as README.md shows" {
-  with_server(() => {
+  with_plan(clinics, () => {
     expect renumber(example_plan) == "LOADED 2"
     register(["riverside/201", "general/201"])
     expect dial("riverside/201", "401") == "RINGING general/201"
@@ -703,29 +642,6 @@ test "the example plan works as README.md shows" {
 }
 
 // ## A dropped phone's emergency calls
-
-const example_phones: [Str] = [
-  "general/100", "general/201", "general/202", "riverside/20", "riverside/201", "riverside/9991",
-]
-
-// The example plan or a variant of it is in force, and all six phones are registered and idle.
-fn with_all_phones(source: Str, scenario: fn()) {
-  with_plan(source, () => {
-    register(example_phones)
-    scenario()
-  })
-}
-
-const without_phone = example_plan.replace("20 201 9991", "20 9991")
-
-const without_site =
-  Text(example_plan.cut_text("site riverside").0.replace("rule 71XXX riverside XXX", ""))
-
-// Puts a plan in force that leaves out riverside's 201.
-fn drop_by(source: Str) {
-  expect renumber(source) == "LOADED 2"
-  expect receive("riverside/201") == "REMOVED"
-}
 
 test "a dropped phone can call for help, and the desk is shown no number" {
   with_all_phones(example_plan, () => {
@@ -911,12 +827,6 @@ test "a number that's always hidden isn't protected" {
 
 // ## Several desks
 
-fn desks_for_999(desks: Str) -> Text {
-  example_plan.replace("emergency 999 general 100", "emergency 999 {desks}")
-}
-
-const two_desks = desks_for_999("general 100 riverside 20")
-
 test "each desk has to be declared and listed once, and a number has one list at a site" {
   with_all_phones(two_desks, () => {
     for second in ["general 100", "general 555", "riverside"] {
@@ -958,16 +868,6 @@ test "LOAD protects an emergency number's first desk, and may change the others"
 }
 
 // ## Emergency calls
-
-// Expects these lines at these phones, and nothing at the example's other phones, apart from any
-// that have disconnected.
-fn expect_lines(expected: [(Str, Str)], gone: [Str] = []) {
-  for phone in example_phones {
-    if gone.has(phone) { continue }
-    lines = expected.filter(it => it.0 == phone).map(it => it.1).join("\n")
-    expect (phone, receive(phone)) == (phone, lines)
-  }
-}
 
 // riverside/201 ends up talking to general/100, and general/201 to riverside/20.
 fn occupy_both_desks() {
@@ -1213,7 +1113,7 @@ test "a desk whose own dialing ends is rung for the call that's waiting" {
 }
 
 test "a desk that's backed up isn't rung as it disconnects" {
-  with_server(() => {
+  with_plan(clinics, () => {
     register(["north/201", "south/100"])
     connect_emergency_call("north/201", "999", "south/100")
     _ = flood("north/201")
@@ -1321,55 +1221,6 @@ test "two desks that dial their own number at once are both queued, and either c
 
 // ## Phones that are far behind
 
-// A connection that reads only when it's told to, which a named one can't promise.
-type SlowPhone { socket: net.Conn }
-
-fn SlowPhone.register(phone: Str) -> SlowPhone {
-  :ok(socket) = Net.connect("127.0.0.1", 8090) else panic("can't connect")
-  slow = SlowPhone { socket }
-  slow.write("REGISTER {phone.replace("/", " ")}\n")
-  expect slow.read_all() == "REGISTERED {phone}\n"
-  slow
-}
-
-fn SlowPhone.write(self, text: Str) {
-  expect Net.write(@socket, text) is :sent
-  wait(100ms)
-}
-
-// Reads until nothing has come for 100 ms.
-fn SlowPhone.read_all(self) -> Text {
-  var input = List<u8>()
-  while tasks.limit_waits(100ms, () => Net.read(@socket, edit input, 1 << 16)) is :ok(_) {}
-  input.utf8_lossy()
-}
-
-// Returns riverside/201, which is talking to general/201, and how many messages it has yet to read.
-fn back_up() -> (SlowPhone, Size) {
-  slow = SlowPhone.register("riverside/201")
-  expect dial("general/201", "71201") == "RINGING riverside/201"
-  slow.write("ANSWER\n")
-  expect slow.read_all() == "INCOMING 401\nCONNECTED\n" and receive("general/201") == "CONNECTED"
-  (slow, flood("general/201"))
-}
-
-// Has the phone send that many messages, and returns how many the switch passed on.
-fn SlowPhone.chatter(self, count: Size) -> Size {
-  @write("SAY a\n".repeat(count))
-  receive("general/201").count("HEARD a")
-}
-
-// Returns how many messages the phone from `back_up` can send before its commands are held back.
-fn find_brink() -> Size {
-  (slow, _) = back_up()
-  count = slow.chatter(2_000)
-  expect count < 2_000
-  Net.close(slow.socket)
-  wait(1s)
-  expect receive("general/201").ends_with("ENDED")
-  count
-}
-
 // At riverside, extension 202 is hidden behind 20 after a pause.
 const hidden_extension = example_plan.replace("20 201 9991", "20 201 202 9991")
 
@@ -1442,16 +1293,6 @@ test "keys that are sent without a pause do the same, however far behind their p
     expect when_behind == slow.outcome_of(lines, cut, 0s)
   })
 }
-
-fn SlowPhone.stop_sending(self) { Net.shutdown(@socket) }
-
-fn SlowPhone.is_closed(self) -> Bool {
-  var input = List<u8>()
-  tasks.limit_waits(1s, () => Net.read(@socket, edit input, 1)) is :closed
-}
-
-const missed_999 =
-  "EMERGENCY 999 riverside/201\nINCOMING 71201\nENDED\nMISSED 999 riverside/201 71201"
 
 test "a backed-up phone that dials 999 and stops sending is missed at once, and can be called back" {
   with_plan(example_plan, () => {
@@ -1687,8 +1528,7 @@ const misplaced = "{example_plan.cut('\n').1 else ""}emergency 999 general 100"
 
 test "a plan that leaves one site without an emergency number is refused" {
   is_first = each(true, false)
-  scenarios.run(main, settings: settings, () => {
-    sign_in("admin")
+  with_new_switch(() => {
     if not is_first { expect load(example_plan.trim_end()) == "LOADED 1" }
     expect send("admin", "{each("LOAD", "RENUMBER")}\n{misplaced}\nEND")
       == "REFUSED line 2: general has no emergency number, though another site has one"
@@ -1715,7 +1555,10 @@ test "wherever its emergency lines are, a plan is refused just if some sites hav
     if has_own[at] { lines.push("emergency 7{at} west 1") }
   }
 
-  with_server(() => expect renumber(lines.join("\n")).starts_with(refusals.first() else "LOADED 2"))
+  with_plan(
+    clinics,
+    () => expect renumber(lines.join("\n")).starts_with(refusals.first() else "LOADED 2"),
+  )
 }
 
 test "a plan's other mistakes are reported before a site with no emergency number" {
@@ -1732,14 +1575,8 @@ test "a plan may have no emergency numbers at all" {
   with_plan(example_plan.replace("emergency", "# emergency"), () => {})
 }
 
-fn save_then_start(source: Str) -> u8 {
-  with saved_state.Store = database.open_in("data") { _ = saved.save_plan(source, 0) }
-
-  main()
-}
-
 test "a saved plan that leaves a site without an emergency number still starts, and can be mended" {
-  scenarios.run(() => save_then_start(misplaced), settings: settings, () => {
+  with_saved_plan(misplaced, () => {
     register(["general/100", "general/201", "riverside/201"])
     expect dial("riverside/201", "999") == "RINGING general/100"
     expect dial("general/201", "9") == "FAILED unknown"
@@ -1802,17 +1639,6 @@ test "a ringing desk that has left the plan gets no MISSED, and the listed desks
 }
 
 // ## Marked rules
-
-const prefix_rule = "rule 8XXX general XXX"
-const marked_prefix = example_plan.replace(prefix_rule, "{prefix_rule} shown")
-
-// Makes a call and hangs it up, and returns the number that was shown.
-fn shown_for(caller: Str, number: Str, callee: Str) -> Text {
-  expect dial(caller, number) == "RINGING {callee}"
-  shown = Text(receive(callee).strip_prefix("INCOMING ") else panic("it didn't ring"))
-  expect send(caller, "HANGUP") == "OK" and receive(callee) == "ENDED"
-  shown
-}
 
 test "a caller is shown by a marked rule though there's a shorter number, and both call back" {
   with_all_phones(example_plan, () => {
@@ -1916,7 +1742,7 @@ test "only a rule can be marked, and only by the one word" {
 // ## Questions about the plan
 
 test "an administrator can ask about each site's numbers" {
-  with_server(() => {
+  with_plan(clinics, () => {
     expect send("admin", "AMBIGUOUS north") == "OK 1\n20 rings north/20 after waiting for 201"
     expect send("admin", "HIDDEN south") == "OK 0"
     expect send("admin", "HIDDEN north")
