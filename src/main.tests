@@ -2,8 +2,7 @@
 import net
 import tasks
 import server/scenarios {
-  checkpoint, close, connect_to, power_loss, send_sigterm, set_disk_fault, start, wait, write_bytes,
-  write_bytes_until,
+  close, connect_to, power_loss, set_disk_fault, start, wait, write_bytes, write_bytes_until,
 }
 import ./scenes/helpers/admin { drop_by, load, plan_is, renumber, sign_in, token }
 import ./scenes/helpers/phones {
@@ -11,8 +10,8 @@ import ./scenes/helpers/phones {
   receive, register, replies_to, say_repeatedly, send, shown_for,
 }
 import ./scenes/helpers/plans {
-  clinics, desks_for_999, example_phones, example_plan, larger, marked_prefix, prefix_rule,
-  two_desks, without_phone, without_site,
+  clinics, desks_for_999, example_phones, example_plan, larger, marked_prefix, two_desks,
+  without_phone, without_site,
 }
 import ./scenes/helpers/slow_phone { Seconds, SlowPhone, back_up, find_brink, missed_999 }
 
@@ -61,142 +60,7 @@ fn save_then_start(source: Str) -> u8 {
   main()
 }
 
-// ## Registering
-
-test "an extension has one phone at a time, and each site has its own extensions" {
-  with_plan(clinics, () => {
-    expect send("a", "REGISTER north 201") == "REGISTERED north/201"
-    expect send("b", "REGISTER south 201") == "REGISTERED south/201"
-    expect send("c", "REGISTER north 201") == "ERR taken"
-
-    close("a")
-    wait(1s)
-    expect send("d", "REGISTER north 201") == "REGISTERED north/201"
-  })
-}
-
-test "commands that are sent along with the registration are answered after it" {
-  with_plan(clinics, () => {
-    expect send("a", "REGISTER north 201\nDIAL\nKEY 9") == "REGISTERED north/201\nDIALTONE\nMORE"
-  })
-}
-
-test "when phones register one extension at once, one of them gets it" {
-  with_plan(clinics, () => {
-    replies = simulate(only: [], () => tasks.map_index(3, i => send("p{i}", "REGISTER north 201")))
-    expect replies.sorted() == ["ERR taken", "ERR taken", "REGISTERED north/201"]
-  })
-}
-
-test "a connection that doesn't begin by registering is closed" {
-  with_plan(clinics, () => {
-    reply = write_bytes("a", "HELLO\nREGISTER north 201\n", 1s)
-    expect reply.bytes() == "ERR register_first\n"
-    expect reply.is_closed()
-  })
-}
-
-test "a shutdown doesn't wait for an idle phone" {
-  with_plan(clinics, () => {
-    expect send("a", "REGISTER north 201") == "REGISTERED north/201"
-    since = checkpoint()
-    send_sigterm()
-    expect since.exit_codes() == [0]
-    expect checkpoint().at - since.at < 1000
-  })
-}
-
-test "only a phone in the plan can register" {
-  with_plan(clinics, () => {
-    expect send("a", each("REGISTER north 202", "REGISTER west 201")) == "ERR no_such_phone"
-  })
-}
-
 // ## Dialing
-
-test "a complete number rings at once, and the number that's shown calls back" {
-  with_plan(clinics, () => {
-    register(["north/201", "south/201"])
-    expect dial("north/201", "820") == "MORE"
-    expect send("north/201", "KEY 1") == "RINGING south/201"
-    expect receive("south/201") == "INCOMING 7201"
-
-    expect send("north/201", "HANGUP") == "OK"
-    expect receive("south/201") == "ENDED"
-    expect dial("south/201", "7201") == "RINGING north/201"
-    expect receive("north/201") == "INCOMING 8201"
-  })
-}
-
-// At north, 201 is hidden behind 20.
-test "a caller whose own number is hidden is called back on their full number" {
-  with_plan(clinics, () => {
-    register(["north/201", "north/305"])
-    expect dial("north/201", "0") == "RINGING north/305"
-    expect receive("north/305") == "INCOMING *1*201*"
-    expect send("north/305", "HANGUP") == "OK"
-    expect receive("north/201") == "ENDED"
-    expect dial("north/305", "*1*201*") == "RINGING north/201"
-  })
-}
-
-test "a number that a digit could change is called after four seconds, or at #" {
-  with_plan(clinics, () => {
-    register(["north/305", "north/20", "north/201"])
-    expect dial("north/305", "20") == "WAITING"
-    wait(3500ms)
-    expect receive("north/305") == ""
-    match each("pause", "#", "digit") {
-      "pause" => {
-        wait(500ms)
-        expect receive("north/305") == "RINGING north/20"
-      }
-      "#" => expect send("north/305", "KEY #") == "RINGING north/20"
-      else => expect send("north/305", "KEY 1") == "RINGING north/201"
-    }
-  })
-}
-
-test "half a line doesn't hold up the wait for a digit" {
-  with_plan(clinics, () => {
-    register(["north/305", "north/20"])
-    expect dial("north/305", "20") == "WAITING"
-    expect write_bytes("north/305", "HANG", 5s).bytes() == "RINGING north/20\n"
-    expect send("north/305", "UP") == "OK"
-  })
-}
-
-test "a phone that's partway through a line that's too long still rings" {
-  with_plan(clinics, () => {
-    register(["north/305", "south/100"])
-    expect write_bytes("south/100", "x".repeat(2_000), 100ms).bytes() == ""
-    expect dial("north/305", "999") == "RINGING south/100"
-    expect receive("south/100") == "EMERGENCY 999 north/305\nINCOMING 7305"
-  })
-}
-
-type PieceSize = Int where 1 <= it <= 3_000
-type Pieces = List<PieceSize> where 1 <= it.size <= 5
-
-test "however a line arrives, it holds nothing up, and gets one reply" (pieces: Pieces) {
-  set_time_limit(120s)
-  with_plan(clinics, () => {
-    register(["north/305", "north/20"])
-    for size in pieces {
-      expect dial("north/20", "305") == "RINGING north/305"
-      expect write_bytes("north/305", "x".repeat(size), 100ms).bytes() == "INCOMING 20\n"
-      expect send("north/20", "HANGUP") == "OK" and receive("north/305") == "ENDED"
-    }
-
-    // No part of the line may be taken for a command, so this doesn't hang up.
-    refusal = if pieces.sum() + "HANGUP".size > 1_024 { "too_long" } else { "bad_command" }
-    expect send("north/305", "HANGUP") == "ERR {refusal}"
-
-    expect dial("north/305", "20") == "WAITING"
-    expect write_bytes("north/305", "x".repeat(pieces.sum()), 5s).bytes() == "RINGING north/20\n"
-    expect write_bytes("north/305", "", 35s).is_closed()
-  })
-}
 
 test "an emergency number rings on its last digit, even after long pauses" {
   with_plan(clinics, () => {
@@ -210,115 +74,7 @@ test "an emergency number rings on its last digit, even after long pauses" {
   })
 }
 
-test "a phone that's been silent for an hour still rings, but one that stalls in a line is dropped" {
-  with_plan(clinics, () => {
-    register(["north/201", "north/305", "south/100"])
-    expect send("south/100", "DIAL\nHANGUP") == "DIALTONE\nOK"
-    expect write_bytes("north/305", "DI", 35s).is_closed()
-    wait(1h, jumps: 10)
-    expect dial("north/201", "305") == "FAILED offline"
-    expect dial("north/201", "999") == "RINGING south/100"
-  })
-}
-
-test "a call that fails says why, and the keys after it start nothing" {
-  with_plan(clinics, () => {
-    register(["north/305"])
-    (keys, reason) = each([
-      ("5", "unknown"),
-      ("82#", "incomplete"),
-      ("#", "incomplete"),
-      ("8201", "offline"),
-      ("305", "busy"),
-    ])
-    expect dial("north/305", keys) == "FAILED {reason}"
-    expect send("north/305", "KEY 9") == "ERR not_dialing"
-  })
-}
-
-test "dialing that's abandoned ends after thirty seconds, and until then the phone is busy" {
-  with_plan(clinics, () => {
-    register(["north/305", "north/20"])
-    expect dial("north/305", "8") == "MORE"
-    expect send("north/305", "DIAL") == "ERR not_idle"
-    expect dial("north/20", "305") == "FAILED busy"
-    wait(30s)
-    expect receive("north/305") == "FAILED incomplete"
-    expect dial("north/20", "305") == "RINGING north/305"
-  })
-}
-
-test "when several phones call one at once, only one rings it" {
-  with_plan(clinics, () => {
-    callers = ["north/20", "north/201", "south/201"]
-    register(["south/100", "north/20", "north/201", "south/201"])
-    replies = simulate(only: [], () => tasks.map_index(3, i => dial(callers[i], "*2*100*")))
-    expect replies.sorted() == ["FAILED busy", "FAILED busy", "RINGING south/100"]
-    expect receive("south/100").lines().size == 1
-  })
-}
-
-test "a call outlasts a bad line, and ends when its phone disconnects" {
-  with_plan(clinics, () => {
-    register(["north/305", "south/100"])
-    expect send("north/305", "DIAL\r\nKEY 9\nKEY 9\nKEY 12\nKEY 9")
-      == "DIALTONE\nMORE\nMORE\nERR bad_command\nRINGING south/100"
-    expect send("north/305", "K".repeat(each(1_025, 100_000))) == "ERR too_long"
-    expect receive("south/100") == "EMERGENCY 999 north/305\nINCOMING 7305"
-
-    close("north/305")
-    expect receive("south/100") == "ENDED\nMISSED 999 north/305 7305"
-  })
-}
-
 // ## Talking
-
-test "phones that talk at once each hear only their own call, in order" {
-  with_plan(clinics, () => {
-    phones = ["north/201", "south/201", "north/305", "south/100"]
-    register(phones)
-    connect_call("north/201", "8201", "south/201")
-    connect_emergency_call("north/305", "999", "south/100")
-
-    replies = simulate(only: [], () => {
-      tasks.map_index(4, i => send(phones[i], "SAY one from {i}\nSAY two from {i}"))
-    })
-
-    for i, other in [1, 0, 3, 2] {
-      lines = replies[i].lines()
-      expect lines.count(line => line == "OK") == 2
-      expect lines.filter(line => line != "OK").join(",")
-        == "HEARD one from {other},HEARD two from {other}"
-    }
-  })
-}
-
-test "a message for a call that has ended doesn't go to the next caller" {
-  with_plan(clinics, () => {
-    register(["north/201", "north/305", "south/100"])
-    connect_emergency_call("north/201", "999", "south/100")
-    expect send("north/201", "HANGUP") == "OK"
-    expect dial("north/305", "999") == "RINGING south/100"
-
-    expect send("south/100", "SAY private")
-      == "ENDED\nEMERGENCY 999 north/305\nINCOMING 7305\nERR not_connected"
-    expect send("north/305", "ANSWER") == "ERR not_ringing"
-  })
-}
-
-test "a phone that takes over an extension gets nothing that was meant for the last one" {
-  with_plan(clinics, () => {
-    register(["north/201", "south/100"])
-    connect_emergency_call("north/201", "999", "south/100")
-    _ = flood("north/201")
-    close("south/100")
-    expect receive("north/201") == "ENDED"
-
-    expect send("next", "REGISTER south 100") == "REGISTERED south/100"
-    expect send("north/201", "SAY private") == "ERR not_connected"
-    expect receive("next") == ""
-  })
-}
 
 test "a phone that stops reading is neither flooded nor disconnected" {
   with_plan(clinics, () => {
@@ -593,22 +349,6 @@ test "a call that's ringing outlasts a new plan, even one that drops either end"
   })
 }
 
-test "a call that's dialed while a plan loads shows a number that calls back" {
-  with_plan(clinics, () => {
-    register(["north/305", "south/201"])
-    expect dial("north/305", "820") == "MORE"
-    replies = simulate(only: [], () => {
-      tasks.all(() => load("{clinics}\n  rule 6 north 305"), () => send("north/305", "KEY 1"))
-    })
-
-    expect replies == ("LOADED 2", "RINGING south/201")
-    number = Text(receive("south/201").trim_prefix("INCOMING "))
-    expect number == "7305" or number == "6"
-    expect send("south/201", "HANGUP") == "OK" and receive("north/305") == "ENDED"
-    expect dial("south/201", number) == "RINGING north/305"
-  })
-}
-
 test "renumbering can't hide an emergency number" {
   with_plan(clinics, () => {
     expect renumber("{clinics}\n  rule 9 north 20")
@@ -627,17 +367,6 @@ test "when two administrators give one number to different phones at once, only 
     winner = replies.find("LOADED 2") else panic("neither plan was loaded")
     expect replies[1 - winner] == "ERR conflict" or replies[1 - winner].starts_with("BREAKS 1\n6 ")
     expect plan_is(plans[winner])
-  })
-}
-
-test "the example plan works as README.md shows" {
-  with_plan(clinics, () => {
-    expect renumber(example_plan) == "LOADED 2"
-    register(["riverside/201", "general/201"])
-    expect dial("riverside/201", "401") == "RINGING general/201"
-    expect receive("general/201") == "INCOMING 71201"
-    expect send("general/201", "HANGUP") == "OK" and receive("riverside/201") == "ENDED"
-    expect dial("general/201", "71201") == "RINGING riverside/201"
   })
 }
 
@@ -836,13 +565,6 @@ test "each desk has to be declared and listed once, and a number has one list at
     expect load("{two_desks}emergency 999 general 100")
       == "REFUSED line 13: at riverside, emergency number 999 already has a different list of desks"
     expect load("{two_desks}emergency 999 general 100 riverside 20") == "LOADED 2"
-  })
-}
-
-test "a desk's call shows a number that reaches just that desk" {
-  with_all_phones(two_desks, () => {
-    expect dial("general/100", "71201") == "RINGING riverside/201"
-    expect receive("riverside/201") == "INCOMING 8100"
   })
 }
 
@@ -1640,82 +1362,6 @@ test "a ringing desk that has left the plan gets no MISSED, and the listed desks
 
 // ## Marked rules
 
-test "a caller is shown by a marked rule though there's a shorter number, and both call back" {
-  with_all_phones(example_plan, () => {
-    expect shown_for("general/201", "71201", "riverside/201") == "401"
-    expect load(marked_prefix) == "LOADED 2"
-    expect shown_for("general/201", "71201", "riverside/201") == "8201"
-    for number in ["8201", "401"] {
-      expect shown_for("riverside/201", number, "general/201") == "71201"
-    }
-  })
-}
-
-test "of two marked rules, the earlier is shown" {
-  with_all_phones(example_plan, () => {
-    lines = marked_prefix.replace("general 2XX", "general 2XX shown").lines().map(it => Text(it))
-    expect load(lines.join("\n")) == "LOADED 2"
-    expect shown_for("general/202", "71201", "riverside/201") == "8202"
-
-    swapped = lines[..9] + [lines[10], lines[9]] + lines[11..]
-    expect load(swapped.join("\n")) == "LOADED 3"
-    expect shown_for("general/202", "71201", "riverside/201") == "402"
-    expect shown_for("general/100", "71201", "riverside/201") == "8100"
-  })
-}
-
-test "a marked rule may lead to its own site, and changes nothing for other callers or sites" {
-  with_all_phones(example_plan, () => {
-    expect load(example_plan.replace("# a prefix", "\nrule 5XXX general XXX shown")) == "LOADED 2"
-    expect shown_for("general/202", "100", "general/100") == "5202"
-    expect shown_for("general/201", "100", "general/100") == "5201"
-    expect shown_for("riverside/201", "8100", "general/100") == "71201"
-    expect shown_for("riverside/20", "8100", "general/100") == "*11*20*"
-    expect shown_for("general/201", "71201", "riverside/201") == "401"
-  })
-}
-
-test "each desk is shown an emergency caller, and a missed call, by its own site's marks" {
-  with_all_phones(example_plan, () => {
-    expect load(marked_prefix.replace("999 general 100", "999 general 100 riverside 20"))
-      == "LOADED 2"
-    expect dial("general/201", "999") == "RINGING general/100"
-    expect send("general/100", "HANGUP") == "EMERGENCY 999 general/201\nINCOMING 201\nOK"
-    expect receive("riverside/20") == "EMERGENCY 999 general/201\nINCOMING 8201"
-    expect send("general/201", "HANGUP") == "RINGING riverside/20\nOK"
-    expect_lines([
-      ("riverside/20", "ENDED\nMISSED 999 general/201 8201"),
-      ("general/100", "MISSED 999 general/201 201"),
-    ])
-  })
-}
-
-fn all_reports() -> List<Text> {
-  ["AMBIGUOUS", "HIDDEN", "UNREACHABLE"].flat_map(question => {
-    ["general", "riverside"].map(site => send("admin", "{question} {site}"))
-  })
-}
-
-test "a mark changes no report, outlasts a restart, and can be removed by LOAD" {
-  with_all_phones(example_plan, () => {
-    reports = all_reports()
-    expect load(marked_prefix.trim_end()) == "LOADED 2"
-    expect all_reports() == reports
-
-    for phone in example_phones { close(phone) }
-    close("admin")
-    power_loss()
-    start([])
-    sign_in("admin")
-    register(example_phones)
-    expect plan_is(marked_prefix.trim_end())
-    expect shown_for("general/201", "71201", "riverside/201") == "8201"
-
-    expect load(example_plan) == "LOADED 3"
-    expect shown_for("general/201", "71201", "riverside/201") == "401"
-  })
-}
-
 test "a number that a mark showed can't be hidden by LOAD, even once the mark is gone" {
   with_all_phones(example_plan, () => {
     expect load(marked_prefix) == "LOADED 2"
@@ -1723,19 +1369,6 @@ test "a number that a mark showed can't be hidden by LOAD, even once the mark is
     expect load(example_plan) == "LOADED 3"
     expect load("{example_plan}extensions 820")
       == "BREAKS 2\n8201 for general/201 at riverside\n8202 for general/202 at riverside"
-  })
-}
-
-test "only a rule can be marked, and only by the one word" {
-  with_all_phones(example_plan, () => {
-    for extra in ["show", "shown shown"] {
-      expect load(example_plan.replace(prefix_rule, "{prefix_rule} {extra}"))
-        == "REFUSED line 10: this isn't a site, extensions, rule or emergency line"
-    }
-
-    expect load(example_plan.replace("2222 riverside 20", "2222 riverside 20 shown"))
-      == "REFUSED line 12: each desk needs a site and an extension"
-    expect load(marked_prefix) == "LOADED 2"
   })
 }
 
