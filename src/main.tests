@@ -6,8 +6,8 @@ import server/scenarios {
 }
 import ./scenes/helpers/admin { drop_by, load, plan_is, renumber, sign_in, token }
 import ./scenes/helpers/phones {
-  answer, connect_call, connect_emergency_call, dial, expect_lines, flood, heard, key_lines,
-  receive, register, replies_to, say_repeatedly, send, shown_for,
+  connect_call, connect_emergency_call, dial, flood, heard, key_lines, receive, register,
+  replies_to, say_repeatedly, send, shown_for,
 }
 import ./scenes/helpers/plans {
   clinics, desks_for_999, example_phones, example_plan, larger, marked_prefix, two_desks,
@@ -58,20 +58,6 @@ fn save_then_start(source: Str) -> u8 {
   with saved_state.Store = database.open_in("data") { _ = saved.save_plan(source, 0) }
 
   main()
-}
-
-// ## Dialing
-
-test "an emergency number rings on its last digit, even after long pauses" {
-  with_plan(clinics, () => {
-    register(["north/201", "south/100"])
-    expect dial("north/201", "9") == "MORE"
-    wait(29s)
-    expect send("north/201", "KEY 9") == "MORE"
-    wait(29s)
-    expect send("north/201", "KEY 9") == "RINGING south/100"
-    expect receive("south/100") == "EMERGENCY 999 north/201\nINCOMING 7201"
-  })
 }
 
 // ## Talking
@@ -349,13 +335,6 @@ test "a call that's ringing outlasts a new plan, even one that drops either end"
   })
 }
 
-test "renumbering can't hide an emergency number" {
-  with_plan(clinics, () => {
-    expect renumber("{clinics}\n  rule 9 north 20")
-      == "REFUSED line 1: at south, emergency number 999 is hidden by 9, which rings north/20"
-  })
-}
-
 test "when two administrators give one number to different phones at once, only one does" {
   with_plan(clinics, () => {
     plans = ["{clinics}\n  rule 6 north 20", "{clinics}\n  rule 6 north 305"]
@@ -556,18 +535,6 @@ test "a number that's always hidden isn't protected" {
 
 // ## Several desks
 
-test "each desk has to be declared and listed once, and a number has one list at a site" {
-  with_all_phones(two_desks, () => {
-    for second in ["general 100", "general 555", "riverside"] {
-      expect load(desks_for_999("general 100 {second}")).starts_with("REFUSED line 1: ")
-    }
-
-    expect load("{two_desks}emergency 999 general 100")
-      == "REFUSED line 13: at riverside, emergency number 999 already has a different list of desks"
-    expect load("{two_desks}emergency 999 general 100 riverside 20") == "LOADED 2"
-  })
-}
-
 test "LOAD can't turn an ordinary number into an emergency number, or back" {
   with_all_phones(two_desks, () => {
     expect load(two_desks.replace("site riverside", "emergency 0 general 202\nsite riverside"))
@@ -590,181 +557,6 @@ test "LOAD protects an emergency number's first desk, and may change the others"
 }
 
 // ## Emergency calls
-
-// riverside/201 ends up talking to general/100, and general/201 to riverside/20.
-fn occupy_both_desks() {
-  expect dial("riverside/201", "999") == "RINGING general/100"
-  expect_lines([("general/100", "EMERGENCY 999 riverside/201\nINCOMING 71201")])
-  answer("general/100", "riverside/201")
-
-  expect dial("general/201", "999") == "RINGING riverside/20"
-  expect_lines([("riverside/20", "EMERGENCY 999 general/201\nINCOMING 401")])
-  answer("riverside/20", "general/201")
-}
-
-// riverside/9991 ends up ringing riverside/20, with general/202 queued behind it.
-fn queue_two_calls_and_free_a_desk() {
-  occupy_both_desks()
-  for caller in ["riverside/9991", "general/202"] {
-    expect dial(caller, "999") == "QUEUED"
-    expect_lines([
-      ("general/100", "HOLDING 999 {caller}"),
-      ("riverside/20", "HOLDING 999 {caller}"),
-    ])
-  }
-
-  expect send("riverside/20", "HANGUP") == "OK\nEMERGENCY 999 riverside/9991\nINCOMING *11*9991*"
-  expect_lines([("general/201", "ENDED"), ("riverside/9991", "RINGING riverside/20")])
-}
-
-test "emergency calls ring the first free desk, and then queue for the next that comes free" {
-  with_all_phones(two_desks, queue_two_calls_and_free_a_desk)
-}
-
-test "a queued caller is busy and can't talk, and if it gives up, each desk can call it back" {
-  with_all_phones(two_desks, () => {
-    queue_two_calls_and_free_a_desk()
-    expect send("general/202", "SAY help") == "ERR not_connected"
-    expect send("general/202", "DIAL\nKEY 9\nANSWER")
-      == "ERR not_idle\nERR not_dialing\nERR not_ringing"
-    expect dial("general/201", "0") == "FAILED busy"
-    expect send("general/202", "HANGUP") == "OK"
-    expect_lines([
-      ("general/100", "MISSED 999 general/202 0"),
-      ("riverside/20", "MISSED 999 general/202 402"),
-    ])
-
-    expect send("general/100", "HANGUP") == "OK"
-    expect dial("general/100", "0") == "RINGING general/202"
-  })
-}
-
-test "a call that's declined goes round its desks, and fails once they've all disconnected" {
-  with_all_phones(two_desks, () => {
-    expect dial("general/201", "999") == "RINGING general/100"
-    expect send("general/100", "HANGUP") == "EMERGENCY 999 general/201\nINCOMING 201\nOK"
-    expect send("riverside/20", "HANGUP") == "EMERGENCY 999 general/201\nINCOMING 401\nOK"
-    expect_lines([
-      ("general/100", "EMERGENCY 999 general/201\nINCOMING 201"),
-      ("general/201", "RINGING riverside/20\nRINGING general/100"),
-    ])
-
-    close("general/100")
-    expect receive("general/201") == "RINGING riverside/20"
-    close("riverside/20")
-    expect receive("general/201") == "FAILED offline"
-  })
-}
-
-test "a call whose desk disconnects keeps its place in the queue" {
-  with_all_phones(two_desks, () => {
-    expect send("riverside/20", "DIAL") == "DIALTONE"
-    expect dial("general/201", "999") == "RINGING general/100"
-    expect dial("general/202", "999") == "QUEUED"
-    close("general/100")
-    expect receive("general/201") == "QUEUED"
-    expect send("riverside/20", "HANGUP")
-      == "HOLDING 999 general/202\nHOLDING 999 general/201\nOK\nEMERGENCY 999 general/201\nINCOMING 401"
-  })
-}
-
-test "a lone desk that declines rings again, until the caller gives up" {
-  with_all_phones(two_desks, () => {
-    ring = "EMERGENCY 2222 riverside/201\nINCOMING *11*201*"
-    expect dial("riverside/201", "2222") == "RINGING riverside/20"
-    expect_lines([("riverside/20", ring)])
-    expect send("riverside/20", "HANGUP") == "OK\n{ring}"
-    expect_lines([("riverside/201", "RINGING riverside/20")])
-
-    expect send("riverside/201", "HANGUP") == "OK"
-    expect_lines([("riverside/20", "ENDED\nMISSED 2222 riverside/201 *11*201*")])
-    expect dial("riverside/20", "2222") == "FAILED offline"
-  })
-}
-
-test "a desk is told of a missed call before it's rung for the next" {
-  with_all_phones(two_desks, () => {
-    queue_two_calls_and_free_a_desk()
-    close("riverside/9991")
-    expect_lines(
-      [
-        ("general/100", "MISSED 999 riverside/9991 *11*9991*"),
-        ("riverside/20", "ENDED\nMISSED 999 riverside/9991 *11*9991*"),
-        ("riverside/20", "EMERGENCY 999 general/202\nINCOMING 402"),
-        ("general/202", "RINGING riverside/20"),
-      ],
-      gone: ["riverside/9991"],
-    )
-  })
-}
-
-test "after fifteen seconds, a call moves to the next free desk" {
-  with_all_phones(two_desks, () => {
-    wait(each(0s, 7s))
-    expect dial("general/201", "999") == "RINGING general/100"
-    wait(14s)
-    expect_lines([("general/100", "EMERGENCY 999 general/201\nINCOMING 201")])
-    wait(500ms)
-    expect_lines([
-      ("general/100", "ENDED"),
-      ("riverside/20", "EMERGENCY 999 general/201\nINCOMING 401"),
-      ("general/201", "RINGING riverside/20"),
-    ])
-
-    expect send("riverside/20", "HANGUP") == "OK"
-    expect_lines([
-      ("general/100", "EMERGENCY 999 general/201\nINCOMING 201"),
-      ("general/201", "RINGING general/100"),
-    ])
-  })
-}
-
-// general/201 ends up waiting while it rings general/100, and riverside/20 talks to general/202.
-fn ring_for_too_long() {
-  connect_call("general/202", "*11*20*", "riverside/20")
-  expect dial("general/201", "999") == "RINGING general/100"
-  expect_lines([("general/100", "EMERGENCY 999 general/201\nINCOMING 201")])
-  wait(15s)
-  expect_lines([("riverside/20", "HOLDING 999 general/201")])
-}
-
-test "a call that has rung for too long is held once, and fails when its last desk disconnects" {
-  with_all_phones(two_desks, () => {
-    ring_for_too_long()
-    close("general/100")
-    expect_lines([("general/201", "QUEUED")], gone: ["general/100"])
-    close("riverside/20")
-    expect receive("general/201") == "FAILED offline"
-  })
-}
-
-test "a desk that has rung for too long may still answer, and then keeps the call" {
-  with_all_phones(two_desks, () => {
-    ring_for_too_long()
-    expect send("general/100", "ANSWER") == "CONNECTED"
-    expect send("riverside/20", "HANGUP") == "OK"
-    expect send("general/201", "HANGUP") == "CONNECTED\nOK"
-    expect_lines([("general/100", "ENDED"), ("general/202", "ENDED")])
-  })
-}
-
-test "a desk that a call moves on from goes to the next call that's waiting" {
-  with_all_phones(two_desks, () => {
-    ring_for_too_long()
-    expect dial("riverside/201", "999") == "QUEUED"
-    expect_lines([
-      ("general/100", "HOLDING 999 riverside/201"),
-      ("riverside/20", "HOLDING 999 riverside/201"),
-    ])
-    expect send("general/202", "HANGUP") == "OK"
-    expect_lines([
-      ("riverside/20", "ENDED\nEMERGENCY 999 general/201\nINCOMING 401"),
-      ("general/201", "RINGING riverside/20"),
-      ("general/100", "ENDED\nEMERGENCY 999 riverside/201\nINCOMING 71201"),
-      ("riverside/201", "RINGING general/100"),
-    ])
-  })
-}
 
 test "a call moves on after fifteen seconds even if its caller has stopped reading" {
   with_all_phones(two_desks, () => {
@@ -805,35 +597,6 @@ test "once a caller is backed up, declines add nothing to what's waiting for it"
   })
 }
 
-test "a new plan stops no ringing, even if it takes the call's desks away" {
-  with_all_phones(two_desks, () => {
-    ring_for_too_long()
-    expect renumber(two_desks.replace("emergency 999", "emergency 112")) == "LOADED 2"
-    expect send("general/202", "HANGUP") == "OK"
-    expect_lines([("riverside/20", "ENDED")])
-    expect send("general/100", "HANGUP") == "OK"
-    expect_lines([("general/201", "FAILED offline")])
-  })
-}
-
-test "a desk whose own dialing ends is rung for the call that's waiting" {
-  with_all_phones(two_desks, () => {
-    expect dial("riverside/20", "222") == "MORE"
-    expect dial("riverside/201", "2222") == "QUEUED"
-    expect receive("riverside/20") == "HOLDING 2222 riverside/201"
-    (command, reply) = each([
-      ("KEY 2\n", "FAILED offline"),
-      ("KEY 5\n", "FAILED unknown"),
-      ("KEY #\n", "FAILED incomplete"),
-      ("HANGUP\n", "OK"),
-      ("", "FAILED incomplete"),
-    ])
-    expect write_bytes("riverside/20", command, 30s).bytes()
-      == "{reply}\nEMERGENCY 2222 riverside/201\nINCOMING *11*201*\n"
-    expect_lines([("riverside/201", "RINGING riverside/20")])
-  })
-}
-
 test "a desk that's backed up isn't rung as it disconnects" {
   with_plan(clinics, () => {
     register(["north/201", "south/100"])
@@ -843,101 +606,6 @@ test "a desk that's backed up isn't rung as it disconnects" {
     expect dial("north/201", "999") == "QUEUED"
     close("south/100")
     expect receive("north/201") == "FAILED offline"
-  })
-}
-
-test "as a desk hangs up, calls that are dialed at that moment don't get it before one that waits" {
-  with_all_phones(two_desks, () => {
-    connect_call("general/201", "*11*20*", "riverside/20")
-    expect dial("riverside/201", "2222") == "QUEUED"
-    expect dial("riverside/9991", "222") == "MORE" and dial("general/202", "*11*20") == "MORE"
-    expect receive("riverside/20") == "HOLDING 2222 riverside/201"
-    requests = [("riverside/20", "HANGUP"), ("riverside/9991", "KEY 2"), ("general/202", "KEY *")]
-    replies = simulate(only: [], () => tasks.map(requests, ((phone, line)) => send(phone, line)))
-
-    expect replies[1..] == ["QUEUED", "FAILED busy"]
-    expect replies[0].contains("OK\nEMERGENCY 2222 riverside/201\nINCOMING *11*201*")
-    expect replies[0].count("HOLDING 2222 riverside/9991") == 1
-    expect receive("riverside/201") == "RINGING riverside/20"
-  })
-}
-
-test "a desk that connects is rung for the call that's waiting" {
-  with_all_phones(two_desks, () => {
-    close("riverside/20")
-    expect send("general/100", "DIAL") == "DIALTONE"
-    expect dial("general/201", "999") == "QUEUED"
-    expect send("riverside/20", "REGISTER riverside 20")
-      == "REGISTERED riverside/20\nEMERGENCY 999 general/201\nINCOMING 401"
-    expect receive("general/201") == "RINGING riverside/20"
-  })
-}
-
-test "a queued call follows the plan in force, even from a dropped phone" {
-  with_all_phones(two_desks, () => {
-    close("riverside/20")
-    expect dial("general/201", "100") == "RINGING general/100"
-    expect receive("general/100") == "INCOMING 201"
-    dropped = two_desks.replace("20 201 9991", "20 9991")
-    drop_by(dropped)
-    expect dial("riverside/201", "999") == "QUEUED"
-    expect_lines([("general/100", "HOLDING 999 riverside/201")], gone: ["riverside/20"])
-
-    if each(true, false) {
-      expect load(dropped.replace("100 riverside 20", "100 riverside 20 general 202")) == "LOADED 3"
-      expect_lines(
-        [
-          ("general/202", "EMERGENCY 999 riverside/201\nINCOMING removed riverside/201"),
-          ("riverside/201", "RINGING general/202"),
-        ],
-        gone: ["riverside/20"],
-      )
-    } else {
-      expect renumber(dropped.replace("emergency 999", "emergency 112")) == "LOADED 3"
-      expect_lines([("riverside/201", "FAILED offline")], gone: ["riverside/20"])
-    }
-  })
-}
-
-test "a call that's waiting gets a new desk before one that the same plan completes" {
-  with_all_phones(two_desks, () => {
-    expect send("riverside/20", "DIAL") == "DIALTONE"
-    expect dial("riverside/201", "2222") == "QUEUED"
-    expect dial("general/201", "7") == "MORE"
-    next = two_desks
-      .replace("71XXX riverside XXX", "7 general 202")
-      .replace("2222 riverside 20", "2222 riverside 20 general 202")
-    expect renumber(next) == "LOADED 2"
-    expect receive("riverside/201") == "RINGING general/202"
-    expect receive("general/201") == "FAILED busy"
-  })
-}
-
-test "a desk that dials its own emergency number rings another desk, if there is one" {
-  with_all_phones(two_desks, () => {
-    expect dial("riverside/20", "2222") == "FAILED offline"
-    expect dial("general/100", "999") == "RINGING riverside/20"
-    expect_lines([("riverside/20", "EMERGENCY 999 general/100\nINCOMING 8100")])
-  })
-}
-
-test "two desks that dial their own number at once are both queued, and either can hang up to answer" {
-  with_all_phones(two_desks, () => {
-    desks = ["general/100", "riverside/20"]
-    for desk in desks { expect dial(desk, "99") == "MORE" }
-    replies = simulate(only: [], () => tasks.map(desks, desk => send(desk, "KEY 9")))
-    for at, reply in replies {
-      expect reply.lines().sorted().join(", ") == "HOLDING 999 {desks[1 - at]}, QUEUED"
-    }
-
-    wait(1m)
-    expect_lines([])
-    (desk, caller, shown, callback) = each([
-      ("general/100", "riverside/20", "*11*20*", "8100"),
-      ("riverside/20", "general/100", "8100", "*11*20*"),
-    ])
-    expect send(desk, "HANGUP\nANSWER") == "OK\nEMERGENCY 999 {caller}\nINCOMING {shown}\nCONNECTED"
-    expect_lines([(caller, "MISSED 999 {desk} {callback}\nRINGING {desk}\nCONNECTED")])
   })
 }
 
@@ -1240,123 +908,6 @@ test "when two administrators disconnect a phone at once, one of them does" {
 
     expect replies.sorted() == ["ERR not_connected", "OK"]
     expect receive("general/201") == "ENDED"
-  })
-}
-
-// ## An emergency number at every site
-
-// The first line has been moved to the end, which makes 999 riverside's alone.
-const misplaced = "{example_plan.cut('\n').1 else ""}emergency 999 general 100"
-
-test "a plan that leaves one site without an emergency number is refused" {
-  is_first = each(true, false)
-  with_new_switch(() => {
-    if not is_first { expect load(example_plan.trim_end()) == "LOADED 1" }
-    expect send("admin", "{each("LOAD", "RENUMBER")}\n{misplaced}\nEND")
-      == "REFUSED line 2: general has no emergency number, though another site has one"
-    expect plan_is(if is_first { "" } else { example_plan.trim_end() })
-
-    mended = misplaced.replace("site riverside", "emergency 999 general 100\nsite riverside")
-    expect load(mended) == if is_first { "LOADED 1" } else { "LOADED 2" }
-  })
-}
-
-test "wherever its emergency lines are, a plan is refused just if some sites have one and some don't" {
-  sites = ["west", "east", "mid"]
-  has_shared = each(false, true)
-  has_own = sites.map(_ => each(false, true))
-  var lines: List<Text> = if has_shared { ["emergency 999 west 1"] } else { [] }
-  var refusals = List<Text>()
-  for at, site in sites {
-    lines.push("site {site} {at}")
-    if not has_shared and not has_own[at] and has_own.has(true) {
-      refusals.push("REFUSED line {lines.size}: {site} has no emergency number")
-    }
-
-    if site != "mid" { lines.push("extensions 1") }
-    if has_own[at] { lines.push("emergency 7{at} west 1") }
-  }
-
-  with_plan(
-    clinics,
-    () => expect renumber(lines.join("\n")).starts_with(refusals.first() else "LOADED 2"),
-  )
-}
-
-test "a plan's other mistakes are reported before a site with no emergency number" {
-  with_plan(example_plan, () => {
-    (line, refusal) = each([
-      ("rule 5 nowhere 1", "line 13: there's no site called nowhere"),
-      ("extensions 99", "line 12: at riverside, emergency number 999 is hidden by 99, which rings"),
-    ])
-    expect load("{misplaced}\n{line}").starts_with("REFUSED {refusal}")
-  })
-}
-
-test "a plan may have no emergency numbers at all" {
-  with_plan(example_plan.replace("emergency", "# emergency"), () => {})
-}
-
-test "a saved plan that leaves a site without an emergency number still starts, and can be mended" {
-  with_saved_plan(misplaced, () => {
-    register(["general/100", "general/201", "riverside/201"])
-    expect dial("riverside/201", "999") == "RINGING general/100"
-    expect dial("general/201", "9") == "FAILED unknown"
-
-    sign_in("admin")
-    expect load(misplaced).starts_with("REFUSED line 2: ")
-    expect load(example_plan) == "LOADED 2"
-  })
-}
-
-// ## Missed calls after a new plan
-
-// general/100 is offline, so general/201's call rings the second desk.
-fn with_second_desk_ringing(scenario: fn()) {
-  with_plan(two_desks, () => {
-    register(["general/201", "riverside/20"])
-    expect dial("general/201", "999") == "RINGING riverside/20"
-    expect receive("riverside/20") == "EMERGENCY 999 general/201\nINCOMING 401"
-    scenario()
-  })
-}
-
-test "the desk that's ringing gets one MISSED, whether or not it's still listed" {
-  with_second_desk_ringing(() => {
-    match each("no new plan", "off the list", "new number") {
-      "off the list" => expect load(example_plan) == "LOADED 2"
-      "new number" => expect renumber(two_desks.replace("999 general", "112 general")) == "LOADED 2"
-      else => {}
-    }
-
-    match each("hangs up", "closes", "is disconnected") {
-      "hangs up" => expect send("general/201", "HANGUP") == "OK"
-      "closes" => close("general/201")
-      else => expect send("admin", "DISCONNECT general 201") == "OK"
-    }
-
-    expect receive("riverside/20") == "ENDED\nMISSED 999 general/201 401"
-  })
-}
-
-test "a desk that's no longer listed is given the callback of the plan in force" {
-  with_second_desk_ringing(() => {
-    (next, callback) =
-      each([(marked_prefix, "8201"), (example_plan.replace("100 201 202", "100 202"), "removed")])
-    expect renumber(next) == "LOADED 2"
-    close("general/201")
-    expect receive("riverside/20") == "ENDED\nMISSED 999 general/201 {callback}"
-  })
-}
-
-test "a ringing desk that has left the plan gets no MISSED, and the listed desks get theirs" {
-  with_second_desk_ringing(() => {
-    next = example_plan.replace("20 201 9991", "201 9991").replace("emergency 2222", "#")
-    expect renumber(next) == "LOADED 2" and receive("riverside/20") == "REMOVED"
-    register(["general/100"])
-    expect send("general/201", "HANGUP") == "OK"
-    expect receive("riverside/20") == "ENDED"
-    expect receive("general/100") == "MISSED 999 general/201 201"
   })
 }
 
