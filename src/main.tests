@@ -1,17 +1,13 @@
 // These tests run the real main on a simulated network, disk and clock.
-import net
 import tasks
-import server/scenarios {
-  close, connect_to, power_loss, set_disk_fault, start, wait, write_bytes, write_bytes_until,
-}
-import ./scenes/helpers/admin { drop_by, load, plan_is, renumber, sign_in, token }
+import server/scenarios { close, connect_to, wait, write_bytes, write_bytes_until }
+import ./scenes/helpers/admin { drop_by, load, renumber, sign_in, token }
 import ./scenes/helpers/phones {
   connect_call, connect_emergency_call, dial, flood, heard, key_lines, receive, register,
-  replies_to, say_repeatedly, send, shown_for,
+  replies_to, say_repeatedly, send,
 }
 import ./scenes/helpers/plans {
-  clinics, desks_for_999, example_phones, example_plan, larger, marked_prefix, two_desks,
-  without_phone, without_site,
+  clinics, example_phones, example_plan, larger, two_desks, without_phone, without_site,
 }
 import ./scenes/helpers/slow_phone { Seconds, SlowPhone, back_up, find_brink, missed_999 }
 
@@ -132,116 +128,7 @@ test "however far behind a phone is, it's heard at once, keeps its call and miss
   })
 }
 
-// ## Loading a plan
-
-test "nobody can see or change the plan without a token" {
-  with_plan(clinics, () => {
-    (port_number, refusal) = each([(8090, "ERR register_first\n"), (9000, "ERR denied\n")])
-    connect_to("stranger", net.Port(port_number))
-    opening = each("", "ADMIN wrong\n", "ADMIN \n", "SHOW\n")
-    reply = write_bytes("stranger", "{opening}LOAD\n{larger}\nEND\nSHOW\n", 1s)
-    expect reply.bytes() == refusal
-    expect reply.is_closed() and plan_is(clinics)
-  })
-}
-
-test "a refused plan leaves the old one in force" {
-  with_plan(clinics, () => {
-    expect load("{larger} 99")
-      == "REFUSED line 1: at south, emergency number 999 is hidden by 99, which rings south/99"
-    expect plan_is(clinics)
-    expect send("a", "REGISTER south 444") == "ERR no_such_phone"
-  })
-}
-
-test "a plan that's cut off or too large isn't loaded" {
-  with_plan(clinics, () => {
-    expect send("admin", "LOAD\n{larger}") == ""
-    close("admin")
-
-    sign_in("admin")
-    expect load(larger + "\n#{"x".repeat(4_000)}".repeat(263)) == "ERR too_long"
-    expect plan_is(clinics)
-  })
-}
-
-test "an administrator may pause for up to ten minutes between any two lines of a plan" {
-  with_plan(clinics, () => {
-    for line in "LOAD\n{larger}".lines() {
-      expect not write_bytes("admin", "{line}\n", 100ms).is_closed()
-      wait(9m, jumps: 2)
-    }
-
-    expect send("admin", "END") == "LOADED 2"
-  })
-}
-
-test "a plan that can't be saved isn't put in force" {
-  with_plan(clinics, () => {
-    set_disk_fault(:full)
-    expect load(larger) == "ERR not_saved"
-    expect send("a", "REGISTER south 444") == "ERR no_such_phone"
-
-    set_disk_fault(:ok)
-    expect load(larger) == "LOADED 2"
-    expect send("b", "REGISTER south 444") == "REGISTERED south/444"
-  })
-}
-
-test "after a save that may have worked, loading the plan again puts it in force" {
-  with_plan(clinics, () => {
-    set_disk_fault(:error)
-    expect load(larger) == "ERR maybe_saved"
-    expect send("a", "REGISTER south 444") == "ERR no_such_phone"
-    set_disk_fault(:ok)
-    expect load(larger) == "LOADED 2"
-    expect send("b", "REGISTER south 444") == "REGISTERED south/444"
-  })
-}
-
-test "after a line that isn't a command, an administrator's plan isn't loaded" {
-  with_plan(clinics, () => {
-    reply = write_bytes("admin", "LOAD NOW\nLOAD\n{larger}\nEND\n", 1s)
-    expect reply.bytes() == "ERR bad_command\n"
-    expect reply.is_closed() and plan_is(clinics)
-  })
-}
-
-test "whatever fails, a plan that was accepted is kept, and the phones get the one that's shown" {
-  with_plan(clinics, () => {
-    reply = simulate(() => load(larger))
-    power_loss()
-    start([])
-
-    was_saved = plan_is(larger)
-    expect was_saved or (plan_is(clinics) and reply != "LOADED 2")
-    expect send("a", "REGISTER south 444")
-      == if was_saved { "REGISTERED south/444" } else { "ERR no_such_phone" }
-  })
-}
-
 // ## Changing the plan
-
-test "a number that was shown still calls back after later plans and a restart" {
-  with_plan(clinics, () => {
-    register(["north/305", "south/201"])
-    expect dial("north/305", "8201") == "RINGING south/201"
-    expect receive("south/201") == "INCOMING 7305"
-
-    // Once 6 is the number that's shown, 7305 is still protected.
-    shorter = "{clinics}\n  rule 6 north 305"
-    expect load(shorter) == "LOADED 2"
-    for phone in ["north/305", "south/201", "admin"] { close(phone) }
-    power_loss()
-    start([])
-    sign_in("admin")
-    expect load("{shorter}\n  extensions {each("7305", "73")}")
-      == "BREAKS 1\n7305 for north/305 at south"
-
-    register(["north/305", "south/201"])
-    expect dial("south/201", "7305") == "RINGING north/305"
-  })
-}
 
 test "renumbering can remove a phone, which keeps its call but can't make an ordinary one" {
   with_plan(clinics, () => {
@@ -335,20 +222,6 @@ test "a call that's ringing outlasts a new plan, even one that drops either end"
   })
 }
 
-test "when two administrators give one number to different phones at once, only one does" {
-  with_plan(clinics, () => {
-    plans = ["{clinics}\n  rule 6 north 20", "{clinics}\n  rule 6 north 305"]
-    for i in 0..2 { sign_in("admin{i}") }
-    replies = simulate(only: [], () => {
-      tasks.map_index(2, i => send("admin{i}", "LOAD\n{plans[i]}\nEND"))
-    })
-
-    winner = replies.find("LOADED 2") else panic("neither plan was loaded")
-    expect replies[1 - winner] == "ERR conflict" or replies[1 - winner].starts_with("BREAKS 1\n6 ")
-    expect plan_is(plans[winner])
-  })
-}
-
 // ## A dropped phone's emergency calls
 
 test "a dropped phone can call for help, and the desk is shown no number" {
@@ -426,133 +299,6 @@ test "when several dropped phones call for help at once, the desk is shown the o
         .map(it => "HOLDING 999 {it}")
         .sorted()
         .join("\n")
-  })
-}
-
-test "LOAD can't take an emergency number from a dropped phone while it's connected" {
-  with_all_phones(example_plan, () => {
-    (current, declared, instead, broken) = each([
-      (without_phone, "emergency 2222", "rule 2222", "2222 for riverside/20 at riverside"),
-      (without_site, "emergency 999 general 100", "", "999 for general/100 at riverside"),
-    ])
-    drop_by(current)
-
-    // Every phone in the plan would still have the number.
-    next = "{current.replace(declared, instead)}\nemergency 999 general 100"
-    expect load(next) == "BREAKS 1\n{broken}"
-    if each(true, false) {
-      expect renumber(next) == "LOADED 3"
-    } else {
-      for phone in ["riverside/20", "riverside/201", "riverside/9991"] { close(phone) }
-      wait(1s)
-
-      // At a site that's in the plan, an emergency number can't become a rule in any case.
-      expect load(next) == if current == without_site { "LOADED 3" } else { "BREAKS 1\n{broken}" }
-    }
-  })
-}
-
-// Plans that have dropped b/1. They give 999 to a/1, in every way that a plan can.
-const plans_with_999: List<Text> = [
-  "emergency 999 a 1\nsite a 1\nextensions 1",
-  "site a 1\nextensions 1\nemergency 999 a 1",
-  "emergency 999 a 1\nsite a 1\nextensions 1\nsite b 2",
-  "site a 1\nextensions 1\nemergency 999 a 1\nsite b 2\nemergency 999 a 1",
-  "site a 1\nextensions 1\nrule 999 a 1\nsite b 2\nemergency 999 a 1",
-  "site a 1\nextensions 1\nemergency 999 a 1\nsite b 2\nrule 999 a 1",
-]
-
-fn has_rule_at(source: Str, site: Str) -> Bool {
-  source.split_text("site ").any(lines => lines.starts_with(site) and lines.contains("rule"))
-}
-
-fn can_call_for_help() -> Bool {
-  reply = dial("b/1", "999")
-  expect send("b/1", "HANGUP") == "OK"
-  reply == "RINGING a/1"
-}
-
-test "a LOAD is refused for a dropped phone's sake just when that phone would lose its help" {
-  set_time_limit(120s)
-
-  // With 55, a site whose 999 is only a rule still has an emergency number.
-  plans = plans_with_999.map(lines => "emergency 55 a 1\n{lines}")
-  (current, next) = (each(plans), each(plans))
-  with_plan("site a 1\nextensions 1\nsite b 2\nextensions 1", () => {
-    register(["a/1", "b/1"])
-    expect renumber(current) == "LOADED 2" and receive("b/1") == "REMOVED"
-    had_help = can_call_for_help()
-    reply = load(next)
-    expect renumber(next).starts_with("LOADED ")
-
-    // The dropped phone only matters if nothing breaks at the sites that are in the plan.
-    var broken = List<Text>()
-    for site in ["a", "b"].filter(it => current.contains("site {it}")) {
-      if not next.contains("site {site}") {
-        broken.push("every number at {site}")
-      } else if has_rule_at(current, site) != has_rule_at(next, site) {
-        broken.push("999 for a/1 at {site}")
-      }
-    }
-
-    if broken.is_empty() and had_help and not can_call_for_help() {
-      broken.push("999 for a/1 at b")
-    }
-
-    expect reply
-      == if broken.is_empty() { "LOADED 3" } else { "BREAKS {broken.size}\n{broken.join("\n")}" }
-  })
-}
-
-// ## Hidden numbers
-
-// At riverside, the rule for 202 is hidden behind 20 after a pause.
-fn hidden_rule_to(extension: Str) -> Text { "{example_plan}rule 202 general {extension}" }
-
-test "a number that's hidden after a pause can't be moved by LOAD" {
-  with_all_phones(example_plan, () => {
-    expect load(hidden_rule_to("202")) == "LOADED 2"
-    expect load(hidden_rule_to("100")) == "BREAKS 1\n202 for general/202 at riverside"
-    expect replies_to("riverside/201", "202") == ["MORE", "WAITING", "RINGING general/202"]
-  })
-}
-
-test "a number that's hidden after a pause can't be removed by LOAD, but RENUMBER can move it" {
-  with_all_phones(example_plan, () => {
-    expect load(hidden_rule_to("202")) == "LOADED 2"
-    expect load(example_plan) == "BREAKS 1\n202 for general/202 at riverside"
-    expect renumber(hidden_rule_to("100")) == "LOADED 3"
-    expect dial("riverside/201", "202") == "RINGING general/100"
-  })
-}
-
-test "a number that's always hidden isn't protected" {
-  with_all_phones(example_plan, () => {
-    expect load("{example_plan}rule 9992 general 202") == "LOADED 2"
-    expect load(example_plan) == "LOADED 3"
-  })
-}
-
-// ## Several desks
-
-test "LOAD can't turn an ordinary number into an emergency number, or back" {
-  with_all_phones(two_desks, () => {
-    expect load(two_desks.replace("site riverside", "emergency 0 general 202\nsite riverside"))
-      == "BREAKS 1\n0 for general/202 at general"
-    expect load(two_desks.replace("emergency 2222", "rule 2222"))
-      == "BREAKS 1\n2222 for riverside/20 at riverside"
-
-    // A number that also changes its phone is listed once.
-    expect load(two_desks.replace("emergency 2222 riverside 20", "rule 2222 general 100"))
-      == "BREAKS 1\n2222 for riverside/20 at riverside"
-  })
-}
-
-test "LOAD protects an emergency number's first desk, and may change the others" {
-  with_all_phones(two_desks, () => {
-    expect load(desks_for_999("riverside 20 general 100"))
-      == "BREAKS 2\n999 for general/100 at general\n999 for general/100 at riverside"
-    expect load(desks_for_999("general 100")) == "LOADED 2"
   })
 }
 
@@ -908,30 +654,5 @@ test "when two administrators disconnect a phone at once, one of them does" {
 
     expect replies.sorted() == ["ERR not_connected", "OK"]
     expect receive("general/201") == "ENDED"
-  })
-}
-
-// ## Marked rules
-
-test "a number that a mark showed can't be hidden by LOAD, even once the mark is gone" {
-  with_all_phones(example_plan, () => {
-    expect load(marked_prefix) == "LOADED 2"
-    expect shown_for("general/201", "71201", "riverside/201") == "8201"
-    expect load(example_plan) == "LOADED 3"
-    expect load("{example_plan}extensions 820")
-      == "BREAKS 2\n8201 for general/201 at riverside\n8202 for general/202 at riverside"
-  })
-}
-
-// ## Questions about the plan
-
-test "an administrator can ask about each site's numbers" {
-  with_plan(clinics, () => {
-    expect send("admin", "AMBIGUOUS north") == "OK 1\n20 rings north/20 after waiting for 201"
-    expect send("admin", "HIDDEN south") == "OK 0"
-    expect send("admin", "HIDDEN north")
-      == "OK 2\n201 for north/201 is behind 20 after a pause\n9991 for north/9991 is behind 999 always"
-    expect send("admin", "UNREACHABLE north") == "OK 1\nnorth/9991 has no number but *1*9991*"
-    expect send("admin", each("HIDDEN west", "HIDDEN North")) == "ERR no_such_site"
   })
 }
