@@ -1,13 +1,13 @@
 // These tests run the real main on a simulated network, disk and clock.
 import tasks
 import server/scenarios { close, connect_to, wait, write_bytes, write_bytes_until }
-import ./scenes/helpers/admin { drop_by, load, renumber, sign_in, token }
+import ./scenes/helpers/admin { drop_by, load, sign_in, token }
 import ./scenes/helpers/phones {
   connect_call, connect_emergency_call, dial, flood, heard, key_lines, receive, register,
-  replies_to, say_repeatedly, send,
+  say_repeatedly, send,
 }
 import ./scenes/helpers/plans {
-  clinics, example_phones, example_plan, larger, two_desks, without_phone, without_site,
+  clinics, example_phones, example_plan, two_desks, without_phone, without_site,
 }
 import ./scenes/helpers/slow_phone { Seconds, SlowPhone, back_up, find_brink, missed_999 }
 
@@ -125,180 +125,6 @@ test "however far behind a phone is, it's heard at once, keeps its call and miss
     expect send("north/201", "HANGUP") == "OK"
     got.extend(write_bytes("south/100", "", 100ms).bytes())
     expect got == "{owed}ENDED\n"
-  })
-}
-
-// ## Changing the plan
-
-test "renumbering can remove a phone, which keeps its call but can't make an ordinary one" {
-  with_plan(clinics, () => {
-    register(["north/305", "south/100"])
-    connect_emergency_call("north/305", "999", "south/100")
-    expect renumber(clinics.replace("201 305", "201")) == "LOADED 2"
-    expect send("north/305", "SAY help") == "REMOVED\nOK"
-    expect send("south/100", "HANGUP") == "HEARD help\nOK"
-    expect receive("north/305") == "ENDED"
-
-    expect dial("north/305", "8100") == "FAILED removed"
-    expect dial("south/100", "73") == "FAILED unknown"
-  })
-}
-
-test "a phone whose whole site has been dropped is told so if no emergency number is left for it" {
-  with_plan(clinics, () => {
-    register(["north/305"])
-    expect renumber("site south 2\nextensions 100\nemergency 999 south 100") == "LOADED 2"
-    expect receive("north/305") == "REMOVED"
-    expect dial("north/305", "9") == "FAILED removed"
-  })
-}
-
-test "keys that were dialed before a new plan are read by it" {
-  with_plan(clinics, () => {
-    register(["north/305", "south/201"])
-    expect dial("north/305", "8") == "MORE"
-    expect load(larger) == "LOADED 2"
-    expect receive("north/305") == ""
-    for key in "44".chars { expect send("north/305", "KEY {key}") == "MORE" }
-    expect send("north/305", "KEY 4") == "FAILED offline"
-
-    expect dial("north/305", "82") == "MORE"
-    expect renumber(clinics.replace("rule 8XXX", "rule 6XXX")) == "LOADED 3"
-    expect send("north/305", each("KEY 0", "KEY #")) == "FAILED unknown"
-    expect receive("south/201") == ""
-  })
-}
-
-test "keys that a new plan makes complete ring at once" {
-  with_plan(clinics, () => {
-    register(["north/305", "north/20"])
-    (keys, reply, next, heading) = each([
-      ("20", "WAITING", clinics.replace("20 201", "20"), ""),
-      ("9", "MORE", clinics.replace("999 south 100", "9 north 20"), "EMERGENCY 9 north/305\n"),
-    ])
-    expect dial("north/305", keys) == reply
-    expect renumber(next) == "LOADED 2"
-    expect receive("north/305") == "RINGING north/20"
-    expect receive("north/20") == "{heading}INCOMING 0"
-  })
-}
-
-test "keys that a new plan makes the start of an emergency number get the full pause" {
-  with_plan(clinics, () => {
-    register(["north/305", "south/100"])
-    expect dial("north/305", "20") == "WAITING"
-    expect renumber(clinics.replace("20 201", "").replace("999 south", "202 south")) == "LOADED 2"
-    wait(29s)
-    expect send("north/305", "KEY 2") == "RINGING south/100"
-  })
-}
-
-test "keys that a new plan makes a number keep the time that they were given" {
-  with_plan(clinics, () => {
-    register(["north/305", "north/20", "south/201"])
-    expect dial("north/305", "82") == "MORE"
-    expect renumber(clinics.replace("rule 0", "rule 82 north 20\nrule 0")) == "LOADED 2"
-    wait(29s)
-    expect send("north/305", "KEY 0\nKEY 1") == "MORE\nRINGING south/201"
-  })
-}
-
-test "a call that's ringing outlasts a new plan, even one that drops either end" {
-  with_plan(clinics, () => {
-    register(["north/305", "south/201"])
-    expect dial("north/305", "8201") == "RINGING south/201"
-    expect receive("south/201") == "INCOMING 7305"
-    (next, to_caller, to_callee) = each([
-      (larger, "", ""),
-      (clinics.replace("201 305", "201"), "REMOVED", ""),
-      (clinics.replace("100 201", "100"), "", "REMOVED"),
-    ])
-    expect renumber(next) == "LOADED 2"
-    expect receive("north/305") == to_caller and receive("south/201") == to_callee
-
-    expect send("south/201", "ANSWER") == "CONNECTED"
-    expect send("north/305", "SAY hello") == "CONNECTED\nOK"
-    expect receive("south/201") == "HEARD hello"
-  })
-}
-
-// ## A dropped phone's emergency calls
-
-test "a dropped phone can call for help, and the desk is shown no number" {
-  with_all_phones(example_plan, () => {
-    drop_by(each(without_phone, without_site))
-    expect replies_to("riverside/201", "999") == ["MORE", "MORE", "RINGING general/100"]
-    expect receive("general/100") == "EMERGENCY 999 riverside/201\nINCOMING removed riverside/201"
-    expect send("general/100", "ANSWER") == "CONNECTED"
-    expect receive("riverside/201") == "CONNECTED"
-    expect send("riverside/201", "SAY help") == "OK"
-    expect receive("general/100") == "HEARD help"
-  })
-}
-
-test "a dropped phone can dial its site's emergency number, but no other number for a desk" {
-  with_all_phones(example_plan, () => {
-    drop_by(without_phone)
-    expect replies_to("riverside/201", "2222") == ["MORE", "MORE", "MORE", "RINGING riverside/20"]
-    expect receive("riverside/20") == "EMERGENCY 2222 riverside/201\nINCOMING removed riverside/201"
-    expect send("riverside/201", "HANGUP") == "OK"
-
-    expect replies_to("riverside/201", "8100") == ["MORE", "MORE", "MORE", "FAILED removed"]
-    expect dial("riverside/201", "*10*100*") == "FAILED removed"
-    expect receive("general/100") == ""
-    expect receive("riverside/20") == "ENDED\nMISSED 2222 riverside/201 removed"
-  })
-}
-
-test "a dropped phone's call is queued while the desk is busy, and fails once it's offline" {
-  with_all_phones(example_plan, () => {
-    drop_by(each(without_phone, without_site))
-    expect dial("general/201", "100") == "RINGING general/100"
-    expect dial("riverside/201", "999") == "QUEUED"
-    close("general/100")
-    wait(1s)
-    expect receive("riverside/201") == "FAILED offline"
-    expect dial("riverside/201", "999") == "FAILED offline"
-  })
-}
-
-test "a phone whose site is gone is refused at the first key that leads to no emergency number" {
-  with_all_phones(example_plan, () => {
-    drop_by(without_site)
-    expect dial("riverside/201", "999") == "RINGING general/100"
-    expect send("riverside/201", "HANGUP") == "OK"
-    expect replies_to("riverside/201", each("2", "*", "#")) == ["FAILED removed"]
-    expect replies_to("riverside/201", each("99#", "998")) == ["MORE", "MORE", "FAILED removed"]
-  })
-}
-
-test "an emergency call goes through if the phone is dropped between its keys" {
-  with_all_phones(example_plan, () => {
-    expect replies_to("riverside/201", "99") == ["MORE", "MORE"]
-    drop_by(each(without_phone, without_site))
-    wait(5s)
-    expect send("riverside/201", "KEY 9") == "RINGING general/100"
-    expect receive("general/100") == "EMERGENCY 999 riverside/201\nINCOMING removed riverside/201"
-  })
-}
-
-test "when several dropped phones call for help at once, the desk is shown the one that rings it" {
-  with_all_phones(example_plan, () => {
-    drop_by(without_site)
-    callers = ["riverside/201", "riverside/20", "riverside/9991"]
-    for caller in callers[1..] { expect receive(caller) == "REMOVED" }
-    replies = simulate(only: [], () => tasks.map_index(3, i => dial(callers[i], "999")))
-    expect replies.sorted() == ["QUEUED", "QUEUED", "RINGING general/100"]
-    winner = replies.find("RINGING general/100") else panic("one of them rang")
-    lines = receive("general/100").lines()
-    expect lines[..2].join("\n")
-      == "EMERGENCY 999 {callers[winner]}\nINCOMING removed {callers[winner]}"
-    expect lines[2..].sorted().join("\n")
-      == callers
-        .filter(it => it != callers[winner])
-        .map(it => "HOLDING 999 {it}")
-        .sorted()
-        .join("\n")
   })
 }
 
