@@ -3,7 +3,7 @@ import tasks
 import server/scenarios { checkpoint, close, send_sigterm, wait, write_bytes }
 import /src/main { with_plan }
 import ./helpers/phones { dial, receive, register, send }
-import ./helpers/plans { clinics }
+import ./helpers/plans { clinics, example_plan }
 
 with scenarios
 
@@ -39,6 +39,18 @@ test "a connection that doesn't begin by registering is closed" {
     reply = write_bytes("a", "HELLO\nREGISTER north 201\n", 1s)
     expect reply.bytes() == "ERR register_first\n"
     expect reply.is_closed()
+  })
+}
+
+test "a connection has a minute to register" {
+  with_plan(example_plan, () => {
+    for connection in ["late", "silent"] { expect receive(connection) == "" }  // This opens it.
+    wait(55s)
+    expect send("late", "REGISTER general 201") == "REGISTERED general/201"
+    wait(10s)
+    reply = write_bytes("silent", "", 100ms)
+    expect reply.bytes() == "" and reply.is_closed()
+    expect send("late", "DIAL") == "DIALTONE"
   })
 }
 

@@ -2,8 +2,8 @@
 import tasks
 import server/scenarios { wait }
 import /src/main { with_plan }
-import ./helpers/phones { dial, receive, register, send }
-import ./helpers/plans { clinics }
+import ./helpers/phones { dial, receive, register, replies_to, send }
+import ./helpers/plans { clinics, example_plan }
 
 with scenarios
 
@@ -58,5 +58,21 @@ test "when several phones call one at once, only one rings it" {
     replies = simulate(only: [], () => tasks.map_index(3, i => dial(callers[i], "*2*100*")))
     expect replies.sorted() == ["FAILED busy", "FAILED busy", "RINGING south/100"]
     expect receive("south/100").lines().size == 1
+  })
+}
+
+const short_codes = "{example_plan}rule 5 general 202\nrule 55 general 202\nrule 6 general 0"
+
+test "a number waits for a longer one to the same phone, and a rule never leads to another rule" {
+  with_plan(short_codes, () => {
+    register(["riverside/201", "general/202"])
+    expect replies_to("riverside/201", "55") == ["WAITING", "RINGING general/202"]
+    expect receive("general/202") == "INCOMING 71201"
+    expect send("riverside/201", "HANGUP") == "OK"
+
+    // At general, 0 is a short code and not an extension.
+    expect dial("riverside/201", "6") == "FAILED unknown"
+    expect send("admin", "UNREACHABLE riverside")
+      == "OK 2\n6 on line 15 leads to no phone\nriverside/9991 has no number but *11*9991*"
   })
 }

@@ -3,7 +3,7 @@
 import tasks
 import server/scenarios { close, wait }
 import /src/main { with_all_phones, with_plan }
-import ./helpers/admin { drop_by, renumber }
+import ./helpers/admin { drop_by, load, renumber }
 import ./helpers/phones { connect_emergency_call, dial, receive, register, replies_to, send }
 import ./helpers/plans { clinics, example_plan, without_phone, without_site }
 
@@ -39,6 +39,17 @@ test "a phone whose site is gone is refused at the first key that leads to no em
     expect send("riverside/201", "HANGUP") == "OK"
     expect replies_to("riverside/201", each("2", "*", "#")) == ["FAILED removed"]
     expect replies_to("riverside/201", each("99#", "998")) == ["MORE", "MORE", "FAILED removed"]
+  })
+}
+
+test "a dropped extension that's declared again stays with its old connection" {
+  with_plan(example_plan, () => {
+    register(["riverside/201", "general/201"])
+    expect renumber(without_phone) == "LOADED 2" and load(example_plan) == "LOADED 3"
+    expect receive("riverside/201") == "REMOVED"
+    expect send("newcomer", "REGISTER riverside 201") == "ERR taken"
+    expect dial("riverside/201", "401") == "RINGING general/201"
+    expect receive("general/201") == "INCOMING 71201"
   })
 }
 

@@ -4,7 +4,9 @@ import tasks
 import server/scenarios { close, wait, write_bytes }
 import /src/main { with_all_phones, with_plan }
 import ./helpers/admin { drop_by, load, renumber }
-import ./helpers/phones { answer, connect_call, dial, expect_lines, receive, register, send }
+import ./helpers/phones {
+  answer, connect_call, connect_emergency_call, dial, expect_lines, receive, register, send,
+}
 import ./helpers/plans { example_plan, marked_prefix, two_desks }
 
 with scenarios
@@ -146,6 +148,15 @@ test "a lone desk that declines rings again, until the caller gives up" {
     expect send("riverside/201", "HANGUP") == "OK"
     expect_lines([("riverside/20", "ENDED\nMISSED 2222 riverside/201 *11*201*")])
     expect dial("riverside/20", "2222") == "FAILED offline"
+  })
+}
+
+test "a call that has been answered ends with its desk's connection, though another desk is free" {
+  with_plan(two_desks, () => {
+    register(["general/100", "riverside/20", "general/201"])
+    connect_emergency_call("general/201", "999", "general/100")
+    expect send("admin", "DISCONNECT general 100") == "OK"
+    expect receive("general/201") == "ENDED" and receive("riverside/20") == ""
   })
 }
 
@@ -317,6 +328,20 @@ test "a desk is told of a missed call before it's rung for the next" {
       ],
       gone: ["riverside/9991"],
     )
+  })
+}
+
+test "a desk that answers an ordinary call instead is told of the missed one, and keeps talking" {
+  with_plan(example_plan, () => {
+    register(["general/100", "general/201", "general/202"])
+    expect dial("general/201", "100") == "RINGING general/100"
+    expect dial("general/202", "999") == "QUEUED"
+    expect receive("general/100") == "INCOMING 201\nHOLDING 999 general/202"
+    answer("general/100", "general/201")
+
+    expect send("admin", "DISCONNECT general 202") == "OK"
+    expect receive("general/100") == "MISSED 999 general/202 0"
+    expect send("general/201", "SAY hi") == "OK" and receive("general/100") == "HEARD hi"
   })
 }
 

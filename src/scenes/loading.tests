@@ -2,12 +2,21 @@
 import net
 import tasks
 import server/scenarios { close, connect_to, power_loss, set_disk_fault, start, wait, write_bytes }
-import /src/main { with_plan }
+import /src/main { with_new_switch, with_plan }
 import ./helpers/admin { load, plan_is, sign_in }
 import ./helpers/phones { send }
-import ./helpers/plans { clinics, larger }
+import ./helpers/plans { clinics, example_plan, larger }
 
 with scenarios
+
+test "a new switch has an empty plan, so no phone can register" {
+  with_new_switch(() => {
+    expect send("admin", "SHOW") == "OK 0"
+    expect send("admin", "HIDDEN general") == "ERR no_such_site"
+    reply = write_bytes("a", "REGISTER general 100\n", 1s)
+    expect reply.bytes() == "ERR no_such_phone\n" and reply.is_closed()
+  })
+}
 
 test "nobody can see or change the plan without a token" {
   with_plan(clinics, () => {
@@ -37,6 +46,18 @@ test "a plan that's cut off or too large isn't loaded" {
     sign_in("admin")
     expect load(larger + "\n#{"x".repeat(4_000)}".repeat(263)) == "ERR too_long"
     expect plan_is(clinics)
+  })
+}
+
+test "a plan's line may have 4,096 bytes, and a longer one closes the connection" {
+  with_new_switch(() => {
+    expect load(example_plan + "#".repeat(4_096)) == "LOADED 1"
+    reply = write_bytes("admin", "LOAD\n{example_plan}{"#".repeat(4_097)}\nEND\n", 1s)
+    expect reply.bytes() == "ERR too_long\n" and reply.is_closed()
+
+    close("admin")
+    sign_in("admin")
+    expect load(example_plan) == "LOADED 2"
   })
 }
 

@@ -247,6 +247,24 @@ test "a backed-up phone that stops sending and never reads is gone at once, and 
   })
 }
 
+test "a phone that stops sending while its commands are held back stays until it has read" {
+  with_plan(example_plan, () => {
+    register(["general/100", "general/201"])
+    (slow, _) = back_up()
+    expect slow.chatter(2_000) < 2_000
+    slow.write("HANGUP\nDIAL\n{key_lines("999")}")
+    slow.stop_sending()
+    wait(5s)
+    expect receive("general/100") == "" and receive("general/201") == ""
+    expect send("newcomer", "REGISTER riverside 201") == "ERR taken"
+
+    expect slow.read_all().ends_with("\nDIALTONE\nMORE\nMORE\nRINGING general/100\n")
+    expect slow.is_closed()
+    expect receive("general/201").ends_with("\nENDED") and receive("general/100") == missed_999
+    register(["riverside/201"])
+  })
+}
+
 type Parting = talking | dialing | calling | calling_for_help
 
 // Returns what the phone sends, what it gets for that, and what the desk has once it has left.

@@ -5,7 +5,7 @@ import /src/main { with_plan }
 import ./helpers/phones {
   connect_call, connect_emergency_call, dial, flood, receive, register, send,
 }
-import ./helpers/plans { clinics }
+import ./helpers/plans { clinics, two_desks }
 
 with scenarios
 
@@ -26,6 +26,18 @@ test "phones that talk at once each hear only their own call, in order" {
       expect lines.filter(line => line != "OK").join(",")
         == "HEARD one from {other},HEARD two from {other}"
     }
+  })
+}
+
+test "a message may have accents, but not a tab or a mark that changes the direction of text" {
+  with_plan(two_desks, () => {
+    register(["general/100", "riverside/20", "general/201"])
+    connect_emergency_call("general/201", "999", "general/100")
+    for message in ["a\tb", "a\u{202E}b"] {
+      expect send("general/201", "SAY {message}") == "ERR bad_command"
+    }
+
+    expect send("general/201", "SAY café") == "OK" and receive("general/100") == "HEARD café"
   })
 }
 
