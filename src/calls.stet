@@ -9,12 +9,13 @@ import ./names { Phone }
 import ./protocol { CallerId, Failure, Notice, Refusal }
 import ./queue_spec
 
-// A phone with this much still to be sent isn't given more. It's never disconnected for that, or a
-// caller could knock an emergency desk off the switch by flooding it.
-const max_outbox_size = 16 << 10
+// A phone is *backed up* once this much is waiting to go to it, and then it gets no messages or
+// calls. It's never disconnected for that, or a caller could knock an emergency desk off the switch
+// by flooding it.
+const backed_up_size = 16 << 10
 
-// What a phone that's backed up may add to that, in replies to its own commands.
-const room_for_replies = 4 << 10
+// Its own commands are run until their replies add another 4 KiB, and are then *held back*.
+const held_back_size = backed_up_size + (4 << 10)
 
 const output_added = tasks.Notify.new()
 
@@ -33,7 +34,7 @@ pub data Line {
   is_closing: Bool = false,
 }
 
-fn Line.is_backed_up(self) -> Bool { @outbox.size >= max_outbox_size }
+fn Line.is_backed_up(self) -> Bool { @outbox.size >= backed_up_size }
 
 pub type Lines = Table<Phone, Line>
 
@@ -138,9 +139,10 @@ pub fn output_key(phone: Phone) -> tasks.Notify { output_added.derive_from_text(
 
 pub fn Calls.has_output(self, phone: Phone) -> Bool { not @lines.at(phone).outbox.is_empty() }
 
-// Whether the phone is connected, and isn't backed up.
-pub fn Calls.has_room(self, phone: Phone) -> Bool {
-  @lines.get(phone) is some(line) and not line.is_backed_up()
+pub fn Calls.is_backed_up(self, phone: Phone) -> Bool { @lines.at(phone).is_backed_up() }
+
+pub fn Calls.is_held_back(self, phone: Phone) -> Bool {
+  @lines.at(phone).outbox.size >= held_back_size
 }
 
 pub fn Calls.is_free(self, phone: Phone) -> Bool {
@@ -150,10 +152,6 @@ pub fn Calls.is_free(self, phone: Phone) -> Bool {
     and line.activity is :idle
     and not line.is_backed_up()
     and not line.is_closing
-}
-
-pub fn Calls.is_overfull(self, phone: Phone) -> Bool {
-  @lines.at(phone).outbox.size >= max_outbox_size + room_for_replies
 }
 
 pub fn Calls.take_output(edit self, phone: Phone) -> Text {
@@ -255,7 +253,7 @@ pub fn Calls.answer(edit self, edit tx: Tx, callee: Phone) {
 
 pub fn Calls.say(edit self, edit tx: Tx, speaker: Phone, message: Str) {
   :talking(hearer) = @lines.at(speaker).activity else fail Refusal.not_connected
-  if @lines.at(hearer).is_backed_up() { fail Refusal.backed_up }
+  if @is_backed_up(hearer) { fail Refusal.backed_up }
   tell(edit @lines, edit tx, hearer, :heard(message))
   tell(edit @lines, edit tx, speaker, :ok)
 }
@@ -401,6 +399,11 @@ pub fn Calls.ring_desk(
   move(edit @lines, edit tx, desk, :ringing(caller), :incoming(caller_id))
 }
 
+// HOLDING and MISSED go neither to the caller, nor to a desk that's offline or backed up.
+fn Calls.may_tell_desk(self, desk: Phone, caller: Phone) -> Bool {
+  desk != caller and @lines.get(desk) is some(line) and not line.is_backed_up()
+}
+
 // Tells a queued caller, and a waiting call's desks, whatever they haven't been told.
 pub fn Calls.announce_wait(edit self, edit tx: Tx, caller: Phone) {
   claim not queue_spec.is_unannounced(self, caller)
@@ -434,7 +437,7 @@ pub fn Calls.announce_wait(edit self, edit tx: Tx, caller: Phone) {
         and identical(@lines.get(caller), told.get(caller))
       invariant every phone: Phone { call_spec.adds_no_backlog(told, @lines, phone) }
 
-      if desk != caller and desk != ringing and @has_room(desk) {
+      if desk != ringing and @may_tell_desk(desk, caller) {
         tell(edit @lines, edit tx, desk, notice)
       }
     }
@@ -451,7 +454,7 @@ pub fn Calls.announce_missed(
   caller: Phone,
   callback: CallerId,
 ) {
-  if desk != caller and @has_room(desk) {
+  if @may_tell_desk(desk, caller) {
     tell(edit @lines, edit tx, desk, :missed(number, caller, callback))
   }
 }

@@ -93,7 +93,7 @@ fn take_turn(edit connection: listener.Connection, session: Session, edit unsent
   connection.mark_idle()
 
   // Replies can't be refused, so the only way to limit them is to stop taking commands.
-  if shared_state.read(Board, board => board.is_overfull(phone_of(board, session))) {
+  if shared_state.read(Board, board => board.is_held_back(phone_of(board, session))) {
     return hold_back(edit connection, session)
   }
 

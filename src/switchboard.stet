@@ -202,10 +202,10 @@ pub fn Switchboard.is_connected(self, phone: Phone) -> Bool { @calls.lines.has(p
 
 pub fn Switchboard.has_output(self, phone: Phone) -> Bool { @calls.has_output(phone) }
 
-pub fn Switchboard.is_overfull(self, phone: Phone) -> Bool {
+pub fn Switchboard.is_held_back(self, phone: Phone) -> Bool {
   claim result == call_spec.is_held_back(@calls.lines, phone)
 
-  @calls.is_overfull(phone)
+  @calls.is_held_back(phone)
 }
 
 pub fn Switchboard.take_output(edit self, edit tx: Tx, phone: Phone, now: MonotonicTime) -> Text {
@@ -221,8 +221,8 @@ pub fn Switchboard.take_output(edit self, edit tx: Tx, phone: Phone, now: Monoto
   // One that's dialing is left with none, so its time can run out again.
   claim if (old @calls).is_dialing(phone) { @calls.lines.at(phone).outbox == "" }
 
-  if @is_overfull(phone) { restart_key_timer(edit @calls, @plan, phone, now) }
-  was_backed_up = not @calls.has_room(phone)
+  if @is_held_back(phone) { restart_key_timer(edit @calls, @plan, phone, now) }
+  was_backed_up = @calls.is_backed_up(phone)
   output = @calls.take_output(phone)
   if was_backed_up { dispatch.settle(edit @calls, edit tx, @plan, [phone], now) }
   output
@@ -358,7 +358,7 @@ pub fn Switchboard.check_deadline(edit self, edit tx: Tx, phone: Phone, now: Mon
 
   claim dial_spec.owns_up_to_removal(old @calls.lines, @calls.lines, @plan, phone)
 
-  if @is_overfull(phone) { return }
+  if @is_held_back(phone) { return }
   if @calls.lines.at(phone).activity is :dialing(keys, deadline) and now >= deadline {
     @finish_dialing(edit tx, phone, keys, now)
   }

@@ -48,7 +48,7 @@ pub fn number_is_put_through(
   var before = copy board.calls
   press_last_key(edit board, edit tx, caller, number, now)
   if board.plan.look_up(caller.site, number) is :extendable(_) {
-    if board.is_overfull(caller) {
+    if board.is_held_back(caller) {
       now += lag
       board.check_deadline(edit tx, caller, now)
       _ = board.take_output(edit tx, caller, now)
