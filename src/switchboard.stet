@@ -5,7 +5,7 @@ import shared_state { SharedState, Tx, Visitor }
 import ./call_spec
 import ./calls { Calls }
 import ./dial_spec
-import ./directory { Keys }
+import ./directory { Keys, Verdict }
 import ./dispatch
 import ./draft
 import ./names { Phone, SiteName }
@@ -14,11 +14,6 @@ import ./plan_spec
 import ./protocol { Command, Failure, Refusal }
 import ./queue_spec { follows, is_settled, is_settled_apart_from, settles, settles_after }
 import ./sessions { Session, Sessions }
-
-// How long the switch waits for another key, after keys that are a number and after keys that
-// aren't one yet.
-const extendable_timeout = 4s
-const incomplete_timeout = 30s
 
 pub shared port Board = SharedState<Switchboard>
 
@@ -137,10 +132,11 @@ fn reread_keys(
   }
 
   :dialing(keys, _) = copy calls.lines.at(phone).activity else return
-  match next.look_up(phone.site, keys) {
+  verdict = next.look_up(phone.site, keys)
+  match verdict {
     :complete(callee) => put_through(edit calls, edit tx, next, phone, keys, callee, now)
     :incomplete if previous.look_up(phone.site, keys) is not :incomplete => {
-      calls.postpone(phone, now + incomplete_timeout)
+      calls.postpone(phone, now + time_for_key(verdict))
     }
     :unknown | :incomplete | :extendable(_) => {}
   }
@@ -286,10 +282,15 @@ pub fn Switchboard.run(edit self, edit tx: Tx, phone: Phone, command: Command, n
 
 // ## Dialing
 
+// How long a phone has for its next key, given what its keys so far mean.
+fn time_for_key(verdict: Verdict) -> Duration {
+  if verdict is :extendable(_) { 4s } else { 30s }
+}
+
 // A key only counts after DIAL. Otherwise the rest of a wrong number would start a new call.
 fn Switchboard.start_dialing(edit self, edit tx: Tx, phone: Phone, now: MonotonicTime) {
   if @calls.lines.at(phone).activity is not :idle { fail Refusal.not_idle }
-  @calls.wait_for_key(edit tx, phone, [], now + incomplete_timeout, :dial_tone)
+  @calls.wait_for_key(edit tx, phone, [], now + time_for_key(:incomplete), :dial_tone)
 }
 
 fn Switchboard.dialed_by(self, phone: Phone) -> Keys {
@@ -312,10 +313,12 @@ fn Switchboard.press(edit self, edit tx: Tx, phone: Phone, key: u8, now: Monoton
   }
 
   keys = @dialed_by(phone) + [key]
-  match @plan.look_up(phone.site, keys) {
+  verdict = @plan.look_up(phone.site, keys)
+  match verdict {
     :unknown => fail_dialing(edit @calls, edit tx, @plan, phone, :unknown)
-    :incomplete => @calls.wait_for_key(edit tx, phone, keys, now + incomplete_timeout, :more)
-    :extendable(_) => @calls.wait_for_key(edit tx, phone, keys, now + extendable_timeout, :waiting)
+    :incomplete => @calls.wait_for_key(edit tx, phone, keys, now + time_for_key(verdict), :more)
+    :extendable(_) =>
+      @calls.wait_for_key(edit tx, phone, keys, now + time_for_key(verdict), :waiting)
     :complete(callee) => put_through(edit @calls, edit tx, @plan, phone, keys, callee, now)
   }
 
@@ -367,9 +370,7 @@ pub fn Switchboard.check_deadline(edit self, edit tx: Tx, phone: Phone, now: Mon
 // The keys that were held back have yet to be run, so the phone's time for them starts again.
 fn restart_key_timer(edit calls: Calls, current: Plan, phone: Phone, now: MonotonicTime) {
   :dialing(keys, deadline) = copy calls.lines.at(phone).activity else return
-  is_number = current.look_up(phone.site, keys) is :extendable(_)
-  timeout = if is_number { extendable_timeout } else { incomplete_timeout }
-  calls.postpone(phone, max(deadline, now + timeout))
+  calls.postpone(phone, max(deadline, now + time_for_key(current.look_up(phone.site, keys))))
 }
 
 fn Switchboard.finish_dialing(
