@@ -4,6 +4,10 @@ import ./calls { Activity, Calls, Lines }
 import ./names { Phone }
 import ./protocol { Notice, Refusal }
 
+// These are README.md's sizes. calls.stet has its own, so that a slip in one can't change both.
+pub const backed_up_size = 16 << 10
+const held_back_size = 20 << 10
+
 // It's none if the phone is offline.
 pub spec fn activity(lines: Lines, phone: Phone) -> Activity? { lines.get(phone)?.activity }
 
@@ -94,12 +98,12 @@ pub spec fn refuses(before: Lines, after: Lines, phone: Phone, refusal: Refusal)
 }
 
 pub spec fn is_backed_up(lines: Lines, phone: Phone) -> Bool {
-  lines.get(phone) is some(line) and line.outbox.size >= 16 << 10
+  lines.get(phone) is some(line) and line.outbox.size >= backed_up_size
 }
 
 // The phone's commands aren't taken until it has caught up.
 pub spec fn is_held_back(lines: Lines, phone: Phone) -> Bool {
-  lines.get(phone) is some(line) and line.outbox.size >= 20 << 10
+  lines.get(phone) is some(line) and line.outbox.size >= held_back_size
 }
 
 // The bytes that are waiting for the phone. Unless it's idle, that counts the one line which may

@@ -420,7 +420,7 @@ pub fn Calls.announce_wait(edit self, edit tx: Tx, caller: Phone) {
   }
 
   claim queue_spec.only_announces(old self, self)
-  claim queue_spec.spares_all(old self, self)
+  claim queue_spec.bounds_all_backlogs(old self, self)
 
   call = copy @emergencies.get(caller) else return
   if @is_queued(caller) and not call.has_told_caller {

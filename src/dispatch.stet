@@ -52,8 +52,8 @@ pub fn begin(
 pub fn hang_up(edit calls: Calls, edit tx: Tx, current: Plan, phone: Phone, now: MonotonicTime) {
   proved require is_settled(calls), follows(calls, current)
   claim is_settled(calls) and follows(calls, current)
-  claim queue_spec.spares_others(old calls, calls, phone)
-  claim queue_spec.leaves_word(old calls, calls.lines, current, phone)
+  claim queue_spec.adds_no_backlog_to_others(old calls, calls, phone)
+  claim queue_spec.sends_missed_to_ringing_desk(old calls, calls.lines, current, phone)
   claim any released: Calls {
     call_spec.hangs_up(old calls, released.lines, phone)
       and queue_spec.follows_parting(old calls, released, calls, phone)
@@ -77,8 +77,8 @@ pub fn leave(edit calls: Calls, edit tx: Tx, current: Plan, phone: Phone, now: M
     other == phone or calls.lines.has(other) == (old calls).lines.has(other)
   }
 
-  claim queue_spec.spares_others(old calls, calls, phone)
-  claim queue_spec.leaves_word(old calls, calls.lines, current, phone)
+  claim queue_spec.adds_no_backlog_to_others(old calls, calls, phone)
+  claim queue_spec.sends_missed_to_ringing_desk(old calls, calls.lines, current, phone)
   claim any released: Calls {
     call_spec.releases(old calls, released.lines, phone)
       and queue_spec.follows_parting(old calls, released, calls, phone)
@@ -246,7 +246,7 @@ pub fn settle(edit calls: Calls, edit tx: Tx, current: Plan, phones: [Phone], no
   proved require is_settled_apart_from(calls, phones), follows(calls, current)
   claim is_settled(calls) and follows(calls, current)
   claim queue_spec.settles(old calls, calls)
-  claim queue_spec.spares_all(old calls, calls)
+  claim queue_spec.bounds_all_backlogs(old calls, calls)
 
   if not calls.has_emergencies() { return }
 
@@ -275,7 +275,7 @@ fn fail_stranded(edit calls: Calls, edit tx: Tx, phones: [Phone]) {
     queue_spec.fails_if_stranded(old calls, calls, phone, phones)
   }
 
-  claim queue_spec.spares_all(old calls, calls)
+  claim queue_spec.bounds_all_backlogs(old calls, calls)
   claim if is_settled(old calls) { identical(calls, old calls) }
 
   for at, phone in phones {
@@ -292,7 +292,7 @@ fn fail_stranded(edit calls: Calls, edit tx: Tx, phones: [Phone]) {
 fn announce_waits(edit calls: Calls, edit tx: Tx, phones: [Phone]) {
   claim queue_spec.only_announces(old calls, calls)
   claim every phone in phones { not queue_spec.is_unannounced(calls, phone) }
-  claim queue_spec.spares_all(old calls, calls)
+  claim queue_spec.bounds_all_backlogs(old calls, calls)
   claim if is_settled(old calls) { identical(calls, old calls) }
 
   for phone in phones { calls.announce_wait(edit tx, phone) }
@@ -342,12 +342,12 @@ fn hand_out(
 ) {
   proved require queue_spec.has_wanted_desks(free, calls), follows(calls, current)
   claim queue_spec.has_no_idle_desk(calls) and queue_spec.only_rings(old calls, calls)
-  claim queue_spec.spares_all(old calls, calls)
+  claim queue_spec.bounds_all_backlogs(old calls, calls)
   claim if queue_spec.has_no_idle_desk(old calls) { identical(calls, old calls) }
 
   while not free.is_empty() {
     invariant queue_spec.has_wanted_desks(free, calls) and queue_spec.only_rings(old calls, calls)
-    invariant queue_spec.spares_all(old calls, calls)
+    invariant queue_spec.bounds_all_backlogs(old calls, calls)
     invariant if queue_spec.has_no_idle_desk(old calls) { identical(calls, old calls) }
 
     caller = first_in_line(calls, free) else return
@@ -429,7 +429,7 @@ fn ring(
   claim calls.emergencies.at(caller).deadline == now + 15s
     and calls.emergencies.at(caller).last_desk == desk
   claim queue_spec.only_rings(old calls, calls)
-  claim queue_spec.spares_all(old calls, calls)
+  claim queue_spec.bounds_all_backlogs(old calls, calls)
   claim queue_spec.changes_only(old calls, calls, caller)
 
   calls.ring_desk(edit tx, caller, desk, caller_id(current, desk, caller), now + ring_timeout)

@@ -225,14 +225,19 @@ pub spec fn follows_parting(before: Calls, released: Calls, after: Calls, phone:
 
 // **Someone to call back.** When a caller gives up, the desk that it was ringing gets ENDED and
 // then MISSED, unless the desk is by then backed up or has left the plan.
-pub spec fn leaves_word(before: Calls, after: Lines, current: Plan, caller: Phone) -> Bool {
+pub spec fn sends_missed_to_ringing_desk(
+  before: Calls,
+  after: Lines,
+  current: Plan,
+  caller: Phone,
+) -> Bool {
   opaque
 
   call = before.emergencies.get(caller) else return true
   some(:calling(desk)) = activity(before.lines, caller) else return true
   was = before.lines.get(desk) else return false
   ended = was.outbox + "ENDED\n"
-  if ended.size >= 16 << 10 or not current.draft.declares(desk) { return true }
+  if ended.size >= call_spec.backed_up_size or not current.draft.declares(desk) { return true }
   any callback: CallerId {
     missed = Notice.missed(call.number, caller, callback)
     identifies(current, callback, caller, desk)
@@ -260,18 +265,18 @@ pub spec fn marks_overdue(before: Calls, after: Calls, now: MonotonicTime) -> Bo
 }
 
 // **Bounded.** The line that ends a caller's dialing is the only one that adds to a backlog.
-pub spec fn spares(before: Calls, after: Calls, phone: Phone) -> Bool {
+pub spec fn bounds_backlog(before: Calls, after: Calls, phone: Phone) -> Bool {
   is_owed_reply(before, phone)
     or (not is_owed_reply(after, phone)
       and call_spec.adds_no_backlog(before.lines, after.lines, phone))
 }
 
-pub spec fn spares_all(before: Calls, after: Calls) -> Bool {
-  every phone: Phone { spares(before, after, phone) }
+pub spec fn bounds_all_backlogs(before: Calls, after: Calls) -> Bool {
+  every phone: Phone { bounds_backlog(before, after, phone) }
 }
 
-// The same of every phone but the one that acted, when none was owed a line.
-pub spec fn spares_others(before: Calls, after: Calls, phone: Phone) -> Bool {
+// No backlog grows, apart from that of the phone that acted.
+pub spec fn adds_no_backlog_to_others(before: Calls, after: Calls, phone: Phone) -> Bool {
   opaque
 
   every other: Phone {

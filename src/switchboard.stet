@@ -163,7 +163,7 @@ pub fn Switchboard.register(edit self, edit tx: Tx, phone: Phone, now: Monotonic
   claim succeeds == (@plan.draft.declares(phone) and not (old @calls.lines).has(phone))
   claim if fails { identical(self, old self) }
   claim if succeeds { result.phone == phone and @sessions.is_current(result) }
-  claim queue_spec.spares_others(old @calls, @calls, phone)
+  claim queue_spec.adds_no_backlog_to_others(old @calls, @calls, phone)
 
   // It inherits no call and no message from the phone that had the extension before.
   claim if succeeds {
@@ -184,7 +184,7 @@ pub fn Switchboard.register(edit self, edit tx: Tx, phone: Phone, now: Monotonic
 pub fn Switchboard.start_closing(edit self, phone: Phone) { @calls.start_closing(phone) }
 
 pub fn Switchboard.leave(edit self, edit tx: Tx, phone: Phone, now: MonotonicTime) {
-  claim queue_spec.spares_others(old @calls, @calls, phone)
+  claim queue_spec.adds_no_backlog_to_others(old @calls, @calls, phone)
   claim not @calls.lines.has(phone) and any released: Calls {
     call_spec.releases(old @calls, released.lines, phone)
       and queue_spec.follows_parting(old @calls, released, @calls, phone)
@@ -205,7 +205,7 @@ pub fn Switchboard.is_held_back(self, phone: Phone) -> Bool {
 }
 
 pub fn Switchboard.take_output(edit self, edit tx: Tx, phone: Phone, now: MonotonicTime) -> Text {
-  claim queue_spec.spares_others(old @calls, @calls, phone)
+  claim queue_spec.adds_no_backlog_to_others(old @calls, @calls, phone)
 
   // A phone gets its own lines, in order and once.
   claim (old @calls.lines).get(phone) is some(was) and result == was.outbox and any emptied: Calls {
@@ -259,7 +259,9 @@ pub fn Switchboard.run(edit self, edit tx: Tx, phone: Phone, command: Command, n
   }
 
   // **Bounded.** However often a desk declines, it adds to no phone's backlog but its own.
-  claim if command is :hang_up { queue_spec.spares_others(old @calls, @calls, phone) }
+  claim if command is :hang_up {
+    queue_spec.adds_no_backlog_to_others(old @calls, @calls, phone)
+  }
 
   // Nothing that one phone does disturbs another that's dialing.
   claim every other: Phone {
