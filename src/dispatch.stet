@@ -49,30 +49,20 @@ pub fn begin(
   }
 }
 
-pub fn hang_up(edit calls: Calls, edit tx: Tx, current: Plan, phone: Phone, now: MonotonicTime) {
+// How a phone gives up whatever it's doing. One that leaves is also taken off the switch.
+pub type Parting = hangs_up | leaves
+
+pub fn give_up(
+  edit calls: Calls,
+  edit tx: Tx,
+  current: Plan,
+  phone: Phone,
+  parting: Parting,
+  now: MonotonicTime,
+) {
   proved require is_settled(calls), follows(calls, current)
   claim is_settled(calls) and follows(calls, current)
-  claim queue_spec.adds_no_backlog_to_others(old calls, calls, phone)
-  claim queue_spec.sends_missed_to_ringing_desk(old calls, calls.lines, current, phone)
-  claim any released: Calls {
-    call_spec.hangs_up(old calls, released.lines, phone)
-      and queue_spec.follows_parting(old calls, released, calls, phone)
-  }
-
-  ends = calls.ends_of_call(phone)
-  abandoned = copy calls.emergencies.get(phone)
-  ringing = calls.phone_rung_by(phone)
-  calls.hang_up(edit tx, phone)
-  if abandoned is some(call) {
-    report_missed(edit calls, edit tx, current, phone, call, ringing)
-  }
-
-  settle(edit calls, edit tx, current, ends, now)
-}
-
-pub fn leave(edit calls: Calls, edit tx: Tx, current: Plan, phone: Phone, now: MonotonicTime) {
-  proved require is_settled(calls), follows(calls, current)
-  claim is_settled(calls) and follows(calls, current) and not calls.lines.has(phone)
+  claim if parting is :leaves { not calls.lines.has(phone) }
   claim every other: Phone {
     other == phone or calls.lines.has(other) == (old calls).lines.has(other)
   }
@@ -81,19 +71,26 @@ pub fn leave(edit calls: Calls, edit tx: Tx, current: Plan, phone: Phone, now: M
   claim queue_spec.sends_missed_to_ringing_desk(old calls, calls.lines, current, phone)
   claim any released: Calls {
     call_spec.releases(old calls, released.lines, phone)
+      and (parting is :leaves or call_spec.hangs_up(old calls, released.lines, phone))
       and queue_spec.follows_parting(old calls, released, calls, phone)
   }
 
-  ends = calls.ends_of_call(phone)
+  var affected = calls.ends_of_call(phone)
   abandoned = copy calls.emergencies.get(phone)
   ringing = calls.phone_rung_by(phone)
-  calls.leave(edit tx, phone)
+  match parting {
+    :hangs_up => calls.hang_up(edit tx, phone)
+    :leaves => {
+      calls.leave(edit tx, phone)
+      affected.append(callers_with_desk(calls, phone))  // It may have been their last desk.
+    }
+  }
+
   if abandoned is some(call) {
     report_missed(edit calls, edit tx, current, phone, call, ringing)
   }
 
-  callers = callers_with_desk(calls, phone)
-  settle(edit calls, edit tx, current, ends + callers, now)
+  settle(edit calls, edit tx, current, affected, now)
 }
 
 fn callers_with_desk(calls: Calls, desk: Phone) -> List<Phone> {

@@ -190,7 +190,7 @@ pub fn Switchboard.leave(edit self, edit tx: Tx, phone: Phone, now: MonotonicTim
       and queue_spec.follows_parting(old @calls, released, @calls, phone)
   }
 
-  dispatch.leave(edit @calls, edit tx, @plan, phone, now)
+  dispatch.give_up(edit @calls, edit tx, @plan, phone, :leaves, now)
   @sessions.end(phone)
 }
 
@@ -276,7 +276,7 @@ pub fn Switchboard.run(edit self, edit tx: Tx, phone: Phone, command: Command, n
     :finish => @finish_dialing(edit tx, phone, @dialed_by(phone), now)
     :answer => @calls.answer(edit tx, phone)
     :say(message) => @calls.say(edit tx, phone, message)
-    :hang_up => dispatch.hang_up(edit @calls, edit tx, @plan, phone, now)
+    :hang_up => dispatch.give_up(edit @calls, edit tx, @plan, phone, :hangs_up, now)
   } catch refusal {
     @refuse(edit tx, phone, refusal)
   }
