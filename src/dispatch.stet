@@ -101,7 +101,6 @@ fn callers_with_desk(calls: Calls, desk: Phone) -> List<Phone> {
   calls.emergencies.keys_where((_, call) => call.desks.has(desk))
 }
 
-// A new plan may have taken the desk that was ringing off the call's list.
 fn report_missed(
   edit calls: Calls,
   edit tx: Tx,
@@ -121,38 +120,36 @@ fn report_missed(
     named == caller and queue_spec.identifies(current, callback, caller, desk)
   }
 
-  claim if ringing is some(desk)
-      and desk != caller
-      and current.draft.declares(desk)
-      and (old calls.lines).get(desk) is some(was)
-      and not call_spec.is_backed_up(old calls.lines, desk) {
-    any callback: CallerId {
-      queue_spec.identifies(current, callback, caller, desk)
-        and call_spec.tells(
-          old calls.lines,
-          calls.lines,
-          desk,
-          :missed(call.number, caller, callback),
-          was.activity,
-        )
-    }
+  claim if ringing is some(desk) and current.draft.declares(desk) {
+    queue_spec.sends_missed(old calls.lines, calls.lines, current, caller, call.number, desk)
   }
 
-  for desk in call.desks {
-    invariant if ringing is some(rung) {
-      identical(calls.lines.get(rung), (old calls.lines).get(rung))
-    }
-
+  desks = desks_to_call_back(current, call, ringing)
+  for desk in desks {
     invariant call_spec.only_tells(old calls.lines, calls.lines)
       and identical(calls.emergencies, old calls.emergencies)
+    invariant if ringing is some(rung) and desks.has(rung) {
+      if _rest.has(rung) {
+        identical(calls.lines.get(rung), (old calls.lines).get(rung))
+      } else {
+        queue_spec.sends_missed(old calls.lines, calls.lines, current, caller, call.number, rung)
+      }
+    }
 
-    if desk == ringing { continue }
     calls.announce_missed(edit tx, desk, call.number, caller, caller_id(current, desk, caller))
   }
+}
 
-  if ringing is some(desk) and current.has_phone(desk) {
-    calls.announce_missed(edit tx, desk, call.number, caller, caller_id(current, desk, caller))
+// The call's desks, and the one that it was ringing, which a new plan may have taken off its list.
+// A desk that has left the plan couldn't call back.
+fn desks_to_call_back(current: Plan, call: EmergencyCall, ringing: Phone?) -> Set<Phone> {
+  claim every desk: Phone {
+    result.has(desk) == (call.desks.has(desk) or (desk == ringing and current.draft.declares(desk)))
   }
+
+  var desks = Set.of(call.desks)
+  if ringing is some(desk) and current.has_phone(desk) { desks.add(desk) }
+  desks
 }
 
 // Gives each unanswered call the desks that a new plan has for its number.

@@ -223,6 +223,24 @@ pub spec fn follows_parting(before: Calls, released: Calls, after: Calls, phone:
   }
 }
 
+// The desk gets one MISSED, with a callback for the caller. That isn't promised to the caller
+// itself, or to a desk that's offline or backed up.
+pub spec fn sends_missed(
+  before: Lines,
+  after: Lines,
+  current: Plan,
+  caller: Phone,
+  number: Keys,
+  desk: Phone,
+) -> Bool {
+  was = before.get(desk) else return true
+  if desk == caller or call_spec.is_backed_up(before, desk) { return true }
+  any callback: CallerId {
+    identifies(current, callback, caller, desk)
+      and tells(before, after, desk, :missed(number, caller, callback), was.activity)
+  }
+}
+
 // **Someone to call back.** When a caller gives up, the desk that it was ringing gets ENDED and
 // then MISSED, unless the desk is by then backed up or has left the plan.
 pub spec fn sends_missed_to_ringing_desk(
