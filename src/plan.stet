@@ -1,4 +1,7 @@
-// A plan that has been accepted, with every site's numbers worked out.
+// A plan that has been accepted, with every site's numbers worked out. This file answers questions
+// about dialing. Its parts build a plan, and compare two for LOAD.
+part plan_building, plan_comparison
+
 import ./directory { Directory, Keys, Verdict }
 import ./draft { Desks, Draft, Emergency, InvalidPlan }
 import ./full_numbers
@@ -6,9 +9,6 @@ import ./marked_numbers { MarkedNumbers }
 import ./names { Phone, SiteName }
 import ./numbering { Meaning, Numbering }
 import ./plan_spec
-
-// The most numbers that a plan's sites may have together, once their rules are applied.
-pub const max_numbers = 1_000_000
 
 pub type Plan {
   pub readonly draft: Draft,
@@ -61,106 +61,6 @@ spec fn is_as_written(local: Numbering, written: Draft, name: SiteName) -> Bool 
           and local.directory.emergency_numbers.get(emergency.number) == emergency.desks
       }
     }
-}
-
-pub fn Plan.empty() -> Plan {
-  Plan {
-    draft: Draft {},
-    sites: Map(),
-    dropped_sites: Numbering.empty(),
-    full_numbers: Directory(Map()),
-    marked_numbers: Map(),
-  }
-}
-
-pub fn parse(source: Str) -> Plan {
-  claim if succeeds and draft.parse(source) returns written { identical(result.draft, written) }
-
-  Plan(draft.parse(source))
-}
-
-pub fn Plan.new(written: Draft, number_limit: Size = max_numbers) -> Plan {
-  proved require written.has_distinct_codes(), written.has_emergency_phones()
-  claim if succeeds { identical(result.draft, written) }
-
-  var sites = Map<SiteName, Numbering>(), room = Room { left: number_limit }
-  for name, _ in written.sites { sites[name] = numbering_at(written, name, edit room) }
-  dropped_sites = Numbering([], written.emergencies)
-  marked = marked_numbers_at(written, sites)
-  Plan {
-    draft: written,
-    sites,
-    dropped_sites,
-    full_numbers: full_numbers.of(written),
-    marked_numbers: marked,
-  }
-}
-
-fn marked_numbers_at(
-  written: Draft,
-  sites: Map<SiteName, Numbering>,
-) -> Map<SiteName, MarkedNumbers> {
-  claim has_marked_numbers(result, written, sites)
-
-  var marked = Map<SiteName, MarkedNumbers>()
-  for name, local in sites {
-    marked[name] = marked_numbers.of(written, written.sites[name].rules, local.directory)
-  }
-
-  marked
-}
-
-fn numbering_at(written: Draft, name: SiteName, edit room: Room) -> Numbering {
-  claim if succeeds { is_as_written(result, written, name) }
-
-  site = written.sites[name]
-  emergencies = (copy written.emergencies) + site.emergencies
-  room.spend(emergencies.size, site.line)
-  meanings = meanings_at(written, name, edit room)
-  Numbering(meanings, emergencies) catch invalid {
-    fail InvalidPlan { ..invalid, problem: "at {name}, {invalid.problem}" }
-  }
-}
-
-// How many more numbers the plan may have.
-type Room { left: Size }
-
-fn Room.spend(edit self, count: Size, line: Int) {
-  @left = Size.of(@left - count) else fail InvalidPlan {
-    line,
-    problem: "a plan has at most {max_numbers} numbers, once its rules are applied",
-  }
-}
-
-// A site's own extensions come first, and then its rules in the order that they're written.
-fn meanings_at(written: Draft, name: SiteName, edit room: Room) -> List<Meaning> {
-  claim if succeeds {
-    every number: Keys {
-      numbering.winner(result, number)
-        == (plan_spec.extension_at(written, name, number)
-          else plan_spec.by_earliest_rule(written, written.sites[name].rules, number))
-    }
-  }
-
-  site = written.sites[name]
-  room.spend(site.extensions.size, site.line)
-  var meanings = site.extensions.keys().map(extension => {
-    Meaning { number: extension, phone: Phone { site: name, extension } }
-  })
-
-  for at, rule in site.rules {
-    invariant every number: Keys {
-      numbering.winner(meanings, number)
-        == (plan_spec.extension_at(written, name, number)
-          else plan_spec.by_earliest_rule(written, site.rules[..at], number))
-    }
-
-    added = numbering.meanings_of_rule(written, rule)
-    room.spend(added.size, rule.line)
-    meanings.append(added)
-  }
-
-  meanings
 }
 
 fn Plan.numbering_of(self, site: SiteName) -> read Numbering {
@@ -305,125 +205,4 @@ pub fn Plan.caller_number(self, site: SiteName, caller: Phone) -> Keys? {
   @marked_numbers[site].get(caller)
     else local.directory.callbacks.get(caller)
     else @full_numbers.callbacks.get(caller)
-}
-
-// Dialing `number` at `site` leads to `phone`, for a caller who doesn't pause on the way.
-spec fn Plan.reaches_without_pause(self, site: SiteName, number: [u8], phone: Phone) -> Bool {
-  (@look_up(site, number) is :complete(found) | :extendable(found) and found == phone)
-    and every size in 1..number.size {
-      @look_up(site, number[..size]) is :incomplete | :extendable(_)
-    }
-}
-
-// Whoever got through to a phone before, dialing slowly or without a pause, still does, and with
-// the same kind of call.
-pub spec fn Plan.keeps_numbers_of(self, earlier: Plan) -> Bool {
-  every site: SiteName, number: Keys, phone: Phone {
-    if earlier.sites.has(site) { @keeps_number(earlier, site, number, phone) }
-  }
-}
-
-spec fn Plan.keeps_number(self, earlier: Plan, site: SiteName, number: [u8], phone: Phone) -> Bool {
-  (not earlier.reaches(site, number, phone) or @reaches(site, number, phone))
-    and (not earlier.reaches_without_pause(site, number, phone)
-      or @reaches_without_pause(site, number, phone))
-    and (not earlier.gives(site, number, phone)
-      or plan_spec.is_emergency_number(@draft, site, number)
-        == plan_spec.is_emergency_number(earlier.draft, site, number))
-}
-
-// Describes each number that reaches a phone now, and wouldn't under `next`, or not with the same
-// kind of call. It's not enough to keep the numbers that this plan shows, since a phone may still
-// have one from an earlier plan.
-pub fn Plan.numbers_broken_by(self, next: Plan) -> List<Text> {
-  // **Calling back later.** If nothing is listed, every number that worked goes on working.
-  claim if result.is_empty() { next.keeps_numbers_of(self) }
-
-  var broken = describe_broken(@full_numbers, next.full_numbers, "every site")
-  for name, local in @sites {
-    if next.sites.get(name) is some(later) {
-      broken.append(describe_broken(local.directory, later.directory, name))
-    } else {
-      broken.push("every number at {name}")
-    }
-  }
-
-  prove if broken.is_empty() { @is_kept_by(next) }
-  prove every site: SiteName, number: Keys, phone: Phone {
-    if @is_kept_by(next) and @sites.has(site) { next.keeps_number(self, site, number, phone) }
-  } by {
-    number_is_kept(self, next, site, number, phone)
-  }
-
-  broken
-}
-
-spec fn Plan.is_kept_by(self, next: Plan) -> Bool {
-  @full_numbers.is_kept_by(next.full_numbers) and every name, local in @sites {
-    next.sites.get(name) is some(later) and local.directory.is_kept_by(later.directory)
-  }
-}
-
-proof fn number_is_kept(current: Plan, next: Plan, site: SiteName, number: Keys, phone: Phone) {
-  claim if current.is_kept_by(next) and current.sites.has(site) {
-    next.keeps_number(current, site, number, phone)
-  }
-
-  if current.is_kept_by(next) and current.sites.has(site) and current.reaches(site, number, phone) {
-    if names.is_full_number(number) {
-      prove current.full_numbers.reaches(number, phone)
-      prove next.full_numbers.reaches(number, phone)
-    } else {
-      prove current.sites[site].directory.reaches(number, phone)
-      prove next.sites[site].directory.reaches(number, phone)
-    }
-  }
-}
-
-fn describe_broken(current: Directory, next: Directory, place: Str) -> List<Text> {
-  claim result.is_empty() == current.is_kept_by(next)
-
-  current.numbers_broken_by(next).map(number => describe(number, current.numbers[number], place))
-}
-
-fn describe(number: [u8], phone: Phone, place: Str) -> Text {
-  "{number.utf8_lossy()} for {phone} at {place}"
-}
-
-// Each of the site's emergency numbers is still one, and has the same first desk.
-pub spec fn Plan.keeps_emergencies_of(self, earlier: Plan, site: SiteName) -> Bool {
-  every number: Keys, desk: Phone {
-    if plan_spec.is_emergency_number(earlier.draft, site, number)
-        and plan_spec.phone_for(earlier.draft, site, number) == desk {
-      plan_spec.is_emergency_number(@draft, site, number)
-        and plan_spec.phone_for(@draft, site, number) == desk
-    }
-  }
-}
-
-// Describes each emergency number that a phone dropped from `site` would lose under `next`. That
-// can happen while every phone in the plan keeps the number, if that site is gone.
-pub fn Plan.emergencies_broken_by(self, next: Plan, site: SiteName) -> List<Text> {
-  claim if result.is_empty() { next.keeps_emergencies_of(self, site) }
-
-  local = @numbering_of(site)
-  later = next.numbering_of(site)
-  prove is_as_written(local, @draft, site) and is_as_written(later, next.draft, site)
-  var broken = List<Text>()
-  for number, _ in local.directory.emergency_numbers {
-    invariant every done, _ in local.directory.emergency_numbers {
-      if broken.is_empty() and not _rest.has(done) {
-        later.directory.emergency_numbers.has(done)
-          and later.directory.numbers.get(done) == local.directory.numbers.get(done)
-      }
-    }
-
-    desk = local.directory.numbers[number]
-    if not later.directory.emergency_numbers.has(number)
-        or later.directory.numbers.get(number) != desk {
-      broken.push(describe(number, desk, site))
-    }
-  }
-
-  broken
 }
