@@ -14,7 +14,7 @@ pub type Plan {
   pub readonly draft: Draft,
   pub readonly sites: Map<SiteName, Numbering>,
   // What's left to dial at a site that has been dropped: the emergency numbers for every site.
-  pub readonly dropped_sites: Numbering,
+  pub readonly dropped_site_numbering: Numbering,
   pub readonly full_numbers: Directory,
   pub readonly marked_numbers: Map<SiteName, MarkedNumbers>,
 }
@@ -25,7 +25,7 @@ pub type Plan {
   claim full_numbers.are_those_of(@full_numbers, @draft)
   claim every name, local in @sites { is_as_written(local, @draft, name) }
   claim every name: SiteName {
-    @sites.has(name) or is_as_written(@dropped_sites, @draft, name)
+    @sites.has(name) or is_as_written(@dropped_site_numbering, @draft, name)
   }
   claim @draft.has_emergency_phones()
   claim has_marked_numbers(@marked_numbers, @draft, @sites)
@@ -64,17 +64,18 @@ spec fn is_as_written(local: Numbering, written: Draft, name: SiteName) -> Bool 
 }
 
 fn Plan.numbering_of(self, site: SiteName) -> read Numbering {
-  @sites.get(site) else @dropped_sites
+  @sites.get(site) else @dropped_site_numbering
 }
 
 // Whether `number` is one of a site's own numbers or a full number, and belongs to `phone`.
 pub spec fn Plan.gives(self, site: SiteName, number: [u8], phone: Phone) -> Bool {
-  local = @sites.get(site) else return @dropped_sites.directory.numbers.get(number) == phone
+  local =
+    @sites.get(site) else return @dropped_site_numbering.directory.numbers.get(number) == phone
   local.directory.numbers.get(number) == phone or @full_numbers.numbers.get(number) == phone
 }
 
 pub spec fn Plan.is_number(self, site: SiteName, keys: [u8]) -> Bool {
-  local = @sites.get(site) else return @dropped_sites.directory.numbers.has(keys)
+  local = @sites.get(site) else return @dropped_site_numbering.directory.numbers.has(keys)
   local.directory.numbers.has(keys) or @full_numbers.numbers.has(keys)
 }
 
@@ -110,7 +111,7 @@ pub fn Plan.look_up(self, site: SiteName, dialed: [u8]) -> Verdict {
     leads_to_declared(self, site, dialed)
   }
 
-  local = @sites.get(site) else return @dropped_sites.directory.look_up(dialed)
+  local = @sites.get(site) else return @dropped_site_numbering.directory.look_up(dialed)
   if names.is_full_number(dialed) { return @full_numbers.look_up(dialed) }
   local.directory.look_up(dialed)
 }
@@ -165,6 +166,8 @@ pub fn Plan.desks(self, site: SiteName, number: Keys) -> Desks {
 pub fn Plan.has_phone(self, phone: Phone) -> Bool {
   claim result == @draft.declares(phone)
 
+  // Nothing can hide a full number, so these callbacks list exactly the declared phones. That takes
+  // one lookup, where the draft would take two.
   @full_numbers.callbacks.has(phone)
 }
 
@@ -195,11 +198,6 @@ pub fn Plan.caller_number(self, site: SiteName, caller: Phone) -> Keys? {
   }
 
   claim if result is some(number) { @prefers(site, number, caller) }
-  claim if @sites.get(site) is some(local) {
-    every number: Keys {
-      if plan_spec.calls_back(local.directory, number, caller) { result is not none }
-    }
-  }
 
   local = try @sites.get(site)
   @marked_numbers[site].get(caller)

@@ -9,7 +9,7 @@ pub fn Plan.empty() -> Plan {
   Plan {
     draft: Draft {},
     sites: Map(),
-    dropped_sites: Numbering.empty(),
+    dropped_site_numbering: Numbering.empty(),
     full_numbers: Directory(Map()),
     marked_numbers: Map(),
   }
@@ -27,12 +27,12 @@ pub fn Plan.new(written: Draft, number_limit: Size = max_numbers) -> Plan {
 
   var sites = Map<SiteName, Numbering>(), room = Room { left: number_limit }
   for name, _ in written.sites { sites[name] = numbering_at(written, name, edit room) }
-  dropped_sites = Numbering([], written.emergencies)
+  dropped_site_numbering = Numbering([], written.emergencies)
   marked = marked_numbers_at(written, sites)
   Plan {
     draft: written,
     sites,
-    dropped_sites,
+    dropped_site_numbering,
     full_numbers: full_numbers.of(written),
     marked_numbers: marked,
   }
