@@ -35,10 +35,9 @@ spec fn may_act_as(board: Switchboard, session: Session, phone: Phone) -> Bool {
   phone == session.phone and board.sessions.serials.get(phone) == session.serial
 }
 
-// Ends the connection if an administrator has disconnected it, which may happen at any wait.
-fn phone_of(board: Switchboard, session: Session) -> Phone {
+// An administrator may disconnect the phone at any wait, so each use of the board begins with this.
+fn fail_if_disconnected(board: Switchboard, session: Session) {
   if not board.sessions.is_current(session) { fail listener.EndReason.closed }
-  session.phone
 }
 
 pub fn handle_connection(edit connection: listener.Connection) {
@@ -73,8 +72,8 @@ fn serve(edit connection: listener.Connection, take registration: Registration) 
   var unsent = List<u8>()  // What has left the outbox, but didn't fit in the socket.
   loop {
     take_turn(edit connection, session, edit unsent) catch reason {
-      start_closing(session)
-      unsent.append(take_output(session))
+      // A phone that an administrator has disconnected is sent nothing more, not even `unsent`.
+      unsent.append(take_last_output(session) else fail listener.EndReason.closed)
 
       // The phone may still be reading, but nobody else should have to wait for that.
       _ = take registration
@@ -93,9 +92,7 @@ fn take_turn(edit connection: listener.Connection, session: Session, edit unsent
   connection.mark_idle()
 
   // Replies can't be refused, so the only way to limit them is to stop taking commands.
-  if shared_state.read(Board, board => board.is_held_back(phone_of(board, session))) {
-    return hold_back(edit connection, session)
-  }
+  if is_held_back(session) { return hold_back(edit connection, session) }
 
   if not has_line(connection) {
     if unsent.is_empty() {
@@ -126,25 +123,42 @@ fn hold_back(edit connection: listener.Connection, session: Session) {
 fn check_deadline(session: Session) -> Duration {
   now = Clock.monotonic()
   deadline = shared_state.change(Board, (board, tx) => {
-    phone = phone_of(board, session)
-    board.check_deadline(edit tx, phone, now)
-    board.deadline(phone)
+    fail_if_disconnected(board, session)
+    board.check_deadline(edit tx, session.phone, now)
+    board.deadline(session.phone)
   })
 
   if deadline is some(time) { time - now } else { forever }
 }
 
+fn is_held_back(session: Session) -> Bool {
+  shared_state.read(Board, board => {
+    fail_if_disconnected(board, session)
+    board.is_held_back(session.phone)
+  })
+}
+
 fn start_closing(session: Session) {
-  shared_state.change(Board, (board, _) => board.start_closing(phone_of(board, session)))
+  shared_state.change(Board, (board, _) => {
+    fail_if_disconnected(board, session)
+    board.start_closing(session.phone)
+  })
 }
 
 fn take_output(session: Session) -> List<u8> {
-  shared_state
-    .change(
-      Board,
-      (board, tx) => board.take_output(edit tx, phone_of(board, session), Clock.monotonic()),
-    )
-    .into_bytes()
+  shared_state.change(Board, (board, tx) => {
+    fail_if_disconnected(board, session)
+    board.take_output(edit tx, session.phone, Clock.monotonic()).into_bytes()
+  })
+}
+
+// Empties the outbox without making the phone free. Returns none if it has been disconnected.
+fn take_last_output(session: Session) -> List<u8>? {
+  shared_state.change(Board, (board, tx) => {
+    if not board.sessions.is_current(session) { return none }
+    board.start_closing(session.phone)
+    board.take_output(edit tx, session.phone, Clock.monotonic()).into_bytes()
+  })
 }
 
 // Writes until the outbox is empty or the socket is full.
@@ -217,15 +231,15 @@ fn run_next_line(edit connection: listener.Connection, session: Session) {
   }
 
   command = protocol.parse_command(line) else return refuse(session, :bad_command)
-  shared_state.change(
-    Board,
-    (board, tx) => board.run(edit tx, phone_of(board, session), command, Clock.monotonic()),
-  )
+  shared_state.change(Board, (board, tx) => {
+    fail_if_disconnected(board, session)
+    board.run(edit tx, session.phone, command, Clock.monotonic())
+  })
 }
 
 fn refuse(session: Session, refusal: protocol.Refusal) {
-  shared_state.change(
-    Board,
-    (board, tx) => board.refuse(edit tx, phone_of(board, session), refusal),
-  )
+  shared_state.change(Board, (board, tx) => {
+    fail_if_disconnected(board, session)
+    board.refuse(edit tx, session.phone, refusal)
+  })
 }
