@@ -80,25 +80,27 @@ def dial(phone, number, callee):
     phone.ask(f"KEY {number[-1]}", f"RINGING {callee}")
 
 
-def largest_plan(prefix):
-    """20,000 phones and a million numbers: every site has a prefix for every other."""
-    lines = []
+def plan_for_all_phones(rules_at, heading=()):
+    """Declares 20,000 phones, after the heading's lines. Each site has `rules_at(site)`."""
+    lines = list(heading)
     for site in range(SITES):
         lines.append(f"site s{site} {site}")
         lines.append("extensions " + " ".join(str(100 + i) for i in range(EXTENSIONS)))
-        lines += [f"rule {prefix}{to:02}XXX s{to} XXX" for to in range(SITES) if to != site]
+        lines += rules_at(site)
     return "\n".join(lines)
+
+
+def largest_plan(prefix):
+    """A million numbers: every site has a prefix for every other."""
+    return plan_for_all_phones(
+        lambda site: [f"rule {prefix}{to:02}XXX s{to} XXX" for to in range(SITES) if to != site]
+    )
 
 
 def hidden_plan(shift):
     """Nearly a million numbers behind the short code 8, with each prefix `shift` sites along."""
-    lines = ["emergency 999 s0 100"]
-    for site in range(SITES):
-        lines.append(f"site s{site} {site}")
-        lines.append("extensions " + " ".join(str(100 + i) for i in range(EXTENSIONS)))
-        lines.append("rule 8 s0 101")
-        lines += [f"rule 8{to:02}XXX s{(to + shift) % SITES} XXX" for to in range(48)]
-    return "\n".join(lines)
+    rules = [f"rule 8{to:02}XXX s{(to + shift) % SITES} XXX" for to in range(48)]
+    return plan_for_all_phones(lambda _: ["rule 8 s0 101", *rules], ["emergency 999 s0 100"])
 
 
 def check_hidden_numbers_and_dropped_phone(admin):
@@ -117,8 +119,8 @@ def check_hidden_numbers_and_dropped_phone(admin):
 
 def check_long_queue():
     """Thousands of emergency calls wait for eight desks. Each is served in turn, or told why not."""
-    plan = "emergency 999" + "".join(f" s0 {n}" for n in range(100, 108))
-    plan += "".join(f"\n{line}" for line in largest_plan(8).split("\n") if "rule" not in line)
+    emergency = "emergency 999" + "".join(f" s0 {n}" for n in range(100, 108))
+    plan = plan_for_all_phones(lambda _: [], [emergency])
     sign_in().ask(f"RENUMBER\n{plan}\nEND", "LOADED 5")
     names = [(site, 100 + i) for site in range(1, SITES) for i in range(EXTENSIONS)]
     desks = [register(0, n) for n in range(100, 108)]
@@ -272,15 +274,24 @@ def flood(speaker):
     return accepted
 
 
+def back_up(n):
+    """Returns both ends of a call, and how many messages the second has yet to read."""
+    caller, callee = connect_call(n, callee_buffer_size=4096)
+    caller.socket.settimeout(20)
+    unread = 0
+    for _ in range(2):  # The system may find a little more room when the phone sends something.
+        unread += flood(caller)
+        callee.send("SAY a")
+        caller.expect("HEARD a")
+    return caller, callee, unread + flood(caller)
+
+
 def check_flooded_phone_is_obeyed():
     """A phone that's behind on its reading can still talk, hang up and make another call."""
-    caller, callee = connect_call(305, callee_buffer_size=4096)
+    caller, callee, _ = back_up(305)
     other = register(1, 306)
-    caller.socket.settimeout(20)
-    for _ in range(3):  # The system may find a little more room when the phone sends something.
-        flood(caller)
-        callee.send("SAY stop")
-        caller.expect("HEARD stop")
+    callee.send("SAY stop")
+    caller.expect("HEARD stop")
     callee.send("HANGUP\nDIAL\nKEY 3\nKEY 0\nKEY 6")
     caller.expect("ENDED")
     other.expect("INCOMING 305")
@@ -297,17 +308,6 @@ def check_unread_replies():
         assert sent < 100_000_000, "the switch queues replies without a limit"
     phone.socket.shutdown(socket.SHUT_WR)
     assert phone.input.read() == "ERR bad_command\n" * (sent // 100)
-
-
-def back_up(n):
-    """Returns both ends of a call, and how many messages the second has yet to read."""
-    caller, callee = connect_call(n, callee_buffer_size=4096)
-    unread = 0
-    for _ in range(2):  # The system may find a little more room when the phone sends something.
-        unread += flood(caller)
-        callee.send("SAY a")
-        caller.expect("HEARD a")
-    return caller, callee, unread + flood(caller)
 
 
 def check_held_back_keys(admin, desk):
