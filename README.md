@@ -1,21 +1,53 @@
 # Merged Dialing Plan
 
-A call switch for sites whose extensions clash. Phones connect over TCP, register at a site and send
-digits one at a time. The switch decides when a number is complete, applies the site's rules, shows
-a caller's number that can be dialed back, and carries a text conversation.
+This is a call switch for a health service whose clinics have merged, but have each kept their own
+extensions, prefixes and short codes. Phones connect over TCP, register at a site and send digits
+one at a time. The switch decides when a number is complete, rings the phone that it leads to, and
+carries a text conversation. It shows each caller by a number that can be dialed back, and it
+queues emergency calls for their desks.
 
 ## Running it
-Build it with `stet build`, start it, and load a plan. In bash:
+Build the switch with `stet build`, and then run the rest of this section in one bash shell. First
+start it and load [example.plan](example.plan), whose two sites both have an extension 201. The
+comments show what each line prints, apart from the switch's own log.
 
     export ADMIN_TOKENS=ann:$(od -An -N16 -tx1 /dev/urandom | tr -d ' ')
-    tmp/main --listen 127.0.0.1:7000 --admin 127.0.0.1:7001 --data data &
+    tmp/main --listen 127.0.0.1:7000 --admin 127.0.0.1:7001 --data "$(mktemp -d)" &
     sleep 1
-    exec 3<> /dev/tcp/127.0.0.1/7001
-    { echo "ADMIN ${ADMIN_TOKENS#ann:}"; echo LOAD; cat example.plan; echo END; } >&3
-    head -2 <&3
 
-That prints `OK` and `LOADED 1`. The plan is saved in the data folder, and calls aren't. Nothing is
-encrypted and phones have no passwords, so keep both ports on a network that you trust.
+    admin=3 riverside=4 general=5
+    exec 3<> /dev/tcp/127.0.0.1/7001 4<> /dev/tcp/127.0.0.1/7000 5<> /dev/tcp/127.0.0.1/7000
+    send() { printf '%s\n' "${@:2}" >&$1; }  # Sends each argument as a line.
+    get() { head -n $2 <&$1; }               # Prints that many lines.
+
+    send $admin "ADMIN ${ADMIN_TOKENS#ann:}" LOAD "$(cat example.plan)" END
+    get $admin 2      # OK, LOADED 1
+
+Both phones register. Then riverside's 201 dials 401, which is its number for general's 201, and
+they talk.
+
+    send $general 'REGISTER general 201'
+    get $general 1    # REGISTERED general/201
+    send $riverside 'REGISTER riverside 201' DIAL 'KEY 4' 'KEY 0' 'KEY 1'
+    get $riverside 5  # REGISTERED riverside/201, DIALTONE, MORE, MORE, RINGING general/201
+    send $general ANSWER 'SAY Ward 2 here'
+    get $general 3    # INCOMING 71201, CONNECTED, OK
+    send $riverside 'SAY Is bed 4 free?' HANGUP
+    get $riverside 4  # CONNECTED, HEARD Ward 2 here, OK, OK
+    get $general 2    # HEARD Is bed 4 free?, ENDED
+
+The phone at general was shown 71201, since 201 would be itself. It dials that to call back.
+
+    send $general DIAL 'KEY 7' 'KEY 1' 'KEY 2' 'KEY 0' 'KEY 1'
+    get $general 6    # DIALTONE, MORE, MORE, MORE, MORE, RINGING riverside/201
+    send $riverside ANSWER
+    get $riverside 2  # INCOMING 401, CONNECTED
+    send $general 'SAY Yes, it is'
+    get $riverside 1  # HEARD Yes, it is
+    kill $!
+
+For real use, give `--data` a lasting folder, which is where the switch saves its plan, and read
+[Limits](#limits) first.
 
 ## Plans
 [example.plan](example.plan) uses every kind of line. `#` begins a comment.
@@ -49,17 +81,9 @@ a second, and need about 1 GB while one plan replaces another. With 16 digits, a
 every rule adds up to a second and 0.5 GB.
 
 ## Phones
-Each message is a line of UTF-8, of up to 1,024 bytes from a phone. With the example plan:
-
-    riverside's 201 sends    and gets                    general's 201 sends    and gets
-    REGISTER riverside 201   REGISTERED riverside/201    REGISTER general 201   REGISTERED general/201
-    DIAL                     DIALTONE
-    KEY 4                    MORE
-    KEY 0                    MORE
-    KEY 1                    RINGING general/201                                INCOMING 71201
-                             CONNECTED                   ANSWER                 CONNECTED
-    SAY Is bed 4 free?       OK                                                 HEARD Is bed 4 free?
-                             ENDED                       HANGUP                 OK
+Each message is a line of UTF-8, of up to 1,024 bytes from a phone. A phone begins with
+`REGISTER site extension`, and may then send `DIAL`, `KEY key`, `ANSWER`, `SAY message` and
+`HANGUP`, as the example shows.
 
 A key is a digit, `*`, or `#` to say that the number is finished. Its reply is one of these:
 

@@ -4,7 +4,7 @@ import tasks
 import server/scenarios { close, power_loss, start }
 import /src/main { with_all_phones, with_plan }
 import ./helpers/admin { load, plan_is, renumber, sign_in }
-import ./helpers/phones { dial, expect_lines, receive, register, send, shown_for }
+import ./helpers/phones { answer, dial, expect_lines, receive, register, send, shown_for }
 import ./helpers/plans {
   clinics, example_phones, example_plan, marked_prefix, prefix_rule, two_desks,
 }
@@ -66,8 +66,18 @@ test "the example plan works as README.md shows" {
     register(["riverside/201", "general/201"])
     expect dial("riverside/201", "401") == "RINGING general/201"
     expect receive("general/201") == "INCOMING 71201"
-    expect send("general/201", "HANGUP") == "OK" and receive("riverside/201") == "ENDED"
+    answer("general/201", "riverside/201")
+    expect send("general/201", "SAY Ward 2 here") == "OK"
+    expect send("riverside/201", "SAY Is bed 4 free?") == "HEARD Ward 2 here\nOK"
+    expect send("riverside/201", "HANGUP") == "OK"
+    expect receive("general/201") == "HEARD Is bed 4 free?\nENDED"
+
     expect dial("general/201", "71201") == "RINGING riverside/201"
+    expect receive("riverside/201") == "INCOMING 401"
+    answer("riverside/201", "general/201")
+    expect send("general/201", "SAY Yes, it is") == "OK"
+    expect receive("riverside/201") == "HEARD Yes, it is"
+    expect send("riverside/201", "HANGUP") == "OK" and receive("general/201") == "ENDED"
   })
 }
 
