@@ -108,8 +108,8 @@ the connection. Once a phone has registered, `bad_command`, `too_long`, `not_idl
 `not_ringing`, `not_connected` and `backed_up` leave it and its call as they were.
 
 A phone is *backed up* once 16 KiB is waiting to go to it. If its replies add another 4 KiB, its
-commands are *held back* until it reads. **Even an emergency number waits until then.** Its time for
-the next key doesn't run out meanwhile, so the keys that are waiting count as in time.
+commands are *held back* until it reads. Its time for the next key doesn't run out meanwhile, so the
+keys that are waiting count as in time.
 
 A phone that ends its side of the connection leaves its call and frees its extension as soon as its
 earlier commands have run. It can still read the lines that were waiting for it.
@@ -141,8 +141,7 @@ An unanswered call has the desks that the plan in force gives its number, or non
 longer an emergency number for the caller. A new plan stops no ringing, unless it gives a waiting
 call a free desk. The desk that's ringing gets one `MISSED` after its `ENDED`, listed or not, unless
 it's backed up or has left the plan. That gives the number that was dialed, and the callback by the
-plan in force. The queue isn't saved, so a restart ends its calls along with the phones'
-connections.
+plan in force.
 
 ## Administrators
 Begin with `ADMIN token`. ADMIN_TOKENS holds `name:token` pairs, separated by commas.
@@ -157,9 +156,6 @@ Begin with `ADMIN token`. ADMIN_TOKENS holds `name:token` pairs, separated by co
 | `RENUMBER`, the plan's lines, `END` | The same, but it's allowed to break numbers. Try `LOAD` first, to see which |
 | `DISCONNECT site extension` | `OK`, or `ERR not_connected` if no such phone is connected |
 
-**`RENUMBER` can give a number to another phone.** Someone who then calls back a number that they
-were shown earlier may reach the wrong person, and isn't warned. Calling back outlasts any `LOAD`.
-
 The first four reply with `OK n` and n lines, or `ERR no_such_site`. A load may also get
 `ERR conflict` if another was accepted meanwhile, `ERR not_saved`, or `ERR maybe_saved`, after which
 the same plan should be loaded again. `ERR denied`, `bad_command` and `too_long` close the connection.
@@ -167,6 +163,34 @@ the same plan should be loaded again. `ERR denied`, `bad_command` and `too_long`
 `DISCONNECT` frees the extension of a phone that has lost its network, or of any other, even one
 that's dropped or held back. For everyone else, it's as if that phone had disconnected. Nothing more
 from its connection is run. That's closed, and may lose its unread lines.
+
+## Limits
+These are known, and the owner has decided that they stay.
+
+**Trust and numbers**
+- Nothing is encrypted and phones have no passwords, so keep both ports on a network that you trust.
+  Anyone who can reach the phones' port can register as a desk that's offline, and get its calls.
+- `RENUMBER` can give a number to another phone, so someone who calls back may reach the wrong
+  person with no warning. It can also leave a connected phone with no emergency number.
+- A dropped extension that's declared again stays with its old connection, which isn't told, and
+  makes and gets calls again. A new owner gets `ERR taken`.
+- A phone is sent one `REMOVED` for each drop, with no limit, even if it's backed up.
+
+**Calling for help**
+- A phone that's ringing can't dial, so one that's redialed nonstop only gets a dial tone by sending
+  `HANGUP` and `DIAL` in one write. A lone desk can't dial out while a call waits for it.
+- While a phone's commands are held back, even an emergency number waits until it reads.
+- An ordinary call keeps a desk from an emergency call, even if it's only ringing.
+- `ANSWER` takes whichever call is ringing, which may be a new one if the last caller just hung up.
+- If a desk disconnects after it answers, the call is over, and no other desk is told.
+- A call can end with no desk told to call back. There's no `MISSED` after `FAILED offline`, and a
+  desk that's backed up never gets its `HOLDING` or `MISSED`. Any caller can back up a slow desk.
+- A new plan fails a queued call if it takes away the call's number or its connected desks. Even a
+  `LOAD` can do the second, and the administrator just gets `LOADED`.
+- Calls aren't saved, so a restart ends them all. Even after an orderly shutdown, the desks may not
+  be told who was waiting.
+- When thousands of queued callers give up together, other calls wait. That took about a second for
+  3,000, and up to 25 seconds for 14,000.
 
 ## What's proved
 These hold for every plan and every state of the calls, as long as the switch doesn't panic. The
