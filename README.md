@@ -61,6 +61,7 @@ For real use, give `--data` a lasting folder, which is where the switch saves it
 | `emergency 999 SITE EXTENSION …` | Declares an emergency number and up to eight desks, for this site, or for all if it comes before the first |
 
 - If a number has several meanings, the site's own extension wins, and then the earliest rule.
+- A number is *hidden* if a shorter one begins it, since a caller who pauses gets the shorter one.
 - An emergency number rings on its last digit, so a longer number that begins with it can't be
   dialed. A plan is refused if a shorter number begins an emergency number, or if the same digits
   lead to another phone.
@@ -109,14 +110,16 @@ the connection. Once a phone has registered, `bad_command`, `too_long`, `not_idl
 
 A phone is *backed up* once 16 KiB is waiting to go to it. If its replies add another 4 KiB, its
 commands are *held back* until it reads. Its time for the next key doesn't run out meanwhile, so the
-keys that are waiting count as in time.
+keys that are waiting count as in time. When it catches up, its 4 or 30 seconds start again, unless
+it has longer left.
 
 A phone that ends its side of the connection leaves its call and frees its extension as soon as its
 earlier commands have run. It can still read the lines that were waiting for it.
 
 ## Emergency calls
-A call that's dialed by an emergency number rings that number's first free desk. A desk's other
-numbers make ordinary calls. Once an emergency call is answered, it's like any other.
+A call that's dialed by an emergency number rings that number's first free desk, or else is queued.
+A desk is *free* if it's idle, isn't backed up and isn't disconnecting. A desk's other numbers make
+ordinary calls. Once an emergency call is answered, it's like any other.
 
 A call *waits* while it's queued. It also waits once it has rung one desk for 15 seconds, though
 that desk goes on ringing and may answer. If its desk declines or disconnects, it waits again. As
@@ -193,116 +196,48 @@ These are known, and the owner has decided that they stay.
   3,000, and up to 25 seconds for 14,000.
 
 ## What's proved
-These hold for every plan and every state of the calls, as long as the switch doesn't panic. The
-`_spec` files in src/ state the rules in full.
+These hold for every plan and every state of the calls, as long as the switch doesn't panic and
+Stet's libraries work as they say. The proofs run from a parsed plan or command to the lines that
+are queued for each phone. The `_spec` files in src/ and `stet prove --list-claims` have the detail.
 
-The proofs about phones begin when the switch runs a command, and end when a line is queued for a
-phone. So a pause is the time between running two keys, and a line that's "sent" may never arrive.
-The connection in between is only tested, apart from which phone it acts for.
+To *put a call through* is to ring its phone or first free desk. If that can't be done, the call is
+queued or the caller is told why.
 
-To *put a call through* is to ring the phone. If that's offline or busy, or the caller has left the
-plan, the caller is told so instead. For an emergency number, it's to ring the first free desk, or
-else to queue the call. A desk is *free* if it's idle, isn't backed up and isn't disconnecting.
-
-**The plan** (src/plan.stet). The proofs start from the lines as they were parsed.
-- A site's numbers are exactly those that its extensions, rules and emergency lines give it, in the
-  order of precedence above. Each leads to a declared phone. A site that's gone has just the
-  emergency numbers that are for every site.
-- Every declared extension has a full number, which rings it on the last key from every site in
-  the plan.
-- Dialed keys are judged complete exactly when they're a number and no longer number begins with
-  them, counting both the site's own numbers and the full ones.
-- No plan hides a declared emergency number, lists a desk that isn't declared, or gives a site two
-  lists for one number. That's checked at every load, and it's proved that no such plan gets past
-  the check.
-- Under two plans that differ only in their marks, the same keys ring the same phone, after the same
-  wait, and are an emergency number in both or neither (src/marks_spec.stet).
-
-**What a phone meets** (src/switchboard.stet).
-- A phone can register exactly when its extension is declared and free. It starts with no call and
-  nothing waiting for it, though as a desk it may be rung at once.
-- An extension has one connection at most (src/sessions.stet). Once it has been freed, the old
-  connection can't run a command for it, take its lines, time out its dialing or free it again
-  (src/phone_session.stet).
-- The key that completes a number puts the call through to that number's phone. If no number begins
-  with the keys, the phone is told so. Otherwise it gets 30 seconds for its next key, or 4 if the
-  keys are already a number. No phone is left waiting with a complete number, even by a new plan.
-- A phone's time for a key doesn't run out while its commands are held back, and it has the whole of
-  that time again once it has caught up. That the waiting keys are then run is only tested.
-- A key or a pause that ends the dialing of a phone that has left the plan gets `FAILED removed`,
-  unless it's the last digit of an emergency number.
-- The phone that rings is shown a number that can be dialed there, that leads to the caller, and
-  that's no emergency number. A caller who has left the plan is shown as `removed` instead. The same
-  goes for the number that's chosen for `MISSED`, but putting it in that line is only tested.
-- Of the site's own numbers that ring the caller and are neither hidden nor emergency numbers, the
-  one that's shown is the earliest marked rule's. If no marked rule gives one, it's a shortest.
-  Which of two that are as short is only tested, and so is showing the full number if there's none.
-- Dialing a number that was shown puts the call through to that caller, on the last key or 4 seconds
-  later. For a phone that's held back, those count from when it catches up. An emergency number is
-  put through on its last digit, even if the phone or its site has been dropped. Both are proved for
-  a phone that's idle when it sends `DIAL`, with pauses of under 30 seconds and no change of plan.
-  Once it has a dial tone, no other phone's command can get in its way (src/whole_calls.stet).
-- A phone is in one call at most. A message is queued unchanged for the other end of an answered
-  call, or refused if that phone is backed up. It affects nothing else that any phone is sent,
-  except by filling that queue. It can't contain a line break.
-- A new plan disconnects no phone. The only calls under way that it can change are emergency calls
-  that are waiting. If one of those is ringing a desk, it goes on ringing, there or at another.
-
-**Emergency calls** (src/dispatch.stet, src/calls.stet).
-- Until it's answered or its caller hangs up or disconnects, a call is ringing a desk or queued, or
-  its caller has been sent `FAILED offline`. It fails just when it's queued and no desk but the
-  caller is connected.
-- A caller is sent `RINGING` when a desk is rung, and `QUEUED` when it's left queued. One that's
-  backed up gets neither, except as the line that ends its dialing.
-- Once a phone is backed up, no other phone adds to its queue by hanging up, declining, connecting,
-  disconnecting, catching up or letting a call ring. The one exception is a line of up to 15 bytes
-  that leaves it idle. A limit on all that waits for a phone isn't proved. The proof leaves out
-  other phones' dialing and answering, new plans, the phone's own commands, the event that backs it
-  up, and the lines that its connection has taken from the queue but not yet written.
-- No desk is free while a call waits for it. An emergency call rings its next free desk, going round
-  the list, and never one that an earlier call waits for. An ordinary call never rings a desk that a
-  call waits for.
-- If a caller hangs up or disconnects before an answer, the desk that it was ringing is sent `ENDED`
-  and then `MISSED`, unless by then it's backed up or has left the plan. That it gets no second
-  `MISSED`, and that the other desks get theirs, is only tested.
-- A call's desks are those that the plan in force lists for its number.
-- A call is given 15 seconds whenever it rings a desk. When the desks are checked, just the calls
-  whose time is up start to wait. That they're checked on time is only tested.
-
-**Administrators** (src/loading.stet, src/admin_session.stet).
-- Until a token has been accepted, a connection to the administrators' port can't load a plan or
-  disconnect a phone, and its session sends only `ERR denied`. The listener's `ERR full` and
-  `ERR too_long` are outside that proof. No other code loads a plan, apart from restoring the saved
-  one, or takes a phone off the switch, apart from that phone's own connection.
-- A load saves a plan only after it has been accepted, and puts it in force only after it's saved.
-- No load accepts a plan that gives some of its sites an emergency number and others none. A plan
-  that was already saved isn't checked for that.
-- Every `LOAD` is compared with the current plan, though a `RENUMBER` isn't. If it passes, then at
-  each site in the plan, every number that led to a phone when dialed without a pause still leads to
-  that phone, and none becomes hidden or changes between ordinary and emergency. At each site that
-  has a dropped phone, every emergency number also stays one. Of an emergency number's desks, only
-  the first is protected, so a `LOAD` may remove the others.
-
-The proofs assume that Stet's libraries, such as its store and its check of tokens, work as they
-say.
+- **Numbers.** A site's numbers are just those that the plan's lines give it, and the full numbers.
+  Marks don't change which phone a number rings, or when.
+- **At once.** A number that no further key could change is put through on its last key. Until then,
+  the phone gets its 4 or 30 seconds for each key.
+- **Calling back.** The number in `INCOMING` is no emergency number, and dialing it from that phone
+  puts a call through to the caller, with pauses of under 30 seconds and no change of plan.
+- **Later plans.** After a `LOAD`, each number that rang a phone from a site in the plan still leads
+  to it, and is no more hidden than it was. An emergency number stays one, with the same first desk.
+- **Emergency numbers.** Every load checks that none is hidden, and that every site has one if any
+  has. No plan gets past those checks wrongly. An emergency number is put through on its last digit,
+  even from a dropped phone, with the same pauses and no change of plan.
+- **Emergency calls.** Until it's answered or given up, a call is ringing a desk or queued, or its
+  caller has been sent `FAILED offline`. No desk is free while a call waits for it, and no later
+  call gets that desk first. If the caller gives up, the desk that's ringing is sent `MISSED`,
+  unless it's backed up or has left the plan.
+- **Privacy.** A phone is in one call at most, and a message goes unchanged to the other end of that
+  call or to nobody. Once an extension is freed, its old connection can't act for it or take its
+  lines.
+- **Slow phones.** However often desks decline, another phone that's backed up is sent at most the
+  one line that ends its call. A limit on all that can wait for a phone isn't proved.
+- **Administrators.** Nobody can load a plan or disconnect another phone until a token has been
+  accepted. A plan is saved only once it's accepted, and is put in force only once it's saved.
 
 ## What's only tested
-- Parsing a plan and all commands, such as telling `LOAD` from `RENUMBER`. Refusing only the plans
-  that should be, which numbers `BREAKS` lists, and the three reports. Generated plans are compared
-  with a slow model, in src/model.tests, and with themselves unmarked.
-- That a connection runs each command for the phone that registered, wakes when its time is up, and
-  writes out what's queued, even if the phone reads slowly or is partway through a line. That
-  keys do the same however far behind their phone is, and that a phone that stops sending leaves at
-  once. The wording of the lines, apart from `HEARD` and `INCOMING`.
-- Who gets `HOLDING` and when, and who else gets `MISSED`. That a call moves on when its 15 seconds
-  are up, even if its caller isn't reading, and that a desk isn't rung as its connection ends. That
-  a caller who catches up isn't sent the lines that it missed.
-- Which lines a new plan sends, such as `REMOVED`, and that it loses none that were queued. Whole
-  calls during which the plan changes. Phones act in random orders against a model, in
-  src/switchboard.tests, and at the same time.
-- That a load is compared with the plan that it really replaces, even with two loads at once, and
-  with the phones that really are dropped. That an accepted plan survives crashes and disk faults.
-- That `DISCONNECT` frees the phone that it names, and closes that connection.
-- That a wrong token is refused, and a right one accepted.
-- The largest plans, 200 calls at once, a queue of thousands, endless declines, bursts and floods
-  of messages, and phones that are far behind, on the built program, in test/run.py.
+- Plans and commands are parsed correctly, a plan is refused only when it should be, and `BREAKS`
+  and the three reports list the right numbers. The wording of most lines is only tested too.
+- A connection runs its commands in order, keeps time, and writes out what's queued, however slowly
+  its phone reads. A phone that stops sending or is disconnected leaves when it should.
+- A call moves on after 15 seconds. The right desks get `HOLDING` and `MISSED`, once each and with
+  the right callback.
+- A new plan sends `REMOVED` and loses no queued lines, and a number can be dialed while it loads.
+- A load is compared with the plan that it really replaces, even with two at once, and an accepted
+  plan survives crashes and disk faults. A wrong token is refused, and a right one is accepted.
+
+The tests in src/scenes/ run the whole switch on a simulated network, with a file for each subject.
+src/model.tests and src/switchboard.tests compare generated plans and calls with slow models.
+test/run.py runs the built program with the largest plans and thousands of phones. To check it all,
+run `stet prove --thorough` and then `stet test --thorough --scripts`.
