@@ -60,7 +60,7 @@ None.
   is gone, that comes at the first key that no emergency number goes on with.
 
 **Calls**
-- A phone is busy unless it's free, in the same sense as a desk, so calling your own extension gives
+- A connected phone is busy unless it's free, as a desk is, so calling your own extension gives
   `busy`. An ordinary call rings until one end hangs up or disconnects.
 - A message with a control character, even a tab, or a mark that changes the direction of text is
   refused as `bad_command`. One to a phone that's backed up is refused as `backed_up`.

@@ -83,8 +83,8 @@ every rule adds up to a second and 0.5 GB.
 
 ## Phones
 Each message is a line of UTF-8, of up to 1,024 bytes from a phone. A phone begins with
-`REGISTER site extension`, and may then send `DIAL`, `KEY key`, `ANSWER`, `SAY message` and
-`HANGUP`, as the example shows.
+`REGISTER site extension`, for an extension that's declared and not in use. It may then send `DIAL`,
+`KEY key`, `ANSWER`, `SAY message` and `HANGUP`, as the example shows.
 
 A key is a digit, `*`, or `#` to say that the number is finished. Its reply is one of these:
 
@@ -205,24 +205,25 @@ queued or the caller is told why.
 
 - **Numbers.** A site's numbers are just those that the plan's lines give it, and the full numbers.
   Marks don't change which phone a number rings, or when.
-- **At once.** A number that no further key could change is put through on its last key. Until then,
-  the phone gets its 4 or 30 seconds for each key.
-- **Calling back.** The number in `INCOMING` is no emergency number, and dialing it from that phone
-  puts a call through to the caller, with pauses of under 30 seconds and no change of plan.
+- **At once.** A number that no further key could change is put through on its last key. While a
+  further key could lead to a number, the phone gets its 4 or 30 seconds.
+- **Calling back.** The number in `INCOMING` is no emergency number. If that phone dials it, with
+  pauses of under 30 seconds and no change of plan, a call is put through to the caller.
 - **Later plans.** After a `LOAD`, each number that rang a phone from a site in the plan still leads
-  to it, and is no more hidden than it was. An emergency number stays one, with the same first desk.
+  to that phone, and none becomes hidden or changes between ordinary and emergency. No new plan
+  disconnects a phone, or changes a call other than an emergency call that's waiting.
 - **Emergency numbers.** Every load checks that none is hidden, and that every site has one if any
-  has. No plan gets past those checks wrongly. An emergency number is put through on its last digit,
-  even from a dropped phone, with the same pauses and no change of plan.
+  has, and it's proved that no other plan passes. An emergency number is put through on its last
+  digit, even from a dropped phone, with pauses of under 30 seconds and no change of plan.
 - **Emergency calls.** Until it's answered or given up, a call is ringing a desk or queued, or its
   caller has been sent `FAILED offline`. No desk is free while a call waits for it, and no later
   call gets that desk first. If the caller gives up, the desk that's ringing is sent `MISSED`,
   unless it's backed up or has left the plan.
-- **Privacy.** A phone is in one call at most, and a message goes unchanged to the other end of that
-  call or to nobody. Once an extension is freed, its old connection can't act for it or take its
-  lines.
-- **Slow phones.** However often desks decline, another phone that's backed up is sent at most the
-  one line that ends its call. A limit on all that can wait for a phone isn't proved.
+- **Privacy.** A phone is in one call at most. Once that's answered, a message goes unchanged to the
+  other end alone, or is refused if that's backed up. Once an extension is freed, its old connection
+  can't act for it or take its lines.
+- **Slow phones.** A desk that declines adds nothing for another phone that's backed up, apart from
+  one short line that leaves it idle. A limit on all that can wait for a phone isn't proved.
 - **Administrators.** Nobody can load a plan or disconnect another phone until a token has been
   accepted. A plan is saved only once it's accepted, and is put in force only once it's saved.
 
