@@ -6,6 +6,7 @@ Each check gets a new switch with no plan, so they can run in any order. To run 
     PROGRAM=tmp/main PORT=7000 test/run.py check_bursts check_restarts
 """
 import contextlib
+import multiprocessing
 import os
 import random
 import re
@@ -16,6 +17,7 @@ import subprocess
 import sys
 import tempfile
 import time
+from concurrent.futures import ProcessPoolExecutor
 
 PROGRAM = os.path.abspath(os.environ["PROGRAM"])
 PORT = int(os.environ["PORT"])
@@ -508,6 +510,20 @@ def run(name):
             switch.kill()
 
 
-resource.setrlimit(resource.RLIMIT_NOFILE, (MAX_FILES, MAX_FILES))
-for name in sys.argv[1:] or CHECKS:
-    run(name)
+def take_port(ports):
+    global PORT
+    PORT = ports.get()
+
+
+def main():
+    """Two checks run at a time, on ports of their own, which keeps the script under a minute."""
+    resource.setrlimit(resource.RLIMIT_NOFILE, (MAX_FILES, MAX_FILES))
+    ports = multiprocessing.SimpleQueue()
+    for port in [PORT, PORT + 2]:
+        ports.put(port)
+    with ProcessPoolExecutor(2, initializer=take_port, initargs=[ports]) as pool:
+        list(pool.map(run, sys.argv[1:] or CHECKS))
+
+
+if __name__ == "__main__":
+    main()
