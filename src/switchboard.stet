@@ -333,7 +333,7 @@ fn Switchboard.press(edit self, edit tx: Tx, phone: Phone, key: u8, now: Monoton
   spec between = @calls
   prove queue_spec.changes_only(old @calls, between, phone)
   dispatch.settle(edit @calls, edit tx, @plan, [phone], now)
-  prove settles_after(old @calls, between, @calls, phone)
+  prove settles_after(old @calls, between, @calls, phone)  // This completes the first claim.
 }
 
 // When the switch stops waiting for this phone's next key, if it's dialing.
